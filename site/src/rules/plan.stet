@@ -1,0 +1,95 @@
+// What a student decides: the booths, the order in which a pencil visits them, and how fast the
+// cedar is poured.
+import ./preference { Preference }
+
+pub const seconds_per_hour = 3600
+pub const most_coats = 7
+pub const most_work = 40
+pub const most_pour_rate = 160
+
+// The seconds that a booth spends on one pencil.
+pub type Work = Int where 1 <= it <= most_work
+
+// Pencils an hour.
+pub type PourRate = Int where 0 <= it <= most_pour_rate
+
+pub table Kind | title: Str {
+  paint        | "Paint booth"
+  dryer        | "Dryer"
+  sander       | "Sander"
+}
+
+// Coats are numbered from 1.
+pub type Treatment = coat(Int) | drying | sanding
+
+pub data Booth { kind: Kind, preference: Preference = :nearest_finished }
+
+// One visit to a booth. `turn` is its place in that booth's own order.
+pub data Step { booth: Size, work: Work, turn: Size = 0 }
+
+pub data Plan { booths: List<Booth>, steps: List<Step>, pour_rate: PourRate }
+  where steps.all(step => step.booth < booths.size)
+
+// What's done to a pencil at each step.
+pub fn Plan.recipe(self) -> List<Treatment> {
+  claim result.size == @steps.size
+  claim has_no_coat_twice(result)
+  claim every i, step in @steps {
+    match @booths[step.booth].kind {
+      :paint => result[i] == :coat(coats_in(result[..i]) + 1)
+      :dryer => result[i] == :drying
+      :sander => result[i] == :sanding
+    }
+  }
+
+  var recipe = List<Treatment>()
+  for step in @steps {
+    recipe.push(match @booths[step.booth].kind {
+      :paint => :coat(coats_in(recipe) + 1)
+      :dryer => :drying
+      :sander => :sanding
+    })
+  }
+
+  recipe
+}
+
+pub fn coats_in(treatments: [Treatment]) -> Size { treatments.count(done => done is :coat(_)) }
+
+pub spec fn has_no_coat_twice(treatments: [Treatment]) -> Bool {
+  every later in 0..treatments.size {
+    every earlier in 0..later {
+      if treatments[later] is :coat(_) { treatments[earlier] != treatments[later] }
+    }
+  }
+}
+
+// The steps that take place at a booth, in the order that a pencil comes to them.
+pub fn Plan.visits(self, booth: Size) -> List<Size> {
+  var visits = List<Size>()
+  for index, step in @steps {
+    if step.booth == booth { visits.push(index) }
+  }
+
+  visits
+}
+
+// The seconds of work that an hour's cedar asks of a booth.
+pub fn Plan.demand(self, booth: Size) -> Int {
+  @pour_rate * @steps.sum(step => if step.booth == booth { Int(step.work) } else { 0 })
+}
+
+// Whether a booth is asked for more work than it has time for.
+pub fn Plan.is_overloaded(self, booth: Size) -> Bool {
+  claim result
+    == (@steps.filter(step => step.booth == booth).sum(step => Int(step.work)) * @pour_rate > 3600)
+
+  @demand(booth) > seconds_per_hour
+}
+
+// It's rounded up, so that it's over 100 for just the booths that are overloaded.
+pub fn Plan.load_percent(self, booth: Size) -> Int {
+  claim (result > 100) == @is_overloaded(booth)
+
+  (@demand(booth) * 100).ceil_div(seconds_per_hour)
+}
