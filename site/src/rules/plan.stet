@@ -32,15 +32,7 @@ pub data Plan { booths: List<Booth>, steps: List<Step>, pour_rate: PourRate }
 
 // What's done to a pencil at each step.
 pub fn Plan.recipe(self) -> List<Treatment> {
-  claim result.size == @steps.size
-  claim has_no_coat_twice(result)
-  claim every i, step in @steps {
-    match @booths[step.booth].kind {
-      :paint => result[i] == :coat(coats_in(result[..i]) + 1)
-      :dryer => result[i] == :drying
-      :sander => result[i] == :sanding
-    }
-  }
+  claim @is_followed_by(result)
 
   var recipe = List<Treatment>()
   for step in @steps {
@@ -52,6 +44,16 @@ pub fn Plan.recipe(self) -> List<Treatment> {
   }
 
   recipe
+}
+
+pub spec fn Plan.is_followed_by(self, recipe: [Treatment]) -> Bool {
+  recipe.size == @steps.size and has_no_coat_twice(recipe) and every i, step in @steps {
+    match @booths[step.booth].kind {
+      :paint => recipe[i] == :coat(coats_in(recipe[..i]) + 1)
+      :dryer => recipe[i] == :drying
+      :sander => recipe[i] == :sanding
+    }
+  }
 }
 
 pub fn coats_in(treatments: [Treatment]) -> Size { treatments.count(done => done is :coat(_)) }

@@ -1,0 +1,126 @@
+// The factory at work, a second at a time. Other modules can only change it through these methods,
+// so its rules hold whatever the page does.
+import ./choice { Pick }
+import ./lane { Lane, Pencil }
+import ./plan { Plan, Treatment, has_no_coat_twice, seconds_per_hour }
+import ./preference { Time }
+
+// The hopper holds back while there are this many pencils on the floor.
+pub const floor_capacity = 5000
+
+// A booth with nothing to do is starved once it has stood for this many seconds.
+const patience = 120
+
+// The last piece of work that a booth took.
+pub data Job { step: Size = 0, ends_at: Time }
+
+// There's a lane for each step, and a last one that leads to the crate. `travel` is how many
+// seconds each lane's belt takes. `tipped` is the cedar that's in the hopper, on top of the steady
+// pour, and `trickle` is how much of that pour's next pencil has come, in 3600ths.
+pub type Factory {
+  pub readonly plan: Plan,
+  pub readonly recipe: List<Treatment>,
+  pub readonly lanes: List<Lane>,
+  pub readonly travel: List<Size>,
+  pub readonly jobs: List<Job>,
+  pub readonly now: Time = 0,
+  pub readonly poured: Size = 0,
+  pub readonly shipped: Size = 0,
+  pub readonly tipped: Size = 0,
+  trickle: Size = 0,
+}
+  claim @lanes.size == @plan.steps.size + 1 and @travel.size == @lanes.size
+  claim @jobs.size == @plan.booths.size
+  // The count of pencils always balances.
+  claim @poured == @shipped + pencils_in(@lanes)
+  // No pencil skips a step: each has had just the steps before its own, in their order.
+  claim @plan.is_followed_by(@recipe)
+  claim every step in 0..@lanes.size { @lanes[step].history == @recipe[..step] }
+
+pub fn Factory.new(plan: Plan, travel: [Size]) -> Factory {
+  require travel.size == plan.steps.size + 1
+
+  recipe = plan.recipe()
+  lanes = List.filled_by(travel.size, step => Lane(recipe[..step]))
+  Factory { plan, recipe, lanes, travel, jobs: List.filled(plan.booths.size, Job { ends_at: 0 }) }
+}
+
+spec fn pencils_in(lanes: [Lane]) -> Int { lanes.sum(lane => lane.riding.size + lane.waiting.size) }
+
+pub fn Factory.on_floor(self) -> Int {
+  claim result == pencils_in(@lanes)
+
+  @lanes.sum(lane => lane.count())
+}
+
+pub fn Factory.is_free(self, booth: Size) -> Bool { @jobs[booth].ends_at <= @now }
+
+// Whether a booth has stood idle for a while, though there are pencils that still need it.
+pub fn Factory.is_starved(self, booth: Size) -> Bool {
+  last_visit = @plan.steps.find_last_where(step => step.booth == booth) else return false
+  @now - @jobs[booth].ends_at >= patience and @lanes[..=last_visit].any(lane => lane.count() > 0)
+}
+
+// Adds a load of cedar to the hopper, which lets it out a pencil a second.
+pub fn Factory.tip(edit self, pencils: Size) { @tipped += pencils }
+
+// Runs the factory for one second.
+pub fn Factory.tick(edit self) {
+  // No booth is left idle while a pencil waits for it.
+  claim every booth in 0..@jobs.size { @has_no_slack(booth) }
+
+  @now += 1
+  @pour()
+  @run_belts()
+  for booth in 0..@jobs.size { @offer_work(booth) }
+}
+
+spec fn Factory.has_no_slack(self, booth: Size) -> Bool {
+  if @is_free(booth) { choice.has_nothing_waiting(@plan, @lanes, booth) }
+}
+
+fn Factory.pour(edit self) {
+  if @trickle < seconds_per_hour { @trickle += @plan.pour_rate }
+  is_due = @trickle >= seconds_per_hour
+  if (not is_due and @tipped == 0) or @on_floor() >= floor_capacity { return }
+
+  if is_due { @trickle -= seconds_per_hour } else { @tipped -= 1 }
+  @lanes[0].board(Pencil { serial: @poured, since: @now })
+  @poured += 1
+}
+
+fn Factory.run_belts(edit self) {
+  for step in 0..@lanes.size { @lanes[step].unload(@now, @travel[step]) }
+  @shipped += @lanes[@plan.steps.size].clear_heap()
+}
+
+// A free booth takes the waiting pencil that its preference ranks highest.
+fn Factory.offer_work(edit self, booth: Size) {
+  proved require booth < @jobs.size
+  claim @has_no_slack(booth)
+  claim if not old @is_free(booth) { identical(self, old self) }
+
+  if not @is_free(booth) { return }
+  if choice.choose(@plan, @lanes, booth) is some(pick) { @start_job(booth, pick) }
+}
+
+// The pencil goes straight onto the next belt, where it stays put until the work is done.
+fn Factory.start_job(edit self, booth: Size, pick: Pick) {
+  proved require booth < @jobs.size and @is_free(booth)
+  proved require choice.is_favorite(@plan, @lanes, booth, pick)
+  spec heap = old @lanes[pick.step].waiting
+  claim @lanes[pick.step].waiting == heap[..pick.place] + heap[pick.place + 1..]
+
+  ends_at = @now + @plan.steps[pick.step].work
+  var pencil = @lanes[pick.step].pull(pick.place)
+  pencil.treat(@recipe[pick.step], ends_at)
+  @lanes[pick.step + 1].board(pencil)
+  @jobs[booth] = Job { step: pick.step, ends_at }
+}
+
+// No pencil on the floor, wherever it is, has had the same coat twice.
+pub proof fn no_coat_is_repeated(factory: Factory, step: Size, pencil: Pencil) {
+  require step < factory.lanes.size
+  require factory.lanes[step].riding.has(pencil) or factory.lanes[step].waiting.has(pencil)
+  claim has_no_coat_twice(pencil.history)
+}

@@ -1,0 +1,81 @@
+import ./plan { Booth, PourRate, Step }
+import ./preference { Preference }
+
+// Lu and Kumar's line, which goes to a paint booth, twice to a dryer, and back. At 100 pencils an
+// hour, each booth has work for five sixths of its time.
+fn there_and_back(painter: Preference, dryer: Preference, pour_rate: PourRate = 100) -> Plan {
+  Plan {
+    booths: [
+      Booth { kind: :paint, preference: painter },
+      Booth { kind: :dryer, preference: dryer },
+    ],
+    steps: [
+      Step { booth: 0, work: 4 },
+      Step { booth: 1, work: 26 },
+      Step { booth: 1, work: 4 },
+      Step { booth: 0, work: 26 },
+    ],
+    pour_rate,
+  }
+}
+
+fn open(plan: Plan) -> Factory { Factory(plan, List.filled(plan.steps.size + 1, 10)) }
+
+fn run(edit factory: Factory, seconds: Int) {
+  for _ in 0..seconds { factory.tick() }
+}
+
+test "one pencil takes as long as its belts and its work, and has each step in turn" {
+  var factory = open(there_and_back(:barest, :barest, pour_rate: 0))
+  factory.tip(1)
+  run(edit factory, 110)
+  expect factory.lanes[4].riding.map(pencil => pencil.history)
+    == [[:coat(1), :drying, :drying, :coat(2)]]
+  expect factory.shipped == 0
+
+  // It was poured in the first second, rode five belts of 10 seconds, and had 60 seconds of work.
+  run(edit factory, 1)
+  expect (factory.poured, factory.shipped, factory.on_floor()) == (1, 1, 0)
+}
+
+test "the hopper pours at the planned rate" (rate: PourRate) {
+  var factory = open(there_and_back(:barest, :barest, rate))
+  run(edit factory, seconds_per_hour)
+  expect factory.poured == rate
+}
+
+test "a line chokes though both booths have time to spare, and other preferences clear it" {
+  var choked = open(there_and_back(:nearest_finished, :barest))
+  var calm = open(there_and_back(:nearest_finished, :nearest_finished))
+  choked.tip(20)
+  calm.tip(20)
+  run(edit choked, 20 * seconds_per_hour)
+  run(edit calm, 20 * seconds_per_hour)
+  expect not choked.plan.is_overloaded(0) and not choked.plan.is_overloaded(1)
+  expect choked.on_floor() > 300
+  expect calm.on_floor() < 6
+}
+
+test "a booth is starved only after a while, and only if a pencil still needs it" {
+  var factory = Factory(there_and_back(:barest, :barest, pour_rate: 0), [10, 300, 10, 10, 900])
+  factory.tip(1)
+  run(edit factory, 119)
+  expect not factory.is_starved(1)
+  run(edit factory, 1)
+  expect factory.is_starved(1)
+  run(edit factory, 700)
+  expect factory.on_floor() == 1 and not factory.is_starved(0) and not factory.is_starved(1)
+}
+
+test "the hopper holds back when the floor is full" {
+  var factory = open(there_and_back(:barest, :barest))
+  factory.tip(9000)
+  run(edit factory, 6000)
+  expect factory.on_floor() == 5000 and factory.tipped > 3000
+}
+
+test "a route with no steps ships bare cedar" {
+  var factory = open(Plan { booths: [], steps: [], pour_rate: 60 })
+  run(edit factory, 610)
+  expect factory.shipped == 10
+}
