@@ -26,13 +26,14 @@ pub type Factory {
   pub readonly now: Time = 0,
   pub readonly poured: Size = 0,
   pub readonly shipped: Size = 0,
+  pub readonly swept: Size = 0,
   pub readonly tipped: Size = 0,
   trickle: Size = 0,
 }
   claim @lanes.size == @plan.steps.size + 1 and @travel.size == @lanes.size
   claim @jobs.size == @plan.booths.size
   // The count of pencils always balances.
-  claim @poured == @shipped + pencils_in(@lanes)
+  claim @poured == @shipped + @swept + pencils_in(@lanes)
   // No pencil skips a step: each has had just the steps before its own, in their order.
   claim @plan.is_followed_by(@recipe)
   claim every step in 0..@lanes.size { @lanes[step].history == @recipe[..step] }
@@ -61,6 +62,43 @@ pub fn Factory.is_starved(self, booth: Size) -> Bool {
   @now - @jobs[booth].ends_at >= patience and @lanes[..=last_visit].any(lane => lane.count() > 0)
 }
 
+// Changes the plan while the factory runs. A pencil carries on if its history is how the new recipe
+// begins. Any other would have to skip a step or repeat one, so it's swept off the floor.
+pub fn Factory.replan(edit self, plan: Plan, travel: [Size]) {
+  require travel.size == plan.steps.size + 1
+  claim @plan == plan and @poured == old @poured and @shipped == old @shipped
+  claim every step, lane in old @lanes {
+    if step < @lanes.size and lane.history == @recipe[..step] { @lanes[step] == lane }
+  }
+
+  recipe = plan.recipe()
+  kept = shared_steps(@recipe, recipe) + 1
+  swept = @swept + @lanes[kept..].sum(lane => lane.count())
+  var lanes: List<Lane> = @lanes[..kept]
+  for step in kept..travel.size { lanes.push(Lane(recipe[..step])) }
+
+  jobs = @jobs_for(plan.booths.size)
+  self = Factory { ..self, plan, recipe, lanes, travel, jobs, swept }
+}
+
+// How many steps two recipes have in common before they first differ.
+fn shared_steps(a: [Treatment], b: [Treatment]) -> Size {
+  claim result <= min(a.size, b.size)
+  claim every steps in 0..=min(a.size, b.size) { (a[..steps] == b[..steps]) == (steps <= result) }
+
+  var shared = 0
+  while shared < min(a.size, b.size) and a[shared] == b[shared] { shared += 1 }
+  shared
+}
+
+// Adding or removing a booth may renumber the others, so they then all wait for the work in hand.
+fn Factory.jobs_for(self, booth_count: Size) -> List<Job> {
+  claim result.size == booth_count
+
+  if booth_count == @jobs.size { return @jobs }
+  List.filled(booth_count, Job { ends_at: max(@now, @jobs.map(job => job.ends_at).max() else 0) })
+}
+
 // Adds a load of cedar to the hopper, which lets it out a pencil a second.
 pub fn Factory.tip(edit self, pencils: Size) { @tipped += pencils }
 
@@ -72,7 +110,11 @@ pub fn Factory.tick(edit self) {
   @now += 1
   @pour()
   @run_belts()
-  for booth in 0..@jobs.size { @offer_work(booth) }
+  for booth in 0..@jobs.size {
+    invariant every earlier in 0..booth { @has_no_slack(earlier) }
+
+    @offer_work(booth)
+  }
 }
 
 spec fn Factory.has_no_slack(self, booth: Size) -> Bool {

@@ -79,3 +79,56 @@ test "a route with no steps ships bare cedar" {
   run(edit factory, 610)
   expect factory.shipped == 10
 }
+
+fn busy_factory() -> Factory {
+  var factory = open(there_and_back(:barest, :barest))
+  factory.tip(200)
+  run(edit factory, 1500)
+  factory
+}
+
+fn Factory.counts(self) -> List<Int> { @lanes.map(lane => lane.count()) }
+
+test "moving a step to another booth of the same kind sweeps nothing" {
+  var factory = busy_factory()
+  (before, plan) = (factory.counts(), factory.plan)
+  booths = plan.booths + [Booth { kind: :paint }]
+  steps = plan.steps[..3] + [Step { booth: 2, work: 26 }]
+  factory.replan(Plan { booths, steps, pour_rate: 100 }, [10, 10, 10, 10, 10])
+  expect factory.counts() == before and factory.swept == 0
+}
+
+test "removing a step sweeps the pencils that have had it, and no others" {
+  var factory = busy_factory()
+  (before, plan) = (factory.counts(), factory.plan)
+  factory.replan(Plan { ..plan, steps: plan.steps[..1] + plan.steps[3..] }, [10, 10, 10])
+  expect factory.counts() == [before[0], before[1], 0]
+  expect factory.swept == before[2..].sum() > 0
+}
+
+type Event = run(u8) | tip(u8) | replan(List<(Preference, u8)>)
+
+// Three booths, one of each kind, which are visited in any order.
+fn plan_of(visits: [(Preference, u8)]) -> Plan {
+  booths = List.filled_by(3, k => Booth {
+    kind: plan.Kind.all[k],
+    preference: visits.get(k)?.0 else :barest,
+  })
+
+  steps = visits.map(visit => Step { booth: visit.1 % 3, work: 1 + Int(visit.1) % 7 })
+  Plan { booths, steps, pour_rate: 160 }
+}
+
+test "no pencil is in two places, whatever is done to the factory" (events: List<Event>) {
+  var factory = open(there_and_back(:newest_coat, :biggest_heap))
+  for event in events {
+    match event {
+      :run(seconds) => run(edit factory, seconds)
+      :tip(pencils) => factory.tip(pencils)
+      :replan(visits) => factory.replan(plan_of(visits), List.filled(visits.size + 1, 3))
+    }
+  }
+
+  serials = factory.lanes.flat_map(lane => (lane.riding + lane.waiting).map(it => it.serial))
+  expect Set.of(serials).size == factory.poured - factory.shipped - factory.swept
+}
