@@ -1,0 +1,128 @@
+// Finds a way across the floor for each belt. Belts go round machines and keep to cells of their
+// own, and cross each other only where that saves a long detour.
+import ./design { Design, apron }
+import ./grid { Cell, Heading, Place, columns, rows }
+
+// What a belt pays for each cell, and on top of that for a turn or for being in something's way.
+// Nothing is forbidden, so there's always a way, however crowded the floor is.
+const cell_cost = 10
+const turn_cost = 25
+const crossing_cost = 70
+const sharing_cost = 600
+const machine_cost = 2000
+
+// What lies in a cell. A belt that's `across` runs east or west, and one that's `down` doesn't.
+type Ground = clear | across | down | corner | machine
+
+// Returns each belt's cells, from the middle of one stop to the middle of the next.
+pub fn route(design: Design) -> List<List<Cell>> {
+  stops = design.stops()
+  var ground = bare_ground(design), belts = List.filled(stops.size - 1, List<Cell>())
+
+  // The short belts are laid first, so that the long ones wrap neatly around them.
+  order = List
+    .filled_by(belts.size, belt => belt)
+    .sorted_by(belt => stops[belt].cell.distance_to(stops[belt + 1].cell))
+  for belt in order {
+    belts[belt] = find_way(ground, stops[belt], stops[belt + 1])
+    lay(edit ground, belts[belt])
+  }
+
+  belts
+}
+
+fn index_of(cell: Cell) -> Int { cell.y * columns + cell.x }
+
+// The floor with its machines, and their aprons set aside.
+fn bare_ground(design: Design) -> List<Ground> {
+  var ground = List.filled(columns * rows, Ground.clear)
+  for stop in design.stops() {
+    for along in -apron..=apron {
+      ground[index_of(stop.cell.toward(stop.heading, along))] = :corner
+    }
+  }
+
+  for machine in design.machines() {
+    for cell in design.footprint(machine).body().cells() { ground[index_of(cell)] = :machine }
+  }
+
+  ground
+}
+
+fn lay(edit ground: [Ground], belt: [Cell]) {
+  for k in 1..belt.size - 1 {
+    edit here = ground[index_of(belt[k])]
+    if here == :machine { continue }
+    here = if here != :clear {
+      :corner
+    } else if belt[k - 1].y == belt[k + 1].y {
+      :across
+    } else if belt[k - 1].x == belt[k + 1].x {
+      :down
+    } else {
+      :corner
+    }
+  }
+}
+
+table toll(ground: Ground, heading: Heading) -> Int {
+  :clear   | _                => 0
+  :across  | :north or :south => crossing_cost
+  :down    | :east or :west   => crossing_cost
+  :machine | _                => machine_cost
+  _        | _                => sharing_cost
+}
+
+// A way that the search has found to a place. `came_from` is the key of the place before, and
+// `estimate` is the least that a whole belt could cost if it began this way.
+data Lead { at: Place, came_from: Int, cost: Int, estimate: Int }
+
+fn key_of(at: Place) -> Int { index_of(at.cell) * 4 + Int(at.heading) }
+
+fn is_cheaper(a: Lead, b: Lead) -> Bool { a.estimate < b.estimate }
+
+// An A* search, from the end of one apron to the start of the other.
+fn find_way(ground: [Ground], from: Place, to: Place) -> List<Cell> {
+  start = Place { ..from, cell: from.cell.toward(from.heading, apron) }
+  goal = Place { ..to, cell: to.cell.toward(to.heading, 1 - apron) }
+  var settled = List<Lead?>.filled(ground.size * 4, none), leads = Heap<Lead>()
+  leads.push(Lead { at: start, came_from: key_of(start), cost: 0, estimate: 0 }, is_cheaper)
+  while settled[key_of(goal)] is none {
+    lead = leads.pop(is_cheaper) else panic("a belt can reach every cell")
+    if settled[key_of(lead.at)] is not none { continue }
+    settled[key_of(lead.at)] = lead
+    for heading in [lead.at.heading, lead.at.heading.left(), lead.at.heading.right()] {
+      if lead.extended(ground, heading, goal.cell) is some(next) { leads.push(next, is_cheaper) }
+    }
+  }
+
+  straight_from(from) + trace_back(settled, goal) + straight_from(goal)[1..]
+}
+
+fn Lead.extended(self, ground: [Ground], heading: Heading, goal: Cell) -> Lead? {
+  cell = @at.cell.toward(heading)
+  if not cell.is_on_floor() { return none }
+  turning = if heading == @at.heading { 0 } else { turn_cost }
+  cost = @cost + cell_cost + turning + toll(ground[index_of(cell)], heading)
+  Lead {
+    at: Place { cell, heading },
+    came_from: key_of(@at),
+    cost,
+    estimate: cost + cell.distance_to(goal) * cell_cost,
+  }
+}
+
+fn straight_from(at: Place) -> List<Cell> {
+  List.filled_by(apron, along => at.cell.toward(at.heading, along))
+}
+
+fn trace_back(settled: [Lead?], goal: Place) -> List<Cell> {
+  var cells = List<Cell>(), key = key_of(goal)
+  while settled[key] is some(lead) {
+    cells.push(lead.at.cell)
+    if lead.came_from == key { break }
+    key = lead.came_from
+  }
+
+  cells.reversed()
+}

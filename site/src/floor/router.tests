@@ -1,0 +1,34 @@
+import ./design { sample }
+import ./grid { place }
+
+fn is_joined(belt: [Cell], from: Place, to: Place) -> Bool {
+  for k in 1..belt.size {
+    if belt[k - 1].distance_to(belt[k]) != 1 { return false }
+    if k > 1 and belt[k - 2] == belt[k] { return false }
+  }
+
+  belt[..2] == [from.cell, from.cell.toward(from.heading)]
+    and belt[belt.size - 2..] == [to.cell.toward(to.heading, -1), to.cell]
+}
+
+test "a belt between two slots in a row is straight" {
+  expect route(sample())[0] == List.filled_by(20, k => Cell { x: 5 + k, y: 7 })
+}
+
+test "the belts of a spiral wrap around each other, and never share a cell" {
+  cells = route(sample()).flat_map(belt => belt[1..])
+  expect Set.of(cells).size == cells.size
+}
+
+test "a belt goes round a machine that's in its way" {
+  blocked = sample(dryer: place(14, 7, :north))
+  body = blocked.footprint(:booth(1)).body()
+  expect not route(blocked)[0].any(cell => body.has(cell))
+}
+
+test "every belt joins its two stops, wherever a booth stands" (x: u8, y: u8, heading: Heading) {
+  moved = sample(dryer: place(Int(x) % columns, Int(y) % rows, heading))
+  if not moved.has_room() { return }
+  stops = moved.stops()
+  for k, belt in route(moved) { expect is_joined(belt, stops[k], stops[k + 1]) }
+}
