@@ -1,0 +1,22 @@
+// Draws the whole world, from the floor up.
+import browser
+import graphics { Frame }
+import shading { Camera2d }
+import ../world { World, seconds_per_second }
+import ./belts
+import ./ground
+import ./ink { Ink }
+
+// The shaders' clock starts over after this many of the factory's seconds, to keep it precise.
+const clock_period = 2_736_000
+
+pub fn draw(canvas: HTMLCanvasElement, world: World, visible: Camera2d) {
+  frame = Frame.new(canvas)
+  seconds = F64(world.factory.now % clock_period) + world.spare
+  ink = Ink { pixel: visible.size.y / F32(frame.height), time: F32(seconds / seconds_per_second) }
+  frame.render_to_screen(ground.outside, (edit pass) => {
+    pass.camera = visible
+    ground.draw(edit pass, ink)
+    belts.draw(edit pass, world, ink)
+  })
+}
