@@ -35,3 +35,15 @@ test "belts run over a concrete floor, and round its corners" {
   expect is_rubber(color_at(tab, 30, 5)) and is_rubber(color_at(tab, 46, 16))
   expect is_rubber(color_at(tab, 45.56, 5.44)) and is_concrete(color_at(tab, 46.2, 4.8))
 }
+
+fn is_green(it: TestColor) -> Bool { it.g > it.r + 50 and it.g > it.b + 20 }
+fn is_blue(it: TestColor) -> Bool { it.b > it.r + 100 and it.b > it.g + 40 }
+fn is_brick(it: TestColor) -> Bool { it.r > it.g + 70 and it.g > it.b > 40 }
+
+test "each kind of booth stands in its place, in its own color" {
+  set_time_limit(2m)
+  tab = open_factory()
+  expect is_green(color_at(tab, 14.3, 4.2))
+  expect is_blue(color_at(tab, 36.3, 4.2))
+  expect is_brick(color_at(tab, 26.7, 27.8))
+}

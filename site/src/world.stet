@@ -3,6 +3,7 @@ import ./floor/design { Design }
 import ./floor/router
 import ./floor/track { Track }
 import ./lessons { Lesson }
+import ./motion { Motion }
 import ./rules/factory { Factory }
 import ./rules/plan { seconds_per_hour }
 
@@ -18,12 +19,14 @@ pub type World {
   pub readonly design: Design,
   pub readonly tracks: List<Track>,
   pub readonly factory: Factory,
+  pub readonly motion: Motion,
   pub readonly spare: F64 = 0.0,
 }
 
 pub fn World.new(design: Design) -> World {
   tracks = tracks_for(design)
-  World { design, tracks, factory: Factory(design.plan, tracks.map(it => it.travel_seconds())) }
+  factory = Factory(design.plan, tracks.map(it => it.travel_seconds()))
+  World { design, tracks, factory, motion: Motion(factory) }
 }
 
 // A lesson as it opens, some hours after a barrow of cedar upset it.
@@ -45,4 +48,6 @@ pub fn World.advance(edit self, seconds: F64) {
     @factory.tick()
     @spare -= 1.0
   }
+
+  @motion.follow(@factory, F32(seconds))
 }

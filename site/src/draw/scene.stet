@@ -4,6 +4,7 @@ import graphics { Frame }
 import shading { Camera2d }
 import ../world { World, seconds_per_second }
 import ./belts
+import ./booths
 import ./ground
 import ./ink { Ink }
 
@@ -18,5 +19,6 @@ pub fn draw(canvas: HTMLCanvasElement, world: World, visible: Camera2d) {
     pass.camera = visible
     ground.draw(edit pass, ink)
     belts.draw(edit pass, world, ink)
+    booths.draw(edit pass, world, ink)
   })
 }
