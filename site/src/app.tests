@@ -32,8 +32,10 @@ test "belts run over a concrete floor, and round its corners" {
   set_time_limit(2m)
   tab = open_factory()
   expect is_concrete(color_at(tab, 26, 2)) and is_concrete(color_at(tab, 21, 14))
-  expect is_rubber(color_at(tab, 30, 5)) and is_rubber(color_at(tab, 46, 16))
-  expect is_rubber(color_at(tab, 45.56, 5.44)) and is_concrete(color_at(tab, 46.2, 4.8))
+
+  // No pencil has reached the innermost lap yet.
+  expect is_rubber(color_at(tab, 30, 11)) and is_rubber(color_at(tab, 40, 16))
+  expect is_rubber(color_at(tab, 39.56, 20.56)) and is_concrete(color_at(tab, 38.9, 19.9))
 }
 
 fn is_green(it: TestColor) -> Bool { it.g > it.r + 50 and it.g > it.b + 20 }
@@ -46,4 +48,42 @@ test "each kind of booth stands in its place, in its own color" {
   expect is_green(color_at(tab, 14.3, 4.2))
   expect is_blue(color_at(tab, 36.3, 4.2))
   expect is_brick(color_at(tab, 26.7, 27.8))
+}
+
+// Runs the factory without drawing it, and then draws a frame.
+fn skip(tab: BrowserTab, time: Duration) {
+  tab.set_gpu_drawing(false)
+  tab.set_frame_rate(10)
+  wait(time)
+  tab.set_gpu_drawing(true)
+  wait(100ms)
+}
+
+// The colors at 25 points of a square of floor, which is two cells wide.
+fn patch(tab: BrowserTab, x: F32, y: F32) -> List<TestColor> {
+  List.filled_by(25, k => color_at(tab, x + F32(k % 5 - 2) / 2, y + F32(k / 5 - 2) / 2))
+}
+
+// The colors at 25 points of a belt that runs across the floor.
+fn stretch(tab: BrowserTab, x: F32, y: F32) -> List<TestColor> {
+  List.filled_by(25, k => color_at(tab, x + F32(k) / 4, y + F32(k % 3 - 1) * 0.12))
+}
+
+fn is_cedar(it: TestColor) -> Bool { it.r > it.g + 25 and it.g > it.b + 15 and it.b > it.r / 3 }
+fn is_cream(it: TestColor) -> Bool { it.r > 190 and it.r - it.g < 15 and 20 < it.g - it.b < 70 }
+fn is_deep_yellow(it: TestColor) -> Bool { it.r > it.g > 110 and it.b < it.g / 2 }
+
+test "pencils ride in as bare cedar, deepen coat by coat, and heap up behind a booth" {
+  set_time_limit(2m)
+  tab = open_factory()
+  expect stretch(tab, 6, 5).count(is_cedar) >= 4
+  expect stretch(tab, 33, 27).count(is_cream) >= 4
+  expect stretch(tab, 33, 23).count(is_deep_yellow) >= 4
+  expect patch(tab, 11, 11).count(is_deep_yellow) >= 12
+  expect patch(tab, 32, 14).all(is_concrete)
+
+  // Ten hours on, the heap has sloshed over to the paint booth.
+  skip(tab, 100s)
+  expect patch(tab, 11, 11).count(is_deep_yellow) == 0
+  expect patch(tab, 33, 13).count(is_deep_yellow) >= 12
 }

@@ -3,7 +3,7 @@ import shading { Rgb, Rgba, Vec2, black, saturate, smoothstep, srgb, vec2 }
 
 // Bare cedar, and then a pencil after each of its seven coats.
 pub const coat_colors: [u32; 8] = [
-  0xd79b72, 0xfcf5d2, 0xfcee9e, 0xfde468, 0xfdd535, 0xfbc012, 0xf7a804, 0xf08c00,
+  0xd39a70, 0xfaf2c4, 0xfbec98, 0xfce468, 0xfdd83a, 0xfcc718, 0xf9b406, 0xf49f00,
 ]
 
 pub fn yellow(coats: Size) -> Rgb { srgb(coat_colors[coats]) }

@@ -7,6 +7,8 @@ import ./belts
 import ./booths
 import ./ground
 import ./ink { Ink }
+import ./pencils
+import ./traffic
 
 // The shaders' clock starts over after this many of the factory's seconds, to keep it precise.
 const clock_period = 2_736_000
@@ -19,6 +21,7 @@ pub fn draw(canvas: HTMLCanvasElement, world: World, visible: Camera2d) {
     pass.camera = visible
     ground.draw(edit pass, ink)
     belts.draw(edit pass, world, ink)
+    pencils.draw(edit pass, traffic.riding(world) + traffic.waiting(world), ink)
     booths.draw(edit pass, world, ink)
   })
 }
