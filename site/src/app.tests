@@ -87,3 +87,12 @@ test "pencils ride in as bare cedar, deepen coat by coat, and heap up behind a b
   expect patch(tab, 11, 11).count(is_deep_yellow) == 0
   expect patch(tab, 33, 13).count(is_deep_yellow) >= 12
 }
+
+test "the hopper is full of cedar, and the crate fills with finished pencils" {
+  set_time_limit(2m)
+  tab = open_factory()
+  expect patch(tab, 3, 5).count(is_cedar) >= 10
+  expect patch(tab, 26, 16).all(color => color.r < 100)
+  skip(tab, 100s)
+  expect patch(tab, 26, 16).count(is_deep_yellow) >= 8
+}

@@ -4,6 +4,7 @@ import graphics { Frame }
 import shading { Camera2d }
 import ../world { World, seconds_per_second }
 import ./belts
+import ./bins
 import ./booths
 import ./ground
 import ./ink { Ink }
@@ -23,5 +24,6 @@ pub fn draw(canvas: HTMLCanvasElement, world: World, visible: Camera2d) {
     belts.draw(edit pass, world, ink)
     pencils.draw(edit pass, traffic.riding(world) + traffic.waiting(world), ink)
     booths.draw(edit pass, world, ink)
+    bins.draw(edit pass, world, ink)
   })
 }
