@@ -80,7 +80,7 @@ test "pencils ride in as bare cedar, deepen coat by coat, and heap up behind a b
   expect stretch(tab, 33, 27).count(is_cream) >= 4
   expect stretch(tab, 33, 23).count(is_deep_yellow) >= 4
   expect patch(tab, 11, 11).count(is_deep_yellow) >= 12
-  expect patch(tab, 32, 14).all(is_concrete)
+  expect patch(tab, 33, 13).count(is_deep_yellow) == 0
 
   // Ten hours on, the heap has sloshed over to the paint booth.
   skip(tab, 100s)
@@ -95,4 +95,13 @@ test "the hopper is full of cedar, and the crate fills with finished pencils" {
   expect patch(tab, 26, 16).all(color => color.r < 100)
   skip(tab, 100s)
   expect patch(tab, 26, 16).count(is_deep_yellow) >= 8
+}
+
+fn is_stain(it: TestColor) -> Bool { it.b > it.r > it.g }
+
+test "the floor is stained around a booth that has starved" {
+  set_time_limit(2m)
+  tab = open_factory()
+  expect is_stain(color_at(tab, 37, 13.5)) and is_stain(color_at(tab, 37, 2.8))
+  expect is_concrete(color_at(tab, 48, 2))
 }

@@ -1,10 +1,12 @@
 // A factory that's running on a floor, in the viewer's time.
 import ./floor/design { Design }
 import ./floor/router
+import ./floor/stains { Stains }
 import ./floor/track { Track }
 import ./lessons { Lesson }
 import ./motion { Motion }
 import ./rules/factory { Factory }
+import ./rules/hunger { Hunger }
 import ./rules/plan { seconds_per_hour }
 
 // At the usual speed, an hour in the factory takes ten of the viewer's seconds.
@@ -19,14 +21,16 @@ pub type World {
   pub readonly design: Design,
   pub readonly tracks: List<Track>,
   pub readonly factory: Factory,
+  hunger: Hunger,
   pub readonly motion: Motion,
+  pub readonly stains: Stains = Stains(),
   pub readonly spare: F64 = 0.0,
 }
 
 pub fn World.new(design: Design) -> World {
   tracks = tracks_for(design)
   factory = Factory(design.plan, tracks.map(it => it.travel_seconds()))
-  World { design, tracks, factory, motion: Motion(factory) }
+  World { design, tracks, factory, hunger: Hunger(factory), motion: Motion(factory) }
 }
 
 // A lesson as it opens, some hours after a barrow of cedar upset it.
@@ -46,8 +50,15 @@ pub fn World.advance(edit self, seconds: F64) {
   @spare += seconds
   while @spare >= 1.0 {
     @factory.tick()
+    @hunger.watch(@factory)
     @spare -= 1.0
   }
 
   @motion.follow(@factory, F32(seconds))
+  @stains.soak(
+    @starved_booths().map(booth => @design.footprint(:booth(booth)).body()),
+    F32(seconds),
+  )
 }
+
+pub fn World.starved_booths(self) -> List<Size> { @hunger.starved_booths(@factory) }

@@ -39,7 +39,8 @@ fn Bin.cedar(self, world: World, time: F32) -> List<Stick> {
   shake: F32 = if factory.tipped > 0 { 0.12 } else { F32(factory.plan.pour_rate) * 0.0002 }
   count = 46 + min(factory.tipped / 3, 110)
   List.filled_by(count, k => {
-    spread = vec2(jitter(k, 1) - 0.5, jitter(k, 2) - 0.5) * (vec2(1.8, 2) + F32(max(k - 46, 0)) / 70)
+    spread =
+      vec2(jitter(k, 1) - 0.5, jitter(k, 2) - 0.5) * (vec2(1.8, 2) + F32(max(k - 46, 0)) / 70)
     turn = (jitter(k, 3) - 0.5) * (0.5 + F32(k) / 90) + sin(time * 19 + F32(k)) * shake
     Stick {
       pose: Pose { at: @at + spread.rotate(@heading), heading: @heading.rotate(direction(turn)) },

@@ -81,7 +81,7 @@ fn housings(world: World) -> List<Housing> {
       head: world.motion.heads[booth],
       color: srgb(enamel(plan.booths[booth].kind)),
       is_overloaded: plan.is_overloaded(booth),
-      is_starved: world.factory.is_starved(booth),
+      is_starved: world.starved_booths().has(booth),
     }
   })
 }

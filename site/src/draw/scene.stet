@@ -5,6 +5,7 @@ import shading { Camera2d }
 import ../world { World, seconds_per_second }
 import ./belts
 import ./bins
+import ./blots
 import ./booths
 import ./ground
 import ./ink { Ink }
@@ -21,6 +22,7 @@ pub fn draw(canvas: HTMLCanvasElement, world: World, visible: Camera2d) {
   frame.render_to_screen(ground.outside, (edit pass) => {
     pass.camera = visible
     ground.draw(edit pass, ink)
+    blots.draw(edit pass, world.stains.all, ink)
     belts.draw(edit pass, world, ink)
     pencils.draw(edit pass, traffic.riding(world) + traffic.waiting(world), ink)
     booths.draw(edit pass, world, ink)

@@ -5,6 +5,10 @@ import shading { Vec2, vec2 }
 pub const columns = 52
 pub const rows = 32
 
+pub fn has_point(at: Vec2) -> Bool {
+  -0.5 <= at.x <= F32(columns) - 0.5 and -0.5 <= at.y <= F32(rows) - 0.5
+}
+
 pub data Cell { x: Int, y: Int }
 
 pub table Heading | dx: Int | dy: Int {

@@ -8,9 +8,6 @@ import ./preference { Time }
 // The hopper holds back while there are this many pencils on the floor.
 pub const floor_capacity = 5000
 
-// A booth with nothing to do is starved once it has stood for this many seconds.
-const patience = 120
-
 // The last piece of work that a booth took.
 pub data Job { step: Size = 0, ends_at: Time }
 
@@ -56,10 +53,10 @@ pub fn Factory.on_floor(self) -> Int {
 
 pub fn Factory.is_free(self, booth: Size) -> Bool { @jobs[booth].ends_at <= @now }
 
-// Whether a booth has stood idle for a while, though there are pencils that still need it.
-pub fn Factory.is_starved(self, booth: Size) -> Bool {
+// Whether any pencil on the floor has yet to visit a booth.
+pub fn Factory.is_needed(self, booth: Size) -> Bool {
   last_visit = @plan.steps.find_last_where(step => step.booth == booth) else return false
-  @now - @jobs[booth].ends_at >= patience and @lanes[..=last_visit].any(lane => lane.count() > 0)
+  @lanes[..=last_visit].any(lane => lane.count() > 0)
 }
 
 // Changes the plan while the factory runs. A pencil carries on if its history is how the new recipe

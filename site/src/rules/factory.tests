@@ -3,7 +3,7 @@ import ./preference { Preference }
 
 // Lu and Kumar's line, which goes to a paint booth, twice to a dryer, and back. At 100 pencils an
 // hour, each booth has work for five sixths of its time.
-fn there_and_back(painter: Preference, dryer: Preference, pour_rate: PourRate = 100) -> Plan {
+pub fn there_and_back(painter: Preference, dryer: Preference, pour_rate: PourRate = 100) -> Plan {
   Plan {
     booths: [
       Booth { kind: :paint, preference: painter },
@@ -54,17 +54,6 @@ test "a line chokes though both booths have time to spare, and other preferences
   expect not choked.plan.is_overloaded(0) and not choked.plan.is_overloaded(1)
   expect choked.on_floor() > 300
   expect calm.on_floor() < 6
-}
-
-test "a booth is starved only after a while, and only if a pencil still needs it" {
-  var factory = Factory(there_and_back(:barest, :barest, pour_rate: 0), [10, 300, 10, 10, 900])
-  factory.tip(1)
-  run(edit factory, 119)
-  expect not factory.is_starved(1)
-  run(edit factory, 1)
-  expect factory.is_starved(1)
-  run(edit factory, 700)
-  expect factory.on_floor() == 1 and not factory.is_starved(0) and not factory.is_starved(1)
 }
 
 test "the hopper holds back when the floor is full" {

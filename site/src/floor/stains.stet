@@ -1,0 +1,38 @@
+// The floor remembers where booths have stood starved. A stain stays put if its booth is moved.
+import shading { ln }
+import ../rules/plan { seconds_per_hour }
+import ./grid { Area }
+
+// Past this many, a new stain takes the place of the faintest.
+const most_stains = 40
+
+// `seconds` is how long a booth has starved on just this spot, and it's wet if one is starving now.
+pub data Stain { under: Area, seconds: F32, is_wet: Bool }
+
+// How far a stain has crept out from under its booth. It slows down, so it never covers the floor.
+pub fn Stain.reach(self) -> F32 { 1.5 * ln(1 + @seconds / F32(seconds_per_hour) * 1.5) }
+
+pub type Stains { pub readonly all: List<Stain> = [] }
+
+pub fn Stains.new() -> Stains { Stains {} }
+
+// `starved` has the floor under each booth that's starving.
+pub fn Stains.soak(edit self, starved: [Area], seconds: F32) {
+  for edit stain in @all { stain.is_wet = false }
+  for under in starved { @drip(under, seconds) }
+}
+
+fn Stains.drip(edit self, under: Area, seconds: F32) {
+  if edit @all.first_where(stain => stain.under == under) is some(stain) {
+    stain.seconds += seconds
+    stain.is_wet = true
+    return
+  }
+
+  if @all.size == most_stains {
+    @all.sort_by(stain => -stain.seconds)
+    _ = @all.pop()
+  }
+
+  @all.push(Stain { under, seconds, is_wet: true })
+}

@@ -1,0 +1,33 @@
+// Which booths are starved. Every booth with time to spare has idle moments, and a starved one may
+// still get a scrap of work, so this goes by how its last several minutes were spent.
+import ./factory { Factory }
+
+// An idle second adds one to a booth's hunger, and a second of work takes away two. So hunger only
+// builds up while a booth is idle for more than two thirds of its time.
+const relief = 2
+const starving = 240
+const most_hunger = 360
+
+pub type Hunger { levels: List<Int> }
+
+pub fn Hunger.new(factory: Factory) -> Hunger {
+  Hunger { levels: List.filled(factory.jobs.size, 0) }
+}
+
+// Call this after each of the factory's seconds.
+pub fn Hunger.watch(edit self, factory: Factory) {
+  for booth in 0..@levels.size {
+    change = if factory.is_free(booth) { 1 } else { -relief }
+    @levels[booth] = (@levels[booth] + change).clamp(0, most_hunger)
+  }
+}
+
+// A booth that no pencil needs is just resting.
+pub fn Hunger.starved_booths(self, factory: Factory) -> List<Size> {
+  var starved = List<Size>()
+  for booth, level in @levels {
+    if level >= starving and factory.is_needed(booth) { starved.push(booth) }
+  }
+
+  starved
+}
