@@ -31,11 +31,11 @@ fn is_rubber(it: TestColor) -> Bool { it.r < it.b < 70 }
 test "belts run over a concrete floor, and round its corners" {
   set_time_limit(2m)
   tab = open_factory()
-  expect is_concrete(color_at(tab, 26, 2)) and is_concrete(color_at(tab, 21, 14))
+  expect is_concrete(color_at(tab, 26, 2)) and is_concrete(color_at(tab, 31, 14))
 
-  // No pencil has reached the innermost lap yet.
-  expect is_rubber(color_at(tab, 30, 11)) and is_rubber(color_at(tab, 40, 16))
-  expect is_rubber(color_at(tab, 39.56, 20.56)) and is_concrete(color_at(tab, 38.9, 19.9))
+  // The outermost lap is empty just now.
+  expect is_rubber(color_at(tab, 25, 5)) and is_rubber(color_at(tab, 46, 16))
+  expect is_rubber(color_at(tab, 45.56, 26.56)) and is_concrete(color_at(tab, 46.4, 27.1))
 }
 
 fn is_green(it: TestColor) -> Bool { it.g > it.r + 50 and it.g > it.b + 20 }
@@ -76,24 +76,23 @@ fn is_deep_yellow(it: TestColor) -> Bool { it.r > it.g > 110 and it.b < it.g / 2
 test "pencils ride in as bare cedar, deepen coat by coat, and heap up behind a booth" {
   set_time_limit(2m)
   tab = open_factory()
-  expect stretch(tab, 6, 5).count(is_cedar) >= 4
-  expect stretch(tab, 33, 27).count(is_cream) >= 4
-  expect stretch(tab, 33, 23).count(is_deep_yellow) >= 4
-  expect patch(tab, 11, 11).count(is_deep_yellow) >= 12
-  expect patch(tab, 33, 13).count(is_deep_yellow) == 0
+  expect stretch(tab, 20, 11).count(is_deep_yellow) >= 8
+  expect patch(tab, 11, 13).count(is_deep_yellow) >= 12
+  expect patch(tab, 33, 3).count(is_cedar) >= 8
+  expect patch(tab, 31, 19).count(is_deep_yellow) == 0
 
-  // Ten hours on, the heap has sloshed over to the paint booth.
-  skip(tab, 100s)
-  expect patch(tab, 11, 11).count(is_deep_yellow) == 0
-  expect patch(tab, 33, 13).count(is_deep_yellow) >= 12
+  // Two hours on, the heap has sloshed from the sander to the dryer.
+  skip(tab, 20s)
+  expect patch(tab, 11, 13).count(is_deep_yellow) == 0
+  expect patch(tab, 31, 19).count(is_deep_yellow) >= 12
+  expect stretch(tab, 20, 5).count(is_cedar) >= 4
+  expect stretch(tab, 14, 27).count(is_cream) >= 4
 }
 
-test "the hopper is full of cedar, and the crate fills with finished pencils" {
+test "the hopper is full of cedar, and the crate has finished pencils" {
   set_time_limit(2m)
   tab = open_factory()
   expect patch(tab, 3, 5).count(is_cedar) >= 10
-  expect patch(tab, 26, 16).all(color => color.r < 100)
-  skip(tab, 100s)
   expect patch(tab, 26, 16).count(is_deep_yellow) >= 8
 }
 

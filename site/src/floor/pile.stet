@@ -21,10 +21,10 @@ pub fn Pile.at_step(design: Design, step: Size) -> Pile {
   }
 }
 
-pub fn radius(count: Size) -> F32 { 0.18 * sqrt(F32(count)) }
+pub fn radius(count: Size) -> F32 { 0.25 * sqrt(F32(count)) }
 
 pub fn Pile.center(self, count: Size) -> Vec2 {
-  inside_walls(@mouth + vec2(-0.72, @lean * 0.55).rotate(@heading) * radius(count))
+  inside_walls(@mouth + vec2(-0.72, @lean * 0.8).rotate(@heading) * radius(count))
 }
 
 // Each pencil lands anywhere on the heap as it then was, which piles them deepest near the mouth.

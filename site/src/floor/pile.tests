@@ -4,7 +4,7 @@ import ./grid
 test "a heap lies behind its slot, and spreads as it grows" {
   pile = Pile.at_step(sample(), 2)
   expect pile.spot(0).at.x.round() == 22 and pile.spot(0).at.y.round() == 8
-  expect List.filled_by(20, k => pile.spot(k).at.x).all(x => 20 < x < 22.1)
+  expect List.filled_by(20, k => pile.spot(k).at.x).all(x => 19.5 < x < 22.1)
   expect List.filled_by(1000, k => pile.spot(k).at.x).count(x => x < 18) > 200
 }
 

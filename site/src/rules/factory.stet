@@ -51,6 +51,8 @@ pub fn Factory.on_floor(self) -> Int {
   @lanes.sum(lane => lane.count())
 }
 
+pub fn Factory.waiting(self) -> Int { @lanes.sum(lane => lane.waiting.size) }
+
 pub fn Factory.is_free(self, booth: Size) -> Bool { @jobs[booth].ends_at <= @now }
 
 // Whether any pencil on the floor has yet to visit a booth.
