@@ -43,6 +43,18 @@ pub fn World.of(lesson: Lesson) -> World {
 
 fn tracks_for(design: Design) -> List<Track> { router.route(design).map(cells => Track(cells)) }
 
+// The factory goes on running, with whichever of its pencils suit the new design.
+pub fn World.redesign(edit self, design: Design) {
+  is_moved = not design.is_laid_out_as(@design)
+  if is_moved { @tracks = tracks_for(design) }
+  @factory.replan(design.plan, @tracks.map(it => it.travel_seconds()))
+  if design.places.size != @design.places.size { @hunger = Hunger(@factory) }
+  if is_moved { @motion = Motion(@factory) }
+  @design = design
+}
+
+pub fn World.mop(edit self) { @stains = Stains() }
+
 pub fn World.tip_barrow(edit self) { @factory.tip(barrow) }
 
 // `seconds` are the factory's.

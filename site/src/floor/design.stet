@@ -43,6 +43,8 @@ pub fn Design.footprint(self, machine: Machine) -> Footprint {
   }
 }
 
+pub fn Design.place_of(self, machine: Machine) -> Place { @footprint(machine).place }
+
 pub fn Design.machine_at(self, cell: Cell) -> Machine? {
   @machines().first_where(machine => @footprint(machine).body().has(cell))
 }
@@ -56,6 +58,11 @@ pub fn Design.slot_of(self, step: Size) -> Place {
 // Every place that a pencil passes, from the hopper to the crate. A belt joins each to the next.
 pub fn Design.stops(self) -> List<Place> {
   [@hopper] + List.filled_by(@plan.steps.size, step => @slot_of(step)) + [@crate]
+}
+
+// Whether two designs need just the same belts.
+pub fn Design.is_laid_out_as(self, other: Design) -> Bool {
+  @stops() == other.stops() and @places == other.places
 }
 
 // Whether every machine is inside the walls, and clear of the others.

@@ -62,6 +62,11 @@ pub fn Area.has(self, cell: Cell) -> Bool { @overlaps(Area { first: cell, last: 
 pub fn Area.is_on_floor(self) -> Bool { @first.is_on_floor() and @last.is_on_floor() }
 pub fn Area.center(self) -> Vec2 { (@first.center() + @last.center()) / 2 }
 
+// How many cells away the area is, counting a diagonal as one.
+pub fn Area.gap_to(self, cell: Cell) -> Int {
+  max(max(@first.x - cell.x, cell.x - @last.x), max(@first.y - cell.y, cell.y - @last.y))
+}
+
 pub fn Area.cells(self) -> List<Cell> {
   var cells = List<Cell>()
   for y in @first.y..=@last.y {

@@ -1,0 +1,128 @@
+// The changes that a student can make to a design. One that can't be built is refused.
+import ../rules/plan { Booth, Kind, Plan, PourRate, Step, Work, coats_in, most_coats }
+import ../rules/preference { Preference }
+import ./design { Design, Machine }
+import ./grid { Area, Cell, Place, columns, rows }
+
+const most_booths = 9
+const most_visits = 7
+const most_steps = 28
+
+// The seconds that a new step takes.
+const usual_work: Work = 4
+
+pub type Edit =
+  | pour(PourRate)
+  | prefer(booth: Size, preference: Preference)
+  | order_visits(booth: Size, steps: List<Size>)
+  | set_work(step: Size, work: Work)
+  | move(machine: Machine, to: Cell)
+  | turn(Machine)
+  | add_booth(Kind)
+  | remove_booth(Size)
+  | add_step(Size)
+  | divert(belt: Size, booth: Size)
+  | remove_step(Size)
+  | clear_route
+
+pub table Refusal | reason: Str {
+  no_room         | "There isn't room for that. Machines need some clear floor around them."
+  too_many_coats  | "Seven coats is as yellow as a pencil gets."
+  too_many_visits | "A booth has room for only seven belts."
+  too_many_steps  | "A route can't have more than 28 steps."
+  too_many_booths | "The factory can't afford more than nine booths."
+}
+
+pub fn edited(take design: Design, change: Edit) -> Design fails Refusal {
+  match change {
+    :pour(rate) => design.plan.pour_rate = rate
+    :prefer(booth, preference) => design.plan.booths[booth].preference = preference
+    :order_visits(booth, steps) => order_visits(edit design, booth, steps)
+    :set_work(step, work) => design.plan.steps[step].work = work
+    :move(machine, to) => put(edit design, machine, Place { ..design.place_of(machine), cell: to })
+    :turn(machine) => turn(edit design, machine)
+    :add_booth(kind) => design = with_booth(design, kind)
+    :remove_booth(booth) => design = without_booth(design, booth)
+    :add_step(booth) => insert_step(edit design, design.plan.steps.size, booth)
+    :divert(belt, booth) => divert(edit design, belt, booth)
+    :remove_step(step) => _ = design.plan.steps.remove(step)
+    :clear_route => design.plan.steps.clear()
+  }
+
+  inspect(design)
+  design
+}
+
+fn inspect(design: Design) fails Refusal {
+  plan = design.plan
+  if plan.booths.size > most_booths { fail Refusal.too_many_booths }
+  if plan.steps.size > most_steps { fail Refusal.too_many_steps }
+  if coats_in(plan.recipe()) > most_coats { fail Refusal.too_many_coats }
+  if plan.steps.any(step => plan.visits(step.booth).size > most_visits) {
+    fail Refusal.too_many_visits
+  }
+
+  if not design.has_room() { fail Refusal.no_room }
+}
+
+fn order_visits(edit design: Design, booth: Size, steps: [Size]) {
+  design.plan.booths[booth].preference = :own_order
+  for turn, step in steps { design.plan.steps[step].turn = turn }
+}
+
+fn put(edit design: Design, machine: Machine, place: Place) {
+  match machine {
+    :hopper => design.hopper = place
+    :crate => design.crate = place
+    :booth(booth) => design.places[booth] = place
+  }
+}
+
+fn turn(edit design: Design, machine: Machine) {
+  place = design.place_of(machine)
+  put(edit design, machine, Place { ..place, heading: place.heading.right() })
+}
+
+// A new step comes last in its booth's own order.
+fn insert_step(edit design: Design, position: Size, booth: Size) {
+  turn = (design.plan.steps.map(step => step.turn).max() else 0) + 1
+  design.plan.steps.insert(position, Step { booth, work: usual_work, turn })
+}
+
+// A belt that's led to another booth of the same kind hands its step over. Otherwise that booth is
+// an extra stop on the way.
+fn divert(edit design: Design, belt: Size, booth: Size) {
+  next = design.plan.steps.get(belt)?.booth else booth
+  if next != booth and design.plan.booths[next].kind == design.plan.booths[booth].kind {
+    design.plan.steps[belt].booth = booth
+  } else {
+    insert_step(edit design, belt, booth)
+  }
+}
+
+// A new booth is set down as far as it can be from the other machines.
+fn with_booth(design: Design, kind: Kind) -> Design fails Refusal {
+  taken = design.machines().map(machine => design.footprint(machine).clearance())
+  cell = Area.between(Cell { x: 5, y: 5 }, Cell { x: columns - 6, y: rows - 6 })
+      .cells()
+      .max_by(cell => taken.map(area => area.gap_to(cell)).min() else 0)
+    else fail Refusal.no_room
+  Design {
+    ..design,
+    plan: Plan { ..design.plan, booths: design.plan.booths + [Booth { kind }] },
+    places: design.places + [Place { cell }],
+  }
+}
+
+// The booth's steps go with it, and the later booths move up a number.
+fn without_booth(design: Design, booth: Size) -> Design {
+  plan = design.plan
+  steps = plan.steps
+    .filter(step => step.booth != booth)
+    .map(step => if step.booth > booth { Step { ..step, booth: step.booth - 1 } } else { step })
+  Design {
+    ..design,
+    plan: Plan { ..plan, booths: plan.booths[..booth] + plan.booths[booth + 1..], steps },
+    places: design.places[..booth] + design.places[booth + 1..],
+  }
+}

@@ -1,0 +1,50 @@
+import ./design { sample }
+import ./grid
+
+fn route_of(design: Design) -> List<Size> { design.plan.steps.map(step => step.booth) }
+
+fn after(changes: [Edit]) -> Design {
+  var design = sample()
+  for change in changes { design = edited(design, change) }
+  design
+}
+
+expect route_of(after([:add_step(1)])) == [0, 1, 0, 1, 0, 1]
+expect route_of(after([:remove_step(1)])) == [0, 0, 1, 0]
+expect route_of(after([:clear_route, :add_step(1)])) == [1]
+expect after([:turn(:booth(0))]).places[0] == grid.place(24, 8, :south)
+expect after([:move(:crate, Cell { x: 40, y: 9 })]).crate == grid.place(40, 9, :west)
+
+test "a belt that's led to a booth of the same kind hands over its step" {
+  expect route_of(after([:add_booth(:paint), :divert(2, 2)])) == [0, 1, 2, 1, 0]
+}
+
+test "a belt that's led to any other booth gains a stop" {
+  expect route_of(after([:add_booth(:sander), :divert(2, 2)])) == [0, 1, 2, 0, 1, 0]
+  expect route_of(after([:divert(1, 1)])) == [0, 1, 1, 0, 1, 0]
+  expect route_of(after([:divert(5, 1)])) == [0, 1, 0, 1, 0, 1]
+}
+
+test "removing a booth removes its steps, and keeps the other booths' steps" {
+  design = after([:remove_booth(0)])
+  expect route_of(design) == [0, 0] and design.plan.booths[0].kind == :dryer
+  expect design.places == [grid.place(24, 22, :west)]
+}
+
+test "putting a booth's visits in order makes that its preference" {
+  plan = after([:order_visits(0, [2, 4, 0])]).plan
+  expect plan.booths[0].preference == :own_order
+  expect [2, 4, 0].map(step => plan.steps[step].turn) == [0, 1, 2]
+}
+
+test "what can't be built is refused" {
+  expect after([:move(:hopper, Cell { x: 22, y: 8 })]) fails Refusal.no_room
+  expect after([:move(:hopper, Cell { x: -4, y: 8 })]) fails Refusal.no_room
+
+  roomy: List<Edit> = [:move(:crate, Cell { x: 5, y: 25 })]
+  expect after(roomy + List.filled(4, Edit.add_step(0))).plan.steps.size == 9
+  expect after(roomy + List.filled(5, Edit.add_step(0))) fails Refusal.too_many_coats
+  expect after(roomy + List.filled(6, Edit.add_step(1))) fails Refusal.too_many_visits
+  expect after(List.filled(7, Edit.add_booth(:dryer))).places.size == 9
+  expect after(List.filled(8, Edit.add_booth(:dryer))) fails Refusal.too_many_booths
+}
