@@ -1,6 +1,16 @@
 // Seven Coats of Yellow: a pencil factory that can choke with time to spare.
+import widgets/toasts
+import widgets/tooltips
+import ./ui/panel { Panel }
 import ./ui/stage { Stage }
+import ./ui/toolbar { Toolbar }
 
 view Page() {
-  <main><Stage/></main>
+  <main>
+    <Panel/>
+    <Toolbar/>
+    <Stage/>
+    <toasts.ToastList/>
+    <tooltips.Tooltips/>
+  </main>
 }

@@ -3,6 +3,7 @@ import ./floor/design { Design }
 import ./floor/router
 import ./floor/stains { Stains }
 import ./floor/track { Track }
+import ./history { History }
 import ./lessons { Lesson }
 import ./motion { Motion }
 import ./rules/factory { Factory }
@@ -24,6 +25,7 @@ pub type World {
   hunger: Hunger,
   pub readonly motion: Motion,
   pub readonly stains: Stains = Stains(),
+  pub readonly history: History = History(),
   pub readonly spare: F64 = 0.0,
 }
 
@@ -36,7 +38,7 @@ pub fn World.new(design: Design) -> World {
 // A lesson as it opens, some hours after a barrow of cedar upset it.
 pub fn World.of(lesson: Lesson) -> World {
   var world = World(lesson.design())
-  world.tip_barrow()
+  if lesson.head_start > 0 { world.tip_barrow() }
   for _ in 0..lesson.head_start * 10 { world.advance(F64(seconds_per_hour) / 10.0) }
   world
 }
@@ -63,6 +65,7 @@ pub fn World.advance(edit self, seconds: F64) {
   while @spare >= 1.0 {
     @factory.tick()
     @hunger.watch(@factory)
+    @history.watch(@factory)
     @spare -= 1.0
   }
 

@@ -1,0 +1,30 @@
+// How many pencils have been waiting over the last day and a half, by how many coats they have.
+import ./rules/factory { Factory }
+import ./rules/plan { coats_in, most_coats, seconds_per_hour }
+
+pub const hours_kept = 36
+const samples_per_hour = 8
+pub const most_samples = hours_kept * samples_per_hour
+
+// The pencils that were waiting with no coats, one coat, and so on.
+pub type Sample = [Int; most_coats + 1]
+
+// The oldest sample is first.
+pub type History { pub readonly samples: List<Sample> = [] }
+
+pub fn History.new() -> History { History {} }
+
+// Call this after each of the factory's seconds.
+pub fn History.watch(edit self, factory: Factory) {
+  if factory.now % (seconds_per_hour / samples_per_hour) != 0 { return }
+  var sample: Sample = [0; most_coats + 1]
+  for lane in factory.lanes { sample[coats_in(lane.history)] += lane.waiting.size }
+  if @samples.size == most_samples { _ = @samples.remove(0) }
+  @samples.push(sample)
+}
+
+// The most that have been waiting at once in the last few hours.
+pub fn History.peak(self, hours: Size = hours_kept) -> Int {
+  recent = @samples[max(@samples.size - hours * samples_per_hour, 0)..]
+  recent.map(sample => sample.sum()).max() else 0
+}

@@ -1,0 +1,67 @@
+// The figures that the page shows, all taken at one moment.
+import ./rules/factory { floor_capacity }
+import ./rules/plan { Plan, seconds_per_hour }
+import ./world { World }
+
+// A factory is calm when fewer than this many pencils have been waiting, for some hours on end.
+const many_pencils = 150
+const calm_hours = 4
+
+pub table Mood | title: Str   | detail: Str {
+  overloaded   | "Overloaded" | "A booth is asked for more work than it has time for."
+  choked       | "Choked"     | "The floor is full, though every booth has time to spare."
+  sloshing     | "Sloshing"   | "Pencils are heaping up, though every booth has time to spare."
+  calm         | "Calm"       | "Hardly a pencil has to wait."
+  unrouted     | "No route"   | "The cedar goes straight to the crate."
+}
+
+// `heaps` has the size of each step's heap, and `riding` includes the pencils inside booths.
+pub data Report {
+  clock: Text,
+  mood: Mood,
+  poured: Int,
+  riding: Int,
+  waiting: Int,
+  shipped: Int,
+  swept: Int,
+  heaps: List<Int>,
+  starved: List<Size>,
+}
+
+pub fn Report.new(world: World) -> Report {
+  claim result.poured == result.riding + result.waiting + result.shipped + result.swept
+
+  factory = world.factory
+  Report {
+    clock: clock_at(factory.now),
+    mood: mood_of(world),
+    poured: factory.poured,
+    riding: factory.lanes.sum(lane => lane.riding.size),
+    waiting: factory.waiting(),
+    shipped: factory.shipped,
+    swept: factory.swept,
+    heaps: factory.lanes.map(lane => lane.waiting.size),
+    starved: world.starved_booths(),
+  }
+}
+
+fn mood_of(world: World) -> Mood {
+  plan = world.design.plan
+  if plan.steps.is_empty() { return :unrouted }
+  if plan.steps.any(step => plan.is_overloaded(step.booth)) { return :overloaded }
+  if world.factory.on_floor() > floor_capacity - many_pencils { return :choked }
+  peak = max(world.history.peak(calm_hours), world.factory.waiting())
+  if peak < many_pencils { :calm } else { :sloshing }
+}
+
+fn clock_at(seconds: Int) -> Text {
+  hours = seconds / seconds_per_hour
+  "Day {hours / 24 + 1}, {(hours % 24).zero_pad(2)}:{(seconds / 600 % 6 * 10).zero_pad(2)}"
+}
+
+// A booth has a number only if there are others of its kind.
+pub fn booth_name(plan: Plan, booth: Size) -> Text {
+  kind = plan.booths[booth].kind
+  if plan.booths.count(other => other.kind == kind) == 1 { return kind.title }
+  "{kind.title} {plan.booths[..=booth].count(other => other.kind == kind)}"
+}

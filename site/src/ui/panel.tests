@@ -1,0 +1,36 @@
+// These read the page's words and work its controls. They have no GPU, so the floor isn't drawn.
+import test_tabs { css, open_tab, wait }
+
+with test_tabs
+
+test "the ledger counts an hour's cedar and a barrow" {
+  tab = open_tab("/")
+  tab.type("Lesson", "6. Empty floor")
+  expect tab.texts(css(".ledger dd")) == ["0", "0", "0", "0", "0"]
+  tab.type("Pencils an hour", "0")
+  tab.click("Tip in a barrow of 300")
+  wait(1200ms)
+  expect tab.texts(css(".ledger dd")) == ["300", "0", "0", "0", "300"]
+  wait(9s)
+  expect tab.texts(css(".ledger dd")) == ["0", "0", "300", "0", "300"]
+  expect tab.is_visible("0 an hour")
+}
+
+test "the clock follows the chosen speed" {
+  tab = open_tab("/")
+  expect tab.texts(css(".clock")) == ["Day 1, 12:00"]
+  wait(5400ms)
+  expect tab.texts(css(".clock")) == ["Day 1, 12:30"]
+  tab.click("Pause")
+  wait(5s)
+  expect tab.texts(css(".clock")) == ["Day 1, 12:30"]
+  tab.click("10×")
+  wait(1100ms)
+  expect tab.texts(css(".clock")) == ["Day 1, 13:30"]
+  tab.click("Start over")
+  expect tab.texts(css(".clock")) == ["Day 1, 12:00"]
+}
+
+test "a browser with no GPU is told so" {
+  expect open_tab("/").is_visible("The factory floor needs a browser that has WebGPU.")
+}
