@@ -15,6 +15,16 @@
   background: var(--night);
 }
 
+/* A pencil's color after each coat, as in draw/ink.stet. */
+.coat-0 { --coat: #d39a70; }
+.coat-1 { --coat: #faf2c4; }
+.coat-2 { --coat: #fbec98; }
+.coat-3 { --coat: #fce468; }
+.coat-4 { --coat: #fdd83a; }
+.coat-5 { --coat: #fcc718; }
+.coat-6 { --coat: #f9b406; }
+.coat-7 { --coat: #f49f00; }
+
 main {
   display: grid;
   grid-template:

@@ -1,9 +1,9 @@
-// How many pencils have been waiting over the last day and a half, by how many coats they have.
+// How many pencils have been waiting over the last day, by how many coats they have.
 import ./rules/factory { Factory }
 import ./rules/plan { coats_in, most_coats, seconds_per_hour }
 
-pub const hours_kept = 36
-const samples_per_hour = 8
+pub const hours_kept = 24
+const samples_per_hour = 12
 pub const most_samples = hours_kept * samples_per_hour
 
 // The pencils that were waiting with no coats, one coat, and so on.
@@ -27,4 +27,11 @@ pub fn History.watch(edit self, factory: Factory) {
 pub fn History.peak(self, hours: Size = hours_kept) -> Int {
   recent = @samples[max(@samples.size - hours * samples_per_hour, 0)..]
   recent.map(sample => sample.sum()).max() else 0
+}
+
+// The outline of the pencils that have at least this many coats, as points from left to right. The
+// newest sample is at x = most_samples, and y is a count.
+pub fn History.skyline(self, coats: Size) -> List<(Int, Int)> {
+  first = most_samples - @samples.size + 1
+  List.filled_by(@samples.size, k => (first + k, @samples[k][coats..].sum()))
 }

@@ -1,4 +1,5 @@
 // The figures that the page shows, all taken at one moment.
+import ./history { History }
 import ./rules/factory { floor_capacity }
 import ./rules/plan { Plan, seconds_per_hour }
 import ./world { World }
@@ -26,6 +27,7 @@ pub data Report {
   swept: Int,
   heaps: List<Int>,
   starved: List<Size>,
+  history: History,
 }
 
 pub fn Report.new(world: World) -> Report {
@@ -42,6 +44,7 @@ pub fn Report.new(world: World) -> Report {
     swept: factory.swept,
     heaps: factory.lanes.map(lane => lane.waiting.size),
     starved: world.starved_booths(),
+    history: world.history,
   }
 }
 

@@ -1,8 +1,8 @@
 // The colors and shapes that all of the shaders share.
 import shading { Rgb, Rgba, Vec2, black, saturate, smoothstep, srgb, vec2 }
 
-// Bare cedar, and then a pencil after each of its seven coats.
-pub const coat_colors: [u32; 8] = [
+// Bare cedar, and then a pencil after each of its seven coats. style.css has these too.
+const coat_colors: [u32; 8] = [
   0xd39a70, 0xfaf2c4, 0xfbec98, 0xfce468, 0xfdd83a, 0xfcc718, 0xf9b406, 0xf49f00,
 ]
 

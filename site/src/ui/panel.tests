@@ -34,3 +34,17 @@ test "the clock follows the chosen speed" {
 test "a browser with no GPU is told so" {
   expect open_tab("/").is_visible("The factory floor needs a browser that has WebGPU.")
 }
+
+test "the strip under the floor gives the verdict, and charts the heaps" {
+  tab = open_tab("/")
+  expect tab.texts(css(".mood")) == ["Sloshing"] and tab.texts(css(".plot .top")) == ["1,250"]
+
+  // No pencil with seven coats has had to wait for long, and plenty of bare ones have.
+  expect (tab.attribute(css("polygon.coat-7"), "points") else "").ends_with("288,1250 288,1250")
+  expect not (tab.attribute(css("polygon.coat-0"), "points") else "").ends_with("288,1250 288,1250")
+
+  tab.type("Pencils an hour", "113")
+  expect tab.texts(css(".mood")) == ["Overloaded"]
+  tab.type("Pencils an hour", "112")
+  expect tab.texts(css(".mood")) == ["Sloshing"]
+}

@@ -1,0 +1,26 @@
+import ./rules/factory { there_and_back }
+
+// The dryer is slower than the paint booth, so pencils with one coat heap up in front of it.
+fn history_after(seconds: Int) -> (History, Factory) {
+  var factory = Factory(there_and_back(:barest, :barest, 0), [1, 1, 1, 1, 1]), history = History()
+  factory.tip(300)
+  for _ in 0..seconds {
+    factory.tick()
+    history.watch(factory)
+  }
+
+  (history, factory)
+}
+
+test "a sample sorts the waiting pencils by their coats" {
+  (history, factory) = history_after(900)
+  (bare, painted) =
+    (factory.lanes[0].waiting.size, factory.waiting() - factory.lanes[0].waiting.size)
+  expect bare == 75 and history.samples[2] == [bare, painted, 0, 0, 0, 0, 0, 0]
+  expect history.skyline(0)[2] == (288, bare + painted) and history.skyline(1)[2] == (288, painted)
+}
+
+test "an old peak is forgotten" {
+  expect history_after(10 * 3600).0.peak() > 290 and history_after(10 * 3600).0.peak(4) == 0
+  expect history_after(45 * 3600).0.peak() == 0 and history_after(45 * 3600).0.samples.size == 288
+}

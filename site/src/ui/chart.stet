@@ -1,0 +1,34 @@
+// The strip under the floor, which says how the factory is doing and charts its heaps.
+import ../history { History, hours_kept, most_samples }
+import ../rules/plan { most_coats }
+import ./session
+
+// The top of the chart moves in steps of this many pencils.
+const scale_step = 250
+
+pub view Chart() {
+  live mood = session.report.mood
+  live history = session.report.history
+  live top = max(@history.peak().ceil_div(scale_step), 1) * scale_step
+
+  <footer class="chart">
+    <p role="status"><strong class="mood {@mood.name}">{@mood.title}</strong> " {@mood.detail}"</p>
+    <small class="caption">"Pencils waiting over the last {hours_kept} hours"</small>
+    <div class="plot">
+      <svg viewBox="1 0 {most_samples - 1} {@top}" preserveAspectRatio="none" role="img" aria-label="At most {@history.peak()} pencils have been waiting">
+        // Each band is drawn down to the ground, and the deeper yellows cover its foot.
+        for coats in 0..=most_coats {
+          <polygon class="coat-{coats}" points={band(@history, coats, @top)}/>
+        }
+      </svg>
+      <small class="top">{@top.with_commas()}</small>
+    </div>
+  </footer>
+}
+
+fn band(history: History, coats: Size, top: Int) -> Text {
+  skyline = history.skyline(coats)
+  left = skyline.first()?.0 else most_samples
+  points = skyline.map(((x, count)) => "{x},{top - count}").join(" ")
+  "{left},{top} {points} {most_samples},{top}"
+}
