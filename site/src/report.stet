@@ -1,7 +1,7 @@
 // The figures that the page shows, all taken at one moment.
 import ./history { History }
 import ./rules/factory { floor_capacity }
-import ./rules/plan { Plan, seconds_per_hour }
+import ./rules/plan { Plan, coats_in, seconds_per_hour }
 import ./world { World }
 
 // A factory is calm when fewer than this many pencils have been waiting, for some hours on end.
@@ -67,4 +67,25 @@ pub fn booth_name(plan: Plan, booth: Size) -> Text {
   kind = plan.booths[booth].kind
   if plan.booths.count(other => other.kind == kind) == 1 { return kind.title }
   "{kind.title} {plan.booths[..=booth].count(other => other.kind == kind)}"
+}
+
+// One of a booth's steps. `coats` is how many the pencils have as they arrive for it.
+pub data Visit { step: Size, title: Text, coats: Size }
+
+// They're in the booth's own order if it has one, and otherwise in the route's.
+pub fn visits_to(plan: Plan, booth: Size) -> List<Visit> {
+  recipe = plan.recipe()
+  var steps = plan.visits(booth)
+  if plan.booths[booth].preference == :own_order { steps.sort_by(step => plan.steps[step].turn) }
+  steps.map(step => {
+    coats = coats_in(recipe[..step])
+    surface = if coats == 0 { "cedar" } else { "coat {coats}" }
+    title = match recipe[step] {
+      :coat(number) => "Coat {number}"
+      :drying => "Dry {surface}"
+      :sanding => "Sand {surface}"
+    }
+
+    Visit { step, title, coats }
+  })
 }

@@ -3,12 +3,14 @@ import icons { Icon }
 import ../lessons { Lesson, blurb }
 import ../rules/plan { most_pour_rate }
 import ../world { barrow }
+import ./inspector { Inspector }
 import ./session
 
 pub view Panel() {
   <aside>
     <h1>"Seven Coats of Yellow"</h1>
     <Lessons/>
+    <section><Inspector/></section>
     <Pour/>
     <Ledger/>
   </aside>

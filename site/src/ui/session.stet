@@ -1,5 +1,6 @@
 // The factory that the page is showing, and the ways that the page can change it.
 import widgets/toasts
+import ../floor/design { Machine }
 import ../floor/edits { Edit, edited }
 import ../lessons { Lesson }
 import ../report { Report }
@@ -18,6 +19,7 @@ pub table Speed | title: Str | factor: F64 {
 pub var lesson = Lesson.seven_coats
 pub var speed = Speed.usual
 pub var is_paused = false
+pub var selected: Machine? = :booth(0)
 
 // The world changes on every frame, so views read the design and the report, which change less.
 pub var world = World.of(@lesson)
@@ -46,6 +48,7 @@ task refresh_report {
 pub fn open(lesson: Lesson) {
   @lesson = lesson
   @world = World.of(lesson)
+  @selected = :booth(0)
   publish()
 }
 
@@ -56,6 +59,8 @@ pub fn change(change: Edit) {
     return
   }
 
+  if change is :add_booth(_) { @selected = :booth(changed.places.size - 1) }
+  if change is :remove_booth(_) { @selected = none }
   @world.redesign(changed)
   publish()
 }
@@ -65,6 +70,7 @@ fn publish() {
   @report = Report(@world)
 }
 
+pub fn select(machine: Machine?) { @selected = machine }
 pub fn tip_barrow() { @world.tip_barrow() }
 pub fn mop() { @world.mop() }
 pub fn toggle_pause() { @is_paused = not @is_paused }

@@ -5,6 +5,7 @@ import graphics
 import ../draw/scene
 import ../floor/camera { Camera }
 import ./session
+import ./tags { Tags }
 
 var screen: HTMLCanvasElement? = none
 var has_gpu: Bool? = none
@@ -41,6 +42,7 @@ pub view Stage() {
       aria-label="A pencil factory from above, with belts, booths and heaps of waiting pencils."
       on.mount={@screen = element}
     ></canvas>
+    <Tags camera={@camera}/>
     if @has_gpu == false {
       <p class="no-gpu">"The factory floor needs a browser that has WebGPU."</p>
     }

@@ -1,0 +1,64 @@
+import test_tabs { BrowserTab, css, open_tab, wait }
+
+with test_tabs
+
+fn open_lesson(title: Str) -> BrowserTab {
+  tab = open_tab("/")
+  tab.type("Lesson", title)
+  tab
+}
+
+test "each booth's tag has its load and its preference" {
+  tab = open_tab("/")
+  expect tab.texts(css(".tag b")) == ["Sander", "Paint booth", "Dryer"]
+  expect tab.texts(css(".tag .load")) == ["87%", "89%", "81%"]
+  expect tab.texts(css(".tag small"))
+    == ["Nearest to finished first", "Newest coat first", "Barest first"]
+  expect tab.texts(css(".tag:has(.starved) b")) == ["Dryer"]
+}
+
+test "a booth is marked for just as long as it's asked for too much" {
+  tab = open_lesson("2. There and back")
+  expect tab.texts(css(".visit .name")) == ["Coat 1", "Coat 2"]
+  tab.type("Seconds for step 4", "34")
+  expect tab.is_visible("Asked to work 100% of its time.") and not tab.is_visible("Too much work")
+  tab.type("Seconds for step 4", "35")
+  expect tab.texts(css(".tag:has(.too-much) b")) == ["Paint booth"]
+  tab.type("Pencils an hour", "97")
+  expect not tab.is_visible("Too much work")
+}
+
+test "changing one preference calms the floor" {
+  set_time_limit(2m)
+  tab = open_lesson("2. There and back")
+  tab.click(css(".tag", showing: "Dryer"))
+  expect tab.texts(css(".visit .name")) == ["Dry coat 1", "Dry coat 1"]
+  tab.type("Who goes first", "Nearest to finished first")
+  tab.click("10×")
+  tab.set_frame_rate(10)
+  wait(25s)
+  expect tab.texts(css(".mood")) == ["Calm"]
+}
+
+test "the inspector shows each visit's heap" {
+  tab = open_tab("/")
+  expect tab.texts(css(".visit .name"))[..2] == ["Sand cedar", "Sand coat 1"]
+  heaps = tab.texts(css(".visit .waiting"))
+  expect heaps[0] == "86" and heaps[2..] == ["214", "85", "127", "288", "68"]
+}
+
+test "dragging a visit gives a booth its own order" {
+  tab = open_lesson("2. There and back")
+  tab.focus(css(".visits li:first-child button:not(.drop)"))
+  for key in ["space", "down", "space"] { tab.press(key) }
+  expect tab.texts(css(".visit .name")) == ["Coat 2", "Coat 1"]
+  expect tab.texts(css(".tag small"))[0] == "My own order"
+}
+
+test "removing a booth sweeps up the pencils that have been through it" {
+  tab = open_lesson("2. There and back")
+  tab.click("Pause")
+  tab.click("Remove booth")
+  expect tab.texts(css(".tag b")) == ["Dryer"] and tab.count(css(".visit")) == 0
+  expect tab.texts(css(".ledger dd"))[3] != "0"
+}
