@@ -1,10 +1,11 @@
 // Which part of the floor the canvas shows. Its sizes are in CSS pixels.
 import shading { Camera2d, Vec2, vec2 }
-import extra/gestures { Placement }
+import extra/gestures { Motion, Placement }
 import ./grid { columns, rows }
 
 // The cells that are left showing around the walls.
 const margin = 1.0
+const most_zoom = 8.0
 
 pub type Camera { width: F64, height: F64, placement: Placement }
 
@@ -18,6 +19,15 @@ pub fn Camera.new(width: F64, height: F64) -> Camera {
 
 pub fn Camera.resize(edit self, width: F64, height: F64) {
   if (width, height) != (@width, @height) { self = Camera(width, height) }
+}
+
+// Pans or zooms, but never shows more than the whole floor's view does.
+pub fn Camera.follow(edit self, motion: Motion) {
+  whole = Camera(@width, @height).placement
+  @placement.follow(motion, min_scale: whole.scale, max_scale: whole.scale * most_zoom)
+  zoom = @placement.scale / whole.scale
+  @placement.x = max(min(@placement.x, whole.x * zoom), @width - (@width - whole.x) * zoom)
+  @placement.y = max(min(@placement.y, whole.y * zoom), @height - (@height - whole.y) * zoom)
 }
 
 pub fn Camera.to_floor(self, x: F64, y: F64) -> Vec2 {

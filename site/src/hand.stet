@@ -1,0 +1,88 @@
+// What the student's pointer is holding, and which edits its moves ask for.
+import shading { Vec2 }
+import ./floor/design { Design, Machine }
+import ./floor/edits { Edit }
+import ./floor/grid { Cell }
+import ./world { World }
+
+pub type Tool = arrange | draw_belts
+
+// A machine is held at `offset` from its own cell. The pen remembers the machine that it's over, so
+// that it makes one step for each time that it goes in.
+pub type Grip = floor | machine(machine: Machine, offset: Vec2) | belt(Size) | pen(over: Machine?)
+
+// `at` is none while the pointer is off the canvas, and `grip` is none while it isn't pressed.
+pub type Hand {
+  pub readonly tool: Tool = :arrange,
+  pub readonly at: Vec2? = none,
+  pub readonly grip: Grip? = none,
+}
+
+pub fn Hand.new(tool: Tool = :arrange) -> Hand { Hand { tool } }
+
+// What the hand is holding, or else what a press would take hold of.
+pub fn Hand.target(self, world: World) -> Grip? {
+  if @grip is some(grip) { return grip }
+  at = try @at
+  if @tool == :draw_belts { return :pen(none) }
+  if world.design.machine_at(Cell.nearest(at)) is some(machine) {
+    return :machine(machine, at - world.design.place_of(machine).cell.center())
+  }
+
+  if world.tracks.find_last_where(track => track.covers(at)) is some(belt) { return :belt(belt) }
+  :floor
+}
+
+pub fn Hand.press(edit self, world: World, at: Vec2) -> List<Edit> {
+  (@at, @grip) = (at, none)
+  @grip = @target(world)
+  if @grip is some(:pen(_)) and world.design.machine_at(Cell.nearest(at)) == some(:hopper) {
+    return [:clear_route]
+  }
+
+  @move(world.design, at)
+}
+
+// A quick stroke can cross a booth between two events, so the pen looks all along it.
+pub fn Hand.move(edit self, design: Design, to: Vec2) -> List<Edit> {
+  from = replace(edit @at, to) else to
+  var steps = List<Edit>()
+  samples = ((to - from).length() * 2).to_int_clamped(1, 200)
+  for sample in 1..=samples {
+    some(:pen(was_over)) = @grip else break
+    over = design.machine_at(Cell.nearest(from.mix(to, F32(sample) / F32(samples))))
+    if over != was_over and over is some(:booth(booth)) { steps.push(:add_step(booth)) }
+    @grip = :pen(over)
+  }
+
+  steps
+}
+
+// The edit that letting go now would ask for.
+pub fn Hand.pending(self, design: Design) -> Edit? {
+  at = try @at
+  match try @grip {
+    :machine(machine, offset) => {
+      cell = Cell.nearest(at - offset)
+      if cell == design.place_of(machine).cell { none } else { :move(machine, cell) }
+    }
+    :belt(belt) => match design.machine_at(Cell.nearest(at)) {
+      some(:booth(booth)) => :divert(belt, booth)
+      else => none
+    }
+    :floor | :pen(_) => none
+  }
+}
+
+// A stroke that ends at the crate finishes the route, so the pen is put down.
+pub fn Hand.let_go(edit self) {
+  if @grip == some(:pen(:crate)) { @tool = :arrange }
+  @grip = none
+}
+
+// The design may have changed under the hand, so whatever it held may be gone.
+pub fn Hand.lose_grip(edit self) { @grip = none }
+
+pub fn Hand.leave(edit self) {
+  if @grip is none { @at = none }
+}
