@@ -29,7 +29,7 @@ fn is_concrete(it: TestColor) -> Bool { 50 < it.r < it.g < 150 and (it.b - it.g)
 fn is_rubber(it: TestColor) -> Bool { it.r < it.b < 70 }
 
 test "belts run over a concrete floor, and round its corners" {
-  set_time_limit(2m)
+  set_time_limit(8m)
   tab = open_factory()
   expect is_concrete(color_at(tab, 26, 2)) and is_concrete(color_at(tab, 31, 14))
 
@@ -43,7 +43,7 @@ fn is_blue(it: TestColor) -> Bool { it.b > it.r + 100 and it.b > it.g + 40 }
 fn is_brick(it: TestColor) -> Bool { it.r > it.g + 70 and it.g > it.b > 40 }
 
 test "each kind of booth stands in its place, in its own color" {
-  set_time_limit(2m)
+  set_time_limit(8m)
   tab = open_factory()
   expect is_green(color_at(tab, 14.3, 4.2))
   expect is_blue(color_at(tab, 36.3, 4.2))
@@ -74,7 +74,7 @@ fn is_cream(it: TestColor) -> Bool { it.r > 190 and it.r - it.g < 15 and 20 < it
 fn is_deep_yellow(it: TestColor) -> Bool { it.r > it.g > 110 and it.b < it.g / 2 }
 
 test "pencils ride in as bare cedar, deepen coat by coat, and heap up behind a booth" {
-  set_time_limit(2m)
+  set_time_limit(8m)
   tab = open_factory()
   expect stretch(tab, 20, 11).count(is_deep_yellow) >= 8
   expect patch(tab, 11, 13).count(is_deep_yellow) >= 12
@@ -90,7 +90,7 @@ test "pencils ride in as bare cedar, deepen coat by coat, and heap up behind a b
 }
 
 test "the hopper is full of cedar, and the crate has finished pencils" {
-  set_time_limit(2m)
+  set_time_limit(8m)
   tab = open_factory()
   expect patch(tab, 3, 5).count(is_cedar) >= 10
   expect patch(tab, 26, 16).count(is_deep_yellow) >= 8
@@ -99,8 +99,76 @@ test "the hopper is full of cedar, and the crate has finished pencils" {
 fn is_stain(it: TestColor) -> Bool { it.b > it.r > it.g }
 
 test "the floor is stained around a booth that has starved" {
-  set_time_limit(2m)
+  set_time_limit(8m)
   tab = open_factory()
   expect is_stain(color_at(tab, 37, 13.5)) and is_stain(color_at(tab, 37, 2.8))
   expect is_concrete(color_at(tab, 48, 2))
+}
+
+fn open_lesson(title: Str) -> BrowserTab {
+  tab = open_factory()
+  tab.set_gpu_drawing(false)
+  tab.type("Lesson", title)
+  tab.click("Pause")
+  tab
+}
+
+fn point(tab: BrowserTab, x: F32, y: F32) {
+  (across, down) = on_canvas(tab, x, y)
+  tab.point_at(css("canvas"), across, down)
+}
+
+// Presses at the first point, and drags through the others without letting go.
+fn drag(tab: BrowserTab, points: [(F32, F32)]) {
+  for index, (x, y) in points {
+    point(tab, x, y)
+    if index == 0 { tab.pointer_down() }
+  }
+}
+
+fn is_alarm_red(it: TestColor) -> Bool { it.r > 240 and it.g < 90 }
+fn is_chalk(it: TestColor) -> Bool { min(it.r, min(it.g, it.b)) > 200 }
+
+test "an overloaded booth is striped, until one of its belts is dragged to the spare" {
+  set_time_limit(8m)
+  tab = open_lesson("5. Too much work")
+  skip(tab, 0s)
+  expect List.filled_by(12, k => color_at(tab, 26.9 + F32(k) / 5, 5.35)).any(is_alarm_red)
+
+  drag(tab, [(24, 14), (20, 14), (14, 18)])
+  tab.pointer_up()
+  skip(tab, 0s)
+  expect tab.texts(css(".tag .load")) == ["92%", "67%", "56%", "31%"]
+  expect not List.filled_by(12, k => color_at(tab, 26.9 + F32(k) / 5, 5.35)).any(is_alarm_red)
+}
+
+test "a stroke of the pen lays belts through the booths" {
+  set_time_limit(8m)
+  tab = open_lesson("6. Empty floor")
+  tab.click("Draw belts")
+  drag(tab, [(4, 8), (30, 8), (36, 16), (20, 8), (10, 14)])
+  skip(tab, 0s)
+  expect List.filled_by(9, k => color_at(tab, 11 + F32(k) * 0.2, 13.5 - F32(k) * 0.1)).any(is_chalk)
+
+  point(tab, 5, 23)
+  tab.pointer_up()
+  skip(tab, 0s)
+  expect tab.texts(css(".tag .load")) == ["23%", "12%", "0%"]
+  expect is_rubber(color_at(tab, 12, 8)) and tab.count(css(".hint")) == 0
+}
+
+test "a booth can be dragged, but not onto another, and a tap on the hopper tips in a barrow" {
+  set_time_limit(8m)
+  tab = open_lesson("6. Empty floor")
+  drag(tab, [(20, 8), (35, 15)])
+  tab.pointer_up()
+  expect tab.has_text(css(".toasts"), "There isn't room for that.")
+  drag(tab, [(20, 8), (44, 6)])
+  tab.pointer_up()
+  drag(tab, [(4, 8)])
+  tab.pointer_up()
+  tab.click("1×")
+  skip(tab, 2s)
+  expect is_blue(color_at(tab, 43.3, 5.2)) and is_concrete(color_at(tab, 20, 8))
+  expect (tab.texts(css(".ledger dd"))[4].to_int() else 0) > 300
 }

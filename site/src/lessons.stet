@@ -109,9 +109,9 @@ fn too_much_work() -> Design {
         painter(:nearest_finished),
       ],
       [2, 0, 1, 0, 1, 0, 1, 0, 1],
-      [14, 12, 6, 12, 6, 12, 6, 12, 6],
+      [20, 11, 6, 11, 6, 11, 6, 11, 6],
     ),
-    places: [place(28, 8), place(28, 24, :west), place(12, 7), place(43, 15, :south)],
+    places: [place(28, 8), place(28, 24, :west), place(12, 7), place(14, 18, :north)],
     hopper: place(3, 7),
     crate: place(29, 16),
   }

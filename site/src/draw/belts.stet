@@ -34,7 +34,7 @@ pub fn draw(edit pass: RenderPass, world: World, ink: Ink) {
   )
 }
 
-fn quad_around(piece: Piece) -> Quad {
+pub fn quad_around(piece: Piece) -> Quad {
   end = piece.pose_at(piece.length).at
   Quad.stroke(piece.start, end, if piece.bend == 0 { 0.7 } else { 1.2 })
 }

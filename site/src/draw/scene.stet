@@ -9,13 +9,14 @@ import ./blots
 import ./booths
 import ./ground
 import ./ink { Ink }
+import ./marks { Marks }
 import ./pencils
 import ./traffic
 
 // The shaders' clock starts over after this many of the factory's seconds, to keep it precise.
 const clock_period = 2_736_000
 
-pub fn draw(canvas: HTMLCanvasElement, world: World, visible: Camera2d) {
+pub fn draw(canvas: HTMLCanvasElement, world: World, marks: Marks, visible: Camera2d) {
   frame = Frame.new(canvas)
   seconds = F64(world.factory.now % clock_period) + world.spare
   ink = Ink { pixel: visible.size.y / F32(frame.height), time: F32(seconds / seconds_per_second) }
@@ -27,5 +28,6 @@ pub fn draw(canvas: HTMLCanvasElement, world: World, visible: Camera2d) {
     pencils.draw(edit pass, traffic.riding(world) + traffic.waiting(world), ink)
     booths.draw(edit pass, world, ink)
     bins.draw(edit pass, world, ink)
+    marks.draw(edit pass, ink)
   })
 }

@@ -7,7 +7,7 @@ import ./grid { columns, rows }
 const margin = 1.0
 const most_zoom = 8.0
 
-pub type Camera { width: F64, height: F64, placement: Placement }
+pub type Camera { pub readonly width: F64, pub readonly height: F64, placement: Placement }
 
 // The whole floor, in the middle of a canvas of this size.
 pub fn Camera.new(width: F64, height: F64) -> Camera {

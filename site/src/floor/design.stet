@@ -19,6 +19,10 @@ pub fn Footprint.slot(self, slot: Int) -> Place {
   Place { ..@place, cell: @place.cell.toward(@place.heading.right(), slot - (@slots - 1) / 2) }
 }
 
+pub fn Footprint.moved_to(self, cell: Cell) -> Footprint {
+  Footprint { ..self, place: Place { ..@place, cell } }
+}
+
 pub fn Footprint.body(self) -> Area { @reaching(1) }
 
 // The body with its aprons, where no other machine may stand.

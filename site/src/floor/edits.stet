@@ -101,7 +101,7 @@ fn divert(edit design: Design, belt: Size, booth: Size) {
 }
 
 // A new booth is set down as far as it can be from the other machines.
-fn with_booth(design: Design, kind: Kind) -> Design fails Refusal {
+fn with_booth(take design: Design, kind: Kind) -> Design fails Refusal {
   taken = design.machines().map(machine => design.footprint(machine).clearance())
   cell = Area.between(Cell { x: 5, y: 5 }, Cell { x: columns - 6, y: rows - 6 })
       .cells()

@@ -1,7 +1,9 @@
 // The factory that the page is showing, and the ways that the page can change it.
+import shading { Vec2 }
 import widgets/toasts
 import ../floor/design { Machine }
 import ../floor/edits { Edit, edited }
+import ../hand { Hand, Tool }
 import ../lessons { Lesson }
 import ../report { Report }
 import ../world { World, seconds_per_second }
@@ -20,6 +22,7 @@ pub var lesson = Lesson.seven_coats
 pub var speed = Speed.usual
 pub var is_paused = false
 pub var selected: Machine? = :booth(0)
+pub var hand = Hand()
 
 // The world changes on every frame, so views read the design and the report, which change less.
 pub var world = World.of(@lesson)
@@ -49,6 +52,7 @@ pub fn open(lesson: Lesson) {
   @lesson = lesson
   @world = World.of(lesson)
   @selected = :booth(0)
+  @hand = Hand()
   publish()
 }
 
@@ -61,6 +65,7 @@ pub fn change(change: Edit) {
 
   if change is :add_booth(_) { @selected = :booth(changed.places.size - 1) }
   if change is :remove_booth(_) { @selected = none }
+  if change is :remove_booth(_) | :remove_step(_) { @hand.lose_grip() }
   @world.redesign(changed)
   publish()
 }
@@ -70,7 +75,6 @@ fn publish() {
   @report = Report(@world)
 }
 
-pub fn select(machine: Machine?) { @selected = machine }
 pub fn tip_barrow() { @world.tip_barrow() }
 pub fn mop() { @world.mop() }
 pub fn toggle_pause() { @is_paused = not @is_paused }
@@ -78,4 +82,31 @@ pub fn toggle_pause() { @is_paused = not @is_paused }
 pub fn set_speed(speed: Speed) {
   @speed = speed
   @is_paused = false
+}
+
+// ## The hand
+
+pub fn pick_up(tool: Tool) { @hand = Hand(tool) }
+pub fn lose_grip() { @hand.lose_grip() }
+pub fn leave() { @hand.leave() }
+
+pub fn press(at: Vec2) {
+  for asked in @hand.press(@world, at) { change(asked) }
+  if @hand.grip is some(:machine(machine, _)) { @selected = machine }
+}
+
+pub fn move_hand(to: Vec2) {
+  for asked in @hand.move(@design, to) { change(asked) }
+}
+
+pub fn let_go(is_tap: Bool) {
+  if not is_tap and @hand.pending(@design) is some(asked) { change(asked) }
+  if is_tap and @hand.grip is some(:machine(:hopper, _)) { tip_barrow() }
+  @hand.let_go()
+}
+
+// A booth's tag stands for the booth, so the keyboard can select one and draw belts too.
+pub fn touch(booth: Size) {
+  @selected = :booth(booth)
+  if @hand.tool == :draw_belts { change(:add_step(booth)) }
 }

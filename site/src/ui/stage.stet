@@ -2,14 +2,14 @@
 import browser
 import gpu
 import graphics
+import ../draw/marks { Marks }
 import ../draw/scene
-import ../floor/camera { Camera }
+import ./pointer
 import ./session
 import ./tags { Tags }
 
 var screen: HTMLCanvasElement? = none
 var has_gpu: Bool? = none
-var camera = Camera(960.0, 600.0)
 
 // A browser may take its GPU away, as after a long sleep, and then have none for a while.
 task find_gpu {
@@ -30,19 +30,38 @@ task paint {
   loop {
     _ = await Window.next_frame()
     graphics.resize_to_display(canvas)
-    @camera.resize(F64(max(canvas.client_width, 1)), F64(max(canvas.client_height, 1)))
-    scene.draw(canvas, session.world, @camera.visible())
+    pointer.resize(F64(max(canvas.client_width, 1)), F64(max(canvas.client_height, 1)))
+    marks = Marks(session.world, session.hand, session.selected)
+    scene.draw(canvas, session.world, marks, pointer.camera.visible())
   }
 }
 
 pub view Stage() {
+  live cursor: Literal = match session.hand.target(session.world) else :floor {
+    :pen(_) => "drawing"
+    :floor => "resting"
+    else => if session.hand.grip is none { "reaching" } else { "holding" }
+  }
+
   <div class="stage">
     <canvas
       role="img"
       aria-label="A pencil factory from above, with belts, booths and heaps of waiting pencils."
+      tabindex="0"
+      class={@cursor}
       on.mount={@screen = element}
+      on.pointerdown={pointer.press(event)}
+      on.pointermove={pointer.move(event)}
+      on.pointerup={pointer.lift(event)}
+      on.pointercancel={pointer.cancel(event)}
+      on.pointerleave={session.leave()}
+      on.wheel.prevent={pointer.turn_wheel(event)}
+      on.keydown={pointer.press_key(event)}
     ></canvas>
-    <Tags camera={@camera}/>
+    if session.hand.tool == :draw_belts {
+      <p class="hint">"Drag from the hopper, through the booths, to the crate. Or click a booth to add a last step."</p>
+    }
+    <Tags camera={pointer.camera}/>
     if @has_gpu == false {
       <p class="no-gpu">"The factory floor needs a browser that has WebGPU."</p>
     }

@@ -25,19 +25,20 @@ small { color: #b4c3c9; }
 
 .flag {
   position: absolute;
-  top: -0.75em;
-  right: -0.9em;
+  bottom: calc(100% - 0.2em);
   padding: 0 0.5em;
   font: 700 0.75rem/1.35 var(--font-sans);
   color: var(--night);
+  white-space: nowrap;
   border-radius: 1em;
 }
 
+.south .flag { top: calc(100% - 0.2em); bottom: auto; }
 .starved { background: var(--starved); }
 .too-much { background: var(--alarm); }
 
 @media (max-width: 860px) {
   .tag { padding: 0.1rem 0.35rem; font-size: 0.7rem; }
-  .flag { top: -1.1em; font-size: 0.6rem; }
+  .flag { font-size: 0.6rem; }
   small { display: none; }
 }

@@ -1,9 +1,13 @@
 // The row of controls above the floor.
 import icons { Icon }
+import widgets/menus
+import ../rules/plan { Kind }
 import ./session { Speed }
 
 pub view Toolbar() {
   <header class="toolbar">
+    <Tools/>
+    <Shop/>
     <button
       class="icon ghost"
       aria-label="Mop the floor"
@@ -14,6 +18,26 @@ pub view Toolbar() {
     </button>
     <Pace/>
   </header>
+}
+
+view Tools() {
+  <div class="segmented" role="group" aria-label="Tool">
+    <button aria-pressed={session.hand.tool == :arrange} on.click={session.pick_up(:arrange)}>
+      <Icon name={icons.hand}/>"Arrange"
+    </button>
+    <button aria-pressed={session.hand.tool == :draw_belts} on.click={session.pick_up(:draw_belts)}>
+      <Icon name={icons.pencil_line}/>"Draw belts"
+    </button>
+  </div>
+}
+
+view Shop() {
+  <menus.Menu class="ghost">
+    view label() { <Icon name={icons.plus}/>"Add" }
+    for kind in Kind.all {
+      <menus.MenuItem on.click={session.change(:add_booth(kind))}>{kind.title}</menus.MenuItem>
+    }
+  </menus.Menu>
 }
 
 view Pace() {

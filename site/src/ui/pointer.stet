@@ -1,0 +1,44 @@
+// Turns the canvas's events into moves of the hand and of the camera.
+import extra/gestures
+import shading { Vec2 }
+import ../floor/camera { Camera }
+import ./session
+
+pub var camera = Camera(960.0, 600.0)
+var pointers = gestures.Pointers.new()
+
+pub fn resize(width: F64, height: F64) { @camera.resize(width, height) }
+
+fn point_under(event: PointerEvent) -> Vec2 { @camera.to_floor(event.x, event.y) }
+
+// A second finger makes it a pinch, so whatever the first was holding is left where it is.
+pub fn press(event: PointerEvent) {
+  if event.button != 0 { return }
+  @pointers.press(event)
+  if @pointers.count() == 1 { session.press(point_under(event)) } else { session.lose_grip() }
+}
+
+pub fn move(event: PointerEvent) {
+  is_panning = @pointers.count() > 1 or session.hand.grip == some(:floor)
+  if @pointers.move(event) is some(motion) and is_panning {
+    @camera.follow(motion)
+  } else {
+    session.move_hand(point_under(event))
+  }
+}
+
+pub fn lift(event: PointerEvent) { session.let_go(is_tap: @pointers.lift(event)) }
+
+pub fn cancel(event: PointerEvent) {
+  @pointers.cancel(event)
+  session.lose_grip()
+}
+
+pub fn turn_wheel(event: PointerEvent) { @camera.follow(gestures.wheel(event, always_zooms: true)) }
+
+// The arrows pan, + and - zoom, and 0 shows the whole floor.
+pub fn press_key(event: KeyEvent) {
+  motion = gestures.key(event, @camera.width, @camera.height) else return
+  event.prevent_default()
+  @camera.follow(motion)
+}
