@@ -2,16 +2,18 @@
 import widgets/toasts
 import widgets/tooltips
 import ./ui/chart { Chart }
+import ./ui/commands { Help }
 import ./ui/panel { Panel }
 import ./ui/stage { Stage }
 import ./ui/toolbar { Toolbar }
 
 view Page() {
-  <main>
+  <main on.keydown={commands.press(event)}>
     <Panel/>
     <Toolbar/>
     <Stage/>
     <Chart/>
+    <Help/>
     <toasts.ToastList/>
     <tooltips.Tooltips/>
   </main>

@@ -25,6 +25,15 @@ pub type Edit =
   | remove_step(Size)
   | clear_route
 
+// Whether this is the same slider as last time, moving on. The two are then undone together.
+pub fn Edit.continues(self, last: Edit?) -> Bool {
+  match (self, last else return false) {
+    (:pour(_), :pour(_)) => true
+    (:set_work(step, _), :set_work(last_step, _)) => step == last_step
+    else => false
+  }
+}
+
 pub table Refusal | reason: Str {
   no_room         | "There isn't room for that. Machines need some clear floor around them."
   too_many_coats  | "Seven coats is as yellow as a pencil gets."

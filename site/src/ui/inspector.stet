@@ -5,6 +5,7 @@ import ../floor/design { Machine }
 import ../report { Visit, booth_name, visits_to }
 import ../rules/plan { most_work }
 import ../rules/preference { Preference }
+import ./icon_button { IconButton }
 import ./session
 
 pub view Inspector() {
@@ -21,23 +22,13 @@ pub view Inspector() {
 view Title(text: Str, machine: Machine) {
   <div class="title">
     <h2>{text}</h2>
-    <button
-      class="icon ghost small"
-      aria-label="Turn"
-      data-tip="Turn"
-      on.click={session.change(:turn(machine))}
-    >
+    <IconButton label="Turn" on.click={session.change(:turn(machine))}>
       <Icon name={icons.rotate_cw_square}/>
-    </button>
+    </IconButton>
     if machine is :booth(booth) {
-      <button
-        class="icon ghost small"
-        aria-label="Remove booth"
-        data-tip="Remove booth"
-        on.click={session.change(:remove_booth(booth))}
-      >
+      <IconButton label="Remove booth" on.click={session.change(:remove_booth(booth))}>
         <Icon name={icons.trash_2}/>
-      </button>
+      </IconButton>
     }
   </div>
 }

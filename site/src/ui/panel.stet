@@ -3,6 +3,7 @@ import icons { Icon }
 import ../lessons { Lesson, blurb }
 import ../rules/plan { most_pour_rate }
 import ../world { barrow }
+import ./icon_button { IconButton }
 import ./inspector { Inspector }
 import ./session
 
@@ -24,14 +25,9 @@ view Lessons() {
           <option value={lesson.name}>"{Int(lesson) + 1}. {lesson.title}"</option>
         }
       </select>
-      <button
-        class="icon ghost"
-        aria-label="Start over"
-        data-tip="Start over"
-        on.click={session.open(session.lesson)}
-      >
+      <IconButton label="Start over" on.click={session.open(session.lesson)}>
         <Icon name={icons.rotate_ccw}/>
-      </button>
+      </IconButton>
     </div>
     <p class="blurb">{blurb(session.lesson)}</p>
   </section>

@@ -1,7 +1,8 @@
 // The factory that the page is showing, and the ways that the page can change it.
+import extra/undo { History }
 import shading { Vec2 }
 import widgets/toasts
-import ../floor/design { Machine }
+import ../floor/design { Design, Machine }
 import ../floor/edits { Edit, edited }
 import ../hand { Hand, Tool }
 import ../lessons { Lesson }
@@ -29,6 +30,9 @@ pub var world = World.of(@lesson)
 pub var design = copy @world.design
 pub var report = Report(@world)
 
+pub var versions = History<Design>.new(100)
+var last_change: Edit? = none
+
 task run_factory {
   run while not @is_paused
 
@@ -53,6 +57,8 @@ pub fn open(lesson: Lesson) {
   @world = World.of(lesson)
   @selected = :booth(0)
   @hand = Hand()
+  @versions.clear()
+  @last_change = none
   publish()
 }
 
@@ -63,10 +69,30 @@ pub fn change(change: Edit) {
     return
   }
 
+  if changed == @design { return }
+  if not change.continues(@last_change) { @versions.record(@design) }
+  @last_change = change
   if change is :add_booth(_) { @selected = :booth(changed.places.size - 1) }
   if change is :remove_booth(_) { @selected = none }
   if change is :remove_booth(_) | :remove_step(_) { @hand.lose_grip() }
   @world.redesign(changed)
+  publish()
+}
+
+// These bring back a design, but not the pencils that were swept up when it was changed.
+pub fn undo() {
+  if @versions.undo(edit @design) { restore() }
+}
+
+pub fn redo() {
+  if @versions.redo(edit @design) { restore() }
+}
+
+fn restore() {
+  if @design.places.size != @world.design.places.size { @selected = none }
+  @last_change = none
+  @hand.lose_grip()
+  @world.redesign(@design)
   publish()
 }
 

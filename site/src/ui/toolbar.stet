@@ -2,20 +2,22 @@
 import icons { Icon }
 import widgets/menus
 import ../rules/plan { Kind }
+import ./commands
+import ./icon_button { IconButton }
 import ./session { Speed }
 
 pub view Toolbar() {
   <header class="toolbar">
     <Tools/>
     <Shop/>
-    <button
-      class="icon ghost"
-      aria-label="Mop the floor"
-      data-tip="Mop the floor"
-      on.click={session.mop()}
-    >
-      <Icon name={icons.brush_cleaning}/>
-    </button>
+    <IconButton label="Undo" disabled={not session.versions.can_undo()} on.click={session.undo()}>
+      <Icon name={icons.undo_2}/>
+    </IconButton>
+    <IconButton label="Redo" disabled={not session.versions.can_redo()} on.click={session.redo()}>
+      <Icon name={icons.redo_2}/>
+    </IconButton>
+    <IconButton label="Mop the floor" on.click={session.mop()}><Icon name={icons.brush_cleaning}/></IconButton>
+    <IconButton label="How it works" on.click={commands.show_help()}><Icon name={icons.info}/></IconButton>
     <Pace/>
   </header>
 }

@@ -1,0 +1,63 @@
+// The keyboard's shortcuts, and the sheet that explains the factory.
+import widgets/dialog
+import widgets/shortcuts { Command }
+import ./session
+
+type Action = pause | arrange | draw_belts | tip_barrow | turn | mop | undo | redo | help
+
+const commands: List<Command<Action>> = [
+  Command { id: :pause, label: "Pause or carry on", keys: "p" },
+  Command { id: :tip_barrow, label: "Tip in a barrow of cedar", keys: "b" },
+  Command { id: :arrange, label: "Arrange", keys: "a" },
+  Command { id: :draw_belts, label: "Draw belts", keys: "d" },
+  Command { id: :turn, label: "Turn the selected machine", keys: "t" },
+  Command { id: :mop, label: "Mop the floor", keys: "m" },
+  Command { id: :undo, label: "Undo", keys: "mod+z" },
+  Command { id: :redo, label: "Redo", keys: "mod+shift+z" },
+  Command { id: :help, label: "How it works", keys: "?" },
+]
+
+var listener = shortcuts.Listener()
+var shows_help = false
+
+pub fn show_help() { @shows_help = true }
+
+pub fn press(event: KeyEvent) {
+  pressed = @listener.press(event, commands) else return
+  match pressed {
+    :pause => session.toggle_pause()
+    :arrange => session.pick_up(:arrange)
+    :draw_belts => session.pick_up(:draw_belts)
+    :tip_barrow => session.tip_barrow()
+    :turn => session.change(:turn(session.selected else return))
+    :mop => session.mop()
+    :undo => session.undo()
+    :redo => session.redo()
+    :help => show_help()
+  }
+}
+
+pub view Help() {
+  if @shows_help {
+    <dialog.Dialog aria-label="How it works" class="stack" on.close={@shows_help = false}>
+      <h2>"How it works"</h2>
+      <p>
+        "Every pencil follows the same belts, and comes back to the same booths. A booth works on "
+        "one pencil at a time, and when it's free it takes the one that it likes best. The others "
+        "wait in heaps, one for each visit."
+      </p>
+      <p>
+        "A booth's " <b>"load"</b> " is the share of its time that the steady pour asks for. Over "
+        "100%, it's ringed with stripes. But a factory can choke well below that, because a booth "
+        "that's busy with its favorites can starve another, and that time is lost for good. The "
+        "floor turns " <b>"violet"</b> " where it happens."
+      </p>
+      <p>
+        "Drag a machine to move it, or drag a belt onto a booth to send pencils there. If the steps "
+        "change, the pencils that are already past the change are swept up. Scroll or pinch to zoom."
+      </p>
+      <shortcuts.Sheet commands={commands}/>
+      <button class="primary" on.click={@shows_help = false}>"Back to the floor"</button>
+    </dialog.Dialog>
+  }
+}

@@ -1,0 +1,51 @@
+import test_tabs { css, open_tab }
+
+with test_tabs
+
+test "a slider's moves are undone together, and other changes one at a time" {
+  tab = open_tab("/")
+  expect tab.is_disabled("Undo")
+  for rate in ["90", "80", "50"] { tab.type("Pencils an hour", rate) }
+  tab.click("Remove booth")
+  expect tab.texts(css(".tag .load")) == ["45%", "41%"]
+  tab.click("Undo")
+  expect tab.texts(css(".tag .load")) == ["44%", "45%", "41%"]
+  tab.click("Undo")
+  expect tab.is_visible("100 an hour") and tab.is_disabled("Undo")
+  tab.click("Redo")
+  expect tab.is_visible("50 an hour")
+}
+
+test "a route can be drawn from the keyboard, up to its seventh coat" {
+  tab = open_tab("/")
+  tab.type("Lesson", "6. Empty floor")
+  tab.focus(css(".tag", showing: "Paint booth"))
+  tab.press("d")
+  for _ in 0..8 { tab.press("enter") }
+  expect tab.texts(css(".visit .name")) == List.filled_by(7, k => "Coat {k + 1}")
+  expect tab.has_text(css(".toasts"), "Seven coats is as yellow as a pencil gets.")
+}
+
+test "a new booth is selected, and undoing it leaves nothing selected" {
+  tab = open_tab("/")
+  tab.click("Add")
+  tab.click(css("[role=menuitem]", text: "Dryer"))
+  expect tab.texts(css(".title h2")) == ["Dryer 2"]
+  tab.click("Undo")
+  expect tab.count(css(".title h2")) == 0 and tab.count(css(".tag")) == 3
+}
+
+test "the help sheet opens and closes" {
+  tab = open_tab("/")
+  tab.press("?")
+  expect tab.is_visible("Tip in a barrow of cedar")
+  tab.click("Back to the floor")
+  expect not tab.is_visible("Tip in a barrow of cedar")
+}
+
+test "the page survives being poked at random" {
+  set_time_limit(8m)
+  tab = open_tab("/")
+  tab.type("Lesson", "5. Too much work")
+  tab.run_random_steps(80)
+}
