@@ -39,7 +39,7 @@ data Housing {
 }
 
 // `color` is that of the pencils that come out.
-data Slot { at: Vec2, heading: Vec2, kind: Kind, color: Rgb, activity: F32 }
+pub data Slot { at: Vec2, heading: Vec2, kind: Kind, color: Rgb, activity: F32 }
 
 pub fn draw(edit pass: RenderPass, world: World, ink: Ink) {
   pass.draw_quads(
@@ -56,7 +56,7 @@ pub fn draw(edit pass: RenderPass, world: World, ink: Ink) {
   )
 }
 
-fn slots(world: World) -> List<Slot> {
+pub fn slots(world: World) -> List<Slot> {
   plan = world.design.plan
   List.filled_by(plan.steps.size, step => {
     place = world.design.slot_of(step)

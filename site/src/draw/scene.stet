@@ -7,6 +7,7 @@ import ./belts
 import ./bins
 import ./blots
 import ./booths
+import ./fumes
 import ./ground
 import ./ink { Ink }
 import ./marks { Marks }
@@ -28,6 +29,7 @@ pub fn draw(canvas: HTMLCanvasElement, world: World, marks: Marks, visible: Came
     pencils.draw(edit pass, traffic.riding(world) + traffic.waiting(world), ink)
     booths.draw(edit pass, world, ink)
     bins.draw(edit pass, world, ink)
+    fumes.draw(edit pass, booths.slots(world), ink)
     marks.draw(edit pass, ink)
   })
 }
