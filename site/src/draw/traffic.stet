@@ -12,10 +12,13 @@ pub fn riding(world: World) -> List<Stick> {
   for step, lane in world.factory.lanes {
     belt = world.tracks[step]
     finish = Finish.after(lane.history, step == world.tracks.size - 1)
-    for pencil in lane.riding {
-      seconds = F32(F64(world.factory.now - pencil.since) + world.spare)
+
+    // In their true order, each pencil of a tight bunch would hide all but the point of the last.
+    shuffled = lane.riding.map(pencil => (jitter(pencil.serial, 3), pencil.serial, pencil.since))
+    for (_, serial, since) in shuffled.sorted_by(it => it.0) {
+      seconds = F32(F64(world.factory.now - since) + world.spare)
       pose = belt.pose_at(track.distance_in(seconds).clamp(0, belt.length))
-      sticks.push(Stick { pose: askew(pose, pencil.serial), finish })
+      sticks.push(Stick { pose: askew(pose, serial), finish })
     }
   }
 

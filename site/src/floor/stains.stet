@@ -10,7 +10,7 @@ const most_stains = 40
 pub data Stain { under: Area, seconds: F32, is_wet: Bool }
 
 // How far a stain has crept out from under its booth. It slows down, so it never covers the floor.
-pub fn Stain.reach(self) -> F32 { 1.5 * ln(1 + @seconds / F32(seconds_per_hour) * 1.5) }
+pub fn Stain.reach(self) -> F32 { 1.25 * ln(1 + @seconds / F32(seconds_per_hour) * 1.5) }
 
 pub type Stains { pub readonly all: List<Stain> = [] }
 

@@ -5,7 +5,7 @@
   justify-content: space-between;
   align-items: baseline;
   gap: 0.3rem 1rem;
-  padding: 0 1rem 0.8rem;
+  padding: 0.3rem 1rem 0.8rem;
 }
 
 p { margin: 0; color: #c3d0d5; }

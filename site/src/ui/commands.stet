@@ -39,7 +39,7 @@ pub fn press(event: KeyEvent) {
 
 pub view Help() {
   if @shows_help {
-    <dialog.Dialog aria-label="How it works" class="stack" on.close={@shows_help = false}>
+    <dialog.Dialog aria-label="How it works" class="help" on.close={@shows_help = false}>
       <h2>"How it works"</h2>
       <p>
         "Every pencil follows the same belts, and comes back to the same booths. A booth works on "
@@ -56,7 +56,7 @@ pub view Help() {
         "Drag a machine to move it, or drag a belt onto a booth to send pencils there. If the steps "
         "change, the pencils that are already past the change are swept up. Scroll or pinch to zoom."
       </p>
-      <shortcuts.Sheet commands={commands}/>
+      <shortcuts.Sheet class="keys" commands={commands}/>
       <button class="primary" on.click={@shows_help = false}>"Back to the floor"</button>
     </dialog.Dialog>
   }
