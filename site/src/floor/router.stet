@@ -85,21 +85,25 @@ fn is_cheaper(a: Lead, b: Lead) -> Bool { a.estimate < b.estimate }
 fn find_way(ground: [Ground], from: Place, to: Place) -> List<Cell> {
   start = Place { ..from, cell: from.cell.toward(from.heading, apron) }
   goal = Place { ..to, cell: to.cell.toward(to.heading, 1 - apron) }
-  var settled = List<Lead?>.filled(ground.size * 4, none), leads = Heap<Lead>()
-  leads.push(Lead { at: start, came_from: key_of(start), cost: 0, estimate: 0 }, is_cheaper)
-  while settled[key_of(goal)] is none {
-    lead = leads.pop(is_cheaper) else panic("a belt can reach every cell")
-    if settled[key_of(lead.at)] is not none { continue }
-    settled[key_of(lead.at)] = lead
+  first = Lead { at: start, came_from: key_of(start), cost: 0, estimate: 0 }
+  var best = List<Lead?>.filled(ground.size * 4, none), leads = Heap<Lead>()
+  best[key_of(start)] = first
+  var lead = first
+  while lead.at != goal {
     for heading in [lead.at.heading, lead.at.heading.left(), lead.at.heading.right()] {
-      if lead.extended(ground, heading, goal.cell) is some(next) { leads.push(next, is_cheaper) }
+      next = lead.extended(ground, heading, goal) else continue
+      if best[key_of(next.at)] is some(known) and known.cost <= next.cost { continue }
+      best[key_of(next.at)] = next
+      leads.push(next, is_cheaper)
     }
+
+    lead = leads.pop(is_cheaper) else panic("a belt can reach every cell")
   }
 
-  straight_from(from) + trace_back(settled, goal) + straight_from(goal)[1..]
+  straight_from(from) + trace_back(best, goal) + straight_from(goal)[1..]
 }
 
-fn Lead.extended(self, ground: [Ground], heading: Heading, goal: Cell) -> Lead? {
+fn Lead.extended(self, ground: [Ground], heading: Heading, goal: Place) -> Lead? {
   cell = @at.cell.toward(heading)
   if not cell.is_on_floor() { return none }
   turning = if heading == @at.heading { 0 } else { turn_cost }
@@ -108,17 +112,21 @@ fn Lead.extended(self, ground: [Ground], heading: Heading, goal: Cell) -> Lead? 
     at: Place { cell, heading },
     came_from: key_of(@at),
     cost,
-    estimate: cost + cell.distance_to(goal) * cell_cost,
+    estimate: cost
+      + cell.distance_to(goal.cell) * cell_cost
+      + fewest_turns(heading, goal.heading) * turn_cost,
   }
 }
+
+fn fewest_turns(from: Heading, to: Heading) -> Int { 1 - from.dx * to.dx - from.dy * to.dy }
 
 fn straight_from(at: Place) -> List<Cell> {
   List.filled_by(apron, along => at.cell.toward(at.heading, along))
 }
 
-fn trace_back(settled: [Lead?], goal: Place) -> List<Cell> {
+fn trace_back(best: [Lead?], goal: Place) -> List<Cell> {
   var cells = List<Cell>(), key = key_of(goal)
-  while settled[key] is some(lead) {
+  while best[key] is some(lead) {
     cells.push(lead.at.cell)
     if lead.came_from == key { break }
     key = lead.came_from
