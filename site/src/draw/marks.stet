@@ -22,7 +22,10 @@ pub type Marks { outlines: List<Outline> = [], dashes: List<Dashes> = [] }
 
 pub fn Marks.new(world: World, hand: Hand, selected: Machine?) -> Marks {
   var marks = Marks {}
-  if selected is some(machine) { marks.outline(world.design.footprint(machine).body(), white, 0) }
+  if selected is some(machine) {
+    marks.outline(world.design.footprint(machine).body(), white, 0)
+  }
+
   at = hand.at else return marks
   match hand.target(world) else :floor {
     :machine(machine, _) => marks.show_move(world.design, hand, machine)

@@ -31,6 +31,7 @@ pub type Factory {
   claim @jobs.size == @plan.booths.size
   // The count of pencils always balances.
   claim @poured == @shipped + @swept + pencils_in(@lanes)
+  claim pencils_in(@lanes) <= floor_capacity
   // No pencil skips a step: each has had just the steps before its own, in their order.
   claim @plan.is_followed_by(@recipe)
   claim every step in 0..@lanes.size { @lanes[step].history == @recipe[..step] }
@@ -105,6 +106,7 @@ pub fn Factory.tip(edit self, pencils: Size) { @tipped += pencils }
 pub fn Factory.tick(edit self) {
   // No booth is left idle while a pencil waits for it.
   claim every booth in 0..@jobs.size { @has_no_slack(booth) }
+  claim @swept == old @swept
 
   @now += 1
   @pour()
@@ -131,6 +133,9 @@ fn Factory.pour(edit self) {
 }
 
 fn Factory.run_belts(edit self) {
+  // A pencil that has a step still to come is never shipped.
+  claim every step in 0..@plan.steps.size { @lanes[step].count() == (old @lanes)[step].count() }
+
   for step in 0..@lanes.size { @lanes[step].unload(@now, @travel[step]) }
   @shipped += @lanes[@plan.steps.size].clear_heap()
 }
@@ -151,6 +156,7 @@ fn Factory.start_job(edit self, booth: Size, pick: Pick) {
   proved require choice.is_favorite(@plan, @lanes, booth, pick)
   spec heap = old @lanes[pick.step].waiting
   claim @lanes[pick.step].waiting == heap[..pick.place] + heap[pick.place + 1..]
+  claim @jobs[booth].ends_at == @now + @plan.steps[pick.step].work
 
   ends_at = @now + @plan.steps[pick.step].work
   var pencil = @lanes[pick.step].pull(pick.place)

@@ -15,7 +15,12 @@ pub view Chart() {
     <p role="status"><strong class="mood {@mood.name}">{@mood.title}</strong> " {@mood.detail}"</p>
     <small class="caption">"Pencils waiting over the last {hours_kept} hours"</small>
     <div class="plot">
-      <svg viewBox="1 0 {most_samples - 1} {@top}" preserveAspectRatio="none" role="img" aria-label="At most {@history.peak()} pencils have been waiting">
+      <svg
+        viewBox="1 0 {most_samples - 1} {@top}"
+        preserveAspectRatio="none"
+        role="img"
+        aria-label="At most {@history.peak()} pencils have been waiting"
+      >
         // Each band is drawn down to the ground, and the deeper yellows cover its foot.
         for coats in 0..=most_coats {
           <polygon class="coat-{coats}" points={band(@history, coats, @top)}/>

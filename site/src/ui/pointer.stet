@@ -1,6 +1,6 @@
 // Turns the canvas's events into moves of the hand and of the camera.
-import extra/gestures
 import shading { Vec2 }
+import extra/gestures
 import ../floor/camera { Camera }
 import ./session
 

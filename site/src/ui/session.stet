@@ -1,6 +1,6 @@
 // The factory that the page is showing, and the ways that the page can change it.
-import extra/undo { History }
 import shading { Vec2 }
+import extra/undo { History }
 import widgets/toasts
 import ../floor/design { Design, Machine }
 import ../floor/edits { Edit, edited }

@@ -59,7 +59,9 @@ pub view Stage() {
       on.keydown={pointer.press_key(event)}
     ></canvas>
     if session.hand.tool == :draw_belts {
-      <p class="hint">"Drag from the hopper, through the booths, to the crate. Or click a booth to add a last step."</p>
+      <p class="hint">
+        "Drag from the hopper, through the booths, to the crate. Or click a booth to add a last step."
+      </p>
     }
     <Tags camera={pointer.camera}/>
     if @has_gpu == false {

@@ -24,7 +24,11 @@ view Tag(booth: Size, camera: Camera) {
     aria-pressed={session.selected == some(:booth(booth))}
     on.click={session.touch(booth)}
   >
-    <span><b>{booth_name(@plan, booth)}</b> " · load " <span class="load">"{@plan.load_percent(booth)}%"</span></span>
+    <span>
+      <b>{booth_name(@plan, booth)}</b>
+      " · load "
+      <span class="load">"{@plan.load_percent(booth)}%"</span>
+    </span>
     <small>{@plan.booths[booth].preference.title}</small>
     if @is_overloaded {
       <em class="flag too-much">"Too much work"</em>

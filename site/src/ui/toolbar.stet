@@ -16,8 +16,12 @@ pub view Toolbar() {
     <IconButton label="Redo" disabled={not session.versions.can_redo()} on.click={session.redo()}>
       <Icon name={icons.redo_2}/>
     </IconButton>
-    <IconButton label="Mop the floor" on.click={session.mop()}><Icon name={icons.brush_cleaning}/></IconButton>
-    <IconButton label="How it works" on.click={commands.show_help()}><Icon name={icons.info}/></IconButton>
+    <IconButton label="Mop the floor" on.click={session.mop()}>
+      <Icon name={icons.brush_cleaning}/>
+    </IconButton>
+    <IconButton label="How it works" on.click={commands.show_help()}>
+      <Icon name={icons.info}/>
+    </IconButton>
     <Pace/>
   </header>
 }
