@@ -46,7 +46,7 @@ test "each kind of booth stands in its place, in its own color" {
   set_time_limit(8m)
   tab = open_factory()
   expect is_green(color_at(tab, 14.3, 4.2))
-  expect is_blue(color_at(tab, 36.3, 4.2))
+  expect is_blue(color_at(tab, 38.25, 10))
   expect is_brick(color_at(tab, 26.7, 27.8))
 }
 
@@ -171,4 +171,54 @@ test "a booth can be dragged, but not onto another, and a tap on the hopper tips
   skip(tab, 2s)
   expect is_blue(color_at(tab, 43.3, 5.2)) and is_concrete(color_at(tab, 20, 8))
   expect (tab.texts(css(".ledger dd"))[4].to_int() else 0) > 300
+}
+
+fn is_steel(it: TestColor) -> Bool {
+  min(it.r, min(it.g, it.b)) > 170 and (it.r - it.b).abs() < 40
+}
+
+test "a booth shows where it's working, and whether it's starved or selected" {
+  set_time_limit(8m)
+  tab = open_factory()
+
+  // The sander's head is over its last slot, and the paint booth is spraying in its second.
+  expect is_steel(color_at(tab, 15.28, 11)) and not is_steel(color_at(tab, 15.28, 5))
+  expect color_at(tab, 36.3, 6).r > 180 and color_at(tab, 36.3, 9).r < 100
+
+  // Some of the spray drifts over the blue enamel beside that slot, and none beside a far one.
+  expect color_at(tab, 38.25, 5.6).r > color_at(tab, 38.25, 9.6).r + 10
+
+  (fed, starved) = (color_at(tab, 15.85, 4.12), color_at(tab, 25.15, 27.88))
+  expect fed.g > fed.r + 80 and starved.b > starved.r > starved.g + 50
+  expect is_chalk(color_at(tab, 15, 12.85)) and not is_chalk(color_at(tab, 37, 12.85))
+}
+
+test "the floor can be mopped and zoomed, and outlasts the loss of the GPU" {
+  set_time_limit(8m)
+  tab = open_factory()
+  tab.click("Pause")
+  tab.click("Mop the floor")
+  tab.lose_gpu(missing_for: 1s)
+  skip(tab, 5s)
+  expect is_concrete(color_at(tab, 37, 13.5)) and is_blue(color_at(tab, 38.25, 10))
+
+  // Zooming in on the crate makes it cover the floor that was beside it.
+  expect is_concrete(color_at(tab, 30, 16))
+  point(tab, 26, 16)
+  for _ in 0..5 { tab.scroll_by(css("canvas"), 0.0, -300.0) }
+  skip(tab, 0s)
+  expect patch(tab, 30, 16).count(is_deep_yellow) >= 12
+}
+
+test "each tag hangs beside its booth, and the page fits a phone" {
+  set_time_limit(8m)
+  tab = open_factory()
+  tab.resize(390, 800)
+  skip(tab, 0s)
+  expect not tab.overflows_horizontally(css("html"))
+  canvas = tab.bounding_box(css("canvas"))
+  tag = tab.bounding_box(css(".tag", showing: "Paint booth"))
+  (x, y) = on_canvas(tab, 37, 3.1)
+  expect (tag.x + tag.width / 2.0 - canvas.x - x).abs() < 1.0
+  expect (tag.y + tag.height - canvas.y - y).abs() < 1.0
 }
