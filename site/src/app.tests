@@ -207,7 +207,7 @@ test "the floor can be mopped and zoomed, and outlasts the loss of the GPU" {
   point(tab, 26, 16)
   for _ in 0..5 { tab.scroll_by(css("canvas"), 0.0, -300.0) }
   skip(tab, 0s)
-  expect patch(tab, 30, 16).count(is_deep_yellow) >= 12
+  expect List.filled_by(25, k => color_at(tab, 30, 15 + F32(k) * 0.08)).count(is_deep_yellow) >= 12
 }
 
 test "each tag hangs beside its booth, and the page fits a phone" {
