@@ -51,3 +51,10 @@ test "a world keeps its parts in step, however it's rebuilt" (whims: [Whim; 6]) 
       == world.design.stops().map(stop => stop.cell.center())
   }
 }
+
+test "the stain is wet under the booth that's starved, and dry under the other" {
+  world = World.of(:there_and_back)
+  expect world.starved_booths() == [1]
+  wet = world.stains.all.filter(stain => stain.is_wet).map(stain => stain.under)
+  expect wet == [world.design.footprint(:booth(1)).body()] and world.stains.all.size == 2
+}

@@ -121,3 +121,13 @@ test "no pencil is in two places, whatever is done to the factory" (events: List
   serials = factory.lanes.flat_map(lane => (lane.riding + lane.waiting).map(it => it.serial))
   expect Set.of(serials).size == factory.poured - factory.shipped - factory.swept
 }
+
+test "a pencil knows when it was last painted, and when it joined its heap" {
+  var factory = open(there_and_back(:barest, :barest, pour_rate: 0))
+  factory.tip(2)
+  run(edit factory, 65)
+
+  // The first pencil was painted by 15 and dried by 51. It has waited since 61, as the dryer is
+  // busy with the second.
+  expect factory.lanes[2].waiting.map(it => (it.serial, it.coated_at, it.since)) == [(0, 15, 61)]
+}
