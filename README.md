@@ -42,8 +42,8 @@ picture for belts, booths, pencils, heaps, stains, stripes and spray. It has onl
 Chromium's software GPU.
 
 ## Where the brief was silent
-- A booth is starved when it has lately been idle for over two thirds of its time, while some pencil
-  on the floor still needs it. A scrap of work every half minute doesn't feed it.
+- A booth is starved when, for some minutes, it has had under about a third of the work that its
+  load calls for, while some pencil on the floor still needs it.
 - A barrow is a single load, so it doesn't count toward overloading. While the floor is full, the
   hopper holds back.
 - A tie goes to the earlier step, and then to the longer wait. Bare cedar has the oldest coat.

@@ -2,9 +2,7 @@
 // still get a scrap of work, so this goes by how its last several minutes were spent.
 import ./factory { Factory }
 
-// An idle second adds one to a booth's hunger, and a second of work takes away two. So hunger only
-// builds up while a booth is idle for more than two thirds of its time.
-const relief = 2
+// An idle second adds one to a booth's hunger.
 const starving = 240
 const most_hunger = 360
 
@@ -17,10 +15,14 @@ pub fn Hunger.new(factory: Factory) -> Hunger {
 // Call this after each of the factory's seconds.
 pub fn Hunger.watch(edit self, factory: Factory) {
   for booth in 0..@levels.size {
-    change = if factory.is_free(booth) { 1 } else { -relief }
+    change = if factory.is_free(booth) { 1 } else { -relief(factory.plan.load_percent(booth)) }
     @levels[booth] = (@levels[booth] + change).clamp(0, most_hunger)
   }
 }
+
+// What a second of work takes away. It's just enough that hunger only builds up while a booth gets
+// under a third or so of its load, so one that has little to do isn't starved by that alone.
+fn relief(load_percent: Int) -> Int { 300 / load_percent.clamp(1, 100) - 1 }
 
 // A booth that no pencil needs is just resting.
 pub fn Hunger.starved_booths(self, factory: Factory) -> List<Size> {

@@ -29,6 +29,6 @@ test "scraps of work don't keep a booth from starving, and steady work ends it" 
   expect starved_after(1500, 100, delay: 999) == []
 }
 
-test "a booth with time to spare isn't starved" { expect starved_after(7200, 50) == [] }
+test "a booth with time to spare isn't starved" { expect starved_after(7200, each(50, 20)) == [] }
 
 test "a booth that no pencil needs isn't starved" { expect starved_after(999, 0, tipped: 1) == [] }
