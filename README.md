@@ -22,7 +22,8 @@ It's written in Stet, and needs a browser that has WebGPU.
 - Pause, slow down, speed up, zoom in, or mop the floor. `?` lists the keys.
 
 ## Its rules
-These are proved of the factory in site/src/rules, whatever the page asks of it:
+These are proved of the factory in site/src/rules, whatever the page asks of it. As with any claim,
+they say nothing of a call that panics.
 - **The count balances.** Every pencil that was poured is on the floor, shipped or swept up, and the
   ledger's figures add up. There are never more than 5,000 on the floor.
 - **No pencil skips a step or gets the same coat twice.** Each carries its history, which is always

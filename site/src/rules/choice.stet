@@ -43,6 +43,9 @@ fn favorite_place(plan: Plan, lane: Lane, step: Size) -> Size {
   var best = 0, best_rank = rank_of(plan, lane, step, 0)
   for place in 1..lane.waiting.size {
     invariant 0 <= best < lane.waiting.size and best_rank == rank_of(plan, lane, step, best)
+
+    // The prover can find this by itself, but it's why the loop is right: the best so far is
+    // unbeaten.
     invariant every seen in 0..place { rank_of(plan, lane, step, seen) <= best_rank }
 
     rank = rank_of(plan, lane, step, place)
