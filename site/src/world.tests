@@ -1,7 +1,9 @@
+import extra/undo
 import ./floor/edits { Edit, edited }
 import ./floor/grid { Cell, place }
 import ./report { Report }
-import ./rules/plan { Booth, Kind, Plan, Step }
+import ./rules/plan { Booth, Kind, Plan, Step, Work }
+import ./rules/preference { Preference }
 
 fn World.edit_design(edit self, change: Edit) {
   @redesign(edited(@design, change) catch _ { return })
@@ -24,20 +26,27 @@ type Whim =
   | remove(u8)
   | divert(u8, u8)
   | skip(u8)
+  | prefer(u8, Preference)
+  | retime(u8, Work)
+
+fn Whim.edit_to(self, design: Design) -> Edit? {
+  (machines, booths, steps) = (design.machines(), design.places.size, design.plan.steps.size)
+  match self {
+    :move(k, x, y) => :move(machines[k % machines.size], Cell { x: x % 52, y: y % 32 })
+    :turn(k) => :turn(machines[k % machines.size])
+    :add(kind) => :add_booth(kind)
+    :remove(k) if booths > 0 => :remove_booth(k % booths)
+    :divert(belt, k) if booths > 0 => :divert(belt % (steps + 1), k % booths)
+    :skip(k) if steps > 0 => :remove_step(k % steps)
+    :prefer(k, preference) if booths > 0 => :prefer(k % booths, preference)
+    :retime(k, work) if steps > 0 => :set_work(k % steps, work)
+    else => none
+  }
+}
 
 fn World.indulge(edit self, whim: Whim) {
-  (machines, booths, steps) = (@design.machines(), @design.places.size, @design.plan.steps.size)
-  match whim {
-    :wait(seconds) => @advance(F64(seconds) * 5.5)
-    :move(k, x, y) =>
-      @edit_design(:move(machines[k % machines.size], Cell { x: x % 52, y: y % 32 }))
-    :turn(k) => @edit_design(:turn(machines[k % machines.size]))
-    :add(kind) => @edit_design(:add_booth(kind))
-    :remove(k) if booths > 0 => @edit_design(:remove_booth(k % booths))
-    :divert(belt, k) if booths > 0 => @edit_design(:divert(belt % (steps + 1), k % booths))
-    :skip(k) if steps > 0 => @edit_design(:remove_step(k % steps))
-    else => {}
-  }
+  if whim is :wait(seconds) { @advance(F64(seconds) * 5.5) }
+  if whim.edit_to(@design) is some(change) { @edit_design(change) }
 }
 
 test "a world keeps its parts in step, however it's rebuilt" (whims: [Whim; 6]) {
@@ -88,7 +97,7 @@ test "so does one that's added and then undone" {
 }
 
 // The booths stand in a row, close together. `route` has each step's booth and its seconds.
-fn workshop(kinds: [Kind], route: [(Size, plan.Work)]) -> Design {
+fn workshop(kinds: [Kind], route: [(Size, Work)]) -> Design {
   Design {
     plan: Plan {
       booths: kinds.map(kind => Booth { kind }),
@@ -142,4 +151,109 @@ test "a booth that's starved is still starved when another is added" {
   var world = World.of(:there_and_back)
   world.edit_design(:add_booth(:sander))
   expect world.starved_booths() == [1]
+}
+
+// A design, with a name for each booth that it keeps however the booths are numbered.
+data Version { design: Design, names: List<Int> }
+
+// A pencil that the booth with this name was seen to take.
+data Holding { name: Int, serial: Size, done_at: Int }
+
+// Someone who watches the pencils to learn what each booth has in hand, and never asks the factory.
+data Onlooker {
+  world: World,
+  version: Version,
+  versions: undo.History<Version> = undo.History<Version>.new(),
+  holdings: List<Holding> = [],
+  next_name: Int = 100,
+}
+
+type Deed = whim(Whim) | add(Kind) | remove(u8) | undo | redo
+
+fn Onlooker.see(edit self, deed: Deed) {
+  match deed {
+    :whim(whim) => @see_edit(whim)
+    :add(kind) => @see_edit(:add(kind))
+    :remove(k) => @see_edit(:remove(k))
+    :undo => @versions.undo(edit @version)
+    :redo => @versions.redo(edit @version)
+  }
+
+  @world.redesign(@version.design)
+  on_belts = @world.factory.lanes.flat_map(lane => lane.riding.map(it => it.serial))
+  names = copy @version.names
+  @holdings.retain(it => names.has(it.name) and on_belts.has(it.serial))
+}
+
+fn Onlooker.see_edit(edit self, whim: Whim) {
+  change = whim.edit_to(@version.design) else return
+  design = edited(@version.design, change) catch _ { return }
+  @versions.record(@version)
+  @version.design = design
+  if change is :remove_booth(booth) { _ = @version.names.remove(booth) }
+  if change is :add_booth(_) {
+    @version.names.push(@next_name)
+    @next_name += 1
+  }
+}
+
+fn Onlooker.watch_a_second(edit self) {
+  plan = copy @version.design.plan
+  begun = List.filled_by(plan.steps.size, step => @world.in_hand(step))
+  @world.advance(1.0)
+  (now, lanes) = (@world.factory.now, @world.factory.lanes)
+  @holdings.retain(it => it.done_at > now)
+  for step, visit in plan.steps {
+    for serial in @world.in_hand(step).filter(it => not begun[step].has(it)) {
+      @holdings.push(Holding {
+        name: @version.names[visit.booth],
+        serial,
+        done_at: now + visit.work,
+      })
+    }
+  }
+
+  for booth, name in @version.names {
+    in_hand = @holdings.count(it => it.name == name)
+    is_awaited = plan.visits(booth).any(step => not lanes[step].waiting.is_empty())
+    expect in_hand == 1 or (in_hand == 0 and not is_awaited)
+  }
+
+  for holding in @holdings {
+    expect lanes.any(lane => {
+      lane.riding.any(it => it.serial == holding.serial and it.since == holding.done_at)
+    })
+  }
+}
+
+// Each step is slower than the last, so pencils wait at every booth. The first booth has no belt,
+// and only their places tell the paint booths apart.
+fn crowded_workshop() -> World {
+  var world = World(workshop([:paint, :paint, :paint, :dryer], [(1, 17), (2, 29), (3, 40)]))
+  world.factory.tip(120)
+  world.advance(1900.0)
+  world
+}
+
+test "a booth has one pencil in hand, or none to take, whatever is changed" (
+  deeds: [(Deed, u8); 6],
+) {
+  set_time_limit(2m)
+  world = crowded_workshop()
+  var onlooker = Onlooker { world, version: Version { design: world.design, names: [0, 1, 2, 3] } }
+  for step, visit in world.design.plan.steps {
+    pencil = world.factory.lanes[step + 1].riding.last() else panic("every booth is at work")
+    onlooker.holdings.push(Holding {
+      name: visit.booth,
+      serial: pencil.serial,
+      done_at: pencil.since,
+    })
+  }
+
+  for (deed, pause) in deeds {
+    onlooker.see(deed)
+    for _ in 0..pause % 16 { onlooker.watch_a_second() }
+  }
+
+  for _ in 0..45 { onlooker.watch_a_second() }
 }

@@ -29,6 +29,8 @@ pub type Factory {
 }
   claim @lanes.size == @plan.steps.size + 1 and @travel.size == @lanes.size
   claim @jobs.size == @plan.booths.size
+  // A booth is only busy while it has a pencil in hand.
+  claim every job in @jobs { job.ends_at <= @now or has_pencil(@lanes, job) }
   // The count of pencils always balances.
   claim @poured == @shipped + @swept + pencils_in(@lanes)
   claim pencils_in(@lanes) <= floor_capacity
@@ -45,6 +47,11 @@ pub fn Factory.new(plan: Plan, travel: [Size]) -> Factory {
 }
 
 spec fn pencils_in(lanes: [Lane]) -> Int { lanes.sum(lane => lane.riding.size + lane.waiting.size) }
+
+spec fn has_pencil(lanes: [Lane], job: Job) -> Bool {
+  job.step + 1 < lanes.size
+    and any pencil in lanes[job.step + 1].riding { pencil.since == job.ends_at }
+}
 
 pub fn Factory.on_floor(self) -> Int {
   claim result == pencils_in(@lanes)
