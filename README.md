@@ -32,6 +32,10 @@ they say nothing of a call that panics.
   title says. No booth is left idle while a pencil waits for it, and a busy one takes nothing.
   Handing the ranking the right facts about each pencil, such as when it was last painted, is only
   tested.
+- **A booth is busy only while it has a pencil in hand,** and takes no other until that one's done.
+  Through any change it carries on with just that work, and finishes when it would have. A new
+  booth, or one whose pencil is swept up, is free at once. Telling which booth is which after one is
+  added or removed, by Undo and Redo too, is only tested.
 - **A booth counts as overloaded just when** an hour's steady pour asks it for more than an hour's
   work, and its load is over 100% just then. Drawing its stripes and its flag is only tested.
 - **Changing the route keeps each pencil whose history is how the new route begins.** The others
@@ -44,7 +48,11 @@ Chromium's software GPU.
 
 ## Where the brief was silent
 - A booth is starved when, for some minutes, it has had under about a third of the work that its
-  load calls for, while some pencil on the floor still needs it.
+  load calls for, while some pencil on the floor still needs it. Adding or removing another booth
+  doesn't end that.
+- A booth whose visit is handed to another finishes the pencil in hand. If a booth is removed and
+  its pencil isn't swept up, the pencil leaves when it would have. A booth that Undo or Redo brings
+  back counts as new, so it's free.
 - A barrow is a single load, so it doesn't count toward overloading. While the floor is full, the
   hopper holds back.
 - A tie goes to the earlier step, and then to the longer wait. Bare cedar has the oldest coat.

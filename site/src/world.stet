@@ -45,12 +45,14 @@ pub fn World.of(lesson: Lesson) -> World {
 
 fn tracks_for(design: Design) -> List<Track> { router.route(design).map(cells => Track(cells)) }
 
-// The factory goes on running, with whichever of its pencils suit the new design.
+// The factory goes on running, with whichever of its pencils suit the new design. That has to be
+// one edit away from the last, forward or back.
 pub fn World.redesign(edit self, design: Design) {
   is_moved = not design.is_laid_out_as(@design)
   if is_moved { @tracks = tracks_for(design) }
-  @factory.replan(design.plan, @tracks.map(it => it.travel_seconds()))
-  if design.places.size != @design.places.size { @hunger = Hunger(@factory) }
+  formerly = design.booths_in(@design)
+  @factory.replan(design.plan, @tracks.map(it => it.travel_seconds()), formerly)
+  @hunger.renumber(formerly)
   if is_moved { @motion = Motion(@factory) }
   @design = design
 }

@@ -147,10 +147,12 @@ test "a booth whose pencil is swept up takes another in the next second" {
   expect world.factory.lanes[0].waiting.size == 70
 }
 
-test "a booth that's starved is still starved when another is added" {
+test "a booth that's starved is still starved when another is added or removed" {
   var world = World.of(:there_and_back)
   world.edit_design(:add_booth(:sander))
   expect world.starved_booths() == [1]
+  world.edit_design(:remove_booth(0))
+  expect world.starved_booths() == [0]
 }
 
 // A design, with a name for each booth that it keeps however the booths are numbered.

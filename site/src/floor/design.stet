@@ -69,6 +69,13 @@ pub fn Design.is_laid_out_as(self, other: Design) -> Bool {
   @stops() == other.stops() and @places == other.places
 }
 
+// The number that each booth had one edit ago, or none if it's new. An edit that adds or removes a
+// booth moves no other, so they're known by their places. Any other edit keeps their numbers.
+pub fn Design.booths_in(self, earlier: Design) -> List<Size?> {
+  if @places.size == earlier.places.size { return List.filled_by(@places.size, booth => some(booth)) }
+  @places.map(place => earlier.places.find(place))
+}
+
 // Whether every machine is inside the walls, and clear of the others.
 pub fn Design.has_room(self) -> Bool {
   areas = @machines().map(machine => @footprint(machine).clearance())

@@ -71,11 +71,21 @@ pub fn Factory.is_needed(self, booth: Size) -> Bool {
 
 // Changes the plan while the factory runs. A pencil carries on if its history is how the new recipe
 // begins. Any other would have to skip a step or repeat one, so it's swept off the floor.
-pub fn Factory.replan(edit self, plan: Plan, travel: [Size]) {
-  require travel.size == plan.steps.size + 1
+// `formerly` has the number that each of the plan's booths had until now, or none if it's new.
+pub fn Factory.replan(edit self, plan: Plan, travel: [Size], formerly: [Size?]) {
+  require travel.size == plan.steps.size + 1 and formerly.size == plan.booths.size
   claim @plan == plan and @poured == old @poured and @shipped == old @shipped
   claim every step, lane in old @lanes {
     if step < @lanes.size and lane.history == @recipe[..step] { @lanes[step] == lane }
+  }
+
+  // A booth carries on with its job if its pencil is still on the floor. Any other is free.
+  claim @now == old @now and every booth, former in formerly {
+    if former is some(was) and has_pencil(@lanes, (old @jobs)[was]) {
+      @jobs[booth] == (old @jobs)[was]
+    } else {
+      @is_free(booth)
+    }
   }
 
   recipe = plan.recipe()
@@ -84,7 +94,7 @@ pub fn Factory.replan(edit self, plan: Plan, travel: [Size]) {
   var lanes: List<Lane> = @lanes[..kept]
   for step in kept..travel.size { lanes.push(Lane(recipe[..step])) }
 
-  jobs = @jobs_for(plan.booths.size)
+  jobs = formerly.map(former => @job_left_to(former, kept))
   self = Factory { ..self, plan, recipe, lanes, travel, jobs, swept }
 }
 
@@ -98,12 +108,10 @@ fn shared_steps(a: [Treatment], b: [Treatment]) -> Size {
   shared
 }
 
-// Adding or removing a booth may renumber the others, so they then all wait for the work in hand.
-fn Factory.jobs_for(self, booth_count: Size) -> List<Job> {
-  claim result.size == booth_count
-
-  if booth_count == @jobs.size { return @jobs }
-  List.filled(booth_count, Job { ends_at: max(@now, @jobs.map(job => job.ends_at).max() else 0) })
+// A pencil in hand is already in the lane after its step, so the job ends if that lane is swept.
+fn Factory.job_left_to(self, booth: Size?, lanes_kept: Size) -> Job {
+  job = @jobs[booth else return Job { ends_at: 0 }]
+  if job.step + 1 < lanes_kept { job } else { Job { ..job, ends_at: min(job.ends_at, @now) } }
 }
 
 // Adds a load of cedar to the hopper, which lets it out a pencil a second.
@@ -114,6 +122,9 @@ pub fn Factory.tick(edit self) {
   // No booth is left idle while a pencil waits for it.
   claim every booth in 0..@jobs.size { @has_no_slack(booth) }
   claim @swept == old @swept
+
+  // No booth takes a pencil before it has finished the last.
+  claim every booth, job in old @jobs { job.ends_at <= @now or @jobs[booth] == job }
 
   @now += 1
   @pour()

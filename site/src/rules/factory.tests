@@ -83,14 +83,14 @@ test "moving a step to another booth of the same kind sweeps nothing" {
   (before, plan) = (factory.counts(), factory.plan)
   booths = plan.booths + [Booth { kind: :paint }]
   steps = plan.steps[..3] + [Step { booth: 2, work: 26 }]
-  factory.replan(Plan { booths, steps, pour_rate: 100 }, [10, 10, 10, 10, 10])
+  factory.replan(Plan { booths, steps, pour_rate: 100 }, [10, 10, 10, 10, 10], [0, 1, none])
   expect factory.counts() == before and factory.swept == 0
 }
 
 test "removing a step sweeps the pencils that have had it, and no others" {
   var factory = busy_factory()
   (before, plan) = (factory.counts(), factory.plan)
-  factory.replan(Plan { ..plan, steps: plan.steps[..1] + plan.steps[3..] }, [10, 10, 10])
+  factory.replan(Plan { ..plan, steps: plan.steps[..1] + plan.steps[3..] }, [10, 10, 10], [0, 1])
   expect factory.counts() == [before[0], before[1], 0]
   expect factory.swept == before[2..].sum() > 0
 }
@@ -114,7 +114,8 @@ test "no pencil is in two places, whatever is done to the factory" (events: List
     match event {
       :run(seconds) => run(edit factory, seconds)
       :tip(pencils) => factory.tip(pencils)
-      :replan(visits) => factory.replan(plan_of(visits), List.filled(visits.size + 1, 3))
+      :replan(visits) =>
+        factory.replan(plan_of(visits), List.filled(visits.size + 1, 3), [0, 1, none])
     }
   }
 

@@ -12,6 +12,11 @@ pub fn Hunger.new(factory: Factory) -> Hunger {
   Hunger { levels: List.filled(factory.jobs.size, 0) }
 }
 
+// Each booth keeps its own hunger when others come and go. `formerly` is as for `Factory.replan`.
+pub fn Hunger.renumber(edit self, formerly: [Size?]) {
+  @levels = formerly.map(former => if former is some(booth) { @levels[booth] } else { 0 })
+}
+
 // Call this after each of the factory's seconds.
 pub fn Hunger.watch(edit self, factory: Factory) {
   for booth in 0..@levels.size {
