@@ -132,3 +132,20 @@ test "a pencil knows when it was last painted, and when it joined its heap" {
   // busy with the second.
   expect factory.lanes[2].waiting.map(it => (it.serial, it.coated_at, it.since)) == [(0, 15, 61)]
 }
+
+test "a pencil isn't held up by one that another booth is still working on" {
+  booths: List<Booth> = [Booth { kind: :paint }, Booth { kind: :paint }]
+  var factory = open(Plan { booths, steps: [Step { booth: 0, work: 40 }], pour_rate: 0 })
+  factory.tip(2)
+  run(edit factory, 12)
+
+  // The first booth has pencil 0 until 51. The second paints pencil 1 by 14, and its belt takes 10.
+  factory.replan(
+    Plan { booths, steps: [Step { booth: 1, work: 1 }], pour_rate: 0 },
+    [10, 10],
+    [0, 1],
+  )
+  run(edit factory, 12)
+  expect factory.shipped == 1
+    and factory.lanes[1].riding.map(it => (it.serial, it.since)) == [(0, 51)]
+}
