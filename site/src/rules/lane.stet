@@ -41,6 +41,7 @@ pub fn Lane.board(edit self, take pencil: Pencil) {
 // Tips the pencils that have ridden for `travel` seconds onto the heap.
 pub fn Lane.unload(edit self, now: Time, travel: Size) {
   claim @count() == old @count() and @history == old @history
+  claim every pencil in @riding { now - pencil.since < travel }
 
   while @riding.size > 0 and @riding[0].since <= now - travel {
     var pencil = @riding.remove(0)
