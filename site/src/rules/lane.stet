@@ -23,6 +23,9 @@ pub type Lane {
   // All the pencils in a lane have been through just the same.
   claim every pencil in @riding { pencil.history == @history }
   claim every pencil in @waiting { pencil.history == @history }
+  claim every later in 0..@riding.size {
+    every earlier in 0..later { @riding[earlier].since <= @riding[later].since }
+  }
 
 pub fn Lane.new(history: [Treatment]) -> Lane {
   claim result.history == history and result.count() == 0
@@ -32,10 +35,13 @@ pub fn Lane.new(history: [Treatment]) -> Lane {
 
 pub fn Lane.count(self) -> Int { @riding.size + @waiting.size }
 
+// After a change of route, a pencil can be ready before one that another booth took earlier.
 pub fn Lane.board(edit self, take pencil: Pencil) {
   proved require pencil.history == @history
 
-  @riding.push(pencil)
+  var place = @riding.size
+  while place > 0 and @riding[place - 1].since > pencil.since { place -= 1 }
+  @riding.insert(place, pencil)
 }
 
 // Tips the pencils that have ridden for `travel` seconds onto the heap.
