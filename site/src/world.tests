@@ -96,6 +96,15 @@ test "so does one that's added and then undone" {
   expect world.ledger() == [375, 824, 501, 0, 1700]
 }
 
+test "a dryer in a far corner moves no belt, and changes nothing for any pencil" {
+  var world = World.of(:there_and_back), untouched = copy world
+  world.edit_design(:add_booth(:dryer))
+  expect world.factory.travel == untouched.factory.travel
+  world.run_until(hour: 8)
+  untouched.run_until(hour: 8)
+  expect world.factory.lanes == untouched.factory.lanes
+}
+
 // The booths stand in a row, close together. `route` has each step's booth and its seconds.
 fn workshop(kinds: [Kind], route: [(Size, Work)]) -> Design {
   Design {
