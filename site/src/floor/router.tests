@@ -1,3 +1,5 @@
+import ../lessons { Lesson }
+import ../rules/plan { Booth, Plan }
 import ./design { sample }
 import ./grid { place }
 
@@ -31,4 +33,31 @@ test "every belt joins its two stops, wherever a booth stands" (x: u8, y: u8, he
   if not moved.has_room() { return }
   stops = moved.stops()
   for k, belt in route(moved) { expect is_joined(belt, stops[k], stops[k + 1]) }
+}
+
+// The design with one more booth, which no belt visits.
+fn with_spare(design: Design, at: Place) -> Design {
+  plan = Plan { ..design.plan, booths: design.plan.booths + [Booth { kind: :dryer }] }
+  Design { ..design, plan, places: design.places + [at] }
+}
+
+// Each spare goes in the first place with room for it, reading on from a cell of the floor.
+test "a spare booth moves the belts only if it stands on one" (
+  lesson: Lesson,
+  spares: [(u16, Heading); 3],
+) {
+  set_time_limit(2m)
+  var design = lesson.design(), belts = route(design)
+  for (from, heading) in spares {
+    places = List.filled_by(columns * rows, k => {
+      index = (Int(from) + k) % (columns * rows)
+      place(index % columns, index / columns, heading)
+    })
+
+    design =
+      with_spare(design, places.first_where(at => with_spare(design, at).has_room()) else return)
+    body = design.footprint(:booth(design.places.size - 1)).body()
+    before = replace(edit belts, route(design))
+    expect belts == before or before.any(belt => belt.any(cell => body.has(cell)))
+  }
 }
