@@ -53,6 +53,8 @@ Chromium's software GPU.
 - A booth whose visit is handed to another finishes the pencil in hand. If a booth is removed and
   its pencil isn't swept up, the pencil leaves when it would have. A booth that Undo or Redo brings
   back counts as new, so it's free.
+- A booth that no belt visits moves the belts only if it stands where one would run. Otherwise,
+  adding or removing it changes nothing for any pencil. That's only tested.
 - A barrow is a single load, so it doesn't count toward overloading. While the floor is full, the
   hopper holds back.
 - A tie goes to the earlier step, and then to the longer wait. Bare cedar has the oldest coat.

@@ -1,6 +1,6 @@
 // Finds a way across the floor for each belt. Belts go round machines and keep to cells of their
 // own, and cross each other only where that saves a long detour.
-import ./design { Design, apron }
+import ./design { Design, Machine, apron }
 import ./grid { Cell, Heading, Place, columns, rows }
 
 // What a belt pays for each cell, and on top of that for a turn or for being in something's way.
@@ -14,9 +14,12 @@ const machine_cost = 2000
 // What lies in a cell. A belt that's `across` runs east or west, and one that's `down` doesn't.
 type Ground = clear | across | down | corner | machine
 
-// Returns each belt's cells, from the middle of one stop to the middle of the next.
+// Returns each belt's cells, from the middle of one stop to the middle of the next. A spare booth,
+// which no belt visits, makes no difference to them unless it stands on one.
 pub fn route(design: Design) -> List<List<Cell>> {
   stops = design.stops()
+  spares = design.machines().filter(machine => is_spare(design, machine))
+  under_spares = spares.flat_map(spare => design.footprint(spare).body().cells())
   var ground = bare_ground(design), belts = List.filled(stops.size - 1, List<Cell>())
 
   // The short belts are laid first, so that the long ones wrap neatly around them.
@@ -24,7 +27,7 @@ pub fn route(design: Design) -> List<List<Cell>> {
     .filled_by(belts.size, belt => belt)
     .sorted_by(belt => stops[belt].cell.distance_to(stops[belt + 1].cell))
   for belt in order {
-    belts[belt] = find_way(ground, stops[belt], stops[belt + 1])
+    belts[belt] = find_way_round(ground, under_spares, stops[belt], stops[belt + 1])
     lay(edit ground, belts[belt])
   }
 
@@ -33,7 +36,11 @@ pub fn route(design: Design) -> List<List<Cell>> {
 
 fn index_of(cell: Cell) -> Int { cell.y * columns + cell.x }
 
-// The floor with its machines, and their aprons set aside.
+fn is_spare(design: Design, machine: Machine) -> Bool {
+  machine is :booth(booth) and design.plan.visits(booth).is_empty()
+}
+
+// The floor with the machines that are in use, and their aprons set aside.
 fn bare_ground(design: Design) -> List<Ground> {
   var ground = List.filled(columns * rows, Ground.clear)
   for stop in design.stops() {
@@ -43,6 +50,7 @@ fn bare_ground(design: Design) -> List<Ground> {
   }
 
   for machine in design.machines() {
+    if is_spare(design, machine) { continue }
     for cell in design.footprint(machine).body().cells() { ground[index_of(cell)] = :machine }
   }
 
@@ -81,8 +89,29 @@ fn key_of(at: Place) -> Int { index_of(at.cell) * 4 + Int(at.heading) }
 
 fn is_cheaper(a: Lead, b: Lead) -> Bool { a.estimate < b.estimate }
 
+// This leaves no ties, so which of two equal ways is found can't depend on a cell that's on
+// neither.
+fn is_strictly_first(a: Lead, b: Lead) -> Bool {
+  (a.estimate, a.cost, key_of(a.at)) < (b.estimate, b.cost, key_of(b.at))
+}
+
+// Anything that a search by cost alone comes across can tip a tie, even far from the way that it
+// finds. So that search isn't shown the spares, and a belt that runs into one is found again.
+fn find_way_round(ground: [Ground], under_spares: [Cell], from: Place, to: Place) -> List<Cell> {
+  way = find_way(ground, from, to, is_cheaper)
+  if not way.any(cell => under_spares.has(cell)) { return way }
+  var crowded: List<Ground> = ground
+  for cell in under_spares { crowded[index_of(cell)] = :machine }
+  find_way(crowded, from, to, is_strictly_first)
+}
+
 // An A* search, from the end of one apron to the start of the other.
-fn find_way(ground: [Ground], from: Place, to: Place) -> List<Cell> {
+fn find_way(
+  ground: [Ground],
+  from: Place,
+  to: Place,
+  goes_first: fn(Lead, Lead) -> Bool,
+) -> List<Cell> {
   start = Place { ..from, cell: from.cell.toward(from.heading, apron) }
   goal = Place { ..to, cell: to.cell.toward(to.heading, 1 - apron) }
   first = Lead { at: start, came_from: key_of(start), cost: 0, estimate: 0 }
@@ -94,10 +123,10 @@ fn find_way(ground: [Ground], from: Place, to: Place) -> List<Cell> {
       next = lead.extended(ground, heading, goal) else continue
       if best[key_of(next.at)] is some(known) and known.cost <= next.cost { continue }
       best[key_of(next.at)] = next
-      leads.push(next, is_cheaper)
+      leads.push(next, goes_first)
     }
 
-    lead = leads.pop(is_cheaper) else panic("a belt can reach every cell")
+    lead = leads.pop(goes_first) else panic("a belt can reach every cell")
   }
 
   straight_from(from) + trace_back(best, goal) + straight_from(goal)[1..]

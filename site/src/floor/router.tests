@@ -41,6 +41,13 @@ fn with_spare(design: Design, at: Place) -> Design {
   Design { ..design, plan, places: design.places + [at] }
 }
 
+test "a belt goes round a spare booth too" {
+  blocked = with_spare(sample(), place(14, 7, :north))
+  body = blocked.footprint(:booth(2)).body()
+  expect route(sample())[0].any(cell => body.has(cell))
+  expect not route(blocked).any(belt => belt.any(cell => body.has(cell)))
+}
+
 // Each spare goes in the first place with room for it, reading on from a cell of the floor.
 test "a spare booth moves the belts only if it stands on one" (
   lesson: Lesson,

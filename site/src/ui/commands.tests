@@ -1,4 +1,4 @@
-import test_tabs { css, open_tab }
+import test_tabs { css, open_tab, wait }
 
 with test_tabs
 
@@ -48,4 +48,24 @@ test "the page survives being poked at random" {
   tab = open_tab("/")
   tab.type("Lesson", "5. Too much work")
   tab.run_random_steps(80)
+}
+
+test "an unused dryer never shows in the ledger, however it comes and goes" {
+  set_time_limit(2m)
+  (plain, changed) = (open_tab("/"), open_tab("/"))
+  lesson = each("2. There and back", "3. Fair shares")
+  for tab in [plain, changed] {
+    tab.click("Pause")
+    tab.type("Lesson", lesson)
+  }
+
+  opening = plain.texts(css(".ledger dd"))
+  changed.click("Add")
+  changed.click(css("[role=menuitem]", text: "Dryer"))
+  for button in ["Remove booth", "Undo", "Undo", "Redo"] { changed.click(button) }
+  for tab in [plain, changed] { tab.click("1×") }
+  wait(10s)
+  expect changed.count(css(".tag")) == plain.count(css(".tag")) + 1
+  expect changed.texts(css(".ledger dd")) == plain.texts(css(".ledger dd"))
+  expect plain.texts(css(".ledger dd")) != opening
 }
