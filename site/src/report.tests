@@ -31,3 +31,36 @@ test "a full floor is choked" {
   world.advance(6000.0)
   expect Report(world).mood == :choked
 }
+
+fn verdict(world: World) -> Text {
+  report = Report(world)
+  "{report.mood.title}: {report.mood.detail}"
+}
+
+fn sloshing(most: Str) -> Text {
+  "Sloshing: Up to {most} pencils have waited at once in the last four hours, though every booth has time to spare."
+}
+
+fn verdict_at(edit world: World, hour: Int) -> Text {
+  world.advance(F64(hour * 3600 - world.factory.now))
+  verdict(world)
+}
+
+expect verdict(World.of(:seven_coats)) == sloshing("1,201")
+
+test "the most that have waited falls as a cured factory drains" {
+  var world = World.of(:there_and_back), design = copy world.design
+  design.plan.booths[1].preference = :nearest_finished
+  world.redesign(design)
+  expect verdict_at(edit world, hour: 7) == sloshing("763")
+  expect verdict_at(edit world, hour: 16) == sloshing("417")
+  expect verdict_at(edit world, hour: 21) == sloshing("167")
+  expect verdict_at(edit world, hour: 22) == "Calm: Hardly a pencil has to wait."
+}
+
+test "a floor that has just emptied is only said to have had heaps" {
+  var world = World.of(:there_and_back), design = copy world.design
+  design.plan.pour_rate = 0
+  world.redesign(design)
+  expect verdict_at(edit world, hour: 12) == sloshing("441") and world.factory.on_floor() == 0
+}

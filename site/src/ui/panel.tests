@@ -48,3 +48,13 @@ test "the strip under the floor gives the verdict, and charts the heaps" {
   tab.type("Pencils an hour", "112")
   expect tab.texts(css(".mood")) == ["Sloshing"]
 }
+
+test "the verdict's sentence says how many have waited, only while it's sloshing" {
+  tab = open_tab("/")
+  expect tab.texts(css(".chart p")) == [
+    "Sloshing Up to 1,201 pencils have waited at once in the last four hours, though every booth has time to spare.",
+  ]
+  tab.type("Pencils an hour", "113")
+  expect tab.texts(css(".chart p"))
+    == ["Overloaded A booth is asked for more work than it has time for."]
+}
