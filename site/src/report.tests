@@ -64,3 +64,25 @@ test "a floor that has just emptied is only said to have had heaps" {
   world.redesign(design)
   expect verdict_at(edit world, hour: 12) == sloshing("441") and world.factory.on_floor() == 0
 }
+
+// The pour is set, a barrow may be tipped in, and then some time goes by.
+data Spell { pour_rate: plan.PourRate, has_barrow: Bool, seconds: u16 }
+
+test "whenever it's sloshing, the sentence is true of the last four hours" (spells: [Spell; 3]) {
+  set_time_limit(2m)
+  var world = World(Lesson.there_and_back.design()), charted = List<(Int, Int)>()
+  for spell in spells {
+    var design = copy world.design
+    design.plan.pour_rate = spell.pour_rate
+    world.redesign(design)
+    if spell.has_barrow { world.tip_barrow() }
+    for _ in 0..=spell.seconds % 20_000 / 100 {
+      world.advance(100.0)
+      (now, waiting) = (world.factory.now, world.factory.waiting())
+      if now % 300 == 0 { charted.push((now, waiting)) }
+      charted.retain(((time, _)) => now - time < 4 * 3600)
+      most = max(waiting, charted.map(it => it.1).max() else 0)
+      if Report(world).mood == :sloshing { expect verdict(world) == sloshing(most.with_commas()) }
+    }
+  }
+}
