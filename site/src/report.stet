@@ -8,18 +8,20 @@ import ./world { World }
 const many_pencils = 150
 const calm_hours = 4
 
-pub table Mood | title: Str   | detail: Str {
-  overloaded   | "Overloaded" | "A booth is asked for more work than it has time for."
-  choked       | "Choked"     | "The floor is full, though every booth has time to spare."
-  sloshing     | "Sloshing"   | "Pencils are heaping up, though every booth has time to spare."
-  calm         | "Calm"       | "Hardly a pencil has to wait."
-  unrouted     | "No route"   | "The cedar goes straight to the crate."
+pub table Mood | title: Str {
+  overloaded   | "Overloaded"
+  choked       | "Choked"
+  sloshing     | "Sloshing"
+  calm         | "Calm"
+  unrouted     | "No route"
 }
 
 // `heaps` has the size of each step's heap, and `riding` includes the pencils inside booths.
+// `peak` is the most that have waited at once in the last `calm_hours`.
 pub data Report {
   clock: Text,
   mood: Mood,
+  peak: Int,
   poured: Int,
   riding: Int,
   waiting: Int,
@@ -34,9 +36,11 @@ pub fn Report.new(world: World) -> Report {
   claim result.poured == result.riding + result.waiting + result.shipped + result.swept
 
   factory = world.factory
+  peak = max(world.history.peak(calm_hours), factory.waiting())
   Report {
     clock: clock_at(factory.now),
-    mood: mood_of(world),
+    mood: mood_of(world, peak),
+    peak,
     poured: factory.poured,
     riding: factory.lanes.sum(lane => lane.riding.size),
     waiting: factory.waiting(),
@@ -48,12 +52,22 @@ pub fn Report.new(world: World) -> Report {
   }
 }
 
-fn mood_of(world: World) -> Mood {
+// The sentence that explains the mood.
+pub fn Report.detail(self) -> Text {
+  match @mood {
+    :overloaded => "A booth is asked for more work than it has time for."
+    :choked => "The floor is full, though every booth has time to spare."
+    :sloshing => "Up to {@peak.with_commas()} pencils have waited at once in the last four hours, though every booth has time to spare."
+    :calm => "Hardly a pencil has to wait."
+    :unrouted => "The cedar goes straight to the crate."
+  }
+}
+
+fn mood_of(world: World, peak: Int) -> Mood {
   plan = world.design.plan
   if plan.steps.is_empty() { return :unrouted }
   if plan.steps.any(step => plan.is_overloaded(step.booth)) { return :overloaded }
   if world.factory.on_floor() > floor_capacity - many_pencils { return :choked }
-  peak = max(world.history.peak(calm_hours), world.factory.waiting())
   if peak < many_pencils { :calm } else { :sloshing }
 }
 

@@ -34,7 +34,7 @@ test "a full floor is choked" {
 
 fn verdict(world: World) -> Text {
   report = Report(world)
-  "{report.mood.title}: {report.mood.detail}"
+  "{report.mood.title}: {report.detail()}"
 }
 
 fn sloshing(most: Str) -> Text {

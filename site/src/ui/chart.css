@@ -20,10 +20,14 @@ svg { display: block; width: 100%; height: 100%; background: var(--panel); borde
 polygon { fill: var(--coat); }
 
 /* The status keeps its height whatever it says, so that the floor above it doesn't jump. */
-@media (max-width: 1180px) {
+@media (max-width: 1400px) {
   p { width: 100%; }
 }
 
-@media (max-width: 560px) {
+@media (max-width: 1140px) {
   p { min-height: 2lh; }
+}
+
+@media (max-width: 460px) {
+  p { min-height: 3lh; }
 }

@@ -12,7 +12,11 @@ pub view Chart() {
   live top = max(@history.peak().ceil_div(scale_step), 1) * scale_step
 
   <footer class="chart">
-    <p role="status"><strong class="mood {@mood.name}">{@mood.title}</strong> " {@mood.detail}"</p>
+    // A screen reader is told of each new mood, but not of each change to the sentence's figure.
+    <p role="status">
+      <strong class="mood {@mood.name}">{@mood.title}</strong>
+      <span aria-live="off">" {session.report.detail()}"</span>
+    </p>
     <small class="caption">"Pencils waiting over the last {hours_kept} hours"</small>
     <div class="plot">
       <svg

@@ -58,3 +58,16 @@ test "the verdict's sentence says how many have waited, only while it's sloshing
   expect tab.texts(css(".chart p"))
     == ["Overloaded A booth is asked for more work than it has time for."]
 }
+
+test "the strip keeps its height when the verdict changes, so the floor doesn't jump" {
+  set_time_limit(2m)
+  tab = open_tab("/")
+  tab.click("Pause")
+  for width in [320, 461, 861, 1141, 1401] {
+    tab.resize(width, 800)
+    tab.type("Pencils an hour", "100")
+    sloshing = tab.bounding_box(css(".chart")).height
+    tab.type("Pencils an hour", "113")
+    expect tab.bounding_box(css(".chart")).height == sloshing
+  }
+}
