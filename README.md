@@ -55,9 +55,9 @@ Chromium's software GPU.
   back counts as new, so it's free.
 - A booth that no belt visits moves the belts only if it stands where one would run. Otherwise,
   adding or removing it changes nothing for any pencil. That's only tested.
-- A factory is "Sloshing" until fewer than 150 pencils have waited for four hours on end, so it still
-  is while a cure takes hold. The strip gives the most that have waited at once in those hours, by
-  the chart's samples and the heaps as they are now. That's only tested.
+- "Sloshing" only gives way to "Calm" once the heaps have stayed under 150 pencils for four hours.
+  Until then the strip gives the most that have waited at once in the last four, by the chart's
+  samples and the heaps as they are now. That's only tested.
 - A barrow is a single load, so it doesn't count toward overloading. While the floor is full, the
   hopper holds back.
 - A tie goes to the earlier step, and then to the longer wait. Bare cedar has the oldest coat.

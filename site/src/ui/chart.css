@@ -24,7 +24,7 @@ polygon { fill: var(--coat); }
   p { width: 100%; }
 }
 
-@media (max-width: 1140px) {
+@media (max-width: 1090px) {
   p { min-height: 2lh; }
 }
 

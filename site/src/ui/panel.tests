@@ -63,7 +63,7 @@ test "the strip keeps its height when the verdict changes, so the floor doesn't 
   set_time_limit(2m)
   tab = open_tab("/")
   tab.click("Pause")
-  for width in [320, 461, 861, 1141, 1401] {
+  for width in [320, 461, 861, 1091, 1401] {
     tab.resize(width, 800)
     tab.type("Pencils an hour", "100")
     sloshing = tab.bounding_box(css(".chart")).height
