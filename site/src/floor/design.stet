@@ -72,7 +72,10 @@ pub fn Design.is_laid_out_as(self, other: Design) -> Bool {
 // The number that each booth had one edit ago, or none if it's new. An edit that adds or removes a
 // booth moves no other, so they're known by their places. Any other edit keeps their numbers.
 pub fn Design.booths_in(self, earlier: Design) -> List<Size?> {
-  if @places.size == earlier.places.size { return List.filled_by(@places.size, booth => some(booth)) }
+  if @places.size == earlier.places.size {
+    return List.filled_by(@places.size, booth => some(booth))
+  }
+
   @places.map(place => earlier.places.find(place))
 }
 
