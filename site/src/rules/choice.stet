@@ -1,5 +1,5 @@
 // Which pencil a free booth takes.
-import ./lane { Lane }
+import ./lane { Lane, Pencil }
 import ./plan { Plan }
 import ./preference { Candidate }
 
@@ -11,13 +11,20 @@ pub data Pick { step: Size, place: Size }
 pub fn choose(plan: Plan, lanes: [Lane], booth: Size) -> Pick? {
   proved require lanes.size > plan.steps.size
   claim (result is none) == has_nothing_waiting(plan, lanes, booth)
-  claim if result is some(pick) { is_favorite(plan, lanes, booth, pick) }
+  claim if result is some(pick) { is_favorite(plan, heaps_in(lanes), booth, pick) }
 
   var best: Pick? = none, best_rank = 0
   for step in 0..plan.steps.size {
     invariant if best is some(pick) {
-      is_waiting_at(plan, lanes, booth, pick)
+      is_waiting_at(plan, heaps_in(lanes), booth, pick)
+        and pick.step < step
         and best_rank == rank_of(plan, lanes[pick.step], pick.step, pick.place)
+        and has_all_below(plan, lanes[pick.step], pick.step, pick.place, best_rank)
+        and every seen in 0..pick.step {
+          if plan.steps[seen].booth == booth {
+            has_all_below(plan, lanes[seen], seen, lanes[seen].waiting.size, best_rank)
+          }
+        }
     }
 
     invariant every seen in 0..step {
@@ -39,6 +46,7 @@ fn favorite_place(plan: Plan, lane: Lane, step: Size) -> Size {
   proved require step < plan.steps.size and not lane.waiting.is_empty()
   claim result < lane.waiting.size
   claim has_none_above(plan, lane, step, rank_of(plan, lane, step, result))
+  claim has_all_below(plan, lane, step, result, rank_of(plan, lane, step, result))
 
   var best = 0, best_rank = rank_of(plan, lane, step, 0)
   for place in 1..lane.waiting.size {
@@ -67,32 +75,59 @@ fn rank_of(plan: Plan, lane: Lane, step: Size, place: Size) -> Int {
   })
 }
 
+spec fn has_none_above(plan: Plan, lane: Lane, step: Size, rank: Int) -> Bool {
+  every place in 0..lane.waiting.size { rank_of(plan, lane, step, place) <= rank }
+}
+
+spec fn has_all_below(plan: Plan, lane: Lane, step: Size, count: Size, rank: Int) -> Bool {
+  every place in 0..count { rank_of(plan, lane, step, place) < rank }
+}
+
+// ## What the right choice is
+// These use no ranks, so that a slip in `rank_of` can't change them too.
+
+pub spec fn heaps_in(lanes: [Lane]) -> [[Pencil]] { lanes.map(lane => lane.waiting) }
+
 pub spec fn has_nothing_waiting(plan: Plan, lanes: [Lane], booth: Int) -> Bool {
   every step in 0..plan.steps.size {
     if plan.steps[step].booth == booth { lanes[step].waiting.is_empty() }
   }
 }
 
-// The pick is waiting at this booth, and no pencil that's waiting there outranks it.
-pub spec fn is_favorite(plan: Plan, lanes: [Lane], booth: Int, pick: Pick) -> Bool {
-  is_waiting_at(plan, lanes, booth, pick) and every step in 0..plan.steps.size {
-    if plan.steps[step].booth == booth {
-      has_none_above(
-        plan,
-        lanes[step],
-        step,
-        rank_of(plan, lanes[pick.step], pick.step, pick.place),
-      )
+// The pick is waiting at this booth, which prefers no other pencil that's waiting there. Of those
+// that it likes as well, none is at an earlier step, or ahead in the same heap.
+pub spec fn is_favorite(plan: Plan, heaps: [[Pencil]], booth: Int, pick: Pick) -> Bool {
+  is_waiting_at(plan, heaps, booth, pick) and every step in 0..plan.steps.size {
+    every place in 0..heaps[step].size {
+      if plan.steps[step].booth == booth {
+        rival = Pick { step, place }
+        if step < pick.step or (step == pick.step and place < pick.place) {
+          is_preferred(plan, heaps, pick, rival)
+        } else {
+          not is_preferred(plan, heaps, rival, pick)
+        }
+      }
     }
   }
 }
 
-spec fn is_waiting_at(plan: Plan, lanes: [Lane], booth: Int, pick: Pick) -> Bool {
+spec fn is_waiting_at(plan: Plan, heaps: [[Pencil]], booth: Int, pick: Pick) -> Bool {
   pick.step < plan.steps.size
     and plan.steps[pick.step].booth == booth
-    and pick.place < lanes[pick.step].waiting.size
+    and pick.place < heaps[pick.step].size
 }
 
-spec fn has_none_above(plan: Plan, lane: Lane, step: Size, rank: Int) -> Bool {
-  every place in 0..lane.waiting.size { rank_of(plan, lane, step, place) <= rank }
+// Whether the booth that two pencils are waiting for would rather take the first.
+spec fn is_preferred(plan: Plan, heaps: [[Pencil]], a: Pick, b: Pick) -> Bool {
+  (first, second) = (heaps[a.step][a.place], heaps[b.step][b.place])
+  match plan.booths[plan.steps[a.step].booth].preference {
+    :nearest_finished => first.history.size > second.history.size
+    :barest => first.history.size < second.history.size
+    :newest_coat => first.coated_at > second.coated_at
+    :longest_wait => first.since < second.since
+    :biggest_heap => heaps[a.step].size > heaps[b.step].size
+    :quickest_job => plan.steps[a.step].work < plan.steps[b.step].work
+    :slowest_job => plan.steps[a.step].work > plan.steps[b.step].work
+    :own_order => plan.steps[a.step].turn < plan.steps[b.step].turn
+  }
 }

@@ -171,7 +171,7 @@ fn Factory.offer_work(edit self, booth: Size) {
 // The pencil goes straight onto the next belt, where it stays put until the work is done.
 fn Factory.start_job(edit self, booth: Size, pick: Pick) {
   proved require booth < @jobs.size and @is_free(booth)
-  proved require choice.is_favorite(@plan, @lanes, booth, pick)
+  proved require choice.is_favorite(@plan, choice.heaps_in(@lanes), booth, pick)
   spec heap = old @lanes[pick.step].waiting
   claim @lanes[pick.step].waiting == heap[..pick.place] + heap[pick.place + 1..]
   claim @jobs[booth].ends_at == @now + @plan.steps[pick.step].work
