@@ -1,6 +1,7 @@
 // The shape of a belt: straight runs, joined by quarter circles.
 import math { pi }
 import shading { Vec2, direction, sign, vec2 }
+import ../rules/lane { Travel }
 import ./grid { Cell }
 
 const widest_turn: F32 = 1.5
@@ -79,7 +80,9 @@ fn Track.add(edit self, start: Vec2, heading: Vec2, bend: F32, length: F32) {
   @length += length
 }
 
-pub fn Track.travel_seconds(self) -> Size { (@length * seconds_per_cell).to_int_clamped(1, 99_999) }
+pub fn Track.travel_seconds(self) -> Travel {
+  (@length * seconds_per_cell).to_int_clamped(1, 99_999)
+}
 
 // How far any belt moves in this many of the factory's seconds.
 pub fn distance_in(seconds: F32) -> F32 { seconds / seconds_per_cell }

@@ -1,9 +1,10 @@
 // The factory at work, a second at a time. Other modules can only change it through these methods,
 // so its rules hold whatever the page does.
 import ./choice { Pick }
-import ./lane { Lane, Pencil }
+import ./lane { Lane, Pencil, Travel }
 import ./plan { Plan, Treatment, has_no_coat_twice, seconds_per_hour }
 import ./preference { Time }
+import ./second { Offer }
 
 // The hopper holds back while there are this many pencils on the floor.
 pub const floor_capacity = 5000
@@ -18,7 +19,7 @@ pub type Factory {
   pub readonly plan: Plan,
   pub readonly recipe: List<Treatment>,
   pub readonly lanes: List<Lane>,
-  pub readonly travel: List<Size>,
+  pub readonly travel: List<Travel>,
   pub readonly jobs: List<Job>,
   pub readonly now: Time = 0,
   pub readonly poured: Size = 0,
@@ -37,8 +38,10 @@ pub type Factory {
   // No pencil skips a step: each has had just the steps before its own, in their order.
   claim @plan.is_followed_by(@recipe)
   claim every step in 0..@lanes.size { @lanes[step].history == @recipe[..step] }
+  // No booth is working on the cedar that's on the first belt.
+  claim every pencil in @lanes[0].riding { pencil.since <= @now }
 
-pub fn Factory.new(plan: Plan, travel: [Size]) -> Factory {
+pub fn Factory.new(plan: Plan, travel: [Travel]) -> Factory {
   require travel.size == plan.steps.size + 1
 
   recipe = plan.recipe()
@@ -72,7 +75,7 @@ pub fn Factory.is_needed(self, booth: Size) -> Bool {
 // Changes the plan while the factory runs. A pencil carries on if its history is how the new recipe
 // begins. Any other would have to skip a step or repeat one, so it's swept off the floor.
 // `formerly` has the number that each of the plan's booths had until now, or none if it's new.
-pub fn Factory.replan(edit self, plan: Plan, travel: [Size], formerly: [Size?]) {
+pub fn Factory.replan(edit self, plan: Plan, travel: [Travel], formerly: [Size?]) {
   require travel.size == plan.steps.size + 1 and formerly.size == plan.booths.size
   claim @plan == plan and @poured == old @poured and @shipped == old @shipped
   claim every step, lane in old @lanes {
@@ -119,20 +122,50 @@ pub fn Factory.tip(edit self, pencils: Size) { @tipped += pencils }
 
 // Runs the factory for one second.
 pub fn Factory.tick(edit self) {
+  claim @swept == old @swept and @now == old @now + 1
+  claim @plan == old @plan and @travel == old @travel
+
+  // A booth that begins a step takes its favorite. No other pencil leaves a step's heap.
+  claim every step in 0..@plan.steps.size {
+    second.offer_at(old self, @now).is_answered(self, step)
+  }
+
   // No booth is left idle while a pencil waits for it.
   claim every booth in 0..@jobs.size { @has_no_slack(booth) }
-  claim @swept == old @swept
 
   // No booth takes a pencil before it has finished the last.
   claim every booth, job in old @jobs { job.ends_at <= @now or @jobs[booth] == job }
 
+  // A booth only turns busy by beginning a step of its own.
+  claim every booth, job in old @jobs { @jobs[booth] == job or @is_at_own_step(booth) }
+
+  // Just the pencils that have come off the last belt are shipped.
+  claim @shipped == old @shipped + second.offer_at(old self, @now).heaps[@plan.steps.size].size
+  claim @lanes[@plan.steps.size].waiting.is_empty()
+
   @now += 1
+  spec offer = second.offer_at(old self, @now)
   @pour()
   @run_belts()
+  prove @shipped == old @shipped + offer.heaps[@plan.steps.size].size
+  prove every step in 0..@plan.steps.size { offer.is_untouched(self, step) }
   for booth in 0..@jobs.size {
+    invariant @lanes[@plan.steps.size].waiting.is_empty()
     invariant every earlier in 0..booth { @has_no_slack(earlier) }
+    invariant every other, job in old @jobs { @jobs[other] == job or @is_at_own_step(other) }
+    invariant every other, job in old @jobs {
+      if other >= booth or job.ends_at > @now { @jobs[other] == job }
+    }
 
-    @offer_work(booth)
+    invariant every step in 0..@plan.steps.size {
+      if @plan.steps[step].booth < booth { offer.is_answered(self, step) }
+    }
+
+    invariant every step in 0..@plan.steps.size {
+      if @plan.steps[step].booth >= booth { offer.is_untouched(self, step) }
+    }
+
+    @offer_work(booth, proof_only(offer))
   }
 }
 
@@ -140,7 +173,18 @@ spec fn Factory.has_no_slack(self, booth: Size) -> Bool {
   if @is_free(booth) { choice.has_nothing_waiting(@plan, @lanes, booth) }
 }
 
+spec fn Factory.is_at_own_step(self, booth: Size) -> Bool {
+  job = @jobs[booth]
+  job.ends_at > @now and job.step < @plan.steps.size and @plan.steps[job.step].booth == booth
+}
+
 fn Factory.pour(edit self) {
+  claim every step in 0..@lanes.size {
+    @lanes[step].heap_at(@now, @travel[step]) == (old @lanes)[step].heap_at(@now, @travel[step])
+  }
+
+  claim every step in 1..@lanes.size { @lanes[step] == (old @lanes)[step] }
+
   if @trickle < seconds_per_hour { @trickle += @plan.pour_rate }
   is_due = @trickle >= seconds_per_hour
   if (not is_due and @tipped == 0) or @on_floor() >= floor_capacity { return }
@@ -151,6 +195,15 @@ fn Factory.pour(edit self) {
 }
 
 fn Factory.run_belts(edit self) {
+  spec last = old @plan.steps.size
+  claim every step, lane in old @lanes { @lanes[step].riding == lane.belt_at(@now, @travel[step]) }
+  claim every step in 0..last {
+    @lanes[step].waiting == (old @lanes)[step].heap_at(@now, @travel[step])
+  }
+
+  claim @shipped == old @shipped + (old @lanes)[last].heap_at(@now, @travel[last]).size
+  claim @lanes[last].waiting.is_empty()
+
   // A pencil that has a step still to come is never shipped.
   claim every step in 0..@plan.steps.size { @lanes[step].count() == (old @lanes)[step].count() }
 
@@ -159,13 +212,39 @@ fn Factory.run_belts(edit self) {
 }
 
 // A free booth takes the waiting pencil that its preference ranks highest.
-fn Factory.offer_work(edit self, booth: Size) {
+fn Factory.offer_work(edit self, booth: Size, offer: ProofOnly<Offer>) {
   proved require booth < @jobs.size
+  proved require offer.heaps.size == @lanes.size
+    and offer.belts.size == @lanes.size
+    and offer.jobs.size == @jobs.size
+  proved require offer.jobs[booth] == @jobs[booth]
+  proved require every step, visit in @plan.steps {
+    if visit.booth == booth { offer.is_untouched(self, step) }
+  }
+
+  claim every step, visit in @plan.steps {
+    if visit.booth == booth { offer.is_answered(self, step) }
+  }
+
+  claim every step, visit in @plan.steps {
+    if visit.booth != booth {
+      @lanes[step].waiting == (old @lanes)[step].waiting
+        and @lanes[step + 1].riding == (old @lanes)[step + 1].riding
+    }
+  }
+
+  claim every other, job in old @jobs { other == booth or @jobs[other] == job }
+  claim @lanes[@plan.steps.size].waiting == (old @lanes)[@plan.steps.size].waiting
+  claim @jobs[booth] == (old @jobs)[booth] or @is_at_own_step(booth)
   claim @has_no_slack(booth)
   claim if not old @is_free(booth) { identical(self, old self) }
 
   if not @is_free(booth) { return }
-  if choice.choose(@plan, @lanes, booth) is some(pick) { @start_job(booth, pick) }
+  if choice.choose(@plan, @lanes, booth) is some(pick) {
+    prove choice.is_favorite(@plan, offer.heaps, booth, pick)
+    @start_job(booth, pick)
+    prove offer.has_moved(self, pick.step, pick.place)
+  }
 }
 
 // The pencil goes straight onto the next belt, where it stays put until the work is done.

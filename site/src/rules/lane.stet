@@ -2,12 +2,16 @@
 import ./plan { Treatment }
 import ./preference { Time }
 
+// The seconds that a pencil takes to ride a belt.
+pub type Travel = Int where 1 <= it
+
 // `history` is all that has been done to it. On a belt, `since` is when it left the last booth,
 // which is still to come while that booth is working on it. In a heap, it's when it got there.
 pub data Pencil { serial: Size, history: List<Treatment> = [], coated_at: Time = 0, since: Time }
 
 pub fn Pencil.treat(edit self, treatment: Treatment, done_at: Time) {
-  claim @history == old @history + [treatment]
+  claim @history == old @history + [treatment] and @serial == old @serial and @since == done_at
+  claim @coated_at == if treatment is :coat(_) { done_at } else { old @coated_at }
 
   @history.push(treatment)
   @since = done_at
@@ -23,9 +27,13 @@ pub type Lane {
   // All the pencils in a lane have been through just the same.
   claim every pencil in @riding { pencil.history == @history }
   claim every pencil in @waiting { pencil.history == @history }
-  claim every later in 0..@riding.size {
-    every earlier in 0..later { @riding[earlier].since <= @riding[later].since }
+  claim is_oldest_first(@riding)
+
+pub spec fn is_oldest_first(pencils: [Pencil]) -> Bool {
+  every later in 0..pencils.size {
+    every earlier in 0..later { pencils[earlier].since <= pencils[later].since }
   }
+}
 
 pub fn Lane.new(history: [Treatment]) -> Lane {
   claim result.history == history and result.count() == 0
@@ -38,6 +46,11 @@ pub fn Lane.count(self) -> Int { @riding.size + @waiting.size }
 // After a change of route, a pencil can be ready before one that another booth took earlier.
 pub fn Lane.board(edit self, take pencil: Pencil) {
   proved require pencil.history == @history
+  claim @waiting == old @waiting and @history == old @history
+  claim is_permutation(@riding, old @riding + [old pencil])
+  claim if every other in old @riding { other.since <= (old pencil).since } {
+    @riding == old @riding + [old pencil]
+  }
 
   var place = @riding.size
   while place > 0 and @riding[place - 1].since > pencil.since { place -= 1 }
@@ -48,12 +61,24 @@ pub fn Lane.board(edit self, take pencil: Pencil) {
 pub fn Lane.unload(edit self, now: Time, travel: Size) {
   claim @count() == old @count() and @history == old @history
   claim every pencil in @riding { now - pencil.since < travel }
+  claim @riding == (old self).belt_at(now, travel) and @waiting == (old self).heap_at(now, travel)
 
   while @riding.size > 0 and @riding[0].since <= now - travel {
     var pencil = @riding.remove(0)
     pencil.since = now
     @waiting.push(pencil)
   }
+}
+
+// The pencils that are still on the belt at a later time, if none boards meanwhile.
+pub spec fn Lane.belt_at(self, now: Time, travel: Int) -> [Pencil] {
+  @riding.filter(pencil => now - pencil.since < travel)
+}
+
+// The heap, with the other pencils from the belt on top. Those have only just begun to wait.
+pub spec fn Lane.heap_at(self, now: Time, travel: Int) -> [Pencil] {
+  arrivals = @riding.filter(pencil => now - pencil.since >= travel)
+  @waiting + arrivals.map(pencil => Pencil { ..pencil, since: now })
 }
 
 pub fn Lane.pull(edit self, place: Size) -> Pencil {
