@@ -40,9 +40,17 @@ pub type Factory {
   claim every step in 0..@lanes.size { @lanes[step].history == @recipe[..step] }
   // No booth is working on the cedar that's on the first belt.
   claim every pencil in @lanes[0].riding { pencil.since <= @now }
+  // Each heap is in the order that its pencils came, so the one ahead has waited no less.
+  claim every lane in @lanes { lane.has_queued_by(@now) }
+  // Whatever is done to the factory, it ships no more than had been through every step.
+  claim every method {
+    @shipped - old @shipped <= old @lanes[@plan.steps.size].count()
+  }
 
 pub fn Factory.new(plan: Plan, travel: [Travel]) -> Factory {
   require travel.size == plan.steps.size + 1
+  claim result.plan == plan and result.travel == travel
+  claim result.poured == 0 and result.tipped == 0 and result.now == 0
 
   recipe = plan.recipe()
   lanes = List.filled_by(travel.size, step => Lane(recipe[..step]))
@@ -78,9 +86,13 @@ pub fn Factory.is_needed(self, booth: Size) -> Bool {
 pub fn Factory.replan(edit self, plan: Plan, travel: [Travel], formerly: [Size?]) {
   require travel.size == plan.steps.size + 1 and formerly.size == plan.booths.size
   claim @plan == plan and @poured == old @poured and @shipped == old @shipped
+  claim @travel == travel and @tipped == old @tipped and @trickle == old @trickle
   claim every step, lane in old @lanes {
     if step < @lanes.size and lane.history == @recipe[..step] { @lanes[step] == lane }
   }
+
+  // No other pencil is left on the floor.
+  claim every step, lane in @lanes { lane.count() == 0 or (old @lanes).get(step) == lane }
 
   // A booth carries on with its job if its pencil is still on the floor. Any other is free.
   claim @now == old @now and every booth, former in formerly {
@@ -118,7 +130,12 @@ fn Factory.job_left_to(self, booth: Size?, lanes_kept: Size) -> Job {
 }
 
 // Adds a load of cedar to the hopper, which lets it out a pencil a second.
-pub fn Factory.tip(edit self, pencils: Size) { @tipped += pencils }
+pub fn Factory.tip(edit self, pencils: Size) {
+  claim identical(self, Factory { ..old self, tipped: @tipped })
+    and @tipped == old @tipped + pencils
+
+  @tipped += pencils
+}
 
 // Runs the factory for one second.
 pub fn Factory.tick(edit self) {
@@ -143,6 +160,16 @@ pub fn Factory.tick(edit self) {
   claim @shipped == old @shipped + second.offer_at(old self, @now).heaps[@plan.steps.size].size
   claim @lanes[@plan.steps.size].waiting.is_empty()
 
+  // Until the floor fills, all of the steady pour reaches it, and none is made up.
+  claim if old @trickle < 3600 {
+    (@poured + @tipped) * 3600 + @trickle
+      == old ((@poured + @tipped) * 3600 + @trickle) + @plan.pour_rate
+  }
+
+  // The hopper lets out one bare pencil if it owes one and there's room, and otherwise none.
+  claim @has_poured_since(old self)
+  claim @lanes[0].riding == second.offer_at(old self, @now).belts[0] + @cedar_since(old self)
+
   @now += 1
   spec offer = second.offer_at(old self, @now)
   @pour()
@@ -150,6 +177,7 @@ pub fn Factory.tick(edit self) {
   prove @shipped == old @shipped + offer.heaps[@plan.steps.size].size
   prove every step in 0..@plan.steps.size { offer.is_untouched(self, step) }
   for booth in 0..@jobs.size {
+    invariant @lanes[0].riding == offer.belts[0] + @cedar_since(old self)
     invariant @lanes[@plan.steps.size].waiting.is_empty()
     invariant every earlier in 0..booth { @has_no_slack(earlier) }
     invariant every other, job in old @jobs { @jobs[other] == job or @is_at_own_step(other) }
@@ -178,7 +206,28 @@ spec fn Factory.is_at_own_step(self, booth: Size) -> Bool {
   job.ends_at > @now and job.step < @plan.steps.size and @plan.steps[job.step].booth == booth
 }
 
+// The steady pour goes before a barrow's cedar, and waits while one of its pencils is held back.
+spec fn Factory.has_poured_since(self, before: Factory) -> Bool {
+  trickle = before.trickle + if before.trickle < 3600 { Int(@plan.pour_rate) } else { 0 }
+  is_let_out = (trickle >= 3600 or before.tipped > 0) and pencils_in(before.lanes) < 5000
+  (@poured, @trickle, @tipped)
+    == if not is_let_out {
+      (before.poured, trickle, before.tipped)
+    } else if trickle >= 3600 {
+      (before.poured + 1, trickle - 3600, before.tipped)
+    } else {
+      (before.poured + 1, trickle, before.tipped - 1)
+    }
+}
+
+spec fn Factory.cedar_since(self, before: Factory) -> [Pencil] {
+  if @poured == before.poured { return [] }
+  [Pencil { serial: before.poured, history: [], coated_at: 0, since: @now }]
+}
+
 fn Factory.pour(edit self) {
+  claim @has_poured_since(old self)
+  claim @lanes[0].riding == old @lanes[0].riding + @cedar_since(old self)
   claim every step in 0..@lanes.size {
     @lanes[step].heap_at(@now, @travel[step]) == (old @lanes)[step].heap_at(@now, @travel[step])
   }
@@ -233,6 +282,7 @@ fn Factory.offer_work(edit self, booth: Size, offer: ProofOnly<Offer>) {
     }
   }
 
+  claim @lanes[0].riding == (old @lanes)[0].riding
   claim every other, job in old @jobs { other == booth or @jobs[other] == job }
   claim @lanes[@plan.steps.size].waiting == (old @lanes)[@plan.steps.size].waiting
   claim @jobs[booth] == (old @jobs)[booth] or @is_at_own_step(booth)

@@ -35,6 +35,10 @@ pub spec fn is_oldest_first(pencils: [Pencil]) -> Bool {
   }
 }
 
+pub spec fn Lane.has_queued_by(self, now: Time) -> Bool {
+  is_oldest_first(@waiting) and every pencil in @waiting { pencil.since <= now }
+}
+
 pub fn Lane.new(history: [Treatment]) -> Lane {
   claim result.history == history and result.count() == 0
 
@@ -61,6 +65,7 @@ pub fn Lane.board(edit self, take pencil: Pencil) {
 pub fn Lane.unload(edit self, now: Time, travel: Size) {
   claim @count() == old @count() and @history == old @history
   claim every pencil in @riding { now - pencil.since < travel }
+  claim if (old self).has_queued_by(now) { @has_queued_by(now) }
   claim @riding == (old self).belt_at(now, travel) and @waiting == (old self).heap_at(now, travel)
 
   while @riding.size > 0 and @riding[0].since <= now - travel {
