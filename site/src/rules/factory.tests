@@ -1,4 +1,4 @@
-import ./plan { Booth, PourRate, Step }
+import ./plan { Booth, Kind, PourRate, Step, Work }
 import ./preference { Preference }
 
 // Lu and Kumar's line, which goes to a paint booth, twice to a dryer, and back. At 100 pencils an
@@ -99,10 +99,8 @@ type Event = run(u8) | tip(u8) | replan(List<(Preference, u8)>)
 
 // Three booths, one of each kind, which are visited in any order.
 fn plan_of(visits: [(Preference, u8)]) -> Plan {
-  booths = List.filled_by(3, k => Booth {
-    kind: plan.Kind.all[k],
-    preference: visits.get(k)?.0 else :barest,
-  })
+  booths =
+    List.filled_by(3, k => Booth { kind: Kind.all[k], preference: visits.get(k)?.0 else :barest })
 
   steps = visits.map(visit => Step { booth: visit.1 % 3, work: 1 + Int(visit.1) % 7 })
   Plan { booths, steps, pour_rate: 160 }
@@ -148,4 +146,124 @@ test "a pencil isn't held up by one that another booth is still working on" {
   run(edit factory, 12)
   expect factory.shipped == 1
     and factory.lanes[1].riding.map(it => (it.serial, it.since)) == [(0, 51)]
+}
+
+// ## The longest routes
+
+// Seven laps of a sander, a paint booth, a dryer and a second sander, which is the most steps that
+// a route can have. Only the one slow step has a heap.
+fn longest_route(slow_step: Size) -> Plan {
+  kinds = [Kind.sander, :paint, :dryer, :sander]
+  Plan {
+    booths: kinds.map(kind => Booth { kind }),
+    steps: List.filled_by(28, k => Step { booth: k % 4, work: if k == slow_step { 9 } else { 1 } }),
+    pour_rate: 0,
+  }
+}
+
+test "every pencil has all 28 steps before it's shipped, wherever it has to wait" {
+  var factory = open(longest_route(slow_step: each(0..28))), finished = Set<Size>()
+  factory.tip(5)
+  for _ in 0..500 {
+    factory.tick()
+    for pencil in factory.lanes[28].riding { finished.add(pencil.serial) }
+    expect factory.shipped == finished.size - factory.lanes[28].riding.size
+  }
+
+  expect factory.shipped == 5
+}
+
+// ## A plain model, written from README.md
+
+// A pencil that has had `step` steps, and reaches the next heap or the crate at `due`.
+data Token { serial: Int, step: Int = 0, painted_at: Int = 0, due: Int }
+
+data Model {
+  plan: Plan,
+  travel: List<Travel>,
+  free_at: List<Int>,
+  tokens: List<Token> = [],
+  now: Int = 0,
+  poured: Int = 0,
+  shipped: Int = 0,
+}
+
+fn Model.heap_size(self, step: Int) -> Int {
+  @tokens.count(it => it.step == step and it.due <= @now)
+}
+
+// The pencil with the least goes first.
+fn Model.reluctance(self, token: Token) -> Int {
+  visit = @plan.steps[token.step]
+  match @plan.booths[visit.booth].preference {
+    :nearest_finished => @plan.steps.size - token.step
+    :barest => token.step
+    :newest_coat => @now - token.painted_at
+    :longest_wait => token.due
+    :biggest_heap => -@heap_size(token.step)
+    :quickest_job => visit.work
+    :slowest_job => -visit.work
+    :own_order => visit.turn
+  }
+}
+
+// The hopper lets out a pencil a second, until it has let out this many.
+fn Model.tick(edit self, barrow: Int) {
+  @now += 1
+  if @poured < barrow {
+    @tokens.push(Token { serial: @poured, due: @now + @travel[0] })
+    @poured += 1
+  }
+
+  (last, now) = (@plan.steps.size, @now)
+  @shipped += @heap_size(last)
+  @tokens.retain(it => it.step < last or it.due > now)
+  for booth in 0..@free_at.size {
+    if @free_at[booth] > now { continue }
+    waiting = @tokens.filter(it => it.due <= now and @plan.steps[it.step].booth == booth)
+    taken = waiting.min_by(it => (@reluctance(it), it.step, it.due)) else continue
+    done_at = now + @plan.steps[taken.step].work
+    @free_at[booth] = done_at
+    @tokens.retain(it => it.serial != taken.serial)
+    @tokens.push(Token {
+      serial: taken.serial,
+      step: taken.step + 1,
+      painted_at: if @plan.booths[booth].kind == :paint { done_at } else { taken.painted_at },
+      due: done_at + @travel[taken.step + 1],
+    })
+  }
+}
+
+// One step of a generated route, with the belt that leads away from it.
+data Leg { booth: u8, work: Work, turn: u8, travel: u8 }
+
+// Every booth gets the same preference, so that each is tried at all the steps of a long route.
+test "the factory agrees with a plain model, second by second" (
+  kinds: [Kind; 4],
+  legs: [Leg; 28],
+  steps_dropped: u8,
+) {
+  set_time_limit(2m)
+  route = legs[..28 - Int(steps_dropped % 28)]
+  preference = each(Preference.all)
+  plan = Plan {
+    booths: kinds.map(kind => Booth { kind, preference }),
+    steps: route.map(leg => Step { booth: leg.booth % 4, work: 1 + leg.work % 3, turn: leg.turn }),
+    pour_rate: 0,
+  }
+
+  var travel: List<Travel> = [3]
+  for leg in route { travel.push(1 + Int(leg.travel % 9)) }
+  var factory = Factory(plan, travel), model = Model { plan, travel, free_at: [0, 0, 0, 0] }
+  factory.tip(8)
+  while model.shipped < 8 {
+    factory.tick()
+    model.tick(barrow: 8)
+    expect factory.shipped == model.shipped
+    for token in model.tokens {
+      lane = factory.lanes[token.step]
+      pencils = if token.due <= model.now { lane.waiting[..] } else { lane.riding[..] }
+      expect pencils.any(it => it.serial == token.serial and it.coated_at == token.painted_at)
+    }
+  }
 }
