@@ -142,6 +142,29 @@ test "an overloaded booth is striped, until one of its belts is dragged to the s
   expect not List.filled_by(12, k => color_at(tab, 26.9 + F32(k) / 5, 5.35)).any(is_alarm_red)
 }
 
+// Whether each of the first lesson's booths has stripes along its top.
+fn stripes(tab: BrowserTab) -> List<Bool> {
+  skip(tab, 0s)
+  tops: List<(F32, F32)> = [(15, 3.35), (37, 3.35), (26, 19.35)]
+  tops.map(((x, y)) => {
+    List.filled_by(12, k => color_at(tab, x - 1.1 + F32(k) / 5, y)).any(is_alarm_red)
+  })
+}
+
+test "each booth's stripes and flag follow its own load" {
+  set_time_limit(8m)
+  tab = open_lesson("1. Seven coats")
+
+  // A pencil takes 31 seconds of the sander, 32 of the paint booth and 29 of the dryer.
+  tab.type("Pencils an hour", "113")
+  expect stripes(tab) == [false, true, false]
+  expect tab.texts(css(".tag:has(.too-much) b")) == ["Paint booth"]
+  tab.type("Pencils an hour", "125")
+  tab.type("Seconds for step 16", "1")
+  expect stripes(tab) == [false, true, true]
+  expect tab.texts(css(".tag:has(.too-much) b")) == ["Paint booth", "Dryer"]
+}
+
 test "a stroke of the pen lays belts through the booths" {
   set_time_limit(8m)
   tab = open_lesson("6. Empty floor")

@@ -34,6 +34,16 @@ pub data Report {
 
 pub fn Report.new(world: World) -> Report {
   claim result.poured == result.riding + result.waiting + result.shipped + result.swept
+  claim result.poured == world.factory.poured and result.shipped == world.factory.shipped
+  claim result.swept == world.factory.swept and result.waiting == result.heaps.sum()
+  claim result.heaps == world.factory.lanes.map(lane => lane.waiting.size)
+
+  // It's only said that every booth has time to spare if that's so.
+  claim (result.mood == :overloaded) == any booth in 0..world.factory.plan.booths.size {
+    world.factory.plan.work_in_an_hour(booth) > 3600
+  }
+
+  claim if result.mood == :calm { result.waiting < 150 }
 
   factory = world.factory
   peak = max(world.history.peak(calm_hours), factory.waiting())

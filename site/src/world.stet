@@ -28,6 +28,8 @@ pub type World {
   pub readonly history: History = History(),
   pub readonly spare: F64 = 0.0,
 }
+  // The factory runs the very plan that's drawn.
+  claim @factory.plan == @design.plan
 
 pub fn World.new(design: Design) -> World {
   tracks = tracks_for(design)
@@ -48,6 +50,8 @@ fn tracks_for(design: Design) -> List<Track> { router.route(design).map(cells =>
 // The factory goes on running, with whichever of its pencils suit the new design. That has to be
 // one edit away from the last, forward or back.
 pub fn World.redesign(edit self, design: Design) {
+  claim @design == design
+
   is_moved = not design.is_laid_out_as(@design)
   if is_moved { @tracks = tracks_for(design) }
   formerly = design.booths_in(@design)

@@ -71,6 +71,12 @@ pub fn slots(world: World) -> List<Slot> {
 }
 
 fn housings(world: World) -> List<Housing> {
+  // Each booth is striped just when it's asked for more than an hour's work in an hour.
+  claim result.size == world.factory.plan.booths.size
+  claim every booth, housing in result {
+    housing.is_overloaded == (world.factory.plan.work_in_an_hour(booth) > 3600)
+  }
+
   plan = world.design.plan
   List.filled_by(plan.booths.size, booth => {
     footprint = world.design.footprint(:booth(booth))

@@ -56,7 +56,11 @@ pub spec fn Plan.is_followed_by(self, recipe: [Treatment]) -> Bool {
   }
 }
 
-pub fn coats_in(treatments: [Treatment]) -> Size { treatments.count(done => done is :coat(_)) }
+pub fn coats_in(treatments: [Treatment]) -> Size {
+  claim result == treatments.count(done => done is not :drying | :sanding)
+
+  treatments.count(done => done is :coat(_))
+}
 
 pub spec fn has_no_coat_twice(treatments: [Treatment]) -> Bool {
   every later in 0..treatments.size {
@@ -81,10 +85,14 @@ pub fn Plan.demand(self, booth: Size) -> Int {
   @pour_rate * @steps.sum(step => if step.booth == booth { Int(step.work) } else { 0 })
 }
 
+// What the claims go by, so that a slip in `demand` can't change them too.
+pub spec fn Plan.work_in_an_hour(self, booth: Int) -> Int {
+  @steps.filter(step => step.booth == booth).sum(step => Int(step.work)) * @pour_rate
+}
+
 // Whether a booth is asked for more work than it has time for.
 pub fn Plan.is_overloaded(self, booth: Size) -> Bool {
-  claim result
-    == (@steps.filter(step => step.booth == booth).sum(step => Int(step.work)) * @pour_rate > 3600)
+  claim result == (@work_in_an_hour(booth) > 3600)
 
   @demand(booth) > seconds_per_hour
 }
@@ -92,6 +100,7 @@ pub fn Plan.is_overloaded(self, booth: Size) -> Bool {
 // It's rounded up, so that it's over 100 for just the booths that are overloaded.
 pub fn Plan.load_percent(self, booth: Size) -> Int {
   claim (result > 100) == @is_overloaded(booth)
+  claim (result - 1) * 36 < @work_in_an_hour(booth) <= result * 36
 
   (@demand(booth) * 100).ceil_div(seconds_per_hour)
 }
