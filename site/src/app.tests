@@ -196,6 +196,25 @@ test "a booth can be dragged, but not onto another, and a tap on the hopper tips
   expect (tab.texts(css(".ledger dd"))[4].to_int() else 0) > 300
 }
 
+fn is_refusal_red(it: TestColor) -> Bool { it.r > 200 and it.g < 130 and it.b < 130 }
+
+// The colors across the left edge of a one-slot booth's outline.
+fn outline_at(tab: BrowserTab, x: F32, y: F32) -> List<TestColor> {
+  skip(tab, 0s)
+  List.filled_by(7, k => color_at(tab, x - 2 + F32(k) * 0.05, y))
+}
+
+test "a dragged booth's outline is red where there's no room, and white where there is" {
+  set_time_limit(8m)
+  tab = open_lesson("6. Empty floor")
+  drag(tab, [(20, 8), (32, 16)])
+  crowded = outline_at(tab, 32, 16)
+  expect crowded.any(is_refusal_red) and not crowded.any(is_chalk)
+  point(tab, 28, 16)
+  roomy = outline_at(tab, 28, 16)
+  expect roomy.any(is_chalk) and not roomy.any(is_refusal_red)
+}
+
 fn is_steel(it: TestColor) -> Bool {
   min(it.r, min(it.g, it.b)) > 170 and (it.r - it.b).abs() < 40
 }
