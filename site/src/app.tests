@@ -264,3 +264,86 @@ test "each tag hangs beside its booth, and the page fits a phone" {
   expect (tag.x + tag.width / 2.0 - canvas.x - x).abs() < 1.0
   expect (tag.y + tag.height - canvas.y - y).abs() < 1.0
 }
+
+// ## Fingers
+// A finger's place is given as the point of the floor that's there when all of it is showing.
+
+fn touch(tab: BrowserTab, x: F32, y: F32, finger: Int = 1) {
+  (across, down) = on_canvas(tab, x, y)
+  tab.finger_down(css("canvas"), across, down, finger: finger)
+}
+
+fn slide(tab: BrowserTab, x: F32, y: F32, finger: Int = 1) {
+  (across, down) = on_canvas(tab, x, y)
+  tab.finger_move(css("canvas"), across, down, finger: finger)
+}
+
+// The empty floor's paint booth stands at (20, 8), and its tag hangs at (20, 6.1).
+fn is_tag_at(tab: BrowserTab, x: F32, y: F32) -> Bool {
+  (canvas, tag) =
+    (tab.bounding_box(css("canvas")), tab.bounding_box(css(".tag", showing: "Paint booth")))
+  (across, down) = on_canvas(tab, x, y)
+  (tag.x + tag.width / 2.0 - canvas.x - across).abs() < 1.0
+    and (tag.y + tag.height - canvas.y - down).abs() < 1.0
+}
+
+test "a pinch zooms about the fingers, and one finger then pans" {
+  set_time_limit(8m)
+  tab = open_lesson("6. Empty floor")
+  touch(tab, 24, 11)
+  touch(tab, 28, 11, finger: 2)
+  slide(tab, 22, 11)
+  slide(tab, 30, 11, finger: 2)
+  for finger in [1, 2] { tab.finger_up(finger: finger) }
+
+  // Everything is now twice as far from (26, 11).
+  skip(tab, 0s)
+  expect is_tag_at(tab, 14, 1.2)
+  expect is_blue(color_at(tab, 11.2, 6.8)) and is_concrete(color_at(tab, 20, 8))
+
+  touch(tab, 26, 13)
+  slide(tab, 29, 18)
+  tab.finger_up()
+  expect is_tag_at(tab, 17, 6.2)
+
+  // However far the fingers close, it only goes back to the whole floor.
+  touch(tab, 20, 28)
+  touch(tab, 44, 28, finger: 2)
+  slide(tab, 23, 28, finger: 2)
+  for finger in [1, 2] { tab.finger_up(finger: finger) }
+  expect is_tag_at(tab, 20, 6.1) and tab.is_disabled("Undo")
+}
+
+test "one finger moves a booth, unless a second one lands or the touch is interrupted" {
+  set_time_limit(8m)
+  tab = open_lesson("6. Empty floor")
+  touch(tab, 20, 8)
+  slide(tab, 28, 8)
+  touch(tab, 44, 8, finger: 2)
+  tab.finger_up(finger: 2)
+  slide(tab, 28, 9)
+  tab.finger_up()
+  expect is_tag_at(tab, 20, 6.1) and tab.is_disabled("Undo")
+
+  touch(tab, 20, 8)
+  slide(tab, 28, 8)
+  tab.cancel_touch()
+  expect is_tag_at(tab, 20, 6.1) and tab.count(css(".holding")) == 0
+
+  touch(tab, 20, 8)
+  slide(tab, 28, 8)
+  tab.finger_up()
+  expect is_tag_at(tab, 28, 6.1)
+}
+
+test "the keys zoom, pan and show the whole floor again" {
+  set_time_limit(8m)
+  tab = open_lesson("6. Empty floor")
+  tab.press_in(css("canvas"), "+")
+  zoomed = tab.bounding_box(css(".tag", showing: "Paint booth"))
+  expect not is_tag_at(tab, 20, 6.1)
+  tab.press("left")
+  expect tab.bounding_box(css(".tag", showing: "Paint booth")).x > zoomed.x
+  tab.press("0")
+  expect is_tag_at(tab, 20, 6.1)
+}
