@@ -180,6 +180,19 @@ test "a stroke of the pen lays belts through the booths" {
   expect is_rubber(color_at(tab, 12, 8)) and tab.count(css(".hint")) == 0
 }
 
+test "the pen starts a new route from the hopper, and from nowhere else" {
+  set_time_limit(8m)
+  tab = open_lesson("2. There and back")
+  tab.click("Draw belts")
+  drag(tab, [(13, 25), (15, 27)])
+  tab.pointer_up()
+  expect tab.texts(css(".tag .load")) == ["67%", "67%"] and tab.is_disabled("Undo")
+
+  drag(tab, [(5, 10), (21, 10), (46, 11)])
+  tab.pointer_up()
+  expect tab.texts(css(".tag .load")) == ["12%", "0%"] and tab.count(css(".hint")) == 0
+}
+
 test "a booth can be dragged, but not onto another, and a tap on the hopper tips in a barrow" {
   set_time_limit(8m)
   tab = open_lesson("6. Empty floor")
@@ -334,6 +347,40 @@ test "one finger moves a booth, unless a second one lands or the touch is interr
   slide(tab, 28, 8)
   tab.finger_up()
   expect is_tag_at(tab, 28, 6.1)
+}
+
+test "a pinch draws no belts, though a finger crosses a booth" {
+  set_time_limit(8m)
+  tab = open_lesson("2. There and back")
+  tab.click("Draw belts")
+  touch(tab, 13, 10)
+  touch(tab, 40, 10, finger: 2)
+  slide(tab, 21, 10)
+  slide(tab, 26, 10)
+  for finger in [2, 1] { tab.finger_up(finger: finger) }
+  expect tab.texts(css(".tag .load")) == ["67%", "67%"]
+  expect tab.texts(css(".ledger dd"))[3] == "0"
+}
+
+test "the mouse pans a zoomed floor, but not once it has lost hold of a booth" {
+  set_time_limit(8m)
+  tab = open_lesson("6. Empty floor")
+  tab.type("Pencils an hour", "50")
+  touch(tab, 20, 12)
+  touch(tab, 20, 16, finger: 2)
+  slide(tab, 20, 20, finger: 2)
+  for finger in [1, 2] { tab.finger_up(finger: finger) }
+  expect is_tag_at(tab, 20, 0.2)
+  drag(tab, [(30, 10), (33, 16)])
+  tab.pointer_up()
+  expect is_tag_at(tab, 23, 6.2)
+
+  // Undo takes the booth out of the hand, and the rest of that drag does nothing.
+  drag(tab, [(23, 10), (26, 10)])
+  tab.press("control+z")
+  point(tab, 29, 12)
+  tab.pointer_up()
+  expect is_tag_at(tab, 23, 6.2) and tab.is_visible("100 an hour")
 }
 
 test "the keys zoom, pan and show the whole floor again" {

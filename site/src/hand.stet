@@ -36,7 +36,9 @@ pub fn Hand.target(self, world: World) -> Grip? {
 pub fn Hand.press(edit self, world: World, at: Vec2) -> List<Edit> {
   (@at, @grip) = (at, none)
   @grip = @target(world)
-  if @grip is some(:pen(_)) and world.design.machine_at(Cell.nearest(at)) == some(:hopper) {
+
+  // This needs `is`, since Stet 56 gets `== some(:hopper)` wrong in the JavaScript that it writes.
+  if @grip is some(:pen(_)) and world.design.machine_at(Cell.nearest(at)) is some(:hopper) {
     return [:clear_route]
   }
 
@@ -76,7 +78,7 @@ pub fn Hand.pending(self, design: Design) -> Edit? {
 
 // A stroke that ends at the crate finishes the route, so the pen is put down.
 pub fn Hand.let_go(edit self) {
-  if @grip == some(:pen(:crate)) { @tool = :arrange }
+  if @grip is some(:pen(:crate)) { @tool = :arrange }
   @grip = none
 }
 

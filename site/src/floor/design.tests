@@ -29,7 +29,7 @@ test "each visit has its own slot, counted from the booth's left" {
 
 test "a machine is found anywhere on its body, and not on its apron" {
   expect sample().machine_at(Cell { x: 25, y: 10 }) == some(:booth(0))
-  expect sample().machine_at(Cell { x: 4, y: 6 }) == some(:hopper)
+  expect sample().machine_at(Cell { x: 4, y: 6 }) is some(:hopper)
   expect sample().machine_at(Cell { x: 26, y: 8 }) is none
 }
 

@@ -19,7 +19,7 @@ pub fn press(event: PointerEvent) {
 }
 
 pub fn move(event: PointerEvent) {
-  is_panning = @pointers.count() > 1 or session.hand.grip == some(:floor)
+  is_panning = @pointers.count() > 1 or session.hand.grip is some(:floor)
   if @pointers.move(event) is some(motion) and is_panning {
     @camera.follow(motion)
   } else {
