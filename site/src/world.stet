@@ -67,6 +67,11 @@ pub fn World.tip_barrow(edit self) { @factory.tip(barrow) }
 
 // `seconds` are the factory's.
 pub fn World.advance(edit self, seconds: F64) {
+  // The floor is wet under every booth that's starved.
+  claim every booth in @starved_booths() {
+    @stains.is_wet_at(@design.footprint(:booth(booth)).body())
+  }
+
   @spare += seconds
   while @spare >= 1.0 {
     @factory.tick()

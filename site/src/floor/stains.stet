@@ -3,7 +3,7 @@ import shading { ln }
 import ../rules/plan { seconds_per_hour }
 import ./grid { Area }
 
-// Past this many, a new stain takes the place of the faintest.
+// Past this many, a new stain takes the place of the faintest that's dry.
 const most_stains = 40
 
 // `seconds` is how long a booth has starved on just this spot, and it's wet if one is starving now.
@@ -18,21 +18,38 @@ pub fn Stains.new() -> Stains { Stains {} }
 
 // `starved` has the floor under each booth that's starving.
 pub fn Stains.soak(edit self, starved: [Area], seconds: F32) {
+  // Every starved booth has a wet stain under it, and no other stain is wet or new.
+  claim every under in starved { @is_wet_at(under) }
+  claim every stain in @all {
+    if stain.is_wet { starved.has(stain.under) }
+  }
+
+  claim every stain in @all {
+    stain.is_wet or any was in old @all { was.under == stain.under }
+  }
+
+  // None is forgotten until the floor has its forty.
+  claim @all.size >= 40 or every was in old @all {
+    any stain in @all { stain.under == was.under }
+  }
+
   for edit stain in @all { stain.is_wet = false }
   for under in starved { @drip(under, seconds) }
+  while @all.size > most_stains {
+    dry = List.filled_by(@all.size, k => k).filter(k => not @all[k].is_wet)
+    _ = @all.remove(dry.min_by(k => @all[k].seconds) else break)
+  }
+}
+
+pub spec fn Stains.is_wet_at(self, under: Area) -> Bool {
+  any stain in @all { stain.under == under and stain.is_wet }
 }
 
 fn Stains.drip(edit self, under: Area, seconds: F32) {
   if edit @all.first_where(stain => stain.under == under) is some(stain) {
     stain.seconds += seconds
     stain.is_wet = true
-    return
+  } else {
+    @all.push(Stain { under, seconds, is_wet: true })
   }
-
-  if @all.size == most_stains {
-    @all.sort_by(stain => -stain.seconds)
-    _ = @all.pop()
-  }
-
-  @all.push(Stain { under, seconds, is_wet: true })
 }

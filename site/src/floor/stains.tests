@@ -30,3 +30,12 @@ test "when there are too many stains, the faintest goes" {
 
   expect stains.all.size == 40 and stains.all.all(stain => stain.seconds == 9)
 }
+
+test "on a full floor, two booths that starve in new places both leave stains that spread" {
+  var stains = Stains()
+  for x in 0..40 { stains.soak([spot(x)], F32(100 + x)) }
+  for _ in 0..50 { stains.soak([spot(44), spot(48)], 6) }
+  expect stains.all.filter(stain => stain.is_wet).map(stain => (stain.under, stain.seconds))
+    == [(spot(44), 300), (spot(48), 300)]
+  expect stains.all.size == 40 and not stains.all.any(stain => stain.under.first.x < 2)
+}
