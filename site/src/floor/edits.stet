@@ -43,6 +43,8 @@ pub table Refusal | reason: Str {
 }
 
 pub fn edited(take design: Design, change: Edit) -> Design fails Refusal {
+  claim if succeeds { is_within_limits(result.plan) and result.has_room() }
+
   match change {
     :pour(rate) => design.plan.pour_rate = rate
     :prefer(booth, preference) => design.plan.booths[booth].preference = preference
@@ -62,7 +64,17 @@ pub fn edited(take design: Design, change: Edit) -> Design fails Refusal {
   design
 }
 
+// The limits as README.md gives them.
+spec fn is_within_limits(plan: Plan) -> Bool {
+  plan.booths.size <= 9
+    and plan.steps.size <= 28
+    and plan.steps.count(step => plan.booths[step.booth].kind == :paint) <= 7
+    and every booth in 0..plan.booths.size { plan.visit_count(booth) <= 7 }
+}
+
 fn inspect(design: Design) fails Refusal {
+  claim succeeds == (is_within_limits(design.plan) and design.has_room())
+
   plan = design.plan
   if plan.booths.size > most_booths { fail Refusal.too_many_booths }
   if plan.steps.size > most_steps { fail Refusal.too_many_steps }

@@ -48,3 +48,19 @@ test "what can't be built is refused" {
   expect after(List.filled(7, Edit.add_booth(:dryer))).places.size == 9
   expect after(List.filled(8, Edit.add_booth(:dryer))) fails Refusal.too_many_booths
 }
+
+test "a route can have 28 steps, and no more" {
+  var design = Design {
+    ..sample(),
+    plan: Plan { booths: List.filled(5, Booth { kind: :dryer }), steps: [], pour_rate: 0 },
+    places: List.filled_by(5, k => grid.place(6 + 9 * k, 24)),
+  }
+
+  for step in 0..28 { design = edited(design, :add_step(step % 5)) }
+  expect edited(design, :add_step(4)) fails Refusal.too_many_steps
+}
+
+test "a new step comes last in its booth's own order" {
+  plan = after([:order_visits(1, [3, 1]), :divert(0, 1)]).plan
+  expect plan.visits(1).sorted_by(step => plan.steps[step].turn) == [4, 2, 0]
+}

@@ -33,6 +33,7 @@ pub data Plan { booths: List<Booth>, steps: List<Step>, pour_rate: PourRate }
 // What's done to a pencil at each step.
 pub fn Plan.recipe(self) -> List<Treatment> {
   claim @is_followed_by(result)
+  claim coats_in(result) == @steps.count(step => @booths[step.booth].kind == :paint)
 
   var recipe = List<Treatment>()
   for step in @steps {
@@ -72,6 +73,8 @@ pub spec fn has_no_coat_twice(treatments: [Treatment]) -> Bool {
 
 // The steps that take place at a booth, in the order that a pencil comes to them.
 pub fn Plan.visits(self, booth: Size) -> List<Size> {
+  claim result.size == @visit_count(booth)
+
   var visits = List<Size>()
   for index, step in @steps {
     if step.booth == booth { visits.push(index) }
@@ -79,6 +82,8 @@ pub fn Plan.visits(self, booth: Size) -> List<Size> {
 
   visits
 }
+
+pub spec fn Plan.visit_count(self, booth: Int) -> Int { @steps.count(step => step.booth == booth) }
 
 // The seconds of work that an hour's cedar asks of a booth.
 pub fn Plan.demand(self, booth: Size) -> Int {
