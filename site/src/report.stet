@@ -44,6 +44,8 @@ pub fn Report.new(world: World) -> Report {
   }
 
   claim if result.mood == :calm { result.waiting < 150 }
+  claim if result.mood == :choked { result.riding + result.waiting > 4850 }
+  claim result.starved == world.starved_booths()
 
   factory = world.factory
   peak = max(world.history.peak(calm_hours), factory.waiting())

@@ -76,6 +76,10 @@ pub fn Factory.is_free(self, booth: Size) -> Bool { @jobs[booth].ends_at <= @now
 
 // Whether any pencil on the floor has yet to visit a booth.
 pub fn Factory.is_needed(self, booth: Size) -> Bool {
+  claim result == any visit, step in @plan.steps {
+    step.booth == booth and any reached in 0..=visit { @lanes[reached].count() > 0 }
+  }
+
   last_visit = @plan.steps.find_last_where(step => step.booth == booth) else return false
   @lanes[..=last_visit].any(lane => lane.count() > 0)
 }

@@ -1,5 +1,5 @@
 import ./factory { there_and_back }
-import ./plan { PourRate }
+import ./plan { Booth, Plan, PourRate, Step, Work }
 
 // The booths that are starved after this many seconds, if the belt to the dryer takes `delay`.
 fn starved_after(
@@ -32,3 +32,52 @@ test "scraps of work don't keep a booth from starving, and steady work ends it" 
 test "a booth with time to spare isn't starved" { expect starved_after(7200, each(50, 20)) == [] }
 
 test "a booth that no pencil needs isn't starved" { expect starved_after(999, 0, tipped: 1) == [] }
+
+// Only one of nine booths has a belt. At 100 pencils an hour, 36 seconds of
+// work is a full load.
+fn one_of_nine(booth: Size, work: Work, pour_rate: PourRate) -> Plan {
+  Plan { booths: List.filled(9, Booth { kind: :dryer }), steps: [Step { booth, work }], pour_rate }
+}
+
+test "any booth starves on a quarter of its own load, and not on two fifths" {
+  (booth, work) = (each(0, 4, 8), each(36, 18))
+  (rate, is_starved) = each((25, true), (40, false))
+
+  // Hunger is told of a factory whose plan calls for the full pour, but which gets only some of it.
+  var factory = Factory(one_of_nine(booth, work, 0), [999, 1]), hunger = Hunger(factory)
+  for second in 0..7200 {
+    if second % (3600 / rate) == 0 { factory.tip(1) }
+    factory.tick()
+    var told = copy factory
+    told.replan(one_of_nine(booth, work, 100), [999, 1], List.filled_by(9, k => some(k)))
+    hunger.watch(told)
+  }
+
+  expect hunger.starved_booths(factory).has(booth) == is_starved
+}
+
+test "however long a booth has starved, a minute of work at full load ends it" {
+  var factory = Factory(one_of_nine(8, 36, 100), [3000, 1]), hunger = Hunger(factory)
+  factory.tip(9)
+  var last_starved = 0
+  for _ in 0..3200 {
+    factory.tick()
+    hunger.watch(factory)
+    if hunger.starved_booths(factory) == [8] { last_starved = factory.now }
+  }
+
+  // The first pencil reaches it at 3,001.
+  expect last_starved == 3060
+}
+
+test "a booth that's new hasn't starved yet" {
+  var factory = Factory(one_of_nine(0, 36, 100), [3000, 1]), hunger = Hunger(factory)
+  for _ in 0..999 {
+    factory.tick()
+    hunger.watch(factory)
+  }
+
+  expect hunger.starved_booths(factory) == [0]
+  hunger.renumber(List.filled(9, none))
+  expect hunger.starved_booths(factory) == []
+}
