@@ -45,6 +45,21 @@ pub table Refusal | reason: Str {
 pub fn edited(take design: Design, change: Edit) -> Design fails Refusal {
   claim if succeeds { is_within_limits(result.plan) and result.has_room() }
 
+  // A setting goes to the booth or the step that it's for, and changes no other.
+  spec was = old design.plan
+  claim if succeeds and change is :pour(rate) { result.plan == Plan { ..was, pour_rate: rate } }
+  claim if succeeds and change is :prefer(chosen, preference) {
+    result.plan.steps == was.steps and every k, booth in was.booths {
+      result.plan.booths[k] == if k == chosen { Booth { ..booth, preference } } else { booth }
+    }
+  }
+
+  claim if succeeds and change is :set_work(chosen, work) {
+    result.plan.booths == was.booths and every k, step in was.steps {
+      result.plan.steps[k] == if k == chosen { Step { ..step, work } } else { step }
+    }
+  }
+
   match change {
     :pour(rate) => design.plan.pour_rate = rate
     :prefer(booth, preference) => design.plan.booths[booth].preference = preference

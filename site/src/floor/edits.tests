@@ -1,3 +1,4 @@
+import ../lessons { Lesson }
 import ./design { sample }
 import ./grid
 
@@ -63,4 +64,34 @@ test "a route can have 28 steps, and no more" {
 test "a new step comes last in its booth's own order" {
   plan = after([:order_visits(1, [3, 1]), :divert(0, 1)]).plan
   expect plan.visits(1).sorted_by(step => plan.steps[step].turn) == [4, 2, 0]
+}
+
+// Each step, with the place of its booth in place of a number.
+fn stations(design: Design) -> List<(Place, Booth, Work, Size)> {
+  plan = design.plan
+  plan.steps.map(step => (design.places[step.booth], plan.booths[step.booth], step.work, step.turn))
+}
+
+test "whichever booth is removed, every other step stays at its own" {
+  (design, booth) = (Lesson.big_jobs_first.design(), each(0..5))
+  expect stations(edited(design, :remove_booth(booth)))
+    == stations(design).filter(station => station.0 != design.places[booth])
+}
+
+test "any machine can be turned, and no other turns with it" {
+  design = sample()
+  turned = each(design.machines())
+  roomy = edited(edited(design, :move(:crate, Cell { x: 40, y: 15 })), :turn(turned))
+  for machine in design.machines() {
+    heading = design.place_of(machine).heading
+    expect roomy.place_of(machine).heading
+      == if machine == turned { heading.right() } else { heading }
+  }
+}
+
+test "only moves of the same slider are undone together" {
+  expect Edit.set_work(2, 9).continues(:set_work(2, 8)) and Edit.pour(9).continues(:pour(8))
+  expect not Edit.set_work(2, 9)
+    .continues(each<Edit?>(:set_work(1, 8), :set_work(3, 8), :pour(8), none))
+  expect not Edit.add_step(0).continues(:add_step(0))
 }
