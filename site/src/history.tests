@@ -1,3 +1,4 @@
+import ./lessons { Lesson }
 import ./rules/factory { there_and_back }
 
 // The dryer is slower than the paint booth, so pencils with one coat heap up in front of it.
@@ -23,4 +24,23 @@ test "a sample sorts the waiting pencils by their coats" {
 test "an old peak is forgotten" {
   expect history_after(10 * 3600).0.peak() > 290 and history_after(10 * 3600).0.peak(4) == 0
   expect history_after(45 * 3600).0.peak() == 0 and history_after(45 * 3600).0.samples.size == 288
+}
+
+test "a sample tells all seven coats apart" {
+  var factory = Factory(Lesson.seven_coats.design().plan, List.filled(22, 9)), history = History()
+  var most_seen = 0
+  factory.tip(300)
+  for _ in 0..4 * 3600 {
+    factory.tick()
+    history.watch(factory)
+    if factory.now % 300 != 0 { continue }
+
+    // It sands, paints and dries in turn.
+    var expected: Sample = [0; 8]
+    for step in 0..21 { expected[(step + 1) / 3] += factory.lanes[step].waiting.size }
+    expect history.samples.last() == expected
+    most_seen = max(most_seen, expected[7])
+  }
+
+  expect most_seen > 0
 }

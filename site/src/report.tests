@@ -86,3 +86,9 @@ test "whenever it's sloshing, the sentence is true of the last four hours" (spel
     }
   }
 }
+
+test "a visit has the coats that its pencils arrive with" {
+  plan = Lesson.there_and_back.design().plan
+  expect visits_to(plan, 0).map(visit => (visit.step, visit.coats)) == [(0, 0), (3, 1)]
+  expect visits_to(plan, 1).map(visit => (visit.step, visit.coats)) == [(1, 1), (2, 1)]
+}

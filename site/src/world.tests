@@ -69,6 +69,25 @@ test "the stain is wet under the booth that's starved, and dry under the other" 
   expect wet == [world.design.footprint(:booth(1)).body()] and world.stains.all.size == 2
 }
 
+test "a stain has the seconds that its booth has starved for, however long the frames are" {
+  var world = World.of(:there_and_back)
+  world.mop()
+  frame = each(0.5, 6.0, 60.0)
+  for _ in 0..(120.0 / frame).to_int_clamped(0, 999) { world.advance(frame) }
+  expect world.stains.all.map(stain => stain.seconds) == [120]
+}
+
+test "a spare booth that's set down on a belt moves it, and one that's taken away lets it back" {
+  var world = World(Lesson.there_and_back.design())
+  straight = copy world.tracks
+  world.edit_design(:add_booth(:sander))
+  world.edit_design(:move(:booth(2), Cell { x: 13, y: 10 }))
+  expect not world.tracks[0].covers(Cell { x: 13, y: 10 }.center())
+  expect world.factory.travel[0] > straight[0].travel_seconds()
+  world.edit_design(:remove_booth(2))
+  expect world.tracks == straight
+}
+
 // ## The work in hand
 
 fn World.run_until(edit self, hour: Int) { @advance(F64(hour * 3600 - @factory.now)) }

@@ -42,3 +42,14 @@ test "any machine's outline is red just when letting go would be refused" (x: u8
     expect edited(world.design, asked).has_room()
   }
 }
+
+test "a pulled belt is chalked from one of its stops to the other, by way of the hand" {
+  world = World(sample())
+  var hand = Hand()
+  _ = hand.press(world, vec2(10, 7))
+  _ = hand.move(world.design, vec2(12, 20))
+  lines = Marks(world, hand, none).dashes.filter(it => it.strength == 1).map(it => it.piece)
+  ends = lines.map(line => (Cell.nearest(line.start), Cell.nearest(line.pose_at(line.length).at)))
+  hand_cell = Cell { x: 12, y: 20 }
+  expect ends == [(Cell { x: 5, y: 7 }, hand_cell), (hand_cell, Cell { x: 24, y: 7 })]
+}

@@ -1,4 +1,4 @@
-import shading { srgb }
+import shading { Rgb, srgb }
 import ../floor/grid
 import ../lessons { Lesson }
 
@@ -34,4 +34,40 @@ test "a pencil rides a cell in thirty seconds, and leaves the paint booth in its
   painted = riding(world).filter(stick => stick.pose.at.x > 21.5)
   expect (painted.map(stick => stick.pose.at.x).max() else 0).round() == 25
   expect painted.all(stick => stick.finish.color == srgb(0xfaf2c4))
+}
+
+// The first lesson sands, paints and dries in turn, so a pencil has this many coats before a step.
+fn coats_before(step: Size) -> Size { (step + 1) / 3 }
+
+test "every heap lies at its own slot, in its own yellow" {
+  var world = World.of(:seven_coats), steps_seen = Set<Size>()
+  for _ in 0..12 {
+    world.advance(3600.0)
+    for step in 0..21 {
+      var sticks = List<Stick>()
+      add_heap(edit sticks, world, step)
+      bottom = sticks.first() else continue
+      steps_seen.add(step)
+      expect (bottom.pose.at - world.design.slot_of(step).cell.center()).length() < 2.21
+      expect sticks.all(stick => stick.finish.color == ink.yellow(coats_before(step)))
+    }
+  }
+
+  expect steps_seen.has(18) and steps_seen.has(20)
+}
+
+test "a riding pencil has its own yellow, and an eraser only once it's finished" {
+  var world = World.of(:seven_coats), finished = 0
+  for _ in 0..12 {
+    world.advance(3600.0)
+    var expected = List<(Rgb, Bool)>()
+    for step, lane in world.factory.lanes {
+      expected += List.filled(lane.riding.size, (ink.yellow(coats_before(step)), step == 21))
+    }
+
+    expect riding(world).map(stick => (stick.finish.color, stick.finish.has_eraser)) == expected
+    finished += world.factory.lanes[21].riding.size
+  }
+
+  expect finished > 0
 }

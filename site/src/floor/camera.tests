@@ -20,3 +20,9 @@ test "the floor can't be dragged out of sight" {
   camera.follow(Motion { x: 0.0, y: 0.0, dx: -9999.0, dy: 9999.0 })
   expect camera.visible().top_left == vec2(25.5, -1.5)
 }
+
+test "it zooms in no more than eight times" {
+  var camera = Camera(1000.0, 340.0)
+  camera.follow(Motion { x: 500.0, y: 170.0, scale: 1000.0 })
+  expect camera.visible().size == vec2(12.5, 4.25)
+}
