@@ -95,3 +95,5 @@ test "only moves of the same slider are undone together" {
     .continues(each<Edit?>(:set_work(1, 8), :set_work(3, 8), :pour(8), none))
   expect not Edit.add_step(0).continues(:add_step(0))
 }
+
+test "every lesson starts within the limits" { expect inspect(each(Lesson.all).design()) succeeds }
