@@ -24,27 +24,52 @@ It's written in Stet, and needs a browser that has WebGPU.
 ## Its rules
 These are proved of the factory in site/src/rules, whatever the page asks of it. As with any claim,
 they say nothing of a call that panics.
-- **The count balances.** Every pencil that was poured is on the floor, shipped or swept up, and the
-  ledger's figures add up. There are never more than 5,000 on the floor.
+- **The count balances.** Every pencil that was poured is on the floor, shipped or swept up. There
+  are never more than 5,000 on the floor.
 - **No pencil skips a step or gets the same coat twice.** Each carries its history, which is always
-  just the steps of the route before its own, in order. None is shipped with a step still to come.
-- **A free booth takes the waiting pencil that it ranks highest,** and each preference ranks as its
-  title says. No booth is left idle while a pencil waits for it, and a busy one takes nothing.
-  Handing the ranking the right facts about each pencil, such as when it was last painted, is only
-  tested.
+  just the steps of the route before its own, in order. A second ships just the pencils that have
+  come off the last belt, so none is shipped with a step still to come.
+- **A free booth takes the waiting pencil that it prefers,** in the sense of its preference's title.
+  A tie goes to the earlier step, and then to the longer wait. A heap's size leaves out the belt,
+  and only paint counts as a coat. No booth is left idle while a pencil waits for it, and no pencil
+  leaves a step's heap in any other way while the factory runs.
+- **A pencil takes its time.** It's in a booth for its step's seconds, and joins the next heap as
+  soon as it has ridden for its belt's. Working out a belt's seconds is only tested.
 - **A booth is busy only while it has a pencil in hand,** and takes no other until that one's done.
   Through any change it carries on with just that work, and finishes when it would have. A new
   booth, or one whose pencil is swept up, is free at once. Telling which booth is which after one is
   added or removed, by Undo and Redo too, is only tested.
+- **The hopper pours bare cedar at the planned rate,** with the barrows on top, a pencil a second at
+  most. It holds back only while the floor is full.
 - **A booth counts as overloaded just when** an hour's steady pour asks it for more than an hour's
-  work, and its load is over 100% just then. Drawing its stripes and its flag is only tested.
-- **Changing the route keeps each pencil whose history is how the new route begins.** The others
-  would have to skip or repeat a step, so they're swept up and counted.
+  work. Its load is that share of the hour, rounded up, so it's over 100% just then.
+- **Changing the route keeps just the pencils whose history is how the new route begins.** The
+  others would have to skip or repeat a step, so they're swept up and counted.
 
-The rest is only tested: the pour's rate, the belts' ways and times, starving and stains, the edits,
-that each lesson behaves as it says over 60 to 80 hours, and the page. Tests with a GPU look in the
-picture for belts, booths, pencils, heaps, stains, stripes and spray. It has only been run on
-Chromium's software GPU.
+These are proved of what the page is given to show. That it then shows it is only tested.
+- **The factory runs the design's own plan,** and the ledger has its figures, which add up.
+- **Just the overloaded booths are given stripes,** and the verdict is "Overloaded" just when there
+  is one. A tag's "Too much work" is only tested.
+- **Each time that the factory has run on, every starved booth has a wet stain under it.** No stain
+  is forgotten while there are under 40, unless the floor is mopped. Deciding that a booth is
+  starved is only tested, apart from whether a pencil still needs it.
+- **No edit takes a design past its limits** on coats, visits, steps and booths, or past the check
+  for room. A new preference or time changes no other booth or step. That the check for room is
+  right, and what the other edits do, are only tested.
+
+Checked as it runs: that each step names a booth that exists, each booth has a place, and each belt
+has a time.
+
+The rest is only tested: the belts' ways, how stains spread, the chart, that each lesson behaves as
+it says over 60 to 80 hours, and the page with its mouse, keys and fingers. The factory is also
+compared with a plain model, on routes of up to 28 steps. Tests with a GPU look in the picture for
+belts, booths, pencils, heaps, stains, stripes, spray and the red outline of a move that has no
+room. It has only been run on Chromium's software GPU.
+
+Proofs are of the source, and most tests run as native code, but the browser runs JavaScript. Stet
+56 can get `x == some(:case)` wrong there, when other cases of that type hold values, so write
+`x is some(:case)`. `stet test --js` runs those tests as JavaScript. It takes some minutes, and
+isn't part of the gate.
 
 ## Where the brief was silent
 - A booth is starved when, for some minutes, it has had under about a third of the work that its
@@ -60,16 +85,19 @@ Chromium's software GPU.
   samples and the heaps as they are now. That's only tested.
 - A barrow is a single load, so it doesn't count toward overloading. While the floor is full, the
   hopper holds back.
-- A tie goes to the earlier step, and then to the longer wait. Bare cedar has the oldest coat.
+- Bare cedar has the oldest coat.
+- The pen acts as soon as it's pressed. So while belts are being drawn, a pinch whose first finger
+  lands on the hopper clears the route, and one on a booth adds a step.
 - A route can have any order, with up to seven coats, seven visits to a booth, 28 steps and nine
-  booths. The floor keeps 40 stains, and then forgets the faintest. Nothing outlasts a reload.
+  booths. The floor keeps 40 stains, and then forgets the faintest that's dry. Nothing outlasts a
+  reload.
 
 ## The code
 It's all in site/src. Start with rules/factory.stet, and then world.stet.
 
 | | |
 |-|-|
-| rules/ | The factory, in whole numbers, with its claims |
+| rules/ | The factory, in whole numbers, with its claims. second.stet says what a second has to do |
 | floor/ | Where things stand: designs and their edits, the belts' router, heaps and stains |
 | draw/ | The shaders. There are no images, since each shape is cut out of a quad |
 | ui/ | The page's state and its views |
