@@ -1,5 +1,7 @@
 import shading { vec2 }
 import ./floor/design { sample }
+import ./floor/edits { edited }
+import ./lessons { Lesson }
 
 test "a machine is dropped as far from where it stood as it was dragged" {
   var world = World(sample()), hand = Hand()
@@ -35,4 +37,35 @@ test "a stroke from a booth adds to the route, and ends at the crate" {
   expect hand.move(world.design, vec2(24, 15)) == []
   hand.let_go()
   expect hand.tool == :arrange
+}
+
+// ## Whole strokes
+// Each edit is made as soon as it's asked for, as it is on the page.
+
+fn World.make(edit self, changes: [Edit]) {
+  for change in changes { @redesign(edited(@design, change)) }
+}
+
+fn World.route(self) -> List<Size> { @design.plan.steps.map(step => step.booth) }
+
+// Presses the pen at the first point, moves it to each of the others, and lifts it.
+fn World.stroke(edit self, points: [Vec2]) {
+  var hand = Hand(:draw_belts)
+  @make(hand.press(self, points[0]))
+  for point in points[1..] { @make(hand.move(@design, point)) }
+  hand.let_go()
+}
+
+// The empty floor's paint booth covers 19 to 21 across, and 7 to 9 down.
+test "a quick stroke through a booth is one visit, though the booth then grows under the pen" {
+  var world = World(Lesson.empty_floor.design())
+  world.make([:add_step(0)])
+  world.stroke([vec2(20, 5), vec2(20, 10), vec2(20, 10.3), vec2(20, 14)])
+  expect world.route() == [0, 0]
+}
+
+test "a stroke that wavers along a booth's edge is one visit" {
+  var world = World(Lesson.empty_floor.design())
+  world.stroke([vec2(17, 6.4), vec2(19, 6.6), vec2(20, 6.4), vec2(21, 6.6), vec2(24, 6.4)])
+  expect world.route() == [0]
 }
