@@ -1,4 +1,5 @@
-import shading { vec2 }
+import math { tau }
+import shading { direction, vec2 }
 import ./floor/design { sample }
 import ./floor/edits { edited }
 import ./lessons { Lesson }
@@ -68,4 +69,36 @@ test "a stroke that wavers along a booth's edge is one visit" {
   var world = World(Lesson.empty_floor.design())
   world.stroke([vec2(17, 6.4), vec2(19, 6.6), vec2(20, 6.4), vec2(21, 6.6), vec2(24, 6.4)])
   expect world.route() == [0]
+}
+
+// A straight stroke can only pass a booth once. The pointer's events come at uneven distances, and
+// each is up to a third of a cell off the line.
+test "one pass through a booth is one visit, at any angle and speed" (
+  visits: u8,
+  angle: u8,
+  aim: (u8, u8),
+  events: [(u8, u8); 12],
+) {
+  set_time_limit(2m)
+  var world = World(Lesson.empty_floor.design())
+  world.make([:move(:booth(0), Cell { x: 20, y: 11 }), :move(:booth(2), Cell { x: 44, y: 28 })])
+  world.make(List.filled(visits % 6, Edit.add_step(0)))
+  cells = world.design.footprint(:booth(0)).body().cells()
+  target = cells[aim.0 % cells.size].center() + (F32(aim.1) / 255 - 0.5) * 0.9
+  heading = direction(F32(angle) / 256 * tau)
+
+  // Half of the events lead up to a point that's in the booth, and half lead away from it.
+  var points: List<Vec2> = [target], along: [F32; 2] = [0, 0]
+  for k, (gap, waver) in events {
+    along[k % 2] = min(along[k % 2] + F32(gap) / 64, 9)
+    point = target + heading.perpendicular() * (F32(waver) / 255 - 0.5) * 0.66
+    if k % 2 == 0 {
+      points.insert(0, point - heading * along[0])
+    } else {
+      points.push(point + heading * along[1])
+    }
+  }
+
+  world.stroke(points)
+  expect world.route().size == visits % 6 + 1
 }
