@@ -2,14 +2,19 @@
 import shading { Vec2 }
 import ./floor/design { Design, Machine }
 import ./floor/edits { Edit }
-import ./floor/grid { Cell }
+import ./floor/grid { Area, Cell }
 import ./world { World }
 
 pub type Tool = arrange | draw_belts
 
-// A machine is held at `offset` from its own cell. The pen remembers the machine that it's over, so
-// that it makes one step for each time that it goes in.
-pub type Grip = floor | machine(machine: Machine, offset: Vec2) | belt(Size) | pen(over: Machine?)
+// A machine is held at `offset` from its own cell.
+pub type Grip = floor | machine(machine: Machine, offset: Vec2) | belt(Size) | pen(Stroke)
+
+// `over` is the machine that the pen is on, and `pass` is the booth that it's going through.
+pub data Stroke { over: Machine? = none, pass: Pass? = none }
+
+// `body` is the floor that the booth covered when the pen went in.
+pub data Pass { booth: Size, body: Area }
 
 // `at` is none while the pointer is off the canvas, and `grip` is none while it isn't pressed.
 pub type Hand {
@@ -24,7 +29,7 @@ pub fn Hand.new(tool: Tool = :arrange) -> Hand { Hand { tool } }
 pub fn Hand.target(self, world: World) -> Grip? {
   if @grip is some(grip) { return grip }
   at = try @at
-  if @tool == :draw_belts { return :pen(none) }
+  if @tool == :draw_belts { return :pen(Stroke {}) }
   if world.design.machine_at(Cell.nearest(at)) is some(machine) {
     return :machine(machine, at - world.design.place_of(machine).cell.center())
   }
@@ -51,13 +56,23 @@ pub fn Hand.move(edit self, design: Design, to: Vec2) -> List<Edit> {
   var steps = List<Edit>()
   samples = ((to - from).length() * 2).to_int_clamped(1, 200)
   for sample in 1..=samples {
-    some(:pen(was_over)) = @grip else break
-    over = design.machine_at(Cell.nearest(from.mix(to, F32(sample) / F32(samples))))
-    if over != was_over and over is some(:booth(booth)) { steps.push(:add_step(booth)) }
-    @grip = :pen(over)
+    if edit @grip is some(:pen(stroke)) {
+      steps += stroke.reach(design, Cell.nearest(from.mix(to, F32(sample) / F32(samples))))
+    }
   }
 
   steps
+}
+
+// Each pass through a booth is one step. A hand can waver at the booth's edge, and the step can
+// make the booth a cell wider, so a pass only ends once the pen is further away than that.
+fn Stroke.reach(edit self, design: Design, cell: Cell) -> List<Edit> {
+  if @pass is some(pass) and pass.body.gap_to(cell) > 1 { @pass = none }
+  @over = design.machine_at(cell)
+  some(:booth(booth)) = @over else return []
+  if @pass is some(pass) and pass.booth == booth { return [] }
+  @pass = Pass { booth, body: design.footprint(:booth(booth)).body() }
+  [:add_step(booth)]
 }
 
 // The edit that letting go now would ask for.
@@ -78,7 +93,7 @@ pub fn Hand.pending(self, design: Design) -> Edit? {
 
 // A stroke that ends at the crate finishes the route, so the pen is put down.
 pub fn Hand.let_go(edit self) {
-  if @grip is some(:pen(:crate)) { @tool = :arrange }
+  if @grip is some(:pen(stroke)) and stroke.over is some(:crate) { @tool = :arrange }
   @grip = none
 }
 
