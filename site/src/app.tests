@@ -193,6 +193,19 @@ test "the pen starts a new route from the hopper, and from nowhere else" {
   expect tab.texts(css(".tag .load")) == ["12%", "0%"] and tab.count(css(".hint")) == 0
 }
 
+test "no bare cedar is shipped while the pen is on its way from the hopper to a booth" {
+  set_time_limit(8m)
+  tab = open_lesson("1. Seven coats")
+  tab.click("Draw belts")
+  tab.click("⅛×")
+  drag(tab, [(3, 5), (8, 6)])
+  wait(300ms)
+  point(tab, 15, 8)
+  tab.pointer_up()
+  expect tab.texts(css(".tag .load")) == ["12%", "0%", "0%"]
+  expect tab.texts(css(".ledger dd"))[2] == "88"
+}
+
 test "a booth can be dragged, but not onto another, and a tap on the hopper tips in a barrow" {
   set_time_limit(8m)
   tab = open_lesson("6. Empty floor")
@@ -360,6 +373,23 @@ test "a pinch draws no belts, though a finger crosses a booth" {
   for finger in [2, 1] { tab.finger_up(finger: finger) }
   expect tab.texts(css(".tag .load")) == ["67%", "67%"]
   expect tab.texts(css(".ledger dd"))[3] == "0"
+}
+
+test "a pinch or an interrupted touch draws nothing, though it begins on the hopper or a booth" {
+  set_time_limit(8m)
+  tab = open_lesson("2. There and back")
+  tab.click("Draw belts")
+  machines: List<F32> = [5, 21]
+  for x in machines {
+    touch(tab, x, 10)
+    slide(tab, x + 2, 11)
+    touch(tab, 13, 20, finger: 2)
+    for finger in [2, 1] { tab.finger_up(finger: finger) }
+    touch(tab, x, 10)
+    tab.cancel_touch()
+  }
+
+  expect tab.texts(css(".ledger dd")) == ["72", "745", "83", "0", "900"] and tab.is_disabled("Undo")
 }
 
 test "the mouse pans a zoomed floor, but not once it has lost hold of a booth" {

@@ -1,5 +1,3 @@
-import ../lessons { Lesson }
-
 test "the crate holds the pencils that have been shipped, a gross at a time" {
   var world = World.of(:fair_shares)
   world.advance(3600.0)
