@@ -102,3 +102,25 @@ test "one pass through a booth is one visit, at any angle and speed" (
   world.stroke(points)
   expect world.route().size == visits % 6 + 1
 }
+
+// Until then it may still turn out to be a pinch, and the old route is still the best that there
+// is.
+test "a press asks for nothing until it has gone on to a booth, or is lifted" (
+  lesson: Lesson,
+  tool: Tool,
+  pressed: u8,
+  moves: [(i8, i8); 4],
+) {
+  set_time_limit(2m)
+  world = World(lesson.design())
+  machines = world.design.machines()
+  machine = machines[pressed % machines.size]
+  var hand = Hand(tool), at = world.design.place_of(machine).cell.center()
+  expect hand.press(world, at) == []
+
+  // No other machine is within these moves' reach.
+  for (across, down) in moves {
+    at += vec2(F32(across), F32(down)) / 220
+    expect hand.move(world.design, at) == []
+  }
+}
