@@ -86,8 +86,9 @@ isn't part of the gate.
 - A barrow is a single load, so it doesn't count toward overloading. While the floor is full, the
   hopper holds back.
 - Bare cedar has the oldest coat.
-- The pen acts as soon as it's pressed. So while belts are being drawn, a pinch whose first finger
-  lands on the hopper clears the route, and one on a booth adds a step.
+- The pen acts on the machine that it was pressed on only when it goes on to a booth, or is lifted.
+  So a pinch draws nothing, and the old route runs until the new one has a step. A pass through a
+  booth is one visit, and ends when the pen is more than a cell away.
 - A route can have any order, with up to seven coats, seven visits to a booth, 28 steps and nine
   booths. The floor keeps 40 stains, and then forgets the faintest that's dry. Nothing outlasts a
   reload.

@@ -203,7 +203,9 @@ test "no bare cedar is shipped while the pen is on its way from the hopper to a 
   point(tab, 15, 8)
   tab.pointer_up()
   expect tab.texts(css(".tag .load")) == ["12%", "0%", "0%"]
-  expect tab.texts(css(".ledger dd"))[2] == "88"
+
+  // The 86 bare pencils still wait, and just four finished ones have joined the 88 in the crate.
+  expect tab.texts(css(".ledger dd"))[1..3] == ["86", "92"]
 }
 
 test "a booth can be dragged, but not onto another, and a tap on the hopper tips in a barrow" {

@@ -10,8 +10,9 @@ pub type Tool = arrange | draw_belts
 // A machine is held at `offset` from its own cell.
 pub type Grip = floor | machine(machine: Machine, offset: Vec2) | belt(Size) | pen(Stroke)
 
-// `over` is the machine that the pen is on, and `pass` is the booth that it's going through.
-pub data Stroke { over: Machine? = none, pass: Pass? = none }
+// `start` is the machine that the pen was pressed on, until that has been acted on. `over` is the
+// one that it's on now, and `pass` is the booth that it's going through.
+pub data Stroke { start: Machine? = none, over: Machine? = none, pass: Pass? = none }
 
 // `body` is the floor that the booth covered when the pen went in.
 pub data Pass { booth: Size, body: Area }
@@ -38,16 +39,11 @@ pub fn Hand.target(self, world: World) -> Grip? {
   :floor
 }
 
-pub fn Hand.press(edit self, world: World, at: Vec2) -> List<Edit> {
+// A press asks for no edit, since it may be the first finger of a pinch.
+pub fn Hand.press(edit self, world: World, at: Vec2) {
   (@at, @grip) = (at, none)
   @grip = @target(world)
-
-  // This needs `is`, since Stet 56 gets `== some(:hopper)` wrong in the JavaScript that it writes.
-  if @grip is some(:pen(_)) and world.design.machine_at(Cell.nearest(at)) is some(:hopper) {
-    return [:clear_route]
-  }
-
-  @move(world.design, at)
+  if @grip is some(:pen(_)) { @grip = :pen(Stroke(world.design, Cell.nearest(at))) }
 }
 
 // A quick stroke can cross a booth between two events, so the pen looks all along it.
@@ -64,6 +60,16 @@ pub fn Hand.move(edit self, design: Design, to: Vec2) -> List<Edit> {
   steps
 }
 
+fn Stroke.new(design: Design, cell: Cell) -> Stroke {
+  start = design.machine_at(cell)
+  pass: Pass? = if start is some(:booth(booth)) { Pass(design, booth) } else { none }
+  Stroke { start, over: start, pass }
+}
+
+fn Pass.new(design: Design, booth: Size) -> Pass {
+  Pass { booth, body: design.footprint(:booth(booth)).body() }
+}
+
 // Each pass through a booth is one step. A hand can waver at the booth's edge, and the step can
 // make the booth a cell wider, so a pass only ends once the pen is further away than that.
 fn Stroke.reach(edit self, design: Design, cell: Cell) -> List<Edit> {
@@ -71,8 +77,19 @@ fn Stroke.reach(edit self, design: Design, cell: Cell) -> List<Edit> {
   @over = design.machine_at(cell)
   some(:booth(booth)) = @over else return []
   if @pass is some(pass) and pass.booth == booth { return [] }
-  @pass = Pass { booth, body: design.footprint(:booth(booth)).body() }
-  [:add_step(booth)]
+  @pass = Pass(design, booth)
+  edits = @opening_edits() + [Edit.add_step(booth)]
+  @start = none
+  edits
+}
+
+// A stroke from the hopper begins a new route, and one from a booth begins with a visit to it.
+fn Stroke.opening_edits(self) -> List<Edit> {
+  match @start {
+    some(:hopper) => [:clear_route]
+    some(:booth(booth)) => [:add_step(booth)]
+    some(:crate) | none => []
+  }
 }
 
 // The edit that letting go now would ask for.
@@ -92,9 +109,10 @@ pub fn Hand.pending(self, design: Design) -> Edit? {
 }
 
 // A stroke that ends at the crate finishes the route, so the pen is put down.
-pub fn Hand.let_go(edit self) {
-  if @grip is some(:pen(stroke)) and stroke.over is some(:crate) { @tool = :arrange }
-  @grip = none
+pub fn Hand.let_go(edit self) -> List<Edit> {
+  some(:pen(stroke)) = @grip.take() else return []
+  if stroke.over is some(:crate) { @tool = :arrange }
+  stroke.opening_edits()
 }
 
 // The design may have changed under the hand, so whatever it held may be gone.

@@ -6,7 +6,7 @@ import ./lessons { Lesson }
 
 test "a machine is dropped as far from where it stood as it was dragged" {
   var world = World(sample()), hand = Hand()
-  expect hand.press(world, vec2(25, 9)).is_empty()
+  hand.press(world, vec2(25, 9))
   expect hand.pending(world.design) is none
   expect hand.move(world.design, vec2(35.2, 10.9)).is_empty()
   expect hand.pending(world.design) == some(:move(:booth(0), Cell { x: 34, y: 10 }))
@@ -14,7 +14,7 @@ test "a machine is dropped as far from where it stood as it was dragged" {
 
 test "a belt is diverted only if it's dropped on a booth" {
   var world = World(sample()), hand = Hand()
-  _ = hand.press(world, vec2(10, 7.2))
+  hand.press(world, vec2(10, 7.2))
   _ = hand.move(world.design, vec2(24, 15))
   expect hand.pending(world.design) is none
   _ = hand.move(world.design, vec2(24, 22))
@@ -23,21 +23,27 @@ test "a belt is diverted only if it's dropped on a booth" {
 
 test "a stroke from the hopper draws a new route, with a step for each booth that it goes into" {
   var world = World(sample()), hand = Hand(:draw_belts)
-  expect hand.press(world, vec2(5, 7)) == [:clear_route]
-  expect hand.move(world.design, vec2(30, 7)) == [:add_step(0)]
+  hand.press(world, vec2(5, 7))
+  expect hand.move(world.design, vec2(30, 7)) == [:clear_route, :add_step(0)]
   expect hand.move(world.design, vec2(24, 8)) == [:add_step(0)]
   expect hand.move(world.design, vec2(24, 9)) == []
   expect hand.move(world.design, vec2(24, 30)) == [:add_step(1)]
-  hand.let_go()
+  expect hand.let_go() == []
   expect hand.tool == :draw_belts and hand.move(world.design, vec2(24, 8)) == []
 }
 
 test "a stroke from a booth adds to the route, and ends at the crate" {
   var world = World(sample()), hand = Hand(:draw_belts)
-  expect hand.press(world, vec2(24, 22)) == [:add_step(1)]
+  hand.press(world, vec2(24, 22))
   expect hand.move(world.design, vec2(24, 15)) == []
-  hand.let_go()
+  expect hand.let_go() == [:add_step(1)]
   expect hand.tool == :arrange
+}
+
+test "a tap of the pen on the hopper clears the route" {
+  var world = World(sample()), hand = Hand(:draw_belts)
+  hand.press(world, vec2(5, 7))
+  expect hand.let_go() == [:clear_route]
 }
 
 // ## Whole strokes
@@ -52,9 +58,9 @@ fn World.route(self) -> List<Size> { @design.plan.steps.map(step => step.booth) 
 // Presses the pen at the first point, moves it to each of the others, and lifts it.
 fn World.stroke(edit self, points: [Vec2]) {
   var hand = Hand(:draw_belts)
-  @make(hand.press(self, points[0]))
+  hand.press(self, points[0])
   for point in points[1..] { @make(hand.move(@design, point)) }
-  hand.let_go()
+  @make(hand.let_go())
 }
 
 // The empty floor's paint booth covers 19 to 21 across, and 7 to 9 down.
@@ -68,6 +74,12 @@ test "a quick stroke through a booth is one visit, though the booth then grows u
 test "a stroke that wavers along a booth's edge is one visit" {
   var world = World(Lesson.empty_floor.design())
   world.stroke([vec2(17, 6.4), vec2(19, 6.6), vec2(20, 6.4), vec2(21, 6.6), vec2(24, 6.4)])
+  expect world.route() == [0]
+}
+
+test "a new route's first booth is one visit, though it shrinks away from the pen" {
+  var world = World(Lesson.seven_coats.design())
+  world.stroke([vec2(3, 5), vec2(15, 2), vec2(15, 4), vec2(15, 6), vec2(15, 8), vec2(15, 14)])
   expect world.route() == [0]
 }
 
@@ -116,7 +128,7 @@ test "a press asks for nothing until it has gone on to a booth, or is lifted" (
   machines = world.design.machines()
   machine = machines[pressed % machines.size]
   var hand = Hand(tool), at = world.design.place_of(machine).cell.center()
-  expect hand.press(world, at) == []
+  hand.press(world, at)
 
   // No other machine is within these moves' reach.
   for (across, down) in moves {

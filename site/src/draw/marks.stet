@@ -30,7 +30,7 @@ pub fn Marks.new(world: World, hand: Hand, selected: Machine?) -> Marks {
   match hand.target(world) else :floor {
     :machine(machine, _) => marks.show_move(world.design, hand, machine)
     :belt(belt) => marks.show_belt(world, belt, if hand.grip is none { none } else { at })
-    :pen(_) => marks.show_pen(world.design, at)
+    :pen(stroke) => marks.show_pen(world.design, stroke.start, at)
     :floor => {}
   }
 
@@ -65,9 +65,14 @@ fn Marks.show_belt(edit self, world: World, belt: Size, pulled_to: Vec2?) {
   }
 }
 
-// The pen trails a line from the route's last stop before the crate.
-fn Marks.show_pen(edit self, design: Design, at: Vec2) {
-  @line(design.stops()[design.plan.steps.size].cell.center(), at)
+// The pen trails a line from the stop that its next booth would follow.
+fn Marks.show_pen(edit self, design: Design, start: Machine?, at: Vec2) {
+  from = match start {
+    some(:crate) | none => design.stops()[design.plan.steps.size]
+    some(machine) => design.place_of(machine)
+  }
+
+  @line(from.cell.center(), at)
   if design.machine_at(Cell.nearest(at)) is some(machine) {
     @outline(design.footprint(machine).body(), white, 0.15)
   }

@@ -5,7 +5,7 @@ import ../floor/design { sample }
 fn outlines_at(x: F32, y: F32, selected: Machine? = none) -> List<(Vec2, Rgb)> {
   world = World(sample())
   var hand = Hand()
-  _ = hand.press(world, vec2(24, 8))
+  hand.press(world, vec2(24, 8))
   _ = hand.move(world.design, vec2(x, y))
   Marks(world, hand, selected).outlines.map(outline => (outline.center, outline.color))
 }
@@ -28,7 +28,7 @@ test "any machine's outline is red just when letting go would be refused" (x: u8
   world = World(sample())
   machine = each(world.design.machines())
   var hand = Hand()
-  _ = hand.press(world, world.design.place_of(machine).cell.center())
+  hand.press(world, world.design.place_of(machine).cell.center())
   _ = hand.move(world.design, vec2(F32(x % 60) - 4.3, F32(y % 40) - 3.7))
   is_red = Marks(world, hand, none).outlines.any(outline => outline.color == refused)
   asked = hand.pending(world.design) else {
@@ -46,10 +46,23 @@ test "any machine's outline is red just when letting go would be refused" (x: u8
 test "a pulled belt is chalked from one of its stops to the other, by way of the hand" {
   world = World(sample())
   var hand = Hand()
-  _ = hand.press(world, vec2(10, 7))
+  hand.press(world, vec2(10, 7))
   _ = hand.move(world.design, vec2(12, 20))
   lines = Marks(world, hand, none).dashes.filter(it => it.strength == 1).map(it => it.piece)
   ends = lines.map(line => (Cell.nearest(line.start), Cell.nearest(line.pose_at(line.length).at)))
   hand_cell = Cell { x: 12, y: 20 }
   expect ends == [(Cell { x: 5, y: 7 }, hand_cell), (hand_cell, Cell { x: 24, y: 7 })]
+}
+
+test "the pen's line is from the machine that it was pressed on, or else from the route's end" {
+  world = World(sample())
+  (pressed, from) = each(
+    (Cell { x: 5, y: 7 }, Cell { x: 5, y: 7 }),
+    (Cell { x: 25, y: 22 }, Cell { x: 24, y: 22 }),
+    (Cell { x: 12, y: 28 }, Cell { x: 24, y: 9 }),
+  )
+  var hand = Hand(:draw_belts)
+  hand.press(world, pressed.center())
+  _ = hand.move(world.design, vec2(12, 20))
+  expect Marks(world, hand, none).dashes.map(it => it.piece.start) == [from.center()]
 }

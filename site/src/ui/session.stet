@@ -117,7 +117,7 @@ pub fn lose_grip() { @hand.lose_grip() }
 pub fn leave() { @hand.leave() }
 
 pub fn press(at: Vec2) {
-  for asked in @hand.press(@world, at) { change(asked) }
+  @hand.press(@world, at)
   if @hand.grip is some(:machine(machine, _)) { @selected = machine }
 }
 
@@ -128,7 +128,7 @@ pub fn move_hand(to: Vec2) {
 pub fn let_go(is_tap: Bool) {
   if not is_tap and @hand.pending(@design) is some(asked) { change(asked) }
   if is_tap and @hand.grip is some(:machine(:hopper, _)) { tip_barrow() }
-  @hand.let_go()
+  for asked in @hand.let_go() { change(asked) }
 }
 
 // A booth's tag stands for the booth, so the keyboard can select one and draw belts too.
