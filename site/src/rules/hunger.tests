@@ -81,3 +81,8 @@ test "a booth that's new hasn't starved yet" {
   hunger.renumber(List.filled(9, none))
   expect hunger.starved_booths(factory) == []
 }
+
+test "a booth that gets every pencil of a slow pour isn't starved between them" {
+  rate: PourRate = each(1, 5, 10)
+  for seconds in 7200..10_800 by 200 { expect starved_after(seconds, rate, delay: 3000) == [] }
+}
