@@ -86,3 +86,35 @@ test "a booth that gets every pencil of a slow pour isn't starved between them" 
   rate: PourRate = each(1, 5, 10)
   for seconds in 7200..10_800 by 200 { expect starved_after(seconds, rate, delay: 3000) == [] }
 }
+
+// A sander feeds a dryer. The belt between them is long, so some pencil always needs the dryer.
+fn two_in_a_row(works: [Work; 2], pour_rate: PourRate) -> Factory {
+  booths: List<Booth> = [Booth { kind: :sander }, Booth { kind: :dryer }]
+  steps = List.filled_by(2, booth => Step { booth, work: works[booth] })
+  Factory(Plan { booths, steps, pour_rate }, [1, 4000, 1])
+}
+
+test "at any pour, a booth that gets all of its work is never starved" (works: [Work; 2]) {
+  set_time_limit(2m)
+  rate: PourRate = each(1, 2, 7, 14, 29, 30, 31, 90, 160)
+  var factory = two_in_a_row(works, rate), hunger = Hunger(factory)
+  if factory.plan.is_overloaded(0) { return }
+  for _ in 0..16_000 {
+    factory.tick()
+    hunger.watch(factory)
+
+    // By then the first pencil has come through, even at one an hour.
+    if factory.now > 8000 { expect hunger.starved_booths(factory) == [] }
+  }
+}
+
+test "at any pour, a booth that gets nothing while a heap waits is starved within five minutes" {
+  var factory = two_in_a_row([40, 1], each(0..=160)), hunger = Hunger(factory)
+  factory.tip(300)
+  for _ in 0..300 {
+    factory.tick()
+    hunger.watch(factory)
+  }
+
+  expect hunger.starved_booths(factory) == [1]
+}
