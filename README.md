@@ -74,7 +74,8 @@ isn't part of the gate.
 ## Where the brief was silent
 - A booth is starved when, for some minutes, it has had under about a third of the work that its
   load calls for, while some pencil on the floor still needs it. Adding or removing another booth
-  doesn't end that.
+  doesn't end that. At a pour of 1 to 29 an hour it takes as long as two pencils do to come, or less
+  if pencils are waiting in heaps.
 - A booth whose visit is handed to another finishes the pencil in hand. If a booth is removed and
   its pencil isn't swept up, the pencil leaves when it would have. A booth that Undo or Redo brings
   back counts as new, so it's free.

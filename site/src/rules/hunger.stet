@@ -1,10 +1,12 @@
 // Which booths are starved. Every booth with time to spare has idle moments, and a starved one may
 // still get a scrap of work, so this goes by how its last several minutes were spent.
 import ./factory { Factory }
+import ./plan { seconds_per_hour }
 
-// An idle second adds one to a booth's hunger.
-const starving = 240
-const most_hunger = 360
+// An idle second usually adds this much to a booth's hunger, so it starves in four minutes.
+const usual_pace = 30
+const starving = 240 * usual_pace
+const most_hunger = 360 * usual_pace
 
 pub type Hunger { levels: List<Int> }
 
@@ -19,15 +21,24 @@ pub fn Hunger.renumber(edit self, formerly: [Size?]) {
 
 // Call this after each of the factory's seconds.
 pub fn Hunger.watch(edit self, factory: Factory) {
+  pace = pace_of(factory)
   for booth in 0..@levels.size {
-    change = if factory.is_free(booth) { 1 } else { -relief(factory.plan.load_percent(booth)) }
-    @levels[booth] = (@levels[booth] + change).clamp(0, most_hunger)
+    change = if factory.is_free(booth) { 1 } else { -relief(factory.plan.demand(booth)) }
+    @levels[booth] = (@levels[booth] + change * pace).clamp(0, most_hunger)
   }
 }
 
-// What a second of work takes away. It's just enough that hunger only builds up while a booth gets
-// under a third or so of its load, so one that has little to do isn't starved by that alone.
-fn relief(load_percent: Int) -> Int { 300 / load_percent.clamp(1, 100) - 1 }
+// A slow pour leaves many minutes between pencils. So a booth then starves only in the time that
+// two of them take to come, or sooner if pencils are held up in heaps.
+fn pace_of(factory: Factory) -> Int {
+  rate = factory.plan.pour_rate
+  if rate == 0 { usual_pace } else { min(rate + factory.waiting(), usual_pace) }
+}
+
+// How many idle seconds a second of work makes up for. It's just enough that hunger only builds up
+// while a booth gets under a third or so of its load, so one that has little to do isn't starved by
+// that alone.
+fn relief(demand: Int) -> Int { 3 * seconds_per_hour / demand.clamp(1, seconds_per_hour) - 1 }
 
 // A booth that no pencil needs is just resting.
 pub fn Hunger.starved_booths(self, factory: Factory) -> List<Size> {
