@@ -77,6 +77,12 @@ test "a stain has the seconds that its booth has starved for, however long the f
   expect world.stains.all.map(stain => stain.seconds) == [120]
 }
 
+test "a booth that starves for less than a frame still leaves a stain" {
+  world = World.of(:too_much_work)
+  sander = world.design.footprint(:booth(2)).body()
+  expect world.stains.all.filter(stain => stain.under == sander).map(stain => stain.seconds) == [38]
+}
+
 test "a spare booth that's set down on a belt moves it, and one that's taken away lets it back" {
   var world = World(Lesson.there_and_back.design())
   straight = copy world.tracks
