@@ -83,6 +83,25 @@ test "a booth that starves for less than a frame still leaves a stain" {
   expect world.stains.all.filter(stain => stain.under == sander).map(stain => stain.seconds) == [38]
 }
 
+test "each stain has just the seconds that its booth starved for, whatever the frames" (
+  lesson: Lesson,
+  frames: [u8; 24],
+) {
+  set_time_limit(2m)
+  var world = World(lesson.design()), watched = copy world
+  var starved_for = List.filled(world.design.places.size, 0)
+  for frame in frames { world.advance(F64(frame) * 1.5) }
+  for _ in 0..world.factory.now {
+    watched.advance(1.0)
+    for booth in watched.starved_booths() { starved_for[booth] += 1 }
+  }
+
+  for booth, seconds in starved_for {
+    body = world.design.footprint(:booth(booth)).body()
+    expect (world.stains.all.first_where(it => it.under == body)?.seconds else 0) == F32(seconds)
+  }
+}
+
 test "a spare booth that's set down on a belt moves it, and one that's taken away lets it back" {
   var world = World(Lesson.there_and_back.design())
   straight = copy world.tracks
