@@ -50,7 +50,7 @@ These are proved of what the page is given to show. That it then shows it is onl
 - **The factory runs the design's own plan,** and the ledger has its figures, which add up.
 - **Just the overloaded booths are given stripes,** and the verdict is "Overloaded" just when there
   is one. A tag's "Too much work" is only tested.
-- **Each time that the factory has run on, every starved booth has a wet stain under it.** No stain
+- **After each of the factory's seconds, every starved booth has a wet stain under it.** No stain
   is forgotten while there are under 40, unless the floor is mopped. Deciding that a booth is
   starved is only tested, apart from whether a pencil still needs it.
 - **No edit takes a design past its limits** on coats, visits, steps and booths, or past the check

@@ -67,24 +67,35 @@ pub fn World.tip_barrow(edit self) { @factory.tip(barrow) }
 
 // `seconds` are the factory's.
 pub fn World.advance(edit self, seconds: F64) {
-  // The floor is wet under every booth that's starved.
-  claim every booth in @starved_booths() {
-    @stains.is_wet_at(@design.footprint(:booth(booth)).body())
-  }
+  claim @is_wet_where_starved()
 
   @spare += seconds
   while @spare >= 1.0 {
-    @factory.tick()
-    @hunger.watch(@factory)
-    @history.watch(@factory)
+    @tick()
     @spare -= 1.0
   }
 
   @motion.follow(@factory, F32(seconds))
-  @stains.soak(
-    @starved_booths().map(booth => @design.footprint(:booth(booth)).body()),
-    F32(seconds),
-  )
+
+  // A booth may have been moved, or the floor mopped, with no whole second since.
+  @soak_floor(0)
+}
+
+fn World.tick(edit self) {
+  claim @is_wet_where_starved()
+
+  @factory.tick()
+  @hunger.watch(@factory)
+  @history.watch(@factory)
+  @soak_floor(1)
+}
+
+fn World.soak_floor(edit self, seconds: F32) {
+  @stains.soak(@starved_booths().map(booth => @design.footprint(:booth(booth)).body()), seconds)
+}
+
+spec fn World.is_wet_where_starved(self) -> Bool {
+  every booth in @starved_booths() { @stains.is_wet_at(@design.footprint(:booth(booth)).body()) }
 }
 
 pub fn World.starved_booths(self) -> List<Size> { @hunger.starved_booths(@factory) }
