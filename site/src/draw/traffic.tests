@@ -1,4 +1,5 @@
 import shading { Rgb, srgb }
+import ../floor/edits { edited }
 import ../floor/grid
 import ../lessons { Lesson }
 
@@ -8,6 +9,13 @@ test "every pencil on the floor is drawn, and only once" {
     world.advance(777.7)
     expect riding(world).size + waiting(world).size == world.factory.on_floor()
   }
+}
+
+test "the heap of a last step that's removed is still drawn until it's shipped" {
+  var world = World.of(:there_and_back)
+  world.redesign(edited(world.design, :remove_step(3)))
+  crate = world.design.crate.cell.center()
+  expect waiting(world).count(stick => (stick.pose.at - crate).length() < 16) == 674
 }
 
 test "each riding pencil is on its own belt" {
