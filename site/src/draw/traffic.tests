@@ -1,5 +1,5 @@
 import shading { Rgb, srgb }
-import ../floor/edits { edited }
+import ../floor/edits { Edit, edited }
 import ../floor/grid
 import ../lessons { Lesson }
 
@@ -16,6 +16,14 @@ test "the heap of a last step that's removed is still drawn until it's shipped" 
   world.redesign(edited(world.design, :remove_step(3)))
   crate = world.design.crate.cell.center()
   expect waiting(world).count(stick => (stick.pose.at - crate).length() < 16) == 674
+}
+
+test "every pencil is drawn once, whichever step has just been removed or added" {
+  set_time_limit(2m)
+  var world = World.of(each(Lesson.there_and_back, Lesson.fair_shares))
+  step = each(0..world.design.plan.steps.size)
+  world.redesign(edited(world.design, each<Edit>(:remove_step(step), :divert(step + 1, 0))))
+  expect riding(world).size + waiting(world).size == world.factory.on_floor()
 }
 
 test "each riding pencil is on its own belt" {
