@@ -79,6 +79,8 @@ isn't part of the gate.
 - A booth whose visit is handed to another finishes the pencil in hand. If a booth is removed and
   its pencil isn't swept up, the pencil leaves when it would have. A booth that Undo or Redo brings
   back counts as new, so it's free.
+- If the route is cut short, a heap that has had all of the new route moves to the crate, and is
+  shipped in the next second without riding a belt. With no route at all, that's the bare cedar.
 - A booth that no belt visits moves the belts only if it stands where one would run. Otherwise,
   adding or removing it changes nothing for any pencil. That's only tested.
 - "Sloshing" only gives way to "Calm" once the heaps have stayed under 150 pencils for four hours.

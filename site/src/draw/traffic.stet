@@ -37,7 +37,7 @@ fn askew(pose: Pose, serial: Size) -> Pose {
 // that are nearly equal would flicker over each other.
 pub fn waiting(world: World) -> List<Stick> {
   var sticks = List<Stick>()
-  steps = List.filled_by(world.design.plan.steps.size, step => step)
+  steps = List.filled_by(world.factory.lanes.size, step => step)
   for step in steps.sorted_by(step => -floor(ln(world.motion.heaps[step] + 20))) {
     add_heap(edit sticks, world, step)
   }

@@ -9,9 +9,14 @@ import ./track { Pose }
 // `lean` is from -1 for a booth's leftmost slot to 1 for its rightmost, so that its heaps fan out.
 pub data Pile { mouth: Vec2, heading: Vec2, lean: F32 }
 
+// The crate comes after the last step. It has a heap only just after the route has been shortened.
 pub fn Pile.at_step(design: Design, step: Size) -> Pile {
-  slot = design.slot_of(step)
-  footprint = design.footprint(:booth(design.plan.steps[step].booth))
+  (slot, footprint) = if step == design.plan.steps.size {
+    (design.crate, design.footprint(:crate))
+  } else {
+    (design.slot_of(step), design.footprint(:booth(design.plan.steps[step].booth)))
+  }
+
   heading = slot.heading.vector()
   off_center = (slot.cell.center() - footprint.body().center()).dot(heading.perpendicular())
   Pile {
