@@ -61,6 +61,27 @@ test "a route can have 28 steps, and no more" {
   expect edited(design, :add_step(4)) fails Refusal.too_many_steps
 }
 
+// Eight dryers stand in two rows of four, and share the longest route.
+fn two_rows(first: Place, across: Int, down: Int) -> Design {
+  Design {
+    plan: Plan {
+      booths: List.filled(8, Booth { kind: :dryer }),
+      steps: List.filled_by(28, k => Step { booth: k % 8, work: 1 }),
+      pour_rate: 0,
+    },
+    places: List.filled_by(8, k => {
+      grid.place(first.cell.x + across * (k % 4), first.cell.y + down * (k / 4), first.heading)
+    }),
+    hopper: grid.place(3, 1),
+    crate: grid.place(48, 30),
+  }
+}
+
+test "a ninth booth can be added to two rows of four" {
+  design = two_rows(grid.place(8, 8, :south), 11, 12)
+  expect design.has_room() and edited(design, :add_booth(:paint)).places.size == 9
+}
+
 test "a new step comes last in its booth's own order" {
   plan = after([:order_visits(1, [3, 1]), :divert(0, 1)]).plan
   expect plan.visits(1).sorted_by(step => plan.steps[step].turn) == [4, 2, 0]
