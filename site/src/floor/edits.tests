@@ -1,6 +1,6 @@
 import ../lessons { Lesson }
 import ./design { sample }
-import ./grid
+import ./grid { Heading }
 
 fn route_of(design: Design) -> List<Size> { design.plan.steps.map(step => step.booth) }
 
@@ -80,6 +80,28 @@ fn two_rows(first: Place, across: Int, down: Int) -> Design {
 test "a ninth booth can be added to two rows of four" {
   design = two_rows(grid.place(8, 8, :south), 11, 12)
   expect design.has_room() and edited(design, :add_booth(:paint)).places.size == 9
+}
+
+fn has_room_for_another(design: Design) -> Bool {
+  plan = Plan { ..design.plan, booths: design.plan.booths + [Booth { kind: :paint }] }
+  Area.between(Cell { x: 0, y: 0 }, Cell { x: 51, y: 31 }).cells().any(cell => {
+    Heading.all.any(heading => {
+      Design { ..design, plan, places: design.places + [Place { cell, heading }] }.has_room()
+    })
+  })
+}
+
+test "a booth is refused for want of room only if it would fit nowhere" {
+  set_time_limit(2m)
+  first = grid.place(each(6..10), each(6..10), each(Heading.east, Heading.south))
+  design = two_rows(first, each(10..13), each(10..14))
+  if not design.has_room() { return }
+  added = edited(design, :add_booth(:paint)) catch _ {
+    expect not has_room_for_another(design)
+    return
+  }
+
+  expect added.places[..8] == design.places and added.places.size == 9
 }
 
 test "a new step comes last in its booth's own order" {
