@@ -1,7 +1,7 @@
 // The changes that a student can make to a design. One that can't be built is refused.
 import ../rules/plan { Booth, Kind, Plan, PourRate, Step, Work, coats_in, most_coats }
 import ../rules/preference { Preference }
-import ./design { Design, Machine }
+import ./design { Design, Footprint, Machine }
 import ./grid { Area, Cell, Place, columns, rows }
 
 const most_booths = 9
@@ -136,18 +136,31 @@ fn divert(edit design: Design, belt: Size, booth: Size) {
   }
 }
 
-// A new booth is set down as far as it can be from the other machines.
+// A new booth is set down as far as it can be from the other machines. It's only turned, or put
+// near a wall, if there's no other room for it.
 fn with_booth(take design: Design, kind: Kind) -> Design fails Refusal {
   taken = design.machines().map(machine => design.footprint(machine).clearance())
-  cell = Area.between(Cell { x: 5, y: 5 }, Cell { x: columns - 6, y: rows - 6 })
-      .cells()
-      .max_by(cell => taken.map(area => area.gap_to(cell)).min() else 0)
-    else fail Refusal.no_room
+  middle = Area.between(Cell { x: 5, y: 5 }, Cell { x: columns - 6, y: rows - 6 })
+  place = places_clear_of(taken).max_by(place => {
+    gap = taken.map(area => area.gap_to(place.cell)).min() else 0
+    (place.heading == :east, middle.has(place.cell), gap)
+  }) else fail Refusal.no_room
+
   Design {
     ..design,
     plan: Plan { ..design.plan, booths: design.plan.booths + [Booth { kind }] },
-    places: design.places + [Place { cell }],
+    places: design.places + [place],
   }
+}
+
+// Everywhere that a booth with no visits could stand.
+fn places_clear_of(taken: [Area]) -> List<Place> {
+  cells = Area.between(Cell { x: 0, y: 0 }, Cell { x: columns - 1, y: rows - 1 }).cells()
+  places = cells.flat_map(cell => [Place { cell }, Place { cell, heading: :south }])
+  places.filter(place => {
+    needed = Footprint { place, slots: 1 }.clearance()
+    needed.is_on_floor() and not taken.any(area => area.overlaps(needed))
+  })
 }
 
 // The booth's steps go with it, and the later booths move up a number.

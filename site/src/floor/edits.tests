@@ -82,25 +82,12 @@ test "a ninth booth can be added to two rows of four" {
   expect design.has_room() and edited(design, :add_booth(:paint)).places.size == 9
 }
 
-fn has_room_for_another(design: Design) -> Bool {
-  plan = Plan { ..design.plan, booths: design.plan.booths + [Booth { kind: :paint }] }
-  Area.between(Cell { x: 0, y: 0 }, Cell { x: 51, y: 31 }).cells().any(cell => {
-    Heading.all.any(heading => {
-      Design { ..design, plan, places: design.places + [Place { cell, heading }] }.has_room()
-    })
-  })
-}
-
-test "a booth is refused for want of room only if it would fit nowhere" {
+test "there's room for one more, however the two rows are spaced" {
   set_time_limit(2m)
   first = grid.place(each(6..10), each(6..10), each(Heading.east, Heading.south))
   design = two_rows(first, each(10..13), each(10..14))
   if not design.has_room() { return }
-  added = edited(design, :add_booth(:paint)) catch _ {
-    expect not has_room_for_another(design)
-    return
-  }
-
+  added = edited(design, :add_booth(:paint))
   expect added.places[..8] == design.places and added.places.size == 9
 }
 
