@@ -35,6 +35,19 @@ test "a new booth is selected, and undoing it leaves nothing selected" {
   expect tab.count(css(".title h2")) == 0 and tab.count(css(".tag")) == 3
 }
 
+test "a route that was drawn isn't lost by a slip of the lesson list" {
+  set_time_limit(2m)
+  tab = open_tab("/")
+  tab.type("Lesson", "6. Empty floor")
+  tab.click("Draw belts")
+  for name in ["Paint booth", "Dryer", "Paint booth"] { tab.click(css(".tag", showing: name)) }
+  tab.press_in("Lesson", "up")
+  expect tab.value("Lesson") == "too_much_work" and tab.is_enabled("Undo")
+  tab.click("Undo")
+  expect tab.value("Lesson") == "empty_floor"
+  expect tab.texts(css(".tag .load")) == ["23%", "12%", "0%"]
+}
+
 test "the help sheet opens and closes" {
   tab = open_tab("/")
   tab.press("?")
