@@ -1,4 +1,4 @@
-import test_tabs { css, open_tab, wait }
+import test_tabs { BrowserTab, css, open_tab, wait }
 
 with test_tabs
 
@@ -46,6 +46,48 @@ test "a route that was drawn isn't lost by a slip of the lesson list" {
   tab.click("Undo")
   expect tab.value("Lesson") == "empty_floor"
   expect tab.texts(css(".tag .load")) == ["23%", "12%", "0%"]
+}
+
+// The lesson, the pour and the booths.
+type Sight = (Text, Text, List<Text>)
+
+fn design_shown(tab: BrowserTab) -> Sight {
+  (tab.value("Lesson"), tab.value("Pencils an hour"), tab.texts(css(".tag b")))
+}
+
+type Deed = pour | add_booth | next_lesson | start_over
+
+test "Undo goes back through every design that was made, and Redo comes forward again" {
+  set_time_limit(4m)
+  tab = open_tab("/")
+  tab.click("Pause")
+  tab.type("Lesson", "6. Empty floor")
+  var made = List<Sight>()
+  for deed in [Deed.pour, each(Deed.all[1..]), each(Deed.all), each(Deed.all[1..])] {
+    match deed {
+      :pour => tab.type("Pencils an hour", "{50 + made.size}")
+      :add_booth => {
+        tab.click("Add")
+        tab.click(css("[role=menuitem]", text: "Dryer"))
+      }
+      :next_lesson => tab.press_in("Lesson", "up")
+      :start_over => tab.click("Start over")
+    }
+
+    if deed is :pour | :add_booth { made.push(design_shown(tab)) }
+  }
+
+  var seen: List<Sight> = [design_shown(tab)]
+  while tab.is_enabled("Undo") {
+    tab.click("Undo")
+    seen.insert(0, design_shown(tab))
+  }
+
+  expect seen.filter(design => made.has(design)) == made
+  for design in seen[1..] {
+    tab.click("Redo")
+    expect design_shown(tab) == design
+  }
 }
 
 test "the help sheet opens and closes" {
