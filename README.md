@@ -93,8 +93,9 @@ isn't part of the gate.
   So a pinch draws nothing, and the old route runs until the new one has a step. A pass through a
   booth is one visit, and ends when the pen is more than a cell away.
 - A route can have any order, with up to seven coats, seven visits to a booth, 28 steps and nine
-  booths. The floor keeps 40 stains, and then forgets the faintest that's dry. Nothing outlasts a
-  reload.
+  booths. The floor keeps 40 stains, and then forgets the faintest that's dry.
+- Undo goes back 100 changes, and through Start over or a change of lesson. A design from before one
+  of those opens afresh, with its lesson's head start. Nothing outlasts a reload.
 
 ## The code
 It's all in site/src. Start with rules/factory.stet, and then world.stet.

@@ -38,8 +38,11 @@ pub fn World.new(design: Design) -> World {
 }
 
 // A lesson as it opens, some hours after a barrow of cedar upset it.
-pub fn World.of(lesson: Lesson) -> World {
-  var world = World(lesson.design())
+pub fn World.of(lesson: Lesson) -> World { World.opening(lesson, lesson.design()) }
+
+// The same, with the student's own design in place of the lesson's.
+pub fn World.opening(lesson: Lesson, design: Design) -> World {
+  var world = World(design)
   if lesson.head_start > 0 { world.tip_barrow() }
   for _ in 0..lesson.head_start * 10 { world.advance(F64(seconds_per_hour) / 10.0) }
   world

@@ -48,6 +48,18 @@ test "a route that was drawn isn't lost by a slip of the lesson list" {
   expect tab.texts(css(".tag .load")) == ["23%", "12%", "0%"]
 }
 
+test "a floor that had no booths left comes back with none selected" {
+  tab = open_tab("/")
+  tab.type("Lesson", "6. Empty floor")
+  for name in ["Paint booth", "Dryer", "Sander"] {
+    tab.click(css(".tag", showing: name))
+    tab.click("Remove booth")
+  }
+
+  for button in ["Start over", "Undo"] { tab.click(button) }
+  expect tab.count(css(".tag")) == 0 and tab.count(css(".title h2")) == 0
+}
+
 // The lesson, the pour and the booths.
 type Sight = (Text, Text, List<Text>)
 

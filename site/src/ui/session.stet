@@ -30,7 +30,12 @@ pub var world = World.of(@lesson)
 pub var design = copy @world.design
 pub var report = Report(@world)
 
-pub var versions = History<Design>.new(100)
+// What Undo brings back. Each opening of a lesson begins a new run.
+pub data Version { lesson: Lesson, design: Design, run: Int }
+
+pub var versions = History<Version>.new(100)
+var current_run = 0
+var latest_run = 0
 var last_change: Edit? = none
 
 task run_factory {
@@ -52,12 +57,20 @@ task refresh_report {
   }
 }
 
+fn current_version() -> Version { Version { lesson: @lesson, design: @design, run: @current_run } }
+
+// A design that the student has changed is kept for Undo.
 pub fn open(lesson: Lesson) {
-  @lesson = lesson
-  @world = World.of(lesson)
-  @selected = :booth(0)
+  if @design != @lesson.design() { @versions.record(current_version()) }
+  @latest_run += 1
+  begin(Version { lesson, design: lesson.design(), run: @latest_run })
+}
+
+fn begin(version: Version) {
+  (@lesson, @current_run) = (version.lesson, version.run)
+  @world = World.opening(version.lesson, version.design)
+  @selected = if version.design.places.is_empty() { none } else { :booth(0) }
   @hand = Hand()
-  @versions.clear()
   @last_change = none
   publish()
 }
@@ -70,7 +83,7 @@ pub fn change(change: Edit) {
   }
 
   if changed == @design { return }
-  if not change.continues(@last_change) { @versions.record(@design) }
+  if not change.continues(@last_change) { @versions.record(current_version()) }
   @last_change = change
   if change is :add_booth(_) { @selected = :booth(changed.places.size - 1) }
   if change is :remove_booth(_) { @selected = none }
@@ -81,18 +94,22 @@ pub fn change(change: Edit) {
 
 // These bring back a design, but not the pencils that were swept up when it was changed.
 pub fn undo() {
-  if @versions.undo(edit @design) { restore() }
+  var version = current_version()
+  if @versions.undo(edit version) { restore(version) }
 }
 
 pub fn redo() {
-  if @versions.redo(edit @design) { restore() }
+  var version = current_version()
+  if @versions.redo(edit version) { restore(version) }
 }
 
-fn restore() {
-  if @design.places.size != @world.design.places.size { @selected = none }
+// The factory can only run on through one edit, so a design from another run starts afresh.
+fn restore(version: Version) {
+  if version.run != @current_run { return begin(version) }
+  if version.design.places.size != @design.places.size { @selected = none }
   @last_change = none
   @hand.lose_grip()
-  @world.redesign(@design)
+  @world.redesign(version.design)
   publish()
 }
 
