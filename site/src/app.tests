@@ -293,6 +293,30 @@ test "each tag hangs beside its booth, and the page fits a phone" {
   expect (tag.y + tag.height - canvas.y - y).abs() < 1.0
 }
 
+fn is_on_stage(tab: BrowserTab, target: Str) -> Bool {
+  (stage, box) = (tab.bounding_box(css(".stage")), tab.bounding_box(target))
+  stage.x - 0.5 <= box.x
+    and box.x + box.width <= stage.x + stage.width + 0.5
+    and stage.y - 0.5 <= box.y
+    and box.y + box.height <= stage.y + stage.height + 0.5
+}
+
+test "an overloaded booth's flag still shows when it stands against a wall" {
+  set_time_limit(8m)
+  tab = open_lesson("5. Too much work")
+  drag(tab, [(28, 8), (28, 2)])
+  tab.pointer_up()
+  expect is_on_stage(tab, css(".too-much"))
+}
+
+test "tabbing to a tag that's out of view doesn't take the floor off the page" {
+  set_time_limit(8m)
+  tab = open_lesson("1. Seven coats")
+  for _ in 0..5 { tab.press_in(css("canvas"), "+") }
+  for _ in 0..3 { tab.press("tab") }
+  expect is_on_stage(tab, css("canvas"))
+}
+
 // ## Fingers
 // A finger's place is given as the point of the floor that's there when all of it is showing.
 
