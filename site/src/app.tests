@@ -1,6 +1,6 @@
 // These open the page in a tab that has a GPU, and look at the picture.
 import shading { vec2 }
-import test_tabs { BrowserTab, TestColor, css, open_blank_tab, wait }
+import test_tabs { BoundingBox, BrowserTab, TestColor, css, open_blank_tab, wait }
 import ./floor/camera { Camera }
 
 with test_tabs
@@ -315,6 +315,51 @@ test "tabbing to a tag that's out of view doesn't take the floor off the page" {
   for _ in 0..5 { tab.press_in(css("canvas"), "+") }
   for _ in 0..3 { tab.press("tab") }
   expect is_on_stage(tab, css("canvas"))
+}
+
+test "a tag is whole, and clear of its booth, at every wall and on a phone too" {
+  set_time_limit(8m)
+  tab = open_lesson("6. Empty floor")
+  tab.resize(each(1100, 390), 800)
+  skip(tab, 0s)
+  tag = css(".tag", showing: "Paint booth")
+  for button in ["Draw belts", tag, "Arrange"] { tab.click(button) }
+  tab.type("Seconds for step 1", "40")
+
+  // With each turn, the tag's side faces the next of these walls.
+  corners: List<(F32, F32)> = [(3, 1), (50, 3), (48, 30), (1, 28)]
+  for (x, y) in corners {
+    tab.click("Arrange")
+    drag(tab, [(20, 8), (x, y)])
+    tab.pointer_up()
+    expect is_on_stage(tab, tag) and is_on_stage(tab, css(".too-much"))
+    (canvas, (across, down)) = (tab.bounding_box(css("canvas")), on_canvas(tab, x, y))
+    middle = BoundingBox {
+      x: canvas.x + across - 2.0,
+      y: canvas.y + down - 2.0,
+      width: 4.0,
+      height: 4.0,
+    }
+
+    expect not tab.bounding_box(tag).overlaps(middle)
+    drag(tab, [(x, y), (20, 8)])
+    tab.pointer_up()
+    tab.press("t")
+  }
+
+  expect not tab.has_text(css(".toasts"), "There isn't room for that.")
+}
+
+test "whichever tag is tabbed to, it and the floor are both in view, at any zoom" {
+  set_time_limit(8m)
+  tab = open_lesson("4. Big jobs first")
+  for _ in 0..3 {
+    for _ in 0..2 { tab.press_in(css("canvas"), "+") }
+    for _ in 0..5 {
+      tab.press("tab")
+      expect is_on_stage(tab, css("canvas")) and is_on_stage(tab, css(".tag:focus"))
+    }
+  }
 }
 
 // ## Fingers
