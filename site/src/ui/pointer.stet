@@ -1,6 +1,7 @@
 // Turns the canvas's events into moves of the hand and of the camera.
 import shading { Vec2 }
 import extra/gestures
+import page
 import ../floor/camera { Camera }
 import ./session
 
@@ -41,4 +42,12 @@ pub fn press_key(event: KeyEvent) {
   motion = gestures.key(event, @camera.width, @camera.height) else return
   event.prevent_default()
   @camera.follow(motion)
+}
+
+// Pans until whatever has the focus is as near the middle of the canvas as it can be.
+pub fn look_at_focus() {
+  (some(canvas), some(focus)) = (page.rect("canvas"), page.rect(":focus")) else return
+  dx = canvas.x - focus.x + (canvas.width - focus.width) / 2.0
+  dy = canvas.y - focus.y + (canvas.height - focus.height) / 2.0
+  @camera.follow(gestures.Motion { x: 0.0, y: 0.0, dx, dy })
 }

@@ -17,11 +17,20 @@
 .tag.overloaded .load { color: var(--alarm); font-weight: 700; }
 small { color: #b4c3c9; }
 
-/* A tag hangs from the side of its booth that has no belts. */
-.north { translate: -50% -100%; }
-.south { translate: -50% 0; }
-.east { translate: 0 -50%; }
-.west { translate: -100% -50%; }
+/* A tag slides or wraps to stay on the stage. --x and --y are where it hangs from when the whole
+   floor is showing. */
+.tag {
+  --flag: 0.9rem;
+  white-space: normal;
+  translate:
+    clamp(0px - var(--x), var(--across), 100cqw - var(--x) - 100%)
+    clamp(var(--flag) - var(--y), var(--down), 100cqh - var(--flag) - var(--y) - 100%);
+}
+
+.north { --across: -50%; --down: -100%; }
+.south { --across: -50%; --down: 0px; }
+.east { --across: 0px; --down: -50%; max-width: calc(100cqw - var(--x)); }
+.west { --across: -100%; --down: -50%; max-width: var(--x); }
 
 .flag {
   position: absolute;

@@ -1,6 +1,9 @@
 // The tag that hangs beside each booth, with its name, its load and its preference.
 import ../floor/camera { Camera }
+import ../floor/design { Footprint }
+import ../floor/grid { Place }
 import ../report { booth_name }
+import ./pointer
 import ./session
 
 pub view Tags(camera: Camera) {
@@ -9,20 +12,34 @@ pub view Tags(camera: Camera) {
   }
 }
 
+// A tag hangs from its booth's left, where there are no belts, or its right if a wall is too near.
+// It's much wider than it is tall.
+fn edge_for_tag(footprint: Footprint) -> Place {
+  heading = footprint.place.heading
+  left = Place { cell: footprint.slot(-1).cell, heading: heading.left() }
+  room = if left.heading is :north | :south { 3 } else { 10 }
+  if left.cell.toward(left.heading, room).is_on_floor() { return left }
+  Place { cell: footprint.slot(footprint.slots).cell, heading: heading.right() }
+}
+
 view Tag(booth: Size, camera: Camera) {
   live plan = session.design.plan
-  live footprint = session.design.footprint(:booth(booth))
-  live side = @footprint.place.heading.left()
-  live anchor = camera.to_canvas(@footprint.slot(-1).cell.center() + @side.vector() * 0.9)
+  live edge = edge_for_tag(session.design.footprint(:booth(booth)))
+  live hook = @edge.cell.center() + @edge.heading.vector() * 0.9
+  live anchor = camera.to_canvas(@hook)
+  live unzoomed = Camera(camera.width, camera.height).to_canvas(@hook)
   live is_overloaded = @plan.is_overloaded(booth)
 
   <button
-    class="plain tag {@side.name}"
+    class="plain tag {@edge.heading.name}"
     class.overloaded={@is_overloaded}
     style.left="{@anchor.0}px"
     style.top="{@anchor.1}px"
+    style.--x="{@unzoomed.0}px"
+    style.--y="{@unzoomed.1}px"
     aria-pressed={session.selected == some(:booth(booth))}
     on.click={session.touch(booth)}
+    on.keyup={if event.key == "Tab" { pointer.look_at_focus() }}
   >
     <span>
       <b>{booth_name(@plan, booth)}</b>
