@@ -484,6 +484,23 @@ test "the mouse pans a zoomed floor, but not once it has lost hold of a booth" {
   expect is_tag_at(tab, 23, 6.2) and tab.is_visible("100 an hour")
 }
 
+test "the keys can move a booth, and that doesn't pan the floor" {
+  set_time_limit(8m)
+  tab = open_lesson("6. Empty floor")
+  for key in ["+", "shift+right", "shift+right", "shift+down", "0"] {
+    tab.press_in(css("canvas"), key)
+  }
+
+  expect is_tag_at(tab, 22, 7.1)
+  tab.click("Undo")
+  expect is_tag_at(tab, 20, 6.1) and tab.is_disabled("Undo")
+
+  tab.press_in(css("canvas"), "+")
+  zoomed = tab.bounding_box(css(".tag", showing: "Dryer"))
+  tab.press("shift+left")
+  expect tab.bounding_box(css(".tag", showing: "Dryer")) == zoomed
+}
+
 test "the keys zoom, pan and show the whole floor again" {
   set_time_limit(8m)
   tab = open_lesson("6. Empty floor")
