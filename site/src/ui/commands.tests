@@ -26,6 +26,23 @@ test "a route can be drawn from the keyboard, up to its seventh coat" {
   expect tab.has_text(css(".toasts"), "Seven coats is as yellow as a pencil gets.")
 }
 
+test "every machine can be selected, and turned or moved each way, by the keys alone" {
+  set_time_limit(4m)
+  tab = open_tab("/")
+  tab.type("Lesson", "6. Empty floor")
+  tab.focus(css("canvas"))
+  for name in ["Dryer", "Sander", "Hopper", "Crate", "Paint booth"] {
+    tab.press("n")
+    expect tab.texts(css(".title h2")) == [name]
+    for key in ["t", "shift+up", "shift+down", "shift+left", "shift+right"] {
+      tab.press(key)
+      expect tab.is_enabled("Undo")
+      tab.press("control+z")
+      expect tab.is_disabled("Undo")
+    }
+  }
+}
+
 test "a new booth is selected, and undoing it leaves nothing selected" {
   tab = open_tab("/")
   tab.click("Add")
