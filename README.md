@@ -19,7 +19,8 @@ It's written in Stet, and needs a browser that has WebGPU.
 - **Draw belts** from the hopper through the booths to the crate, or drag a belt onto a booth. Add,
   move, turn and remove booths, and the belts find their own way. Undo brings a design back.
 - **Pour in cedar,** steadily or by the barrow. Tapping the hopper tips one in too.
-- Pause, slow down, speed up, zoom in, or mop the floor. `?` lists the keys.
+- Pause, slow down, speed up, zoom in, or mop the floor. `?` lists the keys. `N` selects the next
+  machine, Shift and an arrow moves it, and in Draw belts, Enter on a tag adds a last step.
 
 ## Its rules
 These are proved of the factory in site/src/rules, whatever the page asks of it. As with any claim,

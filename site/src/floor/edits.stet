@@ -2,7 +2,7 @@
 import ../rules/plan { Booth, Kind, Plan, PourRate, Step, Work, coats_in, most_coats }
 import ../rules/preference { Preference }
 import ./design { Design, Footprint, Machine }
-import ./grid { Area, Cell, Place, columns, rows }
+import ./grid { Area, Cell, Heading, Place, columns, rows }
 
 const most_booths = 9
 const most_visits = 7
@@ -17,6 +17,7 @@ pub type Edit =
   | order_visits(booth: Size, steps: List<Size>)
   | set_work(step: Size, work: Work)
   | move(machine: Machine, to: Cell)
+  | nudge(machine: Machine, heading: Heading)
   | turn(Machine)
   | add_booth(Kind)
   | remove_booth(Size)
@@ -25,11 +26,13 @@ pub type Edit =
   | remove_step(Size)
   | clear_route
 
-// Whether this is the same slider as last time, moving on. The two are then undone together.
+// Whether this is the same slider as last time, or the same machine under the keys, moving on. The
+// two are then undone together.
 pub fn Edit.continues(self, last: Edit?) -> Bool {
   match (self, last else return false) {
     (:pour(_), :pour(_)) => true
     (:set_work(step, _), :set_work(last_step, _)) => step == last_step
+    (:nudge(machine, _), :nudge(last_machine, _)) => machine == last_machine
     else => false
   }
 }
@@ -66,6 +69,7 @@ pub fn edited(take design: Design, change: Edit) -> Design fails Refusal {
     :order_visits(booth, steps) => order_visits(edit design, booth, steps)
     :set_work(step, work) => design.plan.steps[step].work = work
     :move(machine, to) => put(edit design, machine, Place { ..design.place_of(machine), cell: to })
+    :nudge(machine, heading) => nudge(edit design, machine, heading)
     :turn(machine) => turn(edit design, machine)
     :add_booth(kind) => design = with_booth(design, kind)
     :remove_booth(booth) => design = without_booth(design, booth)
@@ -112,6 +116,11 @@ fn put(edit design: Design, machine: Machine, place: Place) {
     :crate => design.crate = place
     :booth(booth) => design.places[booth] = place
   }
+}
+
+fn nudge(edit design: Design, machine: Machine, heading: Heading) {
+  place = design.place_of(machine)
+  put(edit design, machine, Place { ..place, cell: place.cell.toward(heading) })
 }
 
 fn turn(edit design: Design, machine: Machine) {

@@ -15,6 +15,7 @@ expect route_of(after([:remove_step(1)])) == [0, 0, 1, 0]
 expect route_of(after([:clear_route, :add_step(1)])) == [1]
 expect after([:turn(:booth(0))]).places[0] == grid.place(24, 8, :south)
 expect after([:move(:crate, Cell { x: 40, y: 9 })]).crate == grid.place(40, 9, :west)
+expect after([:nudge(:crate, :south), :nudge(:crate, :east)]).crate == grid.place(25, 16, :west)
 
 test "a belt that's led to a booth of the same kind hands over its step" {
   expect route_of(after([:add_booth(:paint), :divert(2, 2)])) == [0, 1, 2, 1, 0]
@@ -124,6 +125,11 @@ test "only moves of the same slider are undone together" {
   expect not Edit.set_work(2, 9)
     .continues(each<Edit?>(:set_work(1, 8), :set_work(3, 8), :pour(8), none))
   expect not Edit.add_step(0).continues(:add_step(0))
+}
+
+test "nudges are undone together only if they're of the same machine" {
+  expect Edit.nudge(:hopper, :east).continues(:nudge(:hopper, :south))
+  expect not Edit.nudge(:hopper, :east).continues(:nudge(each<Machine>(:crate, :booth(0)), :east))
 }
 
 test "every lesson starts within the limits" { expect inspect(each(Lesson.all).design()) succeeds }

@@ -1,16 +1,33 @@
 // The keyboard's shortcuts, and the sheet that explains the factory.
 import widgets/dialog
 import widgets/shortcuts { Command }
+import ../floor/grid { Heading }
 import ./session
 
-type Action = pause | arrange | draw_belts | tip_barrow | turn | mop | undo | redo | help
+type Action =
+  | pause
+  | arrange
+  | draw_belts
+  | tip_barrow
+  | select_next
+  | turn
+  | nudge(Heading)
+  | mop
+  | undo
+  | redo
+  | help
 
 const commands: List<Command<Action>> = [
   Command { id: :pause, label: "Pause or carry on", keys: "p" },
   Command { id: :tip_barrow, label: "Tip in a barrow of cedar", keys: "b" },
   Command { id: :arrange, label: "Arrange", keys: "a" },
   Command { id: :draw_belts, label: "Draw belts", keys: "d" },
+  Command { id: :select_next, label: "Select the next machine", keys: "n" },
   Command { id: :turn, label: "Turn the selected machine", keys: "t" },
+  Command { id: :nudge(:west), label: "Move it left", keys: "shift+left" },
+  Command { id: :nudge(:east), label: "Move it right", keys: "shift+right" },
+  Command { id: :nudge(:north), label: "Move it up", keys: "shift+up" },
+  Command { id: :nudge(:south), label: "Move it down", keys: "shift+down" },
   Command { id: :mop, label: "Mop the floor", keys: "m" },
   Command { id: :undo, label: "Undo", keys: "mod+z" },
   Command { id: :redo, label: "Redo", keys: "mod+shift+z" },
@@ -29,7 +46,9 @@ pub fn press(event: KeyEvent) {
     :arrange => session.pick_up(:arrange)
     :draw_belts => session.pick_up(:draw_belts)
     :tip_barrow => session.tip_barrow()
+    :select_next => session.select_next()
     :turn => session.change(:turn(session.selected else return))
+    :nudge(heading) => session.change(:nudge(session.selected else return, heading))
     :mop => session.mop()
     :undo => session.undo()
     :redo => session.redo()

@@ -37,8 +37,9 @@ pub fn cancel(event: PointerEvent) {
 
 pub fn turn_wheel(event: PointerEvent) { @camera.follow(gestures.wheel(event, always_zooms: true)) }
 
-// The arrows pan, + and - zoom, and 0 shows the whole floor.
+// The arrows pan, + and - zoom, and 0 shows the whole floor. With Shift, an arrow moves a machine.
 pub fn press_key(event: KeyEvent) {
+  if event.shift and event.key.starts_with("Arrow") { return }
   motion = gestures.key(event, @camera.width, @camera.height) else return
   event.prevent_default()
   @camera.follow(motion)

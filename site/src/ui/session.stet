@@ -118,6 +118,13 @@ fn publish() {
   @report = Report(@world)
 }
 
+pub fn select_next() {
+  machines = @design.machines()
+  current = machines.find(@selected else machines[machines.size - 1])
+    else panic("a selected machine is on the floor")
+  @selected = machines[(current + 1) % machines.size]
+}
+
 pub fn tip_barrow() { @world.tip_barrow() }
 pub fn mop() { @world.mop() }
 pub fn toggle_pause() { @is_paused = not @is_paused }
