@@ -53,7 +53,16 @@ fn tracks_for(design: Design) -> List<Track> { router.route(design).map(cells =>
 // The factory goes on running, with whichever of its pencils suit the new design. That has to be
 // one edit away from the last, forward or back.
 pub fn World.redesign(edit self, design: Design) {
-  claim @design == design
+  claim @design == design and identical(@stains, old @stains)
+
+  // It's the same factory, which loses no pencil that suits the new route.
+  claim @factory.now == old @factory.now and @factory.tipped == old @factory.tipped
+  claim @factory.poured == old @factory.poured and @factory.shipped == old @factory.shipped
+  claim every step, lane in old @factory.lanes {
+    if step < @factory.lanes.size and lane.history == @factory.recipe[..step] {
+      @factory.lanes[step] == lane
+    }
+  }
 
   is_moved = not design.is_laid_out_as(@design)
   if is_moved { @tracks = tracks_for(design) }
@@ -70,7 +79,8 @@ pub fn World.tip_barrow(edit self) { @factory.tip(barrow) }
 
 // `seconds` are the factory's.
 pub fn World.advance(edit self, seconds: F64) {
-  claim @is_wet_where_starved()
+  claim @is_wet_where_starved() and @stains.remembers(old @stains)
+  claim @design == old @design and @factory.swept == old @factory.swept
 
   @spare += seconds
   while @spare >= 1.0 {

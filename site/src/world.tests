@@ -69,6 +69,15 @@ test "the stain is wet under the booth that's starved, and dry under the other" 
   expect wet == [world.design.footprint(:booth(1)).body()] and world.stains.all.size == 2
 }
 
+test "a stain stays where it was when its booth is moved" {
+  var world = World.of(:there_and_back)
+  stained = world.stains.all.map(stain => stain.under)
+  world.edit_design(:move(:booth(1), Cell { x: 35, y: 22 }))
+  world.advance(1.0)
+  expect world.stains.all.map(stain => stain.under)
+    == stained + [world.design.footprint(:booth(1)).body()]
+}
+
 test "a stain has the seconds that its booth has starved for, however long the frames are" {
   var world = World.of(:there_and_back)
   world.mop()

@@ -28,10 +28,7 @@ pub fn Stains.soak(edit self, starved: [Area], seconds: F32) {
     stain.is_wet or any was in old @all { was.under == stain.under }
   }
 
-  // None is forgotten until the floor has its forty.
-  claim @all.size >= 40 or every was in old @all {
-    any stain in @all { stain.under == was.under }
-  }
+  claim @remembers(old self) and @all.size >= min(old @all.size, 40)
 
   for edit stain in @all { stain.is_wet = false }
   for under in starved { @drip(under, seconds) }
@@ -43,6 +40,13 @@ pub fn Stains.soak(edit self, starved: [Area], seconds: F32) {
 
 pub spec fn Stains.is_wet_at(self, under: Area) -> Bool {
   any stain in @all { stain.under == under and stain.is_wet }
+}
+
+// No stain is forgotten until the floor has its forty.
+pub spec fn Stains.remembers(self, earlier: Stains) -> Bool {
+  @all.size >= 40 or every was in earlier.all {
+    any stain in @all { stain.under == was.under }
+  }
 }
 
 fn Stains.drip(edit self, under: Area, seconds: F32) {

@@ -1,7 +1,7 @@
 // Turns the canvas's events into moves of the hand and of the camera.
+import page
 import shading { Vec2 }
 import extra/gestures
-import page
 import ../floor/camera { Camera }
 import ./session
 

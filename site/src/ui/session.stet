@@ -57,7 +57,9 @@ task refresh_report {
   }
 }
 
-fn current_version() -> Version { Version { lesson: @lesson, design: @design, run: @current_run } }
+fn current_version() -> Version {
+  Version { lesson: @lesson, design: @design, run: @current_run }
+}
 
 // A design that the student has changed is kept for Undo.
 pub fn open(lesson: Lesson) {
