@@ -11,6 +11,18 @@ It's written in Stet, and needs a browser that has WebGPU.
     stet prove    # proves the claims
     stet test     # runs the tests, some of them in Chromium
 
+## Open questions for the owner
+- At a load of exactly 100%, a booth isn't overloaded, so the strip can still say "every booth has
+  time to spare". Should it say something else there?
+- The strip goes by the chart's samples, which are five minutes apart. So "Up to N" can fall some
+  fifty short of the true peak, and "Calm" can miss a brief one. Should it count every second?
+- A reload loses the design. Should the browser save it?
+- Undo doesn't bring back the pencils that a change swept up. Should it?
+- A booth that's removed and brought back by Undo takes a pencil at once, while the one that it had
+  may still have up to 40 seconds to go. Should it take that one up again?
+- The keys can't lead a belt to another booth. They can only remove the later steps and add them
+  again, which sweeps up those steps' pencils. Should a visit have a list of booths to choose from?
+
 ## What you can do
 - **Choose a lesson.** Four choke with time to spare, and preferences alone can calm them. One is
   simply overloaded, and one is an empty floor.
@@ -29,7 +41,7 @@ they say nothing of a call that panics.
   are never more than 5,000 on the floor.
 - **No pencil skips a step or gets the same coat twice.** Each carries its history, which is always
   just the steps of the route before its own, in order. A second ships just the pencils that have
-  come off the last belt, so none is shipped with a step still to come.
+  reached the end of the last belt, so none is shipped with a step still to come.
 - **A free booth takes the waiting pencil that it prefers,** in the sense of its preference's title.
   A tie goes to the earlier step, and then to the longer wait. A heap's size leaves out the belt,
   and only paint counts as a coat. No booth is left idle while a pencil waits for it, and no pencil
@@ -51,9 +63,10 @@ These are proved of what the page is given to show. That it then shows it is onl
 - **The factory runs the design's own plan,** and the ledger has its figures, which add up.
 - **Just the overloaded booths are given stripes,** and the verdict is "Overloaded" just when there
   is one. A tag's "Too much work" is only tested.
-- **After each of the factory's seconds, every starved booth has a wet stain under it.** No stain
-  is forgotten while there are under 40, unless the floor is mopped. Deciding that a booth is
-  starved is only tested, apart from whether a pencil still needs it.
+- **Each time that the factory has run on, every starved booth has a wet stain under it.** An edit
+  changes no stain, and running on forgets none while there are under 40. That a stain has just the
+  seconds starved, whatever the frames, is only tested. So is deciding that a booth is starved,
+  apart from whether a pencil still needs it.
 - **No edit takes a design past its limits** on coats, visits, steps and booths, or past the check
   for room. A new preference or time changes no other booth or step. That the check for room is
   right, and what the other edits do, are only tested.
@@ -85,11 +98,13 @@ isn't part of the gate.
 - A booth that no belt visits moves the belts only if it stands where one would run. Otherwise,
   adding or removing it changes nothing for any pencil. That's only tested.
 - "Sloshing" only gives way to "Calm" once the heaps have stayed under 150 pencils for four hours.
-  Until then the strip gives the most that have waited at once in the last four, by the chart's
-  samples and the heaps as they are now. That's only tested.
+  Until then the strip gives the most that have waited at once in the last four. Both go by the
+  chart's samples and the heaps as they are now. That's only tested.
 - A barrow is a single load, so it doesn't count toward overloading. While the floor is full, the
   hopper holds back.
 - Bare cedar has the oldest coat.
+- On a crowded floor, a belt with no other way runs under a machine, which does nothing to its
+  pencils.
 - The pen acts on the machine that it was pressed on only when it goes on to a booth, or is lifted.
   So a pinch draws nothing, and the old route runs until the new one has a step. A pass through a
   booth is one visit, and ends when the pen is more than a cell away.

@@ -38,7 +38,7 @@ pub fn Report.new(world: World) -> Report {
   claim result.swept == world.factory.swept and result.waiting == result.heaps.sum()
   claim result.heaps == world.factory.lanes.map(lane => lane.waiting.size)
 
-  // It's only said that every booth has time to spare if that's so.
+  // The verdict is "Overloaded" just when some booth is.
   claim (result.mood == :overloaded) == any booth in 0..world.factory.plan.booths.size {
     world.factory.plan.work_in_an_hour(booth) > 3600
   }
