@@ -106,8 +106,8 @@ isn't part of the gate.
 - On a crowded floor, a belt with no other way runs under a machine, which does nothing to its
   pencils.
 - The pen acts on the machine that it was pressed on only when it goes on to a booth, or is lifted.
-  So a pinch draws nothing, and the old route runs until the new one has a step. A pass through a
-  booth is one visit, and ends when the pen is more than a cell away.
+  So a pinch that begins before then draws nothing, and the old route runs until the new one has a
+  step. A pass through a booth is one visit, and ends when the pen is more than a cell away.
 - A route can have any order, with up to seven coats, seven visits to a booth, 28 steps and nine
   booths. The floor keeps 40 stains, and then forgets the faintest that's dry.
 - Undo goes back 100 changes, and through Start over or a change of lesson. A design from before one

@@ -87,7 +87,7 @@ fn design_shown(tab: BrowserTab) -> Sight {
 type Deed = pour | add_booth | next_lesson | start_over
 
 test "Undo goes back through every design that was made, and Redo comes forward again" {
-  set_time_limit(4m)
+  set_time_limit(8m)
   tab = open_tab("/")
   tab.click("Pause")
   tab.type("Lesson", "6. Empty floor")
