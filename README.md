@@ -16,10 +16,6 @@ It's written in Stet, and needs a browser that has WebGPU.
   time to spare". Should it say something else there?
 - The strip goes by the chart's samples, which are five minutes apart. So "Up to N" can fall some
   fifty short of the true peak, and "Calm" can miss a brief one. Should it count every second?
-- A reload loses the design. Should the browser save it?
-- Undo doesn't bring back the pencils that a change swept up. Should it?
-- A booth that's removed and brought back by Undo takes a pencil at once, while the one that it had
-  may still have up to 40 seconds to go. Should it take that one up again?
 - The keys can't lead a belt to another booth. They can only remove the later steps and add them
   again, which sweeps up those steps' pencils. Should a visit have a list of booths to choose from?
 
@@ -92,7 +88,7 @@ isn't part of the gate.
   if pencils are waiting in heaps.
 - A booth whose visit is handed to another finishes the pencil in hand. If a booth is removed and
   its pencil isn't swept up, the pencil leaves when it would have. A booth that Undo or Redo brings
-  back counts as new, so it's free.
+  back is new, so it's free. The pencil that it had is no longer in its hand.
 - If the route is cut short, a heap that has had all of the new route moves to the crate, and is
   shipped in the next second without riding a belt. With no route at all, that's the bare cedar.
 - A booth that no belt visits moves the belts only if it stands where one would run. Otherwise,
@@ -111,7 +107,9 @@ isn't part of the gate.
 - A route can have any order, with up to seven coats, seven visits to a booth, 28 steps and nine
   booths. The floor keeps 40 stains, and then forgets the faintest that's dry.
 - Undo goes back 100 changes, and through Start over or a change of lesson. A design from before one
-  of those opens afresh, with its lesson's head start. Nothing outlasts a reload.
+  of those opens afresh, with its lesson's head start.
+- Undo doesn't bring back the pencils that a change swept up.
+- A reload loses the design, for now.
 
 ## The code
 It's all in site/src. Start with rules/factory.stet, and then world.stet.
