@@ -65,6 +65,16 @@ test "a floor that has just emptied is only said to have had heaps" {
   expect verdict_at(edit world, hour: 12) == sloshing("441") and world.factory.on_floor() == 0
 }
 
+test "a floor that chokes with a booth at exactly 100% isn't said to have time to spare" {
+  set_time_limit(2m)
+  var world = World.of(:there_and_back), design = copy world.design
+  design.plan.steps[3].work = 34
+  world.redesign(design)
+  expect verdict_at(edit world, hour: 8 * 24 + 14)
+    == "Choked: The floor is full, and a booth has no time to spare."
+  expect Report(world).clock == "Day 9, 14:00"
+}
+
 // The pour is set, a barrow may be tipped in, and then some time goes by.
 data Spell { pour_rate: plan.PourRate, has_barrow: Bool, seconds: u16 }
 

@@ -1,5 +1,5 @@
 // These read the page's words and work its controls. They have no GPU, so the floor isn't drawn.
-import test_tabs { css, open_tab, wait }
+import test_tabs { BrowserTab, css, open_tab, wait }
 
 with test_tabs
 
@@ -57,6 +57,28 @@ test "the verdict's sentence says how many have waited, only while it's sloshing
   tab.type("Pencils an hour", "113")
   expect tab.texts(css(".chart p"))
     == ["Overloaded A booth is asked for more work than it has time for."]
+}
+
+pub fn open_paused(lesson: Str) -> BrowserTab {
+  tab = open_tab("/")
+  tab.click("Pause")
+  tab.type("Lesson", lesson)
+  tab
+}
+
+test "a booth that's asked for exactly all of its time has none to spare" {
+  tab = open_paused("2. There and back")
+  tab.type("Seconds for step 4", "34")
+  expect tab.texts(css(".tag .load")) == ["100%", "67%"] and tab.count(css(".tag.overloaded")) == 0
+  expect tab.texts(css(".chart p"))[0].ends_with("hours, and a booth has no time to spare.")
+}
+
+test "a booth whose load is only rounded up to 100% has time to spare" {
+  tab = open_paused("2. There and back")
+  tab.type("Seconds for step 4", "33")
+  tab.type("Pencils an hour", "102")
+  expect tab.texts(css(".tag .load")) == ["100%", "68%"]
+  expect tab.texts(css(".chart p"))[0].ends_with("hours, though every booth has time to spare.")
 }
 
 test "the strip keeps its height when the verdict changes, so the floor doesn't jump" {
