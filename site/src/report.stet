@@ -75,6 +75,21 @@ pub fn Report.detail(self) -> Text {
   }
 }
 
+// Whatever the mood, the strip speaks of time to spare only as it's true of the plan.
+pub proof fn spare_time_is_told_truly(world: World) {
+  spec report = Report(world)
+  spec plan = world.factory.plan
+  spec all_have_time = every booth in 0..plan.booths.size { plan.work_in_an_hour(booth) < 3600 }
+  claim if report.detail().ends_with("every booth has time to spare.") { all_have_time }
+  claim if report.mood is :sloshing | :choked {
+    if all_have_time {
+      report.detail().ends_with(", though every booth has time to spare.")
+    } else {
+      report.detail().ends_with(", and a booth has no time to spare.")
+    }
+  }
+}
+
 fn mood_of(world: World, peak: Int) -> Mood {
   plan = world.design.plan
   if plan.steps.is_empty() { return :unrouted }

@@ -75,6 +75,37 @@ test "a floor that chokes with a booth at exactly 100% isn't said to have time t
   expect Report(world).clock == "Day 9, 14:00"
 }
 
+// Each booth in turn has two visits, whose seconds just fill an hour or just don't, at every pour
+// that allows it. The other booth's visits take a second.
+test "the strip says that every booth has time to spare just when each does" {
+  set_time_limit(2m)
+  (barrows, mood) = each((3, Mood.sloshing), (20, Mood.choked))
+  var world = World.of(:there_and_back)
+  for _ in 0..barrows { world.tip_barrow() }
+  world.advance(6000.0)
+  for booth in 0..2 {
+    for pour_rate in 45..=160 {
+      for seconds in [3600 / pour_rate, 3600 / pour_rate - 1] {
+        var design = copy world.design
+        design.plan.pour_rate = pour_rate
+        for edit step in design.plan.steps { step.work = 1 }
+        for k, step in design.plan.visits(booth) {
+          design.plan.steps[step].work = (seconds + k) / 2
+        }
+
+        world.redesign(design)
+        ending = if seconds * pour_rate < 3600 {
+          ", though every booth has time to spare."
+        } else {
+          ", and a booth has no time to spare."
+        }
+
+        expect Report(world).mood == mood and verdict(world).ends_with(ending)
+      }
+    }
+  }
+}
+
 // The pour is set, a barrow may be tipped in, and then some time goes by.
 data Spell { pour_rate: plan.PourRate, has_barrow: Bool, seconds: u16 }
 
