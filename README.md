@@ -12,8 +12,6 @@ It's written in Stet, and needs a browser that has WebGPU.
     stet test     # runs the tests, some of them in Chromium
 
 ## Open questions for the owner
-- At a load of exactly 100%, a booth isn't overloaded, so the strip can still say "every booth has
-  time to spare". Should it say something else there?
 - The strip goes by the chart's samples, which are five minutes apart. So "Up to N" can fall some
   fifty short of the true peak, and "Calm" can miss a brief one. Should it count every second?
 - The keys can't lead a belt to another booth. They can only remove the later steps and add them
@@ -59,6 +57,9 @@ These are proved of what the page is given to show. That it then shows it is onl
 - **The factory runs the design's own plan,** and the ledger has its figures, which add up.
 - **Just the overloaded booths are given stripes,** and the verdict is "Overloaded" just when there
   is one. A tag's "Too much work" is only tested.
+- **The strip says that every booth has time to spare only when each is asked for less than all of
+  its time,** as one whose load is only rounded up to 100% is. While some booth is asked for exactly
+  all of it, "Sloshing" and "Choked" end with "and a booth has no time to spare" instead.
 - **Each time that the factory has run on, every starved booth has a wet stain under it.** An edit
   changes no stain, and running on forgets none while there are under 40. That a stain has just the
   seconds starved, whatever the frames, is only tested. So is deciding that a booth is starved,

@@ -22,6 +22,7 @@ pub data Report {
   clock: Text,
   mood: Mood,
   peak: Int,
+  all_have_time_to_spare: Bool,
   poured: Int,
   riding: Int,
   waiting: Int,
@@ -43,16 +44,22 @@ pub fn Report.new(world: World) -> Report {
     world.factory.plan.work_in_an_hour(booth) > 3600
   }
 
+  claim result.all_have_time_to_spare == every booth in 0..world.factory.plan.booths.size {
+    world.factory.plan.work_in_an_hour(booth) < 3600
+  }
+
   claim if result.mood == :calm { result.waiting < 150 }
   claim if result.mood == :choked { result.riding + result.waiting > 4850 }
   claim result.starved == world.starved_booths()
 
   factory = world.factory
+  plan = factory.plan
   peak = max(world.history.peak(calm_hours), factory.waiting())
   Report {
     clock: clock_at(factory.now),
     mood: mood_of(world, peak),
     peak,
+    all_have_time_to_spare: plan.steps.all(step => plan.has_time_to_spare(step.booth)),
     poured: factory.poured,
     riding: factory.lanes.sum(lane => lane.riding.size),
     waiting: factory.waiting(),
@@ -66,27 +73,26 @@ pub fn Report.new(world: World) -> Report {
 
 // The sentence that explains the mood.
 pub fn Report.detail(self) -> Text {
+  claim if @mood is not :sloshing | :choked {
+    not result.ends_with("time to spare.")
+  } else if @all_have_time_to_spare {
+    result.ends_with(", though every booth has time to spare.")
+  } else {
+    result.ends_with(", and a booth has no time to spare.")
+  }
+
+  spare_time = if @all_have_time_to_spare {
+    "though every booth has time to spare"
+  } else {
+    "and a booth has no time to spare"
+  }
+
   match @mood {
     :overloaded => "A booth is asked for more work than it has time for."
-    :choked => "The floor is full, though every booth has time to spare."
-    :sloshing => "Up to {@peak.with_commas()} pencils have waited at once in the last four hours, though every booth has time to spare."
+    :choked => "The floor is full, {spare_time}."
+    :sloshing => "Up to {@peak.with_commas()} pencils have waited at once in the last four hours, {spare_time}."
     :calm => "Hardly a pencil has to wait."
     :unrouted => "The cedar goes straight to the crate."
-  }
-}
-
-// Whatever the mood, the strip speaks of time to spare only as it's true of the plan.
-pub proof fn spare_time_is_told_truly(world: World) {
-  spec report = Report(world)
-  spec plan = world.factory.plan
-  spec all_have_time = every booth in 0..plan.booths.size { plan.work_in_an_hour(booth) < 3600 }
-  claim if report.detail().ends_with("every booth has time to spare.") { all_have_time }
-  claim if report.mood is :sloshing | :choked {
-    if all_have_time {
-      report.detail().ends_with(", though every booth has time to spare.")
-    } else {
-      report.detail().ends_with(", and a booth has no time to spare.")
-    }
   }
 }
 

@@ -102,6 +102,13 @@ pub fn Plan.is_overloaded(self, booth: Size) -> Bool {
   @demand(booth) > seconds_per_hour
 }
 
+// A booth that's asked for exactly all of its time has none to spare, though it isn't overloaded.
+pub fn Plan.has_time_to_spare(self, booth: Size) -> Bool {
+  claim result == (@work_in_an_hour(booth) < 3600)
+
+  @demand(booth) < seconds_per_hour
+}
+
 // It's rounded up, so that it's over 100 for just the booths that are overloaded.
 pub fn Plan.load_percent(self, booth: Size) -> Int {
   claim (result > 100) == @is_overloaded(booth)
