@@ -41,20 +41,22 @@ fn sloshing(most: Str) -> Text {
   "Sloshing: Up to {most} pencils have waited at once in the last four hours, though every booth has time to spare."
 }
 
-fn verdict_at(edit world: World, hour: Int) -> Text {
-  world.advance(F64(hour * 3600 - world.factory.now))
+fn verdict_at(edit world: World, hour: Int, minute: Int = 0) -> Text {
+  world.advance(F64(hour * 3600 + minute * 60 - world.factory.now))
   verdict(world)
 }
 
-expect verdict(World.of(:seven_coats)) == sloshing("1,201")
+expect verdict(World.of(:seven_coats)) == sloshing("1,208")
 
 test "the most that have waited falls as a cured factory drains" {
   var world = World.of(:there_and_back), design = copy world.design
   design.plan.booths[1].preference = :nearest_finished
   world.redesign(design)
-  expect verdict_at(edit world, hour: 7) == sloshing("763")
-  expect verdict_at(edit world, hour: 16) == sloshing("417")
-  expect verdict_at(edit world, hour: 21) == sloshing("167")
+  expect verdict_at(edit world, hour: 7) == sloshing("767")
+  expect verdict_at(edit world, hour: 16) == sloshing("425")
+  expect verdict_at(edit world, hour: 21) == sloshing("173")
+  expect verdict_at(edit world, hour: 21, minute: 20) == sloshing("155")
+  expect verdict_at(edit world, hour: 21, minute: 30) == "Calm: Hardly a pencil has to wait."
   expect verdict_at(edit world, hour: 22) == "Calm: Hardly a pencil has to wait."
 }
 
@@ -62,7 +64,7 @@ test "a floor that has just emptied is only said to have had heaps" {
   var world = World.of(:there_and_back), design = copy world.design
   design.plan.pour_rate = 0
   world.redesign(design)
-  expect verdict_at(edit world, hour: 12) == sloshing("441") and world.factory.on_floor() == 0
+  expect verdict_at(edit world, hour: 12) == sloshing("454") and world.factory.on_floor() == 0
 }
 
 test "a floor that chokes with a booth at exactly 100% isn't said to have time to spare" {

@@ -52,7 +52,7 @@ test "the strip under the floor gives the verdict, and charts the heaps" {
 test "the verdict's sentence says how many have waited, only while it's sloshing" {
   tab = open_tab("/")
   expect tab.texts(css(".chart p")) == [
-    "Sloshing Up to 1,201 pencils have waited at once in the last four hours, though every booth has time to spare.",
+    "Sloshing Up to 1,208 pencils have waited at once in the last four hours, though every booth has time to spare.",
   ]
   tab.type("Pencils an hour", "113")
   expect tab.texts(css(".chart p"))
@@ -70,7 +70,9 @@ test "a booth that's asked for exactly all of its time has none to spare" {
   tab = open_paused("2. There and back")
   tab.type("Seconds for step 4", "34")
   expect tab.texts(css(".tag .load")) == ["100%", "67%"] and tab.count(css(".tag.overloaded")) == 0
-  expect tab.texts(css(".chart p"))[0].ends_with("hours, and a booth has no time to spare.")
+  expect tab.texts(css(".chart p")) == [
+    "Sloshing Up to 746 pencils have waited at once in the last four hours, and a booth has no time to spare.",
+  ]
 }
 
 test "a booth whose load is only rounded up to 100% has time to spare" {
