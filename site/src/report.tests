@@ -1,3 +1,4 @@
+import ./floor/edits { edited }
 import ./lessons { Lesson }
 
 expect clock_at(0) == "Day 1, 00:00"
@@ -37,8 +38,11 @@ fn verdict(world: World) -> Text {
   "{report.mood.title}: {report.detail()}"
 }
 
-fn sloshing(most: Str) -> Text {
-  "Sloshing: Up to {most} pencils have waited at once in the last four hours, though every booth has time to spare."
+const spare_time = ", though every booth has time to spare."
+const no_time = ", and a booth has no time to spare."
+
+fn sloshing(most: Str, ending: Str = spare_time) -> Text {
+  "Sloshing: Up to {most} pencils have waited at once in the last four hours{ending}"
 }
 
 fn verdict_at(edit world: World, hour: Int, minute: Int = 0) -> Text {
@@ -96,38 +100,70 @@ test "the strip says that every booth has time to spare just when each does" {
         }
 
         world.redesign(design)
-        ending = if seconds * pour_rate < 3600 {
-          ", though every booth has time to spare."
-        } else {
-          ", and a booth has no time to spare."
-        }
-
+        ending = if seconds * pour_rate < 3600 { spare_time } else { no_time }
         expect Report(world).mood == mood and verdict(world).ends_with(ending)
       }
     }
   }
 }
 
-// The pour is set, a barrow may be tipped in, and then some time goes by.
-data Spell { pour_rate: plan.PourRate, has_barrow: Bool, seconds: u16 }
+// The pour is set, a barrow may be tipped in, the later steps' pencils may be swept up, and then
+// some time goes by.
+data Spell { pour_rate: plan.PourRate, has_barrow: Bool, has_sweep: Bool, seconds: u16 }
 
-test "whenever it's sloshing, the sentence is true of the last four hours" (spells: [Spell; 3]) {
+fn World.start_spell(edit self, spell: Spell) {
+  var design = copy @design
+  design.plan.pour_rate = spell.pour_rate
+  if spell.has_sweep { @redesign(edited(design, :remove_step(1))) }
+  @redesign(design)
+  if spell.has_barrow { @tip_barrow() }
+}
+
+// `waited` has how many were waiting at the end of each second so far.
+fn expect_true_strip(world: World, waited: [Int]) {
+  report = Report(world)
+  most = max(report.waiting, waited[max(waited.size - 4 * 3600, 0)..].max() else 0)
+  expect report.peak == most
+  if report.mood == :sloshing {
+    // Each booth takes 24 seconds of a pencil, so 150 an hour ask for all of its time.
+    ending = if world.design.plan.pour_rate == 150 { no_time } else { spare_time }
+    expect verdict(world) == sloshing(most.with_commas(), ending: ending)
+  }
+
+  if report.mood is :sloshing | :calm { expect (report.mood == :calm) == (most < 150) }
+}
+
+test "the strip's figure and its calm are true of every second of the last four hours" (
+  spells: [Spell; 3],
+) {
   set_time_limit(2m)
-  var world = World(Lesson.there_and_back.design()), charted = List<(Int, Int)>()
+  var world = World(Lesson.there_and_back.design()), waited = List<Int>()
   for spell in spells {
-    var design = copy world.design
-    design.plan.pour_rate = spell.pour_rate
-    world.redesign(design)
-    if spell.has_barrow { world.tip_barrow() }
+    world.start_spell(spell)
+    expect_true_strip(world, waited)
     for _ in 0..=spell.seconds % 20_000 / 100 {
-      world.advance(100.0)
-      (now, waiting) = (world.factory.now, world.factory.waiting())
-      if now % 300 == 0 { charted.push((now, waiting)) }
-      charted.retain(((time, _)) => now - time < 4 * 3600)
-      most = max(waiting, charted.map(it => it.1).max() else 0)
-      if Report(world).mood == :sloshing { expect verdict(world) == sloshing(most.with_commas()) }
+      for _ in 0..100 {
+        world.advance(1.0)
+        waited.push(world.factory.waiting())
+      }
+
+      expect_true_strip(world, waited)
     }
   }
+}
+
+test "a heap that's swept up at its height counts for just four hours, to the second" {
+  set_time_limit(2m)
+  var world = World(Lesson.there_and_back.design())
+  world.start_spell(Spell { pour_rate: 0, has_barrow: true, has_sweep: false, seconds: 0 })
+  while world.factory.waiting() < 200 or world.factory.lanes[0].count() > 0 { world.advance(1.0) }
+  height = world.factory.waiting()
+  world.redesign(edited(world.design, :remove_step(0)))
+  expect world.factory.on_floor() == 0 and verdict(world) == sloshing("{height}")
+  world.advance(4.0 * 3600.0 - 1.0)
+  expect verdict(world) == sloshing("{height}")
+  world.advance(1.0)
+  expect Report(world).mood == :calm and Report(world).peak == 0
 }
 
 test "a visit has the coats that its pencils arrive with" {
