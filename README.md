@@ -12,8 +12,6 @@ It's written in Stet, and needs a browser that has WebGPU.
     stet test     # runs the tests, some of them in Chromium
 
 ## Open questions for the owner
-- The strip goes by the chart's samples, which are five minutes apart. So "Up to N" can fall some
-  fifty short of the true peak, and "Calm" can miss a brief one. Should it count every second?
 - The keys can't lead a belt to another booth. They can only remove the later steps and add them
   again, which sweeps up those steps' pencils. Should a visit have a list of booths to choose from?
 
@@ -60,6 +58,10 @@ These are proved of what the page is given to show. That it then shows it is onl
 - **The strip says that every booth has time to spare only when each is asked for less than all of
   its time,** as one whose load is only rounded up to 100% is. While some booth is asked for exactly
   all of it, "Sloshing" and "Choked" end with "and a booth has no time to spare" instead.
+- **The strip's "Up to N" is the highest count of the last four hours,** and it's never "Calm" if
+  that's 150 or more. The waiting pencils are counted at the end of each second, the ledger never
+  has more than that second's count, and a count stands for four hours, through any edit. That the
+  sentence prints that figure is only tested.
 - **Each time that the factory has run on, every starved booth has a wet stain under it.** An edit
   changes no stain, and running on forgets none while there are under 40. That a stain has just the
   seconds starved, whatever the frames, is only tested. So is deciding that a booth is starved,
@@ -95,8 +97,8 @@ isn't part of the gate.
 - A booth that no belt visits moves the belts only if it stands where one would run. Otherwise,
   adding or removing it changes nothing for any pencil. That's only tested.
 - "Sloshing" only gives way to "Calm" once the heaps have stayed under 150 pencils for four hours.
-  Until then the strip gives the most that have waited at once in the last four. Both go by the
-  chart's samples and the heaps as they are now. That's only tested.
+  Until then the strip gives the most that have waited at once in the last four. Both go by every
+  second. The chart has a sample every five minutes, so its top can be lower.
 - A barrow is a single load, so it doesn't count toward overloading. While the floor is full, the
   hopper holds back.
 - Bare cedar has the oldest coat.

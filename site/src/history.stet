@@ -23,11 +23,8 @@ pub fn History.watch(edit self, factory: Factory) {
   @samples.push(sample)
 }
 
-// The most that have been waiting at once in the last few hours.
-pub fn History.peak(self, hours: Size = hours_kept) -> Int {
-  recent = @samples[max(@samples.size - hours * samples_per_hour, 0)..]
-  recent.map(sample => sample.sum()).max() else 0
-}
+// The most that were waiting in any sample. More may have waited between two of them.
+pub fn History.peak(self) -> Int { @samples.map(sample => sample.sum()).max() else 0 }
 
 // The outline of the pencils that have at least this many coats, as points from left to right. The
 // newest sample is at x = most_samples, and y is a count.

@@ -2,11 +2,11 @@
 import ./history { History }
 import ./rules/factory { floor_capacity }
 import ./rules/plan { Plan, coats_in, seconds_per_hour }
+import ./tally { peak_is_recent }
 import ./world { World }
 
-// A factory is calm when fewer than this many pencils have been waiting, for some hours on end.
+// A factory is calm when fewer than this many pencils have been waiting, for four hours on end.
 const many_pencils = 150
-const calm_hours = 4
 
 pub table Mood | title: Str {
   overloaded   | "Overloaded"
@@ -17,7 +17,7 @@ pub table Mood | title: Str {
 }
 
 // `heaps` has the size of each step's heap, and `riding` includes the pencils inside booths.
-// `peak` is the most that have waited at once in the last `calm_hours`.
+// `peak` is the most that have waited at once in the last four hours.
 pub data Report {
   clock: Text,
   mood: Mood,
@@ -48,13 +48,21 @@ pub fn Report.new(world: World) -> Report {
     world.factory.plan.work_in_an_hour(booth) < 3600
   }
 
-  claim if result.mood == :calm { result.waiting < 150 }
+  // The peak is the most that are waiting now, or were at the end of any second of four hours.
+  spec now = world.factory.now
+  claim result.waiting <= result.peak
+  claim every second in now - 4 * 3600 + 1..=now { world.tally.at(second) <= result.peak }
+  claim any second in now - 4 * 3600 + 1..=now { world.tally.at(second) == result.peak }
+
+  claim if result.mood == :calm { result.waiting < 150 and result.peak < 150 }
+  claim if result.mood == :sloshing { result.peak >= 150 }
   claim if result.mood == :choked { result.riding + result.waiting > 4850 }
   claim result.starved == world.starved_booths()
 
   factory = world.factory
   plan = factory.plan
-  peak = max(world.history.peak(calm_hours), factory.waiting())
+  peak = world.tally.peak()
+  proof peak_is_recent(world.tally, factory.now)
   Report {
     clock: clock_at(factory.now),
     mood: mood_of(world, peak),

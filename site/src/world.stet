@@ -9,6 +9,7 @@ import ./motion { Motion }
 import ./rules/factory { Factory }
 import ./rules/hunger { Hunger }
 import ./rules/plan { seconds_per_hour }
+import ./tally { Tally }
 
 // At the usual speed, an hour in the factory takes ten of the viewer's seconds.
 pub const seconds_per_second = 360.0
@@ -26,10 +27,13 @@ pub type World {
   pub readonly motion: Motion,
   pub readonly stains: Stains = Stains(),
   pub readonly history: History = History(),
+  pub readonly tally: Tally = Tally(),
   pub readonly spare: F64 = 0.0,
 }
   // The factory runs the very plan that's drawn.
   claim @factory.plan == @design.plan
+  // No more are waiting than were counted at the end of this second, whatever has changed since.
+  claim @factory.lanes.sum(lane => lane.waiting.size) <= @tally.at(@factory.now)
 
 pub fn World.new(design: Design) -> World {
   tracks = tracks_for(design)
@@ -53,7 +57,7 @@ fn tracks_for(design: Design) -> List<Track> { router.route(design).map(cells =>
 // The factory goes on running, with whichever of its pencils suit the new design. That has to be
 // one edit away from the last, forward or back.
 pub fn World.redesign(edit self, design: Design) {
-  claim @design == design and identical(@stains, old @stains)
+  claim @design == design and identical(@stains, old @stains) and @tally == old @tally
 
   // It's the same factory, which loses no pencil that suits the new route.
   claim @factory.now == old @factory.now and @factory.tipped == old @factory.tipped
@@ -82,6 +86,11 @@ pub fn World.advance(edit self, seconds: F64) {
   claim @is_wet_where_starved() and @stains.remembers(old @stains)
   claim @design == old @design and @factory.swept == old @factory.swept
 
+  // A second's count stands for four hours.
+  claim every second in @factory.now - 4 * 3600 + 1..=old @factory.now {
+    @tally.at(second) == (old @tally).at(second)
+  }
+
   @spare += seconds
   while @spare >= 1.0 {
     @tick()
@@ -95,11 +104,12 @@ pub fn World.advance(edit self, seconds: F64) {
 }
 
 fn World.tick(edit self) {
-  claim @is_wet_where_starved()
+  claim @is_wet_where_starved() and @tally.at(@factory.now) == @factory.waiting()
 
   @factory.tick()
   @hunger.watch(@factory)
   @history.watch(@factory)
+  @tally.record(@factory.now, @factory.waiting())
   @soak_floor(1)
 }
 

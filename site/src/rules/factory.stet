@@ -97,6 +97,7 @@ pub fn Factory.replan(edit self, plan: Plan, travel: [Travel], formerly: [Size?]
 
   // No other pencil is left on the floor.
   claim every step, lane in @lanes { lane.count() == 0 or (old @lanes).get(step) == lane }
+  claim @lanes.sum(lane => lane.waiting.size) <= old @lanes.sum(lane => lane.waiting.size)
 
   // A booth carries on with its job if its pencil is still on the floor. Any other is free.
   claim @now == old @now and every booth, former in formerly {
