@@ -23,7 +23,7 @@ pub view Chart() {
         viewBox="1 0 {most_samples - 1} {@top}"
         preserveAspectRatio="none"
         role="img"
-        aria-label="At most {@history.peak()} pencils have been waiting"
+        aria-label="At most {@history.peak()} pencils have been waiting, in samples five minutes apart"
       >
         // Each band is drawn down to the ground, and the deeper yellows cover its foot.
         for coats in 0..=most_coats {

@@ -38,6 +38,8 @@ test "a browser with no GPU is told so" {
 test "the strip under the floor gives the verdict, and charts the heaps" {
   tab = open_tab("/")
   expect tab.texts(css(".mood")) == ["Sloshing"] and tab.texts(css(".plot .top")) == ["1,250"]
+  expect tab.attribute(css(".plot svg"), "aria-label")
+    == "At most 1201 pencils have been waiting, in samples five minutes apart"
 
   // No pencil with seven coats has had to wait for long, and plenty of bare ones have.
   expect (tab.attribute(css("polygon.coat-7"), "points") else "").ends_with("288,1250 288,1250")
