@@ -1,4 +1,5 @@
 import test_tabs { BrowserTab, css, open_tab, wait }
+import ./panel { open_paused }
 
 with test_tabs
 
@@ -61,4 +62,27 @@ test "removing a booth sweeps up the pencils that have been through it" {
   tab.click("Remove booth")
   expect tab.texts(css(".tag b")) == ["Dryer"] and tab.count(css(".visit")) == 0
   expect tab.texts(css(".ledger dd"))[3] != "0"
+}
+
+// ## Leading a belt from a visit's list
+
+fn visit_named(title: Str) -> Text { css(".visit button", text: title) }
+
+test "the keys alone can hand a coat to the spare paint booth" {
+  tab = open_paused("5. Too much work")
+  ledger = tab.texts(css(".ledger dd"))
+  tab.focus("Who goes first")
+  for _ in 0..2 { tab.press("tab") }
+  expect tab.is_focused(visit_named("Coat 1"))
+  for key in ["enter", "end"] { tab.press(key) }
+  expect tab.is_focused("Hand to Paint booth 2")
+  tab.press("enter")
+  expect tab.texts(css(".tag .load")) == ["92%", "67%", "56%", "31%"]
+  expect tab.count(css(".tag.overloaded")) == 0
+  expect tab.texts(css(".ledger dd")) == ledger and ledger[3] == "0"
+  expect tab.texts(css(".title h2")) == ["Paint booth 2"] and tab.is_focused(visit_named("Coat 1"))
+
+  tab.press("control+z")
+  expect tab.texts(css(".tag .load")) == ["123%", "67%", "56%", "0%"]
+  expect tab.count(css(".tag.overloaded")) == 1 and tab.is_disabled("Undo")
 }
