@@ -1,4 +1,9 @@
+import shading { Vec2 }
 import test_tabs { BrowserTab, css, open_tab, wait }
+import ../floor/camera { Camera }
+import ../hand { Hand }
+import ../lessons { Lesson }
+import ../world { World }
 import ./panel { open_paused }
 
 with test_tabs
@@ -85,4 +90,71 @@ test "the keys alone can hand a coat to the spare paint booth" {
   tab.press("control+z")
   expect tab.texts(css(".tag .load")) == ["123%", "67%", "56%", "0%"]
   expect tab.count(css(".tag.overloaded")) == 1 and tab.is_disabled("Undo")
+}
+
+fn row_of(step: Size) -> Text { ".visit:has([aria-label='Remove step {step + 1}'])" }
+fn list_of(step: Size) -> Text { css("{row_of(step)} [aria-haspopup]") }
+
+fn select_booth(tab: BrowserTab, booth: Size) {
+  tab.press_in(css(".tag:nth-of-type({booth + 1})"), "enter")
+}
+
+// Returns what the choice said.
+fn lead_by_keys(tab: BrowserTab, step: Size, booth: Size) -> Text {
+  tab.press_in(list_of(step), "enter")
+  for _ in 0..booth { tab.press("down") }
+  choice = tab.texts(css("[role=menuitem]:focus"))[0]
+  tab.press("enter")
+  choice
+}
+
+// With no GPU, the camera keeps the size that it starts with.
+fn point(tab: BrowserTab, at: Vec2) {
+  (across, down) = Camera(960.0, 600.0).to_canvas(at)
+  tab.point_at(css("canvas"), across, down)
+}
+
+fn lead_by_mouse(tab: BrowserTab, world: World, step: Size, booth: Size) {
+  on_belt = world.tracks[step].pieces.map(piece => piece.start).first_where(at => {
+    var hand = Hand()
+    hand.press(world, at)
+    hand.grip is some(:belt(belt)) and belt == step
+  }) else panic("every belt can be taken hold of")
+
+  point(tab, on_belt)
+  tab.pointer_down()
+  point(tab, world.design.places[booth].cell.center())
+  tab.pointer_up()
+}
+
+// The ledger, the tags, any refusal, and every booth's visits with their steps, heaps and seconds.
+fn all_shown(tab: BrowserTab) -> List<Text> {
+  var shown = tab.texts(css(".ledger dd, .tag, .toast"))
+  for booth in 0..tab.count(css(".tag")) {
+    select_booth(tab, booth)
+    shown += tab.texts(css(".title h2, .visit"))
+    shown += List.filled_by(tab.count(css(".visit")), k => {
+      tab.attribute(css(".visits li:nth-child({k + 1}) input"), "aria-label")
+        else panic("a slider has a label")
+    })
+  }
+
+  shown
+}
+
+test "whichever belt is led to whichever booth, its list does just what dragging does" {
+  set_time_limit(4m)
+  lesson = each(Lesson.there_and_back, Lesson.too_much_work)
+  world = World(lesson.design())
+  plan = world.design.plan
+  (step, booth) = (each(0..plan.steps.size), each(0..plan.booths.size))
+  title = "{Int(lesson) + 1}. {lesson.title}"
+  (keys, mouse) = (open_paused(title), open_paused(title))
+  select_booth(keys, plan.steps[step].booth)
+  _ = lead_by_keys(keys, step, booth)
+  lead_by_mouse(mouse, world, step, booth)
+  expect all_shown(keys) == all_shown(mouse)
+
+  for tab in [keys, mouse] { tab.press("control+z") }
+  expect all_shown(keys) == all_shown(mouse) and keys.is_disabled("Undo")
 }
