@@ -11,10 +11,6 @@ It's written in Stet, and needs a browser that has WebGPU.
     stet prove    # proves the claims
     stet test     # runs the tests, some of them in Chromium
 
-## Open questions for the owner
-- The keys can't lead a belt to another booth. They can only remove the later steps and add them
-  again, which sweeps up those steps' pencils. Should a visit have a list of booths to choose from?
-
 ## What you can do
 - **Choose a lesson.** Four choke with time to spare, and preferences alone can calm them. One is
   simply overloaded, and one is an empty floor.
@@ -22,6 +18,9 @@ It's written in Stet, and needs a browser that has WebGPU.
   or change how long each takes.
 - **Draw belts** from the hopper through the booths to the crate, or drag a belt onto a booth. Add,
   move, turn and remove booths, and the belts find their own way. Undo brings a design back.
+- **Lead a belt by the keys.** A visit's name opens a list of the booths, and choosing one is the
+  same as dropping the visit's incoming belt on it. Another booth of its kind is handed the visit.
+  Any other, or its own, becomes a stop before it. The focus stays with the visit.
 - **Pour in cedar,** steadily or by the barrow. Tapping the hopper tips one in too.
 - Pause, slow down, speed up, zoom in, or mop the floor. `?` lists the keys. `N` selects the next
   machine, Shift and an arrow moves it, and in Draw belts, Enter on a tag adds a last step.
@@ -74,10 +73,11 @@ Checked as it runs: that each step names a booth that exists, each booth has a p
 has a time.
 
 The rest is only tested: the belts' ways, how stains spread, the chart, that each lesson behaves as
-it says over 60 to 80 hours, and the page with its mouse, keys and fingers. The factory is also
-compared with a plain model, on routes of up to 28 steps. Tests with a GPU look in the picture for
-belts, booths, pencils, heaps, stains, stripes, spray and the red outline of a move that has no
-room. It has only been run on Chromium's software GPU.
+it says over 60 to 80 hours, and the page with its mouse, keys and fingers. A visit's list is
+compared with dragging, for each visit and booth of two lessons. The factory is also compared with a
+plain model, on routes of up to 28 steps. Tests with a GPU look in the picture for belts, booths,
+pencils, heaps, stains, stripes, spray and the red outline of a move that has no room. It has only
+been run on Chromium's software GPU.
 
 Proofs are of the source, and most tests run as native code, but the browser runs JavaScript. Stet
 56 can get `x == some(:case)` wrong there, when other cases of that type hold values, so write

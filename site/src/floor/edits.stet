@@ -136,9 +136,13 @@ fn insert_step(edit design: Design, position: Size, booth: Size) {
 
 // A belt that's led to another booth of the same kind hands its step over. Otherwise that booth is
 // an extra stop on the way.
+pub fn hands_over(plan: Plan, belt: Size, booth: Size) -> Bool {
+  next = plan.steps.get(belt)?.booth else booth
+  next != booth and plan.booths[next].kind == plan.booths[booth].kind
+}
+
 fn divert(edit design: Design, belt: Size, booth: Size) {
-  next = design.plan.steps.get(belt)?.booth else booth
-  if next != booth and design.plan.booths[next].kind == design.plan.booths[booth].kind {
+  if hands_over(design.plan, belt, booth) {
     design.plan.steps[belt].booth = booth
   } else {
     insert_step(edit design, belt, booth)

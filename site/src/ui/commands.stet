@@ -72,7 +72,8 @@ pub view Help() {
         "floor turns " <b>"violet"</b> " where it happens."
       </p>
       <p>
-        "Drag a machine to move it, or drag a belt onto a booth to send pencils there. If the steps "
+        "Drag a machine to move it, or drag a belt onto a booth to send pencils there. A visit's "
+        "name, in its booth's panel, opens a list of booths that does the same. If the steps "
         "change, the pencils that are already past the change are swept up. Scroll or pinch to zoom."
       </p>
       <shortcuts.Sheet class="keys" commands={commands}/>

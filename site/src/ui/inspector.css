@@ -11,7 +11,7 @@ h2 { margin-inline-end: auto; font: 600 1.1rem var(--font-sans); }
 .visit {
   display: grid;
   flex: 1;
-  grid-template-columns: 5.6em 2.9em minmax(0, 1fr) 2.2em auto;
+  grid-template-columns: 6.6em 2.9em minmax(0, 1fr) 2.2em auto;
   align-items: center;
   gap: 0.35rem;
   font-size: 0.8125rem;
@@ -19,6 +19,8 @@ h2 { margin-inline-end: auto; font: 600 1.1rem var(--font-sans); }
   white-space: nowrap;
 }
 
+.lead { display: flex; align-items: center; justify-content: space-between; gap: 0; height: 1.6rem; }
+.lead :global(svg) { width: 1em; color: var(--muted-foreground); }
 .visit input { width: 100%; height: 1.6rem; min-height: 0; }
 .waiting { color: var(--night); background: var(--coat); border-radius: 1em; text-align: center; }
 .seconds { text-align: end; }

@@ -1,7 +1,9 @@
 // The settings of the machine that's selected.
 import icons { Icon }
 import extra/sortable { Sortable }
+import widgets/menus
 import ../floor/design { Machine }
+import ../floor/edits { hands_over }
 import ../report { Visit, booth_name, visits_to }
 import ../rules/plan { most_work }
 import ../rules/preference { Preference }
@@ -86,7 +88,7 @@ view VisitRow(visit: Visit) {
   live work = session.design.plan.steps[visit.step].work
 
   <div class="visit">
-    <span class="name">{visit.title}</span>
+    <BoothList visit={visit}/>
     <span class="waiting coat-{visit.coats}" data-tip="Pencils waiting">
       {session.report.heaps[visit.step]}
     </span>
@@ -108,4 +110,34 @@ view VisitRow(visit: Visit) {
       <Icon name={icons.x}/>
     </button>
   </div>
+}
+
+// A visit's name opens a list of the booths that its incoming belt can be led to.
+view BoothList(visit: Visit) {
+  live plan = session.design.plan
+
+  fn lead_to(booth: Size) {
+    step = session.lead_belt(visit.step, booth)
+    Window.focus("visit-{step}")
+  }
+
+  <menus.Menu
+    id="visit-{visit.step}"
+    class="plain lead"
+    aria-label="{visit.title}, step {visit.step + 1}: lead its belt to a booth"
+    data-tip="Lead its belt to a booth"
+  >
+    view label() {
+      <span class="name">{visit.title}</span><Icon name={icons.chevron_down}/>
+    }
+    for booth in 0..@plan.booths.size {
+      <menus.MenuItem on.click={lead_to(booth)}>
+        if hands_over(@plan, visit.step, booth) {
+          "Hand to {booth_name(@plan, booth)}"
+        } else {
+          "Stop first at {booth_name(@plan, booth)}"
+        }
+      </menus.MenuItem>
+    }
+  </menus.Menu>
 }

@@ -1,8 +1,9 @@
 import shading { Vec2 }
-import test_tabs { BrowserTab, css, open_tab, wait }
+import test_tabs { BrowserTab, css, open_blank_tab, open_tab, wait }
 import ../floor/camera { Camera }
 import ../hand { Hand }
 import ../lessons { Lesson }
+import ../report { booth_name }
 import ../world { World }
 import ./panel { open_paused }
 
@@ -55,7 +56,7 @@ test "the inspector shows each visit's heap" {
 
 test "dragging a visit gives a booth its own order" {
   tab = open_lesson("2. There and back")
-  tab.focus(css(".visits li:first-child button:not(.drop)"))
+  tab.focus("Move Coat 1")
   for key in ["space", "down", "space"] { tab.press(key) }
   expect tab.texts(css(".visit .name")) == ["Coat 2", "Coat 1"]
   expect tab.texts(css(".tag small"))[0] == "My own order"
@@ -108,14 +109,27 @@ fn lead_by_keys(tab: BrowserTab, step: Size, booth: Size) -> Text {
   choice
 }
 
-// With no GPU, the camera keeps the size that it starts with.
+// The floor only takes the pointer if there's a GPU.
+fn open_for_mouse(lesson: Str) -> BrowserTab {
+  tab = open_blank_tab()
+  tab.add_gpu()
+  tab.set_gpu_drawing(false)
+  tab.visit("/")
+  wait(50ms)
+  tab.click("Pause")
+  tab.type("Lesson", lesson)
+  tab
+}
+
 fn point(tab: BrowserTab, at: Vec2) {
-  (across, down) = Camera(960.0, 600.0).to_canvas(at)
+  canvas = tab.bounding_box(css("canvas"))
+  (across, down) = Camera(canvas.width, canvas.height).to_canvas(at)
   tab.point_at(css("canvas"), across, down)
 }
 
 fn lead_by_mouse(tab: BrowserTab, world: World, step: Size, booth: Size) {
-  on_belt = world.tracks[step].pieces.map(piece => piece.start).first_where(at => {
+  middles = world.tracks[step].pieces.map(piece => piece.pose_at(piece.length / 2).at)
+  on_belt = middles.first_where(at => {
     var hand = Hand()
     hand.press(world, at)
     hand.grip is some(:belt(belt)) and belt == step
@@ -142,19 +156,99 @@ fn all_shown(tab: BrowserTab) -> List<Text> {
   shown
 }
 
+// The last belt goes first, so that each still has pencils to sweep up.
 test "whichever belt is led to whichever booth, its list does just what dragging does" {
-  set_time_limit(4m)
+  set_time_limit(10m)
   lesson = each(Lesson.there_and_back, Lesson.too_much_work)
   world = World(lesson.design())
   plan = world.design.plan
-  (step, booth) = (each(0..plan.steps.size), each(0..plan.booths.size))
   title = "{Int(lesson) + 1}. {lesson.title}"
-  (keys, mouse) = (open_paused(title), open_paused(title))
-  select_booth(keys, plan.steps[step].booth)
-  _ = lead_by_keys(keys, step, booth)
-  lead_by_mouse(mouse, world, step, booth)
-  expect all_shown(keys) == all_shown(mouse)
+  (keys, mouse) = (open_paused(title), open_for_mouse(title))
+  for step, visit in reverse plan.steps {
+    for booth in 0..plan.booths.size {
+      select_booth(keys, visit.booth)
+      choice = lead_by_keys(keys, step, booth)
 
-  for tab in [keys, mouse] { tab.press("control+z") }
-  expect all_shown(keys) == all_shown(mouse) and keys.is_disabled("Undo")
+      // The choice said what it would do, and the focus has stayed with the visit.
+      (name, own_name) = (booth_name(plan, booth), booth_name(plan, visit.booth))
+      if choice == "Hand to {name}" {
+        expect keys.texts(css(".title h2")) == [name] and keys.is_focused(list_of(step))
+      } else {
+        expect choice == "Stop first at {name}"
+        expect keys.texts(css(".title h2")) == [own_name] and keys.is_focused(list_of(step + 1))
+      }
+
+      lead_by_mouse(mouse, world, step, booth)
+      expect all_shown(keys) == all_shown(mouse)
+      for tab in [keys, mouse] { tab.press("control+z") }
+      expect keys.is_disabled("Undo")
+    }
+  }
+
+  expect all_shown(keys) == all_shown(mouse)
+}
+
+test "a stop can go in before a visit, which keeps the focus" {
+  tab = open_paused("2. There and back")
+  expect lead_by_keys(tab, step: 3, booth: 1) == "Stop first at Dryer"
+  expect tab.texts(css(".ledger dd")) == ["37", "745", "83", "35", "900"]
+  expect tab.is_focused(visit_named("Coat 2")) and tab.is_focused(list_of(4))
+  expect [1, 5].map(step => tab.value("Seconds for step {step}")) == ["2", "22"]
+  select_booth(tab, 1)
+  expect [2, 3, 4].map(step => tab.value("Seconds for step {step}")) == ["22", "2", "4"]
+}
+
+test "a choice that's refused changes nothing, and leaves the focus on its visit" {
+  tab = open_paused("1. Seven coats")
+  before = all_shown(tab)
+  select_booth(tab, 0)
+  expect lead_by_keys(tab, step: 0, booth: 1) == "Stop first at Paint booth"
+  expect tab.has_text(css(".toasts"), "Seven coats is as yellow as a pencil gets.")
+  expect tab.is_focused(visit_named("Sand cedar"))
+  wait(1m)
+  expect all_shown(tab) == before and tab.is_disabled("Undo")
+}
+
+test "looking through a list changes nothing, even by keys that are shortcuts elsewhere" {
+  set_time_limit(2m)
+  (tab, untouched) = (open_paused("5. Too much work"), open_paused("5. Too much work"))
+  tab.press_in(visit_named("Coat 2"), "enter")
+  expect tab.texts(css("[role=menuitem]")) == [
+    "Stop first at Paint booth 1",
+    "Stop first at Dryer",
+    "Stop first at Sander",
+    "Hand to Paint booth 2",
+  ]
+  for key in "down up end home shift+down shift+up h a n d t o p b m".split(' ') { tab.press(key) }
+  tab.press(each("escape", "tab"))
+  expect tab.count(css("[role=menuitem]")) == 0 and tab.is_disabled("Undo")
+  wait(1s)
+  expect tab.texts(css("aside, .toolbar, .stage"))
+    == untouched.texts(css("aside, .toolbar, .stage"))
+
+  // A barrow would only show once the factory runs.
+  for either in [tab, untouched] { either.click("1×") }
+  wait(1s)
+  expect all_shown(tab) == all_shown(untouched)
+}
+
+test "a visit's name, heap and seconds are clear of each other on a phone, and its list fits" {
+  set_time_limit(2m)
+  tab = open_paused("1. Seven coats")
+  tab.resize(320, 700)
+  for step in [0, 18] {
+    parts = [".name", "[aria-haspopup] svg", ".waiting", "input", ".seconds", ".drop"]
+    boxes = parts.map(part => tab.bounding_box(css("{row_of(step)} {part}")))
+    for k in 1..boxes.size { expect boxes[k - 1].x + boxes[k - 1].width <= boxes[k].x }
+    expect boxes[3].width >= 48.0
+    for part in ["[aria-haspopup]", ".waiting", ".seconds"] {
+      expect not tab.overflows_horizontally(css("{row_of(step)} {part}"))
+    }
+  }
+
+  tab.click(list_of(18))
+  list = tab.bounding_box(css("[role=menu]"))
+  expect list.x >= 0.0 and list.x + list.width <= 320.0 and list.y + list.height <= 700.0
+  expect not tab.overflows_horizontally(css("html"))
+    and not tab.overflows_horizontally(css("aside"))
 }

@@ -94,6 +94,16 @@ pub fn change(change: Edit) {
   publish()
 }
 
+// Leads a visit's incoming belt to a booth, and selects whichever booth then has the visit. Returns
+// the visit's step, which is one later if a stop has gone in before it.
+pub fn lead_belt(step: Size, booth: Size) -> Size {
+  steps_before = @design.plan.steps.size
+  change(:divert(step, booth))
+  step_now = step + @design.plan.steps.size - steps_before
+  @selected = :booth(@design.plan.steps[step_now].booth)
+  step_now
+}
+
 // These bring back a design, but not the pencils that were swept up when it was changed.
 pub fn undo() {
   var version = current_version()
