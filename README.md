@@ -110,7 +110,8 @@ isn't part of the gate.
 - A route can have any order, with up to seven coats, seven visits to a booth, 28 steps and nine
   booths. The floor keeps 40 stains, and then forgets the faintest that's dry.
 - Undo goes back 100 changes, and through Start over or a change of lesson. A design from before one
-  of those opens afresh, with its lesson's head start.
+  of those opens afresh, with its lesson's head start. A slider's moves are undone together, but
+  only within one opening of a lesson.
 - Undo doesn't bring back the pencils that a change swept up.
 - A reload loses the design, for now.
 

@@ -1,4 +1,5 @@
 import test_tabs { BrowserTab, css, open_tab, wait }
+import ./panel { open_paused }
 
 with test_tabs
 
@@ -75,6 +76,38 @@ test "a floor that had no booths left comes back with none selected" {
 
   for button in ["Start over", "Undo"] { tab.click(button) }
   expect tab.count(css(".tag")) == 0 and tab.count(css(".title h2")) == 0
+}
+
+fn clock_and_ledger(tab: BrowserTab) -> List<Text> {
+  tab.texts(css(".clock")) + tab.texts(css(".ledger dd"))
+}
+
+test "a design from before Start over opens afresh, with its lesson's head start" {
+  set_time_limit(2m)
+  tab = open_paused("2. There and back")
+  tab.click(css(".tag", showing: "Dryer"))
+  tab.type("Who goes first", "Nearest to finished first")
+  for button in ["Start over", "Undo"] { tab.click(button) }
+  expect clock_and_ledger(tab) == ["Day 1, 06:00", "124", "16", "760", "0", "900"]
+
+  // The change of preference was within that opening, so the floor runs on through its Undo.
+  tab.click("Undo")
+  expect tab.texts(css(".tag small"))[1] == "Barest first"
+  expect clock_and_ledger(tab) == ["Day 1, 06:00", "124", "16", "760", "0", "900"]
+  for _ in 0..2 { tab.click("Redo") }
+  expect clock_and_ledger(tab) == ["Day 1, 06:00", "72", "745", "83", "0", "900"]
+}
+
+test "a slider's moves are undone together only within one opening of a lesson" {
+  set_time_limit(2m)
+  tab = open_paused("1. Seven coats")
+  tab.type("Pencils an hour", "90")
+  if each(true, false) { tab.click("Start over") } else { tab.type("Lesson", "6. Empty floor") }
+  tab.type("Pencils an hour", "80")
+  for rate in ["100", "90"] {
+    tab.click("Undo")
+    expect tab.value("Pencils an hour") == rate
+  }
 }
 
 // The lesson, the pour and the booths.
