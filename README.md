@@ -58,9 +58,9 @@ These are proved of what the page is given to show. That it then shows it is onl
   its time,** as one whose load is only rounded up to 100% is. While some booth is asked for exactly
   all of it, "Sloshing" and "Choked" end with "and a booth has no time to spare" instead.
 - **The strip's "Up to N" is the highest count of the last four hours,** and it's never "Calm" if
-  that's 150 or more. The waiting pencils are counted at the end of each second, the ledger never
-  has more than that second's count, and a count stands for four hours, through any edit. That the
-  sentence prints that figure is only tested.
+  that's 150 or more. A second of the world ends with a count of the waiting pencils. The ledger
+  never has more than that second's count, which stands for four hours, through any edit. That a
+  frame passes over no second, and that the sentence prints that figure, are only tested.
 - **Each time that the factory has run on, every starved booth has a wet stain under it.** An edit
   changes no stain, and running on forgets none while there are under 40. That a stain has just the
   seconds starved, whatever the frames, is only tested. So is deciding that a booth is starved,

@@ -104,7 +104,8 @@ pub fn World.advance(edit self, seconds: F64) {
 }
 
 fn World.tick(edit self) {
-  claim @is_wet_where_starved() and @tally.at(@factory.now) == @factory.waiting()
+  claim @is_wet_where_starved()
+  claim @factory.now == old @factory.now + 1 and @tally.at(@factory.now) == @factory.waiting()
 
   @factory.tick()
   @hunger.watch(@factory)
