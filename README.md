@@ -22,6 +22,8 @@ It's written in Stet, and needs a browser that has WebGPU.
   same as dropping the visit's incoming belt on it. Another booth of its kind is handed the visit.
   Any other, or its own, becomes a stop before it. The focus stays with the visit.
 - **Pour in cedar,** steadily or by the barrow. Tapping the hopper tips one in too.
+- **Try a design for five days,** on an unseen floor, while you go on working. Each trial goes in
+  the notebook, where any two can be compared, and any can be put back on the floor.
 - Pause, slow down, speed up, zoom in, or mop the floor. `?` lists the keys. `N` selects the next
   machine, Shift and an arrow moves it, and in Draw belts, Enter on a tag adds a last step.
 
@@ -84,6 +86,22 @@ Proofs are of the source, and most tests run as native code, but the browser run
 `x is some(:case)`. `stet test --js` runs those tests as JavaScript. It takes some minutes, and
 isn't part of the gate.
 
+## Trials and the notebook
+- A trial runs the design as it was at the press, on an empty floor, with one barrow of 300 and 120
+  hours of its pour. One runs at a time, and a design with no route is refused.
+- Its figures are read at the end of every second. They're each day's most waiting and number
+  shipped, day 5's mean time from hopper to crate beside the time with no waiting, and the share of
+  day 5 that each booth worked. Times are to the nearest minute, and shares are rounded up.
+- Its verdict is the first that fits: "Overloaded" if a booth is, "Choked" if the floor held over
+  4,850 on day 5, "Sloshing" if 150 or more waited at once that day, or else "Calm".
+- **A trial's figures are just what the floor would do** with its design, from the same start.
+- **Trying, comparing and removing change nothing** on the floor, in its ledger or in Undo, and Undo
+  never changes the notebook.
+- The notebook holds 20 trials, newest first, and outlasts a reload. None leaves unless it's
+  removed, and no number is used twice. A design that it has, from the same lesson, is just shown.
+- "Put on the floor" opens the trial's lesson afresh with its design, and one Undo goes back.
+- A saved trial that can't be read, or that breaks the floor's limits, is left out with a notice.
+
 ## Where the brief was silent
 - A booth is starved when, for some minutes, it has had under about a third of the work that its
   load calls for, while some pencil on the floor still needs it. Adding or removing another booth
@@ -113,7 +131,7 @@ isn't part of the gate.
   of those opens afresh, with its lesson's head start. A slider's moves are undone together, but
   only within one opening of a lesson.
 - Undo doesn't bring back the pencils that a change swept up.
-- A reload loses the design, for now.
+- A reload opens the first lesson. To keep a design, try it.
 
 ## The code
 It's all in site/src. Start with rules/factory.stet, and then world.stet.
