@@ -14,7 +14,8 @@ pub data Job { step: Size = 0, ends_at: Time }
 
 // There's a lane for each step, and a last one that leads to the crate. `travel` is how many
 // seconds each lane's belt takes. `tipped` is the cedar that's in the hopper, on top of the steady
-// pour, and `trickle` is how much of that pour's next pencil has come, in 3600ths.
+// pour, and `trickle` is how much of that pour's next pencil has come, in 3600ths. `journeys` adds
+// up the seconds that each shipped pencil took, from the hopper to the crate.
 pub type Factory {
   pub readonly plan: Plan,
   pub readonly recipe: List<Treatment>,
@@ -24,6 +25,7 @@ pub type Factory {
   pub readonly now: Time = 0,
   pub readonly poured: Size = 0,
   pub readonly shipped: Size = 0,
+  pub readonly journeys: Int = 0,
   pub readonly swept: Size = 0,
   pub readonly tipped: Size = 0,
   trickle: Size = 0,
@@ -164,6 +166,8 @@ pub fn Factory.tick(edit self) {
   // Just the pencils that have come off the last belt are shipped.
   claim @shipped == old @shipped + second.offer_at(old self, @now).heaps[@plan.steps.size].size
   claim @lanes[@plan.steps.size].waiting.is_empty()
+  claim @journeys
+    == old @journeys + second.ages(second.offer_at(old self, @now).heaps[@plan.steps.size], @now)
 
   // Until the floor fills, all of the steady pour reaches it, and none is made up.
   claim if old @trickle < 3600 {
@@ -227,7 +231,7 @@ spec fn Factory.has_poured_since(self, before: Factory) -> Bool {
 
 spec fn Factory.cedar_since(self, before: Factory) -> [Pencil] {
   if @poured == before.poured { return [] }
-  [Pencil { serial: before.poured, history: [], coated_at: 0, since: @now }]
+  [Pencil { serial: before.poured, history: [], poured_at: @now, coated_at: 0, since: @now }]
 }
 
 fn Factory.pour(edit self) {
@@ -244,7 +248,7 @@ fn Factory.pour(edit self) {
   if (not is_due and @tipped == 0) or @on_floor() >= floor_capacity { return }
 
   if is_due { @trickle -= seconds_per_hour } else { @tipped -= 1 }
-  @lanes[0].board(Pencil { serial: @poured, since: @now })
+  @lanes[0].board(Pencil { serial: @poured, poured_at: @now, since: @now })
   @poured += 1
 }
 
@@ -257,11 +261,14 @@ fn Factory.run_belts(edit self) {
 
   claim @shipped == old @shipped + (old @lanes)[last].heap_at(@now, @travel[last]).size
   claim @lanes[last].waiting.is_empty()
+  claim @journeys
+    == old @journeys + second.ages((old @lanes)[last].heap_at(@now, @travel[last]), @now)
 
   // A pencil that has a step still to come is never shipped.
   claim every step in 0..@plan.steps.size { @lanes[step].count() == (old @lanes)[step].count() }
 
   for step in 0..@lanes.size { @lanes[step].unload(@now, @travel[step]) }
+  @journeys += @lanes[@plan.steps.size].waiting.sum(pencil => @now - pencil.poured_at)
   @shipped += @lanes[@plan.steps.size].clear_heap()
 }
 

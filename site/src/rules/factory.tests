@@ -38,6 +38,22 @@ test "one pencil takes as long as its belts and its work, and has each step in t
   expect (factory.poured, factory.shipped, factory.on_floor()) == (1, 1, 0)
 }
 
+test "a pencil's journey counts its waits in heaps, but not its wait in the hopper" {
+  var factory = open(Plan {
+    booths: [Booth { kind: :paint }],
+    steps: [Step { booth: 0, work: 5 }],
+    pour_rate: 0,
+  })
+
+  factory.tip(3)
+  run(edit factory, 35)
+
+  // They leave the hopper a second apart, so the second waits for 4 seconds and the third for 8.
+  expect (factory.shipped, factory.journeys) == (2, 25 + 29)
+  run(edit factory, 1)
+  expect (factory.shipped, factory.journeys) == (3, 25 + 29 + 33)
+}
+
 test "the hopper pours at the planned rate" (rate: PourRate) {
   var factory = open(there_and_back(:barest, :barest, rate))
   run(edit factory, seconds_per_hour)

@@ -7,11 +7,18 @@ pub type Travel = Int where 1 <= it
 
 // `history` is all that has been done to it. On a belt, `since` is when it left the last booth,
 // which is still to come while that booth is working on it. In a heap, it's when it got there.
-pub data Pencil { serial: Size, history: List<Treatment> = [], coated_at: Time = 0, since: Time }
+pub data Pencil {
+  serial: Size,
+  history: List<Treatment> = [],
+  poured_at: Time = 0,
+  coated_at: Time = 0,
+  since: Time,
+}
 
 pub fn Pencil.treat(edit self, treatment: Treatment, done_at: Time) {
   claim @history == old @history + [treatment] and @serial == old @serial and @since == done_at
   claim @coated_at == if treatment is :coat(_) { done_at } else { old @coated_at }
+  claim @poured_at == old @poured_at
 
   @history.push(treatment)
   @since = done_at

@@ -40,6 +40,7 @@ pub spec fn Offer.has_moved(self, after: Factory, step: Size, place: Size) -> Bo
   treated = Pencil {
     serial: heap[place].serial,
     history: after.lanes[step + 1].history,
+    poured_at: heap[place].poured_at,
     coated_at: if is_painted { done_at } else { heap[place].coated_at },
     since: done_at,
   }
@@ -48,6 +49,9 @@ pub spec fn Offer.has_moved(self, after: Factory, step: Size, place: Size) -> Bo
     and after.lanes[step].waiting == heap[..place] + heap[place + 1..]
     and is_permutation(after.lanes[step + 1].riding, @belts[step + 1] + [treated])
 }
+
+// The seconds since these pencils left the hopper, added up.
+pub spec fn ages(pencils: [Pencil], now: Time) -> Int { pencils.sum(it => now - it.poured_at) }
 
 pub spec fn Offer.is_untouched(self, after: Factory, step: Size) -> Bool {
   after.lanes[step].waiting == @heaps[step] and after.lanes[step + 1].riding == @belts[step + 1]
