@@ -6,7 +6,7 @@ import ./tally { peak_is_recent }
 import ./world { World }
 
 // A factory is calm when fewer than this many pencils have been waiting, for four hours on end.
-const many_pencils = 150
+pub const many_pencils = 150
 
 pub table Mood | title: Str {
   overloaded   | "Overloaded"

@@ -37,7 +37,7 @@ pub type World {
 
 pub fn World.new(design: Design) -> World {
   tracks = tracks_for(design)
-  factory = Factory(design.plan, tracks.map(it => it.travel_seconds()))
+  factory = factory_on(design, tracks)
   World { design, tracks, factory, hunger: Hunger(factory), motion: Motion(factory) }
 }
 
@@ -50,6 +50,13 @@ pub fn World.opening(lesson: Lesson, design: Design) -> World {
   if lesson.head_start > 0 { world.tip_barrow() }
   for _ in 0..lesson.head_start * 10 { world.advance(F64(seconds_per_hour) / 10.0) }
   world
+}
+
+// The factory that a new world has, for running with nothing drawn.
+pub fn empty_factory(design: Design) -> Factory { factory_on(design, tracks_for(design)) }
+
+fn factory_on(design: Design, tracks: [Track]) -> Factory {
+  Factory(design.plan, tracks.map(it => it.travel_seconds()))
 }
 
 fn tracks_for(design: Design) -> List<Track> { router.route(design).map(cells => Track(cells)) }
