@@ -130,9 +130,7 @@ pub data Visit { step: Size, title: Text, coats: Size }
 // They're in the booth's own order if it has one, and otherwise in the route's.
 pub fn visits_to(plan: Plan, booth: Size) -> List<Visit> {
   recipe = plan.recipe()
-  var steps = plan.visits(booth)
-  if plan.booths[booth].preference == :own_order { steps.sort_by(step => plan.steps[step].turn) }
-  steps.map(step => {
+  plan.listed_visits(booth).map(step => {
     coats = coats_in(recipe[..step])
     surface = if coats == 0 { "cedar" } else { "coat {coats}" }
     title = match recipe[step] {

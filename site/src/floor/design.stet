@@ -69,6 +69,13 @@ pub fn Design.is_laid_out_as(self, other: Design) -> Bool {
   @stops() == other.stops() and @places == other.places
 }
 
+// Whether a student could see no difference between two designs. The steps' turns only show as the
+// order of a booth's visits, and only while that's its preference.
+pub fn Design.looks_like(self, other: Design) -> Bool {
+  (@places, @hopper, @crate) == (other.places, other.hopper, other.crate)
+    and @plan.as_shown() == other.plan.as_shown()
+}
+
 // The number that each booth had one edit ago, or none if it's new. An edit that adds or removes a
 // booth moves no other, so they're known by their places. Any other edit keeps their numbers.
 pub fn Design.booths_in(self, earlier: Design) -> List<Size?> {

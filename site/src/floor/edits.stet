@@ -91,6 +91,17 @@ spec fn is_within_limits(plan: Plan) -> Bool {
     and every booth in 0..plan.booths.size { plan.visit_count(booth) <= 7 }
 }
 
+// For a design that no edit has made, which may have any numbers in it. A machine that's far enough
+// outside the walls would overflow the check for room.
+pub fn can_be_built(design: Design) -> Bool {
+  claim if result { is_within_limits(design.plan) and design.has_room() }
+
+  places = design.places + [design.hopper, design.crate]
+  if not places.all(place => place.cell.is_on_floor()) { return false }
+  inspect(design) catch _ { return false }
+  true
+}
+
 fn inspect(design: Design) fails Refusal {
   claim succeeds == (is_within_limits(design.plan) and design.has_room())
 

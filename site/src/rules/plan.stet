@@ -83,6 +83,23 @@ pub fn Plan.visits(self, booth: Size) -> List<Size> {
   visits
 }
 
+// A booth's steps, in its own order if it has one, and otherwise in the route's.
+pub fn Plan.listed_visits(self, booth: Size) -> List<Size> {
+  var steps = @visits(booth)
+  if @booths[booth].preference == :own_order { steps.sort_by(step => @steps[step].turn) }
+  steps
+}
+
+// The same plan, with each step's turn put at its place in its booth's list.
+pub fn Plan.as_shown(self) -> Plan {
+  var plan = copy self
+  for booth in 0..@booths.size {
+    for turn, step in @listed_visits(booth) { plan.steps[step].turn = turn }
+  }
+
+  plan
+}
+
 pub spec fn Plan.visit_count(self, booth: Int) -> Int { @steps.count(step => step.booth == booth) }
 
 // The seconds of work that an hour's cedar asks of a booth.

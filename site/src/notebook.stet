@@ -1,0 +1,53 @@
+// The trials that a student has kept.
+import ./floor/design { Design }
+import ./floor/edits { can_be_built }
+import ./lessons { Lesson }
+import ./trial { Trial }
+
+pub const most_trials = 20
+
+pub table Refusal | reason: Str {
+  no_route        | "Draw some belts first."
+  full            | "The notebook is full. Remove a trial first."
+}
+
+// `left_out` has the keys of the saved trials that are damaged.
+pub type Notebook { pub readonly trials: List<Trial>, pub readonly left_out: List<Text> }
+
+// A trial is saved under its number.
+pub fn key_for(number: Size) -> Text { "{number}" }
+
+// `saved` has the trials that could be read, and `unreadable` has the keys of the rest.
+pub fn Notebook.new(saved: Map<Text, Trial>, unreadable: [Text]) -> Notebook {
+  var trials = List<Trial>(), left_out: List<Text> = unreadable
+  for key, trial in saved {
+    if is_sound(key, trial) { trials.push(trial) } else { left_out.push(key) }
+  }
+
+  trials.sort_by(trial => -trial.number)
+  Notebook { trials, left_out }
+}
+
+fn is_sound(key: Str, trial: Trial) -> Bool {
+  key == key_for(trial.number)
+    and not trial.design.plan.steps.is_empty()
+    and can_be_built(trial.design)
+}
+
+// Returns the number of the trial that it already has of this design, or none if there's room for a
+// new one.
+pub fn Notebook.look_up(self, lesson: Lesson, design: Design) -> Size? fails Refusal {
+  if design.plan.steps.is_empty() { fail Refusal.no_route }
+  for trial in @trials {
+    if trial.lesson == lesson and trial.design.looks_like(design) { return trial.number }
+  }
+
+  if @trials.size >= most_trials { fail Refusal.full }
+  none
+}
+
+// The highest number of any trial that's saved, even a damaged one.
+pub fn Notebook.last_number(self) -> Size {
+  newest = @trials.first()?.number else 0
+  max(newest, @left_out.filter_map(key => Size.of(try key.to_int())).max() else 0)
+}

@@ -1,0 +1,102 @@
+import ./floor/edits { Edit }
+import ./floor/grid { place }
+import ./rules/plan { Booth, Step }
+import ./trial { design_after, figures_of, made_up }
+
+// The second lesson, which is poured at as many an hour as the trial's number.
+pub fn poured_at(number: Size) -> Trial {
+  made_up(number, :there_and_back, design_after(:there_and_back, [:pour(number)]))
+}
+
+fn notebook_of(trials: [Trial], unreadable: [Text] = []) -> Notebook {
+  Notebook(Map.of(trials, trial => ("{trial.number}", trial)), unreadable)
+}
+
+fn Notebook.numbers(self) -> List<Size> { @trials.map(trial => trial.number) }
+
+test "the newest trial is first, however they were saved" {
+  notebook = notebook_of([poured_at(9), poured_at(10), poured_at(2)])
+  expect notebook.numbers() == [10, 9, 2] and notebook.last_number() == 10
+  expect notebook_of([]).last_number() == 0
+}
+
+test "a design is known only in the lesson that it was tried in" {
+  (notebook, design) = (notebook_of([poured_at(3), poured_at(4)]), poured_at(3).design)
+  expect notebook.look_up(:there_and_back, design) == some(3)
+  expect notebook.look_up(:empty_floor, design) is none
+}
+
+fn is_known(tried: [Edit], asked: [Edit]) -> Bool {
+  notebook = notebook_of([made_up(1, :there_and_back, design_after(:there_and_back, tried))])
+  notebook.look_up(:there_and_back, design_after(:there_and_back, asked)) is not none
+}
+
+test "any change that shows makes it another design" {
+  change = each(
+    Edit.pour(99),
+    Edit.prefer(0, :barest),
+    Edit.set_work(3, 21),
+    Edit.nudge(:booth(1), :east),
+    Edit.nudge(:hopper, :north),
+    Edit.turn(:crate),
+    Edit.add_booth(:sander),
+    Edit.remove_step(2),
+  )
+  expect is_known([change], [change]) and not is_known([], [change])
+}
+
+test "a booth's own order counts only as it's listed" {
+  expect not is_known([:order_visits(0, [0, 3])], [:order_visits(0, [3, 0])])
+  expect is_known([:prefer(0, :own_order)], [:order_visits(0, [0, 3])])
+  expect is_known([], [:order_visits(0, [3, 0]), :prefer(0, :nearest_finished)])
+  expect is_known([], [:remove_step(0), :divert(0, 0), :set_work(0, 2)])
+}
+
+test "designs that look alike have the same figures, even where two turns are tied" {
+  set_time_limit(2m)
+  var design = design_after(:fair_shares, [:prefer(1, :own_order), :prefer(2, :own_order)])
+  for k, turn in [4, 9, 7, 2, 7, 9, 1, 0] { design.plan.steps[k].turn = turn }
+  twin = Design { ..design, plan: design.plan.as_shown() }
+  expect twin != design and twin.looks_like(design) and figures_of(twin) == figures_of(design)
+}
+
+test "a design with no route is refused, and so is a 21st, but not one of the 20" {
+  trials = List.filled_by(20, k => poured_at(k + 1))
+  (full, fresh) = (notebook_of(trials), poured_at(21).design)
+  expect full.look_up(:empty_floor, Lesson.empty_floor.design()) fails Refusal.no_route
+  expect full.look_up(:there_and_back, fresh) fails Refusal.full
+  expect full.look_up(:there_and_back, trials[6].design) == some(7)
+  expect notebook_of(trials[1..], unreadable: ["1"]).look_up(:there_and_back, fresh) is none
+}
+
+fn damaged(harm: Int) -> Trial {
+  var design = Lesson.there_and_back.design()
+  match harm {
+    0 => design.plan.steps.clear()
+    1 => design.places[1] = design.places[0]
+    2 => design.crate = place(50, 11)
+    3 => design.hopper = place(Int.max_value(), 0)
+    4 => design.places[0] = place(9, Int.min_value())
+    5 => design.plan.steps += List.filled(6, Step { booth: 1, work: 1 })
+    6 => {
+      design.plan.booths[1] = Booth { kind: :paint }
+      design.plan.steps = List.filled_by(8, k => Step { booth: k % 2, work: 1 })
+    }
+    else => panic("there's no such harm")
+  }
+
+  made_up(5, :there_and_back, design)
+}
+
+test "a trial whose design breaks the floor's limits is left out, and keeps its number" {
+  notebook = notebook_of([poured_at(1), damaged(each(0..7)), poured_at(3)])
+  expect notebook.numbers() == [3, 1] and notebook.left_out == ["5"] and notebook.last_number() == 5
+}
+
+test "a trial whose number has changed is left out, so that no two share one" {
+  saved = Map.of([1, 2], key => ("{key}", poured_at(1)))
+  notebook = Notebook(saved, ["7", "-3", "scrap"])
+  expect notebook.numbers() == [1] and notebook.left_out.size == 4 and notebook.last_number() == 7
+}
+
+test "every lesson's design can be built" { expect can_be_built(each(Lesson.all).design()) }
