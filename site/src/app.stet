@@ -1,6 +1,7 @@
 // Seven Coats of Yellow: a pencil factory that can choke with time to spare.
 import widgets/toasts
 import widgets/tooltips
+import ./ui/book { Book }
 import ./ui/chart { Chart }
 import ./ui/commands { Help }
 import ./ui/panel { Panel }
@@ -13,6 +14,7 @@ view Page() {
     <Toolbar/>
     <Stage/>
     <Chart/>
+    <Book/>
     <Help/>
     <toasts.ToastList/>
     <tooltips.Tooltips/>

@@ -1,4 +1,5 @@
 // Five days of a design, on a floor that nobody sees.
+import json { Json }
 import ./floor/design { Design }
 import ./lessons { Lesson }
 import ./report { Mood, many_pencils }
@@ -12,6 +13,7 @@ pub const hours = days * hours_per_day
 const seconds_per_day = hours_per_day * seconds_per_hour
 
 pub type Count = Int where 0 <= it <= floor_capacity
+pub type Shift = Int where 0 <= it <= seconds_per_day
 
 // `peaks` has the most pencils that waited at once in each hour, and `shipped` has each day's
 // count. `quickest` is the seconds of the route's belts and steps. The rest are of the last day
@@ -23,11 +25,13 @@ pub data Figures {
   quickest: Size,
   journeys: Size,
   fullest: Count,
-  worked: List<Size>,
+  worked: List<Shift>,
 }
 
 pub data Trial { number: Size, lesson: Lesson, design: Design, figures: Figures }
   where figures.worked.size == design.plan.booths.size
+
+pub Trial is Json
 
 // ## Running one
 

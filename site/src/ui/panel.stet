@@ -6,6 +6,7 @@ import ../world { barrow }
 import ./icon_button { IconButton }
 import ./inspector { Inspector }
 import ./session
+import ./trial_buttons { TrialButtons }
 
 pub view Panel() {
   <aside>
@@ -30,6 +31,7 @@ view Lessons() {
       </IconButton>
     </div>
     <p class="blurb">{blurb(session.lesson)}</p>
+    <TrialButtons/>
   </section>
 }
 

@@ -1,0 +1,79 @@
+// The trial that's running, and the notebook as it's saved in the browser. This doesn't import the
+// session, so it can't change the floor or Undo.
+import storage
+import worker
+import widgets/toasts
+import ../floor/design { Design }
+import ../lessons { Lesson }
+import ../notebook { Notebook, key_for }
+import ../trial { Figures, Run, Trial, hours }
+
+// Each trial is saved by itself, so that damage to one can't spoil another.
+live saved = storage.records<Trial>("trials")
+live last_number = storage.slot("last-trial-number", Size(0), area: :unsent)
+
+pub live notebook = Notebook(@saved.all, @saved.unreadable)
+pub var hours_run = 0
+pub var is_open = false
+
+// The number of the trial that the notebook was opened at.
+pub var shown: Size? = none
+
+pub fn open(at: Size? = none) { (@is_open, @shown) = (true, at) }
+pub fn close() { @is_open = false }
+
+pub action try_design(lesson: Lesson, design: Design) {
+  skip if running
+
+  @hours_run = 0
+  await until not @saved.is_loading
+  if not needs_trial(lesson, design) { return }
+  figures = await run_unseen(design) else {
+    toasts.show("The trial couldn't be started. Check the connection, and try again.", kind: :error)
+    return
+  }
+
+  // Another tab may have written in the notebook meanwhile.
+  if not needs_trial(lesson, design) { return }
+  trial = Trial { number: take_number(), lesson, design, figures }
+  @saved.set(key_for(trial.number), trial)
+  announce(trial)
+}
+
+// If it doesn't, the student is told why, or shown the trial that the notebook already has.
+fn needs_trial(lesson: Lesson, design: Design) -> Bool {
+  known = @notebook.look_up(lesson, design) catch refusal {
+    toasts.show(refusal.reason, kind: :warning)
+    return false
+  }
+
+  if known is some(number) { open(at: number) }
+  known is none
+}
+
+// It runs on another core, so that the floor keeps its pace. It's none if that can't be started.
+fn run_unseen(design: Design) -> Figures? {
+  var unseen = try await worker.keep(() => Run(design))
+  for hour in 1..=hours {
+    await unseen.run((edit run) => run.pass_hour())
+    @hours_run = hour
+  }
+
+  await unseen.run((edit run) => copy run.figures)
+}
+
+fn take_number() -> Size {
+  highest = @notebook.last_number()
+  @last_number.change((edit last) => {
+    last = max(last, highest) + 1
+    last
+  })
+}
+
+// The student may be in the middle of something, so the notebook doesn't open by itself.
+action announce(trial: Trial) {
+  restart if running
+
+  news = "Trial {trial.number} is “{trial.verdict().title}”."
+  if await toasts.show_with_button(news, "Show it") { open(at: trial.number) }
+}
