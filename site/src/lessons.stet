@@ -14,6 +14,8 @@ pub table Lesson | title: Str       | head_start: Int {
   empty_floor    | "Empty floor"    | 0
 }
 
+pub fn Lesson.label(self) -> Text { "{Int(self) + 1}. {@title}" }
+
 pub table blurb(lesson: Lesson) -> Str {
   :seven_coats    => "Sand, paint and dry, seven times over. Every booth has time to spare, and still the heaps keep growing. Click a booth and change who goes first. Can you calm the floor?"
   :there_and_back => "Two booths are enough to choke a factory. Each favors its slow job, and starves the other while it does it. One change of preference cures them."

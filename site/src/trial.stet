@@ -102,3 +102,9 @@ pub fn Trial.verdict(self) -> Mood {
   if @figures.fullest > floor_capacity - many_pencils { return :choked }
   if @figures.most_waiting(days - 1) < many_pencils { :calm } else { :sloshing }
 }
+
+// The top of a scale that all of these trials can be charted on. It's a round number.
+pub fn chart_top(trials: [Trial]) -> Int {
+  most = trials.map(trial => trial.figures.peaks.max() else 0).max() else 0
+  max(most.ceil_div(250), 1) * 250
+}

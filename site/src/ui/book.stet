@@ -2,8 +2,9 @@
 import icons { Icon }
 import widgets/dialog
 import ../notebook { most_trials }
-import ../trial { Trial }
+import ../trial { Trial, chart_top }
 import ./icon_button { IconButton }
+import ./trial_page { TrialPage }
 import ./trials
 
 pub view Book() {
@@ -22,24 +23,20 @@ pub view Book() {
 }
 
 view Entries() {
-  if trials.notebook.trials.is_empty() {
-    <p class="empty">"No trials yet. “Try for five days” runs your design, and keeps it here."</p>
-  }
-  for trial in trials.notebook.trials key trial.number {
-    <Entry trial={trial}/>
-  }
+  live top = chart_top(trials.notebook.trials)
+
+  <div class="entries">
+    if trials.notebook.trials.is_empty() {
+      <p class="empty">"No trials yet. “Try for five days” runs your design, and keeps it here."</p>
+    }
+    for trial in trials.notebook.trials key trial.number {
+      <Entry trial={trial} top={@top}/>
+    }
+  </div>
 }
 
-view Entry(trial: Trial) {
+view Entry(trial: Trial, top: Int) {
   live is_shown = trials.shown is some(number) and number == trial.number
 
-  <article
-    aria-label="Trial {trial.number}"
-    aria-current={@is_shown}
-    tabindex="-1"
-    autofocus={@is_shown}
-  >
-    <h3>"Trial {trial.number}"</h3>
-    <strong class="verdict">{trial.verdict().title}</strong>
-  </article>
+  <TrialPage trial={trial} top={top} aria-current={@is_shown} tabindex="-1" autofocus={@is_shown}/>
 }

@@ -78,7 +78,7 @@ test "a floor that had no booths left comes back with none selected" {
   expect tab.count(css(".tag")) == 0 and tab.count(css(".title h2")) == 0
 }
 
-fn clock_and_ledger(tab: BrowserTab) -> List<Text> {
+pub fn clock_and_ledger(tab: BrowserTab) -> List<Text> {
   tab.texts(css(".clock")) + tab.texts(css(".ledger dd"))
 }
 

@@ -23,7 +23,7 @@ view Lessons() {
     <div class="picker">
       <select aria-label="Lesson" value={session.lesson} on.change={session.open(value)}>
         for lesson in Lesson.all {
-          <option value={lesson.name}>"{Int(lesson) + 1}. {lesson.title}"</option>
+          <option value={lesson.name}>{lesson.label()}</option>
         }
       </select>
       <IconButton label="Start over" on.click={session.open(session.lesson)}>

@@ -1,0 +1,31 @@
+/* Only the leaves scroll, so the heading stays in reach. */
+.book {
+  display: flex;
+  flex-direction: column;
+  gap: 0;
+  width: min(64rem, 100vw - 2rem);
+  max-width: none;
+  height: min(52rem, 100dvh - 2rem);
+  max-height: none;
+  padding: 0;
+  overflow: hidden;
+  background: var(--night);
+}
+
+header { display: flex; align-items: center; gap: 0.8rem; margin: 0; padding: 0.7rem 1rem; border-bottom: 1px solid var(--rule); }
+.count { margin-inline-end: auto; color: var(--muted-foreground); }
+
+h2 {
+  margin: 0;
+  font: 600 1.6rem var(--font-heading);
+  color: transparent;
+  background: linear-gradient(90deg, #faf2c4, #fdd83a 55%, #f49f00) text;
+}
+
+.leaves { flex: 1; margin: 0; padding: 1rem; overflow-y: auto; overscroll-behavior: contain; scroll-padding: 1rem; }
+.entries { display: grid; gap: 0.8rem; container-type: inline-size; }
+
+@media (max-width: 560px) {
+  .book { width: 100vw; height: 100dvh; margin: 0; border: none; border-radius: 0; }
+  .leaves { padding: 0.5rem; }
+}
