@@ -1,4 +1,5 @@
 // Seven Coats of Yellow: a pencil factory that can choke with time to spare.
+import widgets/dialog
 import widgets/toasts
 import widgets/tooltips
 import ./ui/book { Book }
@@ -16,6 +17,7 @@ view Page() {
     <Chart/>
     <Book/>
     <Help/>
+    <dialog.ConfirmDialog/>
     <toasts.ToastList/>
     <tooltips.Tooltips/>
   </main>

@@ -23,7 +23,8 @@ h2 {
 }
 
 .leaves { flex: 1; margin: 0; padding: 1rem; overflow-y: auto; overscroll-behavior: contain; scroll-padding: 1rem; }
-.entries { display: grid; gap: 0.8rem; container-type: inline-size; }
+.entries { display: grid; gap: 0.8rem; container-type: inline-size; outline: none; }
+.actions { display: flex; align-items: center; gap: 0.3rem; }
 
 @media (max-width: 560px) {
   .book { width: 100vw; height: 100dvh; margin: 0; border: none; border-radius: 0; }

@@ -4,6 +4,7 @@ import widgets/dialog
 import ../notebook { most_trials }
 import ../trial { Trial, chart_top }
 import ./icon_button { IconButton }
+import ./session
 import ./trial_page { TrialPage }
 import ./trials
 
@@ -25,7 +26,7 @@ pub view Book() {
 view Entries() {
   live top = chart_top(trials.notebook.trials)
 
-  <div class="entries">
+  <div class="entries" tabindex="-1">
     if trials.notebook.trials.is_empty() {
       <p class="empty">"No trials yet. “Try for five days” runs your design, and keeps it here."</p>
     }
@@ -38,5 +39,20 @@ view Entries() {
 view Entry(trial: Trial, top: Int) {
   live is_shown = trials.shown is some(number) and number == trial.number
 
-  <TrialPage trial={trial} top={top} aria-current={@is_shown} tabindex="-1" autofocus={@is_shown}/>
+  // On a phone the floor is at the top of the page, far from the button that opened the notebook.
+  fn put_on_floor() {
+    session.open_with(trial.lesson, trial.design)
+    trials.close()
+    Window.focus("floor")
+    Window.scroll("html", 0, 0)
+  }
+
+  <TrialPage trial={trial} top={top} aria-current={@is_shown} tabindex="-1" autofocus={@is_shown}>
+    <div class="actions">
+      <button class="small" on.click={put_on_floor()}>"Put on the floor"</button>
+      <IconButton label="Remove trial {trial.number}" on.click={trials.ask_to_remove(trial.number)}>
+        <Icon name={icons.trash_2}/>
+      </IconButton>
+    </div>
+  </TrialPage>
 }

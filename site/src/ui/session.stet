@@ -64,8 +64,18 @@ fn current_version() -> Version {
 // A design that the student has changed is kept for Undo.
 pub fn open(lesson: Lesson) {
   if @design != @lesson.design() { @versions.record(current_version()) }
+  begin_run(lesson, lesson.design())
+}
+
+// Opens a lesson with a design from the notebook. Undo goes back even to a design that's unchanged.
+pub fn open_with(lesson: Lesson, design: Design) {
+  @versions.record(current_version())
+  begin_run(lesson, design)
+}
+
+fn begin_run(lesson: Lesson, design: Design) {
   @latest_run += 1
-  begin(Version { lesson, design: lesson.design(), run: @latest_run })
+  begin(Version { lesson, design, run: @latest_run })
 }
 
 fn begin(version: Version) {

@@ -45,6 +45,7 @@ pub view Stage() {
 
   <div class="stage">
     <canvas
+      id="floor"
       role="img"
       aria-label="A pencil factory from above, with belts, booths and heaps of waiting pencils."
       tabindex="0"

@@ -2,6 +2,7 @@
 // session, so it can't change the floor or Undo.
 import storage
 import worker
+import widgets/dialog
 import widgets/toasts
 import ../floor/design { Design }
 import ../lessons { Lesson }
@@ -76,4 +77,24 @@ action announce(trial: Trial) {
 
   news = "Trial {trial.number} is “{trial.verdict().title}”."
   if await toasts.show_with_button(news, "Show it") { open(at: trial.number) }
+}
+
+// Undo can't bring a trial back, so the student is asked first.
+pub action ask_to_remove(number: Size) {
+  skip if running
+
+  is_sure = await dialog.confirm(
+    "Remove trial {number}?",
+    detail: "Its design goes with it, and Undo won't bring it back.",
+    accept: "Remove",
+    is_destructive: true,
+  )
+  if is_sure { remove(key_for(number)) }
+}
+
+// The last number may have been lost, so it's saved again before a trial takes its own away.
+fn remove(key: Str) {
+  highest = @notebook.last_number()
+  @last_number.change((edit last) => last = max(last, highest))
+  @saved.remove(key)
 }

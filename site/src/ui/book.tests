@@ -1,0 +1,134 @@
+import json
+import test_tabs { BrowserTab, css, in_row, open_tab, wait }
+import ../notebook { poured_at }
+import ./commands { clock_and_ledger }
+import ./panel { open_paused }
+import ./trial_page { cured_figures, figures_shown, prefer, read_in }
+import ./trials { listed, try_it }
+
+with test_tabs
+
+fn reload_paused(tab: BrowserTab) {
+  tab.reload()
+  tab.click("Pause")
+}
+
+// Each is of the second lesson, poured at as many an hour as its number.
+pub fn open_with_trials(count: Size) -> BrowserTab {
+  tab = open_tab("/")
+  for number in 1..=count {
+    tab.store_file("trials/{number}", json.encode(poured_at(number)).bytes)
+  }
+
+  reload_paused(tab)
+  tab
+}
+
+fn put_on_floor(tab: BrowserTab, number: Int) {
+  tab.click("Notebook")
+  tab.click(in_row("Trial {number}", "Put on the floor"))
+}
+
+pub fn remove(tab: BrowserTab, number: Int) {
+  if tab.count(css(".book")) == 0 { tab.click("Notebook") }
+  tab.click("Remove trial {number}")
+  tab.click("Remove")
+}
+
+test "a trial outlasts a reload, and one Undo takes it off the floor again" {
+  set_time_limit(4m)
+  tab = open_paused("2. There and back")
+  prefer(tab, "Dryer", "Nearest to finished first")
+  try_it(tab)
+  reload_paused(tab)
+  tab.click("Notebook")
+  expect figures_shown(tab, 1) == cured_figures
+  tab.click("Put on the floor")
+  cured: List<Text> = ["Day 1, 06:00", "124", "16", "760", "0", "900"]
+  expect tab.value("Lesson") == "there_and_back" and clock_and_ledger(tab) == cured
+  expect tab.count(css(".book")) == 0 and tab.is_focused(css("canvas"))
+
+  tab.click("Undo")
+  expect tab.value("Lesson") == "seven_coats" and tab.is_disabled("Undo")
+  expect clock_and_ledger(tab) == ["Day 1, 12:00", "235", "1,177", "88", "0", "1,500"]
+  expect listed(tab) == ["Trial 1"]
+  tab.click("Redo")
+  expect clock_and_ledger(tab) == cured
+
+  // What's then done to the design on the floor doesn't reach the trial.
+  tab.type("Pencils an hour", "60")
+  tab.click("Notebook")
+  expect figures_shown(tab, 1) == cured_figures
+  expect read_in(tab, 1, ".setting") == ["2. There and back Pour 100 an hour"]
+}
+
+test "a trial of the lesson that's open starts it afresh, and so does Undo" {
+  set_time_limit(2m)
+  tab = open_with_trials(1)
+  tab.type("Lesson", "2. There and back")
+  tab.type("Pencils an hour", "0")
+  tab.click("1×")
+  wait(4s)
+  tab.click("Pause")
+  put_on_floor(tab, 1)
+  expect tab.is_visible("1 an hour") and clock_and_ledger(tab)[5] == "306"
+  tab.click("Undo")
+  expect tab.is_visible("0 an hour") and tab.texts(css(".clock")) == ["Day 1, 06:00"]
+  expect clock_and_ledger(tab)[5] == "300"
+}
+
+test "a removed trial's number isn't used again, even after a reload" {
+  set_time_limit(4m)
+  tab = open_paused("2. There and back")
+  try_it(tab)
+  tab.type("Pencils an hour", "60")
+  try_it(tab)
+  tab.click("Undo")
+  tab.click("Try for five days")
+  remove(tab, 2)
+  expect listed(tab) == ["Trial 1"]
+  reload_paused(tab)
+  try_it(tab)
+  expect listed(tab) == ["Trial 3", "Trial 1"]
+}
+
+test "a trial stays unless its removal is confirmed, and the focus stays in the notebook" {
+  set_time_limit(2m)
+  tab = open_with_trials(2)
+  tab.click("Notebook")
+  tab.click("Remove trial 1")
+  tab.press("escape")
+  expect tab.texts(css(".trial h3")) == ["Trial 2", "Trial 1"] and tab.is_focused("Remove trial 1")
+  remove(tab, 1)
+  expect tab.texts(css(".trial h3")) == ["Trial 2"] and tab.count(css(".book :focus")) == 1
+}
+
+test "a full notebook refuses a new design, and shows one that it has" {
+  set_time_limit(4m)
+  tab = open_with_trials(20)
+  tab.type("Lesson", "2. There and back")
+  try_it(tab)
+  expect tab.is_visible("The notebook is full. Remove a trial first.")
+  tab.type("Pencils an hour", "7")
+  tab.click("Try for five days")
+  expect tab.texts(css(".trial:focus h3")) == ["Trial 7"] and tab.is_visible("20 of 20 trials")
+  (trial, book) = (tab.bounding_box(css(".trial:focus")), tab.bounding_box(css(".leaves")))
+  expect book.y <= trial.y and trial.y + trial.height <= book.y + book.height
+
+  // These were put there with no last number, so only the trial that's removed had it.
+  remove(tab, 20)
+  tab.click("Close the notebook")
+  tab.type("Pencils an hour", "100")
+  try_it(tab)
+  expect listed(tab)[..2] == ["Trial 21", "Trial 19"]
+}
+
+test "of two tabs that try for the last place at the same time, one is refused" {
+  set_time_limit(4m)
+  (one, other) = (open_with_trials(19), open_paused("2. There and back"))
+  for tab in [one, other] { tab.click("Try for five days") }
+  wait(3s)
+  expect [one, other].count(tab => tab.is_visible("The notebook is full. Remove a trial first."))
+    == 1
+  for tab in [one, other] { expect listed(tab).size == 20 }
+}
