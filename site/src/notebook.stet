@@ -51,3 +51,11 @@ pub fn Notebook.last_number(self) -> Size {
   newest = @trials.first()?.number else 0
   max(newest, @left_out.filter_map(key => Size.of(try key.to_int())).max() else 0)
 }
+
+pub fn Notebook.notice(self) -> Text? {
+  match @left_out.size {
+    0 => none
+    1 => "One saved trial is damaged, and was left out."
+    else => "{@left_out.size} saved trials are damaged, and were left out."
+  }
+}

@@ -24,6 +24,7 @@ h2 {
 
 .leaves { flex: 1; margin: 0; padding: 1rem; overflow-y: auto; overscroll-behavior: contain; scroll-padding: 1rem; }
 .entries { display: grid; gap: 0.8rem; container-type: inline-size; outline: none; }
+.alert { display: flex; flex-wrap: wrap; align-items: center; justify-content: space-between; gap: 0.5rem; margin: 0; }
 .actions { display: flex; align-items: center; gap: 0.3rem; }
 
 @media (max-width: 560px) {

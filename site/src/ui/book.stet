@@ -27,6 +27,12 @@ view Entries() {
   live top = chart_top(trials.notebook.trials)
 
   <div class="entries" tabindex="-1">
+    if trials.notebook.notice() is some(notice) {
+      <p class="alert warning">
+        <span>{notice}</span>
+        <button class="small" on.click={trials.discard_damaged()}>"Discard what's damaged"</button>
+      </p>
+    }
     if trials.notebook.trials.is_empty() {
       <p class="empty">"No trials yet. “Try for five days” runs your design, and keeps it here."</p>
     }

@@ -132,3 +132,62 @@ test "of two tabs that try for the last place at the same time, one is refused" 
     == 1
   for tab in [one, other] { expect listed(tab).size == 20 }
 }
+
+// ## What's saved
+
+fn damage(tab: BrowserTab, number: Int, part: Str, into: Str) {
+  saved = tab.stored_file("trials/{number}")?.text() else ""
+  expect saved.contains(part)
+  tab.store_file("trials/{number}", saved.replace(part, into).bytes)
+}
+
+test "a damaged trial is left out with a notice, and the others stay" {
+  set_time_limit(4m)
+  tab = open_with_trials(3)
+  harms: List<(Text, Text)> = [
+    (`"booth":1`, `"booth":2`),
+    (`"figures":`, ""),
+    (`"x":30,"y":22`, `"x":21,"y":10`),
+    (`"x":30`, `"x":9223372036854775807`),
+    (`"pour_rate":2`, `"pour_rate":161`),
+    (`"worked":[0,`, `"worked":[`),
+    (`"peaks":[0,`, `"peaks":[`),
+    ("there_and_back", "round_and_round"),
+  ]
+  (part, into) = harms[each(0..8)]
+  damage(tab, 2, part, into)
+  reload_paused(tab)
+  expect tab.texts(css(".tag .load")) == ["87%", "89%", "81%"]
+  expect tab.texts(css(".toast")) == ["One saved trial is damaged, and was left out. ×"]
+  expect listed(tab) == ["Trial 3", "Trial 1"]
+}
+
+test "damaged trials stay saved until they're discarded, and their numbers aren't used again" {
+  set_time_limit(4m)
+  tab = open_with_trials(3)
+  expect tab.count(css(".toast")) == 0
+  for number in [2, 3] { damage(tab, number, `"booth":1`, `"booth":2`) }
+  reload_paused(tab)
+  tab.click("Notebook")
+  expect tab.texts(css(".alert span")) == ["2 saved trials are damaged, and were left out."]
+  expect tab.stored_file("trials/3") is not none
+  tab.click("Discard what's damaged")
+  expect tab.count(css(".alert")) == 0
+  reload_paused(tab)
+  expect tab.count(css(".toast")) == 0
+  try_it(tab)
+  expect listed(tab) == ["Trial 4", "Trial 1"]
+}
+
+test "trials that can't be saved are still listed, and the student is told" {
+  set_time_limit(4m)
+  tab = open_paused("2. There and back")
+  tab.set_storage_full(true)
+  for rate in ["10", "20"] {
+    tab.type("Pencils an hour", rate)
+    try_it(tab)
+  }
+
+  expect tab.is_visible("Your changes couldn't be saved on this device.")
+  expect listed(tab) == ["Trial 2", "Trial 1"]
+}

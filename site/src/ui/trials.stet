@@ -20,6 +20,12 @@ pub var is_open = false
 // The number of the trial that the notebook was opened at.
 pub var shown: Size? = none
 
+task tell_of_damage {
+  restart on @notebook.left_out.size
+
+  if @notebook.notice() is some(notice) { toasts.show(notice, kind: :warning, duration: 15s) }
+}
+
 pub fn open(at: Size? = none) { (@is_open, @shown) = (true, at) }
 pub fn close() { @is_open = false }
 
@@ -90,6 +96,11 @@ pub action ask_to_remove(number: Size) {
     is_destructive: true,
   )
   if is_sure { remove(key_for(number)) }
+}
+
+// They stay saved until this is asked for, since a later version of the page may have written them.
+pub fn discard_damaged() {
+  for key in copy @notebook.left_out { remove(key) }
 }
 
 // The last number may have been lost, so it's saved again before a trial takes its own away.
