@@ -59,3 +59,17 @@ pub fn Notebook.notice(self) -> Text? {
     else => "{@left_out.size} saved trials are damaged, and were left out."
   }
 }
+
+// The two trials to compare. Each side has the one that was chosen for it, if that's still here.
+// Otherwise they're the newest, with the older on the left. It's none if there aren't two.
+pub fn Notebook.pair(self, left: Size?, right: Size?) -> (Trial, Trial)? {
+  second = @numbered(right, none) else try @newest(left)
+  first = @numbered(left, second.number) else try @newest(second.number)
+  (first, second)
+}
+
+fn Notebook.numbered(self, number: Size?, but: Size?) -> Trial? {
+  @trials.first_where(trial => trial.number == number and trial.number != but)
+}
+
+fn Notebook.newest(self, but: Size?) -> Trial? { @trials.first_where(trial => trial.number != but) }

@@ -100,3 +100,14 @@ test "a trial whose number has changed is left out, so that no two share one" {
 }
 
 test "every lesson's design can be built" { expect can_be_built(each(Lesson.all).design()) }
+
+fn compared(numbers: [Size], left: Size?, right: Size?) -> (Size, Size)? {
+  notebook_of(numbers.map(poured_at)).pair(left, right).map(((a, b)) => (a.number, b.number))
+}
+
+expect compared([1, 2, 5], none, none) == some((2, 5))
+expect compared([1, 2, 5], 5, 1) == some((5, 1))
+expect compared([1, 2, 5], 5, 3) == some((5, 2))
+expect compared([1, 2, 5], 3, 5) == some((2, 5))
+expect compared([1, 2, 5], 2, 2) == some((5, 2))
+expect compared([4], 4, 4) is none

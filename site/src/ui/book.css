@@ -12,8 +12,18 @@
   background: var(--night);
 }
 
-header { display: flex; align-items: center; gap: 0.8rem; margin: 0; padding: 0.7rem 1rem; border-bottom: 1px solid var(--rule); }
-.count { margin-inline-end: auto; color: var(--muted-foreground); }
+header {
+  display: grid;
+  grid-template: "title tabs count close" / auto 1fr auto auto;
+  align-items: center;
+  gap: 0 1.5rem;
+  margin: 0;
+  padding: 0.6rem 1rem;
+  border-bottom: 1px solid var(--rule);
+}
+
+.tabs { grid-area: tabs; justify-self: start; margin: 0; }
+.count { color: var(--muted-foreground); }
 
 h2 {
   margin: 0;
@@ -29,5 +39,6 @@ h2 {
 
 @media (max-width: 560px) {
   .book { width: 100vw; height: 100dvh; margin: 0; border: none; border-radius: 0; }
+  header { grid-template: "title count close" "tabs tabs tabs" / 1fr auto auto; column-gap: 0.6rem; padding-bottom: 0; }
   .leaves { padding: 0.5rem; }
 }

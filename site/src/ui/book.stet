@@ -1,26 +1,47 @@
 // The notebook, as a sheet over the floor.
 import icons { Icon }
 import widgets/dialog
+import widgets/tabs
 import ../notebook { most_trials }
 import ../trial { Trial, chart_top }
+import ./comparison { Comparison }
 import ./icon_button { IconButton }
 import ./session
 import ./trial_page { TrialPage }
-import ./trials
+import ./trials { Leaf }
 
 pub view Book() {
-  if trials.is_open {
-    <dialog.Dialog aria-label="Notebook" class="book" on.close={trials.close()}>
-      <header>
-        <h2>"Notebook"</h2>
-        <span class="count">"{trials.notebook.trials.size} of {most_trials} trials"</span>
-        <IconButton label="Close the notebook" on.click={trials.close()}>
-          <Icon name={icons.x}/>
-        </IconButton>
-      </header>
-      <div class="leaves"><Entries/></div>
-    </dialog.Dialog>
-  }
+  if trials.is_open { <OpenBook/> }
+}
+
+view OpenBook() {
+  var compared: (Size?, Size?) = (none, none)
+
+  <dialog.Dialog aria-label="Notebook" class="book" on.close={trials.close()}>
+    <header>
+      <h2>"Notebook"</h2>
+      <tabs.Tabs
+        id="leaves"
+        aria-label="View"
+        class="tabs"
+        items={Leaf.all}
+        selected={trials.leaf}
+        on.select={trials.turn_to(value)}
+      >
+        view label(leaf) { {leaf.title} }
+      </tabs.Tabs>
+      <span class="count">"{trials.notebook.trials.size} of {most_trials} trials"</span>
+      <IconButton label="Close the notebook" on.click={trials.close()}>
+        <Icon name={icons.x}/>
+      </IconButton>
+    </header>
+    <tabs.Panel id="leaves" class="leaves" key={trials.leaf}>
+      match trials.leaf {
+        :entries => <Entries/>
+        :compare => <Comparison chosen={edit @compared}/>
+      }
+    </tabs.Panel>
+  </dialog.Dialog>
 }
 
 view Entries() {

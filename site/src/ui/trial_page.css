@@ -13,7 +13,7 @@
 .trial[aria-current="true"] { border-color: var(--yellow); }
 small, dt { color: #a9b9c0; }
 
-header { display: flex; flex-wrap: wrap; align-items: center; gap: 0.3rem 0.7rem; }
+header { display: flex; flex-wrap: wrap; align-content: start; align-items: center; gap: 0.3rem 0.7rem; }
 h3 { margin: 0; font: 600 1.25rem var(--font-heading); color: #faf2c4; }
 .setting { display: flex; flex-wrap: wrap; gap: 0 0.9rem; margin: 0 auto 0 0; color: #c3d0d5; }
 
@@ -42,8 +42,8 @@ svg {
 polygon { fill: var(--yellow); fill-opacity: 0.9; }
 polyline { fill: none; stroke: #faf2c4; stroke-width: 1.5; vector-effect: non-scaling-stroke; }
 
-.days { --row-background: transparent; align-self: start; background: none; border: none; }
-.days :global(:is(th, td)) { height: auto; padding: 0.2rem 0.3rem; background: none; white-space: normal; }
+.days { --row-background: transparent; align-self: start; margin: 0; padding: 0; background: none; border: none; }
+.days :global(:is(th, td)) { height: auto; padding: 0.2rem; background: none; white-space: normal; }
 .days :global(:is(th, td):first-child) { padding-inline-start: 0; text-align: start; }
 .days :global(:is(th, td):last-child) { padding-inline-end: 0; }
 
@@ -52,7 +52,8 @@ polyline { fill: none; stroke: #faf2c4; stroke-width: 1.5; vector-effect: non-sc
 .journey dd { margin: 0; font-size: 1.05rem; font-weight: 600; }
 
 .booths { display: grid; align-content: start; gap: 0.6rem; margin: 0; padding: 0; list-style: none; }
-.booths li { display: flex; flex-wrap: wrap; align-items: center; justify-content: space-between; gap: 0.1rem 0.6rem; margin: 0; }
+.booths li { display: flex; flex-wrap: wrap; align-content: start; align-items: center; justify-content: space-between; gap: 0.1rem 0.6rem; margin: 0; }
+.shares { display: flex; flex-wrap: wrap; justify-content: space-between; column-gap: 0.6rem; width: 100%; }
 .overloaded .load { font-weight: 700; color: var(--alarm); }
 
 /* The bar is the time that it worked, and the notch is its load. */

@@ -108,7 +108,7 @@ view Booths(trial: Trial) {
         <small class="preference">{preference_of(@plan, booth)}</small>
         <span class="gauge" style.--worked="{worked}%" style.--load="{min(load, 100)}%"></span>
         <small class="shares">
-          "Worked {worked}% of day 5 · " <span class="load">"load {load}%"</span>
+          <span>"Worked {worked}% of day 5"</span>" "<span class="load">"Load {load}%"</span>
         </small>
       </li>
     }

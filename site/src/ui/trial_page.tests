@@ -46,13 +46,13 @@ test "three trials of seven coats are listed newest first, and leave the floor a
   expect read_in(tab, 1, ".preference")
     == ["Nearest to finished first", "Newest coat first", "Barest first"]
   expect read_in(tab, 1, ".shares") == [
-    "Worked 71% of day 5 · load 87%",
-    "Worked 77% of day 5 · load 89%",
-    "Worked 71% of day 5 · load 81%",
+    "Worked 71% of day 5 Load 87%",
+    "Worked 77% of day 5 Load 89%",
+    "Worked 71% of day 5 Load 81%",
   ]
   for number in [2, 3] {
     expect read_in(tab, number, ".shares")
-      == [87, 89, 81].map(share => "Worked {share}% of day 5 · load {share}%")
+      == [87, 89, 81].map(share => "Worked {share}% of day 5 Load {share}%")
   }
 
   expect tab.texts(css(".scale")) == ["4,500", "4,500", "4,500"]
@@ -68,7 +68,7 @@ test "a trial that shipped nothing on day 5 has a dash for its time" {
   expect figures_shown(tab, 1)
     == ["Sloshing", "1,258 2,055 3,177 3,312 4,597", "1,678 1,776 807 3,380 0", "– 56 min"]
   expect read_in(tab, 1, ".shares")
-    == ["Worked 6% of day 5 · load 67%", "Worked 100% of day 5 · load 67%"]
+    == ["Worked 6% of day 5 Load 67%", "Worked 100% of day 5 Load 67%"]
 
   // The chart ends at the last hour's 4,597, which is 153 below the top of its scale.
   expect (tab.attribute(css(".trial polyline"), "points") else "").ends_with(" 119.5,153 120,153")
@@ -89,8 +89,7 @@ test "an overloaded booth is marked in its own trial, and not in the one that re
   expect tab.count(css(".trial .flag")) == 1
   expect read_in(tab, 2, ".overloaded .name") == ["Paint booth 1 Too much work"]
   shares = read_in(tab, 2, ".shares")
-  expect shares[0] == "Worked 100% of day 5 · load 123%"
-    and shares[3] == "Worked 0% of day 5 · load 0%"
+  expect shares[0] == "Worked 100% of day 5 Load 123%" and shares[3] == "Worked 0% of day 5 Load 0%"
   expect read_in(tab, 3, ".journey dd") == ["121 min", "117 min"]
 }
 

@@ -9,6 +9,11 @@ import ../lessons { Lesson }
 import ../notebook { Notebook, key_for }
 import ../trial { Figures, Run, Trial, hours }
 
+pub table Leaf | title: Str {
+  entries  | "Trials"
+  compare  | "Compare"
+}
+
 // Each trial is saved by itself, so that damage to one can't spoil another.
 live saved = storage.records<Trial>("trials")
 live last_number = storage.slot("last-trial-number", Size(0), area: :unsent)
@@ -16,6 +21,7 @@ live last_number = storage.slot("last-trial-number", Size(0), area: :unsent)
 pub live notebook = Notebook(@saved.all, @saved.unreadable)
 pub var hours_run = 0
 pub var is_open = false
+pub var leaf = Leaf.entries
 
 // The number of the trial that the notebook was opened at.
 pub var shown: Size? = none
@@ -26,7 +32,8 @@ task tell_of_damage {
   if @notebook.notice() is some(notice) { toasts.show(notice, kind: :warning, duration: 15s) }
 }
 
-pub fn open(at: Size? = none) { (@is_open, @shown) = (true, at) }
+pub fn open(at: Size? = none) { (@is_open, @leaf, @shown) = (true, :entries, at) }
+pub fn turn_to(leaf: Leaf) { (@leaf, @shown) = (leaf, none) }
 pub fn close() { @is_open = false }
 
 pub action try_design(lesson: Lesson, design: Design) {

@@ -1,0 +1,84 @@
+import json
+import test_tabs { BrowserTab, css, open_tab }
+import ../notebook { poured_at }
+import ../trial { longest_design, made_up }
+import ./book { open_with_trials, remove }
+import ./panel { open_paused }
+import ./trial_page { cured_figures, figures_shown, prefer }
+import ./trials { await_trial, try_it }
+
+with test_tabs
+
+fn compare(tab: BrowserTab) {
+  tab.click("Notebook")
+  tab.click("Compare")
+}
+
+test "it takes two trials to compare" {
+  set_time_limit(2m)
+  tab = open_with_trials(each(0, 1))
+  compare(tab)
+  expect tab.is_visible("It takes two trials to compare. Change something, and try that.")
+}
+
+test "any two trials can be compared, on a scale that suits those two" {
+  set_time_limit(4m)
+  tab = open_paused("2. There and back")
+  try_it(tab)
+  prefer(tab, "Dryer", "Nearest to finished first")
+  try_it(tab)
+  tab.type("Pencils an hour", "0")
+  try_it(tab)
+  compare(tab)
+  expect tab.texts(css(".trial h3")) == ["Trial 2", "Trial 3"]
+  expect tab.texts(css(".scale")) == ["500", "500"]
+
+  tab.type("Trial on the right", "Trial 1: Sloshing, There and back")
+  expect tab.texts(css(".trial h3")) == ["Trial 2", "Trial 1"]
+  expect figures_shown(tab, 2) == cured_figures and figures_shown(tab, 1)[0] == "Sloshing"
+  for (number, ending) in [(1, " 120,153"), (2, " 120,4747")] {
+    chart = "[aria-label='Trial {number}'] .plot svg"
+    expect tab.attribute(css(chart), "viewBox") == "0 0 120 4750"
+    expect (tab.attribute(css("{chart} polyline"), "points") else "").ends_with(ending)
+  }
+
+  // A trial that's removed gives its side to another.
+  tab.click("Trials")
+  remove(tab, 2)
+  tab.click("Compare")
+  expect tab.texts(css(".trial h3")) == ["Trial 3", "Trial 1"]
+}
+
+test "a trial that ends during a comparison can be shown" {
+  set_time_limit(2m)
+  tab = open_with_trials(2)
+  tab.click("Try for five days")
+  compare(tab)
+  await_trial(tab)
+  tab.click("Show it")
+  expect tab.texts(css(".trial[aria-current=true] h3")) == ["Trial 3"]
+}
+
+test "the notebook fits a phone, where two trials are still side by side and level" {
+  set_time_limit(4m)
+  tab = open_with_trials(1)
+  var long = made_up(2, :big_jobs_first, longest_design(work: 40))
+  long.design.plan.booths[0].preference = :own_order
+  long.figures.peaks = [5000; 120]
+  long.figures.shipped = [3840; 5]
+  tab.store_file("trials/2", json.encode(long).bytes)
+  tab.click("Notebook")
+  for width in [320, 390, 600, 1100] {
+    tab.resize(width, 700)
+    for leaf in ["Trials", "Compare"] {
+      tab.click(leaf)
+      book = tab.bounding_box(css(".book"))
+      expect book.x >= 0.0 and book.x + book.width <= F64(width) and book.y + book.height <= 700.0
+      expect not tab.overflows_horizontally(css(".book, .leaves, .trial, .days"))
+    }
+
+    charts = tab.bounding_boxes(css(".trial .plot"))
+    expect charts[0].y == charts[1].y and charts[0].height == charts[1].height
+    expect charts[0].x + charts[0].width < charts[1].x
+  }
+}
