@@ -4,7 +4,7 @@ import ../notebook { poured_at }
 import ./commands { clock_and_ledger }
 import ./panel { open_paused }
 import ./trial_page { cured_figures, figures_shown, prefer, read_in }
-import ./trials { listed, try_it }
+import ./trials { await_trial, listed, try_it }
 
 with test_tabs
 
@@ -131,6 +131,71 @@ test "of two tabs that try for the last place at the same time, one is refused" 
   expect [one, other].count(tab => tab.is_visible("The notebook is full. Remove a trial first."))
     == 1
   for tab in [one, other] { expect listed(tab).size == 20 }
+}
+
+// Presses Tab until the target has the focus, and then presses a key.
+fn tab_to(tab: BrowserTab, target: Str, key: Str) {
+  for _ in 0..20 {
+    if tab.is_focused(target) { return tab.press(key) }
+    tab.press("tab")
+  }
+
+  panic("Tab never reached it")
+}
+
+test "the keys alone can try, compare, remove and put on the floor" {
+  set_time_limit(4m)
+  tab = open_with_trials(2)
+  tab.press("f")
+  await_trial(tab)
+  tab.press("o")
+  tab_to(tab, "Trials", "right")
+  tab_to(tab, "Trial on the left", "down")
+  expect tab.texts(css(".trial h3")) == ["Trial 1", "Trial 3"]
+  for key in ["shift+tab", "escape", "o"] { tab.press(key) }
+  tab_to(tab, "Remove trial 3", "enter")
+  tab_to(tab, "Remove", "enter")
+  expect tab.texts(css(".trial h3")) == ["Trial 2", "Trial 1"]
+  tab_to(tab, in_row("Trial 1", "Put on the floor"), "enter")
+  expect tab.is_visible("1 an hour") and tab.value("Lesson") == "there_and_back"
+}
+
+fn floor_shown(tab: BrowserTab) -> List<Text> {
+  clock_and_ledger(tab) + tab.texts(css(".tag, .title h2, .rate, .chart p, [aria-pressed=true]"))
+}
+
+test "trying, comparing and removing change nothing on a running floor, or in its Undo" {
+  set_time_limit(4m)
+  (busy, idle) = (open_with_trials(2), open_tab("/", browser: "another"))
+  idle.click("Pause")
+  for tab in [busy, idle] {
+    tab.type("Lesson", "2. There and back")
+    prefer(tab, "Dryer", "Nearest to finished first")
+    tab.type("Pencils an hour", "90")
+    tab.click("1×")
+  }
+
+  busy.click("Try for five days")
+  await_trial(busy)
+  busy.click("Try for five days")
+  for leaf in ["Compare", "Trials"] { busy.click(leaf) }
+  remove(busy, 3)
+
+  // The floor's own keys do nothing while the notebook is over it.
+  for key in ["b", "control+z", "escape"] { busy.press(key) }
+  wait(1s)
+  expect floor_shown(busy) == floor_shown(idle) and clock_and_ledger(idle)[0] != "Day 1, 06:00"
+
+  // The slider's moves on either side of the trial are still one step.
+  for tab in [busy, idle] { tab.type("Pencils an hour", "80") }
+  for button in ["Pause", "Undo", "Undo", "Redo"] {
+    for tab in [busy, idle] { tab.click(button) }
+    expect floor_shown(busy) == floor_shown(idle)
+  }
+
+  expect busy.is_visible("100 an hour") and listed(busy) == ["Trial 2", "Trial 1"]
+  try_it(busy)
+  expect busy.is_enabled("Redo")
 }
 
 // ## What's saved

@@ -3,6 +3,7 @@ import widgets/dialog
 import widgets/shortcuts { Command }
 import ../floor/grid { Heading }
 import ./session
+import ./trials
 
 type Action =
   | pause
@@ -13,6 +14,8 @@ type Action =
   | turn
   | nudge(Heading)
   | mop
+  | try_design
+  | notebook
   | undo
   | redo
   | help
@@ -29,6 +32,8 @@ const commands: List<Command<Action>> = [
   Command { id: :nudge(:north), label: "Move it up", keys: "shift+up" },
   Command { id: :nudge(:south), label: "Move it down", keys: "shift+down" },
   Command { id: :mop, label: "Mop the floor", keys: "m" },
+  Command { id: :try_design, label: "Try for five days", keys: "f" },
+  Command { id: :notebook, label: "Open the notebook", keys: "o" },
   Command { id: :undo, label: "Undo", keys: "mod+z" },
   Command { id: :redo, label: "Redo", keys: "mod+shift+z" },
   Command { id: :help, label: "How it works", keys: "?" },
@@ -50,6 +55,8 @@ pub fn press(event: KeyEvent) {
     :turn => session.change(:turn(session.selected else return))
     :nudge(heading) => session.change(:nudge(session.selected else return, heading))
     :mop => session.mop()
+    :try_design => trials.try_design(session.lesson, session.design)
+    :notebook => trials.open()
     :undo => session.undo()
     :redo => session.redo()
     :help => show_help()
@@ -75,6 +82,18 @@ pub view Help() {
         "Drag a machine to move it, or drag a belt onto a booth to send pencils there. A visit's "
         "name, in its booth's panel, opens a list of booths that does the same. If the steps "
         "change, the pencils that are already past the change are swept up. Scroll or pinch to zoom."
+      </p>
+      <p>
+        "A cure can look like a failure for days. " <b>"Try for five days"</b> " runs your design "
+        "out of sight, from an empty floor with one barrow, while you carry on. Its verdict goes by "
+        "the fifth day: Overloaded if a booth is, Choked if the floor held over 4,850 pencils, "
+        "Sloshing if 150 or more waited at once, or else Calm. A booth that worked much less than "
+        "its load wasn't getting its pencils."
+      </p>
+      <p>
+        "The " <b>"notebook"</b> " keeps 20 trials in this browser, even after a reload, so trying "
+        "a design is how to keep it. Compare sets any two side by side, on one scale. Put on the "
+        "floor opens a trial's lesson afresh with its design, and Undo takes you back."
       </p>
       <shortcuts.Sheet class="keys" commands={commands}/>
       <button class="primary" on.click={@shows_help = false}>"Back to the floor"</button>

@@ -160,6 +160,14 @@ test "the help sheet opens and closes" {
   expect not tab.is_visible("Tip in a barrow of cedar")
 }
 
+test "the help sheet explains trials, and lists their keys" {
+  tab = open_tab("/")
+  tab.press("?")
+  expect tab.has_text(css(".help p"), "trying a design is how to keep it")
+  expect tab.has_text(css(".keys"), "Try for five days")
+    and tab.has_text(css(".keys"), "Open the notebook")
+}
+
 test "the page survives being poked at random" {
   set_time_limit(8m)
   tab = open_tab("/")

@@ -1,6 +1,5 @@
 import json
 import test_tabs { BrowserTab, css, open_tab }
-import ../notebook { poured_at }
 import ../trial { longest_design, made_up }
 import ./book { open_with_trials, remove }
 import ./panel { open_paused }

@@ -10,8 +10,8 @@ import ../notebook { Notebook, key_for }
 import ../trial { Figures, Run, Trial, hours }
 
 pub table Leaf | title: Str {
-  entries  | "Trials"
-  compare  | "Compare"
+  entries      | "Trials"
+  compare      | "Compare"
 }
 
 // Each trial is saved by itself, so that damage to one can't spoil another.
