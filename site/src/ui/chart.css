@@ -5,24 +5,44 @@
   justify-content: space-between;
   align-items: baseline;
   gap: 0.3rem 1rem;
-  padding: 0.3rem 1rem 0.8rem;
+  padding: 0.3rem 1rem 0.3rem;
 }
 
 p { margin: 0; color: #c3d0d5; }
 .mood { margin-inline-end: 0.2rem; color: var(--yellow); }
 .mood.calm { color: var(--calm); }
 .mood.overloaded, .mood.choked { color: var(--alarm); }
-.caption, .top { color: var(--muted-foreground); }
+small { color: var(--muted-foreground); }
 
-.plot { position: relative; width: 100%; height: clamp(3.5rem, 11vh, 7rem); }
+.caption { display: flex; flex-wrap: wrap; justify-content: space-between; gap: 0.1rem 1rem; width: 100%; }
+.key { display: flex; align-items: center; gap: 1px; }
+.key b { min-width: 1.5em; padding: 0 0.4em; font-size: 0.75rem; line-height: 1.3; color: var(--night); text-align: center; background: var(--coat); }
+.key b:first-of-type { margin-inline-start: 0.4rem; border-radius: 1em 0 0 1em; }
+.key b:last-of-type { border-radius: 0 1em 1em 0; }
+
+.plot { position: relative; width: 100%; height: clamp(3.5rem, 10vh, 7rem); }
 .top { position: absolute; top: 0.1rem; left: 0.4rem; }
-svg { display: block; width: 100%; height: 100%; background: var(--panel); border-radius: 0.4rem; }
+svg { display: block; width: 100%; height: 100%; background: var(--panel); border-radius: 0.4rem 0.4rem 0 0; }
 polygon { fill: var(--coat); }
 
-/* The status keeps its height whatever it says, so that the floor above it doesn't jump. */
-@media (max-width: 1400px) {
-  p { width: 100%; }
+/* There's a tick for each hour, and a longer one over each label. */
+.hours {
+  display: flex;
+  justify-content: space-between;
+  width: 100%;
+  margin-top: -0.3rem;
+  padding-top: 0.3rem;
+  background:
+    linear-gradient(90deg, #93a4ab 1px, transparent 0) 0 0 / calc((100% - 1px) / 4) 0.35rem repeat-x,
+    linear-gradient(90deg, #54666e 1px, transparent 0) 0 0 / calc((100% - 1px) / 24) 0.2rem repeat-x;
 }
+
+.hours small { display: flex; justify-content: center; width: 0; font-size: 0.7rem; line-height: 1.3; white-space: nowrap; }
+.hours small:first-child { justify-content: start; }
+.hours small:last-child { justify-content: end; }
+
+/* The status keeps its height whatever it says, so that the floor above it doesn't jump. */
+p { width: 100%; }
 
 @media (max-width: 1090px) {
   p { min-height: 2lh; }

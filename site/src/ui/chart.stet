@@ -5,6 +5,7 @@ import ./session
 
 // The top of the chart moves in steps of this many pencils.
 const scale_step = 250
+const hours_per_mark = 6
 
 pub view Chart() {
   live mood = session.report.mood
@@ -17,7 +18,10 @@ pub view Chart() {
       <strong class="mood {@mood.name}">{@mood.title}</strong>
       <span aria-live="off">" {session.report.detail()}"</span>
     </p>
-    <small class="caption">"Pencils waiting over the last {hours_kept} hours"</small>
+    <div class="caption">
+      <small>"Pencils waiting over the last {hours_kept} hours"</small>
+      <Key/>
+    </div>
     <div class="plot">
       <svg
         viewBox="1 0 {most_samples - 1} {@top}"
@@ -32,7 +36,21 @@ pub view Chart() {
       </svg>
       <small class="top">{@top.with_commas()}</small>
     </div>
+    <div class="hours" aria-hidden="true">
+      for ago in reverse 0..=hours_kept / hours_per_mark {
+        <small>if ago == 0 { "now" } else { "{ago * hours_per_mark} h ago" }</small>
+      }
+    </div>
   </footer>
+}
+
+view Key() {
+  <small class="key">
+    "Coats"
+    for coats in 0..=most_coats {
+      " "<b class="coat-{coats}">if coats == 0 { "bare" } else { "{coats}" }</b>
+    }
+  </small>
 }
 
 fn band(history: History, coats: Size, top: Int) -> Text {

@@ -51,6 +51,19 @@ test "the strip under the floor gives the verdict, and charts the heaps" {
   expect tab.texts(css(".mood")) == ["Sloshing"]
 }
 
+test "the chart has a key to its colors, and its hours are marked where they fall" {
+  set_time_limit(2m)
+  tab = open_tab("/")
+  expect tab.texts(css(".key")) == ["Coats bare 1 2 3 4 5 6 7"]
+  for coats in 1..=7 { expect tab.texts(css(".key .coat-{coats}")) == ["{coats}"] }
+  expect tab.texts(css(".hours small")) == ["24 h ago", "18 h ago", "12 h ago", "6 h ago", "now"]
+
+  // The lesson opens after twelve hours, so that's where its heaps begin.
+  (middle, heaps) =
+    (tab.bounding_box(css(".hours :nth-child(3)")), tab.bounding_box(css("polygon.coat-0")))
+  expect (middle.x + middle.width / 2.0 - heaps.x).abs() < 3.0
+}
+
 test "the verdict's sentence says how many have waited, only while it's sloshing" {
   tab = open_tab("/")
   expect tab.texts(css(".chart p")) == [
