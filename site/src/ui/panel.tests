@@ -31,6 +31,18 @@ test "the clock follows the chosen speed" {
   expect tab.texts(css(".clock")) == ["Day 1, 12:00"]
 }
 
+test "a phone shows the clock, beside the speeds" {
+  set_time_limit(2m)
+  tab = open_tab("/")
+  for width in [320, 390, 560] {
+    tab.resize(width, 800)
+    expect tab.texts(css(".clock")) == ["Day 1, 12:00"]
+    (clock, speeds) = (tab.bounding_box(css(".clock")), tab.bounding_box(css("[aria-label=Speed]")))
+    expect 0.0 <= clock.x and clock.x + clock.width <= speeds.x
+    expect not tab.overflows_horizontally(css("html, .clock"))
+  }
+}
+
 test "a browser with no GPU is told so" {
   expect open_tab("/").is_visible("The factory floor needs a browser that has WebGPU.")
 }
