@@ -309,6 +309,21 @@ test "an overloaded booth's flag still shows when it stands against a wall" {
   expect is_on_stage(tab, css(".too-much"))
 }
 
+test "the hint for Draw belts covers no tag, and doesn't move the floor" {
+  set_time_limit(8m)
+  tab = open_lesson("1. Seven coats")
+  for width in [1100, 861, 390] {
+    tab.resize(width, 700)
+    tab.press_in(css("canvas"), "a")
+    skip(tab, 0s)
+    floor = tab.bounding_box(css("canvas"))
+    tab.click("Draw belts")
+    hint = tab.bounding_box(css(".hint"))
+    expect not tab.bounding_boxes(css("canvas, .tag, .flag, .plot")).any(box => box.overlaps(hint))
+    expect hint.y + hint.height <= 700.0 and tab.bounding_box(css("canvas")) == floor
+  }
+}
+
 test "tabbing to a tag that's out of view doesn't take the floor off the page" {
   set_time_limit(8m)
   tab = open_lesson("1. Seven coats")

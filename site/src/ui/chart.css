@@ -14,15 +14,31 @@ p { margin: 0; color: #c3d0d5; }
 .mood.overloaded, .mood.choked { color: var(--alarm); }
 small { color: var(--muted-foreground); }
 
+/* The hint is off the floor, where it can't cover a tag. It takes its room from the plot, so that
+   the floor keeps its size. */
+.figure { display: flex; flex-direction: column; width: 100%; height: calc(clamp(3.5rem, 10vh, 7rem) + 2.7rem); }
+
+.hint {
+  align-self: center;
+  width: fit-content;
+  flex: none;
+  min-height: 0;
+  margin-bottom: 0.2rem;
+  padding: 0.1rem 0.8rem;
+  color: var(--night);
+  background: #faf2c4;
+  border-radius: 1rem;
+}
+
 .caption { display: flex; flex-wrap: wrap; justify-content: space-between; gap: 0.1rem 1rem; width: 100%; }
 .key { display: flex; align-items: center; gap: 1px; }
 .key b { min-width: 1.5em; padding: 0 0.4em; font-size: 0.75rem; line-height: 1.3; color: var(--night); text-align: center; background: var(--coat); }
 .key b:first-of-type { margin-inline-start: 0.4rem; border-radius: 1em 0 0 1em; }
 .key b:last-of-type { border-radius: 0 1em 1em 0; }
 
-.plot { position: relative; width: 100%; height: clamp(3.5rem, 10vh, 7rem); }
+.plot { position: relative; flex: 1; min-height: 0; margin-top: 0.3rem; }
 .top { position: absolute; top: 0.1rem; left: 0.4rem; }
-svg { display: block; width: 100%; height: 100%; background: var(--panel); border-radius: 0.4rem 0.4rem 0 0; }
+svg { position: absolute; width: 100%; height: 100%; background: var(--panel); border-radius: 0.4rem 0.4rem 0 0; }
 polygon { fill: var(--coat); }
 
 /* There's a tick for each hour, and a longer one over each label. */
@@ -30,7 +46,6 @@ polygon { fill: var(--coat); }
   display: flex;
   justify-content: space-between;
   width: 100%;
-  margin-top: -0.3rem;
   padding-top: 0.3rem;
   background:
     linear-gradient(90deg, #93a4ab 1px, transparent 0) 0 0 / calc((100% - 1px) / 4) 0.35rem repeat-x,
@@ -46,6 +61,12 @@ p { width: 100%; }
 
 @media (max-width: 1090px) {
   p { min-height: 2lh; }
+}
+
+/* Here the strip can grow, since the page scrolls. */
+@media (max-width: 860px) {
+  .figure { height: auto; }
+  .plot { flex: none; height: clamp(3.5rem, 10vh, 7rem); }
 }
 
 @media (max-width: 460px) {

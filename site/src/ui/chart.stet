@@ -9,8 +9,6 @@ const hours_per_mark = 6
 
 pub view Chart() {
   live mood = session.report.mood
-  live history = session.report.history
-  live top = max(@history.peak().ceil_div(scale_step), 1) * scale_step
 
   <footer class="chart">
     // A screen reader is told of each new mood, but not of each change to the sentence's figure.
@@ -18,30 +16,44 @@ pub view Chart() {
       <strong class="mood {@mood.name}">{@mood.title}</strong>
       <span aria-live="off">" {session.report.detail()}"</span>
     </p>
-    <div class="caption">
-      <small>"Pencils waiting over the last {hours_kept} hours"</small>
-      <Key/>
-    </div>
-    <div class="plot">
-      <svg
-        viewBox="1 0 {most_samples - 1} {@top}"
-        preserveAspectRatio="none"
-        role="img"
-        aria-label="At most {@history.peak()} pencils have been waiting, in samples five minutes apart"
-      >
-        // Each band is drawn down to the ground, and the deeper yellows cover its foot.
-        for coats in 0..=most_coats {
-          <polygon class="coat-{coats}" points={band(@history, coats, @top)}/>
-        }
-      </svg>
-      <small class="top">{@top.with_commas()}</small>
-    </div>
-    <div class="hours" aria-hidden="true">
-      for ago in reverse 0..=hours_kept / hours_per_mark {
-        <small>if ago == 0 { "now" } else { "{ago * hours_per_mark} h ago" }</small>
+    <div class="figure">
+      if session.hand.tool == :draw_belts {
+        <p class="hint">
+          "Drag from the hopper, through the booths, to the crate. Or click a booth to add a last step."
+        </p>
       }
+      <Heaps/>
     </div>
   </footer>
+}
+
+view Heaps() {
+  live history = session.report.history
+  live top = max(@history.peak().ceil_div(scale_step), 1) * scale_step
+
+  <div class="caption">
+    <small>"Pencils waiting over the last {hours_kept} hours"</small>
+    <Key/>
+  </div>
+  <div class="plot">
+    <svg
+      viewBox="1 0 {most_samples - 1} {@top}"
+      preserveAspectRatio="none"
+      role="img"
+      aria-label="At most {@history.peak()} pencils have been waiting, in samples five minutes apart"
+    >
+      // Each band is drawn down to the ground, and the deeper yellows cover its foot.
+      for coats in 0..=most_coats {
+        <polygon class="coat-{coats}" points={band(@history, coats, @top)}/>
+      }
+    </svg>
+    <small class="top">{@top.with_commas()}</small>
+  </div>
+  <div class="hours" aria-hidden="true">
+    for ago in reverse 0..=hours_kept / hours_per_mark {
+      <small>if ago == 0 { "now" } else { "{ago * hours_per_mark} h ago" }</small>
+    }
+  </div>
 }
 
 view Key() {

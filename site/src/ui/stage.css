@@ -7,16 +7,3 @@ canvas:focus-visible { outline-offset: -2px; }
 .drawing { cursor: crosshair; }
 .reaching { cursor: grab; }
 .holding { cursor: grabbing; }
-
-.hint {
-  position: absolute;
-  inset: 0.2rem 0 auto;
-  z-index: 1;
-  width: fit-content;
-  margin: 0 auto;
-  padding: 0.2rem 0.8rem;
-  color: var(--night);
-  background: #faf2c4;
-  border-radius: 1rem;
-  pointer-events: none;
-}

@@ -59,11 +59,6 @@ pub view Stage() {
       on.wheel.prevent={pointer.turn_wheel(event)}
       on.keydown={pointer.press_key(event)}
     ></canvas>
-    if session.hand.tool == :draw_belts {
-      <p class="hint">
-        "Drag from the hopper, through the booths, to the crate. Or click a booth to add a last step."
-      </p>
-    }
     <Tags camera={pointer.camera}/>
     if @has_gpu == false {
       <p class="no-gpu">"The factory floor needs a browser that has WebGPU."</p>
