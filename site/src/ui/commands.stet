@@ -66,7 +66,8 @@ pub fn press(event: KeyEvent) {
 pub view Help() {
   if @shows_help {
     <dialog.Dialog aria-label="How it works" class="help" on.close={@shows_help = false}>
-      <h2>"How it works"</h2>
+      // The sheet can be taller than the window, and it opens wherever the focus is.
+      <h2 tabindex="-1" autofocus>"How it works"</h2>
       <p>
         "Every pencil follows the same belts, and comes back to the same booths. A booth works on "
         "one pencil at a time, and when it's free it takes the one that it likes best. The others "

@@ -168,6 +168,14 @@ test "the help sheet explains trials, and lists their keys" {
     and tab.has_text(css(".keys"), "Open the notebook")
 }
 
+test "the help sheet opens at its top, though it's taller than the window" {
+  set_time_limit(2m)
+  tab = open_tab("/")
+  tab.resize(1100, 700)
+  tab.press("?")
+  expect tab.bounding_box(css(".help h2")).y > tab.bounding_box(css(".help")).y
+}
+
 test "the page survives being poked at random" {
   set_time_limit(8m)
   tab = open_tab("/")
