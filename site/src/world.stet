@@ -93,6 +93,9 @@ pub fn World.advance(edit self, seconds: F64) {
   claim @is_wet_where_starved() and @stains.remembers(old @stains)
   claim @design == old @design and @factory.swept == old @factory.swept
 
+  // Nothing is done to the factory but to run it, as in a trial.
+  claim @factory == (old @factory).after(@factory.now - old @factory.now)
+
   // A second's count stands for four hours.
   claim every second in @factory.now - 4 * 3600 + 1..=old @factory.now {
     @tally.at(second) == (old @tally).at(second)

@@ -84,7 +84,7 @@ pub fn edited(take design: Design, change: Edit) -> Design fails Refusal {
 }
 
 // The limits as README.md gives them.
-spec fn is_within_limits(plan: Plan) -> Bool {
+pub spec fn is_within_limits(plan: Plan) -> Bool {
   plan.booths.size <= 9
     and plan.steps.size <= 28
     and plan.steps.count(step => plan.booths[step.booth].kind == :paint) <= 7

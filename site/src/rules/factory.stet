@@ -206,6 +206,16 @@ pub fn Factory.tick(edit self) {
   }
 }
 
+// The factory once it has been left alone for this many seconds.
+pub spec fn Factory.after(self, seconds: Int) -> Factory {
+  if seconds <= 0 { self } else { @after(seconds - 1).a_second_on() }
+}
+
+pub fn Factory.a_second_on(take self) -> Factory {
+  @tick()
+  self
+}
+
 spec fn Factory.has_no_slack(self, booth: Size) -> Bool {
   if @is_free(booth) { choice.has_nothing_waiting(@plan, @lanes, booth) }
 }

@@ -51,7 +51,9 @@ view Heaps() {
   </div>
   <div class="hours" aria-hidden="true">
     for ago in reverse 0..=hours_kept / hours_per_mark {
-      <small>if ago == 0 { "now" } else { "{ago * hours_per_mark} h ago" }</small>
+      <small>
+        if ago == 0 { "now" } else { "{ago * hours_per_mark} h ago" }
+      </small>
     }
   </div>
 }
@@ -60,7 +62,10 @@ view Key() {
   <small class="key">
     "Coats"
     for coats in 0..=most_coats {
-      " "<b class="coat-{coats}">if coats == 0 { "bare" } else { "{coats}" }</b>
+      " "
+      <b class="coat-{coats}">
+        if coats == 0 { "bare" } else { "{coats}" }
+      </b>
     }
   </small>
 }
