@@ -313,6 +313,7 @@ fn Factory.offer_work(edit self, booth: Size, offer: ProofOnly<Offer>) {
 
   if not @is_free(booth) { return }
   if choice.choose(@plan, @lanes, booth) is some(pick) {
+    // No other booth has touched these heaps, so the pick is the favorite of those first offered.
     prove choice.is_favorite(@plan, offer.heaps, booth, pick)
     @start_job(booth, pick)
     prove offer.has_moved(self, pick.step, pick.place)
