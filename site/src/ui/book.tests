@@ -85,8 +85,9 @@ test "a removed trial's number isn't used again, even after a reload" {
   try_it(tab)
   tab.click("Undo")
   tab.click("Try for five days")
+  expect tab.count(css(".toast"), showing: "Trial 2") == 1
   remove(tab, 2)
-  expect listed(tab) == ["Trial 1"]
+  expect tab.count(css(".toast")) == 0 and listed(tab) == ["Trial 1"]
   reload_paused(tab)
   try_it(tab)
   expect listed(tab) == ["Trial 3", "Trial 1"]

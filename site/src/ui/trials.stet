@@ -112,6 +112,7 @@ pub fn discard_damaged() {
 
 // The last number may have been lost, so it's saved again before a trial takes its own away.
 fn remove(key: Str) {
+  announce.stop()
   highest = @notebook.last_number()
   @last_number.change((edit last) => last = max(last, highest))
   @saved.remove(key)
