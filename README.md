@@ -23,7 +23,8 @@ It's written in Stet, and needs a browser that has WebGPU.
   Any other, or its own, becomes a stop before it. The focus stays with the visit.
 - **Pour in cedar,** steadily or by the barrow. Tapping the hopper tips one in too.
 - **Try a design for five days,** on an unseen floor, while you go on working. Each trial goes in
-  the notebook, where any two can be compared, and any can be put back on the floor.
+  the notebook, where any two can be compared, and any can be put back on the floor. `F` tries, `O`
+  opens the notebook, and `F8` goes to the button of a notice.
 - Pause, slow down, speed up, zoom in, or mop the floor. `?` lists the keys. `N` selects the next
   machine, Shift and an arrow moves it, and in Draw belts, Enter on a tag adds a last step.
 
@@ -87,20 +88,40 @@ Proofs are of the source, and most tests run as native code, but the browser run
 isn't part of the gate.
 
 ## Trials and the notebook
-- A trial runs the design as it was at the press, on an empty floor, with one barrow of 300 and 120
-  hours of its pour. One runs at a time, and a design with no route is refused.
-- Its figures are read at the end of every second. They're each day's most waiting and number
-  shipped, day 5's mean time from hopper to crate beside the time with no waiting, and the share of
-  day 5 that each booth worked. Times are to the nearest minute, and shares are rounded up.
-- Its verdict is the first that fits: "Overloaded" if a booth is, "Choked" if the floor held over
-  4,850 on day 5, "Sloshing" if 150 or more waited at once that day, or else "Calm".
-- **A trial's figures are just what the floor would do** with its design, from the same start.
+A trial runs the design as it was at the press, on an empty floor, with one barrow of 300 and 120
+hours of its pour. It runs in a worker, one at a time, and takes up to two seconds or so on a
+desktop. These are proved:
+- **A trial's figures are just what the floor would do** with its design, from the same start. It
+  begins with the factory that the floor would have, and both do nothing to theirs but run it. Its
+  figures take in the end of every second: the most waiting in each hour and each day, each day's
+  number shipped, and on day 5 the most on the floor, each booth's seconds of work, and the shipped
+  pencils' time from the hopper to the crate. That the page gives it the design at the press, runs
+  all 120 hours, and saves and shows those figures, is only tested.
+- **Its times are to the nearest minute,** with halves going up, and a booth's share is rounded up.
+  The time with no waiting is the route's belts and steps. There's no mean time just when nothing
+  was shipped on day 5.
+- **Its verdict is the first that fits:** "Overloaded" if a booth is, "Choked" if the floor held
+  over 4,850 on day 5, "Sloshing" if 150 or more waited at once that day, or else "Calm".
+- **The notebook is newest first,** no two of its trials share a number, and each one's design is
+  within the floor's limits. Every saved trial is either listed or counted as left out, whatever has
+  become of the others. That a sound one isn't taken for damaged is only tested.
+- **A design is refused just when** it has no route, or it's new and the notebook has 20. The very
+  design of one of its trials, from the same lesson, is never new, and a trial is never shown for
+  another lesson, pour or preference. Telling other designs apart is only tested.
+- **Any two different trials can be paired** for comparing, and a scale has room for all the trials
+  that it's for.
+
+These are only tested:
 - **Trying, comparing and removing change nothing** on the floor, in its ledger or in Undo, and Undo
-  never changes the notebook.
-- The notebook holds 20 trials, newest first, and outlasts a reload. None leaves unless it's
-  removed, and no number is used twice. A design that it has, from the same lesson, is just shown.
+  never changes the notebook. ui/trials.stet and ui/session.stet don't import each other, and only a
+  var's own file can change it.
+- The notebook outlasts a reload. No trial leaves unless it's removed, and no number is used twice,
+  even when two tabs try at once.
 - "Put on the floor" opens the trial's lesson afresh with its design, and one Undo goes back.
 - A saved trial that can't be read, or that breaks the floor's limits, is left out with a notice.
+
+The saved figures aren't worked out again. So damage that leaves a sound trial, such as one changed
+digit, isn't noticed, and a change to how the factory or its belts run would put them out of date.
 
 ## Where the brief was silent
 - A booth is starved when, for some minutes, it has had under about a third of the work that its
@@ -131,10 +152,22 @@ isn't part of the gate.
   of those opens afresh, with its lesson's head start. A slider's moves are undone together, but
   only within one opening of a lesson.
 - Undo doesn't bring back the pencils that a change swept up.
-- A reload opens the first lesson. To keep a design, try it.
+- A reload opens the first lesson, and ends a trial that's running. To keep a design, try it.
+- A trial that ends gives its verdict in a notice, and doesn't open the notebook over the student's
+  work. Trying while one runs does nothing.
+- Two designs are the same if they look the same. So a booth's own order counts only while that's
+  its preference, and a machine that has been moved makes a new design.
+- A pencil's time begins as it leaves the hopper, so it leaves out any wait in there.
+- A trial's chart has the most that waited in each hour. The list's charts all share a scale, and a
+  comparison has one for just its two, which begin as the newest two.
+- Removing a trial asks first. A damaged one takes none of the 20 places, and stays saved, with its
+  notice at each reload, until it's discarded in the notebook.
+- "6. Empty floor" has no head start, and so no barrow. To see what its trial did, put it on the
+  floor while paused, and tip one in.
 
 ## The code
-It's all in site/src. Start with rules/factory.stet, and then world.stet.
+It's all in site/src. Start with rules/factory.stet, and then world.stet. Trials are in trial.stet
+and notebook.stet. They're saved in the browser, so saved/ records their types and a design's.
 
 | | |
 |-|-|
@@ -143,8 +176,9 @@ It's all in site/src. Start with rules/factory.stet, and then world.stet.
 | draw/ | The shaders. There are no images, since each shape is cut out of a quad |
 | ui/ | The page's state and its views |
 
-The page uses Stet's look, icons, menus, dialog, toasts, tooltips, shortcuts, sortable, gestures and
-undo. It leaves extra/zoomable, which enlarges markup, for extra/gestures, so that the floor is
-redrawn sharply at each zoom. It leaves extra/data_table because the ledger is five fixed figures,
-and a booth's visits are put in order by dragging. It leaves extra/panes because the panel has one
-useful width, and goes under the floor on a phone.
+The page uses Stet's look, icons, menus, dialog, tabs, toasts, tooltips, shortcuts, sortable,
+gestures and undo, and extra/data_table for a trial's days. It leaves that elsewhere, because the
+ledger is five fixed figures, a booth's visits are put in order by dragging, and each trial is a
+page with a chart, which is the same when two are compared. It leaves extra/zoomable, which enlarges
+markup, for extra/gestures, so that the floor is redrawn sharply at each zoom. It leaves extra/panes
+because the panel has one useful width, and goes under the floor on a phone.

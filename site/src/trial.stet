@@ -47,7 +47,8 @@ pub fn Trial.is_of(self, lesson: Lesson, design: Design) -> Bool {
 
 // ## Running one
 
-// A trial that's under way. It has a factory of its own, which nothing else can reach.
+// A trial that's under way. It has a factory of its own, which nothing else can reach. `start` is
+// that factory as it began, and the claims go by what it would be at each second.
 pub type Run { start: ProofOnly<Factory>, factory: Factory, pub readonly figures: Figures }
   claim @factory == @at(@factory.now) and @figures.worked.size == @factory.plan.booths.size
   claim @factory.now <= 120 * 3600
@@ -98,6 +99,7 @@ pub fn Run.new(design: Design) -> Run {
   Run { start: proof_only(factory), factory, figures }
 }
 
+// How the floor itself would begin. Only the claim above uses this.
 fn floor_with_barrow(design: Design) -> Factory {
   var world = World(design)
   world.tip_barrow()
