@@ -16,7 +16,7 @@ small { color: var(--muted-foreground); }
 
 /* The hint is off the floor, where it can't cover a tag. It takes its room from the plot, so that
    the floor keeps its size. */
-.figure { display: flex; flex-direction: column; width: 100%; height: calc(clamp(3.5rem, 10vh, 7rem) + 2.7rem); }
+.figure { display: flex; flex-direction: column; width: 100%; height: calc(clamp(4.5rem, 11vh, 7rem) + 1.96rem); }
 
 .hint {
   align-self: center;
@@ -36,7 +36,7 @@ small { color: var(--muted-foreground); }
 .key b:first-of-type { margin-inline-start: 0.4rem; border-radius: 1em 0 0 1em; }
 .key b:last-of-type { border-radius: 0 1em 1em 0; }
 
-.plot { position: relative; flex: 1; min-height: 0; margin-top: 0.3rem; }
+.plot { position: relative; flex: 1; min-height: 0; margin-top: 0.3rem; overflow: hidden; }
 .top { position: absolute; top: 0.1rem; left: 0.4rem; }
 svg { position: absolute; width: 100%; height: 100%; background: var(--panel); border-radius: 0.4rem 0.4rem 0 0; }
 polygon { fill: var(--coat); }
@@ -66,7 +66,7 @@ p { width: 100%; }
 /* Here the strip can grow, since the page scrolls. */
 @media (max-width: 860px) {
   .figure { height: auto; }
-  .plot { flex: none; height: clamp(3.5rem, 10vh, 7rem); }
+  .plot { flex: none; height: clamp(3.5rem, 11vh, 7rem); }
 }
 
 @media (max-width: 460px) {
