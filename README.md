@@ -15,7 +15,7 @@ It's written in Stet, and needs a browser that has WebGPU.
 - **Choose a lesson.** Four choke with time to spare, and preferences alone can calm them. One is
   simply overloaded, and one is an empty floor.
 - **Click a booth** to give it one of eight preferences, drag its visits into an order of your own,
-  or change how long each takes.
+  change how long each takes, or have it cleaned for up to 30 minutes an hour.
 - **Draw belts** from the hopper through the booths to the crate, or drag a belt onto a booth. Add,
   move, turn and remove booths, and the belts find their own way. Undo brings a design back.
 - **Lead a belt by the keys.** A visit's name opens a list of the booths, and choosing one is the
@@ -87,6 +87,14 @@ Proofs are of the source, and most tests run as native code, but the browser run
 `x is some(:case)`. `stet test --js` runs those tests as JavaScript. It takes some minutes, and
 isn't part of the gate.
 
+## Cleaning
+- As each hour strikes, from Day 1, 01:00 on, a booth finishes any pencil in hand. It's then cleaned
+  for the minutes that it was set to as the hour struck, and may take a pencil at the second that
+  they're up. Its belts run on, and a booth with nothing to do is cleaned too.
+- A booth never works on a pencil while it's being cleaned.
+- No change cuts a cleaning short, and changing the minutes sweeps nothing up.
+- With no cleaning, everything runs just as it did.
+
 ## Trials and the notebook
 A trial runs the design as it was at the press, on an empty floor, with one barrow of 300 and 120
 hours of its pour. It runs in a worker, one at a time, and takes up to two seconds or so on a
@@ -124,6 +132,15 @@ The saved figures aren't worked out again. So damage that leaves a sound trial, 
 digit, isn't noticed, and a change to how the factory or its belts run would put them out of date.
 
 ## Where the brief was silent
+- **Cleaning is time that a booth doesn't have for work.** The ticket for cleaning doesn't mention
+  loads, but the brief marks any booth that's asked for more work than it has time for. So a load is
+  a share of what cleaning leaves of the hour: 40 minutes of work is 67% with no cleaning, 80% with
+  10 minutes, and too much with 21. It follows the slider at once, as do the stripes and the strip.
+  A trial's "Worked" is still a share of the whole day, and leaves out cleaning.
+- A booth isn't starved while it's being cleaned, and stains no floor. Those minutes count neither
+  toward starving nor against it.
+- If the pencil that a booth is finishing is swept up, its cleaning begins at once. A booth that's
+  removed takes its cleaning with it, so if Undo brings it back, it's next cleaned on the hour.
 - A booth is starved when, for some minutes, it has had under about a third of the work that its
   load calls for, while some pencil on the floor still needs it. Adding or removing another booth
   doesn't end that. At a pour of 1 to 29 an hour it takes as long as two pencils do to come, or less
