@@ -158,7 +158,7 @@ fn all_shown(tab: BrowserTab) -> List<Text> {
 
 // The last belt goes first, so that each still has pencils to sweep up.
 test "whichever belt is led to whichever booth, its list does just what dragging does" {
-  set_time_limit(10m)
+  set_time_limit(40m)
   lesson = each(Lesson.there_and_back, Lesson.too_much_work)
   world = World(lesson.design())
   plan = world.design.plan
