@@ -15,13 +15,15 @@ pub data Job { step: Size = 0, ends_at: Time }
 // There's a lane for each step, and a last one that leads to the crate. `travel` is how many
 // seconds each lane's belt takes. `tipped` is the cedar that's in the hopper, on top of the steady
 // pour, and `trickle` is how much of that pour's next pencil has come, in 3600ths. `journeys` adds
-// up the seconds that each shipped pencil took, from the hopper to the crate.
+// up the seconds that each shipped pencil took, from the hopper to the crate. `to_clean` has the
+// seconds of this hour's cleaning that each booth has yet to have.
 pub type Factory {
   pub readonly plan: Plan,
   pub readonly recipe: List<Treatment>,
   pub readonly lanes: List<Lane>,
   pub readonly travel: List<Travel>,
   pub readonly jobs: List<Job>,
+  pub readonly to_clean: List<Size>,
   pub readonly now: Time = 0,
   pub readonly poured: Size = 0,
   pub readonly shipped: Size = 0,
@@ -31,7 +33,7 @@ pub type Factory {
   trickle: Size = 0,
 }
   claim @lanes.size == @plan.steps.size + 1 and @travel.size == @lanes.size
-  claim @jobs.size == @plan.booths.size
+  claim @jobs.size == @plan.booths.size and @to_clean.size == @jobs.size
   // A booth is only busy while it has a pencil in hand.
   claim every job in @jobs { job.ends_at <= @now or has_pencil(@lanes, job) }
   // The count of pencils always balances.
@@ -56,7 +58,8 @@ pub fn Factory.new(plan: Plan, travel: [Travel]) -> Factory {
 
   recipe = plan.recipe()
   lanes = List.filled_by(travel.size, step => Lane(recipe[..step]))
-  Factory { plan, recipe, lanes, travel, jobs: List.filled(plan.booths.size, Job { ends_at: 0 }) }
+  jobs = List.filled(plan.booths.size, Job { ends_at: 0 })
+  Factory { plan, recipe, lanes, travel, jobs, to_clean: List.filled(plan.booths.size, 0) }
 }
 
 spec fn pencils_in(lanes: [Lane]) -> Int { lanes.sum(lane => lane.riding.size + lane.waiting.size) }
@@ -74,7 +77,12 @@ pub fn Factory.on_floor(self) -> Int {
 
 pub fn Factory.waiting(self) -> Int { @lanes.sum(lane => lane.waiting.size) }
 
+// Whether it has no pencil in hand. It may be being cleaned.
 pub fn Factory.is_free(self, booth: Size) -> Bool { @jobs[booth].ends_at <= @now }
+
+pub fn Factory.is_being_cleaned(self, booth: Size) -> Bool {
+  @to_clean[booth] > 0 and @is_free(booth)
+}
 
 // Whether any pencil on the floor has yet to visit a booth.
 pub fn Factory.is_needed(self, booth: Size) -> Bool {
@@ -117,7 +125,8 @@ pub fn Factory.replan(edit self, plan: Plan, travel: [Travel], formerly: [Size?]
   for step in kept..travel.size { lanes.push(Lane(recipe[..step])) }
 
   jobs = formerly.map(former => @job_left_to(former, kept))
-  self = Factory { ..self, plan, recipe, lanes, travel, jobs, swept }
+  to_clean = formerly.map(former => if former is some(booth) { @to_clean[booth] } else { 0 })
+  self = Factory { ..self, plan, recipe, lanes, travel, jobs, to_clean, swept }
 }
 
 // How many steps two recipes have in common before they first differ.
@@ -179,7 +188,7 @@ pub fn Factory.tick(edit self) {
   claim @has_poured_since(old self)
   claim @lanes[0].riding == second.offer_at(old self, @now).belts[0] + @cedar_since(old self)
 
-  @now += 1
+  @advance_clock()
   spec offer = second.offer_at(old self, @now)
   @pour()
   @run_belts()
@@ -244,6 +253,16 @@ spec fn Factory.cedar_since(self, before: Factory) -> [Pencil] {
   [Pencil { serial: before.poured, history: [], poured_at: @now, coated_at: 0, since: @now }]
 }
 
+// A second of cleaning only counts once the booth has put down its pencil.
+fn Factory.advance_clock(edit self) {
+  for booth in 0..@to_clean.size {
+    if @is_being_cleaned(booth) { @to_clean[booth] -= 1 }
+  }
+
+  @now += 1
+  if @now % seconds_per_hour == 0 { @to_clean = @plan.booths.map(booth => booth.cleaning * 60) }
+}
+
 fn Factory.pour(edit self) {
   claim @has_poured_since(old self)
   claim @lanes[0].riding == old @lanes[0].riding + @cedar_since(old self)
@@ -282,7 +301,7 @@ fn Factory.run_belts(edit self) {
   @shipped += @lanes[@plan.steps.size].clear_heap()
 }
 
-// A free booth takes the waiting pencil that its preference ranks highest.
+// A free booth takes the waiting pencil that its preference ranks highest, once it's clean.
 fn Factory.offer_work(edit self, booth: Size, offer: ProofOnly<Offer>) {
   proved require booth < @jobs.size
   proved require offer.heaps.size == @lanes.size
@@ -311,7 +330,7 @@ fn Factory.offer_work(edit self, booth: Size, offer: ProofOnly<Offer>) {
   claim @has_no_slack(booth)
   claim if not old @is_free(booth) { identical(self, old self) }
 
-  if not @is_free(booth) { return }
+  if not @is_free(booth) or @is_being_cleaned(booth) { return }
   if choice.choose(@plan, @lanes, booth) is some(pick) {
     // No other booth has touched these heaps, so the pick is the favorite of those first offered.
     prove choice.is_favorite(@plan, offer.heaps, booth, pick)

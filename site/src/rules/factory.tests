@@ -1,4 +1,4 @@
-import ./plan { Booth, Kind, PourRate, Step, Work }
+import ./plan { Booth, Cleaning, Kind, PourRate, Step, Work }
 import ./preference { Preference }
 
 // Lu and Kumar's line, which goes to a paint booth, twice to a dryer, and back. At 100 pencils an
@@ -164,6 +164,64 @@ test "a pencil isn't held up by one that another booth is still working on" {
     and factory.lanes[1].riding.map(it => (it.serial, it.since)) == [(0, 51)]
 }
 
+// ## Cleaning
+
+// One paint booth, which takes 40 seconds a pencil. It takes its first at this second, and 60 more
+// are close behind.
+fn painting_from(second: Int, cleaning: Cleaning) -> Factory {
+  booths: List<Booth> = [Booth { kind: :paint, cleaning }]
+  var factory = open(Plan { booths, steps: [Step { booth: 0, work: 40 }], pour_rate: 0 })
+  run(edit factory, second - 11)
+  factory.tip(61)
+  run(edit factory, 11)
+  factory
+}
+
+// The next second at which the first booth takes a pencil.
+fn next_taken(edit factory: Factory) -> Int {
+  job = copy factory.jobs[0]
+  while factory.jobs[0] == job { factory.tick() }
+  factory.now
+}
+
+test "a booth finishes its pencil, is cleaned for its full minutes, and then takes the next" {
+  (taken, cleaned_from) = each((3560, 3600), (3561, 3601), (3599, 3639))
+  minutes: Cleaning = each(1, 30)
+  var factory = painting_from(taken, minutes)
+  while not factory.is_being_cleaned(0) { factory.tick() }
+  expect factory.now == cleaned_from
+  expect next_taken(edit factory) == cleaned_from + minutes * 60 and not factory.is_being_cleaned(0)
+}
+
+test "a pencil that comes as the hour strikes waits for the cleaning" {
+  var factory = painting_from(3600, 5)
+  expect factory.is_being_cleaned(0) and next_taken(edit factory) == 3900
+}
+
+test "there's no cleaning as the factory opens" {
+  var factory = painting_from(11, 30)
+  expect next_taken(edit factory) == 51
+}
+
+test "a cleaning that's waiting for a pencil goes by the setting as its hour struck" {
+  (at_strike, later, next) = each((5, 0, 3939), (5, 30, 3939), (0, 5, 3639))
+  var factory = painting_from(3599, at_strike), plan = copy factory.plan
+  run(edit factory, 1)
+  plan.booths[0].cleaning = later
+  factory.replan(plan, [10, 10], [0])
+  expect next_taken(edit factory) == next and factory.swept == 0
+}
+
+test "a cleaning begins at once if the pencil in hand is swept up, and still has its full minutes" {
+  var factory = painting_from(3599, 5)
+  run(edit factory, 6)
+  plan = copy factory.plan
+  factory.replan(Plan { ..plan, steps: [] }, [10], [0])
+  expect factory.swept == 1 and factory.is_being_cleaned(0)
+  factory.replan(plan, [10, 10], [0])
+  expect next_taken(edit factory) == 3905
+}
+
 // ## The longest routes
 
 // Seven laps of a sander, a paint booth, a dryer and a second sander, which is the most steps that
@@ -235,6 +293,10 @@ fn Model.tick(edit self, barrow: Int) {
   @shipped += @heap_size(last)
   @tokens.retain(it => it.step < last or it.due > now)
   for booth in 0..@free_at.size {
+    if now % 3600 == 0 {
+      @free_at[booth] = max(@free_at[booth], now) + 60 * @plan.booths[booth].cleaning
+    }
+
     if @free_at[booth] > now { continue }
     waiting = @tokens.filter(it => it.due <= now and @plan.steps[it.step].booth == booth)
     taken = waiting.min_by(it => (@reluctance(it), it.step, it.due)) else continue
@@ -268,9 +330,22 @@ test "the factory agrees with a plain model, second by second" (
     pour_rate: 0,
   }
 
+  expect_as_modeled(plan, route, idle_for: 0)
+}
+
+// The pencils are poured in the last minutes before the hour, so it strikes while they're about.
+test "so does a factory whose booths are cleaned" (booths: [Booth; 4], legs: [Leg; 12], lead: u8) {
+  set_time_limit(2m)
+  steps = legs.map(leg => Step { booth: leg.booth % 4, work: leg.work, turn: leg.turn })
+  expect_as_modeled(Plan { booths, steps, pour_rate: 0 }, legs, idle_for: 3600 - Int(lead))
+}
+
+fn expect_as_modeled(plan: Plan, route: [Leg], idle_for: Int) {
   var travel: List<Travel> = [3]
   for leg in route { travel.push(1 + Int(leg.travel % 9)) }
   var factory = Factory(plan, travel), model = Model { plan, travel, free_at: [0, 0, 0, 0] }
+  run(edit factory, idle_for)
+  for _ in 0..idle_for { model.tick(barrow: 0) }
   factory.tip(8)
   while model.shipped < 8 {
     factory.tick()

@@ -6,12 +6,16 @@ pub const seconds_per_hour = 3600
 pub const most_coats = 7
 pub const most_work = 40
 pub const most_pour_rate = 160
+pub const most_cleaning = 30
 
 // The seconds that a booth spends on one pencil.
 pub type Work = Int where 1 <= it <= most_work
 
 // Pencils an hour.
 pub type PourRate = Int where 0 <= it <= most_pour_rate
+
+// Minutes an hour.
+pub type Cleaning = Int where 0 <= it <= most_cleaning
 
 pub table Kind | title: Str {
   paint        | "Paint booth"
@@ -22,7 +26,7 @@ pub table Kind | title: Str {
 // Coats are numbered from 1.
 pub type Treatment = coat(Int) | drying | sanding
 
-pub data Booth { kind: Kind, preference: Preference = :nearest_finished }
+pub data Booth { kind: Kind, preference: Preference = :nearest_finished, cleaning: Cleaning = 0 }
 
 // One visit to a booth. `turn` is its place in that booth's own order.
 pub data Step { booth: Size, work: Work, turn: Size = 0 }
