@@ -35,6 +35,7 @@ test "any change that shows makes it another design" {
   change = each(
     Edit.pour(99),
     Edit.prefer(0, :barest),
+    Edit.set_cleaning(1, 1),
     Edit.set_work(3, 21),
     Edit.nudge(:booth(1), :east),
     Edit.nudge(:hopper, :north),

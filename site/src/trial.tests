@@ -93,6 +93,21 @@ test "the floor ships just what its trial did, by the first second of the sixth 
   expect world.factory.shipped == 12_205
 }
 
+test "cleaning one booth makes a calm floor slosh, and cleaning both calms it again" {
+  set_time_limit(2m)
+  changes: List<Edit> = [:prefer(1, :nearest_finished), :set_cleaning(0, 10)]
+  one = tried(:there_and_back, changes: changes)
+  expect one.verdict() == :sloshing and one.waiting() == [304, 170, 168, 168, 168]
+  expect one.figures.shipped == [2482, 2410, 2429, 2361, 2405] and one.minutes() == (some(127), 56)
+
+  both = tried(:there_and_back, changes: changes + [Edit.set_cleaning(1, 10)])
+  expect both.verdict() == :calm and both.waiting() == [345, 104, 98, 98, 98]
+  expect both.figures.shipped == [2586, 2400, 2400, 2400, 2400] and both.minutes() == (some(77), 56)
+
+  // Cleaning isn't work.
+  expect both.worked() == [67, 67]
+}
+
 // A trial that was never run, for the tests that don't go by a real one's figures.
 pub fn made_up(number: Size, lesson: Lesson, design: Design) -> Trial {
   figures = Figures {
@@ -197,6 +212,7 @@ test "every figure is what an onlooker counts on the floor" {
     design_after(:fair_shares, [:pour(97), :nudge(:booth(1), :south), :add_booth(:dryer)]),
     design_after(:there_and_back, [:pour(0), :prefer(0, :biggest_heap)]),
     design_after(:empty_floor, [:add_step(1), :pour(1)]),
+    design_after(:too_much_work, [:set_cleaning(1, 30), :set_cleaning(3, 1)]),
     longest_design(work: 40),
   )
 

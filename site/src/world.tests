@@ -2,7 +2,7 @@ import extra/undo
 import ./floor/edits { Edit, edited }
 import ./floor/grid { Cell, place }
 import ./report { Report }
-import ./rules/plan { Booth, Kind, Plan, Step, Work }
+import ./rules/plan { Booth, Cleaning, Kind, Plan, Step, Work }
 import ./rules/preference { Preference }
 
 fn World.edit_design(edit self, change: Edit) {
@@ -28,6 +28,7 @@ type Whim =
   | skip(u8)
   | prefer(u8, Preference)
   | retime(u8, Work)
+  | clean(u8, Cleaning)
 
 fn Whim.edit_to(self, design: Design) -> Edit? {
   (machines, booths, steps) = (design.machines(), design.places.size, design.plan.steps.size)
@@ -40,6 +41,7 @@ fn Whim.edit_to(self, design: Design) -> Edit? {
     :skip(k) if steps > 0 => :remove_step(k % steps)
     :prefer(k, preference) if booths > 0 => :prefer(k % booths, preference)
     :retime(k, work) if steps > 0 => :set_work(k % steps, work)
+    :clean(k, minutes) if booths > 0 => :set_cleaning(k % booths, minutes)
     else => none
   }
 }
@@ -216,6 +218,130 @@ test "a booth that's starved is still starved when another is added or removed" 
   world.edit_design(:remove_booth(0))
   expect world.starved_booths() == [0]
 }
+
+// ## Cleaning
+
+fn at(hour: Int, minute: Int, second: Int = 0) -> Int { hour * 3600 + minute * 60 + second }
+
+fn World.run_to(edit self, second: Int) { @advance(F64(second - @factory.now)) }
+
+// Runs on through a booth's next cleaning, and returns when that began and when it ended.
+fn World.next_cleaning(edit self, booth: Size) -> (Int, Int) {
+  while not @factory.is_being_cleaned(booth) { @advance(1.0) }
+  began = @factory.now
+  while @factory.is_being_cleaned(booth) { @advance(1.0) }
+  (began, @factory.now)
+}
+
+fn World.has_just_taken(self, booth: Size) -> Bool {
+  job = @factory.jobs[booth]
+  job.ends_at == @factory.now + @design.plan.steps[job.step].work
+}
+
+fn cleaned_painter() -> World {
+  var world = World.of(:there_and_back)
+  world.edit_design(:set_cleaning(0, 10))
+  world
+}
+
+test "a new setting changes nothing until the next hour" {
+  var world = cleaned_painter(), untouched = World.of(:there_and_back)
+  expect world.ledger() == [72, 745, 83, 0, 900] and not world.factory.is_being_cleaned(0)
+  world.run_to(at(6, 59))
+  untouched.run_to(at(6, 59))
+  expect world.ledger() == [48, 706, 244, 0, 998] and world.factory.lanes == untouched.factory.lanes
+}
+
+test "a booth is cleaned once its pencil is done, while its belts run on" {
+  var world = cleaned_painter(), untouched = World.of(:there_and_back)
+  world.run_to(at(7, 0))
+  expect world.factory.jobs[0].ends_at == at(7, 0, second: 11)
+  var onward = copy world
+  expect onward.next_cleaning(0) == (at(7, 0, second: 11), at(7, 10, second: 11))
+  expect onward.has_just_taken(0)
+
+  world.run_to(at(7, 10))
+  untouched.run_to(at(7, 10))
+  expect world.factory.is_being_cleaned(0) and not world.factory.is_being_cleaned(1)
+  expect world.ledger() == [21, 721, 274, 0, 1016] and untouched.ledger() == [48, 694, 274, 0, 1016]
+}
+
+// The setting is changed halfway through a cleaning, which still ends when it would have.
+fn reset_to(minutes: Cleaning) -> World {
+  var world = cleaned_painter()
+  world.run_to(at(7, 5))
+  world.edit_design(:set_cleaning(0, minutes))
+  expect world.next_cleaning(0) == (at(7, 5), at(7, 10, second: 11)) and world.has_just_taken(0)
+  world
+}
+
+test "a booth that's set to 0 finishes its cleaning, and has no more" {
+  var world = reset_to(0)
+  while world.factory.now < at(9, 0) {
+    world.advance(1.0)
+    expect not world.factory.is_being_cleaned(0)
+  }
+}
+
+test "a longer cleaning only counts from the next hour" {
+  var world = reset_to(15)
+  expect world.next_cleaning(0) == (at(8, 0, second: 3), at(8, 15, second: 3))
+  world.run_to(at(12, 0))
+  expect world.ledger() == [123, 562, 815, 0, 1500]
+}
+
+test "a lesson's head start is run with its design's cleaning" {
+  design = edited(Lesson.there_and_back.design(), :prefer(1, :nearest_finished))
+  var world = World.opening(:there_and_back, edited(design, :set_cleaning(0, 10)))
+  expect world.ledger() == [101, 190, 609, 0, 900] and world.factory.jobs[0].ends_at == at(6, 0)
+  expect world.next_cleaning(0) == (at(6, 0), at(6, 10))
+}
+
+test "a booth that no belt visits is cleaned too, and that changes nothing for any pencil" {
+  var world = World.of(:too_much_work), untouched = copy world
+  world.edit_design(:set_cleaning(3, 30))
+  expect world.next_cleaning(3) == (at(5, 0), at(5, 30))
+  world.run_to(at(6, 0))
+  untouched.run_to(at(6, 0))
+  expect world.ledger() == [125, 379, 396, 0, 900]
+    and world.factory.lanes == untouched.factory.lanes
+}
+
+test "a cleaning stays with its booth, and ends on time, whatever else is changed" (
+  whims: [Whim; 4],
+) {
+  set_time_limit(2m)
+  var world = World(workshop([:sander, :paint, :dryer], [(1, 17), (2, 29)])), booth = 2
+  world.edit_design(:set_cleaning(booth, 30))
+  world.run_to(at(1, 0))
+  world.tip_barrow()
+  for whim in whims {
+    if whim.edit_to(world.design) is some(:remove_booth(removed)) {
+      if removed == booth { continue }
+      if removed < booth { booth -= 1 }
+    }
+
+    world.edit_design(whim.edit_to(world.design) else continue)
+    world.advance(400.0)
+    for other in 0..world.design.places.size {
+      expect world.factory.is_being_cleaned(other) == (other == booth)
+    }
+  }
+
+  expect world.next_cleaning(booth).1 == at(1, 30)
+}
+
+test "a booth that's brought back is new, so it's next cleaned on the hour" {
+  var world = World(workshop([:sander, :paint], []))
+  world.edit_design(:set_cleaning(0, 30))
+  design = copy world.design
+  world.run_to(at(1, 5))
+  world.edit_design(:remove_booth(0))
+  world.redesign(design)
+  expect world.next_cleaning(0) == (at(2, 0), at(2, 30))
+}
+
+// ## An onlooker
 
 // A design, with a name for each booth that it keeps however the booths are numbered.
 data Version { design: Design, names: List<Int> }

@@ -1,5 +1,5 @@
 // The changes that a student can make to a design. One that can't be built is refused.
-import ../rules/plan { Booth, Kind, Plan, PourRate, Step, Work, coats_in, most_coats }
+import ../rules/plan { Booth, Cleaning, Kind, Plan, PourRate, Step, Work, coats_in, most_coats }
 import ../rules/preference { Preference }
 import ./design { Design, Footprint, Machine }
 import ./grid { Area, Cell, Heading, Place, columns, rows }
@@ -14,6 +14,7 @@ const usual_work: Work = 4
 pub type Edit =
   | pour(PourRate)
   | prefer(booth: Size, preference: Preference)
+  | set_cleaning(booth: Size, minutes: Cleaning)
   | order_visits(booth: Size, steps: List<Size>)
   | set_work(step: Size, work: Work)
   | move(machine: Machine, to: Cell)
@@ -32,6 +33,7 @@ pub fn Edit.continues(self, last: Edit?) -> Bool {
   match (self, last else return false) {
     (:pour(_), :pour(_)) => true
     (:set_work(step, _), :set_work(last_step, _)) => step == last_step
+    (:set_cleaning(booth, _), :set_cleaning(last_booth, _)) => booth == last_booth
     (:nudge(machine, _), :nudge(last_machine, _)) => machine == last_machine
     else => false
   }
@@ -57,6 +59,12 @@ pub fn edited(take design: Design, change: Edit) -> Design fails Refusal {
     }
   }
 
+  claim if succeeds and change is :set_cleaning(chosen, cleaning) {
+    result.plan.steps == was.steps and every k, booth in was.booths {
+      result.plan.booths[k] == if k == chosen { Booth { ..booth, cleaning } } else { booth }
+    }
+  }
+
   claim if succeeds and change is :set_work(chosen, work) {
     result.plan.booths == was.booths and every k, step in was.steps {
       result.plan.steps[k] == if k == chosen { Step { ..step, work } } else { step }
@@ -66,6 +74,7 @@ pub fn edited(take design: Design, change: Edit) -> Design fails Refusal {
   match change {
     :pour(rate) => design.plan.pour_rate = rate
     :prefer(booth, preference) => design.plan.booths[booth].preference = preference
+    :set_cleaning(booth, minutes) => design.plan.booths[booth].cleaning = minutes
     :order_visits(booth, steps) => order_visits(edit design, booth, steps)
     :set_work(step, work) => design.plan.steps[step].work = work
     :move(machine, to) => put(edit design, machine, Place { ..design.place_of(machine), cell: to })

@@ -124,6 +124,8 @@ test "only moves of the same slider are undone together" {
   expect Edit.set_work(2, 9).continues(:set_work(2, 8)) and Edit.pour(9).continues(:pour(8))
   expect not Edit.set_work(2, 9)
     .continues(each<Edit?>(:set_work(1, 8), :set_work(3, 8), :pour(8), none))
+  expect Edit.set_cleaning(1, 4).continues(:set_cleaning(1, 2))
+  expect not Edit.set_cleaning(1, 4).continues(each<Edit>(:set_cleaning(0, 2), :set_work(1, 2)))
   expect not Edit.add_step(0).continues(:add_step(0))
 }
 
