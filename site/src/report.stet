@@ -41,11 +41,11 @@ pub fn Report.new(world: World) -> Report {
 
   // The verdict is "Overloaded" just when some booth is.
   claim (result.mood == :overloaded) == any booth in 0..world.factory.plan.booths.size {
-    world.factory.plan.work_in_an_hour(booth) > 3600
+    world.factory.plan.work_and_cleaning(booth) > 3600
   }
 
   claim result.all_have_time_to_spare == every booth in 0..world.factory.plan.booths.size {
-    world.factory.plan.work_in_an_hour(booth) < 3600
+    world.factory.plan.work_and_cleaning(booth) < 3600
   }
 
   // The peak is the most that are waiting now, or were at the end of any second of four hours.

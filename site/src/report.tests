@@ -81,6 +81,20 @@ test "a floor that chokes with a booth at exactly 100% isn't said to have time t
   expect Report(world).clock == "Day 9, 14:00"
 }
 
+// The paint booth has 40 minutes of work an hour.
+test "a booth that's cleaned too long for its work is overloaded, and truly can't keep up" {
+  set_time_limit(2m)
+  (minutes, ending) = each((19, spare_time), (20, no_time), (21, "than it has time for."))
+  design = edited(Lesson.there_and_back.design(), :prefer(1, :nearest_finished))
+  var world = World.opening(:there_and_back, edited(design, :set_cleaning(0, minutes)))
+  expect verdict(world).ends_with(ending)
+
+  world.advance(10.0 * 3600.0)
+  before = world.factory.on_floor()
+  world.advance(40.0 * 3600.0)
+  expect (world.factory.on_floor() > before + 50) == (Report(world).mood == :overloaded)
+}
+
 // Each booth in turn has two visits, whose seconds just fill an hour or just don't, at every pour
 // that allows it. The other booth's visits take a second.
 test "the strip says that every booth has time to spare just when each does" {

@@ -174,7 +174,7 @@ pub fn Figures.worked_percent(self, booth: Size) -> Int {
 
 pub fn Trial.verdict(self) -> Mood {
   spec is_overloaded = any booth in 0..@design.plan.booths.size {
-    @design.plan.work_in_an_hour(booth) > 3600
+    @design.plan.work_and_cleaning(booth) > 3600
   }
 
   claim result

@@ -150,6 +150,12 @@ test "the verdict is the first that fits, and goes by the last day alone" {
   expect verdict_with(96, 0, 0, pour_rate: 113) == :overloaded
 }
 
+test "a trial is overloaded if a booth's cleaning leaves too little time for its work" {
+  (minutes, verdict) = each((20, Mood.calm), (21, Mood.overloaded))
+  design = design_after(:there_and_back, [:set_cleaning(1, minutes)])
+  expect made_up(1, :there_and_back, design).verdict() == verdict
+}
+
 // ## An onlooker with a stopwatch, who watches the floor itself
 
 data Notes {

@@ -71,10 +71,10 @@ pub fn slots(world: World) -> List<Slot> {
 }
 
 fn housings(world: World) -> List<Housing> {
-  // Each booth is striped just when it's asked for more than an hour's work in an hour.
+  // Each booth is striped just when it's asked for more than an hour's work and cleaning an hour.
   claim result.size == world.factory.plan.booths.size
   claim every booth, housing in result {
-    housing.is_overloaded == (world.factory.plan.work_in_an_hour(booth) > 3600)
+    housing.is_overloaded == (world.factory.plan.work_and_cleaning(booth) > 3600)
   }
 
   plan = world.design.plan

@@ -1,10 +1,13 @@
-import ../floor/edits { edited }
+import ../floor/edits { Edit, edited }
 import ../lessons { Lesson }
 
 test "only the booth that's overloaded is striped, whichever it is" {
   design = Lesson.big_jobs_first.design()
   booth = each(0..5)
-  slowed = edited(design, :set_work(design.plan.visits(booth)[0], 40))
+  slowed = edited(
+    design,
+    each(Edit.set_work(design.plan.visits(booth)[0], 40), Edit.set_cleaning(booth, 30)),
+  )
   expect housings(World(slowed)).map(housing => housing.is_overloaded)
     == List.filled_by(5, other => other == booth)
 }

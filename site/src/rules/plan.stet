@@ -111,29 +111,40 @@ pub fn Plan.demand(self, booth: Size) -> Int {
   @pour_rate * @steps.sum(step => if step.booth == booth { Int(step.work) } else { 0 })
 }
 
-// What the claims go by, so that a slip in `demand` can't change them too.
+// The seconds of each hour that cleaning leaves a booth for work.
+pub fn Plan.time_for_work(self, booth: Size) -> Int {
+  seconds_per_hour - @booths[booth].cleaning * 60
+}
+
+// The claims go by these two, so that a slip in the two above can't change them too.
 pub spec fn Plan.work_in_an_hour(self, booth: Int) -> Int {
   @steps.filter(step => step.booth == booth).sum(step => Int(step.work)) * @pour_rate
 }
 
+pub spec fn Plan.work_and_cleaning(self, booth: Int) -> Int {
+  @work_in_an_hour(booth) + 60 * @booths[booth].cleaning
+}
+
 // Whether a booth is asked for more work than it has time for.
 pub fn Plan.is_overloaded(self, booth: Size) -> Bool {
-  claim result == (@work_in_an_hour(booth) > 3600)
+  claim result == (@work_and_cleaning(booth) > 3600)
 
-  @demand(booth) > seconds_per_hour
+  @demand(booth) > @time_for_work(booth)
 }
 
 // A booth that's asked for exactly all of its time has none to spare, though it isn't overloaded.
 pub fn Plan.has_time_to_spare(self, booth: Size) -> Bool {
-  claim result == (@work_in_an_hour(booth) < 3600)
+  claim result == (@work_and_cleaning(booth) < 3600)
 
-  @demand(booth) < seconds_per_hour
+  @demand(booth) < @time_for_work(booth)
 }
 
-// It's rounded up, so that it's over 100 for just the booths that are overloaded.
+// A share of the time that cleaning leaves. It's rounded up, so that it's over 100 for just the
+// booths that are overloaded.
 pub fn Plan.load_percent(self, booth: Size) -> Int {
+  spec time = 3600 - 60 * @booths[booth].cleaning
   claim (result > 100) == @is_overloaded(booth)
-  claim (result - 1) * 36 < @work_in_an_hour(booth) <= result * 36
+  claim (result - 1) * time < 100 * @work_in_an_hour(booth) <= result * time
 
-  (@demand(booth) * 100).ceil_div(seconds_per_hour)
+  (@demand(booth) * 100).ceil_div(@time_for_work(booth))
 }

@@ -30,3 +30,15 @@ test "a booth with exactly enough time isn't overloaded, and one with less is" {
   expect two_coats(101).is_overloaded(0)
   expect not two_coats(101).is_overloaded(1)
 }
+
+test "a booth only has the time that its cleaning leaves" {
+  // The first booth has half an hour's work, and the last has none.
+  var plan = two_coats(50)
+  (minutes, load) = each((0, 50), (10, 60), (29, 97), (30, 100))
+  for edit booth in plan.booths { booth.cleaning = minutes }
+  expect plan.load_percent(0) == load and not plan.is_overloaded(0)
+  expect plan.has_time_to_spare(0) == (minutes < 30)
+  expect plan.load_percent(3) == 0 and plan.has_time_to_spare(3)
+  plan.pour_rate = 51
+  expect plan.is_overloaded(0) == (minutes == 30)
+}
