@@ -307,6 +307,14 @@ test "a booth that no belt visits is cleaned too, and that changes nothing for a
     and world.factory.lanes == untouched.factory.lanes
 }
 
+test "a booth that's being cleaned stains no floor" {
+  var world = cleaned_painter()
+  world.run_to(at(7, 0, second: 11))
+  world.mop()
+  world.run_to(at(7, 15))
+  expect not world.stains.all.any(it => it.under == world.design.footprint(:booth(0)).body())
+}
+
 test "a cleaning stays with its booth, and ends on time, whatever else is changed" (
   whims: [Whim; 4],
 ) {

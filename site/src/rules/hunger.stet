@@ -1,7 +1,7 @@
 // Which booths are starved. Every booth with time to spare has idle moments, and a starved one may
 // still get a scrap of work, so this goes by how its last several minutes were spent.
 import ./factory { Factory }
-import ./plan { seconds_per_hour }
+import ./plan { Plan }
 
 // An idle second usually adds this much to a booth's hunger, so it starves in four minutes.
 const usual_pace = 30
@@ -19,11 +19,12 @@ pub fn Hunger.renumber(edit self, formerly: [Size?]) {
   @levels = formerly.map(former => if former is some(booth) { @levels[booth] } else { 0 })
 }
 
-// Call this after each of the factory's seconds.
+// Call this after each of the factory's seconds. Those that a booth is cleaned for don't count.
 pub fn Hunger.watch(edit self, factory: Factory) {
   pace = pace_of(factory)
   for booth in 0..@levels.size {
-    change = if factory.is_free(booth) { 1 } else { -relief(factory.plan.demand(booth)) }
+    if factory.is_being_cleaned(booth) { continue }
+    change = if factory.is_free(booth) { 1 } else { -relief(factory.plan, booth) }
     @levels[booth] = (@levels[booth] + change * pace).clamp(0, most_hunger)
   }
 }
@@ -38,13 +39,20 @@ fn pace_of(factory: Factory) -> Int {
 // How many idle seconds a second of work makes up for. It's just enough that hunger only builds up
 // while a booth gets under a third or so of its load, so one that has little to do isn't starved by
 // that alone.
-fn relief(demand: Int) -> Int { 3 * seconds_per_hour / demand.clamp(1, seconds_per_hour) - 1 }
+fn relief(plan: Plan, booth: Size) -> Int {
+  time = plan.time_for_work(booth)
+  3 * time / plan.demand(booth).clamp(1, time) - 1
+}
 
-// A booth that no pencil needs is just resting.
+// A booth that no pencil needs is just resting, and one that's being cleaned couldn't take any.
 pub fn Hunger.starved_booths(self, factory: Factory) -> List<Size> {
+  claim every booth in result { not factory.is_being_cleaned(booth) }
+
   var starved = List<Size>()
   for booth, level in @levels {
-    if level >= starving and factory.is_needed(booth) { starved.push(booth) }
+    if level >= starving and factory.is_needed(booth) and not factory.is_being_cleaned(booth) {
+      starved.push(booth)
+    }
   }
 
   starved

@@ -118,3 +118,43 @@ test "at any pour, a booth that gets nothing while a heap waits is starved withi
 
   expect hunger.starved_booths(factory) == [1]
 }
+
+// ## Cleaning
+
+// The seconds of its first two hours at which a dryer was starved. It's cleaned from 3,600 to
+// 4,200.
+fn starved_seconds(belt: Size) -> List<Int> {
+  booths: List<Booth> = [Booth { kind: :dryer, cleaning: 10 }]
+  plan = Plan { booths, steps: [Step { booth: 0, work: 20 }], pour_rate: 100 }
+  var factory = Factory(plan, [belt, 1]), hunger = Hunger(factory), seconds = List<Int>()
+  for _ in 0..7200 {
+    factory.tick()
+    hunger.watch(factory)
+    if hunger.starved_booths(factory) == [0] { seconds.push(factory.now) }
+  }
+
+  seconds
+}
+
+test "being cleaned doesn't starve a booth" { expect starved_seconds(belt: 50) == [] }
+
+test "a booth that gets nothing is starved before and after its cleaning, but not during it" {
+  seconds = starved_seconds(belt: 9999)
+  expect seconds.has(3599) and seconds.has(4200) and not seconds.any(it => 3600 <= it < 4200)
+}
+
+test "however long it's cleaned for, a booth that gets all of its work is never starved" (
+  work: Work,
+  rate: PourRate,
+) {
+  set_time_limit(2m)
+  booths: List<Booth> = [Booth { kind: :dryer, cleaning: each(1, 12, 30) }]
+  var factory =
+    Factory(Plan { booths, steps: [Step { booth: 0, work }], pour_rate: rate }, [4000, 1])
+  var hunger = Hunger(factory)
+  for _ in 0..20_000 {
+    factory.tick()
+    hunger.watch(factory)
+    if factory.now > 12_000 { expect hunger.starved_booths(factory) == [] }
+  }
+}
