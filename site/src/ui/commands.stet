@@ -80,6 +80,10 @@ pub view Help() {
         "floor turns " <b>"violet"</b> " where it happens."
       </p>
       <p>
+        "Give a booth minutes of " <b>"cleaning"</b> ", and as each hour strikes it finishes the "
+        "pencil in hand and stops for that long, so its load is then a share of the time that's left."
+      </p>
+      <p>
         "Drag a machine to move it, or drag a belt onto a booth to send pencils there. A visit's "
         "name, in its booth's panel, opens a list of booths that does the same. If the steps "
         "change, the pencils that are already past the change are swept up. Scroll or pinch to zoom."
@@ -89,7 +93,7 @@ pub view Help() {
         "out of sight, from an empty floor with one barrow, while you carry on. Its verdict goes by "
         "the fifth day: Overloaded if a booth is, Choked if the floor held over 4,850 pencils, "
         "Sloshing if 150 or more waited at once, or else Calm. A booth that worked much less than "
-        "its load wasn't getting its pencils."
+        "its load wasn't getting its pencils, or was stopped for cleaning."
       </p>
       <p>
         "The " <b>"notebook"</b> " keeps 20 trials in this browser, even after a reload, so trying "

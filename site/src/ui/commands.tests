@@ -168,6 +168,12 @@ test "the help sheet explains trials, and lists their keys" {
     and tab.has_text(css(".keys"), "Open the notebook")
 }
 
+test "the help sheet explains cleaning" {
+  tab = open_tab("/")
+  tab.press("?")
+  expect tab.has_text(css(".help p"), "Give a booth minutes of cleaning, and as each hour strikes")
+}
+
 test "the help sheet opens at its top, though it's taller than the window" {
   set_time_limit(2m)
   tab = open_tab("/")

@@ -25,3 +25,7 @@ h2 { margin-inline-end: auto; font: 600 1.1rem var(--font-sans); }
 .waiting { color: var(--night); background: var(--coat); border-radius: 1em; text-align: center; }
 .seconds { text-align: end; }
 .drop { padding: 0.2rem; color: var(--muted-foreground); }
+
+.cleaning { display: grid; grid-template-columns: 1fr auto; align-items: center; font-variant-numeric: tabular-nums; }
+.cleaning label { margin: 0; font-weight: 400; }
+.cleaning input { grid-column: span 2; width: 100%; }

@@ -5,7 +5,7 @@ import widgets/menus
 import ../floor/design { Machine }
 import ../floor/edits { hands_over }
 import ../report { Visit, booth_name, visits_to }
-import ../rules/plan { most_work }
+import ../rules/plan { most_cleaning, most_work }
 import ../rules/preference { Preference }
 import ./icon_button { IconButton }
 import ./session
@@ -38,11 +38,16 @@ view Title(text: Str, machine: Machine) {
 view BoothSettings(booth: Size) {
   live plan = session.design.plan
   live load = @plan.load_percent(booth)
+  live time = if @plan.booths[booth].cleaning == 0 {
+    "time"
+  } else {
+    "{@plan.time_for_work(booth) / 60} minutes"
+  }
 
   <div class="settings">
     <Title text={booth_name(@plan, booth)} machine={:booth(booth)}/>
     <p class="demand" class.danger={@plan.is_overloaded(booth)}>
-      "Asked to work {@load}% of its time."
+      "Asked to work {@load}% of its {@time}."
     </p>
     <select
       aria-label="Who goes first"
@@ -54,6 +59,24 @@ view BoothSettings(booth: Size) {
       }
     </select>
     <Visits booth={booth}/>
+    <CleaningSlider booth={booth}/>
+  </div>
+}
+
+view CleaningSlider(booth: Size) {
+  live minutes = session.design.plan.booths[booth].cleaning
+
+  <div class="cleaning">
+    <label for="cleaning">"Minutes of cleaning an hour"</label>
+    <span class="minutes">"{@minutes}"</span>
+    <input
+      id="cleaning"
+      type="range"
+      min="0"
+      max={most_cleaning}
+      value={@minutes}
+      on.input={session.change(:set_cleaning(booth, value))}
+    />
   </div>
 }
 

@@ -70,6 +70,88 @@ test "removing a booth sweeps up the pencils that have been through it" {
   expect tab.texts(css(".ledger dd"))[3] != "0"
 }
 
+// ## Cleaning
+
+pub const cleaning_slider = "Minutes of cleaning an hour"
+
+// Each booth's setting. The last booth is left selected.
+fn cleanings(tab: BrowserTab) -> List<Text> {
+  List.filled_by(tab.count(css(".tag")), booth => {
+    select_booth(tab, booth)
+    tab.value(cleaning_slider)
+  })
+}
+
+test "no booth of any lesson is cleaned" {
+  set_time_limit(2m)
+  expect cleanings(open_paused(each(Lesson.all).label())).all(minutes => minutes == "0")
+}
+
+test "the cleaning slider's moves are undone together, and a new booth's is at 0" {
+  set_time_limit(2m)
+  tab = open_paused("1. Seven coats")
+  for minutes in ["2", "4"] { tab.type(cleaning_slider, minutes) }
+  expect tab.texts(css(".minutes")) == ["4"]
+  tab.click("Undo")
+  expect tab.value(cleaning_slider) == "0" and tab.is_disabled("Undo")
+  tab.click("Redo")
+  expect tab.value(cleaning_slider) == "4"
+
+  tab.click("Add")
+  tab.click(css("[role=menuitem]", text: "Dryer"))
+  expect tab.value(cleaning_slider) == "0" and cleanings(tab) == ["4", "0", "0", "0"]
+  tab.click("Start over")
+  expect cleanings(tab) == ["0", "0", "0"]
+}
+
+test "two booths' cleanings are undone one at a time" {
+  tab = open_paused("2. There and back")
+  tab.type(cleaning_slider, "5")
+  select_booth(tab, 1)
+  tab.type(cleaning_slider, "7")
+  tab.click("Undo")
+  expect cleanings(tab) == ["5", "0"]
+}
+
+test "cleaning raises a booth's load, until it's marked for too much work" {
+  tab = open_paused("2. There and back")
+  tab.type(cleaning_slider, "10")
+  expect tab.texts(css(".ledger dd")) == ["72", "745", "83", "0", "900"]
+  expect tab.is_visible("Asked to work 80% of its 50 minutes.")
+  tab.type(cleaning_slider, "20")
+  expect tab.texts(css(".tag .load")) == ["100%", "67%"] and not tab.is_visible("Too much work")
+  tab.type(cleaning_slider, "21")
+  expect tab.texts(css(".tag .load")) == ["103%", "67%"]
+    and tab.texts(css(".mood")) == ["Overloaded"]
+  expect tab.texts(css(".tag:has(.too-much) b")) == ["Paint booth"]
+}
+
+test "the keys can set a booth's cleaning, from 0 to 30" {
+  set_time_limit(2m)
+  tab = open_paused("2. There and back")
+  tab.focus("Remove step 4")
+  tab.press("tab")
+  expect tab.is_focused(cleaning_slider)
+  for (key, minutes) in [
+    ("right", "1"), ("end", "30"), ("right", "30"), ("left", "29"), ("control+z", "0"),
+  ] {
+    tab.press(key)
+    expect tab.texts(css(".minutes")) == [minutes] and tab.value(cleaning_slider) == minutes
+  }
+}
+
+test "a finger can set a booth's cleaning on a phone" {
+  set_time_limit(2m)
+  tab = open_blank_tab()
+  tab.add_touch_screen()
+  tab.resize(390, 800)
+  tab.visit("/")
+  tab.tap(cleaning_slider)
+  expect tab.texts(css(".minutes")) == ["15"] and not tab.overflows_horizontally(css("html, aside"))
+  tab.resize(320, 800)
+  expect not tab.overflows_horizontally(css("aside"))
+}
+
 // ## Leading a belt from a visit's list
 
 fn visit_named(title: Str) -> Text { css(".visit button", text: title) }
