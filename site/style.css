@@ -10,6 +10,7 @@
   --rule: #2e3e46;
   --yellow: #fcc718;
   --starved: #e08cff;
+  --suds: #c9f1ff;
   --alarm: #ff6b60;
   --calm: #6dffa8;
   background: var(--night);

@@ -126,6 +126,50 @@ test "cleaning raises a booth's load, until it's marked for too much work" {
   expect tab.texts(css(".tag:has(.too-much) b")) == ["Paint booth"]
 }
 
+pub fn being_cleaned(tab: BrowserTab) -> List<Text> { tab.texts(css(".tag:has(.being-cleaned) b")) }
+
+// An hour takes ten seconds.
+test "a booth's tag says so for just as long as it's being cleaned" {
+  set_time_limit(2m)
+  tab = open_paused("2. There and back")
+  tab.type(cleaning_slider, "10")
+  tab.click("1×")
+  wait(9900ms)
+  expect not tab.is_visible("Cleaning")
+  wait(300ms)
+  expect being_cleaned(tab) == ["Paint booth"] and tab.is_visible("Cleaning")
+
+  // Neither Undo nor a longer setting moves its end, and a booth that's overloaded says both.
+  if each(true, false) {
+    tab.click("Undo")
+  } else {
+    tab.type(cleaning_slider, "30")
+    expect tab.texts(css(".tag.overloaded .flag")) == ["Too much work", "Cleaning"]
+  }
+
+  wait(1400ms)
+  expect being_cleaned(tab) == ["Paint booth"]
+    and tab.count(css(".tag:has(.being-cleaned) .starved")) == 0
+  wait(200ms)
+  expect not tab.is_visible("Cleaning")
+}
+
+test "the word for cleaning goes with its booth when an earlier one is removed" {
+  set_time_limit(2m)
+  tab = open_paused("5. Too much work")
+  select_booth(tab, 3)
+  tab.type(cleaning_slider, "30")
+  tab.click("1×")
+  wait(11s)
+  expect being_cleaned(tab) == ["Paint booth 2"]
+  select_booth(tab, 0)
+  tab.click("Remove booth")
+  expect being_cleaned(tab) == ["Paint booth"]
+  select_booth(tab, 2)
+  tab.click("Remove booth")
+  expect tab.texts(css(".tag b")) == ["Dryer", "Sander"] and being_cleaned(tab) == []
+}
+
 test "the keys can set a booth's cleaning, from 0 to 30" {
   set_time_limit(2m)
   tab = open_paused("2. There and back")

@@ -30,6 +30,9 @@ view Tag(booth: Size, camera: Camera) {
   live unzoomed = Camera(camera.width, camera.height).to_canvas(@hook)
   live is_overloaded = @plan.is_overloaded(booth)
 
+  // A short cleaning could come and go between two reports.
+  live is_being_cleaned = session.world.factory.is_being_cleaned(booth)
+
   <button
     class="plain tag {@edge.heading.name}"
     class.overloaded={@is_overloaded}
@@ -47,10 +50,13 @@ view Tag(booth: Size, camera: Camera) {
       <span class="load">"{@plan.load_percent(booth)}%"</span>
     </span>
     <small>{@plan.booths[booth].preference.title}</small>
-    if @is_overloaded {
-      <em class="flag too-much">"Too much work"</em>
-    } else if session.report.starved.has(booth) {
-      <em class="flag starved">"Starved"</em>
-    }
+    <span class="flags">
+      if @is_overloaded { <em class="flag too-much">"Too much work"</em> }
+      if @is_being_cleaned {
+        <em class="flag being-cleaned">"Cleaning"</em>
+      } else if not @is_overloaded and session.report.starved.has(booth) {
+        <em class="flag starved">"Starved"</em>
+      }
+    </span>
   </button>
 }
