@@ -263,6 +263,19 @@ test "a booth shows where it's working, and whether it's starved or selected" {
   expect is_chalk(color_at(tab, 15, 12.85)) and not is_chalk(color_at(tab, 37, 12.85))
 }
 
+fn is_suds(it: TestColor) -> Bool { it.b > 215 and it.g > 200 and it.r > 160 }
+
+test "a booth is covered in suds while it's being cleaned" {
+  set_time_limit(8m)
+  tab = open_lesson("2. There and back")
+  tab.type("Minutes of cleaning an hour", "10")
+  tab.click("1×")
+  skip(tab, 10500ms)
+  expect patch(tab, 21, 10.5).count(is_suds) >= 12 and patch(tab, 30, 21.5).count(is_suds) <= 3
+  skip(tab, 1500ms)
+  expect patch(tab, 21, 10.5).count(is_suds) <= 3
+}
+
 test "the floor can be mopped and zoomed, and outlasts the loss of the GPU" {
   set_time_limit(8m)
   tab = open_factory()

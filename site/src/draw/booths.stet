@@ -56,16 +56,17 @@ pub fn draw(edit pass: RenderPass, world: World, ink: Ink) {
   )
 }
 
+// A slot's activity fades slowly, but none may show while its booth is being cleaned.
 pub fn slots(world: World) -> List<Slot> {
   plan = world.design.plan
   List.filled_by(plan.steps.size, step => {
-    place = world.design.slot_of(step)
+    (place, booth) = (world.design.slot_of(step), plan.steps[step].booth)
     Slot {
       at: place.cell.center(),
       heading: place.heading.vector(),
-      kind: plan.booths[plan.steps[step].booth].kind,
+      kind: plan.booths[booth].kind,
       color: yellow(coats_in(world.factory.lanes[step + 1].history)),
-      activity: world.motion.activity[step],
+      activity: if world.factory.is_being_cleaned(booth) { 0 } else { world.motion.activity[step] },
     }
   })
 }

@@ -20,3 +20,12 @@ test "each slot sprays the color that its pencils leave in" {
   expect slots(World(Lesson.there_and_back.design())).map(slot => (slot.kind, slot.color))
     == [(:paint, yellow(1)), (:dryer, yellow(1)), (:dryer, yellow(1)), (:paint, yellow(2))]
 }
+
+test "a booth stops spraying at the second that its cleaning begins" {
+  var world = World.of(:there_and_back)
+  world.redesign(edited(world.design, :set_cleaning(0, 10)))
+  for _ in 0..3610 { world.advance(1.0) }
+  expect slots(world)[3].activity > 0.5
+  world.advance(1.0)
+  expect slots(world)[0].activity == 0 and slots(world)[3].activity == 0
+}

@@ -12,6 +12,7 @@ import ./ground
 import ./ink { Ink }
 import ./marks { Marks }
 import ./pencils
+import ./suds
 import ./traffic
 
 // The shaders' clock starts over after this many of the factory's seconds, to keep it precise.
@@ -30,6 +31,7 @@ pub fn draw(canvas: HTMLCanvasElement, world: World, marks: Marks, visible: Came
     booths.draw(edit pass, world, ink)
     bins.draw(edit pass, world, ink)
     fumes.draw(edit pass, booths.slots(world), ink)
+    suds.draw(edit pass, world, ink)
     marks.draw(edit pass, ink)
   })
 }
