@@ -2,6 +2,7 @@
 import shading { vec2 }
 import test_tabs { BoundingBox, BrowserTab, TestColor, css, open_blank_tab, wait }
 import ./floor/camera { Camera }
+import ./lessons { Lesson }
 
 with test_tabs
 
@@ -304,6 +305,23 @@ test "each tag hangs beside its booth, and the page fits a phone" {
   (x, y) = on_canvas(tab, 37, 3.1)
   expect (tag.x + tag.width / 2.0 - canvas.x - x).abs() < 1.0
   expect (tag.y + tag.height - canvas.y - y).abs() < 1.0
+}
+
+test "no two tags overlap as a lesson opens on a phone, and nor do their flags" {
+  set_time_limit(8m)
+  tab = open_lesson("6. Empty floor")
+  tab.resize(390, 800)
+  wait(50ms)
+  for lesson in Lesson.all {
+    tab.type("Lesson", lesson.label())
+    tags = List.filled_by(tab.count(css(".tag")), k => {
+      tab.bounding_boxes(css(".tag:nth-of-type({k + 1}), .tag:nth-of-type({k + 1}) .flag"))
+    })
+
+    for k, tag in tags {
+      expect not tags[..k].any(other => other.any(box => tag.any(part => part.overlaps(box))))
+    }
+  }
 }
 
 fn is_on_stage(tab: BrowserTab, target: Str) -> Bool {

@@ -16,6 +16,7 @@
 .tag.overloaded { border-color: var(--alarm); }
 .tag.overloaded .load { color: var(--alarm); font-weight: 700; }
 small { color: #b4c3c9; }
+.asked { white-space: nowrap; }
 
 /* A tag slides or wraps to stay on the stage. --x and --y are where it hangs from when the whole
    floor is showing. */
@@ -48,7 +49,10 @@ small { color: #b4c3c9; }
 .too-much { background: var(--alarm); }
 
 @media (max-width: 860px) {
-  .tag { padding: 0.1rem 0.35rem; font-size: 0.7rem; }
+  .tag { --flag: 0.7rem; padding: 0.1rem 0.35rem; font-size: 0.7rem; line-height: 1.1; text-align: center; }
+
+  /* That's 15 cells of the floor, and a lesson's booths stand at least 16 apart in a row. */
+  .north, .south { max-width: 28cqw; }
   .flag { font-size: 0.6rem; }
   small { display: none; }
 }

@@ -46,8 +46,8 @@ view Tag(booth: Size, camera: Camera) {
   >
     <span>
       <b>{booth_name(@plan, booth)}</b>
-      " · load "
-      <span class="load">"{@plan.load_percent(booth)}%"</span>
+      " · "
+      <span class="asked">"load " <span class="load">"{@plan.load_percent(booth)}%"</span></span>
     </span>
     <small>{@plan.booths[booth].preference.title}</small>
     <span class="flags">
