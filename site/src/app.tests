@@ -340,6 +340,28 @@ test "an overloaded booth's flag still shows when it stands against a wall" {
   expect is_on_stage(tab, css(".too-much"))
 }
 
+test "a booth that's overloaded and being cleaned shows both flags whole, on a phone" {
+  set_time_limit(8m)
+  tab = open_lesson("4. Big jobs first")
+  tab.resize(390, 800)
+  wait(50ms)
+
+  // These three hang to the north, the south and the west.
+  tags = [1, 4, 5].map(k => ".tag:nth-of-type({k})")
+  for tag in tags {
+    tab.click(css(tag))
+    tab.type("Minutes of cleaning an hour", "30")
+  }
+
+  tab.click("1×")
+  skip(tab, 11s)
+  for tag in tags {
+    (one, other) = (css("{tag} .too-much"), css("{tag} .being-cleaned"))
+    expect is_on_stage(tab, one) and is_on_stage(tab, other)
+    expect not tab.bounding_box(one).overlaps(tab.bounding_box(other))
+  }
+}
+
 test "the hint for Draw belts covers no tag, and doesn't move the floor" {
   set_time_limit(8m)
   tab = open_lesson("1. Seven coats")

@@ -33,9 +33,9 @@ small { color: #b4c3c9; }
 .east { --across: 0px; --down: -50%; max-width: calc(100cqw - var(--x)); }
 .west { --across: -100%; --down: -50%; max-width: var(--x); }
 
-.flags { position: absolute; bottom: calc(100% - 0.15rem); display: flex; gap: 0.15rem; }
-
 .flag {
+  position: absolute;
+  bottom: calc(100% - 0.2em);
   padding: 0 0.5em;
   font: 700 0.75rem/1.35 var(--font-sans);
   color: var(--night);
@@ -43,7 +43,10 @@ small { color: #b4c3c9; }
   border-radius: 1em;
 }
 
-.south .flags { top: calc(100% - 0.15rem); bottom: auto; }
+/* Two flags in a row would be wider than their tag, so the second goes on its other edge. */
+.south .flag, .flag + .flag { top: calc(100% - 0.2em); bottom: auto; }
+.south .flag + .flag { top: auto; bottom: calc(100% - 0.2em); }
+
 .starved { background: var(--starved); }
 .being-cleaned { background: var(--suds); }
 .too-much { background: var(--alarm); }

@@ -50,13 +50,11 @@ view Tag(booth: Size, camera: Camera) {
       <span class="asked">"load " <span class="load">"{@plan.load_percent(booth)}%"</span></span>
     </span>
     <small>{@plan.booths[booth].preference.title}</small>
-    <span class="flags">
-      if @is_overloaded { <em class="flag too-much">"Too much work"</em> }
-      if @is_being_cleaned {
-        <em class="flag being-cleaned">"Cleaning"</em>
-      } else if not @is_overloaded and session.report.starved.has(booth) {
-        <em class="flag starved">"Starved"</em>
-      }
-    </span>
+    if @is_overloaded { <em class="flag too-much">"Too much work"</em> }
+    if @is_being_cleaned {
+      <em class="flag being-cleaned">"Cleaning"</em>
+    } else if not @is_overloaded and session.report.starved.has(booth) {
+      <em class="flag starved">"Starved"</em>
+    }
   </button>
 }
