@@ -2,6 +2,7 @@ import json
 import test_tabs { BrowserTab, css, in_row, open_tab, wait }
 import ../notebook { poured_at }
 import ./commands { clock_and_ledger }
+import ./inspector { being_cleaned, cleaning_slider }
 import ./panel { open_paused }
 import ./trial_page { cured_figures, figures_shown, prefer, read_in }
 import ./trials { await_trial, listed, try_it }
@@ -60,6 +61,34 @@ test "a trial outlasts a reload, and one Undo takes it off the floor again" {
   tab.click("Notebook")
   expect figures_shown(tab, 1) == cured_figures
   expect read_in(tab, 1, ".setting") == ["2. There and back Pour 100 an hour"]
+}
+
+test "trials run with their cleaning, which is listed, saved and put back on the floor" {
+  set_time_limit(6m)
+  tab = open_paused("2. There and back")
+  prefer(tab, "Dryer", "Nearest to finished first")
+  try_it(tab)
+  for booth in ["Paint booth", "Dryer"] {
+    tab.click(css(".tag", showing: booth))
+    tab.type(cleaning_slider, "10")
+    try_it(tab)
+  }
+
+  reload_paused(tab)
+  tab.click("Notebook")
+  expect figures_shown(tab, 1) == cured_figures and read_in(tab, 1, ".cleaned") == []
+  expect figures_shown(tab, 2)
+    == ["Sloshing", "304 170 168 168 168", "2,482 2,410 2,429 2,361 2,405", "127 min 56 min"]
+  expect figures_shown(tab, 3)
+    == ["Calm", "345 104 98 98 98", "2,586 2,400 2,400 2,400 2,400", "77 min 56 min"]
+  expect read_in(tab, 2, "li:has(.cleaned) .name") == ["Paint booth"]
+  expect read_in(tab, 2, ".cleaned") == ["Cleaned 10 min an hour"]
+  expect read_in(tab, 3, ".cleaned") == ["Cleaned 10 min an hour", "Cleaned 10 min an hour"]
+  expect read_in(tab, 3, ".shares")[1] == "Worked 67% of day 5 Load 80%"
+
+  tab.click(in_row("Trial 2", "Put on the floor"))
+  expect clock_and_ledger(tab) == ["Day 1, 06:00", "101", "190", "609", "0", "900"]
+  expect being_cleaned(tab) == ["Paint booth"] and tab.value(cleaning_slider) == "10"
 }
 
 test "a trial of the lesson that's open starts it afresh, and so does Undo" {
@@ -207,6 +236,18 @@ fn damage(tab: BrowserTab, number: Int, part: Str, into: Str) {
   tab.store_file("trials/{number}", saved.replace(part, into).bytes)
 }
 
+test "a trial that was saved before booths were cleaned still opens, and is still known" {
+  set_time_limit(2m)
+  tab = open_with_trials(1)
+  damage(tab, 1, `,"cleaning":0`, "")
+  reload_paused(tab)
+  tab.type("Lesson", "2. There and back")
+  tab.type("Pencils an hour", "1")
+  tab.click("Try for five days")
+  expect tab.texts(css(".trial:focus h3")) == ["Trial 1"]
+    and tab.count(css(".cleaned, .toast")) == 0
+}
+
 test "a damaged trial is left out with a notice, and the others stay" {
   set_time_limit(4m)
   tab = open_with_trials(3)
@@ -216,11 +257,12 @@ test "a damaged trial is left out with a notice, and the others stay" {
     (`"x":30,"y":22`, `"x":21,"y":10`),
     (`"x":30`, `"x":9223372036854775807`),
     (`"pour_rate":2`, `"pour_rate":161`),
+    (`"cleaning":0`, `"cleaning":31`),
     (`"worked":[0,`, `"worked":[`),
     (`"peaks":[0,`, `"peaks":[`),
     ("there_and_back", "round_and_round"),
   ]
-  (part, into) = harms[each(0..8)]
+  (part, into) = harms[each(0..9)]
   damage(tab, 2, part, into)
   reload_paused(tab)
   expect tab.texts(css(".tag .load")) == ["87%", "89%", "81%"]

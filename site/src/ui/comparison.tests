@@ -63,6 +63,7 @@ test "the notebook fits a phone, where two trials are still side by side and lev
   tab = open_with_trials(1)
   var long = made_up(2, :big_jobs_first, longest_design(work: 40))
   long.design.plan.booths[0].preference = :own_order
+  long.design.plan.booths[0].cleaning = 30
   long.figures.peaks = [5000; 120]
   long.figures.shipped = [3840; 5]
   tab.store_file("trials/2", json.encode(long).bytes)

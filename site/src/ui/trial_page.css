@@ -54,10 +54,13 @@ polyline { fill: none; stroke: #faf2c4; stroke-width: 1.5; vector-effect: non-sc
 .booths { display: grid; align-content: start; gap: 0.6rem; margin: 0; padding: 0; list-style: none; }
 .booths li { display: flex; flex-wrap: wrap; align-content: start; align-items: center; justify-content: space-between; gap: 0.1rem 0.6rem; margin: 0; }
 .shares { display: flex; flex-wrap: wrap; justify-content: space-between; column-gap: 0.6rem; width: 100%; }
+.cleaned { width: 100%; color: var(--suds); }
 .overloaded .load { font-weight: 700; color: var(--alarm); }
 
-/* The bar is the time that it worked, and the notch is its load. */
+/* The bar is the time that it worked, and the pale end is its cleaning. The notch is its load, which
+   is a share of the rest. */
 .gauge {
+  --left: calc(1 - var(--cleaning) / 60);
   position: relative;
   width: 100%;
   height: 0.35rem;
@@ -65,7 +68,8 @@ polyline { fill: none; stroke: #faf2c4; stroke-width: 1.5; vector-effect: non-sc
   border-radius: 0.2rem;
 }
 
-.gauge::after { content: ""; position: absolute; inset: -0.15rem auto -0.15rem calc(var(--load) - 1px); width: 2px; background: white; }
+.gauge::before { content: ""; position: absolute; inset: 0 0 0 calc(100% * var(--left)); background: var(--suds); border-radius: inherit; }
+.gauge::after { content: ""; position: absolute; inset: -0.15rem auto -0.15rem calc(var(--load) * var(--left) - 1px); width: 2px; background: white; }
 .overloaded .gauge { background: repeating-linear-gradient(-45deg, var(--alarm) 0 4px, var(--night) 0 7px) 0 / var(--worked) no-repeat, var(--rule); }
 
 @container (min-width: 34rem) {

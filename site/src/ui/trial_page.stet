@@ -100,13 +100,15 @@ view Booths(trial: Trial) {
   <ul class="booths" aria-label="Booths">
     for booth in 0..@plan.booths.size {
       (worked, load) = (trial.figures.worked_percent(booth), @plan.load_percent(booth))
+      cleaning = @plan.booths[booth].cleaning
       <li class.overloaded={@plan.is_overloaded(booth)}>
         <span class="name">
           <b>{booth_name(@plan, booth)}</b>
           if @plan.is_overloaded(booth) { " " <em class="flag">"Too much work"</em> }
         </span>
         <small class="preference">{preference_of(@plan, booth)}</small>
-        <span class="gauge" style.--worked="{worked}%" style.--load="{min(load, 100)}%"></span>
+        if cleaning > 0 { <small class="cleaned">"Cleaned {cleaning} min an hour"</small> }
+        <span class="gauge" style.--worked="{worked}%" style.--load="{min(load, 100)}%" style.--cleaning="{cleaning}"></span>
         <small class="shares">
           <span>"Worked {worked}% of day 5"</span>" "<span class="load">"Load {load}%"</span>
         </small>
