@@ -36,6 +36,11 @@ pub type Factory {
   claim @jobs.size == @plan.booths.size and @to_clean.size == @jobs.size
   // A booth is only busy while it has a pencil in hand.
   claim every job in @jobs { job.ends_at <= @now or has_pencil(@lanes, job) }
+  // A cleaning is over long before the next hour strikes, even if it has to wait for a pencil.
+  claim every job in @jobs { job.ends_at <= @now + 40 }
+  claim every booth, seconds in @to_clean {
+    seconds == 0 or max(@jobs[booth].ends_at - @now, 0) + seconds + @now % 3600 <= 40 + 30 * 60
+  }
   // The count of pencils always balances.
   claim @poured == @shipped + @swept + pencils_in(@lanes)
   claim pencils_in(@lanes) <= floor_capacity
@@ -55,6 +60,7 @@ pub fn Factory.new(plan: Plan, travel: [Travel]) -> Factory {
   require travel.size == plan.steps.size + 1
   claim result.plan == plan and result.travel == travel
   claim result.poured == 0 and result.tipped == 0 and result.now == 0
+  claim every seconds in result.to_clean { seconds == 0 }
 
   recipe = plan.recipe()
   lanes = List.filled_by(travel.size, step => Lane(recipe[..step]))
@@ -118,6 +124,16 @@ pub fn Factory.replan(edit self, plan: Plan, travel: [Travel], formerly: [Size?]
     }
   }
 
+  // No change cuts a cleaning short, or makes it longer. A new booth waits for the next hour.
+  claim every booth, former in formerly {
+    if former is some(was) {
+      @to_clean[booth] == (old @to_clean)[was]
+        and if (old self).is_being_cleaned(was) { @is_being_cleaned(booth) }
+    } else {
+      @to_clean[booth] == 0
+    }
+  }
+
   recipe = plan.recipe()
   kept = shared_steps(@recipe, recipe) + 1
   swept = @swept + @lanes[kept..].sum(lane => lane.count())
@@ -163,7 +179,22 @@ pub fn Factory.tick(edit self) {
     second.offer_at(old self, @now).is_answered(self, step)
   }
 
-  // No booth is left idle while a pencil waits for it.
+  // As the hour strikes, a booth is due all of its minutes. They count once it has no pencil in
+  // hand.
+  claim every booth, seconds in @to_clean { seconds == second.cleaning_left(old self, booth) }
+
+  // It takes no pencil until they're up, and no striking of the hour cuts them short.
+  claim every booth, job in old @jobs { @to_clean[booth] == 0 or @jobs[booth] == job }
+  claim every seconds in old @to_clean { seconds == 0 or @now % 3600 != 0 }
+
+  // Once a cleaning has begun, the booth has no pencil in hand until its last second is over.
+  claim every booth, seconds in old @to_clean {
+    if (old self).is_being_cleaned(booth) {
+      @to_clean[booth] == seconds - 1 and (seconds == 1 or @jobs[booth].ends_at < @now)
+    }
+  }
+
+  // No booth is left idle while a pencil waits for it, unless it's being cleaned.
   claim every booth in 0..@jobs.size { @has_no_slack(booth) }
 
   // No booth takes a pencil before it has finished the last.
@@ -200,7 +231,7 @@ pub fn Factory.tick(edit self) {
     invariant every earlier in 0..booth { @has_no_slack(earlier) }
     invariant every other, job in old @jobs { @jobs[other] == job or @is_at_own_step(other) }
     invariant every other, job in old @jobs {
-      if other >= booth or job.ends_at > @now { @jobs[other] == job }
+      if other >= booth or job.ends_at > @now or @to_clean[other] > 0 { @jobs[other] == job }
     }
 
     invariant every step in 0..@plan.steps.size {
@@ -226,7 +257,7 @@ pub fn Factory.a_second_on(take self) -> Factory {
 }
 
 spec fn Factory.has_no_slack(self, booth: Size) -> Bool {
-  if @is_free(booth) { choice.has_nothing_waiting(@plan, @lanes, booth) }
+  if @is_free(booth) and @to_clean[booth] == 0 { choice.has_nothing_waiting(@plan, @lanes, booth) }
 }
 
 spec fn Factory.is_at_own_step(self, booth: Size) -> Bool {
@@ -255,6 +286,9 @@ spec fn Factory.cedar_since(self, before: Factory) -> [Pencil] {
 
 // A second of cleaning only counts once the booth has put down its pencil.
 fn Factory.advance_clock(edit self) {
+  claim @now == old @now + 1
+  claim every booth, seconds in @to_clean { seconds == second.cleaning_left(old self, booth) }
+
   for booth in 0..@to_clean.size {
     if @is_being_cleaned(booth) { @to_clean[booth] -= 1 }
   }
@@ -328,7 +362,7 @@ fn Factory.offer_work(edit self, booth: Size, offer: ProofOnly<Offer>) {
   claim @lanes[@plan.steps.size].waiting == (old @lanes)[@plan.steps.size].waiting
   claim @jobs[booth] == (old @jobs)[booth] or @is_at_own_step(booth)
   claim @has_no_slack(booth)
-  claim if not old @is_free(booth) { identical(self, old self) }
+  claim if not old @is_free(booth) or old @to_clean[booth] > 0 { identical(self, old self) }
 
   if not @is_free(booth) or @is_being_cleaned(booth) { return }
   if choice.choose(@plan, @lanes, booth) is some(pick) {
@@ -341,7 +375,7 @@ fn Factory.offer_work(edit self, booth: Size, offer: ProofOnly<Offer>) {
 
 // The pencil goes straight onto the next belt, where it stays put until the work is done.
 fn Factory.start_job(edit self, booth: Size, pick: Pick) {
-  proved require booth < @jobs.size and @is_free(booth)
+  proved require booth < @jobs.size and @is_free(booth) and @to_clean[booth] == 0
   proved require choice.is_favorite(@plan, choice.heaps_in(@lanes), booth, pick)
   spec heap = old @lanes[pick.step].waiting
   claim @lanes[pick.step].waiting == heap[..pick.place] + heap[pick.place + 1..]

@@ -56,3 +56,10 @@ pub spec fn ages(pencils: [Pencil], now: Time) -> Int { pencils.sum(it => now - 
 pub spec fn Offer.is_untouched(self, after: Factory, step: Size) -> Bool {
   after.lanes[step].waiting == @heaps[step] and after.lanes[step + 1].riding == @belts[step + 1]
 }
+
+// The seconds of cleaning that a booth has yet to have, a second later.
+pub spec fn cleaning_left(before: Factory, booth: Int) -> Int {
+  if (before.now + 1) % 3600 == 0 { return 60 * before.plan.booths[booth].cleaning }
+  seconds = before.to_clean[booth]
+  if before.jobs[booth].ends_at > before.now { seconds } else { max(seconds - 1, 0) }
+}

@@ -107,8 +107,15 @@ view Booths(trial: Trial) {
           if @plan.is_overloaded(booth) { " " <em class="flag">"Too much work"</em> }
         </span>
         <small class="preference">{preference_of(@plan, booth)}</small>
-        if cleaning > 0 { <small class="cleaned">"Cleaned {cleaning} min an hour"</small> }
-        <span class="gauge" style.--worked="{worked}%" style.--load="{min(load, 100)}%" style.--cleaning="{cleaning}"></span>
+        if cleaning > 0 {
+          <small class="cleaned">"Cleaned {cleaning} min an hour"</small>
+        }
+        <span
+          class="gauge"
+          style.--worked="{worked}%"
+          style.--load="{min(load, 100)}%"
+          style.--cleaning="{cleaning}"
+        ></span>
         <small class="shares">
           <span>"Worked {worked}% of day 5"</span>" "<span class="load">"Load {load}%"</span>
         </small>
