@@ -38,8 +38,8 @@ they say nothing of a call that panics.
   reached the end of the last belt, so none is shipped with a step still to come.
 - **A free booth takes the waiting pencil that it prefers,** in the sense of its preference's title.
   A tie goes to the earlier step, and then to the longer wait. A heap's size leaves out the belt,
-  and only paint counts as a coat. No booth is left idle while a pencil waits for it, and no pencil
-  leaves a step's heap in any other way while the factory runs.
+  and only paint counts as a coat. No booth is left idle while a pencil waits for it, unless it's
+  being cleaned, and no pencil leaves a step's heap in any other way while the factory runs.
 - **A pencil takes its time.** It's in a booth for its step's seconds, and joins the next heap as
   soon as it has ridden for its belt's. Working out a belt's seconds is only tested.
 - **A booth is busy only while it has a pencil in hand,** and takes no other until that one's done.
@@ -48,8 +48,9 @@ they say nothing of a call that panics.
   added or removed, by Undo and Redo too, is only tested.
 - **The hopper pours bare cedar at the planned rate,** with the barrows on top, a pencil a second at
   most. It holds back only while the floor is full.
-- **A booth counts as overloaded just when** an hour's steady pour asks it for more than an hour's
-  work. Its load is that share of the hour, rounded up, so it's over 100% just then.
+- **A booth counts as overloaded just when** an hour's steady pour asks it for more work than its
+  cleaning leaves time for. Its load is the work's share of that time, rounded up, so it's over 100%
+  just then.
 - **Changing the route keeps just the pencils whose history is how the new route begins.** The
   others would have to skip or repeat a step, so they're swept up and counted.
 
@@ -69,8 +70,8 @@ These are proved of what the page is given to show. That it then shows it is onl
   seconds starved, whatever the frames, is only tested. So is deciding that a booth is starved,
   apart from whether a pencil still needs it.
 - **No edit takes a design past its limits** on coats, visits, steps and booths, or past the check
-  for room. A new preference or time changes no other booth or step. That the check for room is
-  right, and what the other edits do, are only tested.
+  for room. A new preference, time or cleaning changes no other booth or step. That the check for
+  room is right, and what the other edits do, are only tested.
 
 Checked as it runs: that each step names a booth that exists, each booth has a place, and each belt
 has a time.
@@ -79,8 +80,9 @@ The rest is only tested: the belts' ways, how stains spread, the chart, that eac
 it says over 60 to 80 hours, and the page with its mouse, keys and fingers. A visit's list is
 compared with dragging, for each visit and booth of two lessons. The factory is also compared with a
 plain model, on routes of up to 28 steps. Tests with a GPU look in the picture for belts, booths,
-pencils, heaps, stains, stripes, spray and the red outline of a move that has no room. It has only
-been run on Chromium's software GPU.
+pencils, heaps, stains, stripes, spray, suds and the red outline of a move that has no room, and see
+that no two tags overlap as a lesson opens at 390 by 800. It has only been run on Chromium's
+software GPU.
 
 Proofs are of the source, and most tests run as native code, but the browser runs JavaScript. Stet
 56 can get `x == some(:case)` wrong there, when other cases of that type hold values, so write
@@ -88,12 +90,21 @@ Proofs are of the source, and most tests run as native code, but the browser run
 isn't part of the gate.
 
 ## Cleaning
-- As each hour strikes, from Day 1, 01:00 on, a booth finishes any pencil in hand. It's then cleaned
-  for the minutes that it was set to as the hour struck, and may take a pencil at the second that
+Each booth has 0 to 30 minutes of cleaning an hour, which is part of the design. These are proved of
+the factory:
+- **As each hour strikes, from Day 1, 01:00 on, a booth is due the minutes that it's then set to.**
+  They begin once it has finished any pencil in hand, and it takes its next at the second that
   they're up. Its belts run on, and a booth with nothing to do is cleaned too.
-- A booth never works on a pencil while it's being cleaned.
-- No change cuts a cleaning short, and changing the minutes sweeps nothing up.
-- With no cleaning, everything runs just as it did.
+- **A booth never works on a pencil while it's being cleaned.** It takes none while any of its
+  minutes are left, and none of them count while it has one in hand.
+- **No change cuts a cleaning short,** or makes it longer, and it's over before the next hour. As
+  with its pencil, telling which booth is which after one is added or removed is only tested.
+- **A booth that's set to 0 is due none,** and then keeps all of the other rules with no exception.
+  That the lessons' figures are just what they were is only tested.
+
+It's also proved that a booth that's being cleaned isn't starved. The slider, its Undo, that it
+sweeps nothing up, the tag's "Cleaning", the suds and the notebook's words are only tested. So is
+that a trial from before there was cleaning still opens, with none.
 
 ## Trials and the notebook
 A trial runs the design as it was at the press, on an empty floor, with one barrow of 300 and 120
@@ -136,9 +147,10 @@ digit, isn't noticed, and a change to how the factory or its belts run would put
   loads, but the brief marks any booth that's asked for more work than it has time for. So a load is
   a share of what cleaning leaves of the hour: 40 minutes of work is 67% with no cleaning, 80% with
   10 minutes, and too much with 21. It follows the slider at once, as do the stripes and the strip.
-  A trial's "Worked" is still a share of the whole day, and leaves out cleaning.
+  A trial's "Worked" is still a share of the whole day, and leaves out cleaning, which is the pale
+  end of its bar.
 - A booth isn't starved while it's being cleaned, and stains no floor. Those minutes count neither
-  toward starving nor against it.
+  toward starving nor against it. A tag can say both "Too much work" and "Cleaning".
 - If the pencil that a booth is finishing is swept up, its cleaning begins at once. A booth that's
   removed takes its cleaning with it, so if Undo brings it back, it's next cleaned on the hour.
 - A booth is starved when, for some minutes, it has had under about a third of the work that its
