@@ -119,6 +119,11 @@ fn Run.tick(edit self) {
   (shipped, journeys) = (@factory.shipped, @factory.journeys)
   @factory.tick()
   @figures.peaks[hour] = max(@figures.peaks[hour], @factory.waiting())
+
+  // If that's a new peak, this is the second that had it.
+  prove hour * 3600 < @factory.now <= (hour + 1) * 3600
+  prove @start.after(@factory.now).waiting() == @factory.waiting()
+
   @figures.shipped[day] += @factory.shipped - shipped
   if day < days - 1 { return }
 
