@@ -30,48 +30,52 @@ It's written in Stet, and needs a browser that has WebGPU.
 
 ## Its rules
 These are proved of the factory in site/src/rules, whatever the page asks of it. As with any claim,
-they say nothing of a call that panics.
+they say nothing of a call that panics. At every edit, Undo and Redo, each booth has to be matched
+with the one that it was, so that it keeps its own pencil and cleaning. That matching is only
+tested, here and in the rules of cleaning.
 - **The count balances.** Every pencil that was poured is on the floor, shipped or swept up. There
   are never more than 5,000 on the floor.
 - **No pencil skips a step or gets the same coat twice.** Each carries its history, which is always
-  just the steps of the route before its own, in order. A second ships just the pencils that have
-  reached the end of the last belt, so none is shipped with a step still to come.
+  just the steps of the route before its own, in order. A pencil is shipped when it reaches the end
+  of the last belt, and never with a step still to come.
 - **A free booth takes the waiting pencil that it prefers,** in the sense of its preference's title.
   A tie goes to the earlier step, and then to the longer wait. A heap's size leaves out the belt,
   and only paint counts as a coat. No booth is left idle while a pencil waits for it, unless it's
-  being cleaned, and no pencil leaves a step's heap in any other way while the factory runs.
+  being cleaned, and no pencil leaves a step's heap in any other way while the factory runs. That
+  "My own order" is the order that the booth's panel lists is only tested.
 - **A pencil takes its time.** It's in a booth for its step's seconds, and joins the next heap as
   soon as it has ridden for its belt's. Working out a belt's seconds is only tested.
 - **A booth is busy only while it has a pencil in hand,** and takes no other until that one's done.
   Through any change it carries on with just that work, and finishes when it would have. A new
-  booth, or one whose pencil is swept up, is free at once. Telling which booth is which after one is
-  added or removed, by Undo and Redo too, is only tested.
+  booth, or one whose pencil is swept up, is free at once.
 - **The hopper pours bare cedar at the planned rate,** with the barrows on top, a pencil a second at
   most. It holds back only while the floor is full.
 - **A booth counts as overloaded just when** an hour's steady pour asks it for more work than its
   cleaning leaves time for. Its load is the work's share of that time, rounded up, so it's over 100%
   just then.
 - **Changing the route keeps just the pencils whose history is how the new route begins.** The
-  others would have to skip or repeat a step, so they're swept up and counted.
+  others are swept up and counted. A history has only coats, dryings and sandings, and not where
+  they were done or for how long. So if a drying is added before another, a pencil that's past both
+  may miss the new visit and make the old one twice. The same goes for the other kinds.
 
 These are proved of what the page is given to show. That it then shows it is only tested.
 - **The factory runs the design's own plan,** and the ledger has its figures, which add up.
 - **Just the overloaded booths are given stripes,** and the verdict is "Overloaded" just when there
   is one. A tag's "Too much work" is only tested.
 - **The strip says that every booth has time to spare only when each is asked for less than all of
-  its time,** as one whose load is only rounded up to 100% is. While some booth is asked for exactly
-  all of it, "Sloshing" and "Choked" end with "and a booth has no time to spare" instead.
-- **The strip's "Up to N" is the highest count of the last four hours,** and it's never "Calm" if
-  that's 150 or more. A second of the world ends with a count of the waiting pencils. The ledger
-  never has more than that second's count, which stands for four hours, through any edit. That a
-  frame passes over no second, and that the sentence prints that figure, are only tested.
-- **Each time that the factory has run on, every starved booth has a wet stain under it.** An edit
-  changes no stain, and running on forgets none while there are under 40. That a stain has just the
-  seconds starved, whatever the frames, is only tested. So is deciding that a booth is starved,
-  apart from whether a pencil still needs it.
+  its time.** A load that's only rounded up to 100% still has some. While a booth is asked for
+  exactly all of it, "Sloshing" and "Choked" end with "and a booth has no time to spare" instead.
+- **The strip's "Up to N" is the most pencils counted waiting in the last four hours,** whatever has
+  been edited since. The ledger never has more waiting than N, and the floor is never "Calm" if N is
+  150 or more. That every second gets counted, and that the sentence prints N, are only tested.
+  On a "Calm" floor, every pencil may still have to wait.
+- **While the factory runs, every starved booth has a wet stain under it.** An edit changes no
+  stain, and none is forgotten while there are under 40, unless the floor is mopped. Deciding which
+  booths are starved is only tested, and so is a stain's size.
 - **No edit takes a design past its limits** on coats, visits, steps and booths, or past the check
-  for room. A new preference, time or cleaning changes no other booth or step. That the check for
-  room is right, and what the other edits do, are only tested.
+  for room. A new preference, time or cleaning changes no other booth or step. That an edit within
+  the limits is allowed, that the check for room is right, and what the other edits do, are only
+  tested.
 
 Checked as it runs: that each step names a booth that exists, each booth has a place, and each belt
 has a time.
@@ -97,10 +101,10 @@ the factory:
   they're up. Its belts run on, and a booth with nothing to do is cleaned too.
 - **A booth never works on a pencil while it's being cleaned.** It takes none while any of its
   minutes are left, and none of them count while it has one in hand.
-- **No change cuts a cleaning short,** or makes it longer, and it's over before the next hour. As
-  with its pencil, telling which booth is which after one is added or removed is only tested.
-- **A booth that's set to 0 is due none,** and then keeps all of the other rules with no exception.
-  That the lessons' figures are just what they were is only tested.
+- **No change cuts a cleaning short,** or makes it longer, and it's over before the next hour.
+  Removing the booth does end it, even if that's undone.
+- **A booth that's set to 0 is due no cleaning.** That the lessons then run just as they did before
+  there was cleaning is only tested.
 
 It's also proved that a booth that's being cleaned isn't starved. The slider, its Undo, that it
 sweeps nothing up, the tag's "Cleaning", the suds and the notebook's words are only tested. So is
@@ -110,32 +114,33 @@ that a trial from before there was cleaning still opens, with none.
 A trial runs the design as it was at the press, on an empty floor, with one barrow of 300 and 120
 hours of its pour. It runs in a worker, one at a time, and takes up to two seconds or so on a
 desktop. These are proved:
-- **A trial's figures are just what the floor would do** with its design, from the same start. It
-  begins with the factory that the floor would have, and both do nothing to theirs but run it. Its
-  figures take in the end of every second: the most waiting in each hour and each day, each day's
-  number shipped, and on day 5 the most on the floor, each booth's seconds of work, and the shipped
-  pencils' time from the hopper to the crate. That the page gives it the design at the press, runs
-  all 120 hours, and saves and shows those figures, is only tested.
+- **A trial's figures are just what an empty floor would do** with its design and one barrow. They
+  count every second. They are the most waiting in each hour and day, and each day's number shipped.
+  For day 5 they also have the most on the floor, each booth's work, and the time from the hopper to
+  the crate. That a lesson opens from that same start is only tested. So is that the page tries the
+  design as it was at the press, runs all 120 hours, and saves and shows those figures.
 - **Its times are to the nearest minute,** with halves going up, and a booth's share is rounded up.
   The time with no waiting is the route's belts and steps. There's no mean time just when nothing
   was shipped on day 5.
 - **Its verdict is the first that fits:** "Overloaded" if a booth is, "Choked" if the floor held
   over 4,850 on day 5, "Sloshing" if 150 or more waited at once that day, or else "Calm".
-- **The notebook is newest first,** no two of its trials share a number, and each one's design is
-  within the floor's limits. Every saved trial is either listed or counted as left out, whatever has
-  become of the others. That a sound one isn't taken for damaged is only tested.
-- **A design is refused just when** it has no route, or it's new and the notebook has 20. The very
-  design of one of its trials, from the same lesson, is never new, and a trial is never shown for
-  another lesson, pour or preference. Telling other designs apart is only tested.
-- **Any two different trials can be paired** for comparing, and a scale has room for all the trials
-  that it's for.
+- **The notebook lists its trials from the highest number down,** with no number twice, and each
+  one's design is within the floor's limits. Every trial that's in storage is either listed or
+  counted as left out. That a sound one isn't taken for damaged is only tested, and so is giving a
+  new trial its number and saving it.
+- **A design is refused just when** it has no route, or it's new and the notebook has 20. A design
+  that it already has, from the same lesson, is never new. One with another lesson, pour, preference
+  or cleaning is never taken for it. Telling designs apart by their routes, times, visits' order or
+  places is only tested.
+- **Any two trials can be compared,** and a chart's scale has room for all the trials on it.
 
 These are only tested:
 - **Trying, comparing and removing change nothing** on the floor, in its ledger or in Undo, and Undo
   never changes the notebook. ui/trials.stet and ui/session.stet don't import each other, and only a
   var's own file can change it.
 - The notebook outlasts a reload. No trial leaves unless it's removed, and no number is used twice,
-  even when two tabs try at once.
+  even when two tabs try at once. That can fail today: if two tabs' trials end within some
+  milliseconds of each other, one may replace the other (REVIEWS.md, bug 1).
 - "Put on the floor" opens the trial's lesson afresh with its design, and one Undo goes back.
 - A saved trial that can't be read, or that breaks the floor's limits, is left out with a notice.
 
