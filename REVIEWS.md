@@ -57,3 +57,62 @@ README.md allows each of these, but a student could be hurt or misled.
   does all of its work and reads "Worked 67% of day 5" beside "Load 80%", as if it fell short.
 - **A saved figure that's damaged is believed.** I changed a saved 1678 to 9678. The notebook showed
   9,678 shipped on a day when 2,700 were poured, and trying the design again just showed that trial.
+
+## 2027-01-09, a second review, of dbe47ed
+The code hasn't changed since the review above, so its bugs are still open. I looked elsewhere, and
+found nothing wrong in these:
+- **Trials' figures in the browser.** I made 20 random designs on the lessons' floors in Chromium,
+  with all eight preferences, cleaning, and pours of 1 to 160. A separate model in Python, given
+  only the belts' times from the program, had the same days, mean times and shares for each.
+- **The notebook,** with the server down and then back, a frozen tab, a tab that's left and brought
+  back by Back (during a trial too), a restart of the browser, and storage blocked.
+- **Interruptions:** shortcuts while the notebook or the help is open, and Undo while a slider, a
+  dragged visit or a visit's list is held.
+- **Long and slow runs:** nine days at 10× with nothing drawn, and five lessons at 16 steady pours
+  of 1 to 40, where no booth was starved once the floor had settled.
+
+Nothing panicked. No real phone or GPU was tried. A ledger is given as above.
+
+### Bugs, worst first
+**4. Drawing a new route from the hopper sweeps up pencils that suit it.**
+- Input: "5. Too much work", paused at its opening, where 364 sanded pencils wait for Coat 1. In
+  Draw belts, drag from the hopper to the Sander. Lift there, or go on to Paint booth 1.
+- Right: the sanded pencils stay, since the new route begins with a sanding too. README.md lists as
+  proved that "Changing the route keeps just the pencils whose history is how the new route begins",
+  and says of the pen that "the old route runs until the new one has a step". Making the same
+  one-step route by removing Paint booth 1 and the Dryer gives 22, 364, 206, 108 and 700.
+- Seen: 8, 0, 206, 486 and 700, after either stroke. So 378 pencils that suit the route are swept
+  up, and Undo doesn't bring swept pencils back. Only bare cedar is kept.
+
+**5. Undoing that stroke gives "No route", and the waiting cedar is shipped unpainted.**
+- Input: "2. There and back", paused at its opening. In Draw belts, drag from the hopper to the
+  paint booth, and lift. Undo once, let it run for a moment, and Undo again.
+- Right: the first Undo brings back the lesson's route, which is the design that ran before. The 71
+  bare pencils still wait for their first coat. The student never had a floor with no route, and
+  ecfab05 counted it as a fault when the pen shipped bare cedar in this way.
+- Seen: after one Undo the strip says "No route". The ledger then goes from 14, 71, 83, 732 and 900
+  to 23, 0, 154, 732 and 909, so all 71 are counted as shipped. It takes the second Undo to get the
+  route back.
+
+**6. On a phone held sideways, the floor fills the screen and the page can't be scrolled past it.**
+- Input: open the page at 844 by 390, with touch, and swipe up to reach the panel.
+- Right: the page scrolls, or the floor leaves room to scroll it by. The tickets ask for trials and
+  cleaning to work on a phone, and the lessons, preferences and sliders are all in that panel.
+- Seen: the floor is 574 pixels tall and as wide as the screen, and no swipe on it scrolls the page,
+  even unzoomed or at its edges. The panel begins 843 pixels down. A swipe from the Sander's tag to
+  the top of the screen scrolled 184. That left only the floor and two tags in view, and swipes on
+  the floor then went neither down nor back up to Pause. Turning the phone upright is a way out. A
+  hard flick from the toolbar or a tag may be another, which my emulated touches couldn't settle.
+
+### For the owner to decide
+- **Add can set a booth down on the belts, though there's clear floor.** Add two dryers to "1. Seven
+  coats", and lead no belt to either. Its trial's time with no waiting goes from 331 minutes to 341,
+  and day 5 ships 1,637 in place of 1,809. Drag the second to the clear floor below the hopper, and
+  the old figures come back. README.md allows it, but the notebook shows only two idle dryers, so a
+  student would think that they made the difference.
+- **A shortcut can change a preference.** Choose one in a booth's list, which keeps the focus, and
+  press `N`, `M` or `B`. The booth gets "Newest coat first", "My own order" or "Barest first", in
+  place of the next machine, the mop or a barrow, and `F` starts no trial. That's how a browser's
+  list works, but choosing a preference and then pressing `N` is the plain way to set each booth.
+- **A belt that's dropped on a booth's tag does nothing,** and nothing says so. In "5. Too much
+  work" at 1100 by 700, the spare's tag is some four times the size of the booth.
