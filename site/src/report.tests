@@ -1,4 +1,4 @@
-import ./floor/edits { edited }
+import ./floor/edits { Edit, edited }
 import ./lessons { Lesson }
 
 expect clock_at(0) == "Day 1, 00:00"
@@ -69,6 +69,45 @@ test "a floor that has just emptied is only said to have had heaps" {
   design.plan.pour_rate = 0
   world.redesign(design)
   expect verdict_at(edit world, hour: 12) == sloshing("454") and world.factory.on_floor() == 0
+}
+
+fn ledger_of(world: World) -> List<Int> {
+  report = Report(world)
+  [report.riding, report.waiting, report.shipped, report.swept, report.poured]
+}
+
+fn calm(most: Int) -> Text {
+  match most {
+    0 => "Calm: No pencil has waited in the last four hours."
+    1 => "Calm: No more than 1 pencil has waited at once in the last four hours."
+    else => "Calm: No more than {most} pencils have waited at once in the last four hours."
+  }
+}
+
+test "a calm floor's sentence shows what cleaning costs" {
+  set_time_limit(2m)
+  (minutes, most, ledger) =
+    each((10, 100, [103, 12, 4985, 0, 5100]), (0, 2, [94, 1, 5005, 0, 5100]))
+  var world = World.of(:there_and_back)
+  for change in [
+    Edit.prefer(1, :nearest_finished),
+    :set_cleaning(0, minutes),
+    :set_cleaning(1, minutes),
+  ] {
+    world.redesign(edited(world.design, change))
+  }
+
+  expect verdict_at(edit world, hour: 48) == calm(most) and ledger_of(world) == ledger
+}
+
+test "a floor that has long been empty has had no pencil wait, until a barrow comes" {
+  set_time_limit(2m)
+  var world = World.of(:there_and_back)
+  world.redesign(edited(world.design, :pour(0)))
+  expect verdict_at(edit world, hour: 24) == calm(0) and ledger_of(world) == [0, 0, 900, 0, 900]
+  world.tip_barrow()
+  while world.factory.waiting() == 0 { world.advance(1.0) }
+  expect verdict(world) == calm(1)
 }
 
 test "a floor that chokes with a booth at exactly 100% isn't said to have time to spare" {
