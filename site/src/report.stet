@@ -89,6 +89,13 @@ pub fn Report.detail(self) -> Text {
     result.ends_with(", and a booth has no time to spare.")
   }
 
+  // However calm the floor is, the student is told how many have had to wait, if any have.
+  claim if @mood == :calm {
+    result.starts_with(
+      if @peak == 0 { "No pencil has waited" } else { "No more than {@peak} pencil" }
+    )
+  }
+
   spare_time = if @all_have_time_to_spare {
     "though every booth has time to spare"
   } else {

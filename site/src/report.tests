@@ -183,6 +183,7 @@ fn expect_true_strip(world: World, waited: [Int]) {
     expect verdict(world) == sloshing(most.with_commas(), ending: ending)
   }
 
+  if report.mood == :calm { expect verdict(world) == calm(most) }
   if report.mood is :sloshing | :calm { expect (report.mood == :calm) == (most < 150) }
 }
 
