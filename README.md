@@ -65,10 +65,10 @@ These are proved of what the page is given to show. That it then shows it is onl
 - **The strip says that every booth has time to spare only when each is asked for less than all of
   its time.** A load that's only rounded up to 100% still has some. While a booth is asked for
   exactly all of it, "Sloshing" and "Choked" end with "and a booth has no time to spare" instead.
-- **The strip's "Up to N" is the most pencils counted waiting in the last four hours,** whatever has
-  been edited since. The ledger never has more waiting than N, and the floor is never "Calm" if N is
-  150 or more. That every second gets counted, and that the sentence prints N, are only tested.
-  On a "Calm" floor, every pencil may still have to wait.
+- **The strip's N is the most pencils counted waiting in the last four hours,** whatever has been
+  edited since. The ledger never has more waiting than N, and the floor is never "Calm" if N is 150
+  or more. A "Calm" floor's sentence begins "No more than N", or "No pencil has waited" if N is 0.
+  That every second gets counted, and that "Sloshing" prints its "Up to N", are only tested.
 - **While the factory runs, every starved booth has a wet stain under it.** An edit changes no
   stain, and none is forgotten while there are under 40, unless the floor is mopped. Deciding which
   booths are starved is only tested, and so is a stain's size.
@@ -170,7 +170,7 @@ digit, isn't noticed, and a change to how the factory or its belts run would put
 - A booth that no belt visits moves the belts only if it stands where one would run. Otherwise,
   adding or removing it changes nothing for any pencil. That's only tested.
 - "Sloshing" only gives way to "Calm" once the heaps have stayed under 150 pencils for four hours.
-  Until then the strip gives the most that have waited at once in the last four. Both go by every
+  With either, the strip gives the most that have waited at once in the last four. Both go by every
   second. The chart has a sample every five minutes, so its top can be lower.
 - A barrow is a single load, so it doesn't count toward overloading. While the floor is full, the
   hopper holds back.

@@ -106,7 +106,9 @@ pub fn Report.detail(self) -> Text {
     :overloaded => "A booth is asked for more work than it has time for."
     :choked => "The floor is full, {spare_time}."
     :sloshing => "Up to {@peak.with_commas()} pencils have waited at once in the last four hours, {spare_time}."
-    :calm => "Hardly a pencil has to wait."
+    :calm if @peak == 0 => "No pencil has waited in the last four hours."
+    :calm if @peak == 1 => "No more than 1 pencil has waited at once in the last four hours."
+    :calm => "No more than {@peak} pencils have waited at once in the last four hours."
     :unrouted => "The cedar goes straight to the crate."
   }
 }

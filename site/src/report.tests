@@ -60,8 +60,8 @@ test "the most that have waited falls as a cured factory drains" {
   expect verdict_at(edit world, hour: 16) == sloshing("425")
   expect verdict_at(edit world, hour: 21) == sloshing("173")
   expect verdict_at(edit world, hour: 21, minute: 20) == sloshing("155")
-  expect verdict_at(edit world, hour: 21, minute: 30) == "Calm: Hardly a pencil has to wait."
-  expect verdict_at(edit world, hour: 22) == "Calm: Hardly a pencil has to wait."
+  expect verdict_at(edit world, hour: 21, minute: 30) == calm(149)
+  expect verdict_at(edit world, hour: 22) == calm(120)
 }
 
 test "a floor that has just emptied is only said to have had heaps" {

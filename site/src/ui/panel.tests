@@ -76,7 +76,7 @@ test "the chart has a key to its colors, and its hours are marked where they fal
   expect (middle.x + middle.width / 2.0 - heaps.x).abs() < 3.0
 }
 
-test "the verdict's sentence says how many have waited, only while it's sloshing" {
+test "the verdict's sentence says how many have waited while it's sloshing, but not once it's overloaded" {
   tab = open_tab("/")
   expect tab.texts(css(".chart p")) == [
     "Sloshing Up to 1,208 pencils have waited at once in the last four hours, though every booth has time to spare.",
@@ -84,6 +84,16 @@ test "the verdict's sentence says how many have waited, only while it's sloshing
   tab.type("Pencils an hour", "113")
   expect tab.texts(css(".chart p"))
     == ["Overloaded A booth is asked for more work than it has time for."]
+}
+
+test "a calm floor's sentence says how many have waited too" {
+  set_time_limit(2m)
+  tab = open_paused("2. There and back")
+  tab.type("Pencils an hour", "0")
+  tab.set_frame_rate(10)
+  tab.click("10×")
+  wait(18s)
+  expect tab.texts(css(".chart p")) == ["Calm No pencil has waited in the last four hours."]
 }
 
 pub fn open_paused(lesson: Str) -> BrowserTab {
