@@ -312,7 +312,7 @@ test "a booth that's being cleaned stains no floor" {
   world.run_to(at(7, 0, second: 11))
   world.mop()
   world.run_to(at(7, 15))
-  expect not world.stains.all.any(it => it.under == world.design.footprint(:booth(0)).body())
+  expect not world.is_stained_under(0)
 }
 
 test "a cleaning stays with its booth, and ends on time, whatever else is changed" (
@@ -347,6 +347,45 @@ test "a booth that's brought back is new, so it's next cleaned on the hour" {
   world.edit_design(:remove_booth(0))
   world.redesign(design)
   expect world.next_cleaning(0) == (at(2, 0), at(2, 30))
+}
+
+// ## Time when no pencil needs a booth
+
+fn World.is_stained_under(self, booth: Size) -> Bool {
+  @stains.all.any(stain => stain.under == @design.footprint(:booth(booth)).body())
+}
+
+test "a spare booth that's handed a heap is never starved, and stains no floor" {
+  var world = World.of(:too_much_work)
+  world.edit_design(:divert(1, 3))
+  while world.factory.now < at(5, 0) {
+    expect not world.starved_booths().has(3)
+    world.advance(1.0)
+  }
+
+  expect not world.starved_booths().has(3) and not world.is_stained_under(3)
+  expect world.ledger() == [342, 166, 292, 0, 800]
+}
+
+test "a booth isn't starved by the hours before its first visit was drawn" {
+  var world = World.of(:empty_floor)
+  world.run_to(at(3, 0))
+  world.edit_design(:add_step(0))
+  expect world.starved_booths() == []
+  world.run_to(at(3, 3, second: 59))
+  expect not world.is_stained_under(0)
+}
+
+test "a barrow on a floor that has run empty starves no booth until four minutes are up" {
+  set_time_limit(2m)
+  var world = World.of(:there_and_back)
+  world.edit_design(:pour(0))
+  world.run_to(at(24, 0))
+  world.tip_barrow()
+  for (second, booths) in [(1, 0), (180, 0), (239, 0), (240, 2), (300, 2)] {
+    world.run_to(at(24, 0, second: second))
+    expect world.starved_booths().size == booths
+  }
 }
 
 // ## An onlooker
