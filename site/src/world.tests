@@ -388,6 +388,43 @@ test "a barrow on a floor that has run empty starves no booth until four minutes
   }
 }
 
+// The seconds on end that a booth has been needed for, and been idle for too.
+data Streak { needed: Int = 0, idle: Int = 0 }
+
+fn World.has_pencil_for(self, booth: Size) -> Bool {
+  @design.plan.visits(booth).any(step => @factory.lanes[..=step].any(lane => lane.count() > 0))
+}
+
+// A few pencils at a time come and go, so that booths are needed and then not, over and over.
+test "a booth is starved only by four minutes of being needed, whatever is changed" (
+  turns: [(Whim, u8, u8); 6],
+) {
+  set_time_limit(2m)
+  var world = World(workshop([:sander, :paint, :dryer], [(0, 17), (1, 29)]))
+  var streaks = List.filled(3, Streak {})
+  for (whim, pencils, pause) in turns {
+    before = copy world.design
+    world.edit_design(whim.edit_to(before) else :pour(0))
+    streaks =
+      world.design.booths_in(before).map(was => if was is some(k) { streaks[k] } else { Streak {} })
+    world.factory.tip(pencils % 3)
+    for _ in 0..Int(pause) * 8 {
+      expect world.starved_booths().all(booth => streaks[booth].needed >= 240)
+      world.mop()
+      world.advance(1.0)
+      for booth in 0..streaks.size {
+        is_needed = world.has_pencil_for(booth)
+        is_idle = world.factory.is_free(booth) and not world.factory.is_being_cleaned(booth)
+        edit streak = streaks[booth]
+        streak.needed = if is_needed { streak.needed + 1 } else { 0 }
+        streak.idle = if is_needed and is_idle { streak.idle + 1 } else { 0 }
+        if streak.needed < 240 { expect not world.is_stained_under(booth) }
+        if streak.idle >= 240 { expect world.starved_booths().has(booth) }
+      }
+    }
+  }
+}
+
 // ## An onlooker
 
 // A design, with a name for each booth that it keeps however the booths are numbered.

@@ -8,7 +8,7 @@ const usual_pace = 30
 const starving = 240 * usual_pace
 const most_hunger = 360 * usual_pace
 
-pub type Hunger { levels: List<Int> }
+pub type Hunger { levels: List<Size> }
 
 pub fn Hunger.new(factory: Factory) -> Hunger {
   Hunger { levels: List.filled(factory.jobs.size, 0) }
@@ -21,6 +21,9 @@ pub fn Hunger.renumber(edit self, formerly: [Size?]) {
 
 // Call this after each of the factory's seconds. Those that a booth is cleaned for don't count.
 pub fn Hunger.watch(edit self, factory: Factory) {
+  // Time when no pencil needs a booth never counts toward starving it.
+  claim every booth, level in old @levels { factory.is_needed(booth) or @levels[booth] <= level }
+
   pace = pace_of(factory)
   for booth in 0..@levels.size {
     if factory.is_being_cleaned(booth) { continue }
