@@ -70,8 +70,11 @@ These are proved of what the page is given to show. That it then shows it is onl
   or more. A "Calm" floor's sentence begins "No more than N", or "No pencil has waited" if N is 0.
   That every second gets counted, and that "Sloshing" prints its "Up to N", are only tested.
 - **While the factory runs, every starved booth has a wet stain under it.** An edit changes no
-  stain, and none is forgotten while there are under 40, unless the floor is mopped. Deciding which
-  booths are starved is only tested, and so is a stain's size.
+  stain, and none is forgotten while there are under 40, unless the floor is mopped. A stain's size
+  is only tested.
+- **A booth is starved only if a pencil needs it now, and did at each of the last 240 seconds that
+  were counted.** A second when none did never brings it nearer to starving. That every second gets
+  counted, and the rest of deciding which booths are starved, are only tested.
 - **No edit takes a design past its limits** on coats, visits, steps and booths, or past the check
   for room. A new preference, time or cleaning changes no other booth or step. That an edit within
   the limits is allowed, that the check for room is right, and what the other edits do, are only
@@ -159,9 +162,10 @@ digit, isn't noticed, and a change to how the factory or its belts run would put
 - If the pencil that a booth is finishing is swept up, its cleaning begins at once. A booth that's
   removed takes its cleaning with it, so if Undo brings it back, it's next cleaned on the hour.
 - A booth is starved when, for some minutes, it has had under about a third of the work that its
-  load calls for, while some pencil on the floor still needs it. Adding or removing another booth
-  doesn't end that. At a pour of 1 to 29 an hour it takes as long as two pencils do to come, or less
-  if pencils are waiting in heaps.
+  load calls for, and some pencil on the floor has needed it throughout the last four. Idle time
+  when none needs it counts neither toward starving nor against it. Adding or removing another booth
+  doesn't end starving. At a pour of 1 to 29 an hour it takes as long as two pencils do to come, or
+  less if pencils are waiting in heaps.
 - A booth whose visit is handed to another finishes the pencil in hand. If a booth is removed and
   its pencil isn't swept up, the pencil leaves when it would have. A booth that Undo or Redo brings
   back is new, so it's free. The pencil that it had is no longer in its hand.

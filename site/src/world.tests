@@ -388,6 +388,18 @@ test "a barrow on a floor that has run empty starves no booth until four minutes
   }
 }
 
+test "a booth is still starved if its visits are taken away and given back, with no time between" {
+  var world = World.of(:there_and_back)
+  world.edit_design(:add_booth(:dryer))
+  design = copy world.design
+  for step in [1, 2] { world.edit_design(:divert(step, 2)) }
+  expect world.starved_booths() == []
+  is_paused = each(true, false)
+  if not is_paused { world.advance(1.0) }
+  world.redesign(design)
+  expect world.starved_booths().has(1) == is_paused
+}
+
 // The seconds on end that a booth has been needed for, and been idle for too.
 data Streak { needed: Int = 0, idle: Int = 0 }
 

@@ -119,6 +119,12 @@ test "at any pour, a booth that gets nothing while a heap waits is starved withi
   expect hunger.starved_booths(factory) == [1]
 }
 
+// At a pour of 2 an hour, it takes an hour to starve. The first pencil comes after half an hour.
+test "at a slow pour too, the wait for the first pencil doesn't count" {
+  expect starved_after(1800 + 3598, 2, delay: 9999) == []
+  expect starved_after(1800 + 3599, 2, delay: 9999) == [1]
+}
+
 // ## Cleaning
 
 // The seconds of its first two hours at which a dryer was starved. It's cleaned from 3,600 to
