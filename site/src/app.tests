@@ -580,3 +580,65 @@ test "the keys zoom, pan and show the whole floor again" {
   tab.press("0")
   expect is_tag_at(tab, 20, 6.1)
 }
+
+// ## A stroke from the hopper
+
+fn ledger(tab: BrowserTab) -> List<Text> { tab.texts(css(".ledger dd")) }
+fn loads(tab: BrowserTab) -> List<Text> { tab.texts(css(".tag .load")) }
+
+// Runs a paused floor for an hour, by the keys, and pauses it again.
+fn pass_hour(tab: BrowserTab) {
+  tab.set_frame_rate(10)
+  tab.press("p")
+  wait(10s)
+  tab.press("p")
+  wait(200ms)
+}
+
+test "a stroke from the hopper keeps the pencils that suit it, and is one step of Undo" {
+  set_time_limit(8m)
+  tab = open_lesson("5. Too much work")
+  (end, riding, swept) = each((vec2(12, 7), "22", "108"), (vec2(28, 8), "33", "97"))
+  tab.click("Draw belts")
+  drag(tab, [(3, 7), (12, 7), (end.x, end.y)])
+  tab.pointer_up()
+  expect ledger(tab) == [riding, "364", "206", swept, "700"]
+  tab.click("Undo")
+  expect loads(tab) == ["123%", "67%", "56%", "0%"] and tab.is_disabled("Undo")
+}
+
+test "the old route runs while the pen is held, and stays if the touch is interrupted" {
+  set_time_limit(8m)
+  tab = open_lesson("5. Too much work")
+  tab.click("Draw belts")
+  touch(tab, 3, 7)
+  slide(tab, 12, 7)
+  pass_hour(tab)
+  expect ledger(tab) == ["171", "332", "297", "0", "800"]
+  if each(true, false) {
+    tab.cancel_touch()
+    expect ledger(tab) == ["171", "332", "297", "0", "800"] and tab.is_disabled("Undo")
+  } else {
+    slide(tab, 28, 8)
+    tab.finger_up()
+    expect ledger(tab) == ["33", "322", "297", "148", "800"]
+  }
+}
+
+test "one Undo of a new route ships no bare cedar, and a route that's retraced loses no pencil" {
+  set_time_limit(8m)
+  tab = open_lesson("2. There and back")
+  tab.click("Draw belts")
+  drag(tab, [(5, 10), (21, 10)])
+  tab.pointer_up()
+  expect ledger(tab) == ["14", "71", "83", "732", "900"]
+  tab.click("Undo")
+  expect loads(tab) == ["67%", "67%"]
+  pass_hour(tab)
+  expect ledger(tab) == ["63", "122", "83", "732", "1,000"]
+
+  for button in ["Start over", "Draw belts"] { tab.click(button) }
+  drag(tab, [(5, 10), (21, 10), (30, 22), (38, 22), (30, 22), (21, 10), (46, 11)])
+  tab.pointer_up()
+  expect ledger(tab) == ["72", "745", "83", "0", "900"] and loads(tab) == ["23%", "23%"]
+}
