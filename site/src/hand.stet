@@ -39,6 +39,11 @@ pub fn Hand.target(self, world: World) -> Grip? {
   :floor
 }
 
+// Whether the pen is down, and was pressed on the hopper.
+pub fn Hand.is_drawing_route(self) -> Bool {
+  @grip is some(:pen(stroke)) and stroke.start is some(:hopper)
+}
+
 // A press asks for no edit, since it may be the first finger of a pinch.
 pub fn Hand.press(edit self, world: World, at: Vec2) {
   (@at, @grip) = (at, none)
@@ -48,6 +53,9 @@ pub fn Hand.press(edit self, world: World, at: Vec2) {
 
 // A quick stroke can cross a booth between two events, so the pen looks all along it.
 pub fn Hand.move(edit self, design: Design, to: Vec2) -> List<Edit> {
+  // A stroke from the hopper changes nothing while the pen is down, wherever it goes.
+  claim if old @is_drawing_route() { result.is_empty() and @is_drawing_route() }
+
   from = replace(edit @at, to) else to
   var steps = List<Edit>()
   samples = ((to - from).length() * 2).to_int_clamped(1, 200)
@@ -110,6 +118,9 @@ pub fn Hand.pending(self, design: Design) -> Edit? {
 
 // A stroke that ends at the crate finishes the route, so the pen is put down.
 pub fn Hand.let_go(edit self) -> List<Edit> {
+  // It's one change, so no route runs, or is kept for Undo, but the old one and the new.
+  claim if old @is_drawing_route() { result.size == 1 }
+
   some(:pen(stroke)) = @grip.take() else return []
   if stroke.over is some(:crate) { @tool = :arrange }
   stroke.opening_edits()

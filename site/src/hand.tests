@@ -115,6 +115,26 @@ test "one pass through a booth is one visit, at any angle and speed" (
   expect world.route().size == visits % 6 + 1
 }
 
+// The pen goes from machine to machine, and through any that are in its way.
+test "a stroke from the hopper sweeps up just the pencils that don't suit the route that it drew" (
+  lesson: Lesson,
+  stops: [u8?; 6],
+) {
+  set_time_limit(2m)
+  before = World.of(lesson)
+  machines = before.design.machines()
+  way = [Machine.hopper] + stops.filter_map(stop => machines[(try stop) % machines.size])
+  var world = copy before
+  world.stroke(way.map(machine => before.design.place_of(machine).cell.center()))
+
+  recipe = world.design.plan.recipe()
+  pencils = before.factory.lanes.flat_map(lane => lane.riding + lane.waiting)
+  suited =
+    pencils.filter(it => it.history.size <= recipe.size and it.history == recipe[..it.history.size])
+  expect world.factory.lanes.flat_map(lane => lane.riding + lane.waiting) == suited
+  expect world.factory.swept == pencils.size - suited.size
+}
+
 // Until then it may still turn out to be a pinch, and the old route is still the best that there
 // is.
 test "a press asks for nothing until it has gone on to a booth, or is lifted" (
