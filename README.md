@@ -79,6 +79,9 @@ These are proved of what the page is given to show. That it then shows it is onl
   for room. A new preference, time or cleaning changes no other booth or step. That an edit within
   the limits is allowed, that the check for room is right, and what the other edits do, are only
   tested.
+- **A stroke from the hopper asks for no edit while the pen is down, and just one when it's
+  lifted.** So the rule of changing the route holds for the whole stroke. That the edit is the route
+  that was drawn, and that one Undo takes it back, are only tested.
 
 Checked as it runs: that each step names a booth that exists, each booth has a place, and each belt
 has a time.
@@ -181,9 +184,13 @@ digit, isn't noticed, and a change to how the factory or its belts run would put
 - Bare cedar has the oldest coat.
 - On a crowded floor, a belt with no other way runs under a machine, which does nothing to its
   pencils.
-- The pen acts on the machine that it was pressed on only when it goes on to a booth, or is lifted.
-  So a pinch that begins before then draws nothing, and the old route runs until the new one has a
-  step. A pass through a booth is one visit, and ends when the pen is more than a cell away.
+- A stroke from the hopper is one change, made when the pen is lifted. Until then the old route
+  runs, and the new one is chalked over it. A visit past a limit is refused as it's drawn, and the
+  rest stands. If the stroke reaches no booth, it leaves no route.
+- Any other stroke adds each step as it's drawn. It acts on the booth that it was pressed on only
+  when it goes on to another visit, or is lifted, so a pinch that begins before then draws nothing.
+- A pass through a booth is one visit, and ends when the pen is more than a cell away. A booth
+  counts as wide as it stands, or as it's chalked if that's wider.
 - A route can have any order, with up to seven coats, seven visits to a booth, 28 steps and nine
   booths. The floor keeps 40 stains, and then forgets the faintest that's dry.
 - Undo goes back 100 changes, and through Start over or a change of lesson. A design from before one

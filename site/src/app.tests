@@ -205,8 +205,9 @@ test "no bare cedar is shipped while the pen is on its way from the hopper to a 
   tab.pointer_up()
   expect tab.texts(css(".tag .load")) == ["12%", "0%", "0%"]
 
-  // The 86 bare pencils still wait, and just four finished ones have joined the 88 in the crate.
-  expect tab.texts(css(".ledger dd"))[1..3] == ["86", "92"]
+  // The 86 bare pencils still wait, as do 280 that are just sanded. Only four finished ones have
+  // joined the 88 in the crate.
+  expect tab.texts(css(".ledger dd"))[1..3] == ["366", "92"]
 }
 
 test "a booth can be dragged, but not onto another, and a tap on the hopper tips in a barrow" {
@@ -623,6 +624,25 @@ test "the old route runs while the pen is held, and stays if the touch is interr
     tab.finger_up()
     expect ledger(tab) == ["33", "322", "297", "148", "800"]
   }
+}
+
+test "the route so far is chalked on the floor, and its eighth coat is refused with a notice" {
+  set_time_limit(8m)
+  tab = open_lesson("6. Empty floor")
+  tab.click("Draw belts")
+  expect not stretch(tab, 9, 8).any(is_chalk)
+  drag(tab, [(4, 8), (20, 8), (20, 14)])
+  skip(tab, 0s)
+  expect stretch(tab, 9, 8).any(is_chalk) and loads(tab) == ["0%", "0%", "0%"]
+
+  for k in 0..7 {
+    point(tab, 20, if k % 2 == 0 { 1 } else { 16 })
+  }
+
+  expect tab.has_text(css(".toasts"), "Seven coats is as yellow as a pencil gets.")
+  point(tab, 36, 16)
+  tab.pointer_up()
+  expect loads(tab) == ["78%", "12%", "0%"]
 }
 
 test "one Undo of a new route ships no bare cedar, and a route that's retraced loses no pencil" {

@@ -1,9 +1,10 @@
 // What the student's pointer is holding, and which edits its moves ask for.
 import shading { Vec2 }
 import ./floor/design { Design, Machine }
-import ./floor/edits { Edit }
+import ./floor/edits { Edit, Refusal, edited }
 import ./floor/grid { Area, Cell }
-import ./world { World }
+import ./floor/track { Track }
+import ./world { World, tracks_for }
 
 pub type Tool = arrange | draw_belts
 
@@ -11,8 +12,20 @@ pub type Tool = arrange | draw_belts
 pub type Grip = floor | machine(machine: Machine, offset: Vec2) | belt(Size) | pen(Stroke)
 
 // `start` is the machine that the pen was pressed on, until that has been acted on. `over` is the
-// one that it's on now, and `pass` is the booth that it's going through.
-pub data Stroke { start: Machine? = none, over: Machine? = none, pass: Pass? = none }
+// one that it's on now, and `pass` is the booth that it's going through. A stroke from the hopper
+// is only acted on when it's lifted, so it has a `draft` from its first booth until then.
+pub data Stroke {
+  start: Machine? = none,
+  over: Machine? = none,
+  pass: Pass? = none,
+  draft: Draft? = none,
+}
+
+// The design as it would be if the pen were lifted, and the belts that would lead to its steps.
+pub data Draft { design: Design, belts: List<Track> }
+
+// The edits that a move asks for, and why any visits were left out of its draft.
+pub data Outcome { edits: List<Edit> = [], refusals: List<Refusal> = [] }
 
 // `body` is the floor that the booth covered when the pen went in.
 pub data Pass { booth: Size, body: Area }
@@ -52,20 +65,24 @@ pub fn Hand.press(edit self, world: World, at: Vec2) {
 }
 
 // A quick stroke can cross a booth between two events, so the pen looks all along it.
-pub fn Hand.move(edit self, design: Design, to: Vec2) -> List<Edit> {
+pub fn Hand.move(edit self, design: Design, to: Vec2) -> Outcome {
   // A stroke from the hopper changes nothing while the pen is down, wherever it goes.
-  claim if old @is_drawing_route() { result.is_empty() and @is_drawing_route() }
+  claim if old @is_drawing_route() { result.edits.is_empty() and @is_drawing_route() }
 
   from = replace(edit @at, to) else to
-  var steps = List<Edit>()
+  var outcome = Outcome {}
   samples = ((to - from).length() * 2).to_int_clamped(1, 200)
   for sample in 1..=samples {
     if edit @grip is some(:pen(stroke)) {
-      steps += stroke.reach(design, Cell.nearest(from.mix(to, F32(sample) / F32(samples))))
+      cell = Cell.nearest(from.mix(to, F32(sample) / F32(samples)))
+      outcome.edits += stroke.reach(design, cell) catch refusal {
+        outcome.refusals.push(refusal)
+        continue
+      }
     }
   }
 
-  steps
+  outcome
 }
 
 fn Stroke.new(design: Design, cell: Cell) -> Stroke {
@@ -80,21 +97,45 @@ fn Pass.new(design: Design, booth: Size) -> Pass {
 
 // Each pass through a booth is one step. A hand can waver at the booth's edge, and the step can
 // make the booth a cell wider, so a pass only ends once the pen is further away than that.
-fn Stroke.reach(edit self, design: Design, cell: Cell) -> List<Edit> {
+fn Stroke.reach(edit self, design: Design, cell: Cell) -> List<Edit> fails Refusal {
   if @pass is some(pass) and pass.body.gap_to(cell) > 1 { @pass = none }
-  @over = design.machine_at(cell)
+  @over = design.machine_at(cell) else @draft?.design.machine_at(cell)
   some(:booth(booth)) = @over else return []
   if @pass is some(pass) and pass.booth == booth { return [] }
-  @pass = Pass(design, booth)
+  @pass = Pass(@widest_at(design, booth), booth)
+  if @start is some(:hopper) {
+    @draft = Draft(edited(design, :draw_route(@route() + [booth])))
+    return []
+  }
+
   edits = @opening_edits() + [Edit.add_step(booth)]
   @start = none
   edits
 }
 
-// A stroke from the hopper begins a new route, and one from a booth begins with a visit to it.
+// A booth is shown both as it stands and as it's drafted, and the pen goes by the wider.
+fn Stroke.widest_at(self, design: Design, booth: Size) -> Design {
+  draft = @draft else return design
+  if @route().count(it => it == booth) > design.plan.visits(booth).size {
+    draft.design
+  } else {
+    design
+  }
+}
+
+fn Stroke.route(self) -> List<Size> {
+  draft = @draft else return []
+  draft.design.plan.steps.map(step => step.booth)
+}
+
+fn Draft.new(design: Design) -> Draft {
+  Draft { design, belts: tracks_for(design)[..design.plan.steps.size] }
+}
+
+// A stroke from the hopper is a whole new route, and one from a booth begins with a visit to it.
 fn Stroke.opening_edits(self) -> List<Edit> {
   match @start {
-    some(:hopper) => [:clear_route]
+    some(:hopper) => [:draw_route(@route())]
     some(:booth(booth)) => [:add_step(booth)]
     some(:crate) | none => []
   }

@@ -8,7 +8,7 @@ test "a machine is dropped as far from where it stood as it was dragged" {
   var world = World(sample()), hand = Hand()
   hand.press(world, vec2(25, 9))
   expect hand.pending(world.design) is none
-  expect hand.move(world.design, vec2(35.2, 10.9)).is_empty()
+  expect hand.move(world.design, vec2(35.2, 10.9)) == Outcome {}
   expect hand.pending(world.design) == some(:move(:booth(0), Cell { x: 34, y: 10 }))
 }
 
@@ -24,18 +24,18 @@ test "a belt is diverted only if it's dropped on a booth" {
 test "a stroke from the hopper draws a new route, with a step for each booth that it goes into" {
   var world = World(sample()), hand = Hand(:draw_belts)
   hand.press(world, vec2(5, 7))
-  expect hand.move(world.design, vec2(30, 7)) == [:clear_route, :add_step(0)]
-  expect hand.move(world.design, vec2(24, 8)) == [:add_step(0)]
-  expect hand.move(world.design, vec2(24, 9)) == []
-  expect hand.move(world.design, vec2(24, 30)) == [:add_step(1)]
-  expect hand.let_go() == []
-  expect hand.tool == :draw_belts and hand.move(world.design, vec2(24, 8)) == []
+  for point in [vec2(30, 7), vec2(24, 8), vec2(24, 9), vec2(24, 30)] {
+    expect hand.move(world.design, point) == Outcome {}
+  }
+
+  expect hand.let_go() == [:draw_route([0, 0, 1])]
+  expect hand.tool == :draw_belts and hand.move(world.design, vec2(24, 8)) == Outcome {}
 }
 
 test "a stroke from a booth adds to the route, and ends at the crate" {
   var world = World(sample()), hand = Hand(:draw_belts)
   hand.press(world, vec2(24, 22))
-  expect hand.move(world.design, vec2(24, 15)) == []
+  expect hand.move(world.design, vec2(24, 15)) == Outcome {}
   expect hand.let_go() == [:add_step(1)]
   expect hand.tool == :arrange
 }
@@ -43,7 +43,19 @@ test "a stroke from a booth adds to the route, and ends at the crate" {
 test "a tap of the pen on the hopper clears the route" {
   var world = World(sample()), hand = Hand(:draw_belts)
   hand.press(world, vec2(5, 7))
-  expect hand.let_go() == [:clear_route]
+  expect hand.let_go() == [:draw_route([])]
+}
+
+test "a visit past a limit is refused as it's drawn, and the rest of the stroke stands" {
+  var world = World(sample()), hand = Hand(:draw_belts)
+  hand.press(world, vec2(5, 7))
+  refusals = List.filled_by(
+    8,
+    k => hand.move(world.design, vec2(if k % 2 == 0 { 32 } else { 16 }, 7)).refusals,
+  )
+  expect refusals.flat_map(it => it) == [:too_many_coats] and refusals[7] == [:too_many_coats]
+  expect hand.move(world.design, vec2(24, 22)) == Outcome {}
+  expect hand.let_go() == [:draw_route([0, 0, 0, 0, 0, 0, 0, 1])]
 }
 
 // ## Whole strokes
@@ -59,7 +71,7 @@ fn World.route(self) -> List<Size> { @design.plan.steps.map(step => step.booth) 
 fn World.stroke(edit self, points: [Vec2]) {
   var hand = Hand(:draw_belts)
   hand.press(self, points[0])
-  for point in points[1..] { @make(hand.move(@design, point)) }
+  for point in points[1..] { @make(hand.move(@design, point).edits) }
   @make(hand.let_go())
 }
 
@@ -77,10 +89,18 @@ test "a stroke that wavers along a booth's edge is one visit" {
   expect world.route() == [0]
 }
 
-test "a new route's first booth is one visit, though it shrinks away from the pen" {
+test "a new route's first booth is one visit, though it will be narrower than it stands" {
   var world = World(Lesson.seven_coats.design())
   world.stroke([vec2(3, 5), vec2(15, 2), vec2(15, 4), vec2(15, 6), vec2(15, 8), vec2(15, 14)])
   expect world.route() == [0]
+}
+
+test "the pen finds a booth where the new route widens it, and goes through that as one visit" {
+  var world = World(Lesson.empty_floor.design())
+  world.stroke([
+    vec2(4, 8), vec2(25, 8), vec2(15, 8), vec2(15, 10), vec2(20, 10), vec2(20, 11.4), vec2(20, 10),
+  ])
+  expect world.route() == [0, 0, 0]
 }
 
 // A straight stroke can only pass a booth once. The pointer's events come at uneven distances, and
@@ -153,6 +173,6 @@ test "a press asks for nothing until it has gone on to a booth, or is lifted" (
   // No other machine is within these moves' reach.
   for (across, down) in moves {
     at += vec2(F32(across), F32(down)) / 220
-    expect hand.move(world.design, at) == []
+    expect hand.move(world.design, at) == Outcome {}
   }
 }

@@ -59,7 +59,7 @@ fn factory_on(design: Design, tracks: [Track]) -> Factory {
   Factory(design.plan, tracks.map(it => it.travel_seconds()))
 }
 
-fn tracks_for(design: Design) -> List<Track> { router.route(design).map(cells => Track(cells)) }
+pub fn tracks_for(design: Design) -> List<Track> { router.route(design).map(cells => Track(cells)) }
 
 // The factory goes on running, with whichever of its pencils suit the new design. That has to be
 // one edit away from the last, forward or back.

@@ -6,7 +6,7 @@ import ../floor/design { Design, Machine }
 import ../floor/edits { edited }
 import ../floor/grid { Area, Cell }
 import ../floor/track { Piece }
-import ../hand { Hand }
+import ../hand { Draft, Hand }
 import ../world { World }
 import ./belts
 import ./ink { Ink, box_distance }
@@ -30,6 +30,7 @@ pub fn Marks.new(world: World, hand: Hand, selected: Machine?) -> Marks {
   match hand.target(world) else :floor {
     :machine(machine, _) => marks.show_move(world.design, hand, machine)
     :belt(belt) => marks.show_belt(world, belt, if hand.grip is none { none } else { at })
+    :pen(stroke) if stroke.draft is some(draft) => marks.show_draft(world.design, draft, at)
     :pen(stroke) => marks.show_pen(world.design, stroke.start, at)
     :floor => {}
   }
@@ -73,6 +74,25 @@ fn Marks.show_pen(edit self, design: Design, start: Machine?, at: Vec2) {
   }
 
   @line(from.cell.center(), at)
+  @show_machine_at(design, at)
+}
+
+// A new route is chalked over the old one, with each of its booths as wide as it will be.
+fn Marks.show_draft(edit self, design: Design, draft: Draft, at: Vec2) {
+  for belt in draft.belts {
+    for piece in belt.pieces { @dashes.push(Dashes { piece, strength: 1 }) }
+  }
+
+  for booth in 0..draft.design.places.size {
+    if draft.design.plan.visits(booth).is_empty() { continue }
+    @outline(draft.design.footprint(:booth(booth)).body(), white, 0.05)
+  }
+
+  @line(draft.design.stops()[draft.belts.size].cell.center(), at)
+  @show_machine_at(design, at)
+}
+
+fn Marks.show_machine_at(edit self, design: Design, at: Vec2) {
   if design.machine_at(Cell.nearest(at)) is some(machine) {
     @outline(design.footprint(machine).body(), white, 0.15)
   }

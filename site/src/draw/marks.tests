@@ -66,3 +66,20 @@ test "the pen's line is from the machine that it was pressed on, or else from th
   _ = hand.move(world.design, vec2(12, 20))
   expect Marks(world, hand, none).dashes.map(it => it.piece.start) == [from.center()]
 }
+
+test "a new route is chalked where its belts will run, and the pen's line is from its last visit" {
+  world = World(sample())
+  var hand = Hand(:draw_belts)
+  hand.press(world, vec2(5, 7))
+  for point in [vec2(24, 22), vec2(40, 22), vec2(24, 22), vec2(12, 28)] {
+    _ = hand.move(world.design, point)
+  }
+
+  drawn = World(edited(world.design, :draw_route([1, 1])))
+  marks = Marks(world, hand, none)
+  (pieces, belts) =
+    (marks.dashes.map(it => it.piece), drawn.tracks[0].pieces + drawn.tracks[1].pieces)
+  expect pieces[..belts.size] == belts
+  expect pieces[belts.size..].map(it => it.start) == [vec2(24, 21)]
+  expect marks.outlines.map(it => it.center) == [vec2(24, 21.5)]
+}

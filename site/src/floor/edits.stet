@@ -25,7 +25,7 @@ pub type Edit =
   | add_step(Size)
   | divert(belt: Size, booth: Size)
   | remove_step(Size)
-  | clear_route
+  | draw_route(booths: List<Size>)
 
 // Whether this is the same slider as last time, or the same machine under the keys, moving on. The
 // two are then undone together.
@@ -85,7 +85,7 @@ pub fn edited(take design: Design, change: Edit) -> Design fails Refusal {
     :add_step(booth) => insert_step(edit design, design.plan.steps.size, booth)
     :divert(belt, booth) => divert(edit design, belt, booth)
     :remove_step(step) => _ = design.plan.steps.remove(step)
-    :clear_route => design.plan.steps.clear()
+    :draw_route(booths) => draw_route(edit design, booths)
   }
 
   inspect(design)
@@ -152,6 +152,11 @@ fn turn(edit design: Design, machine: Machine) {
 fn insert_step(edit design: Design, position: Size, booth: Size) {
   turn = (design.plan.steps.map(step => step.turn).max() else 0) + 1
   design.plan.steps.insert(position, Step { booth, work: usual_work, turn })
+}
+
+fn draw_route(edit design: Design, booths: [Size]) {
+  design.plan.steps.clear()
+  for position, booth in booths { insert_step(edit design, position, booth) }
 }
 
 // A belt that's led to another booth of the same kind hands its step over. Otherwise that booth is

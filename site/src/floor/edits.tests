@@ -12,7 +12,8 @@ fn after(changes: [Edit]) -> Design {
 
 expect route_of(after([:add_step(1)])) == [0, 1, 0, 1, 0, 1]
 expect route_of(after([:remove_step(1)])) == [0, 0, 1, 0]
-expect route_of(after([:clear_route, :add_step(1)])) == [1]
+expect route_of(after([:draw_route([]), :add_step(1)])) == [1]
+expect after([:draw_route([1, 0])]) == after([:draw_route([]), :add_step(1), :add_step(0)])
 expect after([:turn(:booth(0))]).places[0] == grid.place(24, 8, :south)
 expect after([:move(:crate, Cell { x: 40, y: 9 })]).crate == grid.place(40, 9, :west)
 expect after([:nudge(:crate, :south), :nudge(:crate, :east)]).crate == grid.place(25, 16, :west)

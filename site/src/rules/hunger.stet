@@ -65,8 +65,8 @@ fn relief(plan: Plan, booth: Size) -> Int {
   3 * time / plan.demand(booth).clamp(1, time) - 1
 }
 
-// Only a booth that has been needed all along can be starved. One that's being cleaned couldn't take
-// any pencils.
+// Only a booth that has been needed all along can be starved. One that's being cleaned couldn't
+// take any pencils.
 pub fn Hunger.starved_booths(self, factory: Factory) -> List<Size> {
   claim every booth in result { not factory.is_being_cleaned(booth) }
   claim every booth in result { factory.is_needed(booth) and @needed_for[booth] >= 4 * 60 }

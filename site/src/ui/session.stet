@@ -3,7 +3,7 @@ import shading { Vec2 }
 import extra/undo { History }
 import widgets/toasts
 import ../floor/design { Design, Machine }
-import ../floor/edits { Edit, edited }
+import ../floor/edits { Edit, Refusal, edited }
 import ../hand { Hand, Tool }
 import ../lessons { Lesson }
 import ../report { Report }
@@ -89,11 +89,7 @@ fn begin(version: Version) {
 
 // Makes a change, or else tells the student why it can't be made.
 pub fn change(change: Edit) {
-  changed = edited(@design, change) catch refusal {
-    toasts.show(refusal.reason, kind: :warning)
-    return
-  }
-
+  changed = edited(@design, change) catch refusal { return refuse(refusal) }
   if changed == @design { return }
   if not change.continues(@last_change) { @versions.record(current_version()) }
   @last_change = change
@@ -103,6 +99,8 @@ pub fn change(change: Edit) {
   @world.redesign(changed)
   publish()
 }
+
+fn refuse(refusal: Refusal) { toasts.show(refusal.reason, kind: :warning) }
 
 // Leads a visit's incoming belt to a booth, and selects whichever booth then has the visit. Returns
 // the visit's step, which is one later if a stop has gone in before it.
@@ -168,7 +166,9 @@ pub fn press(at: Vec2) {
 }
 
 pub fn move_hand(to: Vec2) {
-  for asked in @hand.move(@design, to) { change(asked) }
+  outcome = @hand.move(@design, to)
+  for asked in outcome.edits { change(asked) }
+  for refusal in outcome.refusals { refuse(refusal) }
 }
 
 pub fn let_go(is_tap: Bool) {
