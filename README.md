@@ -186,7 +186,9 @@ digit, isn't noticed, and a change to how the factory or its belts run would put
   pencils.
 - A stroke from the hopper is one change, made when the pen is lifted. Until then the old route
   runs, and the new one is chalked over it. A visit past a limit is refused as it's drawn, and the
-  rest stands. If the stroke reaches no booth, it leaves no route.
+  rest stands. If the stroke reaches no booth, it leaves no route. Nothing comes of it if it's
+  interrupted: by the device, a second finger anywhere on the page, another edit, Undo, Redo, a
+  change of tool or lesson, the help or the notebook.
 - Any other stroke adds each step as it's drawn. It acts on the booth that it was pressed on only
   when it goes on to another visit, or is lifted, so a pinch that begins before then draws nothing.
 - A pass through a booth is one visit, and ends when the pen is more than a cell away. A booth

@@ -6,11 +6,12 @@ import ./ui/book { Book }
 import ./ui/chart { Chart }
 import ./ui/commands { Help }
 import ./ui/panel { Panel }
+import ./ui/pointer
 import ./ui/stage { Stage }
 import ./ui/toolbar { Toolbar }
 
 view Page() {
-  <main on.keydown={commands.press(event)}>
+  <main on.keydown={commands.press(event)} on.pointerdown={pointer.press_anywhere(event)}>
     <Panel/>
     <Toolbar/>
     <Stage/>

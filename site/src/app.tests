@@ -626,6 +626,39 @@ test "the old route runs while the pen is held, and stays if the touch is interr
   }
 }
 
+// The finger is lifted afterward, and any sheet that has opened is closed.
+fn interrupt_stroke(tab: BrowserTab, interrupt: fn()) {
+  tab.click("Draw belts")
+  touch(tab, 3, 7)
+  slide(tab, 12, 7)
+  interrupt()
+  tab.finger_up()
+  tab.press("escape")
+  expect ledger(tab) == ["130", "364", "206", "0", "700"]
+  expect loads(tab) == ["123%", "67%", "56%", "0%"]
+}
+
+test "whatever interrupts a stroke from the hopper, nothing comes of it" {
+  set_time_limit(8m)
+  tab = open_lesson("5. Too much work")
+  for place in ["canvas", ".tag:nth-of-type(2)", ".chart"] {
+    interrupt_stroke(tab, () => {
+      tab.finger_down(css(place), 20.0, 20.0, finger: 2)
+      tab.finger_up(finger: 2)
+    })
+  }
+
+  for key in ["control+z", "control+shift+z", "?", "o", "a"] {
+    interrupt_stroke(tab, () => tab.press(key))
+  }
+
+  // Another edit is still made, and is all that there is to undo.
+  expect tab.is_disabled("Undo")
+  interrupt_stroke(tab, () => tab.press("shift+up"))
+  tab.click("Undo")
+  expect tab.is_disabled("Undo")
+}
+
 test "the route so far is chalked on the floor, and its eighth coat is refused with a notice" {
   set_time_limit(8m)
   tab = open_lesson("6. Empty floor")

@@ -17,7 +17,12 @@ pub view Book() {
 view OpenBook() {
   var compared: (Size?, Size?) = (none, none)
 
-  <dialog.Dialog aria-label="Notebook" class="book" on.close={trials.close()}>
+  <dialog.Dialog
+    aria-label="Notebook"
+    class="book"
+    on.mount={session.drop_new_route()}
+    on.close={trials.close()}
+  >
     <header>
       <h2>"Notebook"</h2>
       <tabs.Tabs

@@ -42,7 +42,10 @@ const commands: List<Command<Action>> = [
 var listener = shortcuts.Listener()
 var shows_help = false
 
-pub fn show_help() { @shows_help = true }
+pub fn show_help() {
+  session.drop_new_route()
+  @shows_help = true
+}
 
 pub fn press(event: KeyEvent) {
   pressed = @listener.press(event, commands) else return

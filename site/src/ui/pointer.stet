@@ -1,4 +1,5 @@
 // Turns the canvas's events into moves of the hand and of the camera.
+import browser
 import page
 import shading { Vec2 }
 import extra/gestures
@@ -17,6 +18,13 @@ pub fn press(event: PointerEvent) {
   if event.button != 0 { return }
   @pointers.press(event)
   if @pointers.count() == 1 { session.press(point_under(event)) } else { session.lose_grip() }
+}
+
+// A second finger may miss the canvas, and land on a tag or beside the floor.
+pub fn press_anywhere(event: PointerEvent) {
+  if not session.hand.is_drawing_route() { return }
+  pressed = browser.event_of(event.handle)?.as<browser.PointerEvent>() else return
+  if not pressed.is_primary { session.drop_new_route() }
 }
 
 pub fn move(event: PointerEvent) {

@@ -96,6 +96,7 @@ pub fn change(change: Edit) {
   if change is :add_booth(_) { @selected = :booth(changed.places.size - 1) }
   if change is :remove_booth(_) { @selected = none }
   if change is :remove_booth(_) | :remove_step(_) { @hand.lose_grip() }
+  drop_new_route()
   @world.redesign(changed)
   publish()
 }
@@ -114,11 +115,13 @@ pub fn lead_belt(step: Size, booth: Size) -> Size {
 
 // These bring back a design, but not the pencils that were swept up when it was changed.
 pub fn undo() {
+  drop_new_route()
   var version = current_version()
   if @versions.undo(edit version) { restore(version) }
 }
 
 pub fn redo() {
+  drop_new_route()
   var version = current_version()
   if @versions.redo(edit version) { restore(version) }
 }
@@ -159,6 +162,11 @@ pub fn set_speed(speed: Speed) {
 pub fn pick_up(tool: Tool) { @hand = Hand(tool) }
 pub fn lose_grip() { @hand.lose_grip() }
 pub fn leave() { @hand.leave() }
+
+// Nothing comes of a stroke from the hopper that's interrupted.
+pub fn drop_new_route() {
+  if @hand.is_drawing_route() { @hand.lose_grip() }
+}
 
 pub fn press(at: Vec2) {
   @hand.press(@world, at)
