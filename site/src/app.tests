@@ -308,6 +308,18 @@ test "each tag hangs beside its booth, and the page fits a phone" {
   expect (tag.y + tag.height - canvas.y - y).abs() < 1.0
 }
 
+fn do_tags_overlap(tab: BrowserTab) -> Bool {
+  tags = List.filled_by(tab.count(css(".tag")), k => {
+    tab.bounding_boxes(css(".tag:nth-of-type({k + 1}), .tag:nth-of-type({k + 1}) .flag"))
+  })
+
+  for k, tag in tags {
+    if tags[..k].any(other => other.any(box => tag.any(part => part.overlaps(box)))) { return true }
+  }
+
+  false
+}
+
 test "no two tags overlap as a lesson opens on a phone, and nor do their flags" {
   set_time_limit(8m)
   tab = open_lesson("6. Empty floor")
@@ -315,13 +327,7 @@ test "no two tags overlap as a lesson opens on a phone, and nor do their flags" 
   wait(50ms)
   for lesson in Lesson.all {
     tab.type("Lesson", lesson.label())
-    tags = List.filled_by(tab.count(css(".tag")), k => {
-      tab.bounding_boxes(css(".tag:nth-of-type({k + 1}), .tag:nth-of-type({k + 1}) .flag"))
-    })
-
-    for k, tag in tags {
-      expect not tags[..k].any(other => other.any(box => tag.any(part => part.overlaps(box))))
-    }
+    expect not do_tags_overlap(tab)
   }
 }
 
@@ -694,4 +700,56 @@ test "one Undo of a new route ships no bare cedar, and a route that's retraced l
   drag(tab, [(5, 10), (21, 10), (30, 22), (38, 22), (30, 22), (21, 10), (46, 11)])
   tab.pointer_up()
   expect ledger(tab) == ["72", "745", "83", "0", "900"] and loads(tab) == ["23%", "23%"]
+}
+
+// ## A phone on its side
+
+fn open_phone(width: Int, height: Int) -> BrowserTab {
+  tab = open_blank_tab()
+  tab.add_gpu()
+  tab.add_touch_screen()
+  tab.resize(width, height)
+  tab.visit("/")
+  tab.set_gpu_drawing(false)
+  tab.tap("Pause")
+  wait(50ms)
+  tab
+}
+
+fn is_in_window(tab: BrowserTab, target: Str, height: Int) -> Bool {
+  box = tab.bounding_box(target)
+  -0.5 <= box.y and box.y + box.height <= F64(height) + 0.5
+}
+
+// Swipes along the window's right edge until the target is in view.
+fn swipe_to(tab: BrowserTab, target: Str, height: Int) {
+  for _ in 0..20 {
+    if is_in_window(tab, target, height) { return }
+    page = tab.bounding_box(css("main"))
+    (x, y) = (page.width - 6.0, F64(height) / 2.0 - page.y)
+    tab.finger_down(css("main"), x, y)
+    tab.finger_move(
+      css("main"),
+      x,
+      y + if tab.bounding_box(target).y < 0.0 { 150.0 } else { -150.0 },
+    )
+    tab.finger_up()
+  }
+
+  panic("no swipe brought it into view")
+}
+
+test "sideways, each lesson's floor fits the screen, and a finger can reach the panel and come back" {
+  set_time_limit(8m)
+  (width, height) = each((844, 390), (667, 375), (932, 430))
+  tab = open_phone(width, height)
+  for lesson in Lesson.all {
+    tab.type("Lesson", lesson.label())
+    swipe_to(tab, "Pause", height)
+    expect is_in_window(tab, css("canvas"), height) and not tab.overflows_horizontally(css("html"))
+    expect on_canvas(tab, 0, 31.5).1 - on_canvas(tab, 0, -0.5).1 >= 240.0
+    expect not do_tags_overlap(tab)
+  }
+
+  for target in ["Pencils an hour", css(".plot"), "Pause"] { swipe_to(tab, target, height) }
 }
