@@ -1,5 +1,7 @@
 // These read the page's words and work its controls. They have no GPU, so the floor isn't drawn.
-import test_tabs { BrowserTab, css, open_tab, wait }
+import test_tabs { BrowserTab, css, open_blank_tab, open_tab, wait }
+import ../floor/camera { Camera }
+import ../floor/grid { Cell, rows }
 
 with test_tabs
 
@@ -130,5 +132,29 @@ test "the strip keeps its height when the verdict changes, so the floor doesn't 
     sloshing = tab.bounding_box(css(".chart")).height
     tab.type("Pencils an hour", "113")
     expect tab.bounding_box(css(".chart")).height == sloshing
+  }
+}
+
+// The sizes are those of phones and tablets, and each side of where the layout changes. A finger
+// needs 44 pixels.
+test "in any window, the floor fits, and leaves a finger room to scroll the page by" {
+  set_time_limit(8m)
+  tab = open_blank_tab()
+  tab.add_touch_screen()
+  tab.visit("/")
+  tab.tap("Pause")
+  for width in [360, 390, 568, 667, 740, 844, 860, 861, 932, 1024, 1400] {
+    for height in [320, 375, 430, 500, 560, 561, 600, 690, 850] {
+      tab.resize(width, height)
+      stage = tab.bounding_box(css(".stage"))
+      (spare_width, spare_height) = (F64(width) - stage.width, F64(height) - stage.height)
+      expect spare_height >= 0.0 and max(spare_width, spare_height) >= 44.0
+      expect not tab.overflows_horizontally(css("html"))
+      if width > height and width >= 568 {
+        camera = Camera(stage.width, stage.height)
+        (top, bottom) = (Cell { x: 0, y: 0 }, Cell { x: 0, y: rows })
+        expect camera.to_canvas(bottom.center()).1 - camera.to_canvas(top.center()).1 >= 240.0
+      }
+    }
   }
 }
