@@ -91,8 +91,8 @@ it says over 60 to 80 hours, and the page with its mouse, keys and fingers. A vi
 compared with dragging, for each visit and booth of two lessons. The factory is also compared with a
 plain model, on routes of up to 28 steps. Tests with a GPU look in the picture for belts, booths,
 pencils, heaps, stains, stripes, spray, suds and the red outline of a move that has no room, and see
-that no two tags overlap as a lesson opens at 390 by 800. It has only been run on Chromium's
-software GPU.
+that no two tags overlap as a lesson opens on a phone, upright or at three sizes sideways. It has
+only been run on Chromium's software GPU, with emulated touch.
 
 Proofs are of the source, and most tests run as native code, but the browser runs JavaScript. Stet
 56 can get `x == some(:case)` wrong there, when other cases of that type hold values, so write
@@ -193,6 +193,10 @@ digit, isn't noticed, and a change to how the factory or its belts run would put
   when it goes on to another visit, or is lifted, so a pinch that begins before then draws nothing.
 - A pass through a booth is one visit, and ends when the pen is more than a cell away. A booth
   counts as wide as it stands, or as it's chalked if that's wider.
+- A swipe on the floor never scrolls the page. So on a phone held sideways, or in any window that's
+  short and wide, the whole floor fits under the toolbar with room beside it to scroll by, and the
+  panel is below. On the smallest screens the floor stays 240 pixels tall, and the toolbar has to be
+  scrolled away to see all of it.
 - A route can have any order, with up to seven coats, seven visits to a booth, 28 steps and nine
   booths. The floor keeps 40 stains, and then forgets the faintest that's dry.
 - Undo goes back 100 changes, and through Start over or a change of lesson. A design from before one

@@ -43,3 +43,30 @@ main {
     height: auto;
   }
 }
+
+/* Sideways, the floor fits under two rows of tools, though it's never under 240 pixels from wall to
+   wall. A swipe on it doesn't scroll, so there's room beside it for one that does. tags.css and
+   chart.css go by the same sizes. */
+@media (max-width: 860px) and (min-aspect-ratio: 5/4), (max-height: 560px) and (min-aspect-ratio: 5/4) {
+  main {
+    --stage-height: max(100dvh - 7rem, 256px);
+    --stage-width: calc(var(--stage-height) * 1.7);
+    grid-template:
+      "toolbar toolbar toolbar" auto
+      ". stage ." var(--stage-height)
+      "chart chart chart" auto
+      "panel panel panel" auto / minmax(0, 1fr) min(var(--stage-width), 100% - 6rem) minmax(0, 1fr);
+    height: auto;
+  }
+}
+
+/* Where that room is wide enough, the strip has it. */
+@media (min-width: 800px) and (max-height: 560px) and (min-aspect-ratio: 2/1) {
+  main {
+    grid-template:
+      "toolbar toolbar" auto
+      "stage chart" var(--stage-height)
+      ". chart" auto
+      "panel panel" auto / var(--stage-width) minmax(0, 1fr);
+  }
+}

@@ -64,7 +64,8 @@ p { width: 100%; }
 }
 
 /* Here the strip can grow, since the page scrolls. */
-@media (max-width: 860px) {
+@media (max-width: 860px), (max-height: 560px) and (min-aspect-ratio: 5/4) {
+  .chart { align-content: start; }
   .figure { height: auto; }
   .plot { flex: none; height: clamp(3.5rem, 11vh, 7rem); }
 }

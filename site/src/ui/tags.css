@@ -51,7 +51,7 @@ small { color: #b4c3c9; }
 .being-cleaned { background: var(--suds); }
 .too-much { background: var(--alarm); }
 
-@media (max-width: 860px) {
+@media (max-width: 860px), (max-height: 560px) and (min-aspect-ratio: 5/4) {
   .tag { --flag: 0.7rem; padding: 0.1rem 0.35rem; font-size: 0.7rem; line-height: 1.1; text-align: center; }
 
   /* That's 15 cells of the floor, and a lesson's booths stand at least 16 apart in a row. */
