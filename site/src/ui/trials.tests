@@ -79,3 +79,43 @@ test "two tabs that try at the same time share the notebook, and never a number"
     expect listed(tab) == if is_same_design { ["Trial 1"] } else { ["Trial 2", "Trial 1"] }
   }
 }
+
+// While storage is full, each tab keeps its writes to itself, and tries them again later.
+fn try_unheard(tabs: [BrowserTab], rates: [Text]) {
+  for k, tab in tabs { tab.type("Pencils an hour", rates[k]) }
+  tabs[0].set_storage_full(true)
+  for tab in tabs { tab.click("Try for five days") }
+  for tab in tabs { await_trial(tab) }
+  for tab in tabs { expect tab.is_visible("Trial 1 is “Calm”.") }
+  tabs[0].set_storage_full(false)
+  wait(60s)
+}
+
+// Each trial's title and pour. The notebook is left open.
+fn pours_listed(tab: BrowserTab) -> List<Text> {
+  if tab.count(css(".book")) == 0 { tab.click("Notebook") }
+  tab.texts(css(".book h3, .book .setting span:last-child"))
+}
+
+test "two trials that end before their tabs have heard of each other are both kept" {
+  set_time_limit(4m)
+  (one, other) = (open_paused("2. There and back"), open_paused("2. There and back"))
+  try_unheard([one, other], ["40", "41"])
+  both = pours_listed(one)
+  expect both.sorted() == ["Pour 40 an hour", "Pour 41 an hour", "Trial 1", "Trial 2"]
+  expect pours_listed(other) == both
+  for tab in [one, other] {
+    tab.reload()
+    tab.click("Pause")
+    expect pours_listed(tab) == both
+  }
+
+  (removed, left) = each((1, both[..2]), (2, both[2..]))
+  for button in ["Remove trial {removed}", "Remove"] { one.click(button) }
+  wait(1s)
+  expect pours_listed(one) == left and pours_listed(other) == left
+  other.click("Close the notebook")
+  other.type("Pencils an hour", "42")
+  try_it(other)
+  expect listed(one) == ["Trial 3", left[0]]
+}
