@@ -112,3 +112,73 @@ expect compared([1, 2, 5], 5, 3) == some((5, 2))
 expect compared([1, 2, 5], 3, 5) == some((2, 5))
 expect compared([1, 2, 5], 2, 2) == some((5, 2))
 expect compared([4], 4, 4) is none
+
+// ## Several tabs
+
+// What one tab has heard of storage, and of the last number that was given.
+data Tab { saved: Map<Text, Trial> = Map(), last: Size = 0 }
+
+fn Tab.notebook(self) -> Notebook { Notebook(@saved, []) }
+
+// Each write reaches storage at once, but other tabs only hear of it when they're told to.
+data Browser { stored: Tab = Tab {}, tabs: List<Tab> = List.filled(3, Tab {}) }
+
+fn Browser.write(edit self, tab: Size, key: Str, trial: Trial) {
+  @tabs[tab].saved[key] = trial
+  @stored.saved[key] = trial
+}
+
+fn Browser.give(edit self, tab: Size, number: Size) {
+  (@tabs[tab].last, @stored.last) = (number, max(@stored.last, number))
+}
+
+fn Browser.try_pour(edit self, tab: Size, rate: Size) {
+  number = max(@tabs[tab].last, @tabs[tab].notebook().last_number()) + 1
+  trial = Trial { ..poured_at(rate), number }
+  @give(tab, number)
+  @write(tab, key_for(number), trial)
+}
+
+fn Browser.remove(edit self, tab: Size, trial: Trial) {
+  @give(tab, max(@tabs[tab].last, @tabs[tab].notebook().last_number()))
+  key = key_for(trial.number)
+  _ = @tabs[tab].saved.swap_remove(key)
+  _ = @stored.saved.swap_remove(key)
+}
+
+fn Browser.hear(edit self, tab: Size) { @tabs[tab] = @stored }
+
+fn Notebook.pours(self) -> List<Int> { @trials.map(trial => Int(trial.design.plan.pour_rate)) }
+
+type Deed = try_pour | hear | remove(u8)
+
+test "no trial leaves unless it's removed, however late the tabs hear of each other" (
+  deeds: [(u8, Deed); 12],
+) {
+  set_time_limit(2m)
+  var browser = Browser {}, kept = List<Int>()
+  for rate, (k, deed) in deeds {
+    tab = Int(k % 3)
+    listed = browser.tabs[tab].notebook().trials
+    match deed {
+      :try_pour => {
+        browser.try_pour(tab, rate)
+        kept.push(rate)
+      }
+      :hear => browser.hear(tab)
+      :remove(which) if listed.size > 0 => {
+        trial = listed[which % listed.size]
+        browser.remove(tab, trial)
+        kept.retain(it => it != trial.design.plan.pour_rate)
+      }
+      :remove(_) => {}
+    }
+
+    expect browser.stored.notebook().pours().sorted() == kept
+  }
+
+  for tab in 0..3 { browser.hear(tab) }
+  for tab in browser.tabs {
+    expect tab.notebook().trials == browser.stored.notebook().trials
+  }
+}
