@@ -132,21 +132,25 @@ desktop. These are proved:
   over 4,850 on day 5, "Sloshing" if 150 or more waited at once that day, or else "Calm".
 - **The notebook lists its trials from the highest number down,** with no number twice, and each
   one's design is within the floor's limits. Every trial that's in storage is either listed or
-  counted as left out. That a sound one isn't taken for damaged is only tested, and so is giving a
+  counted as left out. It's listed just as it was saved, and only takes a new number if another is
+  listed under its own. That a sound one isn't taken for damaged is only tested, and so is giving a
   new trial its number and saving it.
-- **A design is refused just when** it has no route, or it's new and the notebook has 20. A design
-  that it already has, from the same lesson, is never new. One with another lesson, pour, preference
-  or cleaning is never taken for it. Telling designs apart by their routes, times, visits' order or
-  places is only tested.
+- **A design is refused just when** it has no route, or it's new and the notebook has 20 or more. A
+  design that it already has, from the same lesson, is never new. One with another lesson, pour,
+  preference or cleaning is never taken for it. Telling designs apart by their routes, times,
+  visits' order or places is only tested.
 - **Any two trials can be compared,** and a chart's scale has room for all the trials on it.
 
 These are only tested:
 - **Trying, comparing and removing change nothing** on the floor, in its ledger or in Undo, and Undo
   never changes the notebook. ui/trials.stet and ui/session.stet don't import each other, and only a
   var's own file can change it.
-- The notebook outlasts a reload. No trial leaves unless it's removed, and no number is used twice,
-  even when two tabs try at once. That can fail today: if two tabs' trials end within some
-  milliseconds of each other, one may replace the other (REVIEWS.md, bug 1).
+- The notebook outlasts a reload. No trial leaves unless it's removed, even when two tabs try at
+  once, since each is saved under its number and a hash of itself.
+- If two tabs' trials end before either has heard of the other's, both may be announced with the
+  same number. One then takes the next number, in every tab, and is announced again. Otherwise no
+  number changes, or is used twice. Such a tie can leave more than 20 trials, and a new design is
+  then refused until there are under 20.
 - "Put on the floor" opens the trial's lesson afresh with its design, and one Undo goes back.
 - A saved trial that can't be read, or that breaks the floor's limits, is left out with a notice.
 

@@ -1,4 +1,6 @@
 // The trials that a student has kept.
+import fnv
+import json
 import ./floor/design { Design }
 import ./floor/edits { can_be_built, is_within_limits }
 import ./lessons { Lesson }
@@ -11,8 +13,13 @@ pub table Refusal | reason: Str {
   full            | "The notebook is full. Remove a trial first."
 }
 
-// `left_out` has the keys of the saved trials that are damaged.
-pub type Notebook { pub readonly trials: List<Trial>, pub readonly left_out: List<Text> }
+// `keys` has the key that each number's trial is saved under, and `left_out` has the keys of the
+// saved trials that are damaged.
+pub type Notebook {
+  pub readonly trials: List<Trial>,
+  pub readonly keys: Map<Size, Text>,
+  pub readonly left_out: List<Text>,
+}
   // The newest is first, and no two have the same number.
   claim every later in 0..@trials.size {
     every earlier in 0..later { @trials[earlier].number > @trials[later].number }
@@ -22,40 +29,124 @@ pub type Notebook { pub readonly trials: List<Trial>, pub readonly left_out: Lis
     is_within_limits(trial.design.plan) and trial.design.has_room()
   }
 
-// A trial is saved under its number.
-pub fn key_for(number: Size) -> Text { "{number}" }
+// Two tabs can give one number at the same moment, so a key also has a hash of its trial, and
+// neither can be saved over the other. A trial keeps its key if it takes a new number.
+pub fn key_for(trial: Trial) -> Text {
+  "{trial.number}-{fnv.hash_64(json.encode(trial).bytes).hex(16)}"
+}
+
+// The number that a key's trial was first given. The oldest keys are nothing else.
+fn number_in(key: Str) -> Size? { Size.of(try key.cut('-').0.to_int()) }
+
+fn highest_in(keys: [Text]) -> Size { keys.filter_map(key => number_in(key)).max() else 0 }
 
 // `saved` has the trials that could be read, and `unreadable` has the keys of the rest.
-pub fn Notebook.new(saved: Map<Text, Trial>, unreadable: [Text]) -> Notebook {
+// `last_given` is the last number that any trial was given, though it may have been removed.
+pub fn Notebook.new(saved: Map<Text, Trial>, unreadable: [Text], last_given: Size) -> Notebook {
   // Each saved trial is either listed or counted as left out, whatever has become of the others.
   claim every key, trial in saved {
-    if is_sound(key, trial) { result.trials.has(trial) } else { result.left_out.has(key) }
+    if is_sound(key, trial) {
+      any listed in result.trials { result.keys.get(listed.number) == key }
+    } else {
+      result.left_out.has(key)
+    }
   }
 
   claim result.trials.size + result.left_out.size == saved.size + unreadable.size
-  claim every trial in result.trials { saved.get(key_for(trial.number)) == trial }
 
-  var trials = List<Trial>(), left_out: List<Text> = unreadable
+  // A trial is listed as it was saved, but takes a new number if another is listed under its own.
+  claim every listed in result.trials {
+    result.keys.get(listed.number) is some(key)
+      and saved.get(key) is some(trial)
+      and listed == Trial { ..trial, number: listed.number }
+      and (listed.number == trial.number
+        or (result.keys.has(trial.number) and listed.number > last_given))
+  }
+
+  var sound = List<Text>(), left_out: List<Text> = unreadable
   for key, trial in saved {
-    invariant every kept in trials {
-      not _rest.has(key_for(kept.number)) and saved.get(key_for(kept.number)) == kept
+    invariant sound.size + left_out.size + _rest.size() == saved.size + unreadable.size
+    invariant every kept in sound { saved.get(kept) is some(it) and is_sound(kept, it) }
+    invariant every seen, it in saved {
+      _rest.has(seen) or if is_sound(seen, it) { sound.has(seen) } else { left_out.has(seen) }
     }
 
-    invariant every later in 0..trials.size {
-      every earlier in 0..later { trials[earlier].number != trials[later].number }
+    if is_sound(key, trial) { sound.push(key) } else { left_out.push(key) }
+  }
+
+  // Every tab settles a tie in the same way. The shortest keys are the oldest, so they go first.
+  sound.sort_by(key => (key.size, key[..]))
+  numbers = untied(sound.map(key => saved[key].number), max(last_given, highest_in(left_out)))
+  var trials = List<Trial>(), keys = Map<Size, Text>()
+  for k, key in sound {
+    invariant trials.size == k and every done in 0..k {
+      trials[done] == Trial { ..saved[sound[done]], number: numbers[done] }
+        and keys.get(numbers[done]) == sound[done]
     }
 
-    if is_sound(key, trial) { trials.push(trial) } else { left_out.push(key) }
+    trials.push(Trial { ..saved[key], number: numbers[k] })
+    keys[numbers[k]] = key
+  }
+
+  prove every number in numbers { keys.has(number) }
+  prove every k, key in sound {
+    numbers[k] == saved[key].number or keys.has(saved[key].number)
   }
 
   trials.sort_by(trial => -trial.number)
-  Notebook { trials, left_out }
+  Notebook { trials, keys, left_out }
 }
 
+// The first to have a number keeps it, and any other takes one that has never been given.
+fn untied(numbers: [Size], last_given: Size) -> List<Size> {
+  claim result.size == numbers.size
+  claim every later in 0..result.size {
+    every earlier in 0..later { result[earlier] != result[later] }
+  }
+
+  claim every k, number in numbers {
+    result[k] == number or (result.has(number) and result[k] > last_given)
+  }
+
+  var last = max(last_given, numbers.max() else 0), given = List<Size>()
+  for number in numbers {
+    invariant every it in numbers { it <= last }
+    invariant every it in given { it <= last }
+    invariant every later in 0..given.size {
+      every earlier in 0..later { given[earlier] != given[later] }
+    }
+
+    if given.has(number) {
+      last += 1
+      given.push(last)
+    } else {
+      given.push(number)
+    }
+  }
+
+  given
+}
+
+// A trial's number can only have gone up, and only if its key has a hash.
 fn is_sound(key: Str, trial: Trial) -> Bool {
-  key == key_for(trial.number)
+  first = number_in(key) else return false
+  (if key.has('-') { first <= trial.number } else { key == "{trial.number}" })
     and not trial.design.plan.steps.is_empty()
     and can_be_built(trial.design)
+}
+
+pub fn Notebook.saved_under(self, key: Str) -> Trial? {
+  @trials.first_where(trial => @keys.get(trial.number) == key)
+}
+
+// The key and the new number of each trial that's listed under another number than it's saved with.
+pub fn Notebook.renumbered(self, saved: Map<Text, Trial>) -> List<(Text, Size)> {
+  var changes = List<(Text, Size)>()
+  for number, key in @keys {
+    if saved.get(key)?.number != number { changes.push((key, number)) }
+  }
+
+  changes
 }
 
 // Returns the number of the trial that it already has of this design, or none if there's room for a
@@ -83,7 +174,7 @@ pub fn Notebook.last_number(self) -> Size {
   claim every trial in @trials { trial.number <= result }
 
   newest = @trials.first()?.number else 0
-  max(newest, @left_out.filter_map(key => Size.of(try key.to_int())).max() else 0)
+  max(newest, highest_in(@left_out))
 }
 
 pub fn Notebook.notice(self) -> Text? {

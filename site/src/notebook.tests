@@ -9,7 +9,7 @@ pub fn poured_at(number: Size) -> Trial {
 }
 
 fn notebook_of(trials: [Trial], unreadable: [Text] = []) -> Notebook {
-  Notebook(Map.of(trials, trial => ("{trial.number}", trial)), unreadable)
+  Notebook(Map.of(trials, trial => ("{trial.number}", trial)), unreadable, 0)
 }
 
 fn Notebook.numbers(self) -> List<Size> { @trials.map(trial => trial.number) }
@@ -96,7 +96,7 @@ test "a trial whose design breaks the floor's limits is left out, and keeps its 
 
 test "a trial whose number has changed is left out, so that no two share one" {
   saved = Map.of([1, 2], key => ("{key}", poured_at(1)))
-  notebook = Notebook(saved, ["7", "-3", "scrap"])
+  notebook = Notebook(saved, ["7", "-3", "scrap"], 0)
   expect notebook.numbers() == [1] and notebook.left_out.size == 4 and notebook.last_number() == 7
 }
 
@@ -115,10 +115,44 @@ expect compared([4], 4, 4) is none
 
 // ## Several tabs
 
+fn Notebook.pours(self) -> List<Int> { @trials.map(trial => Int(trial.design.plan.pour_rate)) }
+
+fn tied_at(number: Size, rates: [Size]) -> Map<Text, Trial> {
+  Map.of(rates.map(rate => Trial { ..poured_at(rate), number }), trial => (key_for(trial), trial))
+}
+
+test "a tie is settled in the same way whatever order it's read in, by numbers that are unused" {
+  (last_given, damaged, numbers) =
+    each((0, "1-a", [5, 4, 3]), (7, "1-a", [9, 8, 3]), (7, "8-a", [10, 9, 3]))
+  notebook = Notebook(tied_at(3, [40, 41, 42]), [damaged], last_given)
+  expect notebook.numbers() == numbers and notebook.pours().sorted() == [40, 41, 42]
+  expect Notebook(tied_at(3, [42, 40, 41]), [damaged], last_given).trials == notebook.trials
+}
+
+test "a trial that was saved under its bare number keeps it" {
+  var saved = tied_at(10, [40, 41])
+  saved["10"] = poured_at(10)
+  saved["9-a"] = Trial { ..poured_at(42), number: 10 }
+  expect Notebook(saved, [], 0).trials.last() == poured_at(10)
+}
+
+test "a tie for the last place keeps both, and the notebook is then full until two have gone" {
+  var saved = tied_at(20, [40, 41])
+  for number in 1..20 { saved["{number}"] = poured_at(number) }
+  for count in [21, 20] {
+    notebook = Notebook(saved, [], 20)
+    expect notebook.trials.size == count
+    expect notebook.look_up(:there_and_back, poured_at(99).design) fails Refusal.full
+    _ = saved.swap_remove("{count - 10}")
+  }
+
+  expect Notebook(saved, [], 20).look_up(:there_and_back, poured_at(99).design) is none
+}
+
 // What one tab has heard of storage, and of the last number that was given.
 data Tab { saved: Map<Text, Trial> = Map(), last: Size = 0 }
 
-fn Tab.notebook(self) -> Notebook { Notebook(@saved, []) }
+fn Tab.notebook(self) -> Notebook { Notebook(@saved, [], @last) }
 
 // Each write reaches storage at once, but other tabs only hear of it when they're told to.
 data Browser { stored: Tab = Tab {}, tabs: List<Tab> = List.filled(3, Tab {}) }
@@ -136,19 +170,23 @@ fn Browser.try_pour(edit self, tab: Size, rate: Size) {
   number = max(@tabs[tab].last, @tabs[tab].notebook().last_number()) + 1
   trial = Trial { ..poured_at(rate), number }
   @give(tab, number)
-  @write(tab, key_for(number), trial)
+  @write(tab, key_for(trial), trial)
 }
 
 fn Browser.remove(edit self, tab: Size, trial: Trial) {
   @give(tab, max(@tabs[tab].last, @tabs[tab].notebook().last_number()))
-  key = key_for(trial.number)
+  key = @tabs[tab].notebook().keys[trial.number]
   _ = @tabs[tab].saved.swap_remove(key)
   _ = @stored.saved.swap_remove(key)
 }
 
-fn Browser.hear(edit self, tab: Size) { @tabs[tab] = @stored }
-
-fn Notebook.pours(self) -> List<Int> { @trials.map(trial => Int(trial.design.plan.pour_rate)) }
+fn Browser.hear(edit self, tab: Size) {
+  @tabs[tab] = @stored
+  heard = copy @stored
+  for (key, number) in heard.notebook().renumbered(heard.saved) {
+    @write(tab, key, Trial { ..heard.saved[key], number })
+  }
+}
 
 type Deed = try_pour | hear | remove(u8)
 
@@ -180,5 +218,6 @@ test "no trial leaves unless it's removed, however late the tabs hear of each ot
   for tab in 0..3 { browser.hear(tab) }
   for tab in browser.tabs {
     expect tab.notebook().trials == browser.stored.notebook().trials
+    expect tab.notebook().renumbered(tab.saved) == []
   }
 }

@@ -18,13 +18,35 @@ pub table Leaf | title: Str {
 live saved = storage.records<Trial>("trials")
 live last_number = storage.slot("last-trial-number", Size(0), area: :unsent)
 
-pub live notebook = Notebook(@saved.all, @saved.unreadable)
+pub live notebook = Notebook(@saved.all, @saved.unreadable, @last_number.value)
 pub var hours_run = 0
 pub var is_open = false
 pub var leaf = Leaf.entries
 
 // The number of the trial that the notebook was opened at.
 pub var shown: Size? = none
+
+// The key of this tab's latest trial, until any trial is removed.
+var latest_key: Text? = none
+live latest = @notebook.saved_under(try @latest_key)
+live renumbered = @notebook.renumbered(@saved.all)
+
+// A trial that has lost a tie is saved with its new number, which it then keeps if the other goes.
+task settle_ties {
+  restart on @renumbered
+
+  for (key, number) in copy @renumbered { @saved.change(key, trial => trial.number = number) }
+}
+
+// The student may be in the middle of something, so the notebook doesn't open by itself. A trial
+// that takes a new number is announced again.
+task announce {
+  run while @latest is some(trial)
+  restart on @latest
+
+  news = "Trial {trial.number} is “{trial.verdict().title}”."
+  if await toasts.show_with_button(news, "Show it") { open(at: trial.number) }
+}
 
 task tell_of_damage {
   restart on @notebook.left_out.size
@@ -50,8 +72,9 @@ pub action try_design(lesson: Lesson, design: Design) {
   // Another tab may have written in the notebook meanwhile.
   if not needs_trial(lesson, design) { return }
   trial = Trial { number: take_number(), lesson, design, figures }
-  @saved.set(key_for(trial.number), trial)
-  announce(trial)
+  key = key_for(trial)
+  @saved.set(key, trial)
+  @latest_key = key
 }
 
 // If it doesn't, the student is told why, or shown the trial that the notebook already has.
@@ -84,25 +107,19 @@ fn take_number() -> Size {
   })
 }
 
-// The student may be in the middle of something, so the notebook doesn't open by itself.
-action announce(trial: Trial) {
-  restart if running
-
-  news = "Trial {trial.number} is “{trial.verdict().title}”."
-  if await toasts.show_with_button(news, "Show it") { open(at: trial.number) }
-}
-
 // Undo can't bring a trial back, so the student is asked first.
 pub action ask_to_remove(number: Size) {
   skip if running
 
+  // The number may pass to another tab's trial while the student thinks.
+  key = copy @notebook.keys.get(number) else return
   is_sure = await dialog.confirm(
     "Remove trial {number}?",
     detail: "Its design goes with it, and Undo won't bring it back.",
     accept: "Remove",
     is_destructive: true,
   )
-  if is_sure { remove(key_for(number)) }
+  if is_sure { remove(key) }
 }
 
 // They stay saved until this is asked for, since a later version of the page may have written them.
@@ -112,7 +129,7 @@ pub fn discard_damaged() {
 
 // The last number may have been lost, so it's saved again before a trial takes its own away.
 fn remove(key: Str) {
-  announce.stop()
+  @latest_key = none
   highest = @notebook.last_number()
   @last_number.change((edit last) => last = max(last, highest))
   @saved.remove(key)

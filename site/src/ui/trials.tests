@@ -1,4 +1,6 @@
+import json
 import test_tabs { BrowserTab, becomes_true, css, open_tab, wait }
+import ../notebook { poured_at }
 import ./panel { open_paused }
 
 with test_tabs
@@ -80,7 +82,8 @@ test "two tabs that try at the same time share the notebook, and never a number"
   }
 }
 
-// While storage is full, each tab keeps its writes to itself, and tries them again later.
+// While storage is full, each tab keeps its writes to itself. They go with its next save, which is
+// to discard a scrap.
 fn try_unheard(tabs: [BrowserTab], rates: [Text]) {
   for k, tab in tabs { tab.type("Pencils an hour", rates[k]) }
   tabs[0].set_storage_full(true)
@@ -88,7 +91,12 @@ fn try_unheard(tabs: [BrowserTab], rates: [Text]) {
   for tab in tabs { await_trial(tab) }
   for tab in tabs { expect tab.is_visible("Trial 1 is “Calm”.") }
   tabs[0].set_storage_full(false)
-  wait(60s)
+  for tab in tabs {
+    tab.store_file("trials/scrap", "scrap".bytes)
+    for button in ["Notebook", "Discard what's damaged"] { tab.click(button) }
+  }
+
+  wait(1s)
 }
 
 // Each trial's title and pour. The notebook is left open.
@@ -118,4 +126,30 @@ test "two trials that end before their tabs have heard of each other are both ke
   other.type("Pencils an hour", "42")
   try_it(other)
   expect listed(one) == ["Trial 3", left[0]]
+}
+
+// Another tab's trial turns up, with the same number as this tab's and a key that wins the tie.
+fn lose_tie(tab: BrowserTab) {
+  tab.store_file("trials/1-0", json.encode(poured_at(1)).bytes)
+  wait(100ms)
+}
+
+test "a trial that takes a new number is announced again, and Show it finds it" {
+  set_time_limit(2m)
+  tab = open_paused("2. There and back")
+  try_it(tab)
+  lose_tie(tab)
+  expect tab.texts(css(".toast")) == ["Trial 2 is “Sloshing”. Show it ×"]
+  tab.click("Show it")
+  expect tab.texts(css("article:focus :is(h3, .verdict)")) == ["Trial 2", "Sloshing"]
+}
+
+test "the trial that's removed is the one that was asked about, though its number has changed" {
+  set_time_limit(2m)
+  tab = open_paused("2. There and back")
+  try_it(tab)
+  for button in ["Notebook", "Remove trial 1"] { tab.click(button) }
+  lose_tie(tab)
+  tab.click("Remove")
+  expect pours_listed(tab) == ["Trial 1", "Pour 1 an hour"]
 }
