@@ -58,6 +58,20 @@ test "a visit past a limit is refused as it's drawn, and the rest of the stroke 
   expect hand.let_go() == [:draw_route([0, 0, 0, 0, 0, 0, 0, 1])]
 }
 
+test "one stroke can draw the longest route, and no step more" {
+  set_time_limit(2m)
+  design = edited(Lesson.empty_floor.design(), :add_booth(:dryer))
+  var world = World(edited(design, :add_booth(:sander))), hand = Hand(:draw_belts)
+  world.make([:move(:booth(3), Cell { x: 46, y: 6 }), :move(:booth(4), Cell { x: 46, y: 26 })])
+  hand.press(world, vec2(4, 8))
+  laps = List.filled_by(29, k => Size([0, 3, 1, 4, 2][k % 5]))
+  refusals = laps.flat_map(booth => {
+    hand.move(world.design, world.design.places[booth].cell.center()).refusals
+  })
+
+  expect refusals == [:too_many_steps] and hand.let_go() == [:draw_route(laps[..28])]
+}
+
 // ## Whole strokes
 // Each edit is made as soon as it's asked for, as it is on the page.
 

@@ -158,3 +158,15 @@ test "in any window, the floor fits, and leaves a finger room to scroll the page
     }
   }
 }
+
+test "the floor is as wide as an upright phone, and beside the panel on a desktop" {
+  set_time_limit(2m)
+  tab = open_tab("/")
+  tab.click("Pause")
+  tab.resize(390, 800)
+  upright = tab.bounding_box(css(".stage"))
+  expect (upright.x, upright.width, upright.height.round()) == (0.0, 390.0, 265.0)
+  tab.resize(1400, 850)
+  (stage, panel) = (tab.bounding_box(css(".stage")), tab.bounding_box(css("aside")))
+  expect (panel.x, panel.height, stage.x, stage.width) == (0.0, 850.0, 336.0, 1064.0)
+}
