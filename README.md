@@ -80,8 +80,8 @@ These are proved of what the page is given to show. That it then shows it is onl
   the limits is allowed, that the check for room is right, and what the other edits do, are only
   tested.
 - **A stroke from the hopper asks for no edit while the pen is down, and just one when it's
-  lifted.** So the rule of changing the route holds for the whole stroke. That the edit is the route
-  that was drawn, and that one Undo takes it back, are only tested.
+  lifted.** Telling that it began on the hopper is only tested. So is that the edit is the route
+  that was drawn, that it sweeps up just the pencils that don't suit that, and its one Undo.
 
 Checked as it runs: that each step names a booth that exists, each booth has a place, and each belt
 has a time.

@@ -1,4 +1,5 @@
 # Reviews
+Bugs 1 to 6 below have all been fixed. The questions for the owner stand.
 
 ## 2027-01-09, of 24d75a5
 I drove the built page in Chromium: keys in sliders and lists, drags that end off the floor, six
