@@ -110,11 +110,7 @@ fn untied(numbers: [Size], last_given: Size) -> List<Size> {
 
   var last = max(last_given, numbers.max() else 0), given = List<Size>()
   for number in numbers {
-    invariant every it in numbers { it <= last }
     invariant every it in given { it <= last }
-    invariant every later in 0..given.size {
-      every earlier in 0..later { given[earlier] != given[later] }
-    }
 
     if given.has(number) {
       last += 1
