@@ -508,6 +508,16 @@ test "one finger moves a booth, unless a second one lands or the touch is interr
   expect is_tag_at(tab, 28, 6.1)
 }
 
+test "a second finger that's off the floor doesn't stop a booth from being moved" {
+  set_time_limit(8m)
+  tab = open_lesson("6. Empty floor")
+  touch(tab, 20, 8)
+  slide(tab, 28, 8)
+  tab.finger_down(css(".chart"), 20.0, 20.0, finger: 2)
+  for finger in [2, 1] { tab.finger_up(finger: finger) }
+  expect is_tag_at(tab, 28, 6.1)
+}
+
 test "a pinch draws no belts, though a finger crosses a booth" {
   set_time_limit(8m)
   tab = open_lesson("2. There and back")
@@ -700,6 +710,46 @@ test "one Undo of a new route ships no bare cedar, and a route that's retraced l
   drag(tab, [(5, 10), (21, 10), (30, 22), (38, 22), (30, 22), (21, 10), (46, 11)])
   tab.pointer_up()
   expect ledger(tab) == ["72", "745", "83", "0", "900"] and loads(tab) == ["23%", "23%"]
+}
+
+test "a stroke from the hopper that reaches no booth leaves no route, once it's lifted" {
+  set_time_limit(8m)
+  tab = open_lesson("1. Seven coats")
+  for button in ["Start over", "Draw belts"] { tab.click(button) }
+  drag(tab, [(3, 5), (6, 20)])
+  expect ledger(tab) == ["235", "1,177", "88", "0", "1,500"]
+  tab.pointer_up()
+  swept: List<Text> = ["10", "86", "88", "1,316", "1,500"]
+  expect tab.texts(css(".mood")) == ["No route"] and ledger(tab) == swept
+  tab.click("Undo")
+  expect loads(tab) == ["87%", "89%", "81%"] and ledger(tab) == swept and tab.is_disabled("Undo")
+}
+
+test "a barrow, the mop and selecting a machine don't interrupt a stroke from the hopper" {
+  set_time_limit(8m)
+  tab = open_lesson("5. Too much work")
+  tab.click("Draw belts")
+  drag(tab, [(3, 7), (12, 7)])
+  for key in ["b", "m", "n"] { tab.press(key) }
+  expect tab.texts(css(".title h2")) == ["Dryer"]
+  tab.pointer_up()
+  expect ledger(tab) == ["22", "364", "206", "108", "700"]
+  expect loads(tab) == ["0%", "0%", "12%", "0%"]
+}
+
+test "a stroke from a booth adds each step as it's drawn, and an interruption takes none back" {
+  set_time_limit(8m)
+  tab = open_lesson("2. There and back")
+  tab.click("Draw belts")
+  touch(tab, 30, 22)
+  slide(tab, 21, 10)
+  expect loads(tab) == ["78%", "78%"]
+  if each(true, false) { tab.finger_up() } else { tab.cancel_touch() }
+  expect loads(tab) == ["78%", "78%"] and ledger(tab) == ["72", "745", "83", "0", "900"]
+  tab.click("Undo")
+  expect loads(tab) == ["67%", "78%"]
+  tab.click("Undo")
+  expect loads(tab) == ["67%", "67%"]
 }
 
 // ## A phone on its side

@@ -152,6 +152,19 @@ test "Undo goes back through every design that was made, and Redo comes forward 
   }
 }
 
+test "Undo goes back just 100 changes" {
+  set_time_limit(4m)
+  tab = open_paused("6. Empty floor")
+  for pour in 1..=51 {
+    tab.type("Pencils an hour", "{pour}")
+    tab.type("Minutes of cleaning an hour", "{1 + pour % 2}")
+  }
+
+  for _ in 0..100 { tab.click("Undo") }
+  expect tab.is_disabled("Undo") and tab.value("Pencils an hour") == "1"
+  expect tab.value("Minutes of cleaning an hour") == "2"
+}
+
 test "the help sheet opens and closes" {
   tab = open_tab("/")
   tab.press("?")

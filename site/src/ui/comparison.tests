@@ -48,6 +48,24 @@ test "any two trials can be compared, on a scale that suits those two" {
   expect tab.texts(css(".trial h3")) == ["Trial 3", "Trial 1"]
 }
 
+// This is README.md's example.
+test "fair shares sloshes, two preferences calm it, and its two trials share a scale" {
+  set_time_limit(4m)
+  tab = open_paused("3. Fair shares")
+  try_it(tab)
+  expect tab.is_visible("Trial 1 is “Sloshing”.")
+  prefer(tab, "Paint booth", "Nearest to finished first")
+  prefer(tab, "Dryer", "Quickest job first")
+  try_it(tab)
+  expect tab.is_visible("Trial 2 is “Calm”.")
+  compare(tab)
+  expect figures_shown(tab, 1)
+    == ["Sloshing", "673 831 1,034 1,206 1,376", "1,987 2,138 2,253 2,182 2,235", "826 min 103 min"]
+  expect figures_shown(tab, 2)
+    == ["Calm", "315 92 11 10 9", "2,431 2,495 2,399 2,400 2,402", "104 min 103 min"]
+  expect tab.texts(css(".scale")) == ["1,500", "1,500"]
+}
+
 test "a trial that ends during a comparison can be shown" {
   set_time_limit(2m)
   tab = open_with_trials(2)

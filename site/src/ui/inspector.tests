@@ -324,6 +324,15 @@ test "a stop can go in before a visit, which keeps the focus" {
   expect [2, 3, 4].map(step => tab.value("Seconds for step {step}")) == ["22", "2", "4"]
 }
 
+test "a drying that's added before another counts as one that the waiting pencils have had" {
+  tab = open_paused("2. There and back")
+  select_booth(tab, 1)
+  expect lead_by_keys(tab, step: 1, booth: 1) == "Stop first at Dryer"
+  expect tab.texts(css(".ledger dd")) == ["37", "745", "83", "35", "900"]
+  expect tab.texts(css(".visit .seconds")) == ["4 s", "22 s", "2 s"]
+  expect tab.texts(css(".visit .waiting")) == ["0", "0", "674"]
+}
+
 test "a choice that's refused changes nothing, and leaves the focus on its visit" {
   tab = open_paused("1. Seven coats")
   before = all_shown(tab)

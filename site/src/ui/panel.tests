@@ -170,3 +170,29 @@ test "the floor is as wide as an upright phone, and beside the panel on a deskto
   (stage, panel) = (tab.bounding_box(css(".stage")), tab.bounding_box(css("aside")))
   expect (panel.x, panel.height, stage.x, stage.width) == (0.0, 850.0, 336.0, 1064.0)
 }
+
+// Where one part of the page is, as seen from another.
+fn side_of(tab: BrowserTab, part: Str, from: Str) -> Str {
+  (box, other) = (tab.bounding_box(css(part)), tab.bounding_box(css(from)))
+  if box.y >= other.y + other.height - 0.5 { return "below" }
+  if box.overlaps(other) or box.y + box.height <= other.y { "elsewhere" } else { "beside" }
+}
+
+test "a window's size decides where the strip and the panel go, and whether tags give preferences" {
+  set_time_limit(2m)
+  tab = open_blank_tab()
+  tab.add_touch_screen()
+  tab.visit("/")
+  tab.tap("Pause")
+  for (width, height, strip, panel, has_preferences) in [
+    (1024, 561, "below", "beside", true),
+    (1024, 560, "below", "below", false),
+    (800, 600, "below", "below", false),
+    (1200, 500, "beside", "below", false),
+  ] {
+    tab.resize(width, height)
+    expect side_of(tab, ".chart", from: ".stage") == strip
+    for part in [".stage", ".chart"] { expect side_of(tab, "aside", from: part) == panel }
+    expect tab.is_visible(css(".tag small", text: "Barest first")) == has_preferences
+  }
+}
