@@ -1,34 +1,23 @@
 // What the student's pointer is holding, and which edits its moves ask for.
 import shading { Vec2 }
 import ./floor/design { Design, Machine }
-import ./floor/edits { Edit, Refusal, edited }
-import ./floor/grid { Area, Cell }
-import ./floor/track { Track }
-import ./world { World, tracks_for }
+import ./floor/edits { Edit, Refusal }
+import ./floor/grid { Cell }
+import ./pen { MoreSteps, NewRoute }
+import ./world { World }
 
 pub type Tool = arrange | draw_belts
 
-// A machine is held at `offset` from its own cell.
-pub type Grip = floor | machine(machine: Machine, offset: Vec2) | belt(Size) | pen(Stroke)
-
-// `start` is the machine that the pen was pressed on, until that has been acted on. `over` is the
-// one that it's on now, and `pass` is the booth that it's going through. A stroke from the hopper
-// is only acted on when it's lifted, so it has a `draft` from its first booth until then.
-pub data Stroke {
-  start: Machine? = none,
-  over: Machine? = none,
-  pass: Pass? = none,
-  draft: Draft? = none,
-}
-
-// The design as it would be if the pen were lifted, and the belts that would lead to its steps.
-pub data Draft { design: Design, belts: List<Track> }
+// A machine is held at `offset` from its own cell. The last two are the pen's strokes.
+pub type Grip =
+  | floor
+  | machine(machine: Machine, offset: Vec2)
+  | belt(Size)
+  | new_route(NewRoute)
+  | more_steps(MoreSteps)
 
 // The edits that a move asks for, and why any visits were left out of its draft.
 pub data Outcome { edits: List<Edit> = [], refusals: List<Refusal> = [] }
-
-// `body` is the floor that the booth covered when the pen went in.
-pub data Pass { booth: Size, body: Area }
 
 // `at` is none while the pointer is off the canvas, and `grip` is none while it isn't pressed.
 pub type Hand {
@@ -43,7 +32,7 @@ pub fn Hand.new(tool: Tool = :arrange) -> Hand { Hand { tool } }
 pub fn Hand.target(self, world: World) -> Grip? {
   if @grip is some(grip) { return grip }
   at = try @at
-  if @tool == :draw_belts { return :pen(Stroke {}) }
+  if @tool == :draw_belts { return :more_steps(MoreSteps.hovering()) }
   if world.design.machine_at(Cell.nearest(at)) is some(machine) {
     return :machine(machine, at - world.design.place_of(machine).cell.center())
   }
@@ -52,16 +41,20 @@ pub fn Hand.target(self, world: World) -> Grip? {
   :floor
 }
 
-// Whether the pen is down, and was pressed on the hopper.
-pub fn Hand.is_drawing_route(self) -> Bool {
-  @grip is some(:pen(stroke)) and stroke.start is some(:hopper)
-}
+pub fn Hand.is_drawing_route(self) -> Bool { @grip is some(:new_route(_)) }
 
 // A press asks for no edit, since it may be the first finger of a pinch.
 pub fn Hand.press(edit self, world: World, at: Vec2) {
   (@at, @grip) = (at, none)
-  @grip = @target(world)
-  if @grip is some(:pen(_)) { @grip = :pen(Stroke(world.design, Cell.nearest(at))) }
+  @grip = match @tool {
+    :arrange => @target(world)
+    :draw_belts => stroke_from(world.design, Cell.nearest(at))
+  }
+}
+
+fn stroke_from(design: Design, pressed: Cell) -> Grip {
+  if design.machine_at(pressed) is some(:hopper) { return :new_route(NewRoute(design)) }
+  :more_steps(MoreSteps(design, pressed))
 }
 
 // A quick stroke can cross a booth between two events, so the pen looks all along it.
@@ -73,72 +66,14 @@ pub fn Hand.move(edit self, design: Design, to: Vec2) -> Outcome {
   var outcome = Outcome {}
   samples = ((to - from).length() * 2).to_int_clamped(1, 200)
   for sample in 1..=samples {
-    if edit @grip is some(:pen(stroke)) {
-      cell = Cell.nearest(from.mix(to, F32(sample) / F32(samples)))
-      outcome.edits += stroke.reach(design, cell) catch refusal {
-        outcome.refusals.push(refusal)
-        continue
-      }
+    cell = Cell.nearest(from.mix(to, F32(sample) / F32(samples)))
+    if edit @grip is some(:more_steps(stroke)) { outcome.edits += stroke.reach(design, cell) }
+    if edit @grip is some(:new_route(stroke)) {
+      stroke.reach(design, cell) catch refusal { outcome.refusals.push(refusal) }
     }
   }
 
   outcome
-}
-
-fn Stroke.new(design: Design, cell: Cell) -> Stroke {
-  start = design.machine_at(cell)
-  pass: Pass? = if start is some(:booth(booth)) { Pass(design, booth) } else { none }
-  Stroke { start, over: start, pass }
-}
-
-fn Pass.new(design: Design, booth: Size) -> Pass {
-  Pass { booth, body: design.footprint(:booth(booth)).body() }
-}
-
-// Each pass through a booth is one step. A hand can waver at the booth's edge, and the step can
-// make the booth a cell wider, so a pass only ends once the pen is further away than that.
-fn Stroke.reach(edit self, design: Design, cell: Cell) -> List<Edit> fails Refusal {
-  if @pass is some(pass) and pass.body.gap_to(cell) > 1 { @pass = none }
-  @over = design.machine_at(cell) else @draft?.design.machine_at(cell)
-  some(:booth(booth)) = @over else return []
-  if @pass is some(pass) and pass.booth == booth { return [] }
-  @pass = Pass(@widest_at(design, booth), booth)
-  if @start is some(:hopper) {
-    @draft = Draft(edited(design, :draw_route(@route() + [booth])))
-    return []
-  }
-
-  edits = @opening_edits() + [Edit.add_step(booth)]
-  @start = none
-  edits
-}
-
-// A booth is shown both as it stands and as it's drafted, and the pen goes by the wider.
-fn Stroke.widest_at(self, design: Design, booth: Size) -> Design {
-  draft = @draft else return design
-  if @route().count(it => it == booth) > design.plan.visits(booth).size {
-    draft.design
-  } else {
-    design
-  }
-}
-
-fn Stroke.route(self) -> List<Size> {
-  draft = @draft else return []
-  draft.design.plan.steps.map(step => step.booth)
-}
-
-fn Draft.new(design: Design) -> Draft {
-  Draft { design, belts: tracks_for(design)[..design.plan.steps.size] }
-}
-
-// A stroke from the hopper is a whole new route, and one from a booth begins with a visit to it.
-fn Stroke.opening_edits(self) -> List<Edit> {
-  match @start {
-    some(:hopper) => [:draw_route(@route())]
-    some(:booth(booth)) => [:add_step(booth)]
-    some(:crate) | none => []
-  }
 }
 
 // The edit that letting go now would ask for.
@@ -153,7 +88,7 @@ pub fn Hand.pending(self, design: Design) -> Edit? {
       some(:booth(booth)) => :divert(belt, booth)
       else => none
     }
-    :floor | :pen(_) => none
+    :floor | :new_route(_) | :more_steps(_) => none
   }
 }
 
@@ -162,9 +97,14 @@ pub fn Hand.let_go(edit self) -> List<Edit> {
   // It's one change, so no route runs, or is kept for Undo, but the old one and the new.
   claim if old @is_drawing_route() { result.size == 1 }
 
-  some(:pen(stroke)) = @grip.take() else return []
-  if stroke.over is some(:crate) { @tool = :arrange }
-  stroke.opening_edits()
+  (edits, is_finished): (List<Edit>, Bool) = match @grip.take() {
+    some(:new_route(stroke)) => ([stroke.lift()], stroke.is_on_crate())
+    some(:more_steps(stroke)) => (stroke.lift(), stroke.is_on_crate())
+    else => return []
+  }
+
+  if is_finished { @tool = :arrange }
+  edits
 }
 
 // The design may have changed under the hand, so whatever it held may be gone.

@@ -6,7 +6,8 @@ import ../floor/design { Design, Machine }
 import ../floor/edits { edited }
 import ../floor/grid { Area, Cell }
 import ../floor/track { Piece }
-import ../hand { Draft, Hand }
+import ../hand { Hand }
+import ../pen { MoreSteps, NewRoute }
 import ../world { World }
 import ./belts
 import ./ink { Ink, box_distance }
@@ -30,8 +31,8 @@ pub fn Marks.new(world: World, hand: Hand, selected: Machine?) -> Marks {
   match hand.target(world) else :floor {
     :machine(machine, _) => marks.show_move(world.design, hand, machine)
     :belt(belt) => marks.show_belt(world, belt, if hand.grip is none { none } else { at })
-    :pen(stroke) if stroke.draft is some(draft) => marks.show_draft(world.design, draft, at)
-    :pen(stroke) => marks.show_pen(world.design, stroke.start, at)
+    :new_route(stroke) => marks.show_new_route(world.design, stroke, at)
+    :more_steps(stroke) => marks.show_more_steps(world.design, stroke, at)
     :floor => {}
   }
 
@@ -67,10 +68,10 @@ fn Marks.show_belt(edit self, world: World, belt: Size, pulled_to: Vec2?) {
 }
 
 // The pen trails a line from the stop that its next booth would follow.
-fn Marks.show_pen(edit self, design: Design, start: Machine?, at: Vec2) {
-  from = match start {
-    some(:crate) | none => design.stops()[design.plan.steps.size]
-    some(machine) => design.place_of(machine)
+fn Marks.show_more_steps(edit self, design: Design, stroke: MoreSteps, at: Vec2) {
+  from = match stroke.owed {
+    some(booth) => design.places[booth]
+    none => design.stops()[design.plan.steps.size]
   }
 
   @line(from.cell.center(), at)
@@ -78,17 +79,17 @@ fn Marks.show_pen(edit self, design: Design, start: Machine?, at: Vec2) {
 }
 
 // A new route is chalked over the old one, with each of its booths as wide as it will be.
-fn Marks.show_draft(edit self, design: Design, draft: Draft, at: Vec2) {
-  for belt in draft.belts {
+fn Marks.show_new_route(edit self, design: Design, stroke: NewRoute, at: Vec2) {
+  for belt in stroke.belts {
     for piece in belt.pieces { @dashes.push(Dashes { piece, strength: 1 }) }
   }
 
-  for booth in 0..draft.design.places.size {
-    if draft.design.plan.visits(booth).is_empty() { continue }
-    @outline(draft.design.footprint(:booth(booth)).body(), white, 0.05)
+  for booth in 0..stroke.draft.places.size {
+    if stroke.draft.plan.visits(booth).is_empty() { continue }
+    @outline(stroke.draft.footprint(:booth(booth)).body(), white, 0.05)
   }
 
-  @line(draft.design.stops()[draft.belts.size].cell.center(), at)
+  @line(stroke.draft.stops()[stroke.belts.size].cell.center(), at)
   @show_machine_at(design, at)
 }
 

@@ -38,7 +38,7 @@ task paint {
 
 pub view Stage() {
   live cursor: Literal = match session.hand.target(session.world) else :floor {
-    :pen(_) => "drawing"
+    :new_route(_) | :more_steps(_) => "drawing"
     :floor => "resting"
     else => if session.hand.grip is none { "reaching" } else { "holding" }
   }
