@@ -16,6 +16,20 @@ pub type Grip =
   | new_route(NewRoute)
   | more_steps(MoreSteps)
 
+// All that can come between a press and its lift. Each of these ends a stroke from the hopper, so
+// that nothing comes of it. Some also take away whatever else is held, since the pointer has gone,
+// or the thing itself may have. A change of tool or lesson does too, by starting a new hand.
+pub table Interruption    | ends_any_grip: Bool {
+  canceled_by_device      | true
+  second_finger_on_floor  | true
+  second_finger_elsewhere | false
+  booth_or_step_removed   | true
+  other_edit              | false
+  undo_or_redo            | true
+  nothing_to_undo_or_redo | false
+  help_or_notebook        | false
+}
+
 // The edits that a move asks for, and why any visits were left out of its draft.
 pub data Outcome { edits: List<Edit> = [], refusals: List<Refusal> = [] }
 
@@ -41,7 +55,7 @@ pub fn Hand.target(self, world: World) -> Grip? {
   :floor
 }
 
-pub fn Hand.is_drawing_route(self) -> Bool { @grip is some(:new_route(_)) }
+fn Hand.is_drawing_route(self) -> Bool { @grip is some(:new_route(_)) }
 
 // A press asks for no edit, since it may be the first finger of a pinch.
 pub fn Hand.press(edit self, world: World, at: Vec2) {
@@ -107,8 +121,11 @@ pub fn Hand.let_go(edit self) -> List<Edit> {
   edits
 }
 
-// The design may have changed under the hand, so whatever it held may be gone.
-pub fn Hand.lose_grip(edit self) { @grip = none }
+pub fn Hand.interrupt(edit self, by: Interruption) {
+  claim not @is_drawing_route()
+
+  if by.ends_any_grip or @is_drawing_route() { @grip = none }
+}
 
 pub fn Hand.leave(edit self) {
   if @grip is none { @at = none }

@@ -21,6 +21,23 @@ test "a belt is diverted only if it's dropped on a booth" {
   expect hand.pending(world.design) == some(:divert(0, 1))
 }
 
+test "every interruption ends a stroke from the hopper, and only some end any other grip" {
+  (world, interruption) = (World(sample()), each(Interruption.all))
+  is_mild = interruption is :second_finger_elsewhere | :other_edit | :nothing_to_undo_or_redo
+    | :help_or_notebook
+  (tool, at, is_kept) = each(
+    (Tool.draw_belts, vec2(5, 7), false),
+    (Tool.draw_belts, vec2(24, 22), is_mild),
+    (Tool.arrange, vec2(5, 7), is_mild),
+    (Tool.arrange, vec2(10, 7), is_mild),
+    (Tool.arrange, vec2(12, 28), is_mild),
+  )
+  var hand = Hand(tool)
+  hand.press(world, at)
+  hand.interrupt(interruption)
+  expect (hand.grip is not none) == is_kept
+}
+
 test "a stroke from the hopper draws a new route, with a step for each booth that it goes into" {
   var world = World(sample()), hand = Hand(:draw_belts)
   hand.press(world, vec2(5, 7))

@@ -76,7 +76,11 @@ pub fn MoreSteps.hovering() -> MoreSteps { MoreSteps {} }
 
 pub fn MoreSteps.reach(edit self, design: Design, cell: Cell) -> List<Edit> {
   booth = @enter(design, cell) else return []
-  if @owed.take() is some(first) { [:add_step(first), :add_step(booth)] } else { [:add_step(booth)] }
+  if @owed.take() is some(first) {
+    [:add_step(first), :add_step(booth)]
+  } else {
+    [:add_step(booth)]
+  }
 }
 
 fn MoreSteps.enter(edit self, design: Design, cell: Cell) -> Size? {

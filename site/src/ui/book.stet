@@ -20,7 +20,7 @@ view OpenBook() {
   <dialog.Dialog
     aria-label="Notebook"
     class="book"
-    on.mount={session.drop_new_route()}
+    on.mount={session.interrupt(:help_or_notebook)}
     on.close={trials.close()}
   >
     <header>

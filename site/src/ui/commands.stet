@@ -43,7 +43,7 @@ var listener = shortcuts.Listener()
 var shows_help = false
 
 pub fn show_help() {
-  session.drop_new_route()
+  session.interrupt(:help_or_notebook)
   @shows_help = true
 }
 

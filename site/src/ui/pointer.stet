@@ -17,14 +17,18 @@ fn point_under(event: PointerEvent) -> Vec2 { @camera.to_floor(event.x, event.y)
 pub fn press(event: PointerEvent) {
   if event.button != 0 { return }
   @pointers.press(event)
-  if @pointers.count() == 1 { session.press(point_under(event)) } else { session.lose_grip() }
+  if @pointers.count() == 1 {
+    session.press(point_under(event))
+  } else {
+    session.interrupt(:second_finger_on_floor)
+  }
 }
 
 // A second finger may miss the canvas, and land on a tag or beside the floor.
 pub fn press_anywhere(event: PointerEvent) {
-  if not session.hand.is_drawing_route() { return }
+  if session.hand.grip is none { return }
   pressed = browser.event_of(event.handle)?.as<browser.PointerEvent>() else return
-  if not pressed.is_primary { session.drop_new_route() }
+  if not pressed.is_primary { session.interrupt(:second_finger_elsewhere) }
 }
 
 pub fn move(event: PointerEvent) {
@@ -40,7 +44,7 @@ pub fn lift(event: PointerEvent) { session.let_go(is_tap: @pointers.lift(event))
 
 pub fn cancel(event: PointerEvent) {
   @pointers.cancel(event)
-  session.lose_grip()
+  session.interrupt(:canceled_by_device)
 }
 
 pub fn turn_wheel(event: PointerEvent) { @camera.follow(gestures.wheel(event, always_zooms: true)) }

@@ -4,7 +4,7 @@ import extra/undo { History }
 import widgets/toasts
 import ../floor/design { Design, Machine }
 import ../floor/edits { Edit, Refusal, edited }
-import ../hand { Hand, Tool }
+import ../hand { Hand, Interruption, Tool }
 import ../lessons { Lesson }
 import ../report { Report }
 import ../world { World, seconds_per_second }
@@ -95,8 +95,8 @@ pub fn change(change: Edit) {
   @last_change = change
   if change is :add_booth(_) { @selected = :booth(changed.places.size - 1) }
   if change is :remove_booth(_) { @selected = none }
-  if change is :remove_booth(_) | :remove_step(_) { @hand.lose_grip() }
-  drop_new_route()
+  is_removal = change is :remove_booth(_) | :remove_step(_)
+  interrupt(if is_removal { :booth_or_step_removed } else { :other_edit })
   @world.redesign(changed)
   publish()
 }
@@ -115,15 +115,13 @@ pub fn lead_belt(step: Size, booth: Size) -> Size {
 
 // These bring back a design, but not the pencils that were swept up when it was changed.
 pub fn undo() {
-  drop_new_route()
   var version = current_version()
-  if @versions.undo(edit version) { restore(version) }
+  if @versions.undo(edit version) { restore(version) } else { interrupt(:nothing_to_undo_or_redo) }
 }
 
 pub fn redo() {
-  drop_new_route()
   var version = current_version()
-  if @versions.redo(edit version) { restore(version) }
+  if @versions.redo(edit version) { restore(version) } else { interrupt(:nothing_to_undo_or_redo) }
 }
 
 // The factory can only run on through one edit, so a design from another run starts afresh.
@@ -131,7 +129,7 @@ fn restore(version: Version) {
   if version.run != @current_run { return begin(version) }
   if version.design.places.size != @design.places.size { @selected = none }
   @last_change = none
-  @hand.lose_grip()
+  interrupt(:undo_or_redo)
   @world.redesign(version.design)
   publish()
 }
@@ -160,13 +158,8 @@ pub fn set_speed(speed: Speed) {
 // ## The hand
 
 pub fn pick_up(tool: Tool) { @hand = Hand(tool) }
-pub fn lose_grip() { @hand.lose_grip() }
+pub fn interrupt(by: Interruption) { @hand.interrupt(by) }
 pub fn leave() { @hand.leave() }
-
-// Nothing comes of a stroke from the hopper that's interrupted.
-pub fn drop_new_route() {
-  if @hand.is_drawing_route() { @hand.lose_grip() }
-}
 
 pub fn press(at: Vec2) {
   @hand.press(@world, at)
