@@ -1,25 +1,13 @@
 // These open the page in a tab that has a GPU, and look at the picture.
 import shading { vec2 }
-import test_tabs { BoundingBox, BrowserTab, TestColor, css, open_blank_tab, wait }
-import ./floor/camera { Camera }
+import test_tabs { BoundingBox, BrowserTab, TestColor, css, wait }
 import ./lessons { Lesson }
+import ./ui/helpers {
+  Device, cleaning_slider, desktop, drag, ledger, loads, on_canvas, open_drawn, open_paused, point,
+  slide, touch,
+}
 
 with test_tabs
-
-fn open_factory() -> BrowserTab {
-  tab = open_blank_tab()
-  tab.add_gpu()
-  tab.resize(1100, 700)
-  tab.visit("/")
-  wait(50ms)
-  tab
-}
-
-// Where a point of the floor is on the canvas, when all of it is showing.
-fn on_canvas(tab: BrowserTab, x: F32, y: F32) -> (F64, F64) {
-  canvas = tab.bounding_box(css("canvas"))
-  Camera(canvas.width, canvas.height).to_canvas(vec2(x, y))
-}
 
 fn color_at(tab: BrowserTab, x: F32, y: F32) -> TestColor {
   (across, down) = on_canvas(tab, x, y)
@@ -31,7 +19,7 @@ fn is_rubber(it: TestColor) -> Bool { it.r < it.b < 70 }
 
 test "belts run over a concrete floor, and round its corners" {
   set_time_limit(8m)
-  tab = open_factory()
+  tab = open_drawn()
   expect is_concrete(color_at(tab, 26, 2)) and is_concrete(color_at(tab, 31, 14))
 
   // The outermost lap is empty just now.
@@ -45,7 +33,7 @@ fn is_brick(it: TestColor) -> Bool { it.r > it.g + 70 and it.g > it.b > 40 }
 
 test "each kind of booth stands in its place, in its own color" {
   set_time_limit(8m)
-  tab = open_factory()
+  tab = open_drawn()
   expect is_green(color_at(tab, 14.3, 4.2))
   expect is_blue(color_at(tab, 38.25, 10))
   expect is_brick(color_at(tab, 26.7, 27.8))
@@ -76,7 +64,7 @@ fn is_deep_yellow(it: TestColor) -> Bool { it.r > it.g > 110 and it.b < it.g / 2
 
 test "pencils ride in as bare cedar, deepen coat by coat, and heap up behind a booth" {
   set_time_limit(8m)
-  tab = open_factory()
+  tab = open_drawn()
   expect stretch(tab, 20, 11).count(is_deep_yellow) >= 8
   expect patch(tab, 11, 13).count(is_deep_yellow) >= 12
   expect patch(tab, 33, 3).count(is_cedar) >= 8
@@ -92,7 +80,7 @@ test "pencils ride in as bare cedar, deepen coat by coat, and heap up behind a b
 
 test "the hopper is full of cedar, and the crate has finished pencils" {
   set_time_limit(8m)
-  tab = open_factory()
+  tab = open_drawn()
   expect patch(tab, 3, 5).count(is_cedar) >= 10
   expect patch(tab, 26, 16).count(is_deep_yellow) >= 8
 }
@@ -101,30 +89,9 @@ fn is_stain(it: TestColor) -> Bool { it.b > it.r > it.g }
 
 test "the floor is stained around a booth that has starved" {
   set_time_limit(8m)
-  tab = open_factory()
+  tab = open_drawn()
   expect is_stain(color_at(tab, 37, 13.5)) and is_stain(color_at(tab, 37, 2.8))
   expect is_concrete(color_at(tab, 48, 2))
-}
-
-fn open_lesson(title: Str) -> BrowserTab {
-  tab = open_factory()
-  tab.set_gpu_drawing(false)
-  tab.type("Lesson", title)
-  tab.click("Pause")
-  tab
-}
-
-fn point(tab: BrowserTab, x: F32, y: F32) {
-  (across, down) = on_canvas(tab, x, y)
-  tab.point_at(css("canvas"), across, down)
-}
-
-// Presses at the first point, and drags through the others without letting go.
-fn drag(tab: BrowserTab, points: [(F32, F32)]) {
-  for index, (x, y) in points {
-    point(tab, x, y)
-    if index == 0 { tab.pointer_down() }
-  }
 }
 
 fn is_alarm_red(it: TestColor) -> Bool { it.r > 240 and it.g < 90 }
@@ -132,14 +99,14 @@ fn is_chalk(it: TestColor) -> Bool { min(it.r, min(it.g, it.b)) > 200 }
 
 test "an overloaded booth is striped, until one of its belts is dragged to the spare" {
   set_time_limit(8m)
-  tab = open_lesson("5. Too much work")
+  tab = open_paused("5. Too much work", on: desktop)
   skip(tab, 0s)
   expect List.filled_by(12, k => color_at(tab, 26.9 + F32(k) / 5, 5.35)).any(is_alarm_red)
 
   drag(tab, [(24, 14), (20, 14), (14, 18)])
   tab.pointer_up()
   skip(tab, 0s)
-  expect tab.texts(css(".tag .load")) == ["92%", "67%", "56%", "31%"]
+  expect loads(tab) == ["92%", "67%", "56%", "31%"]
   expect not List.filled_by(12, k => color_at(tab, 26.9 + F32(k) / 5, 5.35)).any(is_alarm_red)
 }
 
@@ -154,7 +121,7 @@ fn stripes(tab: BrowserTab) -> List<Bool> {
 
 test "each booth's stripes and flag follow its own load" {
   set_time_limit(8m)
-  tab = open_lesson("1. Seven coats")
+  tab = open_paused("1. Seven coats", on: desktop)
 
   // A pencil takes 31 seconds of the sander, 32 of the paint booth and 29 of the dryer.
   tab.type("Pencils an hour", "113")
@@ -168,7 +135,7 @@ test "each booth's stripes and flag follow its own load" {
 
 test "a stroke of the pen lays belts through the booths" {
   set_time_limit(8m)
-  tab = open_lesson("6. Empty floor")
+  tab = open_paused("6. Empty floor", on: desktop)
   tab.click("Draw belts")
   drag(tab, [(4, 8), (30, 8), (36, 16), (20, 8), (10, 14)])
   skip(tab, 0s)
@@ -177,42 +144,42 @@ test "a stroke of the pen lays belts through the booths" {
   point(tab, 5, 23)
   tab.pointer_up()
   skip(tab, 0s)
-  expect tab.texts(css(".tag .load")) == ["23%", "12%", "0%"]
+  expect loads(tab) == ["23%", "12%", "0%"]
   expect is_rubber(color_at(tab, 12, 8)) and tab.count(css(".hint")) == 0
 }
 
 test "the pen starts a new route from the hopper, and from nowhere else" {
   set_time_limit(8m)
-  tab = open_lesson("2. There and back")
+  tab = open_paused("2. There and back", on: desktop)
   tab.click("Draw belts")
   drag(tab, [(13, 25), (15, 27)])
   tab.pointer_up()
-  expect tab.texts(css(".tag .load")) == ["67%", "67%"] and tab.is_disabled("Undo")
+  expect loads(tab) == ["67%", "67%"] and tab.is_disabled("Undo")
 
   drag(tab, [(5, 10), (21, 10), (46, 11)])
   tab.pointer_up()
-  expect tab.texts(css(".tag .load")) == ["12%", "0%"] and tab.count(css(".hint")) == 0
+  expect loads(tab) == ["12%", "0%"] and tab.count(css(".hint")) == 0
 }
 
 test "no bare cedar is shipped while the pen is on its way from the hopper to a booth" {
   set_time_limit(8m)
-  tab = open_lesson("1. Seven coats")
+  tab = open_paused("1. Seven coats", on: desktop)
   tab.click("Draw belts")
   tab.click("⅛×")
   drag(tab, [(3, 5), (8, 6)])
   wait(300ms)
   point(tab, 15, 8)
   tab.pointer_up()
-  expect tab.texts(css(".tag .load")) == ["12%", "0%", "0%"]
+  expect loads(tab) == ["12%", "0%", "0%"]
 
-  // The 86 bare pencils still wait, as do 280 that are just sanded. Only four finished ones have
+  // The 86 bare pencils still wait, as do 280 that are just sanded. Only two finished ones have
   // joined the 88 in the crate.
-  expect tab.texts(css(".ledger dd"))[1..3] == ["366", "92"]
+  expect ledger(tab)[1..3] == ["366", "90"]
 }
 
 test "a booth can be dragged, but not onto another, and a tap on the hopper tips in a barrow" {
   set_time_limit(8m)
-  tab = open_lesson("6. Empty floor")
+  tab = open_paused("6. Empty floor", on: desktop)
   drag(tab, [(20, 8), (35, 15)])
   tab.pointer_up()
   expect tab.has_text(css(".toasts"), "There isn't room for that.")
@@ -223,7 +190,7 @@ test "a booth can be dragged, but not onto another, and a tap on the hopper tips
   tab.click("1×")
   skip(tab, 2s)
   expect is_blue(color_at(tab, 43.3, 5.2)) and is_concrete(color_at(tab, 20, 8))
-  expect (tab.texts(css(".ledger dd"))[4].to_int() else 0) > 300
+  expect (ledger(tab)[4].to_int() else 0) > 300
 }
 
 fn is_refusal_red(it: TestColor) -> Bool { it.r > 200 and it.g < 130 and it.b < 130 }
@@ -236,7 +203,7 @@ fn outline_at(tab: BrowserTab, x: F32, y: F32) -> List<TestColor> {
 
 test "a dragged booth's outline is red where there's no room, and white where there is" {
   set_time_limit(8m)
-  tab = open_lesson("6. Empty floor")
+  tab = open_paused("6. Empty floor", on: desktop)
   drag(tab, [(20, 8), (32, 16)])
   crowded = outline_at(tab, 32, 16)
   expect crowded.any(is_refusal_red) and not crowded.any(is_chalk)
@@ -251,7 +218,7 @@ fn is_steel(it: TestColor) -> Bool {
 
 test "a booth shows where it's working, and whether it's starved or selected" {
   set_time_limit(8m)
-  tab = open_factory()
+  tab = open_drawn()
 
   // The sander's head is over its last slot, and the paint booth is spraying in its second.
   expect is_steel(color_at(tab, 15.28, 11)) and not is_steel(color_at(tab, 15.28, 5))
@@ -269,8 +236,8 @@ fn is_suds(it: TestColor) -> Bool { it.b > 215 and it.g > 200 and it.r > 160 }
 
 test "a booth is covered in suds while it's being cleaned" {
   set_time_limit(8m)
-  tab = open_lesson("2. There and back")
-  tab.type("Minutes of cleaning an hour", "10")
+  tab = open_paused("2. There and back", on: desktop)
+  tab.type(cleaning_slider, "10")
   tab.click("1×")
   skip(tab, 10500ms)
   expect patch(tab, 21, 10.5).count(is_suds) >= 12 and patch(tab, 30, 21.5).count(is_suds) <= 3
@@ -280,7 +247,7 @@ test "a booth is covered in suds while it's being cleaned" {
 
 test "the floor can be mopped and zoomed, and outlasts the loss of the GPU" {
   set_time_limit(8m)
-  tab = open_factory()
+  tab = open_drawn()
   tab.click("Pause")
   tab.click("Mop the floor")
   tab.lose_gpu(missing_for: 1s)
@@ -297,7 +264,7 @@ test "the floor can be mopped and zoomed, and outlasts the loss of the GPU" {
 
 test "each tag hangs beside its booth, and the page fits a phone" {
   set_time_limit(8m)
-  tab = open_factory()
+  tab = open_drawn()
   tab.resize(390, 800)
   skip(tab, 0s)
   expect not tab.overflows_horizontally(css("html"))
@@ -322,7 +289,7 @@ fn do_tags_overlap(tab: BrowserTab) -> Bool {
 
 test "no two tags overlap as a lesson opens on a phone, and nor do their flags" {
   set_time_limit(8m)
-  tab = open_lesson("6. Empty floor")
+  tab = open_paused("6. Empty floor", on: desktop)
   tab.resize(390, 800)
   wait(50ms)
   for lesson in Lesson.all {
@@ -341,7 +308,7 @@ fn is_on_stage(tab: BrowserTab, target: Str) -> Bool {
 
 test "an overloaded booth's flag still shows when it stands against a wall" {
   set_time_limit(8m)
-  tab = open_lesson("5. Too much work")
+  tab = open_paused("5. Too much work", on: desktop)
   drag(tab, [(28, 8), (28, 2)])
   tab.pointer_up()
   expect is_on_stage(tab, css(".too-much"))
@@ -349,7 +316,7 @@ test "an overloaded booth's flag still shows when it stands against a wall" {
 
 test "a booth that's overloaded and being cleaned shows both flags whole, on a phone" {
   set_time_limit(8m)
-  tab = open_lesson("4. Big jobs first")
+  tab = open_paused("4. Big jobs first", on: desktop)
   tab.resize(390, 800)
   wait(50ms)
 
@@ -357,7 +324,7 @@ test "a booth that's overloaded and being cleaned shows both flags whole, on a p
   tags = [1, 4, 5].map(k => ".tag:nth-of-type({k})")
   for tag in tags {
     tab.click(css(tag))
-    tab.type("Minutes of cleaning an hour", "30")
+    tab.type(cleaning_slider, "30")
   }
 
   tab.click("1×")
@@ -371,7 +338,7 @@ test "a booth that's overloaded and being cleaned shows both flags whole, on a p
 
 test "the hint for Draw belts covers no tag, and doesn't move the floor" {
   set_time_limit(8m)
-  tab = open_lesson("1. Seven coats")
+  tab = open_paused("1. Seven coats", on: desktop)
   for width in [1100, 861, 390] {
     tab.resize(width, 700)
     tab.press_in(css("canvas"), "a")
@@ -386,7 +353,7 @@ test "the hint for Draw belts covers no tag, and doesn't move the floor" {
 
 test "tabbing to a tag that's out of view doesn't take the floor off the page" {
   set_time_limit(8m)
-  tab = open_lesson("1. Seven coats")
+  tab = open_paused("1. Seven coats", on: desktop)
   for _ in 0..5 { tab.press_in(css("canvas"), "+") }
   for _ in 0..3 { tab.press("tab") }
   expect is_on_stage(tab, css("canvas"))
@@ -394,7 +361,7 @@ test "tabbing to a tag that's out of view doesn't take the floor off the page" {
 
 test "a tag is whole, and clear of its booth, at every wall and on a phone too" {
   set_time_limit(8m)
-  tab = open_lesson("6. Empty floor")
+  tab = open_paused("6. Empty floor", on: desktop)
   tab.resize(each(1100, 390), 800)
   skip(tab, 0s)
   tag = css(".tag", showing: "Paint booth")
@@ -427,7 +394,7 @@ test "a tag is whole, and clear of its booth, at every wall and on a phone too" 
 
 test "whichever tag is tabbed to, it and the floor are both in view, at any zoom" {
   set_time_limit(8m)
-  tab = open_lesson("4. Big jobs first")
+  tab = open_paused("4. Big jobs first", on: desktop)
   for _ in 0..3 {
     for _ in 0..2 { tab.press_in(css("canvas"), "+") }
     for _ in 0..5 {
@@ -438,17 +405,6 @@ test "whichever tag is tabbed to, it and the floor are both in view, at any zoom
 }
 
 // ## Fingers
-// A finger's place is given as the point of the floor that's there when all of it is showing.
-
-fn touch(tab: BrowserTab, x: F32, y: F32, finger: Int = 1) {
-  (across, down) = on_canvas(tab, x, y)
-  tab.finger_down(css("canvas"), across, down, finger: finger)
-}
-
-fn slide(tab: BrowserTab, x: F32, y: F32, finger: Int = 1) {
-  (across, down) = on_canvas(tab, x, y)
-  tab.finger_move(css("canvas"), across, down, finger: finger)
-}
 
 // The empty floor's paint booth stands at (20, 8), and its tag hangs at (20, 6.1).
 fn is_tag_at(tab: BrowserTab, x: F32, y: F32) -> Bool {
@@ -461,7 +417,7 @@ fn is_tag_at(tab: BrowserTab, x: F32, y: F32) -> Bool {
 
 test "a pinch zooms about the fingers, and one finger then pans" {
   set_time_limit(8m)
-  tab = open_lesson("6. Empty floor")
+  tab = open_paused("6. Empty floor", on: desktop)
   touch(tab, 24, 11)
   touch(tab, 28, 11, finger: 2)
   slide(tab, 22, 11)
@@ -488,7 +444,7 @@ test "a pinch zooms about the fingers, and one finger then pans" {
 
 test "one finger moves a booth, unless a second one lands or the touch is interrupted" {
   set_time_limit(8m)
-  tab = open_lesson("6. Empty floor")
+  tab = open_paused("6. Empty floor", on: desktop)
   touch(tab, 20, 8)
   slide(tab, 28, 8)
   touch(tab, 44, 8, finger: 2)
@@ -510,7 +466,7 @@ test "one finger moves a booth, unless a second one lands or the touch is interr
 
 test "a second finger that's off the floor doesn't stop a booth from being moved" {
   set_time_limit(8m)
-  tab = open_lesson("6. Empty floor")
+  tab = open_paused("6. Empty floor", on: desktop)
   touch(tab, 20, 8)
   slide(tab, 28, 8)
   tab.finger_down(css(".chart"), 20.0, 20.0, finger: 2)
@@ -520,20 +476,20 @@ test "a second finger that's off the floor doesn't stop a booth from being moved
 
 test "a pinch draws no belts, though a finger crosses a booth" {
   set_time_limit(8m)
-  tab = open_lesson("2. There and back")
+  tab = open_paused("2. There and back", on: desktop)
   tab.click("Draw belts")
   touch(tab, 13, 10)
   touch(tab, 40, 10, finger: 2)
   slide(tab, 21, 10)
   slide(tab, 26, 10)
   for finger in [2, 1] { tab.finger_up(finger: finger) }
-  expect tab.texts(css(".tag .load")) == ["67%", "67%"]
-  expect tab.texts(css(".ledger dd"))[3] == "0"
+  expect loads(tab) == ["67%", "67%"]
+  expect ledger(tab)[3] == "0"
 }
 
 test "a pinch or an interrupted touch draws nothing, though it begins on the hopper or a booth" {
   set_time_limit(8m)
-  tab = open_lesson("2. There and back")
+  tab = open_paused("2. There and back", on: desktop)
   tab.click("Draw belts")
   machines: List<F32> = [5, 21]
   for x in machines {
@@ -545,12 +501,12 @@ test "a pinch or an interrupted touch draws nothing, though it begins on the hop
     tab.cancel_touch()
   }
 
-  expect tab.texts(css(".ledger dd")) == ["72", "745", "83", "0", "900"] and tab.is_disabled("Undo")
+  expect ledger(tab) == ["72", "745", "83", "0", "900"] and tab.is_disabled("Undo")
 }
 
 test "the mouse pans a zoomed floor, but not once it has lost hold of a booth" {
   set_time_limit(8m)
-  tab = open_lesson("6. Empty floor")
+  tab = open_paused("6. Empty floor", on: desktop)
   tab.type("Pencils an hour", "50")
   touch(tab, 20, 12)
   touch(tab, 20, 16, finger: 2)
@@ -571,7 +527,7 @@ test "the mouse pans a zoomed floor, but not once it has lost hold of a booth" {
 
 test "the keys can move a booth, and that doesn't pan the floor" {
   set_time_limit(8m)
-  tab = open_lesson("6. Empty floor")
+  tab = open_paused("6. Empty floor", on: desktop)
   for key in ["+", "shift+right", "shift+right", "shift+down", "0"] {
     tab.press_in(css("canvas"), key)
   }
@@ -588,7 +544,7 @@ test "the keys can move a booth, and that doesn't pan the floor" {
 
 test "the keys zoom, pan and show the whole floor again" {
   set_time_limit(8m)
-  tab = open_lesson("6. Empty floor")
+  tab = open_paused("6. Empty floor", on: desktop)
   tab.press_in(css("canvas"), "+")
   zoomed = tab.bounding_box(css(".tag", showing: "Paint booth"))
   expect not is_tag_at(tab, 20, 6.1)
@@ -599,9 +555,6 @@ test "the keys zoom, pan and show the whole floor again" {
 }
 
 // ## A stroke from the hopper
-
-fn ledger(tab: BrowserTab) -> List<Text> { tab.texts(css(".ledger dd")) }
-fn loads(tab: BrowserTab) -> List<Text> { tab.texts(css(".tag .load")) }
 
 // Runs a paused floor for an hour, by the keys, and pauses it again.
 fn pass_hour(tab: BrowserTab) {
@@ -614,7 +567,7 @@ fn pass_hour(tab: BrowserTab) {
 
 test "a stroke from the hopper keeps the pencils that suit it, and is one step of Undo" {
   set_time_limit(8m)
-  tab = open_lesson("5. Too much work")
+  tab = open_paused("5. Too much work", on: desktop)
   (end, riding, swept) = each((vec2(12, 7), "22", "108"), (vec2(28, 8), "33", "97"))
   tab.click("Draw belts")
   drag(tab, [(3, 7), (12, 7), (end.x, end.y)])
@@ -626,7 +579,7 @@ test "a stroke from the hopper keeps the pencils that suit it, and is one step o
 
 test "the old route runs while the pen is held, and stays if the touch is interrupted" {
   set_time_limit(8m)
-  tab = open_lesson("5. Too much work")
+  tab = open_paused("5. Too much work", on: desktop)
   tab.click("Draw belts")
   touch(tab, 3, 7)
   slide(tab, 12, 7)
@@ -656,7 +609,7 @@ fn interrupt_stroke(tab: BrowserTab, interrupt: fn()) {
 
 test "whatever interrupts a stroke from the hopper, nothing comes of it" {
   set_time_limit(8m)
-  tab = open_lesson("5. Too much work")
+  tab = open_paused("5. Too much work", on: desktop)
   for place in ["canvas", ".tag:nth-of-type(2)", ".chart"] {
     interrupt_stroke(tab, () => {
       tab.finger_down(css(place), 20.0, 20.0, finger: 2)
@@ -677,8 +630,9 @@ test "whatever interrupts a stroke from the hopper, nothing comes of it" {
 
 test "the route so far is chalked on the floor, and its eighth coat is refused with a notice" {
   set_time_limit(8m)
-  tab = open_lesson("6. Empty floor")
+  tab = open_paused("6. Empty floor", on: desktop)
   tab.click("Draw belts")
+  skip(tab, 0s)
   expect not stretch(tab, 9, 8).any(is_chalk)
   drag(tab, [(4, 8), (20, 8), (20, 14)])
   skip(tab, 0s)
@@ -696,7 +650,7 @@ test "the route so far is chalked on the floor, and its eighth coat is refused w
 
 test "one Undo of a new route ships no bare cedar, and a route that's retraced loses no pencil" {
   set_time_limit(8m)
-  tab = open_lesson("2. There and back")
+  tab = open_paused("2. There and back", on: desktop)
   tab.click("Draw belts")
   drag(tab, [(5, 10), (21, 10)])
   tab.pointer_up()
@@ -714,8 +668,8 @@ test "one Undo of a new route ships no bare cedar, and a route that's retraced l
 
 test "a stroke from the hopper that reaches no booth leaves no route, once it's lifted" {
   set_time_limit(8m)
-  tab = open_lesson("1. Seven coats")
-  for button in ["Start over", "Draw belts"] { tab.click(button) }
+  tab = open_paused("1. Seven coats", on: desktop)
+  tab.click("Draw belts")
   drag(tab, [(3, 5), (6, 20)])
   expect ledger(tab) == ["235", "1,177", "88", "0", "1,500"]
   tab.pointer_up()
@@ -727,7 +681,7 @@ test "a stroke from the hopper that reaches no booth leaves no route, once it's 
 
 test "a barrow, the mop and selecting a machine don't interrupt a stroke from the hopper" {
   set_time_limit(8m)
-  tab = open_lesson("5. Too much work")
+  tab = open_paused("5. Too much work", on: desktop)
   tab.click("Draw belts")
   drag(tab, [(3, 7), (12, 7)])
   for key in ["b", "m", "n"] { tab.press(key) }
@@ -739,7 +693,7 @@ test "a barrow, the mop and selecting a machine don't interrupt a stroke from th
 
 test "a stroke from a booth adds each step as it's drawn, and an interruption takes none back" {
   set_time_limit(8m)
-  tab = open_lesson("2. There and back")
+  tab = open_paused("2. There and back", on: desktop)
   tab.click("Draw belts")
   touch(tab, 30, 22)
   slide(tab, 21, 10)
@@ -753,18 +707,6 @@ test "a stroke from a booth adds each step as it's drawn, and an interruption ta
 }
 
 // ## A phone on its side
-
-fn open_phone(width: Int, height: Int) -> BrowserTab {
-  tab = open_blank_tab()
-  tab.add_gpu()
-  tab.add_touch_screen()
-  tab.resize(width, height)
-  tab.visit("/")
-  tab.set_gpu_drawing(false)
-  tab.tap("Pause")
-  wait(50ms)
-  tab
-}
 
 fn is_in_window(tab: BrowserTab, target: Str, height: Int) -> Bool {
   box = tab.bounding_box(target)
@@ -792,7 +734,12 @@ fn swipe_to(tab: BrowserTab, target: Str, height: Int) {
 test "sideways, each lesson's floor fits the screen, and a finger can reach the panel and come back" {
   set_time_limit(8m)
   (width, height) = each((844, 390), (667, 375), (932, 430))
-  tab = open_phone(width, height)
+  tab = open_paused("1. Seven coats", on: Device {
+    ..desktop,
+    size: (width, height),
+    has_touch: true,
+  })
+
   for lesson in Lesson.all {
     tab.type("Lesson", lesson.label())
     swipe_to(tab, "Pause", height)

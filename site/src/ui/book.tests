@@ -1,39 +1,15 @@
-import json
 import test_tabs { BrowserTab, css, in_row, open_tab, wait }
-import ../notebook { poured_at }
-import ./commands { clock_and_ledger }
-import ./inspector { being_cleaned, cleaning_slider }
-import ./panel { open_paused }
-import ./trial_page { cured_figures, figures_shown, prefer, read_in }
-import ./trials { await_trial, listed, try_it }
+import ./book_helpers {
+  await_trial, cured_figures, figures_shown, listed, open_with_trials, read_in, reload_paused,
+  remove, try_it,
+}
+import ./helpers { being_cleaned, cleaning_slider, clock_and_ledger, loads, open_paused, prefer }
 
 with test_tabs
-
-fn reload_paused(tab: BrowserTab) {
-  tab.reload()
-  tab.click("Pause")
-}
-
-// Each is of the second lesson, poured at as many an hour as its number.
-pub fn open_with_trials(count: Size) -> BrowserTab {
-  tab = open_tab("/")
-  for number in 1..=count {
-    tab.store_file("trials/{number}", json.encode(poured_at(number)).bytes)
-  }
-
-  reload_paused(tab)
-  tab
-}
 
 fn put_on_floor(tab: BrowserTab, number: Int) {
   tab.click("Notebook")
   tab.click(in_row("Trial {number}", "Put on the floor"))
-}
-
-pub fn remove(tab: BrowserTab, number: Int) {
-  if tab.count(css(".book")) == 0 { tab.click("Notebook") }
-  tab.click("Remove trial {number}")
-  tab.click("Remove")
 }
 
 test "a trial outlasts a reload, and one Undo takes it off the floor again" {
@@ -265,7 +241,7 @@ test "a damaged trial is left out with a notice, and the others stay" {
   (part, into) = harms[each(0..9)]
   damage(tab, 2, part, into)
   reload_paused(tab)
-  expect tab.texts(css(".tag .load")) == ["87%", "89%", "81%"]
+  expect loads(tab) == ["87%", "89%", "81%"]
   expect tab.texts(css(".toast")) == ["One saved trial is damaged, and was left out. ×"]
   expect listed(tab) == ["Trial 3", "Trial 1"]
 }

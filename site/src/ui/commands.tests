@@ -1,5 +1,5 @@
 import test_tabs { BrowserTab, css, open_tab, wait }
-import ./panel { open_paused }
+import ./helpers { cleaning_slider, clock_and_ledger, ledger, loads, open_paused, prefer }
 
 with test_tabs
 
@@ -8,9 +8,9 @@ test "a slider's moves are undone together, and other changes one at a time" {
   expect tab.is_disabled("Undo")
   for rate in ["90", "80", "50"] { tab.type("Pencils an hour", rate) }
   tab.click("Remove booth")
-  expect tab.texts(css(".tag .load")) == ["45%", "41%"]
+  expect loads(tab) == ["45%", "41%"]
   tab.click("Undo")
-  expect tab.texts(css(".tag .load")) == ["44%", "45%", "41%"]
+  expect loads(tab) == ["44%", "45%", "41%"]
   tab.click("Undo")
   expect tab.is_visible("100 an hour") and tab.is_disabled("Undo")
   tab.click("Redo")
@@ -63,7 +63,7 @@ test "a route that was drawn isn't lost by a slip of the lesson list" {
   expect tab.value("Lesson") == "too_much_work" and tab.is_enabled("Undo")
   tab.click("Undo")
   expect tab.value("Lesson") == "empty_floor"
-  expect tab.texts(css(".tag .load")) == ["23%", "12%", "0%"]
+  expect loads(tab) == ["23%", "12%", "0%"]
 }
 
 test "a floor that had no booths left comes back with none selected" {
@@ -78,15 +78,10 @@ test "a floor that had no booths left comes back with none selected" {
   expect tab.count(css(".tag")) == 0 and tab.count(css(".title h2")) == 0
 }
 
-pub fn clock_and_ledger(tab: BrowserTab) -> List<Text> {
-  tab.texts(css(".clock")) + tab.texts(css(".ledger dd"))
-}
-
 test "a design from before Start over opens afresh, with its lesson's head start" {
   set_time_limit(2m)
   tab = open_paused("2. There and back")
-  tab.click(css(".tag", showing: "Dryer"))
-  tab.type("Who goes first", "Nearest to finished first")
+  prefer(tab, "Dryer", "Nearest to finished first")
   for button in ["Start over", "Undo"] { tab.click(button) }
   expect clock_and_ledger(tab) == ["Day 1, 06:00", "124", "16", "760", "0", "900"]
 
@@ -121,9 +116,7 @@ type Deed = pour | add_booth | next_lesson | start_over
 
 test "Undo goes back through every design that was made, and Redo comes forward again" {
   set_time_limit(8m)
-  tab = open_tab("/")
-  tab.click("Pause")
-  tab.type("Lesson", "6. Empty floor")
+  tab = open_paused("6. Empty floor")
   var made = List<Sight>()
   for deed in [Deed.pour, each(Deed.all[1..]), each(Deed.all), each(Deed.all[1..])] {
     match deed {
@@ -157,12 +150,12 @@ test "Undo goes back just 100 changes" {
   tab = open_paused("6. Empty floor")
   for pour in 1..=51 {
     tab.type("Pencils an hour", "{pour}")
-    tab.type("Minutes of cleaning an hour", "{1 + pour % 2}")
+    tab.type(cleaning_slider, "{1 + pour % 2}")
   }
 
   for _ in 0..100 { tab.click("Undo") }
   expect tab.is_disabled("Undo") and tab.value("Pencils an hour") == "1"
-  expect tab.value("Minutes of cleaning an hour") == "2"
+  expect tab.value(cleaning_slider) == "2"
 }
 
 test "the help sheet opens and closes" {
@@ -204,20 +197,15 @@ test "the page survives being poked at random" {
 
 test "an unused dryer never shows in the ledger, however it comes and goes" {
   set_time_limit(2m)
-  (plain, changed) = (open_tab("/"), open_tab("/"))
   lesson = each("2. There and back", "3. Fair shares")
-  for tab in [plain, changed] {
-    tab.click("Pause")
-    tab.type("Lesson", lesson)
-  }
-
-  opening = plain.texts(css(".ledger dd"))
+  (plain, changed) = (open_paused(lesson), open_paused(lesson))
+  opening = ledger(plain)
   changed.click("Add")
   changed.click(css("[role=menuitem]", text: "Dryer"))
   for button in ["Remove booth", "Undo", "Undo", "Redo"] { changed.click(button) }
   for tab in [plain, changed] { tab.click("1×") }
   wait(10s)
   expect changed.count(css(".tag")) == plain.count(css(".tag")) + 1
-  expect changed.texts(css(".ledger dd")) == plain.texts(css(".ledger dd"))
-  expect plain.texts(css(".ledger dd")) != opening
+  expect ledger(changed) == ledger(plain)
+  expect ledger(plain) != opening
 }

@@ -1,10 +1,10 @@
 import json
-import test_tabs { BrowserTab, css, open_tab }
+import test_tabs { BrowserTab, css }
 import ../trial { longest_design, made_up }
-import ./book { open_with_trials, remove }
-import ./panel { open_paused }
-import ./trial_page { cured_figures, figures_shown, prefer }
-import ./trials { await_trial, try_it }
+import ./book_helpers {
+  await_trial, cured_figures, figures_shown, open_with_trials, remove, try_it,
+}
+import ./helpers { open_paused, prefer }
 
 with test_tabs
 

@@ -1,31 +1,24 @@
-import shading { Vec2 }
-import test_tabs { BrowserTab, css, open_blank_tab, open_tab, wait }
-import ../floor/camera { Camera }
+import test_tabs { BrowserTab, css, open_tab, wait }
 import ../hand { Hand }
 import ../lessons { Lesson }
 import ../report { booth_name }
 import ../world { World }
-import ./panel { open_paused }
+import ./helpers { Device, being_cleaned, cleaning_slider, drag, ledger, loads, open_paused }
 
 with test_tabs
-
-fn open_lesson(title: Str) -> BrowserTab {
-  tab = open_tab("/")
-  tab.type("Lesson", title)
-  tab
-}
 
 test "each booth's tag has its load and its preference" {
   tab = open_tab("/")
   expect tab.texts(css(".tag b")) == ["Sander", "Paint booth", "Dryer"]
-  expect tab.texts(css(".tag .load")) == ["87%", "89%", "81%"]
+  expect loads(tab) == ["87%", "89%", "81%"]
   expect tab.texts(css(".tag small"))
     == ["Nearest to finished first", "Newest coat first", "Barest first"]
   expect tab.texts(css(".tag:has(.starved) b")) == ["Dryer"]
 }
 
 test "a booth is marked for just as long as it's asked for too much" {
-  tab = open_lesson("2. There and back")
+  tab = open_tab("/")
+  tab.type("Lesson", "2. There and back")
   expect tab.texts(css(".visit .name")) == ["Coat 1", "Coat 2"]
   tab.type("Seconds for step 4", "34")
   expect tab.is_visible("Asked to work 100% of its time.") and not tab.is_visible("Too much work")
@@ -37,7 +30,8 @@ test "a booth is marked for just as long as it's asked for too much" {
 
 test "changing one preference calms the floor" {
   set_time_limit(2m)
-  tab = open_lesson("2. There and back")
+  tab = open_tab("/")
+  tab.type("Lesson", "2. There and back")
   tab.click(css(".tag", showing: "Dryer"))
   expect tab.texts(css(".visit .name")) == ["Dry coat 1", "Dry coat 1"]
   tab.type("Who goes first", "Nearest to finished first")
@@ -55,7 +49,8 @@ test "the inspector shows each visit's heap" {
 }
 
 test "dragging a visit gives a booth its own order" {
-  tab = open_lesson("2. There and back")
+  tab = open_tab("/")
+  tab.type("Lesson", "2. There and back")
   tab.focus("Move Coat 1")
   for key in ["space", "down", "space"] { tab.press(key) }
   expect tab.texts(css(".visit .name")) == ["Coat 2", "Coat 1"]
@@ -63,16 +58,13 @@ test "dragging a visit gives a booth its own order" {
 }
 
 test "removing a booth sweeps up the pencils that have been through it" {
-  tab = open_lesson("2. There and back")
-  tab.click("Pause")
+  tab = open_paused("2. There and back")
   tab.click("Remove booth")
   expect tab.texts(css(".tag b")) == ["Dryer"] and tab.count(css(".visit")) == 0
-  expect tab.texts(css(".ledger dd"))[3] != "0"
+  expect ledger(tab)[3] != "0"
 }
 
 // ## Cleaning
-
-pub const cleaning_slider = "Minutes of cleaning an hour"
 
 // Each booth's setting. The last booth is left selected.
 fn cleanings(tab: BrowserTab) -> List<Text> {
@@ -116,17 +108,14 @@ test "two booths' cleanings are undone one at a time" {
 test "cleaning raises a booth's load, until it's marked for too much work" {
   tab = open_paused("2. There and back")
   tab.type(cleaning_slider, "10")
-  expect tab.texts(css(".ledger dd")) == ["72", "745", "83", "0", "900"]
+  expect ledger(tab) == ["72", "745", "83", "0", "900"]
   expect tab.is_visible("Asked to work 80% of its 50 minutes.")
   tab.type(cleaning_slider, "20")
-  expect tab.texts(css(".tag .load")) == ["100%", "67%"] and not tab.is_visible("Too much work")
+  expect loads(tab) == ["100%", "67%"] and not tab.is_visible("Too much work")
   tab.type(cleaning_slider, "21")
-  expect tab.texts(css(".tag .load")) == ["103%", "67%"]
-    and tab.texts(css(".mood")) == ["Overloaded"]
+  expect loads(tab) == ["103%", "67%"] and tab.texts(css(".mood")) == ["Overloaded"]
   expect tab.texts(css(".tag:has(.too-much) b")) == ["Paint booth"]
 }
-
-pub fn being_cleaned(tab: BrowserTab) -> List<Text> { tab.texts(css(".tag:has(.being-cleaned) b")) }
 
 // An hour takes ten seconds.
 test "a booth's tag says so for just as long as it's being cleaned" {
@@ -186,10 +175,7 @@ test "the keys can set a booth's cleaning, from 0 to 30" {
 
 test "a finger can set a booth's cleaning on a phone" {
   set_time_limit(2m)
-  tab = open_blank_tab()
-  tab.add_touch_screen()
-  tab.resize(390, 800)
-  tab.visit("/")
+  tab = open_paused("1. Seven coats", on: Device { size: (390, 800), has_touch: true })
   tab.tap(cleaning_slider)
   expect tab.texts(css(".minutes")) == ["15"] and not tab.overflows_horizontally(css("html, aside"))
   tab.resize(320, 800)
@@ -202,20 +188,20 @@ fn visit_named(title: Str) -> Text { css(".visit button", text: title) }
 
 test "the keys alone can hand a coat to the spare paint booth" {
   tab = open_paused("5. Too much work")
-  ledger = tab.texts(css(".ledger dd"))
+  opening = ledger(tab)
   tab.focus("Who goes first")
   for _ in 0..2 { tab.press("tab") }
   expect tab.is_focused(visit_named("Coat 1"))
   for key in ["enter", "end"] { tab.press(key) }
   expect tab.is_focused("Hand to Paint booth 2")
   tab.press("enter")
-  expect tab.texts(css(".tag .load")) == ["92%", "67%", "56%", "31%"]
+  expect loads(tab) == ["92%", "67%", "56%", "31%"]
   expect tab.count(css(".tag.overloaded")) == 0
-  expect tab.texts(css(".ledger dd")) == ledger and ledger[3] == "0"
+  expect ledger(tab) == opening and opening[3] == "0"
   expect tab.texts(css(".title h2")) == ["Paint booth 2"] and tab.is_focused(visit_named("Coat 1"))
 
   tab.press("control+z")
-  expect tab.texts(css(".tag .load")) == ["123%", "67%", "56%", "0%"]
+  expect loads(tab) == ["123%", "67%", "56%", "0%"]
   expect tab.count(css(".tag.overloaded")) == 1 and tab.is_disabled("Undo")
 }
 
@@ -235,24 +221,6 @@ fn lead_by_keys(tab: BrowserTab, step: Size, booth: Size) -> Text {
   choice
 }
 
-// The floor only takes the pointer if there's a GPU.
-fn open_for_mouse(lesson: Str) -> BrowserTab {
-  tab = open_blank_tab()
-  tab.add_gpu()
-  tab.set_gpu_drawing(false)
-  tab.visit("/")
-  wait(50ms)
-  tab.click("Pause")
-  tab.type("Lesson", lesson)
-  tab
-}
-
-fn point(tab: BrowserTab, at: Vec2) {
-  canvas = tab.bounding_box(css("canvas"))
-  (across, down) = Camera(canvas.width, canvas.height).to_canvas(at)
-  tab.point_at(css("canvas"), across, down)
-}
-
 fn lead_by_mouse(tab: BrowserTab, world: World, step: Size, booth: Size) {
   middles = world.tracks[step].pieces.map(piece => piece.pose_at(piece.length / 2).at)
   on_belt = middles.first_where(at => {
@@ -261,15 +229,14 @@ fn lead_by_mouse(tab: BrowserTab, world: World, step: Size, booth: Size) {
     hand.grip is some(:belt(belt)) and belt == step
   }) else panic("every belt can be taken hold of")
 
-  point(tab, on_belt)
-  tab.pointer_down()
-  point(tab, world.design.places[booth].cell.center())
+  on_booth = world.design.places[booth].cell.center()
+  drag(tab, [(on_belt.x, on_belt.y), (on_booth.x, on_booth.y)])
   tab.pointer_up()
 }
 
 // The ledger, the tags, any refusal, and every booth's visits with their steps, heaps and seconds.
 fn all_shown(tab: BrowserTab) -> List<Text> {
-  var shown = tab.texts(css(".ledger dd, .tag, .toast"))
+  var shown = ledger(tab) + tab.texts(css(".tag, .toast"))
   for booth in 0..tab.count(css(".tag")) {
     select_booth(tab, booth)
     shown += tab.texts(css(".title h2, .visit"))
@@ -288,8 +255,8 @@ test "whichever belt is led to whichever booth, its list does just what dragging
   lesson = each(Lesson.there_and_back, Lesson.too_much_work)
   world = World(lesson.design())
   plan = world.design.plan
-  title = "{Int(lesson) + 1}. {lesson.title}"
-  (keys, mouse) = (open_paused(title), open_for_mouse(title))
+  title = lesson.label()
+  (keys, mouse) = (open_paused(title), open_paused(title, on: Device { has_gpu: true }))
   for step, visit in reverse plan.steps {
     for booth in 0..plan.booths.size {
       select_booth(keys, visit.booth)
@@ -317,7 +284,7 @@ test "whichever belt is led to whichever booth, its list does just what dragging
 test "a stop can go in before a visit, which keeps the focus" {
   tab = open_paused("2. There and back")
   expect lead_by_keys(tab, step: 3, booth: 1) == "Stop first at Dryer"
-  expect tab.texts(css(".ledger dd")) == ["37", "745", "83", "35", "900"]
+  expect ledger(tab) == ["37", "745", "83", "35", "900"]
   expect tab.is_focused(visit_named("Coat 2")) and tab.is_focused(list_of(4))
   expect [1, 5].map(step => tab.value("Seconds for step {step}")) == ["2", "22"]
   select_booth(tab, 1)
@@ -328,7 +295,7 @@ test "a drying that's added before another counts as one that the waiting pencil
   tab = open_paused("2. There and back")
   select_booth(tab, 1)
   expect lead_by_keys(tab, step: 1, booth: 1) == "Stop first at Dryer"
-  expect tab.texts(css(".ledger dd")) == ["37", "745", "83", "35", "900"]
+  expect ledger(tab) == ["37", "745", "83", "35", "900"]
   expect tab.texts(css(".visit .seconds")) == ["4 s", "22 s", "2 s"]
   expect tab.texts(css(".visit .waiting")) == ["0", "0", "674"]
 }

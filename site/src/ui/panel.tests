@@ -1,20 +1,21 @@
 // These read the page's words and work its controls. They have no GPU, so the floor isn't drawn.
-import test_tabs { BrowserTab, css, open_blank_tab, open_tab, wait }
+import test_tabs { BrowserTab, css, open_tab, wait }
 import ../floor/camera { Camera }
 import ../floor/grid { Cell, rows }
+import ./helpers { Device, ledger, loads, open_paused }
 
 with test_tabs
 
 test "the ledger counts an hour's cedar and a barrow" {
   tab = open_tab("/")
   tab.type("Lesson", "6. Empty floor")
-  expect tab.texts(css(".ledger dd")) == ["0", "0", "0", "0", "0"]
+  expect ledger(tab) == ["0", "0", "0", "0", "0"]
   tab.type("Pencils an hour", "0")
   tab.click("Tip in a barrow of 300")
   wait(1200ms)
-  expect tab.texts(css(".ledger dd")) == ["300", "0", "0", "0", "300"]
+  expect ledger(tab) == ["300", "0", "0", "0", "300"]
   wait(9s)
-  expect tab.texts(css(".ledger dd")) == ["0", "0", "300", "0", "300"]
+  expect ledger(tab) == ["0", "0", "300", "0", "300"]
   expect tab.is_visible("0 an hour")
 }
 
@@ -98,17 +99,10 @@ test "a calm floor's sentence says how many have waited too" {
   expect tab.texts(css(".chart p")) == ["Calm No pencil has waited in the last four hours."]
 }
 
-pub fn open_paused(lesson: Str) -> BrowserTab {
-  tab = open_tab("/")
-  tab.click("Pause")
-  tab.type("Lesson", lesson)
-  tab
-}
-
 test "a booth that's asked for exactly all of its time has none to spare" {
   tab = open_paused("2. There and back")
   tab.type("Seconds for step 4", "34")
-  expect tab.texts(css(".tag .load")) == ["100%", "67%"] and tab.count(css(".tag.overloaded")) == 0
+  expect loads(tab) == ["100%", "67%"] and tab.count(css(".tag.overloaded")) == 0
   expect tab.texts(css(".chart p")) == [
     "Sloshing Up to 746 pencils have waited at once in the last four hours, and a booth has no time to spare.",
   ]
@@ -118,14 +112,13 @@ test "a booth whose load is only rounded up to 100% has time to spare" {
   tab = open_paused("2. There and back")
   tab.type("Seconds for step 4", "33")
   tab.type("Pencils an hour", "102")
-  expect tab.texts(css(".tag .load")) == ["100%", "68%"]
+  expect loads(tab) == ["100%", "68%"]
   expect tab.texts(css(".chart p"))[0].ends_with("hours, though every booth has time to spare.")
 }
 
 test "the strip keeps its height when the verdict changes, so the floor doesn't jump" {
   set_time_limit(2m)
-  tab = open_tab("/")
-  tab.click("Pause")
+  tab = open_paused("1. Seven coats")
   for width in [320, 461, 861, 1091, 1401] {
     tab.resize(width, 800)
     tab.type("Pencils an hour", "100")
@@ -139,10 +132,7 @@ test "the strip keeps its height when the verdict changes, so the floor doesn't 
 // needs 44 pixels.
 test "in any window, the floor fits, and leaves a finger room to scroll the page by" {
   set_time_limit(8m)
-  tab = open_blank_tab()
-  tab.add_touch_screen()
-  tab.visit("/")
-  tab.tap("Pause")
+  tab = open_paused("1. Seven coats", on: Device { has_touch: true })
   for width in [360, 390, 568, 667, 740, 844, 860, 861, 932, 1024, 1400] {
     for height in [320, 375, 430, 500, 560, 561, 600, 690, 850] {
       tab.resize(width, height)
@@ -161,8 +151,7 @@ test "in any window, the floor fits, and leaves a finger room to scroll the page
 
 test "the floor is as wide as an upright phone, and beside the panel on a desktop" {
   set_time_limit(2m)
-  tab = open_tab("/")
-  tab.click("Pause")
+  tab = open_paused("1. Seven coats")
   tab.resize(390, 800)
   upright = tab.bounding_box(css(".stage"))
   expect (upright.x, upright.width, upright.height.round()) == (0.0, 390.0, 265.0)
@@ -180,10 +169,7 @@ fn side_of(tab: BrowserTab, part: Str, from: Str) -> Str {
 
 test "a window's size decides where the strip and the panel go, and whether tags give preferences" {
   set_time_limit(2m)
-  tab = open_blank_tab()
-  tab.add_touch_screen()
-  tab.visit("/")
-  tab.tap("Pause")
+  tab = open_paused("1. Seven coats", on: Device { has_touch: true })
   for (width, height, strip, panel, has_preferences) in [
     (1024, 561, "below", "beside", true),
     (1024, 560, "below", "below", false),

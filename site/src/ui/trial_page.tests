@@ -1,24 +1,8 @@
-import test_tabs { BrowserTab, css }
-import ./commands { clock_and_ledger }
-import ./panel { open_paused }
-import ./trials { await_trial, try_it }
+import test_tabs { css }
+import ./book_helpers { await_trial, cured_figures, figures_shown, read_in, try_it }
+import ./helpers { clock_and_ledger, open_paused, prefer }
 
 with test_tabs
-
-pub fn read_in(tab: BrowserTab, number: Int, selector: Str) -> List<Text> {
-  tab.texts(css("[aria-label='Trial {number}'] {selector}"))
-}
-
-// A trial's verdict, most waiting, shipped and minutes.
-pub fn figures_shown(tab: BrowserTab, number: Int) -> List<Text> {
-  parts = [".verdict", "tbody tr > :nth-child(2)", "tbody tr > :nth-child(3)", ".journey dd"]
-  parts.map(part => read_in(tab, number, part).join(" "))
-}
-
-pub fn prefer(tab: BrowserTab, booth: Str, preference: Str) {
-  tab.click(css(".tag", showing: booth))
-  tab.type("Who goes first", preference)
-}
 
 test "three trials of seven coats are listed newest first, and leave the floor as it was" {
   set_time_limit(4m)
@@ -92,13 +76,6 @@ test "an overloaded booth is marked in its own trial, and not in the one that re
   expect shares[0] == "Worked 100% of day 5 Load 123%" and shares[3] == "Worked 0% of day 5 Load 0%"
   expect read_in(tab, 3, ".journey dd") == ["121 min", "117 min"]
 }
-
-pub const cured_figures: List<Text> = [
-  "Calm",
-  "290 3 3 3 3",
-  "2,605 2,400 2,400 2,400 2,400",
-  "57 min 56 min",
-]
 
 test "a trial is of the design at the press, whatever is done while it runs" {
   set_time_limit(2m)

@@ -1,26 +1,10 @@
 import json
-import test_tabs { BrowserTab, becomes_true, css, open_tab, wait }
+import test_tabs { BrowserTab, becomes_true, css, wait }
 import ../notebook { poured_at }
-import ./panel { open_paused }
+import ./book_helpers { await_trial, listed, try_it }
+import ./helpers { open_paused }
 
 with test_tabs
-
-pub fn await_trial(tab: BrowserTab) {
-  expect becomes_true(10s, () => tab.count(css("progress")) == 0)
-}
-
-pub fn try_it(tab: BrowserTab) {
-  tab.click("Try for five days")
-  await_trial(tab)
-}
-
-// The titles of the notebook's trials. It's left closed.
-pub fn listed(tab: BrowserTab) -> List<Text> {
-  if tab.count(css(".book")) == 0 { tab.click("Notebook") }
-  titles = tab.texts(css(".book h3"))
-  tab.click("Close the notebook")
-  titles
-}
 
 test "a trial shows its progress, and then its verdict" {
   set_time_limit(2m)
