@@ -1,6 +1,6 @@
 // What the page's tests share. Those for the notebook are in book_helpers.tests.
 import shading { vec2 }
-import test_tabs { BrowserTab, css, open_blank_tab, wait }
+import test_tabs { BrowserTab, TestColor, css, open_blank_tab, wait }
 import ../floor/camera { Camera }
 
 // ## Opening the page
@@ -57,6 +57,18 @@ pub fn prefer(tab: BrowserTab, booth: Str, preference: Str) {
   tab.type("Who goes first", preference)
 }
 
+pub fn do_tags_overlap(tab: BrowserTab) -> Bool {
+  tags = List.filled_by(tab.count(css(".tag")), k => {
+    tab.bounding_boxes(css(".tag:nth-of-type({k + 1}), .tag:nth-of-type({k + 1}) .flag"))
+  })
+
+  for k, tag in tags {
+    if tags[..k].any(other => other.any(box => tag.any(part => part.overlaps(box)))) { return true }
+  }
+
+  false
+}
+
 // ## The mouse and fingers
 // A place is given as the point of the floor that's there when all of it is showing.
 
@@ -87,3 +99,29 @@ pub fn slide(tab: BrowserTab, x: F32, y: F32, finger: Int = 1) {
   (across, down) = on_canvas(tab, x, y)
   tab.finger_move(css("canvas"), across, down, finger: finger)
 }
+
+// ## The picture
+
+// Runs the factory without drawing it, and then draws a frame.
+pub fn skip(tab: BrowserTab, time: Duration) {
+  tab.set_gpu_drawing(false)
+  tab.set_frame_rate(10)
+  wait(time)
+  tab.set_gpu_drawing(true)
+  wait(100ms)
+}
+
+pub fn color_at(tab: BrowserTab, x: F32, y: F32) -> TestColor {
+  (across, down) = on_canvas(tab, x, y)
+  tab.color_at(css("canvas"), across, down)
+}
+
+// The colors at 25 points of a belt that runs across the floor.
+pub fn stretch(tab: BrowserTab, x: F32, y: F32) -> List<TestColor> {
+  List.filled_by(25, k => color_at(tab, x + F32(k) / 4, y + F32(k % 3 - 1) * 0.12))
+}
+
+pub fn is_concrete(it: TestColor) -> Bool { 50 < it.r < it.g < 150 and (it.b - it.g).abs() < 14 }
+pub fn is_rubber(it: TestColor) -> Bool { it.r < it.b < 70 }
+pub fn is_blue(it: TestColor) -> Bool { it.b > it.r + 100 and it.b > it.g + 40 }
+pub fn is_chalk(it: TestColor) -> Bool { min(it.r, min(it.g, it.b)) > 200 }
