@@ -1,6 +1,6 @@
 // These open the page and look at the picture. The page's other tests are in ui/.
 import test_tabs { BrowserTab, TestColor, css, open_tab }
-import ./ui/helpers {
+import ./ui/page_helpers {
   cleaning_slider, color_at, desktop, drag, is_blue, is_chalk, is_concrete, is_rubber, loads,
   open_drawn, open_paused, point, skip, stretch,
 }

@@ -1,7 +1,7 @@
 import math { tau }
 import shading { direction, vec2 }
 import ./floor/design { sample }
-import ./floor/edits { edited }
+import ./helpers { design_after, make, route_of }
 import ./lessons { Lesson }
 
 test "a machine is dropped as far from where it stood as it was dragged" {
@@ -77,9 +77,12 @@ test "a visit past a limit is refused as it's drawn, and the rest of the stroke 
 
 test "one stroke can draw the longest route, and no step more" {
   set_time_limit(2m)
-  design = edited(Lesson.empty_floor.design(), :add_booth(:dryer))
-  var world = World(edited(design, :add_booth(:sander))), hand = Hand(:draw_belts)
-  world.make([:move(:booth(3), Cell { x: 46, y: 6 }), :move(:booth(4), Cell { x: 46, y: 26 })])
+  design = design_after(Lesson.empty_floor.design(), [:add_booth(:dryer), :add_booth(:sander)])
+  var world = World(design), hand = Hand(:draw_belts)
+  make(edit world, [
+    :move(:booth(3), Cell { x: 46, y: 6 }),
+    :move(:booth(4), Cell { x: 46, y: 26 }),
+  ])
   hand.press(world, vec2(4, 8))
   laps = List.filled_by(29, k => Size([0, 3, 1, 4, 2][k % 5]))
   refusals = laps.flat_map(booth => {
@@ -92,38 +95,32 @@ test "one stroke can draw the longest route, and no step more" {
 // ## Whole strokes
 // Each edit is made as soon as it's asked for, as it is on the page.
 
-fn World.make(edit self, changes: [Edit]) {
-  for change in changes { @redesign(edited(@design, change)) }
-}
-
-fn World.route(self) -> List<Size> { @design.plan.steps.map(step => step.booth) }
-
 // Presses the pen at the first point, moves it to each of the others, and lifts it.
 fn World.stroke(edit self, points: [Vec2]) {
   var hand = Hand(:draw_belts)
   hand.press(self, points[0])
-  for point in points[1..] { @make(hand.move(@design, point).edits) }
-  @make(hand.let_go())
+  for point in points[1..] { make(edit self, hand.move(@design, point).edits) }
+  make(edit self, hand.let_go())
 }
 
 // The empty floor's paint booth covers 19 to 21 across, and 7 to 9 down.
 test "a quick stroke through a booth is one visit, though the booth then grows under the pen" {
   var world = World(Lesson.empty_floor.design())
-  world.make([:add_step(0)])
+  make(edit world, [:add_step(0)])
   world.stroke([vec2(20, 5), vec2(20, 10), vec2(20, 10.3), vec2(20, 14)])
-  expect world.route() == [0, 0]
+  expect route_of(world.design) == [0, 0]
 }
 
 test "a stroke that wavers along a booth's edge is one visit" {
   var world = World(Lesson.empty_floor.design())
   world.stroke([vec2(17, 6.4), vec2(19, 6.6), vec2(20, 6.4), vec2(21, 6.6), vec2(24, 6.4)])
-  expect world.route() == [0]
+  expect route_of(world.design) == [0]
 }
 
 test "a new route's first booth is one visit, though it will be narrower than it stands" {
   var world = World(Lesson.seven_coats.design())
   world.stroke([vec2(3, 5), vec2(15, 2), vec2(15, 4), vec2(15, 6), vec2(15, 8), vec2(15, 14)])
-  expect world.route() == [0]
+  expect route_of(world.design) == [0]
 }
 
 test "the pen finds a booth where the new route widens it, and goes through that as one visit" {
@@ -131,7 +128,7 @@ test "the pen finds a booth where the new route widens it, and goes through that
   world.stroke([
     vec2(4, 8), vec2(25, 8), vec2(15, 8), vec2(15, 10), vec2(20, 10), vec2(20, 11.4), vec2(20, 10),
   ])
-  expect world.route() == [0, 0, 0]
+  expect route_of(world.design) == [0, 0, 0]
 }
 
 // A straight stroke can only pass a booth once. The pointer's events come at uneven distances, and
@@ -144,8 +141,11 @@ test "one pass through a booth is one visit, at any angle and speed" (
 ) {
   set_time_limit(2m)
   var world = World(Lesson.empty_floor.design())
-  world.make([:move(:booth(0), Cell { x: 20, y: 11 }), :move(:booth(2), Cell { x: 44, y: 28 })])
-  world.make(List.filled(visits % 6, Edit.add_step(0)))
+  make(edit world, [
+    :move(:booth(0), Cell { x: 20, y: 11 }),
+    :move(:booth(2), Cell { x: 44, y: 28 }),
+  ])
+  make(edit world, List.filled(visits % 6, Edit.add_step(0)))
   cells = world.design.footprint(:booth(0)).body().cells()
   target = cells[aim.0 % cells.size].center() + (F32(aim.1) / 255 - 0.5) * 0.9
   heading = direction(F32(angle) / 256 * tau)
@@ -163,7 +163,7 @@ test "one pass through a booth is one visit, at any angle and speed" (
   }
 
   world.stroke(points)
-  expect world.route().size == visits % 6 + 1
+  expect route_of(world.design).size == visits % 6 + 1
 }
 
 // The pen goes from machine to machine, and through any that are in its way.

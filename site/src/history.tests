@@ -1,9 +1,9 @@
 import ./lessons { Lesson }
-import ./rules/factory { there_and_back }
+import ./rules/factory { lu_kumar_line }
 
 // The dryer is slower than the paint booth, so pencils with one coat heap up in front of it.
 fn history_after(seconds: Int) -> (History, Factory) {
-  var factory = Factory(there_and_back(:barest, :barest, 0), [1, 1, 1, 1, 1]), history = History()
+  var factory = Factory(lu_kumar_line(:barest, :barest, 0), [1, 1, 1, 1, 1]), history = History()
   factory.tip(300)
   for _ in 0..seconds {
     factory.tick()

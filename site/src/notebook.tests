@@ -1,12 +1,7 @@
 import ./floor/edits { Edit }
 import ./floor/grid { place }
+import ./helpers { design_after, figures_of, made_up, poured_at }
 import ./rules/plan { Booth, Step }
-import ./trial { design_after, figures_of, made_up }
-
-// The second lesson, which is poured at as many an hour as the trial's number.
-pub fn poured_at(number: Size) -> Trial {
-  made_up(number, :there_and_back, design_after(:there_and_back, [:pour(number)]))
-}
 
 fn notebook_of(trials: [Trial], unreadable: [Text] = []) -> Notebook {
   Notebook(Map.of(trials, trial => ("{trial.number}", trial)), unreadable, 0)
@@ -27,8 +22,9 @@ test "a design is known only in the lesson that it was tried in" {
 }
 
 fn is_known(tried: [Edit], asked: [Edit]) -> Bool {
-  notebook = notebook_of([made_up(1, :there_and_back, design_after(:there_and_back, tried))])
-  notebook.look_up(:there_and_back, design_after(:there_and_back, asked)) is not none
+  notebook =
+    notebook_of([made_up(1, :there_and_back, design_after(Lesson.there_and_back.design(), tried))])
+  notebook.look_up(:there_and_back, design_after(Lesson.there_and_back.design(), asked)) is not none
 }
 
 test "any change that shows makes it another design" {
@@ -55,7 +51,8 @@ test "a booth's own order counts only as it's listed" {
 
 test "designs that look alike have the same figures, even where two turns are tied" {
   set_time_limit(2m)
-  var design = design_after(:fair_shares, [:prefer(1, :own_order), :prefer(2, :own_order)])
+  var design =
+    design_after(Lesson.fair_shares.design(), [:prefer(1, :own_order), :prefer(2, :own_order)])
   for k, turn in [4, 9, 7, 2, 7, 9, 1, 0] { design.plan.steps[k].turn = turn }
   twin = Design { ..design, plan: design.plan.as_shown() }
   expect twin != design and twin.looks_like(design) and figures_of(twin) == figures_of(design)

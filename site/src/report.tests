@@ -1,4 +1,5 @@
-import ./floor/edits { Edit, edited }
+import ./floor/edits { edited }
+import ./helpers { at, design_after, ledger_of, make, run_to }
 import ./lessons { Lesson }
 
 expect clock_at(0) == "Day 1, 00:00"
@@ -15,9 +16,8 @@ expect Report(World.of(:too_much_work)).mood == :overloaded
 expect Report(World.of(:empty_floor)).mood == :unrouted
 
 test "a factory is called calm only some hours after its heaps have gone" {
-  var world = World.of(:there_and_back), design = copy world.design
-  design.plan.booths[1].preference = :nearest_finished
-  world.redesign(design)
+  var world = World.of(:there_and_back)
+  make(edit world, [:prefer(1, :nearest_finished)])
 
   // The heaps first dip because they've been let out onto the belts, and then they gather again.
   while world.factory.waiting() > 140 { world.advance(600.0) }
@@ -45,35 +45,29 @@ fn sloshing(most: Str, ending: Str = spare_time) -> Text {
   "Sloshing: Up to {most} pencils have waited at once in the last four hours{ending}"
 }
 
-fn verdict_at(edit world: World, hour: Int, minute: Int = 0) -> Text {
-  world.advance(F64(hour * 3600 + minute * 60 - world.factory.now))
-  verdict(world)
-}
-
 expect verdict(World.of(:seven_coats)) == sloshing("1,208")
 
 test "the most that have waited falls as a cured factory drains" {
-  var world = World.of(:there_and_back), design = copy world.design
-  design.plan.booths[1].preference = :nearest_finished
-  world.redesign(design)
-  expect verdict_at(edit world, hour: 7) == sloshing("767")
-  expect verdict_at(edit world, hour: 16) == sloshing("425")
-  expect verdict_at(edit world, hour: 21) == sloshing("173")
-  expect verdict_at(edit world, hour: 21, minute: 20) == sloshing("155")
-  expect verdict_at(edit world, hour: 21, minute: 30) == calm(149)
-  expect verdict_at(edit world, hour: 22) == calm(120)
+  var world = World.of(:there_and_back)
+  make(edit world, [:prefer(1, :nearest_finished)])
+  for (time, expected) in [
+    (at(7, 0), sloshing("767")),
+    (at(16, 0), sloshing("425")),
+    (at(21, 0), sloshing("173")),
+    (at(21, 20), sloshing("155")),
+    (at(21, 30), calm(149)),
+    (at(22, 0), calm(120)),
+  ] {
+    run_to(edit world, time)
+    expect verdict(world) == expected
+  }
 }
 
 test "a floor that has just emptied is only said to have had heaps" {
-  var world = World.of(:there_and_back), design = copy world.design
-  design.plan.pour_rate = 0
-  world.redesign(design)
-  expect verdict_at(edit world, hour: 12) == sloshing("454") and world.factory.on_floor() == 0
-}
-
-fn ledger_of(world: World) -> List<Int> {
-  report = Report(world)
-  [report.riding, report.waiting, report.shipped, report.swept, report.poured]
+  var world = World.of(:there_and_back)
+  make(edit world, [:pour(0)])
+  run_to(edit world, at(12, 0))
+  expect verdict(world) == sloshing("454") and world.factory.on_floor() == 0
 }
 
 fn calm(most: Int) -> Text {
@@ -89,22 +83,21 @@ test "a calm floor's sentence shows what cleaning costs" {
   (minutes, most, ledger) =
     each((10, 100, [103, 12, 4985, 0, 5100]), (0, 2, [94, 1, 5005, 0, 5100]))
   var world = World.of(:there_and_back)
-  for change in [
-    Edit.prefer(1, :nearest_finished),
+  make(edit world, [
+    :prefer(1, :nearest_finished),
     :set_cleaning(0, minutes),
     :set_cleaning(1, minutes),
-  ] {
-    world.redesign(edited(world.design, change))
-  }
-
-  expect verdict_at(edit world, hour: 48) == calm(most) and ledger_of(world) == ledger
+  ])
+  run_to(edit world, at(48, 0))
+  expect verdict(world) == calm(most) and ledger_of(world) == ledger
 }
 
 test "a floor that has long been empty has had no pencil wait, until a barrow comes" {
   set_time_limit(2m)
   var world = World.of(:there_and_back)
-  world.redesign(edited(world.design, :pour(0)))
-  expect verdict_at(edit world, hour: 24) == calm(0) and ledger_of(world) == [0, 0, 900, 0, 900]
+  make(edit world, [:pour(0)])
+  run_to(edit world, at(24, 0))
+  expect verdict(world) == calm(0) and ledger_of(world) == [0, 0, 900, 0, 900]
   world.tip_barrow()
   while world.factory.waiting() == 0 { world.advance(1.0) }
   expect verdict(world) == calm(1)
@@ -112,11 +105,10 @@ test "a floor that has long been empty has had no pencil wait, until a barrow co
 
 test "a floor that chokes with a booth at exactly 100% isn't said to have time to spare" {
   set_time_limit(2m)
-  var world = World.of(:there_and_back), design = copy world.design
-  design.plan.steps[3].work = 34
-  world.redesign(design)
-  expect verdict_at(edit world, hour: 8 * 24 + 14)
-    == "Choked: The floor is full, and a booth has no time to spare."
+  var world = World.of(:there_and_back)
+  make(edit world, [:set_work(3, 34)])
+  run_to(edit world, at(8 * 24 + 14, 0))
+  expect verdict(world) == "Choked: The floor is full, and a booth has no time to spare."
   expect Report(world).clock == "Day 9, 14:00"
 }
 
@@ -124,8 +116,11 @@ test "a floor that chokes with a booth at exactly 100% isn't said to have time t
 test "a booth that's cleaned too long for its work is overloaded, and truly can't keep up" {
   set_time_limit(2m)
   (minutes, ending) = each((19, spare_time), (20, no_time), (21, "than it has time for."))
-  design = edited(Lesson.there_and_back.design(), :prefer(1, :nearest_finished))
-  var world = World.opening(:there_and_back, edited(design, :set_cleaning(0, minutes)))
+  design = design_after(Lesson.there_and_back.design(), [
+    :prefer(1, :nearest_finished),
+    :set_cleaning(0, minutes),
+  ])
+  var world = World.opening(:there_and_back, design)
   expect verdict(world).ends_with(ending)
 
   world.advance(10.0 * 3600.0)
@@ -212,7 +207,7 @@ test "a heap that's swept up at its height counts for just four hours, to the se
   world.start_spell(Spell { pour_rate: 0, has_barrow: true, has_sweep: false, seconds: 0 })
   while world.factory.waiting() < 200 or world.factory.lanes[0].count() > 0 { world.advance(1.0) }
   height = world.factory.waiting()
-  world.redesign(edited(world.design, :remove_step(0)))
+  make(edit world, [:remove_step(0)])
   expect world.factory.on_floor() == 0 and verdict(world) == sloshing("{height}")
   world.advance(4.0 * 3600.0 - 1.0)
   expect verdict(world) == sloshing("{height}")

@@ -1,26 +1,10 @@
-import ./floor/edits { Edit, edited }
-import ./floor/grid { place }
-import ./rules/plan { Booth, Kind, Plan, Step, Work }
+import ./floor/edits { Edit }
+import ./helpers { at, design_after, figures_of, longest_design, made_up, run_to }
 import ./rules/preference { Preference }
 import ./world { World }
 
-pub fn design_after(lesson: Lesson, changes: [Edit]) -> Design {
-  var design = lesson.design()
-  for change in changes {
-    design = edited(design, change) catch _ { panic("it's a fair change") }
-  }
-
-  design
-}
-
-pub fn figures_of(design: Design) -> Figures {
-  var run = Run(design)
-  for _ in 0..120 { run.pass_hour() }
-  run.figures
-}
-
 fn tried(lesson: Lesson, changes: [Edit] = []) -> Trial {
-  design = design_after(lesson, changes)
+  design = design_after(lesson.design(), changes)
   Trial { number: 1, lesson, design, figures: figures_of(design) }
 }
 
@@ -89,7 +73,7 @@ test "the floor ships just what its trial did, by the first second of the sixth 
   expect trial.figures.shipped == [2605, 2400, 2400, 2400, 2400] and trial.minutes().0 == 57
 
   var world = World.opening(trial.lesson, trial.design)
-  world.advance(F64(120 * 3600 - world.factory.now))
+  run_to(edit world, at(120, 0))
   expect world.factory.shipped == 12_205
 }
 
@@ -108,20 +92,6 @@ test "cleaning one booth makes a calm floor slosh, and cleaning both calms it ag
   expect both.worked() == [67, 67]
 }
 
-// A trial that was never run, for the tests that don't go by a real one's figures.
-pub fn made_up(number: Size, lesson: Lesson, design: Design) -> Trial {
-  figures = Figures {
-    peaks: [0; 120],
-    shipped: [0; 5],
-    quickest: 0,
-    journeys: 0,
-    fullest: 0,
-    worked: List.filled(design.places.size, 0),
-  }
-
-  Trial { number, lesson, design, figures }
-}
-
 fn blank() -> Figures {
   made_up(1, :seven_coats, Lesson.seven_coats.design()).figures
 }
@@ -136,7 +106,8 @@ test "half a minute goes up, and so does any part of a percent" {
 }
 
 fn verdict_with(hour: Size, waiting: Count, fullest: Count, pour_rate: Size = 100) -> Mood {
-  var trial = made_up(1, :seven_coats, design_after(:seven_coats, [:pour(pour_rate)]))
+  var trial =
+    made_up(1, :seven_coats, design_after(Lesson.seven_coats.design(), [:pour(pour_rate)]))
   trial.figures.peaks[hour] = waiting
   trial.figures.fullest = fullest
   trial.verdict()
@@ -152,7 +123,7 @@ test "the verdict is the first that fits, and goes by the last day alone" {
 
 test "a trial is overloaded if a booth's cleaning leaves too little time for its work" {
   (minutes, verdict) = each((20, Mood.calm), (21, Mood.overloaded))
-  design = design_after(:there_and_back, [:set_cleaning(1, minutes)])
+  design = design_after(Lesson.there_and_back.design(), [:set_cleaning(1, minutes)])
   expect made_up(1, :there_and_back, design).verdict() == verdict
 }
 
@@ -195,30 +166,17 @@ fn watch_floor(design: Design) -> Notes {
   notes
 }
 
-// Seven laps of four booths, which is as long as a route can be. Each takes the newest coat first.
-pub fn longest_design(work: Work) -> Design {
-  kinds = [Kind.sander, :paint, :dryer, :sander]
-  Design {
-    plan: Plan {
-      booths: kinds.map(kind => Booth { kind, preference: :newest_coat }),
-      steps: List.filled_by(28, k => Step { booth: k % 4, work: if k == 0 { work } else { 1 } }),
-      pour_rate: 160,
-    },
-    places: [place(15, 8), place(37, 8), place(37, 24, :west), place(15, 24, :west)],
-    hopper: place(3, 5),
-    crate: place(26, 16),
-  }
-}
-
 test "every figure is what an onlooker counts on the floor" {
   set_time_limit(4m)
   design = each(
     Lesson.seven_coats.design(),
     Lesson.big_jobs_first.design(),
-    design_after(:fair_shares, [:pour(97), :nudge(:booth(1), :south), :add_booth(:dryer)]),
-    design_after(:there_and_back, [:pour(0), :prefer(0, :biggest_heap)]),
-    design_after(:empty_floor, [:add_step(1), :pour(1)]),
-    design_after(:too_much_work, [:set_cleaning(1, 30), :set_cleaning(3, 1)]),
+    design_after(Lesson.fair_shares.design(), [
+      :pour(97), :nudge(:booth(1), :south), :add_booth(:dryer),
+    ]),
+    design_after(Lesson.there_and_back.design(), [:pour(0), :prefer(0, :biggest_heap)]),
+    design_after(Lesson.empty_floor.design(), [:add_step(1), :pour(1)]),
+    design_after(Lesson.too_much_work.design(), [:set_cleaning(1, 30), :set_cleaning(3, 1)]),
     longest_design(work: 40),
   )
 
@@ -247,6 +205,6 @@ test "a pencil that has the floor to itself takes just the time with no waiting"
   set_time_limit(2m)
 
   // This route takes under an hour, so each pencil is shipped before the next is poured.
-  figures = figures_of(design_after(:there_and_back, [:pour(1)]))
+  figures = figures_of(design_after(Lesson.there_and_back.design(), [:pour(1)]))
   expect figures.shipped[4] == 24 and figures.journeys == 24 * figures.quickest
 }

@@ -1,18 +1,14 @@
 import extra/undo
 import ./floor/edits { Edit, edited }
 import ./floor/grid { Cell, place }
-import ./report { Report }
+import ./helpers { at, design_after, ledger_of, make, run_to }
 import ./rules/plan { Booth, Cleaning, Kind, Plan, Step, Work }
 import ./rules/preference { Preference }
-
-fn World.edit_design(edit self, change: Edit) {
-  @redesign(edited(@design, change) catch _ { return })
-}
 
 test "moving a booth lays new belts, and sweeps no pencils" {
   var world = World.of(:there_and_back)
   (on_floor, travel) = (world.factory.on_floor(), world.factory.travel[0])
-  world.edit_design(:move(:booth(0), Cell { x: 25, y: 10 }))
+  make(edit world, [:move(:booth(0), Cell { x: 25, y: 10 })])
   expect world.factory.travel[0] == travel + 120
   expect world.factory.on_floor() == on_floor and world.factory.swept == 0
 }
@@ -46,9 +42,14 @@ fn Whim.edit_to(self, design: Design) -> Edit? {
   }
 }
 
+// A whim may ask for what can't be built, which is then refused, as it is on the page.
+fn World.make_if_allowed(edit self, change: Edit) {
+  make(edit self, [change]) catch _ {}
+}
+
 fn World.indulge(edit self, whim: Whim) {
   if whim is :wait(seconds) { @advance(F64(seconds) * 5.5) }
-  if whim.edit_to(@design) is some(change) { @edit_design(change) }
+  if whim.edit_to(@design) is some(change) { @make_if_allowed(change) }
 }
 
 test "a world keeps its parts in step, however it's rebuilt" (whims: [Whim; 6]) {
@@ -74,7 +75,7 @@ test "the stain is wet under the booth that's starved, and dry under the other" 
 test "a stain stays where it was when its booth is moved" {
   var world = World.of(:there_and_back)
   stained = world.stains.all.map(stain => stain.under)
-  world.edit_design(:move(:booth(1), Cell { x: 35, y: 22 }))
+  make(edit world, [:move(:booth(1), Cell { x: 35, y: 22 })])
   world.advance(1.0)
   expect world.stains.all.map(stain => stain.under)
     == stained + [world.design.footprint(:booth(1)).body()]
@@ -116,47 +117,40 @@ test "each stain has just the seconds that its booth starved for, whatever the f
 test "a spare booth that's set down on a belt moves it, and one that's taken away lets it back" {
   var world = World(Lesson.there_and_back.design())
   straight = copy world.tracks
-  world.edit_design(:add_booth(:sander))
-  world.edit_design(:move(:booth(2), Cell { x: 13, y: 10 }))
+  make(edit world, [:add_booth(:sander)])
+  make(edit world, [:move(:booth(2), Cell { x: 13, y: 10 })])
   expect not world.tracks[0].covers(Cell { x: 13, y: 10 }.center())
   expect world.factory.travel[0] > straight[0].travel_seconds()
-  world.edit_design(:remove_booth(2))
+  make(edit world, [:remove_booth(2)])
   expect world.tracks == straight
 }
 
 // ## The work in hand
 
-fn World.run_until(edit self, hour: Int) { @advance(F64(hour * 3600 - @factory.now)) }
-
-fn World.ledger(self) -> List<Int> {
-  figures = Report(self)
-  [figures.riding, figures.waiting, figures.shipped, figures.swept, figures.poured]
-}
-
 test "a dryer that no belt visits leaves the ledger as it would have been" {
   var fair = World.of(:fair_shares), seven = World.of(:seven_coats)
-  fair.edit_design(:add_booth(:dryer))
-  fair.run_until(hour: 9)
-  expect fair.ledger() == [184, 586, 430, 0, 1200]
-  seven.edit_design(:add_booth(:dryer))
-  seven.run_until(hour: 18)
-  expect seven.ledger() == [174, 1350, 576, 0, 2100]
+  make(edit fair, [:add_booth(:dryer)])
+  run_to(edit fair, at(9, 0))
+  expect ledger_of(fair) == [184, 586, 430, 0, 1200]
+  make(edit seven, [:add_booth(:dryer)])
+  run_to(edit seven, at(18, 0))
+  expect ledger_of(seven) == [174, 1350, 576, 0, 2100]
 }
 
 test "so does one that's added and then undone" {
   var world = World.of(:big_jobs_first)
-  world.edit_design(:add_booth(:dryer))
+  make(edit world, [:add_booth(:dryer)])
   world.redesign(Lesson.big_jobs_first.design())
-  world.run_until(hour: 14)
-  expect world.ledger() == [375, 824, 501, 0, 1700]
+  run_to(edit world, at(14, 0))
+  expect ledger_of(world) == [375, 824, 501, 0, 1700]
 }
 
 test "a dryer in a far corner moves no belt, and changes nothing for any pencil" {
   var world = World.of(:there_and_back), untouched = copy world
-  world.edit_design(:add_booth(:dryer))
+  make(edit world, [:add_booth(:dryer)])
   expect world.factory.travel == untouched.factory.travel
-  world.run_until(hour: 8)
-  untouched.run_until(hour: 8)
+  run_to(edit world, at(8, 0))
+  run_to(edit untouched, at(8, 0))
   expect world.factory.lanes == untouched.factory.lanes
 }
 
@@ -192,7 +186,7 @@ test "a free booth stays free, and a busy one keeps its time, when an earlier bo
   world.advance(F64(to_painter - 1))
   expect world.factory.jobs[2].ends_at == world.factory.now + 37 and world.factory.is_free(1)
 
-  world.edit_design(:remove_booth(0))
+  make(edit world, [:remove_booth(0)])
   if each(false, true) { world.redesign(design) }
   expect world.factory.travel[..2] == [to_painter, to_dryer]
   world.advance(2.0)
@@ -205,7 +199,7 @@ test "a free booth stays free, and a busy one keeps its time, when an earlier bo
 
 test "a booth whose pencil is swept up takes another in the next second" {
   var world = World.of(:there_and_back)
-  world.edit_design(:remove_step(3))
+  make(edit world, [:remove_step(3)])
   expect world.factory.swept == 35 and world.factory.lanes[0].waiting.size == 71
   world.advance(1.0)
   expect world.factory.lanes[0].waiting.size == 70
@@ -213,17 +207,13 @@ test "a booth whose pencil is swept up takes another in the next second" {
 
 test "a booth that's starved is still starved when another is added or removed" {
   var world = World.of(:there_and_back)
-  world.edit_design(:add_booth(:sander))
+  make(edit world, [:add_booth(:sander)])
   expect world.starved_booths() == [1]
-  world.edit_design(:remove_booth(0))
+  make(edit world, [:remove_booth(0)])
   expect world.starved_booths() == [0]
 }
 
 // ## Cleaning
-
-fn at(hour: Int, minute: Int, second: Int = 0) -> Int { hour * 3600 + minute * 60 + second }
-
-fn World.run_to(edit self, second: Int) { @advance(F64(second - @factory.now)) }
 
 // Runs on through a booth's next cleaning, and returns when that began and when it ended.
 fn World.next_cleaning(edit self, booth: Size) -> (Int, Int) {
@@ -240,37 +230,39 @@ fn World.has_just_taken(self, booth: Size) -> Bool {
 
 fn cleaned_painter() -> World {
   var world = World.of(:there_and_back)
-  world.edit_design(:set_cleaning(0, 10))
+  make(edit world, [:set_cleaning(0, 10)])
   world
 }
 
 test "a new setting changes nothing until the next hour" {
   var world = cleaned_painter(), untouched = World.of(:there_and_back)
-  expect world.ledger() == [72, 745, 83, 0, 900] and not world.factory.is_being_cleaned(0)
-  world.run_to(at(6, 59))
-  untouched.run_to(at(6, 59))
-  expect world.ledger() == [48, 706, 244, 0, 998] and world.factory.lanes == untouched.factory.lanes
+  expect ledger_of(world) == [72, 745, 83, 0, 900] and not world.factory.is_being_cleaned(0)
+  run_to(edit world, at(6, 59))
+  run_to(edit untouched, at(6, 59))
+  expect ledger_of(world) == [48, 706, 244, 0, 998]
+    and world.factory.lanes == untouched.factory.lanes
 }
 
 test "a booth is cleaned once its pencil is done, while its belts run on" {
   var world = cleaned_painter(), untouched = World.of(:there_and_back)
-  world.run_to(at(7, 0))
+  run_to(edit world, at(7, 0))
   expect world.factory.jobs[0].ends_at == at(7, 0, second: 11)
   var onward = copy world
   expect onward.next_cleaning(0) == (at(7, 0, second: 11), at(7, 10, second: 11))
   expect onward.has_just_taken(0)
 
-  world.run_to(at(7, 10))
-  untouched.run_to(at(7, 10))
+  run_to(edit world, at(7, 10))
+  run_to(edit untouched, at(7, 10))
   expect world.factory.is_being_cleaned(0) and not world.factory.is_being_cleaned(1)
-  expect world.ledger() == [21, 721, 274, 0, 1016] and untouched.ledger() == [48, 694, 274, 0, 1016]
+  expect ledger_of(world) == [21, 721, 274, 0, 1016]
+    and ledger_of(untouched) == [48, 694, 274, 0, 1016]
 }
 
 // The setting is changed halfway through a cleaning, which still ends when it would have.
 fn reset_to(minutes: Cleaning) -> World {
   var world = cleaned_painter()
-  world.run_to(at(7, 5))
-  world.edit_design(:set_cleaning(0, minutes))
+  run_to(edit world, at(7, 5))
+  make(edit world, [:set_cleaning(0, minutes)])
   expect world.next_cleaning(0) == (at(7, 5), at(7, 10, second: 11)) and world.has_just_taken(0)
   world
 }
@@ -286,32 +278,34 @@ test "a booth that's set to 0 finishes its cleaning, and has no more" {
 test "a longer cleaning only counts from the next hour" {
   var world = reset_to(15)
   expect world.next_cleaning(0) == (at(8, 0, second: 3), at(8, 15, second: 3))
-  world.run_to(at(12, 0))
-  expect world.ledger() == [123, 562, 815, 0, 1500]
+  run_to(edit world, at(12, 0))
+  expect ledger_of(world) == [123, 562, 815, 0, 1500]
 }
 
 test "a lesson's head start is run with its design's cleaning" {
-  design = edited(Lesson.there_and_back.design(), :prefer(1, :nearest_finished))
-  var world = World.opening(:there_and_back, edited(design, :set_cleaning(0, 10)))
-  expect world.ledger() == [101, 190, 609, 0, 900] and world.factory.jobs[0].ends_at == at(6, 0)
+  design = design_after(Lesson.there_and_back.design(), [
+    :prefer(1, :nearest_finished), :set_cleaning(0, 10),
+  ])
+  var world = World.opening(:there_and_back, design)
+  expect ledger_of(world) == [101, 190, 609, 0, 900] and world.factory.jobs[0].ends_at == at(6, 0)
   expect world.next_cleaning(0) == (at(6, 0), at(6, 10))
 }
 
 test "a booth that no belt visits is cleaned too, and that changes nothing for any pencil" {
   var world = World.of(:too_much_work), untouched = copy world
-  world.edit_design(:set_cleaning(3, 30))
+  make(edit world, [:set_cleaning(3, 30)])
   expect world.next_cleaning(3) == (at(5, 0), at(5, 30))
-  world.run_to(at(6, 0))
-  untouched.run_to(at(6, 0))
-  expect world.ledger() == [125, 379, 396, 0, 900]
+  run_to(edit world, at(6, 0))
+  run_to(edit untouched, at(6, 0))
+  expect ledger_of(world) == [125, 379, 396, 0, 900]
     and world.factory.lanes == untouched.factory.lanes
 }
 
 test "a booth that's being cleaned stains no floor" {
   var world = cleaned_painter()
-  world.run_to(at(7, 0, second: 11))
+  run_to(edit world, at(7, 0, second: 11))
   world.mop()
-  world.run_to(at(7, 15))
+  run_to(edit world, at(7, 15))
   expect not world.is_stained_under(0)
 }
 
@@ -320,8 +314,8 @@ test "a cleaning stays with its booth, and ends on time, whatever else is change
 ) {
   set_time_limit(2m)
   var world = World(workshop([:sander, :paint, :dryer], [(1, 17), (2, 29)])), booth = 2
-  world.edit_design(:set_cleaning(booth, 30))
-  world.run_to(at(1, 0))
+  make(edit world, [:set_cleaning(booth, 30)])
+  run_to(edit world, at(1, 0))
   world.tip_barrow()
   for whim in whims {
     if whim.edit_to(world.design) is some(:remove_booth(removed)) {
@@ -329,7 +323,7 @@ test "a cleaning stays with its booth, and ends on time, whatever else is change
       if removed < booth { booth -= 1 }
     }
 
-    world.edit_design(whim.edit_to(world.design) else continue)
+    world.make_if_allowed(whim.edit_to(world.design) else continue)
     world.advance(400.0)
     for other in 0..world.design.places.size {
       expect world.factory.is_being_cleaned(other) == (other == booth)
@@ -341,10 +335,10 @@ test "a cleaning stays with its booth, and ends on time, whatever else is change
 
 test "a booth that's brought back is new, so it's next cleaned on the hour" {
   var world = World(workshop([:sander, :paint], []))
-  world.edit_design(:set_cleaning(0, 30))
+  make(edit world, [:set_cleaning(0, 30)])
   design = copy world.design
-  world.run_to(at(1, 5))
-  world.edit_design(:remove_booth(0))
+  run_to(edit world, at(1, 5))
+  make(edit world, [:remove_booth(0)])
   world.redesign(design)
   expect world.next_cleaning(0) == (at(2, 0), at(2, 30))
 }
@@ -357,42 +351,42 @@ fn World.is_stained_under(self, booth: Size) -> Bool {
 
 test "a spare booth that's handed a heap is never starved, and stains no floor" {
   var world = World.of(:too_much_work)
-  world.edit_design(:divert(1, 3))
+  make(edit world, [:divert(1, 3)])
   while world.factory.now < at(5, 0) {
     expect not world.starved_booths().has(3)
     world.advance(1.0)
   }
 
   expect not world.starved_booths().has(3) and not world.is_stained_under(3)
-  expect world.ledger() == [342, 166, 292, 0, 800]
+  expect ledger_of(world) == [342, 166, 292, 0, 800]
 }
 
 test "a booth isn't starved by the hours before its first visit was drawn" {
   var world = World.of(:empty_floor)
-  world.run_to(at(3, 0))
-  world.edit_design(:add_step(0))
+  run_to(edit world, at(3, 0))
+  make(edit world, [:add_step(0)])
   expect world.starved_booths() == []
-  world.run_to(at(3, 3, second: 59))
+  run_to(edit world, at(3, 3, second: 59))
   expect not world.is_stained_under(0)
 }
 
 test "a barrow on a floor that has run empty starves no booth until four minutes are up" {
   set_time_limit(2m)
   var world = World.of(:there_and_back)
-  world.edit_design(:pour(0))
-  world.run_to(at(24, 0))
+  make(edit world, [:pour(0)])
+  run_to(edit world, at(24, 0))
   world.tip_barrow()
   for (second, booths) in [(1, 0), (180, 0), (239, 0), (240, 2), (300, 2)] {
-    world.run_to(at(24, 0, second: second))
+    run_to(edit world, at(24, 0, second: second))
     expect world.starved_booths().size == booths
   }
 }
 
 test "a booth is still starved if its visits are taken away and given back, with no time between" {
   var world = World.of(:there_and_back)
-  world.edit_design(:add_booth(:dryer))
+  make(edit world, [:add_booth(:dryer)])
   design = copy world.design
-  for step in [1, 2] { world.edit_design(:divert(step, 2)) }
+  for step in [1, 2] { make(edit world, [:divert(step, 2)]) }
   expect world.starved_booths() == []
   is_paused = each(true, false)
   if not is_paused { world.advance(1.0) }
@@ -416,7 +410,7 @@ test "a booth is starved only by four minutes of being needed, whatever is chang
   var streaks = List.filled(3, Streak {})
   for (whim, pencils, pause) in turns {
     before = copy world.design
-    world.edit_design(whim.edit_to(before) else :pour(0))
+    world.make_if_allowed(whim.edit_to(before) else :pour(0))
     streaks =
       world.design.booths_in(before).map(was => if was is some(k) { streaks[k] } else { Streak {} })
     world.factory.tip(pencils % 3)

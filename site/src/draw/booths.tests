@@ -1,4 +1,5 @@
 import ../floor/edits { Edit, edited }
+import ../helpers { make }
 import ../lessons { Lesson }
 
 test "only the booth that's overloaded is striped, whichever it is" {
@@ -23,7 +24,7 @@ test "each slot sprays the color that its pencils leave in" {
 
 test "a booth stops spraying at the second that its cleaning begins" {
   var world = World.of(:there_and_back)
-  world.redesign(edited(world.design, :set_cleaning(0, 10)))
+  make(edit world, [:set_cleaning(0, 10)])
   for _ in 0..3610 { world.advance(1.0) }
   expect slots(world)[3].activity > 0.5
   world.advance(1.0)

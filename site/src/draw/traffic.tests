@@ -1,6 +1,7 @@
 import shading { Rgb, srgb }
-import ../floor/edits { Edit, edited }
+import ../floor/edits { Edit }
 import ../floor/grid
+import ../helpers { make }
 import ../lessons { Lesson }
 
 test "every pencil on the floor is drawn, and only once" {
@@ -13,7 +14,7 @@ test "every pencil on the floor is drawn, and only once" {
 
 test "the heap of a last step that's removed is still drawn until it's shipped" {
   var world = World.of(:there_and_back)
-  world.redesign(edited(world.design, :remove_step(3)))
+  make(edit world, [:remove_step(3)])
   crate = world.design.crate.cell.center()
   expect waiting(world).count(stick => (stick.pose.at - crate).length() < 16) == 674
 }
@@ -22,7 +23,7 @@ test "every pencil is drawn once, whichever step has just been removed or added"
   set_time_limit(2m)
   var world = World.of(each(Lesson.there_and_back, Lesson.fair_shares))
   step = each(0..world.design.plan.steps.size)
-  world.redesign(edited(world.design, each<Edit>(:remove_step(step), :divert(step + 1, 0))))
+  make(edit world, [each<Edit>(:remove_step(step), :divert(step + 1, 0))])
   expect riding(world).size + waiting(world).size == world.factory.on_floor()
 }
 

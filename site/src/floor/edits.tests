@@ -1,55 +1,57 @@
+import ../helpers { design_after, route_of }
 import ../lessons { Lesson }
 import ./design { sample }
 import ./grid { Heading }
 
-fn route_of(design: Design) -> List<Size> { design.plan.steps.map(step => step.booth) }
+expect route_of(edited(sample(), :add_step(1))) == [0, 1, 0, 1, 0, 1]
+expect route_of(edited(sample(), :remove_step(1))) == [0, 0, 1, 0]
+expect route_of(design_after(sample(), [:draw_route([]), :add_step(1)])) == [1]
 
-fn after(changes: [Edit]) -> Design {
-  var design = sample()
-  for change in changes { design = edited(design, change) }
-  design
-}
+expect edited(sample(), :draw_route([1, 0]))
+  == design_after(sample(), [:draw_route([]), :add_step(1), :add_step(0)])
 
-expect route_of(after([:add_step(1)])) == [0, 1, 0, 1, 0, 1]
-expect route_of(after([:remove_step(1)])) == [0, 0, 1, 0]
-expect route_of(after([:draw_route([]), :add_step(1)])) == [1]
-expect after([:draw_route([1, 0])]) == after([:draw_route([]), :add_step(1), :add_step(0)])
-expect after([:turn(:booth(0))]).places[0] == grid.place(24, 8, :south)
-expect after([:move(:crate, Cell { x: 40, y: 9 })]).crate == grid.place(40, 9, :west)
-expect after([:nudge(:crate, :south), :nudge(:crate, :east)]).crate == grid.place(25, 16, :west)
+expect edited(sample(), :turn(:booth(0))).places[0] == grid.place(24, 8, :south)
+
+expect edited(sample(), :move(:crate, Cell { x: 40, y: 9 })).crate == grid.place(40, 9, :west)
+
+expect design_after(sample(), [:nudge(:crate, :south), :nudge(:crate, :east)]).crate
+  == grid.place(25, 16, :west)
 
 test "a belt that's led to a booth of the same kind hands over its step" {
-  expect route_of(after([:add_booth(:paint), :divert(2, 2)])) == [0, 1, 2, 1, 0]
+  expect route_of(design_after(sample(), [:add_booth(:paint), :divert(2, 2)])) == [0, 1, 2, 1, 0]
 }
 
 test "a belt that's led to any other booth gains a stop" {
-  expect route_of(after([:add_booth(:sander), :divert(2, 2)])) == [0, 1, 2, 0, 1, 0]
-  expect route_of(after([:divert(1, 1)])) == [0, 1, 1, 0, 1, 0]
-  expect route_of(after([:divert(5, 1)])) == [0, 1, 0, 1, 0, 1]
+  expect route_of(design_after(sample(), [:add_booth(:sander), :divert(2, 2)]))
+    == [0, 1, 2, 0, 1, 0]
+  expect route_of(edited(sample(), :divert(1, 1))) == [0, 1, 1, 0, 1, 0]
+  expect route_of(edited(sample(), :divert(5, 1))) == [0, 1, 0, 1, 0, 1]
 }
 
 test "removing a booth removes its steps, and keeps the other booths' steps" {
-  design = after([:remove_booth(0)])
+  design = edited(sample(), :remove_booth(0))
   expect route_of(design) == [0, 0] and design.plan.booths[0].kind == :dryer
   expect design.places == [grid.place(24, 22, :west)]
 }
 
 test "putting a booth's visits in order makes that its preference" {
-  plan = after([:order_visits(0, [2, 4, 0])]).plan
+  plan = edited(sample(), :order_visits(0, [2, 4, 0])).plan
   expect plan.booths[0].preference == :own_order
   expect [2, 4, 0].map(step => plan.steps[step].turn) == [0, 1, 2]
 }
 
 test "what can't be built is refused" {
-  expect after([:move(:hopper, Cell { x: 22, y: 8 })]) fails Refusal.no_room
-  expect after([:move(:hopper, Cell { x: -4, y: 8 })]) fails Refusal.no_room
+  expect edited(sample(), :move(:hopper, Cell { x: 22, y: 8 })) fails Refusal.no_room
+  expect edited(sample(), :move(:hopper, Cell { x: -4, y: 8 })) fails Refusal.no_room
 
-  roomy: List<Edit> = [:move(:crate, Cell { x: 5, y: 25 })]
-  expect after(roomy + List.filled(4, Edit.add_step(0))).plan.steps.size == 9
-  expect after(roomy + List.filled(5, Edit.add_step(0))) fails Refusal.too_many_coats
-  expect after(roomy + List.filled(6, Edit.add_step(1))) fails Refusal.too_many_visits
-  expect after(List.filled(7, Edit.add_booth(:dryer))).places.size == 9
-  expect after(List.filled(8, Edit.add_booth(:dryer))) fails Refusal.too_many_booths
+  roomy = edited(sample(), :move(:crate, Cell { x: 5, y: 25 }))
+  expect design_after(roomy, List.filled(4, Edit.add_step(0))).plan.steps.size == 9
+  expect design_after(roomy, List.filled(5, Edit.add_step(0))) fails Refusal.too_many_coats
+  expect design_after(roomy, List.filled(6, Edit.add_step(1))) fails Refusal.too_many_visits
+
+  dryers = List.filled(8, Edit.add_booth(:dryer))
+  expect design_after(sample(), dryers[..7]).places.size == 9
+  expect design_after(sample(), dryers) fails Refusal.too_many_booths
 }
 
 test "a route can have 28 steps, and no more" {
@@ -94,7 +96,7 @@ test "there's room for one more, however the two rows are spaced" {
 }
 
 test "a new step comes last in its booth's own order" {
-  plan = after([:order_visits(1, [3, 1]), :divert(0, 1)]).plan
+  plan = design_after(sample(), [:order_visits(1, [3, 1]), :divert(0, 1)]).plan
   expect plan.visits(1).sorted_by(step => plan.steps[step].turn) == [4, 2, 0]
 }
 
@@ -113,7 +115,7 @@ test "whichever booth is removed, every other step stays at its own" {
 test "any machine can be turned, and no other turns with it" {
   design = sample()
   turned = each(design.machines())
-  roomy = edited(edited(design, :move(:crate, Cell { x: 40, y: 15 })), :turn(turned))
+  roomy = design_after(design, [:move(:crate, Cell { x: 40, y: 15 }), :turn(turned)])
   for machine in design.machines() {
     heading = design.place_of(machine).heading
     expect roomy.place_of(machine).heading

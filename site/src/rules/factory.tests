@@ -2,8 +2,9 @@ import ./plan { Booth, Cleaning, Kind, PourRate, Step, Work }
 import ./preference { Preference }
 
 // Lu and Kumar's line, which goes to a paint booth, twice to a dryer, and back. At 100 pencils an
-// hour, each booth has work for five sixths of its time.
-pub fn there_and_back(painter: Preference, dryer: Preference, pour_rate: PourRate = 100) -> Plan {
+// hour, each booth has work for five sixths of its time. "There and back" has the same route, with
+// other times.
+pub fn lu_kumar_line(painter: Preference, dryer: Preference, pour_rate: PourRate = 100) -> Plan {
   Plan {
     booths: [
       Booth { kind: :paint, preference: painter },
@@ -26,7 +27,7 @@ fn run(edit factory: Factory, seconds: Int) {
 }
 
 test "one pencil takes as long as its belts and its work, and has each step in turn" {
-  var factory = open(there_and_back(:barest, :barest, pour_rate: 0))
+  var factory = open(lu_kumar_line(:barest, :barest, pour_rate: 0))
   factory.tip(1)
   run(edit factory, 110)
   expect factory.lanes[4].riding.map(pencil => pencil.history)
@@ -55,14 +56,14 @@ test "a pencil's journey counts its waits in heaps, but not its wait in the hopp
 }
 
 test "the hopper pours at the planned rate" (rate: PourRate) {
-  var factory = open(there_and_back(:barest, :barest, rate))
+  var factory = open(lu_kumar_line(:barest, :barest, rate))
   run(edit factory, seconds_per_hour)
   expect factory.poured == rate
 }
 
 test "a line chokes though both booths have time to spare, and other preferences clear it" {
-  var choked = open(there_and_back(:nearest_finished, :barest))
-  var calm = open(there_and_back(:nearest_finished, :nearest_finished))
+  var choked = open(lu_kumar_line(:nearest_finished, :barest))
+  var calm = open(lu_kumar_line(:nearest_finished, :nearest_finished))
   choked.tip(20)
   calm.tip(20)
   run(edit choked, 20 * seconds_per_hour)
@@ -73,7 +74,7 @@ test "a line chokes though both booths have time to spare, and other preferences
 }
 
 test "the hopper holds back when the floor is full" {
-  var factory = open(there_and_back(:barest, :barest))
+  var factory = open(lu_kumar_line(:barest, :barest))
   factory.tip(9000)
   run(edit factory, 6000)
   expect factory.on_floor() == 5000 and factory.tipped > 3000
@@ -86,7 +87,7 @@ test "a route with no steps ships bare cedar" {
 }
 
 fn busy_factory() -> Factory {
-  var factory = open(there_and_back(:barest, :barest))
+  var factory = open(lu_kumar_line(:barest, :barest))
   factory.tip(200)
   run(edit factory, 1500)
   factory
@@ -123,7 +124,7 @@ fn plan_of(visits: [(Preference, u8)]) -> Plan {
 }
 
 test "no pencil is in two places, whatever is done to the factory" (events: List<Event>) {
-  var factory = open(there_and_back(:newest_coat, :biggest_heap))
+  var factory = open(lu_kumar_line(:newest_coat, :biggest_heap))
   for event in events {
     match event {
       :run(seconds) => run(edit factory, seconds)
@@ -138,7 +139,7 @@ test "no pencil is in two places, whatever is done to the factory" (events: List
 }
 
 test "a pencil knows when it was last painted, and when it joined its heap" {
-  var factory = open(there_and_back(:barest, :barest, pour_rate: 0))
+  var factory = open(lu_kumar_line(:barest, :barest, pour_rate: 0))
   factory.tip(2)
   run(edit factory, 65)
 

@@ -1,4 +1,4 @@
-import ./factory { there_and_back }
+import ./factory { lu_kumar_line }
 import ./plan { Booth, Plan, PourRate, Step, Work }
 
 // The booths that are starved after this many seconds, if the belt to the dryer takes `delay`.
@@ -8,7 +8,7 @@ fn starved_after(
   delay: Size = 1,
   tipped: Size = 0,
 ) -> List<Size> {
-  var factory = Factory(there_and_back(:barest, :barest, pour_rate), [1, delay, 1, 1, 9999])
+  var factory = Factory(lu_kumar_line(:barest, :barest, pour_rate), [1, delay, 1, 1, 9999])
   var hunger = Hunger(factory)
   factory.tip(tipped)
   for _ in 0..seconds {

@@ -3,7 +3,9 @@ import ./book_helpers {
   await_trial, cured_figures, figures_shown, listed, open_with_trials, read_in, reload_paused,
   remove, try_it,
 }
-import ./helpers { being_cleaned, cleaning_slider, clock_and_ledger, loads, open_paused, prefer }
+import ./page_helpers {
+  being_cleaned, cleaning_slider, clock_and_ledger, loads, open_paused, prefer,
+}
 
 with test_tabs
 

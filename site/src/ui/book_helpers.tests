@@ -1,7 +1,7 @@
 // What the page's tests of trials and the notebook share.
 import json
 import test_tabs { BrowserTab, becomes_true, css, open_tab }
-import ../notebook { poured_at }
+import ../helpers { poured_at }
 
 pub fn reload_paused(tab: BrowserTab) {
   tab.reload()

@@ -1,6 +1,6 @@
 // The strip's verdict, its sentence and its chart.
 import test_tabs { css, open_tab, wait }
-import ./helpers { loads, open_paused }
+import ./page_helpers { loads, open_paused }
 
 with test_tabs
 

@@ -1,5 +1,5 @@
 import test_tabs { BrowserTab, css, open_tab, wait }
-import ./helpers { cleaning_slider, clock_and_ledger, ledger, loads, open_paused, prefer }
+import ./page_helpers { cleaning_slider, clock_and_ledger, ledger, loads, open_paused, prefer }
 
 with test_tabs
 

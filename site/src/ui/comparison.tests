@@ -1,10 +1,10 @@
 import json
 import test_tabs { BrowserTab, css }
-import ../trial { longest_design, made_up }
+import ../helpers { longest_design, made_up }
 import ./book_helpers {
   await_trial, cured_figures, figures_shown, open_with_trials, remove, try_it,
 }
-import ./helpers { open_paused, prefer }
+import ./page_helpers { open_paused, prefer }
 
 with test_tabs
 

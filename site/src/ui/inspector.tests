@@ -3,7 +3,7 @@ import ../hand { Hand }
 import ../lessons { Lesson }
 import ../report { booth_name }
 import ../world { World }
-import ./helpers { Device, being_cleaned, cleaning_slider, drag, ledger, loads, open_paused }
+import ./page_helpers { Device, being_cleaned, cleaning_slider, drag, ledger, loads, open_paused }
 
 with test_tabs
 

@@ -3,7 +3,7 @@ import test_tabs { BrowserTab, css, open_tab }
 import ../floor/camera { Camera }
 import ../floor/grid { Cell, rows }
 import ../lessons { Lesson }
-import ./helpers { Device, desktop, do_tags_overlap, on_canvas, open_paused, skip }
+import ./page_helpers { Device, desktop, do_tags_overlap, on_canvas, open_paused, skip }
 
 with test_tabs
 

@@ -1,5 +1,5 @@
 import test_tabs { open_tab, wait }
-import ./helpers { ledger }
+import ./page_helpers { ledger }
 
 with test_tabs
 

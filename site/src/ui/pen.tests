@@ -1,7 +1,7 @@
 // Draw belts, as the page does it. ../hand.tests has the strokes by themselves.
 import shading { vec2 }
 import test_tabs { BrowserTab, css, wait }
-import ./helpers {
+import ./page_helpers {
   color_at, desktop, drag, is_chalk, is_rubber, ledger, loads, open_paused, point, skip, slide,
   stretch, touch,
 }

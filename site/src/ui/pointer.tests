@@ -1,6 +1,6 @@
 // Moving machines and the camera, by the mouse, fingers and keys.
 import test_tabs { BrowserTab, css }
-import ./helpers {
+import ./page_helpers {
   color_at, desktop, drag, is_blue, is_concrete, ledger, on_canvas, open_paused, point, skip, slide,
   touch,
 }

@@ -1,7 +1,7 @@
 // Where the booths' tags hang. What they say is in inspector.tests.
 import test_tabs { BoundingBox, BrowserTab, css, wait }
 import ../lessons { Lesson }
-import ./helpers {
+import ./page_helpers {
   cleaning_slider, desktop, do_tags_overlap, drag, on_canvas, open_drawn, open_paused, skip,
 }
 

@@ -1,6 +1,6 @@
 import test_tabs { css }
 import ./book_helpers { await_trial, cured_figures, figures_shown, read_in, try_it }
-import ./helpers { clock_and_ledger, open_paused, prefer }
+import ./page_helpers { clock_and_ledger, open_paused, prefer }
 
 with test_tabs
 

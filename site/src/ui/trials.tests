@@ -1,8 +1,8 @@
 import json
 import test_tabs { BrowserTab, becomes_true, css, wait }
-import ../notebook { poured_at }
+import ../helpers { poured_at }
 import ./book_helpers { await_trial, listed, try_it }
-import ./helpers { open_paused }
+import ./page_helpers { open_paused }
 
 with test_tabs
 
