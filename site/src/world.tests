@@ -5,12 +5,20 @@ import ./helpers { at, design_after, ledger_of, make, run_to }
 import ./rules/plan { Booth, Cleaning, Kind, Plan, Step, Work }
 import ./rules/preference { Preference }
 
-test "moving a booth lays new belts, and sweeps no pencils" {
-  var world = World.of(:there_and_back)
-  (on_floor, travel) = (world.factory.on_floor(), world.factory.travel[0])
-  make(edit world, [:move(:booth(0), Cell { x: 25, y: 10 })])
-  expect world.factory.travel[0] == travel + 120
-  expect world.factory.on_floor() == on_floor and world.factory.swept == 0
+// ## What several sections use
+
+// The booths stand in a row, close together. `route` has each step's booth and its seconds.
+fn workshop(kinds: [Kind], route: [(Size, Work)]) -> Design {
+  Design {
+    plan: Plan {
+      booths: kinds.map(kind => Booth { kind }),
+      steps: route.map(((booth, work)) => Step { booth, work }),
+      pour_rate: 0,
+    },
+    places: List.filled_by(kinds.size, k => place(11 + 8 * k, 8)),
+    hopper: place(3, 16),
+    crate: place(27, 16, :west),
+  }
 }
 
 // Each number is cut down to one of the design's own booths or steps.
@@ -47,6 +55,22 @@ fn World.make_if_allowed(edit self, change: Edit) {
   make(edit self, [change]) catch _ {}
 }
 
+fn cleaned_painter() -> World {
+  var world = World.of(:there_and_back)
+  make(edit world, [:set_cleaning(0, 10)])
+  world
+}
+
+// ## Edits and belts
+
+test "moving a booth lays new belts, and sweeps no pencils" {
+  var world = World.of(:there_and_back)
+  (on_floor, travel) = (world.factory.on_floor(), world.factory.travel[0])
+  make(edit world, [:move(:booth(0), Cell { x: 25, y: 10 })])
+  expect world.factory.travel[0] == travel + 120
+  expect world.factory.on_floor() == on_floor and world.factory.swept == 0
+}
+
 fn World.indulge(edit self, whim: Whim) {
   if whim is :wait(seconds) { @advance(F64(seconds) * 5.5) }
   if whim.edit_to(@design) is some(change) { @make_if_allowed(change) }
@@ -65,55 +89,6 @@ test "a world keeps its parts in step, however it's rebuilt" (whims: [Whim; 6]) 
   }
 }
 
-test "the stain is wet under the booth that's starved, and dry under the other" {
-  world = World.of(:there_and_back)
-  expect world.starved_booths() == [1]
-  wet = world.stains.all.filter(stain => stain.is_wet).map(stain => stain.under)
-  expect wet == [world.design.footprint(:booth(1)).body()] and world.stains.all.size == 2
-}
-
-test "a stain stays where it was when its booth is moved" {
-  var world = World.of(:there_and_back)
-  stained = world.stains.all.map(stain => stain.under)
-  make(edit world, [:move(:booth(1), Cell { x: 35, y: 22 })])
-  world.advance(1.0)
-  expect world.stains.all.map(stain => stain.under)
-    == stained + [world.design.footprint(:booth(1)).body()]
-}
-
-test "a stain has the seconds that its booth has starved for, however long the frames are" {
-  var world = World.of(:there_and_back)
-  world.mop()
-  frame = each(0.5, 6.0, 60.0)
-  for _ in 0..(120.0 / frame).to_int_clamped(0, 999) { world.advance(frame) }
-  expect world.stains.all.map(stain => stain.seconds) == [120]
-}
-
-test "a booth that starves for less than a frame still leaves a stain" {
-  world = World.of(:too_much_work)
-  sander = world.design.footprint(:booth(2)).body()
-  expect world.stains.all.filter(stain => stain.under == sander).map(stain => stain.seconds) == [38]
-}
-
-test "each stain has just the seconds that its booth starved for, whatever the frames" (
-  lesson: Lesson,
-  frames: [u8; 24],
-) {
-  set_time_limit(2m)
-  var world = World(lesson.design()), watched = copy world
-  var starved_for = List.filled(world.design.places.size, 0)
-  for frame in frames { world.advance(F64(frame) * 1.5) }
-  for _ in 0..world.factory.now {
-    watched.advance(1.0)
-    for booth in watched.starved_booths() { starved_for[booth] += 1 }
-  }
-
-  for booth, seconds in starved_for {
-    body = world.design.footprint(:booth(booth)).body()
-    expect (world.stains.all.first_where(it => it.under == body)?.seconds else 0) == F32(seconds)
-  }
-}
-
 test "a spare booth that's set down on a belt moves it, and one that's taken away lets it back" {
   var world = World(Lesson.there_and_back.design())
   straight = copy world.tracks
@@ -124,8 +99,6 @@ test "a spare booth that's set down on a belt moves it, and one that's taken awa
   make(edit world, [:remove_booth(2)])
   expect world.tracks == straight
 }
-
-// ## The work in hand
 
 test "a dryer that no belt visits leaves the ledger as it would have been" {
   var fair = World.of(:fair_shares), seven = World.of(:seven_coats)
@@ -154,19 +127,7 @@ test "a dryer in a far corner moves no belt, and changes nothing for any pencil"
   expect world.factory.lanes == untouched.factory.lanes
 }
 
-// The booths stand in a row, close together. `route` has each step's booth and its seconds.
-fn workshop(kinds: [Kind], route: [(Size, Work)]) -> Design {
-  Design {
-    plan: Plan {
-      booths: kinds.map(kind => Booth { kind }),
-      steps: route.map(((booth, work)) => Step { booth, work }),
-      pour_rate: 0,
-    },
-    places: List.filled_by(kinds.size, k => place(11 + 8 * k, 8)),
-    hopper: place(3, 16),
-    crate: place(27, 16, :west),
-  }
-}
+// ## The work in hand
 
 // The pencils that a booth has taken for this step, and is still working on.
 fn World.in_hand(self, step: Size) -> List<Size> {
@@ -204,234 +165,6 @@ test "a booth whose pencil is swept up takes another in the next second" {
   world.advance(1.0)
   expect world.factory.lanes[0].waiting.size == 70
 }
-
-test "a booth that's starved is still starved when another is added or removed" {
-  var world = World.of(:there_and_back)
-  make(edit world, [:add_booth(:sander)])
-  expect world.starved_booths() == [1]
-  make(edit world, [:remove_booth(0)])
-  expect world.starved_booths() == [0]
-}
-
-// ## Cleaning
-
-// Runs on through a booth's next cleaning, and returns when that began and when it ended.
-fn World.next_cleaning(edit self, booth: Size) -> (Int, Int) {
-  while not @factory.is_being_cleaned(booth) { @advance(1.0) }
-  began = @factory.now
-  while @factory.is_being_cleaned(booth) { @advance(1.0) }
-  (began, @factory.now)
-}
-
-fn World.has_just_taken(self, booth: Size) -> Bool {
-  job = @factory.jobs[booth]
-  job.ends_at == @factory.now + @design.plan.steps[job.step].work
-}
-
-fn cleaned_painter() -> World {
-  var world = World.of(:there_and_back)
-  make(edit world, [:set_cleaning(0, 10)])
-  world
-}
-
-test "a new setting changes nothing until the next hour" {
-  var world = cleaned_painter(), untouched = World.of(:there_and_back)
-  expect ledger_of(world) == [72, 745, 83, 0, 900] and not world.factory.is_being_cleaned(0)
-  run_to(edit world, at(6, 59))
-  run_to(edit untouched, at(6, 59))
-  expect ledger_of(world) == [48, 706, 244, 0, 998]
-    and world.factory.lanes == untouched.factory.lanes
-}
-
-test "a booth is cleaned once its pencil is done, while its belts run on" {
-  var world = cleaned_painter(), untouched = World.of(:there_and_back)
-  run_to(edit world, at(7, 0))
-  expect world.factory.jobs[0].ends_at == at(7, 0, second: 11)
-  var onward = copy world
-  expect onward.next_cleaning(0) == (at(7, 0, second: 11), at(7, 10, second: 11))
-  expect onward.has_just_taken(0)
-
-  run_to(edit world, at(7, 10))
-  run_to(edit untouched, at(7, 10))
-  expect world.factory.is_being_cleaned(0) and not world.factory.is_being_cleaned(1)
-  expect ledger_of(world) == [21, 721, 274, 0, 1016]
-    and ledger_of(untouched) == [48, 694, 274, 0, 1016]
-}
-
-// The setting is changed halfway through a cleaning, which still ends when it would have.
-fn reset_to(minutes: Cleaning) -> World {
-  var world = cleaned_painter()
-  run_to(edit world, at(7, 5))
-  make(edit world, [:set_cleaning(0, minutes)])
-  expect world.next_cleaning(0) == (at(7, 5), at(7, 10, second: 11)) and world.has_just_taken(0)
-  world
-}
-
-test "a booth that's set to 0 finishes its cleaning, and has no more" {
-  var world = reset_to(0)
-  while world.factory.now < at(9, 0) {
-    world.advance(1.0)
-    expect not world.factory.is_being_cleaned(0)
-  }
-}
-
-test "a longer cleaning only counts from the next hour" {
-  var world = reset_to(15)
-  expect world.next_cleaning(0) == (at(8, 0, second: 3), at(8, 15, second: 3))
-  run_to(edit world, at(12, 0))
-  expect ledger_of(world) == [123, 562, 815, 0, 1500]
-}
-
-test "a lesson's head start is run with its design's cleaning" {
-  design = design_after(Lesson.there_and_back.design(), [
-    :prefer(1, :nearest_finished), :set_cleaning(0, 10),
-  ])
-  var world = World.opening(:there_and_back, design)
-  expect ledger_of(world) == [101, 190, 609, 0, 900] and world.factory.jobs[0].ends_at == at(6, 0)
-  expect world.next_cleaning(0) == (at(6, 0), at(6, 10))
-}
-
-test "a booth that no belt visits is cleaned too, and that changes nothing for any pencil" {
-  var world = World.of(:too_much_work), untouched = copy world
-  make(edit world, [:set_cleaning(3, 30)])
-  expect world.next_cleaning(3) == (at(5, 0), at(5, 30))
-  run_to(edit world, at(6, 0))
-  run_to(edit untouched, at(6, 0))
-  expect ledger_of(world) == [125, 379, 396, 0, 900]
-    and world.factory.lanes == untouched.factory.lanes
-}
-
-test "a booth that's being cleaned stains no floor" {
-  var world = cleaned_painter()
-  run_to(edit world, at(7, 0, second: 11))
-  world.mop()
-  run_to(edit world, at(7, 15))
-  expect not world.is_stained_under(0)
-}
-
-test "a cleaning stays with its booth, and ends on time, whatever else is changed" (
-  whims: [Whim; 4],
-) {
-  set_time_limit(2m)
-  var world = World(workshop([:sander, :paint, :dryer], [(1, 17), (2, 29)])), booth = 2
-  make(edit world, [:set_cleaning(booth, 30)])
-  run_to(edit world, at(1, 0))
-  world.tip_barrow()
-  for whim in whims {
-    if whim.edit_to(world.design) is some(:remove_booth(removed)) {
-      if removed == booth { continue }
-      if removed < booth { booth -= 1 }
-    }
-
-    world.make_if_allowed(whim.edit_to(world.design) else continue)
-    world.advance(400.0)
-    for other in 0..world.design.places.size {
-      expect world.factory.is_being_cleaned(other) == (other == booth)
-    }
-  }
-
-  expect world.next_cleaning(booth).1 == at(1, 30)
-}
-
-test "a booth that's brought back is new, so it's next cleaned on the hour" {
-  var world = World(workshop([:sander, :paint], []))
-  make(edit world, [:set_cleaning(0, 30)])
-  design = copy world.design
-  run_to(edit world, at(1, 5))
-  make(edit world, [:remove_booth(0)])
-  world.redesign(design)
-  expect world.next_cleaning(0) == (at(2, 0), at(2, 30))
-}
-
-// ## Time when no pencil needs a booth
-
-fn World.is_stained_under(self, booth: Size) -> Bool {
-  @stains.all.any(stain => stain.under == @design.footprint(:booth(booth)).body())
-}
-
-test "a spare booth that's handed a heap is never starved, and stains no floor" {
-  var world = World.of(:too_much_work)
-  make(edit world, [:divert(1, 3)])
-  while world.factory.now < at(5, 0) {
-    expect not world.starved_booths().has(3)
-    world.advance(1.0)
-  }
-
-  expect not world.starved_booths().has(3) and not world.is_stained_under(3)
-  expect ledger_of(world) == [342, 166, 292, 0, 800]
-}
-
-test "a booth isn't starved by the hours before its first visit was drawn" {
-  var world = World.of(:empty_floor)
-  run_to(edit world, at(3, 0))
-  make(edit world, [:add_step(0)])
-  expect world.starved_booths() == []
-  run_to(edit world, at(3, 3, second: 59))
-  expect not world.is_stained_under(0)
-}
-
-test "a barrow on a floor that has run empty starves no booth until four minutes are up" {
-  set_time_limit(2m)
-  var world = World.of(:there_and_back)
-  make(edit world, [:pour(0)])
-  run_to(edit world, at(24, 0))
-  world.tip_barrow()
-  for (second, booths) in [(1, 0), (180, 0), (239, 0), (240, 2), (300, 2)] {
-    run_to(edit world, at(24, 0, second: second))
-    expect world.starved_booths().size == booths
-  }
-}
-
-test "a booth is still starved if its visits are taken away and given back, with no time between" {
-  var world = World.of(:there_and_back)
-  make(edit world, [:add_booth(:dryer)])
-  design = copy world.design
-  for step in [1, 2] { make(edit world, [:divert(step, 2)]) }
-  expect world.starved_booths() == []
-  is_paused = each(true, false)
-  if not is_paused { world.advance(1.0) }
-  world.redesign(design)
-  expect world.starved_booths().has(1) == is_paused
-}
-
-// The seconds on end that a booth has been needed for, and been idle for too.
-data Streak { needed: Int = 0, idle: Int = 0 }
-
-fn World.has_pencil_for(self, booth: Size) -> Bool {
-  @design.plan.visits(booth).any(step => @factory.lanes[..=step].any(lane => lane.count() > 0))
-}
-
-// A few pencils at a time come and go, so that booths are needed and then not, over and over.
-test "a booth is starved only by four minutes of being needed, whatever is changed" (
-  turns: [(Whim, u8, u8); 6],
-) {
-  set_time_limit(2m)
-  var world = World(workshop([:sander, :paint, :dryer], [(0, 17), (1, 29)]))
-  var streaks = List.filled(3, Streak {})
-  for (whim, pencils, pause) in turns {
-    before = copy world.design
-    world.make_if_allowed(whim.edit_to(before) else :pour(0))
-    streaks =
-      world.design.booths_in(before).map(was => if was is some(k) { streaks[k] } else { Streak {} })
-    world.factory.tip(pencils % 3)
-    for _ in 0..Int(pause) * 8 {
-      expect world.starved_booths().all(booth => streaks[booth].needed >= 240)
-      world.mop()
-      world.advance(1.0)
-      for booth in 0..streaks.size {
-        is_needed = world.has_pencil_for(booth)
-        is_idle = world.factory.is_free(booth) and not world.factory.is_being_cleaned(booth)
-        edit streak = streaks[booth]
-        streak.needed = if is_needed { streak.needed + 1 } else { 0 }
-        streak.idle = if is_needed and is_idle { streak.idle + 1 } else { 0 }
-        if streak.needed < 240 { expect not world.is_stained_under(booth) }
-        if streak.idle >= 240 { expect world.starved_booths().has(booth) }
-      }
-    }
-  }
-}
-
-// ## An onlooker
 
 // A design, with a name for each booth that it keeps however the booths are numbered.
 data Version { design: Design, names: List<Int> }
@@ -536,4 +269,273 @@ test "a booth has one pencil in hand, or none to take, whatever is changed" (
   }
 
   for _ in 0..45 { onlooker.watch_a_second() }
+}
+
+// ## Cleaning
+
+// Runs on through a booth's next cleaning, and returns when that began and when it ended.
+fn World.next_cleaning(edit self, booth: Size) -> (Int, Int) {
+  while not @factory.is_being_cleaned(booth) { @advance(1.0) }
+  began = @factory.now
+  while @factory.is_being_cleaned(booth) { @advance(1.0) }
+  (began, @factory.now)
+}
+
+fn World.has_just_taken(self, booth: Size) -> Bool {
+  job = @factory.jobs[booth]
+  job.ends_at == @factory.now + @design.plan.steps[job.step].work
+}
+
+test "a new setting changes nothing until the next hour" {
+  var world = cleaned_painter(), untouched = World.of(:there_and_back)
+  expect ledger_of(world) == [72, 745, 83, 0, 900] and not world.factory.is_being_cleaned(0)
+  run_to(edit world, at(6, 59))
+  run_to(edit untouched, at(6, 59))
+  expect ledger_of(world) == [48, 706, 244, 0, 998]
+    and world.factory.lanes == untouched.factory.lanes
+}
+
+test "a booth is cleaned once its pencil is done, while its belts run on" {
+  var world = cleaned_painter(), untouched = World.of(:there_and_back)
+  run_to(edit world, at(7, 0))
+  expect world.factory.jobs[0].ends_at == at(7, 0, second: 11)
+  var onward = copy world
+  expect onward.next_cleaning(0) == (at(7, 0, second: 11), at(7, 10, second: 11))
+  expect onward.has_just_taken(0)
+
+  run_to(edit world, at(7, 10))
+  run_to(edit untouched, at(7, 10))
+  expect world.factory.is_being_cleaned(0) and not world.factory.is_being_cleaned(1)
+  expect ledger_of(world) == [21, 721, 274, 0, 1016]
+    and ledger_of(untouched) == [48, 694, 274, 0, 1016]
+}
+
+// The setting is changed halfway through a cleaning, which still ends when it would have.
+fn reset_to(minutes: Cleaning) -> World {
+  var world = cleaned_painter()
+  run_to(edit world, at(7, 5))
+  make(edit world, [:set_cleaning(0, minutes)])
+  expect world.next_cleaning(0) == (at(7, 5), at(7, 10, second: 11)) and world.has_just_taken(0)
+  world
+}
+
+test "a booth that's set to 0 finishes its cleaning, and has no more" {
+  var world = reset_to(0)
+  while world.factory.now < at(9, 0) {
+    world.advance(1.0)
+    expect not world.factory.is_being_cleaned(0)
+  }
+}
+
+test "a longer cleaning only counts from the next hour" {
+  var world = reset_to(15)
+  expect world.next_cleaning(0) == (at(8, 0, second: 3), at(8, 15, second: 3))
+  run_to(edit world, at(12, 0))
+  expect ledger_of(world) == [123, 562, 815, 0, 1500]
+}
+
+test "a lesson's head start is run with its design's cleaning" {
+  design = design_after(Lesson.there_and_back.design(), [
+    :prefer(1, :nearest_finished), :set_cleaning(0, 10),
+  ])
+  var world = World.opening(:there_and_back, design)
+  expect ledger_of(world) == [101, 190, 609, 0, 900] and world.factory.jobs[0].ends_at == at(6, 0)
+  expect world.next_cleaning(0) == (at(6, 0), at(6, 10))
+}
+
+test "a booth that no belt visits is cleaned too, and that changes nothing for any pencil" {
+  var world = World.of(:too_much_work), untouched = copy world
+  make(edit world, [:set_cleaning(3, 30)])
+  expect world.next_cleaning(3) == (at(5, 0), at(5, 30))
+  run_to(edit world, at(6, 0))
+  run_to(edit untouched, at(6, 0))
+  expect ledger_of(world) == [125, 379, 396, 0, 900]
+    and world.factory.lanes == untouched.factory.lanes
+}
+
+test "a cleaning stays with its booth, and ends on time, whatever else is changed" (
+  whims: [Whim; 4],
+) {
+  set_time_limit(2m)
+  var world = World(workshop([:sander, :paint, :dryer], [(1, 17), (2, 29)])), booth = 2
+  make(edit world, [:set_cleaning(booth, 30)])
+  run_to(edit world, at(1, 0))
+  world.tip_barrow()
+  for whim in whims {
+    if whim.edit_to(world.design) is some(:remove_booth(removed)) {
+      if removed == booth { continue }
+      if removed < booth { booth -= 1 }
+    }
+
+    world.make_if_allowed(whim.edit_to(world.design) else continue)
+    world.advance(400.0)
+    for other in 0..world.design.places.size {
+      expect world.factory.is_being_cleaned(other) == (other == booth)
+    }
+  }
+
+  expect world.next_cleaning(booth).1 == at(1, 30)
+}
+
+test "a booth that's brought back is new, so it's next cleaned on the hour" {
+  var world = World(workshop([:sander, :paint], []))
+  make(edit world, [:set_cleaning(0, 30)])
+  design = copy world.design
+  run_to(edit world, at(1, 5))
+  make(edit world, [:remove_booth(0)])
+  world.redesign(design)
+  expect world.next_cleaning(0) == (at(2, 0), at(2, 30))
+}
+
+// ## Starving and stains
+
+fn World.is_stained_under(self, booth: Size) -> Bool {
+  @stains.all.any(stain => stain.under == @design.footprint(:booth(booth)).body())
+}
+
+test "the stain is wet under the booth that's starved, and dry under the other" {
+  world = World.of(:there_and_back)
+  expect world.starved_booths() == [1]
+  wet = world.stains.all.filter(stain => stain.is_wet).map(stain => stain.under)
+  expect wet == [world.design.footprint(:booth(1)).body()] and world.stains.all.size == 2
+}
+
+test "a stain stays where it was when its booth is moved" {
+  var world = World.of(:there_and_back)
+  stained = world.stains.all.map(stain => stain.under)
+  make(edit world, [:move(:booth(1), Cell { x: 35, y: 22 })])
+  world.advance(1.0)
+  expect world.stains.all.map(stain => stain.under)
+    == stained + [world.design.footprint(:booth(1)).body()]
+}
+
+test "a stain has the seconds that its booth has starved for, however long the frames are" {
+  var world = World.of(:there_and_back)
+  world.mop()
+  frame = each(0.5, 6.0, 60.0)
+  for _ in 0..(120.0 / frame).to_int_clamped(0, 999) { world.advance(frame) }
+  expect world.stains.all.map(stain => stain.seconds) == [120]
+}
+
+test "a booth that starves for less than a frame still leaves a stain" {
+  world = World.of(:too_much_work)
+  sander = world.design.footprint(:booth(2)).body()
+  expect world.stains.all.filter(stain => stain.under == sander).map(stain => stain.seconds) == [38]
+}
+
+test "each stain has just the seconds that its booth starved for, whatever the frames" (
+  lesson: Lesson,
+  frames: [u8; 24],
+) {
+  set_time_limit(2m)
+  var world = World(lesson.design()), watched = copy world
+  var starved_for = List.filled(world.design.places.size, 0)
+  for frame in frames { world.advance(F64(frame) * 1.5) }
+  for _ in 0..world.factory.now {
+    watched.advance(1.0)
+    for booth in watched.starved_booths() { starved_for[booth] += 1 }
+  }
+
+  for booth, seconds in starved_for {
+    body = world.design.footprint(:booth(booth)).body()
+    expect (world.stains.all.first_where(it => it.under == body)?.seconds else 0) == F32(seconds)
+  }
+}
+
+test "a booth that's being cleaned stains no floor" {
+  var world = cleaned_painter()
+  run_to(edit world, at(7, 0, second: 11))
+  world.mop()
+  run_to(edit world, at(7, 15))
+  expect not world.is_stained_under(0)
+}
+
+test "a booth that's starved is still starved when another is added or removed" {
+  var world = World.of(:there_and_back)
+  make(edit world, [:add_booth(:sander)])
+  expect world.starved_booths() == [1]
+  make(edit world, [:remove_booth(0)])
+  expect world.starved_booths() == [0]
+}
+
+test "a spare booth that's handed a heap is never starved, and stains no floor" {
+  var world = World.of(:too_much_work)
+  make(edit world, [:divert(1, 3)])
+  while world.factory.now < at(5, 0) {
+    expect not world.starved_booths().has(3)
+    world.advance(1.0)
+  }
+
+  expect not world.starved_booths().has(3) and not world.is_stained_under(3)
+  expect ledger_of(world) == [342, 166, 292, 0, 800]
+}
+
+test "a booth isn't starved by the hours before its first visit was drawn" {
+  var world = World.of(:empty_floor)
+  run_to(edit world, at(3, 0))
+  make(edit world, [:add_step(0)])
+  expect world.starved_booths() == []
+  run_to(edit world, at(3, 3, second: 59))
+  expect not world.is_stained_under(0)
+}
+
+test "a barrow on a floor that has run empty starves no booth until four minutes are up" {
+  set_time_limit(2m)
+  var world = World.of(:there_and_back)
+  make(edit world, [:pour(0)])
+  run_to(edit world, at(24, 0))
+  world.tip_barrow()
+  for (second, booths) in [(1, 0), (180, 0), (239, 0), (240, 2), (300, 2)] {
+    run_to(edit world, at(24, 0, second: second))
+    expect world.starved_booths().size == booths
+  }
+}
+
+test "a booth is still starved if its visits are taken away and given back, with no time between" {
+  var world = World.of(:there_and_back)
+  make(edit world, [:add_booth(:dryer)])
+  design = copy world.design
+  for step in [1, 2] { make(edit world, [:divert(step, 2)]) }
+  expect world.starved_booths() == []
+  is_paused = each(true, false)
+  if not is_paused { world.advance(1.0) }
+  world.redesign(design)
+  expect world.starved_booths().has(1) == is_paused
+}
+
+// The seconds on end that a booth has been needed for, and been idle for too.
+data Streak { needed: Int = 0, idle: Int = 0 }
+
+fn World.has_pencil_for(self, booth: Size) -> Bool {
+  @design.plan.visits(booth).any(step => @factory.lanes[..=step].any(lane => lane.count() > 0))
+}
+
+// A few pencils at a time come and go, so that booths are needed and then not, over and over.
+test "a booth is starved only by four minutes of being needed, whatever is changed" (
+  turns: [(Whim, u8, u8); 6],
+) {
+  set_time_limit(2m)
+  var world = World(workshop([:sander, :paint, :dryer], [(0, 17), (1, 29)]))
+  var streaks = List.filled(3, Streak {})
+  for (whim, pencils, pause) in turns {
+    before = copy world.design
+    world.make_if_allowed(whim.edit_to(before) else :pour(0))
+    streaks =
+      world.design.booths_in(before).map(was => if was is some(k) { streaks[k] } else { Streak {} })
+    world.factory.tip(pencils % 3)
+    for _ in 0..Int(pause) * 8 {
+      expect world.starved_booths().all(booth => streaks[booth].needed >= 240)
+      world.mop()
+      world.advance(1.0)
+      for booth in 0..streaks.size {
+        is_needed = world.has_pencil_for(booth)
+        is_idle = world.factory.is_free(booth) and not world.factory.is_being_cleaned(booth)
+        edit streak = streaks[booth]
+        streak.needed = if is_needed { streak.needed + 1 } else { 0 }
+        streak.idle = if is_needed and is_idle { streak.idle + 1 } else { 0 }
+        if streak.needed < 240 { expect not world.is_stained_under(booth) }
+        if streak.idle >= 240 { expect world.starved_booths().has(booth) }
+      }
+    }
+  }
 }

@@ -1,4 +1,4 @@
-// Draw belts, as the page does it. ../hand.tests has the strokes by themselves.
+// Draw belts, as the page does it. ../pen.tests has the strokes by themselves.
 import shading { vec2 }
 import test_tabs { BrowserTab, css, wait }
 import ./page_helpers {
