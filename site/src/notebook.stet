@@ -1,10 +1,9 @@
 // The trials that a student has kept.
-import fnv
-import json
 import ./floor/design { Design }
 import ./floor/edits { can_be_built, is_within_limits }
 import ./lessons { Lesson }
 import ./trial { Trial }
+import ./trial_key
 
 pub const most_trials = 20
 
@@ -13,32 +12,27 @@ pub table Refusal | reason: Str {
   full            | "The notebook is full. Remove a trial first."
 }
 
-// `keys` has the key that each number's trial is saved under, and `left_out` has the keys of the
-// saved trials that are damaged.
+// A trial, and the key that it's saved under.
+pub data Entry { key: Text, trial: Trial }
+
+// `left_out` has the keys of the saved trials that are damaged. `highest_number` is the highest
+// that any trial has had, even one that's damaged or has been removed.
 pub type Notebook {
-  pub readonly trials: List<Trial>,
-  pub readonly keys: Map<Size, Text>,
+  pub readonly entries: List<Entry>,
   pub readonly left_out: List<Text>,
+  pub readonly highest_number: Size,
 }
   // The newest is first, and no two have the same number.
-  claim every later in 0..@trials.size {
-    every earlier in 0..later { @trials[earlier].number > @trials[later].number }
+  claim every later in 0..@entries.size {
+    every earlier in 0..later {
+      @entries[earlier].trial.number > @entries[later].trial.number
+    }
   }
+  claim every entry in @entries { entry.trial.number <= @highest_number }
   // Any of them can be put on the floor.
-  claim every trial in @trials {
-    is_within_limits(trial.design.plan) and trial.design.has_room()
+  claim every entry in @entries {
+    is_within_limits(entry.trial.design.plan) and entry.trial.design.has_room()
   }
-
-// Two tabs can give one number at the same moment, so a key also has a hash of its trial, and
-// neither can be saved over the other. A trial keeps its key if it takes a new number.
-pub fn key_for(trial: Trial) -> Text {
-  "{trial.number}-{fnv.hash_64(json.encode(trial).bytes).hex(16)}"
-}
-
-// The number that a key's trial was first given. The oldest keys are nothing else.
-fn number_in(key: Str) -> Size? { Size.of(try key.cut('-').0.to_int()) }
-
-fn highest_in(keys: [Text]) -> Size { keys.filter_map(key => number_in(key)).max() else 0 }
 
 // `saved` has the trials that could be read, and `unreadable` has the keys of the rest.
 // `last_given` is the last number that any trial was given, though it may have been removed.
@@ -46,100 +40,104 @@ pub fn Notebook.new(saved: Map<Text, Trial>, unreadable: [Text], last_given: Siz
   // Each saved trial is either listed or counted as left out, whatever has become of the others.
   claim every key, trial in saved {
     if is_sound(key, trial) {
-      any listed in result.trials { result.keys.get(listed.number) == key }
+      any entry in result.entries { entry.key == key }
     } else {
       result.left_out.has(key)
     }
   }
 
-  claim result.trials.size + result.left_out.size == saved.size + unreadable.size
+  claim result.entries.size + result.left_out.size == saved.size + unreadable.size
+  claim result.highest_number >= last_given
 
   // A trial is listed as it was saved, but takes a new number if another is listed under its own.
-  claim every listed in result.trials {
-    result.keys.get(listed.number) is some(key)
-      and saved.get(key) is some(trial)
-      and listed == Trial { ..trial, number: listed.number }
-      and (listed.number == trial.number
-        or (result.keys.has(trial.number) and listed.number > last_given))
+  claim every entry in result.entries {
+    saved.get(entry.key) is some(trial)
+      and entry.trial == Trial { ..trial, number: entry.trial.number }
+      and (entry.trial.number == trial.number
+        or (has_number(result.entries, trial.number) and entry.trial.number > last_given))
   }
 
-  var sound = List<Text>(), left_out: List<Text> = unreadable
+  var entries = List<Entry>(), left_out: List<Text> = unreadable
   for key, trial in saved {
-    invariant sound.size + left_out.size + _rest.size() == saved.size + unreadable.size
-    invariant every kept in sound { saved.get(kept) is some(it) and is_sound(kept, it) }
-    invariant every seen, it in saved {
-      _rest.has(seen) or if is_sound(seen, it) { sound.has(seen) } else { left_out.has(seen) }
+    invariant entries.size + left_out.size + _rest.size() == saved.size + unreadable.size
+    invariant every it in entries { saved.get(it.key) == it.trial and is_sound(it.key, it.trial) }
+    invariant every seen, trial_seen in saved {
+      _rest.has(seen)
+        or if is_sound(seen, trial_seen) {
+          any it in entries { it.key == seen }
+        } else {
+          left_out.has(seen)
+        }
     }
 
-    if is_sound(key, trial) { sound.push(key) } else { left_out.push(key) }
+    if is_sound(key, trial) { entries.push(Entry { key, trial }) } else { left_out.push(key) }
   }
 
-  // Every tab settles a tie in the same way. The shortest keys are the oldest, so they go first.
-  sound.sort_by(key => (key.size, key[..]))
-  numbers = untied(sound.map(key => saved[key].number), max(last_given, highest_in(left_out)))
-  var trials = List<Trial>(), keys = Map<Size, Text>()
-  for k, key in sound {
-    invariant trials.size == k and every done in 0..k {
-      trials[done] == Trial { ..saved[sound[done]], number: numbers[done] }
-        and keys.get(numbers[done]) == sound[done]
-    }
-
-    trials.push(Trial { ..saved[key], number: numbers[k] })
-    keys[numbers[k]] = key
-  }
-
-  prove every number in numbers { keys.has(number) }
-  prove every k, key in sound {
-    numbers[k] == saved[key].number or keys.has(saved[key].number)
-  }
-
-  trials.sort_by(trial => -trial.number)
-  Notebook { trials, keys, left_out }
+  entries.sort_by(entry => trial_key.tie_rank(entry.key))
+  var highest_number = highest_so_far(entries, left_out, last_given)
+  settle_ties(edit entries, edit highest_number)
+  entries.sort_by(entry => -entry.trial.number)
+  Notebook { entries, left_out, highest_number }
 }
 
-// The first to have a number keeps it, and any other takes one that has never been given.
-fn untied(numbers: [Size], last_given: Size) -> List<Size> {
-  claim result.size == numbers.size
-  claim every later in 0..result.size {
-    every earlier in 0..later { result[earlier] != result[later] }
-  }
-
-  claim every k, number in numbers {
-    result[k] == number or (result.has(number) and result[k] > last_given)
-  }
-
-  var last = max(last_given, numbers.max() else 0), given = List<Size>()
-  for number in numbers {
-    invariant every it in given { it <= last }
-
-    if given.has(number) {
-      last += 1
-      given.push(last)
-    } else {
-      given.push(number)
-    }
-  }
-
-  given
-}
-
-// A trial's number can only have gone up, and only if its key has a hash.
 fn is_sound(key: Str, trial: Trial) -> Bool {
-  first = number_in(key) else return false
-  (if key.has('-') { first <= trial.number } else { key == "{trial.number}" })
+  trial_key.allows(key, trial.number)
     and not trial.design.plan.steps.is_empty()
     and can_be_built(trial.design)
 }
 
+// `last_given` is saved apart from the trials, and may have been lost or not yet heard of.
+fn highest_so_far(entries: [Entry], left_out: [Text], last_given: Size) -> Size {
+  claim result >= last_given and every entry in entries { entry.trial.number <= result }
+
+  listed = entries.map(entry => entry.trial.number).max() else 0
+  damaged = left_out.filter_map(key => trial_key.first_number(key)).max() else 0
+  max(last_given, max(listed, damaged))
+}
+
+// The first to have a number keeps it, and any other takes the next that has never been given.
+fn settle_ties(edit entries: List<Entry>, edit highest: Size) {
+  proved require every entry in entries { entry.trial.number <= highest }
+  claim entries.size == (old entries).size and highest >= old highest
+  claim every later, entry in entries {
+    entry.trial.number <= highest and not has_number(entries[..later], entry.trial.number)
+  }
+
+  claim every k, was in old entries {
+    entries[k] == Entry { ..was, trial: Trial { ..was.trial, number: entries[k].trial.number } }
+      and (entries[k].trial.number == was.trial.number
+        or (has_number(entries, was.trial.number) and entries[k].trial.number > old highest))
+  }
+
+  for k in 0..entries.size {
+    number = entries[k].trial.number
+    if entries[..k].any(earlier => earlier.trial.number == number) {
+      highest += 1
+      entries[k].trial.number = highest
+    }
+  }
+}
+
+spec fn has_number(entries: [Entry], number: Int) -> Bool {
+  any entry in entries { entry.trial.number == number }
+}
+
+pub fn Notebook.trials(self) -> List<Trial> { @entries.map(entry => entry.trial) }
+
 pub fn Notebook.saved_under(self, key: Str) -> Trial? {
-  @trials.first_where(trial => @keys.get(trial.number) == key)
+  @entries.first_where(entry => entry.key == key)?.trial
+}
+
+pub fn Notebook.key_of(self, number: Size) -> Text? {
+  @entries.first_where(entry => entry.trial.number == number)?.key
 }
 
 // The key and the new number of each trial that's listed under another number than it's saved with.
 pub fn Notebook.renumbered(self, saved: Map<Text, Trial>) -> List<(Text, Size)> {
   var changes = List<(Text, Size)>()
-  for number, key in @keys {
-    if saved.get(key)?.number != number { changes.push((key, number)) }
+  for entry in @entries {
+    number = entry.trial.number
+    if saved.get(entry.key)?.number != number { changes.push((entry.key, number)) }
   }
 
   changes
@@ -149,28 +147,22 @@ pub fn Notebook.renumbered(self, saved: Map<Text, Trial>) -> List<(Text, Size)> 
 // new one.
 pub fn Notebook.look_up(self, lesson: Lesson, design: Design) -> Size? fails Refusal {
   spec has_route = design.plan.steps.size > 0
-  spec is_known = any trial in @trials { trial.is_of(lesson, design) }
-  claim succeeds == (has_route and (is_known or @trials.size < 20))
+  spec is_known = any entry in @entries { entry.trial.is_of(lesson, design) }
+  claim succeeds == (has_route and (is_known or @entries.size < 20))
   claim if succeeds { (result is none) == not is_known }
   claim if succeeds and result is some(number) {
-    any trial in @trials { trial.number == number and trial.is_of(lesson, design) }
+    any entry in @entries {
+      entry.trial.number == number and entry.trial.is_of(lesson, design)
+    }
   }
 
   if design.plan.steps.is_empty() { fail Refusal.no_route }
-  for trial in @trials {
-    if trial.is_of(lesson, design) { return trial.number }
+  for entry in @entries {
+    if entry.trial.is_of(lesson, design) { return entry.trial.number }
   }
 
-  if @trials.size >= most_trials { fail Refusal.full }
+  if @entries.size >= most_trials { fail Refusal.full }
   none
-}
-
-// The highest number of any trial that's saved, even a damaged one.
-pub fn Notebook.last_number(self) -> Size {
-  claim every trial in @trials { trial.number <= result }
-
-  newest = @trials.first()?.number else 0
-  max(newest, highest_in(@left_out))
 }
 
 pub fn Notebook.notice(self) -> Text? {
@@ -184,10 +176,13 @@ pub fn Notebook.notice(self) -> Text? {
 // The two trials to compare. Each side has the one that was chosen for it, if that's still here.
 // Otherwise they're the newest, with the older on the left. It's none if there aren't two.
 pub fn Notebook.pair(self, left: Size?, right: Size?) -> (Trial, Trial)? {
-  claim (result is none) == (@trials.size < 2)
-  claim if result is some((a, b)) { @trials.has(a) and @trials.has(b) and a.number != b.number }
-  claim every a in @trials {
-    every b in @trials {
+  claim (result is none) == (@entries.size < 2)
+  claim if result is some((a, b)) {
+    @trials().has(a) and @trials().has(b) and a.number != b.number
+  }
+
+  claim every a in @trials() {
+    every b in @trials() {
       if a.number == left and b.number == right and a.number != b.number { result == some((a, b)) }
     }
   }
@@ -198,7 +193,9 @@ pub fn Notebook.pair(self, left: Size?, right: Size?) -> (Trial, Trial)? {
 }
 
 fn Notebook.numbered(self, number: Size?, but: Size?) -> Trial? {
-  @trials.first_where(trial => trial.number == number and trial.number != but)
+  @entries.first_where(it => it.trial.number == number and it.trial.number != but)?.trial
 }
 
-fn Notebook.newest(self, but: Size?) -> Trial? { @trials.first_where(trial => trial.number != but) }
+fn Notebook.newest(self, but: Size?) -> Trial? {
+  @entries.first_where(it => it.trial.number != but)?.trial
+}

@@ -7,12 +7,12 @@ fn notebook_of(trials: [Trial], unreadable: [Text] = []) -> Notebook {
   Notebook(Map.of(trials, trial => ("{trial.number}", trial)), unreadable, 0)
 }
 
-fn Notebook.numbers(self) -> List<Size> { @trials.map(trial => trial.number) }
+fn Notebook.numbers(self) -> List<Size> { @trials().map(trial => trial.number) }
 
 test "the newest trial is first, however they were saved" {
   notebook = notebook_of([poured_at(9), poured_at(10), poured_at(2)])
-  expect notebook.numbers() == [10, 9, 2] and notebook.last_number() == 10
-  expect notebook_of([]).last_number() == 0
+  expect notebook.numbers() == [10, 9, 2] and notebook.highest_number == 10
+  expect notebook_of([]).highest_number == 0
 }
 
 test "a design is known only in the lesson that it was tried in" {
@@ -88,13 +88,15 @@ fn damaged(harm: Int) -> Trial {
 
 test "a trial whose design breaks the floor's limits is left out, and keeps its number" {
   notebook = notebook_of([poured_at(1), damaged(each(0..7)), poured_at(3)])
-  expect notebook.numbers() == [3, 1] and notebook.left_out == ["5"] and notebook.last_number() == 5
+  expect notebook.numbers() == [3, 1]
+    and notebook.left_out == ["5"]
+    and notebook.highest_number == 5
 }
 
 test "a trial whose number has changed is left out, so that no two share one" {
   saved = Map.of([1, 2], key => ("{key}", poured_at(1)))
   notebook = Notebook(saved, ["7", "-3", "scrap"], 0)
-  expect notebook.numbers() == [1] and notebook.left_out.size == 4 and notebook.last_number() == 7
+  expect notebook.numbers() == [1] and notebook.left_out.size == 4 and notebook.highest_number == 7
 }
 
 test "every lesson's design can be built" { expect can_be_built(each(Lesson.all).design()) }
@@ -112,10 +114,13 @@ expect compared([4], 4, 4) is none
 
 // ## Several tabs
 
-fn Notebook.pours(self) -> List<Int> { @trials.map(trial => Int(trial.design.plan.pour_rate)) }
+fn Notebook.pours(self) -> List<Int> { @trials().map(trial => Int(trial.design.plan.pour_rate)) }
 
 fn tied_at(number: Size, rates: [Size]) -> Map<Text, Trial> {
-  Map.of(rates.map(rate => Trial { ..poured_at(rate), number }), trial => (key_for(trial), trial))
+  Map.of(
+    rates.map(rate => Trial { ..poured_at(rate), number }),
+    trial => (trial_key.of(trial), trial),
+  )
 }
 
 test "a tie is settled in the same way whatever order it's read in, by numbers that are unused" {
@@ -123,14 +128,14 @@ test "a tie is settled in the same way whatever order it's read in, by numbers t
     each((0, "1-a", [5, 4, 3]), (7, "1-a", [9, 8, 3]), (7, "8-a", [10, 9, 3]))
   notebook = Notebook(tied_at(3, [40, 41, 42]), [damaged], last_given)
   expect notebook.numbers() == numbers and notebook.pours().sorted() == [40, 41, 42]
-  expect Notebook(tied_at(3, [42, 40, 41]), [damaged], last_given).trials == notebook.trials
+  expect Notebook(tied_at(3, [42, 40, 41]), [damaged], last_given).trials() == notebook.trials()
 }
 
 test "a trial that was saved under its bare number keeps it" {
   var saved = tied_at(10, [40, 41])
   saved["10"] = poured_at(10)
   saved["9-a"] = Trial { ..poured_at(42), number: 10 }
-  expect Notebook(saved, [], 0).trials.last() == poured_at(10)
+  expect Notebook(saved, [], 0).trials().last() == poured_at(10)
 }
 
 test "a tie for the last place keeps both, and the notebook is then full until two have gone" {
@@ -138,7 +143,7 @@ test "a tie for the last place keeps both, and the notebook is then full until t
   for number in 1..20 { saved["{number}"] = poured_at(number) }
   for count in [21, 20] {
     notebook = Notebook(saved, [], 20)
-    expect notebook.trials.size == count
+    expect notebook.trials().size == count
     expect notebook.look_up(:there_and_back, poured_at(99).design) fails Refusal.full
     _ = saved.swap_remove("{count - 10}")
   }
@@ -164,15 +169,15 @@ fn Browser.give(edit self, tab: Size, number: Size) {
 }
 
 fn Browser.try_pour(edit self, tab: Size, rate: Size) {
-  number = max(@tabs[tab].last, @tabs[tab].notebook().last_number()) + 1
+  number = max(@tabs[tab].last, @tabs[tab].notebook().highest_number) + 1
   trial = Trial { ..poured_at(rate), number }
   @give(tab, number)
-  @write(tab, key_for(trial), trial)
+  @write(tab, trial_key.of(trial), trial)
 }
 
 fn Browser.remove(edit self, tab: Size, trial: Trial) {
-  @give(tab, max(@tabs[tab].last, @tabs[tab].notebook().last_number()))
-  key = @tabs[tab].notebook().keys[trial.number]
+  @give(tab, max(@tabs[tab].last, @tabs[tab].notebook().highest_number))
+  key = @tabs[tab].notebook().key_of(trial.number) else panic("it's listed")
   _ = @tabs[tab].saved.swap_remove(key)
   _ = @stored.saved.swap_remove(key)
 }
@@ -194,7 +199,7 @@ test "no trial leaves unless it's removed, however late the tabs hear of each ot
   var browser = Browser {}, kept = List<Int>()
   for rate, (k, deed) in deeds {
     tab = Int(k % 3)
-    listed = browser.tabs[tab].notebook().trials
+    listed = browser.tabs[tab].notebook().trials()
     match deed {
       :try_pour => {
         browser.try_pour(tab, rate)
@@ -214,7 +219,7 @@ test "no trial leaves unless it's removed, however late the tabs hear of each ot
 
   for tab in 0..3 { browser.hear(tab) }
   for tab in browser.tabs {
-    expect tab.notebook().trials == browser.stored.notebook().trials
+    expect tab.notebook().trials() == browser.stored.notebook().trials()
     expect tab.notebook().renumbered(tab.saved) == []
   }
 }

@@ -35,7 +35,7 @@ view OpenBook() {
       >
         view label(leaf) { {leaf.title} }
       </tabs.Tabs>
-      <span class="count">"{trials.notebook.trials.size} of {most_trials} trials"</span>
+      <span class="count">"{trials.notebook.entries.size} of {most_trials} trials"</span>
       <IconButton label="Close the notebook" on.click={trials.close()}>
         <Icon name={icons.x}/>
       </IconButton>
@@ -50,7 +50,7 @@ view OpenBook() {
 }
 
 view Entries() {
-  live top = chart_top(trials.notebook.trials)
+  live top = chart_top(trials.notebook.trials())
 
   <div class="entries" tabindex="-1">
     if trials.notebook.notice() is some(notice) {
@@ -59,11 +59,11 @@ view Entries() {
         <button class="small" on.click={trials.discard_damaged()}>"Discard what's damaged"</button>
       </p>
     }
-    if trials.notebook.trials.is_empty() {
+    if trials.notebook.entries.is_empty() {
       <p class="empty">"No trials yet. “Try for five days” runs your design, and keeps it here."</p>
     }
-    for trial in trials.notebook.trials key trial.number {
-      <Entry trial={trial} top={@top}/>
+    for entry in trials.notebook.entries key entry.trial.number {
+      <Entry trial={entry.trial} top={@top}/>
     }
   </div>
 }

@@ -20,7 +20,8 @@ pub view Comparison(edit chosen: (Size?, Size?)) {
 
 view Picker(side: Str, chosen: Size, other: Size, on.choose: Size) {
   <select aria-label="Trial on the {side}" value={chosen} on.change={on.choose(value)}>
-    for trial in trials.notebook.trials key trial.number {
+    for entry in trials.notebook.entries key entry.trial.number {
+      trial = entry.trial
       <option value={trial.number} disabled={trial.number == other}>
         "Trial {trial.number}: {trial.verdict().title}, {trial.lesson.title}"
       </option>

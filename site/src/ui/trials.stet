@@ -6,8 +6,9 @@ import widgets/dialog
 import widgets/toasts
 import ../floor/design { Design }
 import ../lessons { Lesson }
-import ../notebook { Notebook, key_for }
+import ../notebook { Notebook }
 import ../trial { Figures, Run, Trial, hours }
+import ../trial_key
 
 pub table Leaf | title: Str {
   entries      | "Trials"
@@ -16,9 +17,9 @@ pub table Leaf | title: Str {
 
 // Each trial is saved by itself, so that damage to one can't spoil another.
 live saved = storage.records<Trial>("trials")
-live last_number = storage.slot("last-trial-number", Size(0), area: :unsent)
+live last_given = storage.slot("last-trial-number", Size(0), area: :unsent)
 
-pub live notebook = Notebook(@saved.all, @saved.unreadable, @last_number.value)
+pub live notebook = Notebook(@saved.all, @saved.unreadable, @last_given.value)
 pub var hours_run = 0
 pub var is_open = false
 pub var leaf = Leaf.entries
@@ -32,7 +33,7 @@ live latest = @notebook.saved_under(try @latest_key)
 live renumbered = @notebook.renumbered(@saved.all)
 
 // A trial that has lost a tie is saved with its new number, which it then keeps if the other goes.
-task settle_ties {
+task save_new_numbers {
   restart on @renumbered
 
   for (key, number) in copy @renumbered { @saved.change(key, trial => trial.number = number) }
@@ -71,8 +72,8 @@ pub action try_design(lesson: Lesson, design: Design) {
 
   // Another tab may have written in the notebook meanwhile.
   if not needs_trial(lesson, design) { return }
-  trial = Trial { number: take_number(), lesson, design, figures }
-  key = key_for(trial)
+  trial = Trial { number: use_up_numbers(fresh: 1), lesson, design, figures }
+  key = trial_key.of(trial)
   @saved.set(key, trial)
   @latest_key = key
 }
@@ -99,10 +100,12 @@ fn run_unseen(design: Design) -> Figures? {
   await unseen.run((edit run) => copy run.figures)
 }
 
-fn take_number() -> Size {
-  highest = @notebook.last_number()
-  @last_number.change((edit last) => {
-    last = max(last, highest) + 1
+// Saves that every number so far has been given, and `fresh` more, and returns the last of them.
+// What's saved may be ahead of the notebook, if another tab has only just given one.
+fn use_up_numbers(fresh: Size) -> Size {
+  highest = @notebook.highest_number
+  @last_given.change((edit last) => {
+    last = max(last, highest) + fresh
     last
   })
 }
@@ -112,7 +115,7 @@ pub action ask_to_remove(number: Size) {
   skip if running
 
   // The number may pass to another tab's trial while the student thinks.
-  key = copy @notebook.keys.get(number) else return
+  key = @notebook.key_of(number) else return
   is_sure = await dialog.confirm(
     "Remove trial {number}?",
     detail: "Its design goes with it, and Undo won't bring it back.",
@@ -127,10 +130,9 @@ pub fn discard_damaged() {
   for key in copy @notebook.left_out { remove(key) }
 }
 
-// The last number may have been lost, so it's saved again before a trial takes its own away.
+// The last number given may have been lost, so it's saved again before a trial takes its own away.
 fn remove(key: Str) {
   @latest_key = none
-  highest = @notebook.last_number()
-  @last_number.change((edit last) => last = max(last, highest))
+  _ = use_up_numbers(fresh: 0)
   @saved.remove(key)
 }
