@@ -6,6 +6,7 @@ import ./lessons { Lesson }
 import ./report { Report }
 import ./rules/plan { Booth, Kind, Plan, Step, Work }
 import ./trial { Figures, Run, Trial }
+import ./trial_key
 import ./world { World }
 
 // ## Designs
@@ -76,4 +77,14 @@ pub fn made_up(number: Size, lesson: Lesson, design: Design) -> Trial {
 // The second lesson, which is poured at as many an hour as the trial's number.
 pub fn poured_at(number: Size) -> Trial {
   made_up(number, :there_and_back, design_after(Lesson.there_and_back.design(), [:pour(number)]))
+}
+
+// The page saves trials under hashed keys, and once saved them under bare ones.
+pub type KeyForm = hashed | bare
+
+pub fn key_in(form: KeyForm, trial: Trial) -> Text {
+  match form {
+    :hashed => trial_key.of(trial)
+    :bare => "{trial.number}"
+  }
 }

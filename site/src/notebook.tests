@@ -1,10 +1,12 @@
 import ./floor/edits { Edit }
 import ./floor/grid { place }
-import ./helpers { design_after, figures_of, made_up, poured_at }
+import ./helpers { KeyForm, design_after, figures_of, key_in, made_up, poured_at }
 import ./rules/plan { Booth, Step }
 
+// A test that calls this is run with each form of key.
 fn notebook_of(trials: [Trial], unreadable: [Text] = []) -> Notebook {
-  Notebook(Map.of(trials, trial => ("{trial.number}", trial)), unreadable, 0)
+  form = each(KeyForm.all)
+  Notebook(Map.of(trials, trial => (key_in(form, trial), trial)), unreadable, 0)
 }
 
 fn Notebook.numbers(self) -> List<Size> { @trials().map(trial => trial.number) }
@@ -87,13 +89,14 @@ fn damaged(harm: Int) -> Trial {
 }
 
 test "a trial whose design breaks the floor's limits is left out, and keeps its number" {
-  notebook = notebook_of([poured_at(1), damaged(each(0..7)), poured_at(3)])
-  expect notebook.numbers() == [3, 1]
-    and notebook.left_out == ["5"]
-    and notebook.highest_number == 5
+  (form, spoiled) = (each(KeyForm.all), damaged(each(0..7)))
+  saved = Map.of([poured_at(1), spoiled, poured_at(3)], trial => (key_in(form, trial), trial))
+  notebook = Notebook(saved, [], 0)
+  expect notebook.numbers() == [3, 1] and notebook.highest_number == 5
+  expect notebook.left_out == [key_in(form, spoiled)]
 }
 
-test "a trial whose number has changed is left out, so that no two share one" {
+test "a trial whose number isn't its bare key is left out, so that no two share one" {
   saved = Map.of([1, 2], key => ("{key}", poured_at(1)))
   notebook = Notebook(saved, ["7", "-3", "scrap"], 0)
   expect notebook.numbers() == [1] and notebook.left_out.size == 4 and notebook.highest_number == 7

@@ -1,4 +1,5 @@
 import test_tabs { BrowserTab, css, in_row, open_tab, wait }
+import ../helpers { KeyForm }
 import ./book_helpers {
   await_trial, cured_figures, figures_shown, listed, open_with_trials, read_in, reload_paused,
   remove, try_it,
@@ -212,6 +213,17 @@ fn damage(tab: BrowserTab, number: Int, part: Str, into: Str) {
   saved = tab.stored_file("trials/{number}")?.text() else ""
   expect saved.contains(part)
   tab.store_file("trials/{number}", saved.replace(part, into).bytes)
+}
+
+test "trials open with their numbers under either form of key, and new ones follow on" {
+  set_time_limit(4m)
+  tab = open_with_trials(3, keys: each(KeyForm.all))
+  expect listed(tab) == ["Trial 3", "Trial 2", "Trial 1"] and tab.count(css(".toast")) == 0
+  remove(tab, 3)
+  reload_paused(tab)
+  try_it(tab)
+  reload_paused(tab)
+  expect listed(tab) == ["Trial 4", "Trial 2", "Trial 1"]
 }
 
 test "a trial that was saved before booths were cleaned still opens, and is still known" {

@@ -1,18 +1,20 @@
 // What the page's tests of trials and the notebook share.
 import json
 import test_tabs { BrowserTab, becomes_true, css, open_tab }
-import ../helpers { poured_at }
+import ../helpers { KeyForm, key_in, poured_at }
 
 pub fn reload_paused(tab: BrowserTab) {
   tab.reload()
   tab.click("Pause")
 }
 
-// Each is of the second lesson, poured at as many an hour as its number.
-pub fn open_with_trials(count: Size) -> BrowserTab {
+// Each is of the second lesson, poured at as many an hour as its number. Their keys are of the old
+// form unless the test says otherwise, so that it can find each in storage by its number.
+pub fn open_with_trials(count: Size, keys: KeyForm = :bare) -> BrowserTab {
   tab = open_tab("/")
   for number in 1..=count {
-    tab.store_file("trials/{number}", json.encode(poured_at(number)).bytes)
+    trial = poured_at(number)
+    tab.store_file("trials/{key_in(keys, trial)}", json.encode(trial).bytes)
   }
 
   reload_paused(tab)
