@@ -1,26 +1,15 @@
 // The figures that the page shows, all taken at one moment.
 import ./history { History }
-import ./rules/factory { floor_capacity }
 import ./rules/plan { Plan, coats_in, seconds_per_hour }
 import ./tally { peak_is_recent }
+import ./verdict { Verdict }
 import ./world { World }
-
-// A factory is calm when fewer than this many pencils have been waiting, for four hours on end.
-pub const many_pencils = 150
-
-pub table Mood | title: Str {
-  overloaded   | "Overloaded"
-  choked       | "Choked"
-  sloshing     | "Sloshing"
-  calm         | "Calm"
-  unrouted     | "No route"
-}
 
 // `heaps` has the size of each step's heap, and `riding` includes the pencils inside booths.
 // `peak` is the most that have waited at once in the last four hours.
 pub data Report {
   clock: Text,
-  mood: Mood,
+  verdict: Verdict,
   peak: Int,
   all_have_time_to_spare: Bool,
   poured: Int,
@@ -40,7 +29,7 @@ pub fn Report.new(world: World) -> Report {
   claim result.heaps == world.factory.lanes.map(lane => lane.waiting.size)
 
   // The verdict is "Overloaded" just when some booth is.
-  claim (result.mood == :overloaded) == any booth in 0..world.factory.plan.booths.size {
+  claim (result.verdict == :overloaded) == any booth in 0..world.factory.plan.booths.size {
     world.factory.plan.work_and_cleaning(booth) > 3600
   }
 
@@ -54,18 +43,24 @@ pub fn Report.new(world: World) -> Report {
   claim every second in now - 4 * 3600 + 1..=now { world.tally.at(second) <= result.peak }
   claim any second in now - 4 * 3600 + 1..=now { world.tally.at(second) == result.peak }
 
-  claim if result.mood == :calm { result.waiting < 150 and result.peak < 150 }
-  claim if result.mood == :sloshing { result.peak >= 150 }
-  claim if result.mood == :choked { result.riding + result.waiting > 4850 }
+  claim if result.verdict == :calm { result.waiting < 150 and result.peak < 150 }
+  claim if result.verdict == :sloshing { result.peak >= 150 }
+  claim if result.verdict == :choked { result.riding + result.waiting > 4850 }
   claim result.starved == world.starved_booths()
 
   factory = world.factory
   plan = factory.plan
   peak = world.tally.peak()
   proof peak_is_recent(world.tally, factory.now)
+  verdict: Verdict = if plan.steps.is_empty() {
+    :unrouted
+  } else {
+    Verdict.of(plan, factory.on_floor(), peak)
+  }
+
   Report {
     clock: clock_at(factory.now),
-    mood: mood_of(world, peak),
+    verdict,
     peak,
     all_have_time_to_spare: plan.steps.all(step => plan.has_time_to_spare(step.booth)),
     poured: factory.poured,
@@ -79,9 +74,9 @@ pub fn Report.new(world: World) -> Report {
   }
 }
 
-// The sentence that explains the mood.
+// The sentence that explains the verdict.
 pub fn Report.detail(self) -> Text {
-  claim if @mood is not :sloshing | :choked {
+  claim if @verdict is not :sloshing | :choked {
     not result.ends_with("time to spare.")
   } else if @all_have_time_to_spare {
     result.ends_with(", though every booth has time to spare.")
@@ -90,7 +85,7 @@ pub fn Report.detail(self) -> Text {
   }
 
   // However calm the floor is, the student is told how many have had to wait, if any have.
-  claim if @mood == :calm {
+  claim if @verdict == :calm {
     result.starts_with(
       if @peak == 0 { "No pencil has waited" } else { "No more than {@peak} pencil" }
     )
@@ -102,7 +97,7 @@ pub fn Report.detail(self) -> Text {
     "and a booth has no time to spare"
   }
 
-  match @mood {
+  match @verdict {
     :overloaded => "A booth is asked for more work than it has time for."
     :choked => "The floor is full, {spare_time}."
     :sloshing => "Up to {@peak.with_commas()} pencils have waited at once in the last four hours, {spare_time}."
@@ -111,14 +106,6 @@ pub fn Report.detail(self) -> Text {
     :calm => "No more than {@peak} pencils have waited at once in the last four hours."
     :unrouted => "The cedar goes straight to the crate."
   }
-}
-
-fn mood_of(world: World, peak: Int) -> Mood {
-  plan = world.design.plan
-  if plan.steps.is_empty() { return :unrouted }
-  if plan.steps.any(step => plan.is_overloaded(step.booth)) { return :overloaded }
-  if world.factory.on_floor() > floor_capacity - many_pencils { return :choked }
-  if peak < many_pencils { :calm } else { :sloshing }
 }
 
 fn clock_at(seconds: Int) -> Text {

@@ -11,9 +11,9 @@ test "booths are numbered only where there are several of a kind" {
     == ["Paint booth 1", "Dryer", "Sander", "Paint booth 2"]
 }
 
-expect Report(World.of(:seven_coats)).mood == :sloshing
-expect Report(World.of(:too_much_work)).mood == :overloaded
-expect Report(World.of(:empty_floor)).mood == :unrouted
+expect Report(World.of(:seven_coats)).verdict == :sloshing
+expect Report(World.of(:too_much_work)).verdict == :overloaded
+expect Report(World.of(:empty_floor)).verdict == :unrouted
 
 test "a factory is called calm only some hours after its heaps have gone" {
   var world = World.of(:there_and_back)
@@ -21,21 +21,21 @@ test "a factory is called calm only some hours after its heaps have gone" {
 
   // The heaps first dip because they've been let out onto the belts, and then they gather again.
   while world.factory.waiting() > 140 { world.advance(600.0) }
-  expect Report(world).mood == :sloshing
+  expect Report(world).verdict == :sloshing
   world.advance(20.0 * 3600.0)
-  expect Report(world).mood == :calm
+  expect Report(world).verdict == :calm
 }
 
 test "a full floor is choked" {
   var world = World.of(:there_and_back)
   for _ in 0..20 { world.tip_barrow() }
   world.advance(6000.0)
-  expect Report(world).mood == :choked
+  expect Report(world).verdict == :choked
 }
 
-fn verdict(world: World) -> Text {
+fn strip_of(world: World) -> Text {
   report = Report(world)
-  "{report.mood.title}: {report.detail()}"
+  "{report.verdict.title}: {report.detail()}"
 }
 
 const spare_time = ", though every booth has time to spare."
@@ -45,7 +45,7 @@ fn sloshing(most: Str, ending: Str = spare_time) -> Text {
   "Sloshing: Up to {most} pencils have waited at once in the last four hours{ending}"
 }
 
-expect verdict(World.of(:seven_coats)) == sloshing("1,208")
+expect strip_of(World.of(:seven_coats)) == sloshing("1,208")
 
 test "the most that have waited falls as a cured factory drains" {
   var world = World.of(:there_and_back)
@@ -59,7 +59,7 @@ test "the most that have waited falls as a cured factory drains" {
     (at(22, 0), calm(120)),
   ] {
     run_to(edit world, time)
-    expect verdict(world) == expected
+    expect strip_of(world) == expected
   }
 }
 
@@ -67,7 +67,7 @@ test "a floor that has just emptied is only said to have had heaps" {
   var world = World.of(:there_and_back)
   make(edit world, [:pour(0)])
   run_to(edit world, at(12, 0))
-  expect verdict(world) == sloshing("454") and world.factory.on_floor() == 0
+  expect strip_of(world) == sloshing("454") and world.factory.on_floor() == 0
 }
 
 fn calm(most: Int) -> Text {
@@ -89,7 +89,7 @@ test "a calm floor's sentence shows what cleaning costs" {
     :set_cleaning(1, minutes),
   ])
   run_to(edit world, at(48, 0))
-  expect verdict(world) == calm(most) and ledger_of(world) == ledger
+  expect strip_of(world) == calm(most) and ledger_of(world) == ledger
 }
 
 test "a floor that has long been empty has had no pencil wait, until a barrow comes" {
@@ -97,10 +97,10 @@ test "a floor that has long been empty has had no pencil wait, until a barrow co
   var world = World.of(:there_and_back)
   make(edit world, [:pour(0)])
   run_to(edit world, at(24, 0))
-  expect verdict(world) == calm(0) and ledger_of(world) == [0, 0, 900, 0, 900]
+  expect strip_of(world) == calm(0) and ledger_of(world) == [0, 0, 900, 0, 900]
   world.tip_barrow()
   while world.factory.waiting() == 0 { world.advance(1.0) }
-  expect verdict(world) == calm(1)
+  expect strip_of(world) == calm(1)
 }
 
 test "a floor that chokes with a booth at exactly 100% isn't said to have time to spare" {
@@ -108,7 +108,7 @@ test "a floor that chokes with a booth at exactly 100% isn't said to have time t
   var world = World.of(:there_and_back)
   make(edit world, [:set_work(3, 34)])
   run_to(edit world, at(8 * 24 + 14, 0))
-  expect verdict(world) == "Choked: The floor is full, and a booth has no time to spare."
+  expect strip_of(world) == "Choked: The floor is full, and a booth has no time to spare."
   expect Report(world).clock == "Day 9, 14:00"
 }
 
@@ -121,19 +121,19 @@ test "a booth that's cleaned too long for its work is overloaded, and truly can'
     :set_cleaning(0, minutes),
   ])
   var world = World.opening(:there_and_back, design)
-  expect verdict(world).ends_with(ending)
+  expect strip_of(world).ends_with(ending)
 
   world.advance(10.0 * 3600.0)
   before = world.factory.on_floor()
   world.advance(40.0 * 3600.0)
-  expect (world.factory.on_floor() > before + 50) == (Report(world).mood == :overloaded)
+  expect (world.factory.on_floor() > before + 50) == (Report(world).verdict == :overloaded)
 }
 
 // Each booth in turn has two visits, whose seconds just fill an hour or just don't, at every pour
 // that allows it. The other booth's visits take a second.
 test "the strip says that every booth has time to spare just when each does" {
   set_time_limit(2m)
-  (barrows, mood) = each((3, Mood.sloshing), (20, Mood.choked))
+  (barrows, verdict) = each((3, Verdict.sloshing), (20, Verdict.choked))
   var world = World.of(:there_and_back)
   for _ in 0..barrows { world.tip_barrow() }
   world.advance(6000.0)
@@ -149,7 +149,7 @@ test "the strip says that every booth has time to spare just when each does" {
 
         world.redesign(design)
         ending = if seconds * pour_rate < 3600 { spare_time } else { no_time }
-        expect Report(world).mood == mood and verdict(world).ends_with(ending)
+        expect Report(world).verdict == verdict and strip_of(world).ends_with(ending)
       }
     }
   }
@@ -172,14 +172,14 @@ fn expect_true_strip(world: World, waited: [Int]) {
   report = Report(world)
   most = max(report.waiting, waited[max(waited.size - 4 * 3600, 0)..].max() else 0)
   expect report.peak == most
-  if report.mood == :sloshing {
+  if report.verdict == :sloshing {
     // Each booth takes 24 seconds of a pencil, so 150 an hour ask for all of its time.
     ending = if world.design.plan.pour_rate == 150 { no_time } else { spare_time }
-    expect verdict(world) == sloshing(most.with_commas(), ending: ending)
+    expect strip_of(world) == sloshing(most.with_commas(), ending: ending)
   }
 
-  if report.mood == :calm { expect verdict(world) == calm(most) }
-  if report.mood is :sloshing | :calm { expect (report.mood == :calm) == (most < 150) }
+  if report.verdict == :calm { expect strip_of(world) == calm(most) }
+  if report.verdict is :sloshing | :calm { expect (report.verdict == :calm) == (most < 150) }
 }
 
 test "the strip's figure and its calm are true of every second of the last four hours" (
@@ -208,11 +208,11 @@ test "a heap that's swept up at its height counts for just four hours, to the se
   while world.factory.waiting() < 200 or world.factory.lanes[0].count() > 0 { world.advance(1.0) }
   height = world.factory.waiting()
   make(edit world, [:remove_step(0)])
-  expect world.factory.on_floor() == 0 and verdict(world) == sloshing("{height}")
+  expect world.factory.on_floor() == 0 and strip_of(world) == sloshing("{height}")
   world.advance(4.0 * 3600.0 - 1.0)
-  expect verdict(world) == sloshing("{height}")
+  expect strip_of(world) == sloshing("{height}")
   world.advance(1.0)
-  expect Report(world).mood == :calm and Report(world).peak == 0
+  expect Report(world).verdict == :calm and Report(world).peak == 0
 }
 
 test "a visit has the coats that its pencils arrive with" {

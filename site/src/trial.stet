@@ -2,9 +2,10 @@
 import json { Json }
 import ./floor/design { Design }
 import ./lessons { Lesson }
-import ./report { Mood, many_pencils }
 import ./rules/factory { Factory, floor_capacity }
 import ./rules/plan { seconds_per_hour }
+import ./scale
+import ./verdict { Verdict }
 import ./world { World, barrow, empty_factory }
 
 pub const days = 5
@@ -177,7 +178,7 @@ pub fn Figures.worked_percent(self, booth: Size) -> Int {
   (@worked[booth] * 100).ceil_div(seconds_per_day)
 }
 
-pub fn Trial.verdict(self) -> Mood {
+pub fn Trial.verdict(self) -> Verdict {
   spec is_overloaded = any booth in 0..@design.plan.booths.size {
     @design.plan.work_and_cleaning(booth) > 3600
   }
@@ -193,10 +194,7 @@ pub fn Trial.verdict(self) -> Mood {
       :calm
     }
 
-  plan = @design.plan
-  if plan.steps.any(step => plan.is_overloaded(step.booth)) { return :overloaded }
-  if @figures.fullest > floor_capacity - many_pencils { return :choked }
-  if @figures.most_waiting(days - 1) < many_pencils { :calm } else { :sloshing }
+  Verdict.of(@design.plan, @figures.fullest, @figures.most_waiting(days - 1))
 }
 
 // The top of a scale that all of these trials can be charted on. It's a round number.
@@ -205,6 +203,5 @@ pub fn chart_top(trials: [Trial]) -> Int {
     every peak in trial.figures.peaks { peak <= result }
   }
 
-  most = trials.map(trial => trial.figures.peaks.max() else 0).max() else 0
-  max(most.ceil_div(250), 1) * 250
+  scale.top_for(trials.map(trial => trial.figures.peaks.max() else 0).max() else 0)
 }

@@ -105,7 +105,7 @@ test "half a minute goes up, and so does any part of a percent" {
   expect List.filled_by(3, booth => figures.worked_percent(booth)) == [1, 1, 2]
 }
 
-fn verdict_with(hour: Size, waiting: Count, fullest: Count, pour_rate: Size = 100) -> Mood {
+fn verdict_with(hour: Size, waiting: Count, fullest: Count, pour_rate: Size = 100) -> Verdict {
   var trial =
     made_up(1, :seven_coats, design_after(Lesson.seven_coats.design(), [:pour(pour_rate)]))
   trial.figures.peaks[hour] = waiting
@@ -122,7 +122,7 @@ test "the verdict is the first that fits, and goes by the last day alone" {
 }
 
 test "a trial is overloaded if a booth's cleaning leaves too little time for its work" {
-  (minutes, verdict) = each((20, Mood.calm), (21, Mood.overloaded))
+  (minutes, verdict) = each((20, Verdict.calm), (21, Verdict.overloaded))
   design = design_after(Lesson.there_and_back.design(), [:set_cleaning(1, minutes)])
   expect made_up(1, :there_and_back, design).verdict() == verdict
 }

@@ -9,9 +9,9 @@
 }
 
 p { margin: 0; color: #c3d0d5; }
-.mood { margin-inline-end: 0.2rem; color: var(--yellow); }
-.mood.calm { color: var(--calm); }
-.mood.overloaded, .mood.choked { color: var(--alarm); }
+.verdict { margin-inline-end: 0.2rem; color: var(--yellow); }
+.verdict.calm { color: var(--calm); }
+.verdict.overloaded, .verdict.choked { color: var(--alarm); }
 small { color: var(--muted-foreground); }
 
 /* The hint is off the floor, where it can't cover a tag. It takes its room from the plot, so that

@@ -1,19 +1,18 @@
 // The strip under the floor, which says how the factory is doing and charts its heaps.
 import ../history { History, hours_kept, most_samples }
 import ../rules/plan { most_coats }
+import ../scale
 import ./session
 
-// The top of the chart moves in steps of this many pencils.
-const scale_step = 250
 const hours_per_mark = 6
 
 pub view Chart() {
-  live mood = session.report.mood
+  live verdict = session.report.verdict
 
   <footer class="chart">
-    // A screen reader is told of each new mood, but not of each change to the sentence's figure.
+    // A screen reader is told of each new verdict, but not of each change to the sentence's figure.
     <p role="status">
-      <strong class="mood {@mood.name}">{@mood.title}</strong>
+      <strong class="verdict {@verdict.name}">{@verdict.title}</strong>
       <span aria-live="off">" {session.report.detail()}"</span>
     </p>
     <div class="figure">
@@ -29,7 +28,7 @@ pub view Chart() {
 
 view Heaps() {
   live history = session.report.history
-  live top = max(@history.peak().ceil_div(scale_step), 1) * scale_step
+  live top = scale.top_for(@history.peak())
 
   <div class="caption">
     <small>"Pencils waiting over the last {hours_kept} hours"</small>

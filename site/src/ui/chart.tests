@@ -6,7 +6,8 @@ with test_tabs
 
 test "the strip under the floor gives the verdict, and charts the heaps" {
   tab = open_tab("/")
-  expect tab.texts(css(".mood")) == ["Sloshing"] and tab.texts(css(".plot .top")) == ["1,250"]
+  expect tab.texts(css(".chart .verdict")) == ["Sloshing"]
+    and tab.texts(css(".plot .top")) == ["1,250"]
   expect tab.attribute(css(".plot svg"), "aria-label")
     == "At most 1201 pencils have been waiting, in samples five minutes apart"
 
@@ -15,9 +16,9 @@ test "the strip under the floor gives the verdict, and charts the heaps" {
   expect not (tab.attribute(css("polygon.coat-0"), "points") else "").ends_with("288,1250 288,1250")
 
   tab.type("Pencils an hour", "113")
-  expect tab.texts(css(".mood")) == ["Overloaded"]
+  expect tab.texts(css(".chart .verdict")) == ["Overloaded"]
   tab.type("Pencils an hour", "112")
-  expect tab.texts(css(".mood")) == ["Sloshing"]
+  expect tab.texts(css(".chart .verdict")) == ["Sloshing"]
 }
 
 test "the chart has a key to its colors, and its hours are marked where they fall" {

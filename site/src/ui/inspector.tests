@@ -38,7 +38,7 @@ test "changing one preference calms the floor" {
   tab.click("10×")
   tab.set_frame_rate(10)
   wait(25s)
-  expect tab.texts(css(".mood")) == ["Calm"]
+  expect tab.texts(css(".chart .verdict")) == ["Calm"]
 }
 
 test "the inspector shows each visit's heap" {
@@ -113,7 +113,7 @@ test "cleaning raises a booth's load, until it's marked for too much work" {
   tab.type(cleaning_slider, "20")
   expect loads(tab) == ["100%", "67%"] and not tab.is_visible("Too much work")
   tab.type(cleaning_slider, "21")
-  expect loads(tab) == ["103%", "67%"] and tab.texts(css(".mood")) == ["Overloaded"]
+  expect loads(tab) == ["103%", "67%"] and tab.texts(css(".chart .verdict")) == ["Overloaded"]
   expect tab.texts(css(".tag:has(.too-much) b")) == ["Paint booth"]
 }
 

@@ -94,7 +94,7 @@ test "a stroke from the hopper that reaches no booth leaves no route, once it's 
   expect ledger(tab) == ["235", "1,177", "88", "0", "1,500"]
   tab.pointer_up()
   swept: List<Text> = ["10", "86", "88", "1,316", "1,500"]
-  expect tab.texts(css(".mood")) == ["No route"] and ledger(tab) == swept
+  expect tab.texts(css(".chart .verdict")) == ["No route"] and ledger(tab) == swept
   tab.click("Undo")
   expect loads(tab) == ["87%", "89%", "81%"] and ledger(tab) == swept and tab.is_disabled("Undo")
 }

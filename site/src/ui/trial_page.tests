@@ -68,7 +68,7 @@ test "an overloaded booth is marked in its own trial, and not in the one that re
   tab.click("Hand to Paint booth 2")
   try_it(tab)
   tab.click("Notebook")
-  expect tab.texts(css(".verdict")) == ["Calm", "Overloaded", "Choked"]
+  expect tab.texts(css(".trial .verdict")) == ["Calm", "Overloaded", "Choked"]
   expect read_in(tab, 1, "tbody tr:last-child") == ["5 4,841 668"]
   expect tab.count(css(".trial .flag")) == 1
   expect read_in(tab, 2, ".overloaded .name") == ["Paint booth 1 Too much work"]
