@@ -1,6 +1,6 @@
 // The figures that the page shows, all taken at one moment.
-import ./history { History }
-import ./rules/plan { Plan, coats_in, seconds_per_hour }
+import ./rules/plan { seconds_per_hour }
+import ./samples { Samples }
 import ./tally { peak_is_recent }
 import ./verdict { Verdict }
 import ./world { World }
@@ -19,7 +19,7 @@ pub data Report {
   swept: Int,
   heaps: List<Int>,
   starved: List<Size>,
-  history: History,
+  samples: Samples,
 }
 
 pub fn Report.new(world: World) -> Report {
@@ -70,7 +70,7 @@ pub fn Report.new(world: World) -> Report {
     swept: factory.swept,
     heaps: factory.lanes.map(lane => lane.waiting.size),
     starved: world.starved_booths(),
-    history: world.history,
+    samples: world.samples,
   }
 }
 
@@ -111,30 +111,4 @@ pub fn Report.detail(self) -> Text {
 fn clock_at(seconds: Int) -> Text {
   hours = seconds / seconds_per_hour
   "Day {hours / 24 + 1}, {(hours % 24).zero_pad(2)}:{(seconds / 600 % 6 * 10).zero_pad(2)}"
-}
-
-// A booth has a number only if there are others of its kind.
-pub fn booth_name(plan: Plan, booth: Size) -> Text {
-  kind = plan.booths[booth].kind
-  if plan.booths.count(other => other.kind == kind) == 1 { return kind.title }
-  "{kind.title} {plan.booths[..=booth].count(other => other.kind == kind)}"
-}
-
-// One of a booth's steps. `coats` is how many the pencils have as they arrive for it.
-pub data Visit { step: Size, title: Text, coats: Size }
-
-// They're in the booth's own order if it has one, and otherwise in the route's.
-pub fn visits_to(plan: Plan, booth: Size) -> List<Visit> {
-  recipe = plan.recipe()
-  plan.listed_visits(booth).map(step => {
-    coats = coats_in(recipe[..step])
-    surface = if coats == 0 { "cedar" } else { "coat {coats}" }
-    title = match recipe[step] {
-      :coat(number) => "Coat {number}"
-      :drying => "Dry {surface}"
-      :sanding => "Sand {surface}"
-    }
-
-    Visit { step, title, coats }
-  })
 }

@@ -5,12 +5,6 @@ import ./lessons { Lesson }
 expect clock_at(0) == "Day 1, 00:00"
 expect clock_at(26 * 3600 + 59 * 60) == "Day 2, 02:50"
 
-test "booths are numbered only where there are several of a kind" {
-  plan = Lesson.too_much_work.design().plan
-  expect List.filled_by(4, booth => booth_name(plan, booth))
-    == ["Paint booth 1", "Dryer", "Sander", "Paint booth 2"]
-}
-
 expect Report(World.of(:seven_coats)).verdict == :sloshing
 expect Report(World.of(:too_much_work)).verdict == :overloaded
 expect Report(World.of(:empty_floor)).verdict == :unrouted
@@ -213,10 +207,4 @@ test "a heap that's swept up at its height counts for just four hours, to the se
   expect strip_of(world) == sloshing("{height}")
   world.advance(1.0)
   expect Report(world).verdict == :calm and Report(world).peak == 0
-}
-
-test "a visit has the coats that its pencils arrive with" {
-  plan = Lesson.there_and_back.design().plan
-  expect visits_to(plan, 0).map(visit => (visit.step, visit.coats)) == [(0, 0), (3, 1)]
-  expect visits_to(plan, 1).map(visit => (visit.step, visit.coats)) == [(1, 1), (2, 1)]
 }

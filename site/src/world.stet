@@ -3,12 +3,12 @@ import ./floor/design { Design }
 import ./floor/router
 import ./floor/stains { Stains }
 import ./floor/track { Track }
-import ./history { History }
 import ./lessons { Lesson }
 import ./motion { Motion }
 import ./rules/factory { Factory }
 import ./rules/hunger { Hunger }
 import ./rules/plan { seconds_per_hour }
+import ./samples { Samples }
 import ./tally { Tally }
 
 // At the usual speed, an hour in the factory takes ten of the viewer's seconds.
@@ -26,7 +26,7 @@ pub type World {
   hunger: Hunger,
   pub readonly motion: Motion,
   pub readonly stains: Stains = Stains(),
-  pub readonly history: History = History(),
+  pub readonly samples: Samples = Samples(),
   pub readonly tally: Tally = Tally(),
   pub readonly spare: F64 = 0.0,
 }
@@ -119,7 +119,7 @@ fn World.tick(edit self) {
 
   @factory.tick()
   @hunger.watch(@factory)
-  @history.watch(@factory)
+  @samples.watch(@factory)
   @tally.record(@factory.now, @factory.waiting())
   @soak_floor(1)
 }

@@ -1,6 +1,6 @@
 // The strip under the floor, which says how the factory is doing and charts its heaps.
-import ../history { History, hours_kept, most_samples }
 import ../rules/plan { most_coats }
+import ../samples { Samples, hours_kept, most_samples }
 import ../scale
 import ./session
 
@@ -27,8 +27,8 @@ pub view Chart() {
 }
 
 view Heaps() {
-  live history = session.report.history
-  live top = scale.top_for(@history.peak())
+  live samples = session.report.samples
+  live top = scale.top_for(@samples.peak())
 
   <div class="caption">
     <small>"Pencils waiting over the last {hours_kept} hours"</small>
@@ -39,11 +39,11 @@ view Heaps() {
       viewBox="1 0 {most_samples - 1} {@top}"
       preserveAspectRatio="none"
       role="img"
-      aria-label="At most {@history.peak()} pencils have been waiting, in samples five minutes apart"
+      aria-label="At most {@samples.peak()} pencils have been waiting, in samples five minutes apart"
     >
       // Each band is drawn down to the ground, and the deeper yellows cover its foot.
       for coats in 0..=most_coats {
-        <polygon class="coat-{coats}" points={band(@history, coats, @top)}/>
+        <polygon class="coat-{coats}" points={band(@samples, coats, @top)}/>
       }
     </svg>
     <small class="top">{@top.with_commas()}</small>
@@ -69,8 +69,8 @@ view Key() {
   </small>
 }
 
-fn band(history: History, coats: Size, top: Int) -> Text {
-  skyline = history.skyline(coats)
+fn band(samples: Samples, coats: Size, top: Int) -> Text {
+  skyline = samples.skyline(coats)
   left = skyline.first()?.0 else most_samples
   points = skyline.map(((x, count)) => "{x},{top - count}").join(" ")
   "{left},{top} {points} {most_samples},{top}"

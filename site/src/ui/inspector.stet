@@ -4,7 +4,7 @@ import extra/sortable { Sortable }
 import widgets/menus
 import ../floor/design { Machine }
 import ../floor/edits { hands_over }
-import ../report { Visit, booth_name, visits_to }
+import ../names { Visit, booth_name, visits_to }
 import ../rules/plan { most_cleaning, most_work }
 import ../rules/preference { Preference }
 import ./icon_button { IconButton }

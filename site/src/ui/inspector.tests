@@ -1,7 +1,7 @@
 import test_tabs { BrowserTab, css, open_tab, wait }
 import ../hand { Hand }
 import ../lessons { Lesson }
-import ../report { booth_name }
+import ../names { booth_name }
 import ../world { World }
 import ./page_helpers { Device, being_cleaned, cleaning_slider, drag, ledger, loads, open_paused }
 

@@ -1,6 +1,6 @@
 // The factory that the page is showing, and the ways that the page can change it.
 import shading { Vec2 }
-import extra/undo { History }
+import extra/undo as undo_stack
 import widgets/toasts
 import ../floor/design { Design, Machine }
 import ../floor/edits { Edit, Refusal, edited }
@@ -33,7 +33,7 @@ pub var report = Report(@world)
 // What Undo brings back. Each opening of a lesson begins a new run.
 pub data Version { lesson: Lesson, design: Design, run: Int }
 
-pub var versions = History<Version>.new(100)
+pub var versions = undo_stack.History<Version>.new(100)
 var current_run = 0
 var latest_run = 0
 var last_change: Edit? = none

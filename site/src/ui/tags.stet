@@ -2,7 +2,7 @@
 import ../floor/camera { Camera }
 import ../floor/design { Footprint }
 import ../floor/grid { Place }
-import ../report { booth_name }
+import ../names { booth_name }
 import ./pointer
 import ./session
 

@@ -1,7 +1,7 @@
 // One trial, as the notebook shows it.
 import fields
 import extra/data_table
-import ../report { booth_name, visits_to }
+import ../names { booth_name, visits_to }
 import ../rules/plan { Plan }
 import ../trial { Figures, Trial, days, hours }
 
