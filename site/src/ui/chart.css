@@ -8,7 +8,17 @@
   padding: 0.3rem 1rem 0.3rem;
 }
 
-p { margin: 0; color: #c3d0d5; }
+/* The status keeps its height whatever it says, so that the floor above it doesn't jump. */
+p { width: 100%; margin: 0; color: #c3d0d5; }
+
+@media (max-width: 1090px) {
+  p { min-height: 2lh; }
+}
+
+@media (max-width: 460px) {
+  p { min-height: 3lh; }
+}
+
 .verdict { margin-inline-end: 0.2rem; color: var(--yellow); }
 .verdict.calm { color: var(--calm); }
 .verdict.overloaded, .verdict.choked { color: var(--alarm); }
@@ -56,20 +66,10 @@ polygon { fill: var(--coat); }
 .hours small:first-child { justify-content: start; }
 .hours small:last-child { justify-content: end; }
 
-/* The status keeps its height whatever it says, so that the floor above it doesn't jump. */
-p { width: 100%; }
-
-@media (max-width: 1090px) {
-  p { min-height: 2lh; }
-}
-
-/* Here the strip can grow, since the page scrolls. */
+/* In a small window the page scrolls, so the strip can grow. This has to be the same condition as
+   in style.css, so that it covers just the three layouts there. */
 @media (max-width: 860px), (max-height: 560px) and (min-aspect-ratio: 5/4) {
   .chart { align-content: start; }
   .figure { height: auto; }
   .plot { flex: none; height: clamp(3.5rem, 11vh, 7rem); }
-}
-
-@media (max-width: 460px) {
-  p { min-height: 3lh; }
 }

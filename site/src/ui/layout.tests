@@ -30,6 +30,24 @@ test "a window's size decides where the strip and the panel go, and whether tags
   }
 }
 
+// The sizes are on each side of where a window becomes small. Only a strip that can grow is made
+// taller by the hint for Draw belts.
+test "the tags and the strip take a window to be small just when its panel is below the floor" {
+  set_time_limit(4m)
+  tab = open_paused("1. Seven coats")
+  for (width, height) in [(860, 900), (861, 900), (860, 561), (861, 561), (861, 560), (1400, 560)] {
+    tab.resize(width, height)
+    is_small = side_of(tab, "aside", from: ".stage") == "below"
+    expect is_small == (width == 860 or height == 560)
+    expect tab.is_visible(css(".tag small", text: "Barest first")) == not is_small
+
+    tab.click("Arrange")
+    without_hint = tab.bounding_box(css(".figure")).height
+    tab.click("Draw belts")
+    expect (tab.bounding_box(css(".figure")).height > without_hint) == is_small
+  }
+}
+
 // The sizes are those of phones and tablets, and each side of where the layout changes. A finger
 // needs 44 pixels.
 test "in any window, the floor fits, and leaves a finger room to scroll the page by" {

@@ -1,4 +1,7 @@
+/* A tag slides or wraps to stay on the stage. --x and --y are where it hangs from when the whole
+   floor is showing. */
 .tag {
+  --flag: 0.9rem;
   position: absolute;
   display: grid;
   justify-items: center;
@@ -6,10 +9,14 @@
   width: max-content;
   padding: 0.25rem 0.6rem;
   line-height: 1.25;
+  white-space: normal;
   background: rgb(16 23 27 / 0.88);
   border: 1px solid transparent;
   border-radius: 0.45rem;
   cursor: pointer;
+  translate:
+    clamp(0px - var(--x), var(--across), 100cqw - var(--x) - 100%)
+    clamp(var(--flag) - var(--y), var(--down), 100cqh - var(--flag) - var(--y) - 100%);
 }
 
 .tag[aria-pressed="true"] { border-color: white; }
@@ -17,16 +24,6 @@
 .tag.overloaded .load { color: var(--alarm); font-weight: 700; }
 small { color: #b4c3c9; }
 .asked { white-space: nowrap; }
-
-/* A tag slides or wraps to stay on the stage. --x and --y are where it hangs from when the whole
-   floor is showing. */
-.tag {
-  --flag: 0.9rem;
-  white-space: normal;
-  translate:
-    clamp(0px - var(--x), var(--across), 100cqw - var(--x) - 100%)
-    clamp(var(--flag) - var(--y), var(--down), 100cqh - var(--flag) - var(--y) - 100%);
-}
 
 .north { --across: -50%; --down: -100%; }
 .south { --across: -50%; --down: 0px; }
@@ -51,6 +48,8 @@ small { color: #b4c3c9; }
 .being-cleaned { background: var(--suds); }
 .too-much { background: var(--alarm); }
 
+/* In a small window a tag is smaller, and leaves out its preference. This has to be the same
+   condition as in style.css, so that it covers just the three layouts there. */
 @media (max-width: 860px), (max-height: 560px) and (min-aspect-ratio: 5/4) {
   .tag { --flag: 0.7rem; padding: 0.1rem 0.35rem; font-size: 0.7rem; line-height: 1.1; text-align: center; }
 
