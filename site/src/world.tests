@@ -71,6 +71,14 @@ test "moving a booth lays new belts, and sweeps no pencils" {
   expect world.factory.on_floor() == on_floor and world.factory.swept == 0
 }
 
+test "a heap that has had all of a shortened route is shipped in the next second" {
+  var world = World.of(:there_and_back)
+  make(edit world, [:remove_step(3)])
+  expect world.factory.lanes[3].waiting.size == 674 and world.factory.shipped == 83
+  world.advance(1.0)
+  expect world.factory.shipped == 83 + 674
+}
+
 fn World.indulge(edit self, whim: Whim) {
   if whim is :wait(seconds) { @advance(F64(seconds) * 5.5) }
   if whim.edit_to(@design) is some(change) { @make_if_allowed(change) }

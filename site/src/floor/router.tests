@@ -1,5 +1,5 @@
 import ../lessons { Lesson }
-import ../rules/plan { Booth, Plan }
+import ../rules/plan { Booth, Plan, Step }
 import ./design { sample }
 import ./grid { place }
 
@@ -26,6 +26,23 @@ test "a belt goes round a machine that's in its way" {
   blocked = sample(dryer: place(14, 7, :north))
   body = blocked.footprint(:booth(1)).body()
   expect not route(blocked)[0].any(cell => body.has(cell))
+}
+
+test "a belt runs under a machine if a wall of them leaves it no other way" {
+  walled = Design {
+    plan: Plan {
+      booths: List.filled(9, Booth { kind: :dryer }),
+      steps: List.filled(3, Step { booth: 0, work: 1 }),
+      pour_rate: 0,
+    },
+    places: [place(25, 2)] + List.filled_by(8, k => place(25, 6 + 3 * k)),
+    hopper: place(5, 1),
+    crate: place(25, 30),
+  }
+
+  (belt, stops) = (route(walled)[1], walled.stops())
+  expect walled.has_room() and is_joined(belt, stops[1], stops[2])
+  expect belt[2..belt.size - 2].any(cell => walled.machine_at(cell) is not none)
 }
 
 test "every belt joins its two stops, wherever a booth stands" (x: u8, y: u8, heading: Heading) {

@@ -4,7 +4,7 @@ import ../helpers { longest_design, made_up }
 import ./book_helpers {
   await_trial, cured_figures, figures_shown, open_with_trials, remove, try_it,
 }
-import ./page_helpers { open_paused, prefer }
+import ./page_helpers { ledger, loads, open_paused, prefer }
 
 with test_tabs
 
@@ -52,6 +52,8 @@ test "any two trials can be compared, on a scale that suits those two" {
 test "fair shares sloshes, two preferences calm it, and its two trials share a scale" {
   set_time_limit(4m)
   tab = open_paused("3. Fair shares")
+  expect loads(tab) == ["89%", "87%", "92%"] and ledger(tab)[1] == "671"
+  expect tab.texts(css(".chart .verdict")) == ["Sloshing"]
   try_it(tab)
   expect tab.is_visible("Trial 1 is “Sloshing”.")
   prefer(tab, "Paint booth", "Nearest to finished first")

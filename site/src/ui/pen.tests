@@ -172,6 +172,8 @@ test "whatever interrupts a stroke from the hopper, nothing comes of it" {
     interrupt_stroke(tab, () => tab.press(key))
   }
 
+  interrupt_stroke(tab, () => tab.click("Start over"))
+
   // Another edit is still made, and is all that there is to undo.
   expect tab.is_disabled("Undo")
   interrupt_stroke(tab, () => tab.press("shift+up"))

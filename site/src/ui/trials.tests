@@ -1,7 +1,7 @@
 import json
 import test_tabs { BrowserTab, becomes_true, css, wait }
 import ../helpers { poured_at }
-import ./book_helpers { await_trial, listed, try_it }
+import ./book_helpers { await_trial, listed, reload_paused, try_it }
 import ./page_helpers { open_paused }
 
 with test_tabs
@@ -33,6 +33,16 @@ test "one trial runs at a time" {
   tab.press_in(css(".try"), "enter")
   wait(5s)
   expect listed(tab) == ["Trial 1"]
+}
+
+test "a reload ends the trial that's running" {
+  set_time_limit(2m)
+  tab = open_paused("2. There and back")
+  tab.click("Try for five days")
+  expect tab.count(css("progress")) == 1
+  reload_paused(tab)
+  wait(5s)
+  expect tab.count(css("progress")) == 0 and listed(tab) == []
 }
 
 test "a design that the notebook has is just shown, even after a reload" {
