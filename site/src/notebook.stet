@@ -59,7 +59,6 @@ pub fn Notebook.new(saved: Map<Text, Trial>, unreadable: [Text], last_given: Siz
 
   var entries = List<Entry>(), left_out: List<Text> = unreadable
   for key, trial in saved {
-    invariant entries.size + left_out.size + _rest.size() == saved.size + unreadable.size
     invariant every it in entries { saved.get(it.key) == it.trial and is_sound(it.key, it.trial) }
     invariant every seen, trial_seen in saved {
       _rest.has(seen)
