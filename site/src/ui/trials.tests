@@ -107,8 +107,7 @@ test "two trials that end before their tabs have heard of each other are both ke
   expect both.sorted() == ["Pour 40 an hour", "Pour 41 an hour", "Trial 1", "Trial 2"]
   expect pours_listed(other) == both
   for tab in [one, other] {
-    tab.reload()
-    tab.click("Pause")
+    reload_paused(tab)
     expect pours_listed(tab) == both
   }
 
